@@ -1,0 +1,27 @@
+# Notes
+
+## Open questions about the spec
+- **When is a letter sent on to "the next stop after that"?** We do it when the letter is due while the circus is on the road, on the day that it packs up, or at a stop that takes no mail. If neither stop can take it, the teacher is told which day to wait for.
+- **Does a reply count if it's only waiting in the town where they meet?** We say no: the pupil has to have it before the day that the circus arrives. So a class at the first stop can't be paired until an earlier stop takes mail. Winter quarters can be entered as a stop.
+- **Who writes first?** We plan for the pupil to write, and the class to reply.
+- **What if the whole visit is in the school's holidays?** We warn both teachers, and still allow the pairing, since children can meet at the show.
+- **Is a town teacher really a teacher?** Anyone can join, and only their email address is confirmed. The circus teacher sees that address and the school's, and has to check them before she proposes a pupil.
+
+## Rules that must always hold
+Who may see and do what:
+- A **circus teacher** keeps the tour and the pupils, sees every class, proposes pairings, and may take any class off the list. An **admin** is a circus teacher who also gives out roles. One server is for one circus.
+- A **town teacher** sees the tour's towns and dates, and offers and changes their own classes. They see no other teacher's class, pairing or letters.
+- A town teacher sees a pupil only while that pupil is proposed for, or paired with, their own class. Even then it's only a nickname and an age.
+- A visitor who hasn't signed in sees nothing.
+
+Pairings:
+- Nobody is a pen pal until both teachers have approved, and those are two different people.
+- A pairing is only suggested, proposed or accepted while the pupil's age is in the class's range, and there's still time for a letter and a reply before the circus arrives.
+- A class never has more pen pals and proposals than it has places, and never has the same pupil twice.
+- If a school's name or address changes, no letter is directed there until the circus teacher has approved again.
+- Either teacher can close a pairing, and a closed one is never reopened.
+
+Letters:
+- A letter is directed only to the stop where the circus will be when the mailing time has passed, or to the next stop after that.
+- A town teacher is given a stop's address only for a pairing that both teachers have approved.
+- The circus is never in two towns at once, though it may leave one and reach the next on the same day.
