@@ -1,0 +1,105 @@
+// The circus teacher's list of pupils.
+import calls
+import editing { Draft }
+import icons { Icon }
+import extra/data_table
+import widgets/dialog
+import ../../src/pupils { ListedPupil }
+import ./layout { Field, Shell }
+
+view PupilsScreen() at "/pupils" in Shell {
+  live listed = await Server.pupils.list()
+  live columns = [
+    data_table.column("pupil.nickname", "Nickname"),
+    data_table.column("pupil.age", "Age"),
+    data_table.actions_column("Changes", width: 104),
+  ]
+  live table = data_table.table(
+    @listed,
+    row => row.id,
+    @columns,
+    default_sort: "pupil.nickname",
+    is_paged: false,
+  )
+  var edited_id: Text? = none
+
+  <title>"Pupils"</title>
+  <header>
+    <hgroup>
+      <h1>"Pupils"</h1>
+      <p>
+        "Use nicknames, never real names. A town teacher only sees the pupils you propose to them."
+      </p>
+    </hgroup>
+  </header>
+  <NewPupilForm/>
+  <data_table.Table table={@table} label="Pupils" empty="No pupils yet. Add the first one above.">
+    view cell(row, field) {
+      match field {
+        "actions" => <PupilButtons row={row} on.edit={@edited_id = row.id}/>
+        else => "{@table.cell_text(row, field)}"
+      }
+    }
+  </data_table.Table>
+  if @listed.first_where(row => row.id == @edited_id) is some(row) {
+    <PupilEditor row={row} on.close={@edited_id = none}/>
+  }
+}
+
+view NewPupilForm() {
+  <form
+    class="card inline-form"
+    on.submit={
+      _ = await Server.pupils.add(form)
+      form.reset()
+      Window.focus("new-nickname")
+    }
+  >
+    <Field label="Nickname" name="nickname" id="new-nickname" required autocomplete="off"/>
+    <Field label="Age" name="age" inputmode="numeric" required autocomplete="off"/>
+    <button class="primary">"Add pupil"</button>
+  </form>
+}
+
+view PupilButtons(row: ListedPupil, on.edit) {
+  live nickname = row.pupil.nickname
+  live decision = calls.deciding_on(row)
+
+  <button class="ghost icon" aria-label="Edit {@nickname}" on.click={on.edit()}>
+    <Icon name={icons.pencil}/>
+  </button>
+  <button
+    class="ghost icon"
+    aria-label="Remove {@nickname}"
+    on.click={
+      if await dialog.confirm("Remove {@nickname}?", accept: "Remove", is_destructive: true) {
+        await Server.pupils.remove(@decision.seen)
+      }
+    }
+  >
+    <Icon name={icons.trash}/>
+  </button>
+}
+
+view PupilEditor(row: ListedPupil, on.close) {
+  var draft = Draft.of(row.pupil)
+
+  <dialog.Dialog aria-label="Edit a pupil" on.close={on.close()}>
+    <form
+      edits={edit @draft}
+      key={row.id}
+      on.submit={
+        await Server.pupils.update(row.id, form)
+        on.close()
+      }
+    >
+      <h2>"Edit {row.pupil.nickname}"</h2>
+      <Field label="Their nickname" value={edit @draft.nickname} required/>
+      <Field label="Their age" value={edit @draft.age} inputmode="numeric" required/>
+      <footer>
+        <button type="button" on.click={on.close()}>"Cancel"</button>
+        <button class="primary">"Save"</button>
+      </footer>
+    </form>
+  </dialog.Dialog>
+}

@@ -1,0 +1,54 @@
+// The circus teacher's list of pupils.
+import calls { Edit, Seen }
+import fields
+import unicode
+import server/backend { Staff, Tx }
+import server/private_rows { Private }
+import ./access
+import ./state { Age, Nickname, Pupil, State }
+
+// What a teacher is shown of a pupil.
+pub data Profile { nickname: Nickname, age: Age }
+pub Profile is fields.Fields
+
+pub fn Profile.new(pupil: Pupil) -> Profile { Profile { nickname: pupil.nickname, age: pupil.age } }
+
+pub data ListedPupil { key id: Text, pupil: Profile }
+pub ListedPupil is fields.Fields
+
+export query list(staff: Staff, db: State) -> List<ListedPupil> {
+  access.pupils(db, staff).map((id, pupil) => ListedPupil { id, pupil: Profile(pupil) })
+}
+
+export mutation add(staff: Staff, edit db: State, edit tx: Tx, profile: Profile) -> Text {
+  id = tx.new_id()
+  save(edit db, staff, id, profile)
+  id
+}
+
+export mutation update(staff: Staff, edit db: State, id: Text, change: Edit<Profile>) -> Profile {
+  profile = change.over(Profile(access.pupil(db, staff, id)))
+  save(edit db, staff, id, profile)
+  profile
+}
+
+export mutation remove(staff: Staff, edit db: State, seen: Seen<ListedPupil>) {
+  id = seen.value.id
+  seen.check_unchanged(ListedPupil { id, pupil: Profile(access.pupil(db, staff, id)) })
+  db.pupils.remove(id)
+}
+
+fn save(edit db: State, staff: Staff, id: Str, profile: Profile) {
+  check_nickname_is_free(db, staff, id, profile.nickname)
+  db.pupils.put(id, Private(state.circus, Pupil { nickname: profile.nickname, age: profile.age }))
+}
+
+// An envelope has only the nickname to say whom it's for.
+fn check_nickname_is_free(db: State, staff: Staff, id: Str, nickname: Str) {
+  wanted = unicode.name_key(nickname)
+  for other_id, other in access.pupils(db, staff) {
+    if other_id != id and unicode.name_key(other.nickname) == wanted {
+      fail calls.invalid("Another pupil already has that nickname.", field: "nickname")
+    }
+  }
+}

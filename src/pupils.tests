@@ -1,0 +1,54 @@
+import test_tabs { css, open_tab, role }
+import server/scenarios { TestClient }
+import ./account { join_by_form, joined, signed_in }
+import ./main { play }
+
+with scenarios
+
+pub fn add_pupil(circus: TestClient, nickname: Str, age: Int) -> Text {
+  circus.send(Server.pupils.add(Profile { nickname, age }))
+}
+
+test "the circus teacher adds, edits and removes pupils" with test_tabs {
+  play(() => {
+    tab = signed_in("admin").open_tab("/pupils")
+    expect tab.is_visible("No pupils yet. Add the first one above.")
+    for (nickname, age) in [("Pip", "9"), ("Bean", "12")] {
+      tab.type(role(:field, "Nickname"), nickname)
+      tab.type(role(:field, "Age"), age)
+      tab.click("Add pupil")
+    }
+
+    expect tab.texts(css("tbody td:nth-child(-n+2)")) == ["Bean", "12", "Pip", "9"]
+    tab.click("Edit Pip")
+    tab.type("Their age", "10")
+    tab.click("Save")
+    tab.click("Remove Bean")
+    tab.click("Remove")
+    expect tab.texts(css("tbody td:nth-child(-n+2)")) == ["Pip", "10"]
+  })
+}
+
+test "a wrong age or a nickname that's taken is explained" with test_tabs {
+  play(() => {
+    rosa = signed_in("admin")
+    _ = add_pupil(rosa, "Pip", 9)
+    tab = rosa.open_tab("/pupils")
+    tab.type(role(:field, "Nickname"), "PIP")
+    tab.type(role(:field, "Age"), "90")
+    tab.click("Add pupil")
+    expect tab.is_visible("Enter an age from 4 to 19.")
+    tab.type(role(:field, "Age"), "7")
+    tab.click("Add pupil")
+    expect tab.is_visible("Another pupil already has that nickname.")
+  })
+}
+
+test "someone who joins is a town teacher, and can't list the pupils" with test_tabs {
+  play(() => {
+    tab = open_tab("/")
+    join_by_form(tab, "ann")
+    expect tab.is_visible("Sign out") and not tab.is_visible("Pupils")
+    expect joined("bo").send(Server.pupils.list()) fails e and e.kind is :forbidden
+  })
+}
