@@ -1,0 +1,101 @@
+// The circus's route, and the stop that a letter should be sent to.
+import ../share/days { Day }
+
+pub type Town = Text
+  where not it.is_blank() and it.char_count() <= 60, "Enter a town of up to 60 characters."
+
+// It's blank for a stop that takes no mail.
+pub type StopAddress = Text where it.char_count() <= 300, "Keep the address to 300 characters."
+
+// The circus is there on the day that it arrives, the day that it leaves, and those between.
+pub data Stop { id: Text, town: Town, arrives: Day, leaves: Day, address: StopAddress }
+  where arrives <= leaves
+
+pub fn Stop.takes_mail(self) -> Bool { not @address.is_blank() }
+
+pub fn Stop.includes(self, day: Day) -> Bool { @arrives <= day <= @leaves }
+
+// The circus may leave one town and reach the next on the same day.
+pub fn Stop.is_before(self, other: Stop) -> Bool {
+  @arrives < other.arrives and @leaves <= other.arrives
+}
+
+pub data Route { stops: List<Stop> = [] } where are_in_order(stops)
+
+fn are_in_order(stops: [Stop]) -> Bool {
+  claim result == every i in 1..stops.size { stops[i - 1].is_before(stops[i]) }
+
+  for i in 1..stops.size {
+    if not stops[i - 1].is_before(stops[i]) { return false }
+  }
+
+  true
+}
+
+pub fn Route.find(self, id: Str) -> Stop? { @stops.first_where(stop => stop.id == id) }
+
+// Returns another stop whose dates rule this one out, if there is one.
+pub fn Route.clash_with(self, stop: Stop) -> Stop? {
+  @stops.first_where(other => {
+    other.id != stop.id and not other.is_before(stop) and not stop.is_before(other)
+  })
+}
+
+// Adds the stop, or replaces the one that has its id. It mustn't clash with another.
+pub fn Route.with_stop(self, stop: Stop) -> Route {
+  var stops = @stops.filter(other => other.id != stop.id)
+  stops.push(stop)
+  stops.sort_by(other => other.arrives)
+  Route { stops }
+}
+
+pub fn Route.without_stop(self, id: Str) -> Route {
+  Route { stops: @stops.filter(stop => stop.id != id) }
+}
+
+// ## Directing a letter
+
+// The spec's rule: the circus is at the stop on the day that the letter is due, or else it's the
+// very next one that the circus reaches.
+spec fn Route.allows(self, stop: Stop, due: Day) -> Bool {
+  stop.arrives <= due <= stop.leaves
+    or (due < stop.arrives and every other in @stops { not (due < other.arrives < stop.arrives) })
+}
+
+// Returns the stop for a letter that the post will deliver on `due`.
+pub fn Route.stop_for_letter(self, due: Day) -> Stop? {
+  claim if result is some(stop) {
+    @stops.has(stop) and stop.takes_mail() and @allows(stop, due)
+  }
+
+  // A letter never chases a circus that has already left.
+  claim if result is some(stop) { due <= stop.leaves }
+
+  // A teacher is only told to wait if the rule leaves nowhere to send it.
+  claim if result is none {
+    every stop in @stops { not (stop.takes_mail() and @allows(stop, due)) }
+  }
+
+  // On its last day in a town, the circus may be gone before the post comes, so that's a last
+  // resort.
+  settled = @stops.first_where(stop => stop.takes_mail() and stop.arrives <= due < stop.leaves)
+  if settled is not none { return settled }
+  if @next_after(due) is some(next) and next.takes_mail() { return next }
+  @stops.first_where(stop => stop.takes_mail() and stop.leaves == due)
+}
+
+// The first stop that the circus reaches after `day`.
+pub fn Route.next_after(self, day: Day) -> Stop? { @stops.first_where(stop => stop.arrives > day) }
+
+// The day that the circus has a letter in its hands. One that comes early waits for it.
+pub fn Route.collected_on(self, due: Day) -> Day? {
+  stop = try @stop_for_letter(due)
+  max(due, stop.arrives)
+}
+
+// The first day after `due` on which a letter could be delivered somewhere.
+pub fn Route.next_open_day(self, due: Day) -> Day? {
+  // Where a letter goes only opens up on a day that the circus arrives somewhere.
+  arrivals = @stops.map(stop => stop.arrives)
+  arrivals.first_where(day => day > due and @stop_for_letter(day) is not none)
+}
