@@ -25,11 +25,11 @@ body::before {
 @media print { body::before { display: none } }
 
 .brand { font-family: var(--font-heading) }
-.brand svg { color: var(--primary-text) }
 .account-link { display: flex; align-items: center; gap: .5rem; color: inherit; text-decoration: none }
 
 /* Forms */
 .hint { display: block; margin-top: .25rem; color: var(--muted-foreground) }
+.pair { display: grid; grid-template-columns: repeat(2, minmax(0, 1fr)); gap: 1rem; align-items: start }
 .short-form { max-width: 28rem }
 .inline-form { display: grid; grid-template-columns: minmax(0, 20rem) 6rem auto; justify-content: start; align-items: start }
 .inline-form > button { margin-top: 1.6rem }
@@ -39,6 +39,26 @@ body::before {
   .inline-form { grid-template-columns: minmax(0, 1fr) 6rem }
   .inline-form > button { grid-column: 1 / -1; margin-top: 0 }
 }
+
+/* Shared parts */
+.with-aside { display: grid; grid-template-columns: minmax(0, 1fr) 21rem; gap: 2.5rem; align-items: start }
+.facts { display: grid; gap: .5rem; margin: 0 }
+.facts > div { display: flex; justify-content: space-between; gap: 1rem }
+.facts dt { color: var(--muted-foreground); font-weight: normal }
+.facts dd { margin: 0; font-weight: 600; text-align: end }
+.badge.airmail { color: var(--airmail); background: color-mix(in srgb, var(--airmail) 13%, transparent) }
+
+@media (max-width: 56rem) { .with-aside { grid-template-columns: minmax(0, 1fr); gap: 1.5rem } }
+
+/* The tour, as a road with a marker for each stop. */
+.road { margin: 0; padding: 0; list-style: none }
+.road > li { position: relative; display: flex; align-items: start; gap: .25rem; margin: 0; padding: 0 0 1.6rem 2.25rem }
+.road > li > div { flex: 1; min-width: 0; display: grid; gap: .2rem; overflow-wrap: anywhere }
+.road > li:not(:last-child)::before { content: ""; position: absolute; inset: 1.6rem auto 0 .5rem; border-left: 3px dotted var(--gold) }
+.road > li::after { content: ""; position: absolute; top: .2rem; left: 0; width: 1.2rem; height: 1.2rem; box-sizing: border-box; border: 3px solid var(--gold); border-radius: 50% }
+.road > li.here::after { border-color: var(--primary); background: var(--primary); box-shadow: 0 0 0 4px color-mix(in srgb, var(--primary) 22%, transparent) }
+.road h2 { font: 700 1.25rem/1.3 var(--font-heading) }
+details > .road { margin-top: 1rem }
 
 /* Signing in */
 .welcome { display: grid; grid-template-columns: repeat(auto-fit, minmax(min(20rem, 100%), 1fr)); align-items: center; gap: 3rem; max-width: 60rem; min-height: 85dvh; margin-inline: auto; padding: 2rem 1.25rem }

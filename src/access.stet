@@ -1,9 +1,12 @@
 // Who may see and do what. Queries and mutations get their rows from these functions, and don't
 // test the user themselves.
 import calls
-import server/backend { Staff }
+import server/backend { Staff, User }
 import server/private_rows { Private }
+import ./roles { Role }
 import ./state { Pupil, State }
+
+pub fn is_circus(user: User) -> Bool { user.role >= Role.circus_teacher.rank() }
 
 // ## Pupils
 

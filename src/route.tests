@@ -1,4 +1,4 @@
-fn stop_at(town: Town, arrives: Day, leaves: Day, takes_mail: Bool = true) -> Stop {
+pub fn stop_at(town: Town, arrives: Day, leaves: Day, takes_mail: Bool = true) -> Stop {
   Stop { id: town, town, arrives, leaves, address: if takes_mail { "The Green" } else { "" } }
 }
 

@@ -3,10 +3,11 @@ import server/backend
 import server/http
 import ./account
 import ./account_mail
-import ./pupils
 import ./people
+import ./pupils
 import ./reset
 import ./state { database }
+import ./tour
 
 // To keep one user from filling the server, add `calls_per_tenant` (`stet doc OVERLOAD`).
 pub fn config() -> http.Config {
@@ -21,6 +22,7 @@ pub fn add(edit router: backend.Router) {
   pupils.add_routes(edit router)
   people.add_routes(edit router)
   reset.add_routes(edit router)
+  tour.add_routes(edit router)
   backend.add_sign_out(edit router, database)
   router.background(() => account_mail.send_codes(database))
   router.background(() => account_mail.send_links(database))

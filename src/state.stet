@@ -4,7 +4,9 @@ import server/members
 import server/private_rows { Private }
 import server/saved_state
 import server/store
+import ./post { Post }
 import ./roles { Role }
+import ./route { Route }
 
 // A form shows the message that follows each `where`.
 pub type UserName = Text
@@ -24,6 +26,8 @@ pub const circus = "circus"
 pub type State {
   pub names: store.Table<Text, UserName> = store.Table(),  // by user id
   pub pupils: store.Table<Text, Private<Pupil>> = store.Table(),
+  pub route: Route = Route {},
+  pub post: Post = Post {},
 }
 
 pub State is store.Tables
@@ -46,7 +50,7 @@ pub State is saved_state.Stored {
 
   // This runs after every change. If a rule is broken, nothing is saved.
   fn rules(before: State, after: State, edit tx: saved_state.Tx) {
-    State { names, pupils } = after
+    State { names, pupils, route, post } = after
     is_circus = tx.role >= Role.circus_teacher.rank()
 
     only_own_name = names.all_changes(before.names, (member_id, _, _) => member_id == tx.user_id)
@@ -57,5 +61,9 @@ pub State is saved_state.Stored {
       is_circus or pupils.all_changes(before.pupils, (_, _, _) => false),
     )
     proved require kept_pupils
+
+    is_same_tour = route == before.route and post == before.post
+    kept_tour = tx.keeps_rule("only the circus changes its tour", is_circus or is_same_tour)
+    proved require kept_tour
   }
 }

@@ -1,5 +1,6 @@
 // These tests break each rule in `State.rules` on purpose. The mutations never do, so nothing else
 // would notice if a rule were weakened or removed.
+import ./route { stop_at }
 
 // Returns whether the rules let this user make this edit. Rosa is the circus teacher.
 fn is_allowed(user_id: Str, make_edit: fn(edit State)) -> Bool {
@@ -14,6 +15,7 @@ fn is_allowed(user_id: Str, make_edit: fn(edit State)) -> Bool {
 fn sample_state() -> State {
   var sample = State {}
   sample.pupils.insert("pip", aged(9))
+  sample.route = Route { stops: [stop_at("Ash", 0, 30), stop_at("Bray", 40, 50)] }
   sample
 }
 
@@ -28,4 +30,10 @@ test "only the circus changes its pupils" {
   expect is_allowed("rosa", current => current.pupils.put("pip", aged(10)))
   expect not is_allowed("ann", current => current.pupils.put(each("pip", "new"), aged(10)))
   expect not is_allowed("ann", current => current.pupils.remove("pip"))
+}
+
+test "only the circus changes its tour" {
+  expect is_allowed("rosa", current => current.post.mailing_days = 9)
+  expect not is_allowed("ann", current => current.post.mailing_days = 9)
+  expect not is_allowed("ann", current => current.route = Route {})
 }

@@ -39,6 +39,7 @@ pub view Shell(children: view()) in Layout {
         if @is_circus {
           <NavLink section="pupils"><Icon name={icons.users}/>"Pupils"</NavLink>
         }
+        <NavLink section="tour"><Icon name={icons.route}/>"Tour"</NavLink>
       </nav>
       <div class="row">
         <a href="/account" class="account-link" aria-label="Your account">
@@ -68,4 +69,11 @@ pub view Field(label: Str, hint: Str = "", ...input) {
     <label>{label} <input .../></label>
     if not hint.is_empty() { <small class="hint">{hint}</small> }
   </div>
+}
+
+pub view DialogButtons(accept: Str = "Save", on.cancel) {
+  <footer>
+    <button type="button" on.click={on.cancel()}>"Cancel"</button>
+    <button class="primary">{accept}</button>
+  </footer>
 }

@@ -5,7 +5,7 @@ import icons { Icon }
 import extra/data_table
 import widgets/dialog
 import ../../src/pupils { ListedPupil }
-import ./layout { Field, Shell }
+import ./layout { DialogButtons, Field, Shell }
 
 view PupilsScreen() at "/pupils" in Shell {
   live listed = await Server.pupils.list()
@@ -96,10 +96,7 @@ view PupilEditor(row: ListedPupil, on.close) {
       <h2>"Edit {row.pupil.nickname}"</h2>
       <Field label="Their nickname" value={edit @draft.nickname} required/>
       <Field label="Their age" value={edit @draft.age} inputmode="numeric" required/>
-      <footer>
-        <button type="button" on.click={on.close()}>"Cancel"</button>
-        <button class="primary">"Save"</button>
-      </footer>
+      <DialogButtons on.cancel={on.close()}/>
     </form>
   </dialog.Dialog>
 }

@@ -1,0 +1,28 @@
+// Days as a teacher would write them.
+import locale
+import ../../share/days { Day, date_of }
+
+// As in "Mar 4".
+pub fn short_day(day: Day) -> Text { locale.date(date_of(day), :month_and_day) }
+
+// As in "Thu, Mar 4".
+pub fn day_label(day: Day) -> Text {
+  "{locale.date(date_of(day), :short_weekday)}, {short_day(day)}"
+}
+
+// As in "Mar 4 – Mar 9". The year is added unless it's all in this one.
+pub fn span_label(first: Day, last: Day, today: Day) -> Text {
+  is_this_year = [first, last].all(day => date_of(day).year == date_of(today).year)
+  end = if is_this_year { short_day(last) } else { locale.date(date_of(last)) }
+  if first == last { end } else { "{short_day(first)} – {end}" }
+}
+
+// As in "tomorrow" or "in 12 days".
+pub fn from_today(day: Day, today: Day) -> Text {
+  match day - today {
+    0 => "today"
+    1 => "tomorrow"
+    -1 => "yesterday"
+    else => if day > today { "in {day - today} days" } else { "{today - day} days ago" }
+  }
+}

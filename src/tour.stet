@@ -1,0 +1,111 @@
+// The tour: its stops, and how long the post takes.
+import calls { Edit, Seen }
+import tzdata
+import server/backend { Now, Staff, Tx, User }
+import ../share/days { Day, TypedDate, date_of }
+import ./access
+import ./post { CircusName, DayCount, Post }
+import ./route { Stop, StopAddress, Town }
+import ./state { State }
+
+// What every teacher may know about a stop.
+pub data Visit { key id: Text, town: Town, arrives: Day, leaves: Day }
+
+pub fn Visit.new(stop: Stop) -> Visit {
+  Visit { id: stop.id, town: stop.town, arrives: stop.arrives, leaves: stop.leaves }
+}
+
+pub data StopForm { town: Town, arrives: TypedDate, leaves: TypedDate, address: StopAddress }
+
+fn StopForm.new(stop: Stop) -> StopForm {
+  StopForm {
+    town: stop.town,
+    arrives: date_of(stop.arrives),
+    leaves: date_of(stop.leaves),
+    address: stop.address,
+  }
+}
+
+pub data PostForm {
+  circus_name: CircusName,
+  mailing_days: DayCount,
+  writing_days: DayCount,
+  zone: Text,
+}
+
+fn PostForm.new(saved: Post) -> PostForm {
+  Post { circus_name, mailing_days, writing_days, zone } = saved
+  PostForm { circus_name, mailing_days, writing_days, zone }
+}
+
+// Only the circus is sent `details`, or told which stop `gets_todays_mail`.
+pub data ListedStop { visit: Visit, details: StopForm?, gets_todays_mail: Bool }
+
+pub data Tour { today: Day, post: PostForm, stops: List<ListedStop> }
+
+export query get(user: User, now: Now, db: State) -> Tour {
+  today = db.post.today(now)
+  is_circus = access.is_circus(user)
+  mail_stop = db.route.stop_for_letter(today + db.post.mailing_days)
+  stops = db.route.stops.map(stop => ListedStop {
+    visit: Visit(stop),
+    details: if is_circus { StopForm(stop) } else { none },
+    gets_todays_mail: is_circus and mail_stop?.id == stop.id,
+  })
+
+  Tour { today, post: PostForm(db.post), stops }
+}
+
+export mutation add_stop(_: Staff, edit db: State, edit tx: Tx, details: StopForm) -> Text {
+  if details.leaves.day_number() < db.post.today(tx.now) {
+    fail calls.invalid("That day has already passed.", field: "leaves")
+  }
+
+  id = tx.new_id()
+  save_stop(edit db, id, details)
+  id
+}
+
+export mutation update_stop(
+  _: Staff,
+  edit db: State,
+  id: Text,
+  change: Edit<StopForm>,
+) -> StopForm {
+  details = change.over(StopForm(saved_stop(db, id)))
+  save_stop(edit db, id, details)
+  details
+}
+
+export mutation remove_stop(_: Staff, edit db: State, seen: Seen<Visit>) {
+  id = seen.value.id
+  seen.check_unchanged(Visit(saved_stop(db, id)))
+  db.route = db.route.without_stop(id)
+}
+
+pub fn saved_stop(db: State, id: Str) -> Stop {
+  db.route.find(id) else fail calls.not_found("That stop is no longer on the tour.")
+}
+
+fn save_stop(edit db: State, id: Str, details: StopForm) {
+  (arrives, leaves) = (details.arrives.day_number(), details.leaves.day_number())
+  if leaves < arrives {
+    fail calls.invalid("The circus can't leave before it arrives.", field: "leaves")
+  }
+
+  stop = Stop { id, town: details.town, arrives, leaves, address: details.address }
+  if db.route.clash_with(stop) is some(other) {
+    fail calls.invalid("Those dates overlap with the stop in {other.town}.")
+  }
+
+  db.route = db.route.with_stop(stop)
+}
+
+export query zones(_: Staff) -> List<Text> { tzdata.names() }
+
+export mutation set_post(_: Staff, edit db: State, change: Edit<PostForm>) -> PostForm {
+  PostForm { circus_name, mailing_days, writing_days, zone } = change.over(PostForm(db.post))
+  if tzdata.load(zone) is none { fail calls.invalid("Choose a time zone from the list.") }
+  db.post = Post { circus_name, mailing_days, writing_days, zone }
+  PostForm(db.post)
+}
