@@ -30,6 +30,9 @@ body::before {
 /* Forms */
 .hint { display: block; margin-top: .25rem; color: var(--muted-foreground) }
 .pair { display: grid; grid-template-columns: repeat(2, minmax(0, 1fr)); gap: 1rem; align-items: start }
+.pair.triple { grid-template-columns: repeat(3, minmax(0, 1fr)); align-items: end }
+.long-form { max-width: 42rem }
+.holiday-row { display: grid; grid-template-columns: minmax(0, 1fr) minmax(0, 1fr) auto; gap: .75rem; align-items: end }
 .short-form { max-width: 28rem }
 .inline-form { display: grid; grid-template-columns: minmax(0, 20rem) 6rem auto; justify-content: start; align-items: start }
 .inline-form > button { margin-top: 1.6rem }
@@ -59,6 +62,21 @@ body::before {
 .road > li.here::after { border-color: var(--primary); background: var(--primary); box-shadow: 0 0 0 4px color-mix(in srgb, var(--primary) 22%, transparent) }
 .road h2 { font: 700 1.25rem/1.3 var(--font-heading) }
 details > .road { margin-top: 1rem }
+
+/* Classes */
+.cards { display: grid; grid-template-columns: repeat(auto-fill, minmax(min(22rem, 100%), 1fr)); gap: 1.25rem }
+.cards:empty { display: none }
+details > .cards { margin-top: 1rem }
+.cards > .card { --gap: .75rem; align-content: start; overflow-wrap: anywhere }
+.card-title { display: flex; align-items: start; gap: .25rem }
+.card-title > hgroup { flex: 1; min-width: 0 }
+.card-title h2, .card-title h3 { font: 700 1.25rem/1.3 var(--font-heading) }
+.icon-list { display: grid; gap: .35rem; margin: 0; padding: 0; list-style: none }
+.icon-list li { display: flex; gap: .6rem; margin: 0; overflow-wrap: anywhere }
+.icon-list svg { flex: none; margin-top: .15rem; color: var(--muted-foreground) }
+.about { font-style: italic; color: var(--muted-foreground) }
+.time-left { font-weight: 600 }
+.time-left.danger { font-weight: normal }
 
 /* Signing in */
 .welcome { display: grid; grid-template-columns: repeat(auto-fit, minmax(min(20rem, 100%), 1fr)); align-items: center; gap: 3rem; max-width: 60rem; min-height: 85dvh; margin-inline: auto; padding: 2rem 1.25rem }

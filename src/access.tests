@@ -2,8 +2,11 @@ import server/access_test { Customer }
 import server/scenarios { anonymous }
 import server/two_worlds
 import ./account { joined, signed_in }
+import ./cast { stop_form }
+import ./classes { class_form, offer_class }
 import ./main { play }
 import ./people { invited }
+import ./tour
 
 // This fails if a user can see or change what's another's, or use what's only for staff. It finds
 // each export by itself, and what the app is meant to share is listed here.
@@ -13,6 +16,7 @@ test "each route keeps users apart" with scenarios {
     :shared("/_calls/account/join"),
     :shared("/_calls/reset/*"),
     :shared("/_calls/tour/get"),
+    :shared_input("POST /_calls/classes/offer", "stop_id"),  // Any teacher may choose any stop.
   ])
 }
 
@@ -50,6 +54,10 @@ fn set_up_users(name: Str) -> Customer {
   expect signed_out.post("/_calls/sign_out", "").status() == 204
   ((clerk, _), (leaver, leaver_id)) =
     (invited("clerk-{name}", :circus_teacher), invited("left-{name}", :circus_teacher))
+  month = if name == access_test.names[0] { "04" } else { "05" }
+  _ = admin.send(Server.tour.add_stop(stop_form("Ashby", "{month}-01", "{month}-20")))
+  stop_id = admin.send(Server.tour.add_stop(stop_form("Corfe", "{month}-22", "{month}-28")))
+  _ = offer_class(user, stop_id, class_form("Class of {name}"))
   Customer {
     people: [user],
     staff: [copy admin, copy clerk],  // They may see every user's data.

@@ -6,7 +6,8 @@ import server/saved_state
 import server/store
 import ./post { Post }
 import ./roles { Role }
-import ./route { Route }
+import ./route { Route, Stop }
+import ./timing { Deadlines, Holiday }
 
 // A form shows the message that follows each `where`.
 pub type UserName = Text
@@ -23,14 +24,61 @@ pub data Pupil { nickname: Nickname, age: Age }
 // The owner of every pupil's row.
 pub const circus = "circus"
 
+pub type ClassName = Text
+  where not it.is_blank() and it.char_count() <= 60, "Enter a name of up to 60 characters."
+
+pub type SchoolName = Text
+  where not it.is_blank() and it.char_count() <= 100, "Enter a name of up to 100 characters."
+
+pub type SchoolAddress = Text
+  where not it.is_blank() and it.char_count() <= 300, "Enter an address of up to 300 characters."
+
+pub type Places = Int where 1 <= it <= 30, "Enter a number from 1 to 30."
+pub type About = Text where it.char_count() <= 300, "Keep it to 300 characters."
+
+pub const max_holidays = 20
+
+pub data School { name: SchoolName, address: SchoolAddress }
+
+pub data Class {
+  teacher_id: Text,
+  email: Text,  // the teacher's, so that the circus can check who they are
+  stop_id: Text,
+  name: ClassName,
+  school: School,
+  youngest: Age,
+  oldest: Age,
+  places: Places,
+  holidays: List<Holiday>,
+  about: About,
+} where youngest <= oldest and holidays.size <= max_holidays
+
+pub data ClassIndexes { teacher: store.Index<Text>, stop: store.Index<Text> }
+
+pub ClassIndexes is store.Indexes<Text, Class> {
+  fn add_keys(edit self, _id: Text, class: Class) {
+    @teacher.add(class.teacher_id)
+    @stop.add(class.stop_id)
+  }
+}
+
 pub type State {
   pub names: store.Table<Text, UserName> = store.Table(),  // by user id
   pub pupils: store.Table<Text, Private<Pupil>> = store.Table(),
+  pub classes: store.Table<Text, Class, store.InMemory, ClassIndexes> = store.Table(),
   pub route: Route = Route {},
   pub post: Post = Post {},
 }
 
 pub State is store.Tables
+
+pub fn State.stop_of(self, class: Class) -> Stop {
+  @route.find(class.stop_id) else panic("a class's stop is on the tour")
+}
+
+pub fn State.deadlines_for(self, class: Class) -> Deadlines? {
+  timing.deadlines(@route, @post, class.holidays, @stop_of(class).arrives)
+}
 
 pub const database = saved_state.Database<State>.new()
 
@@ -50,7 +98,7 @@ pub State is saved_state.Stored {
 
   // This runs after every change. If a rule is broken, nothing is saved.
   fn rules(before: State, after: State, edit tx: saved_state.Tx) {
-    State { names, pupils, route, post } = after
+    State { names, pupils, classes, route, post } = after
     is_circus = tx.role >= Role.circus_teacher.rank()
 
     only_own_name = names.all_changes(before.names, (member_id, _, _) => member_id == tx.user_id)
@@ -65,5 +113,33 @@ pub State is saved_state.Stored {
     is_same_tour = route == before.route and post == before.post
     kept_tour = tx.keeps_rule("only the circus changes its tour", is_circus or is_same_tour)
     proved require kept_tour
+
+    only_own_classes = classes.all_changes(before.classes, (_, old_class, new_class) => {
+      (old_class is none
+          or old_class?.teacher_id == tx.user_id
+          or (is_circus and new_class is none))
+        and (new_class is none or new_class?.teacher_id == tx.user_id)
+    })
+
+    kept_classes = tx.keeps_rule(
+      "only its teacher changes a class, though the circus may remove it",
+      only_own_classes,
+    )
+    proved require kept_classes
+  }
+
+  // These are true of all the rows, and are also tested when a new release starts.
+  fn invariants(before: State, after: State, edit checks: saved_state.Checks) {
+    State { classes, route, .. } = after
+    has_stop = classes.all_new_values(
+      before.classes,
+      class => class.stop_id,
+      id => route.find(id) is not none,
+    )
+    stop_is_kept = before.route.stops.all(stop => {
+      route.find(stop.id) is not none or classes.count_by(it => it.stop, stop.id) == 0
+    })
+
+    checks.guard_rule("a class's stop is on the tour", has_stop and stop_is_kept)
   }
 }

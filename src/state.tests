@@ -16,7 +16,23 @@ fn sample_state() -> State {
   var sample = State {}
   sample.pupils.insert("pip", aged(9))
   sample.route = Route { stops: [stop_at("Ash", 0, 30), stop_at("Bray", 40, 50)] }
+  sample.classes.insert("owls", class_of("ann"))
   sample
+}
+
+fn class_of(teacher_id: Str) -> Class {
+  Class {
+    teacher_id,
+    email: "",
+    stop_id: "Bray",
+    name: "Owls",
+    school: School { name: "Hill School", address: "1 Hill Road" },
+    youngest: 8,
+    oldest: 10,
+    places: 2,
+    holidays: [],
+    about: "",
+  }
 }
 
 fn aged(age: Age) -> Private<Pupil> { Private(circus, Pupil { nickname: "Pip", age }) }
@@ -35,5 +51,23 @@ test "only the circus changes its pupils" {
 test "only the circus changes its tour" {
   expect is_allowed("rosa", current => current.post.mailing_days = 9)
   expect not is_allowed("ann", current => current.post.mailing_days = 9)
-  expect not is_allowed("ann", current => current.route = Route {})
+  expect not is_allowed("ann", current => current.route = current.route.without_stop("Ash"))
+}
+
+test "only its teacher changes a class, though the circus may remove it" {
+  changed = Class { ..class_of("ann"), places: 3 }
+  expect is_allowed("ann", current => current.classes.put(each("owls", "new"), changed))
+  expect not is_allowed(
+    each("bo", "rosa"),
+    current => current.classes.put(each("owls", "new"), changed),
+  )
+  expect not is_allowed("bo", current => current.classes.put("owls", class_of("bo")))
+  expect not is_allowed("bo", current => current.classes.remove("owls"))
+  expect is_allowed(each("ann", "rosa"), current => current.classes.remove("owls"))
+}
+
+test "a class's stop is on the tour" {
+  astray = Class { ..class_of("ann"), stop_id: "Zed" }
+  expect not is_allowed("ann", current => current.classes.put("new", astray))
+  expect not is_allowed("rosa", current => current.route = current.route.without_stop("Bray"))
 }

@@ -7,12 +7,18 @@ import ./route { Route }
 // It includes both of its days. The id lets a form tell its rows apart.
 pub data Holiday { id: Int, first: Day, last: Day } where first <= last
 
-pub fn is_holiday(holidays: [Holiday], day: Day) -> Bool {
+fn is_holiday(holidays: [Holiday], day: Day) -> Bool {
   holidays.any(holiday => holiday.first <= day <= holiday.last)
 }
 
 fn is_school_day(holidays: [Holiday], day: Day) -> Bool {
   not is_weekend(day) and not is_holiday(holidays, day)
+}
+
+// Whether holidays leave no school day from `first` to `last`. A weekend alone doesn't count.
+pub fn is_all_holiday(holidays: [Holiday], first: Day, last: Day) -> Bool {
+  (any day in first..=last { is_holiday(holidays, day) })
+    and every day in first..=last { not is_school_day(holidays, day) }
 }
 
 // The latest that each step can happen.

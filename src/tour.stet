@@ -80,6 +80,12 @@ export mutation update_stop(
 export mutation remove_stop(_: Staff, edit db: State, seen: Seen<Visit>) {
   id = seen.value.id
   seen.check_unchanged(Visit(saved_stop(db, id)))
+  if db.classes.count_by(it => it.stop, id) > 0 {
+    fail calls.invalid(
+      "Classes are offered in that town. Take those off the list first, under Classes."
+    )
+  }
+
   db.route = db.route.without_stop(id)
 }
 

@@ -3,6 +3,8 @@
 import calls { CallError }
 import site
 import ./account_screen
+import ./class_form
+import ./classes_screen
 import ./home_screen
 import ./layout { Layout }
 import ./people_screen
