@@ -4,7 +4,7 @@ import calls
 import server/backend { Staff, User }
 import server/private_rows { Private }
 import ./roles { Role }
-import ./state { Class, Pupil, State }
+import ./state { Class, Closure, PairKey, Pairing, Pupil, Side, State }
 
 pub fn is_circus(user: User) -> Bool { user.role >= Role.circus_teacher.rank() }
 
@@ -25,6 +25,21 @@ pub fn pupils(db: State, staff: Staff) -> Map<Text, Pupil> {
   var found = Map<Text, Pupil>()
   for row in db.pupils.all() { found[row.key()] = read_pupil(staff, row.value()) }
   found
+}
+
+// This is the only way for a town teacher to see a pupil.
+pub fn pupil_for(db: State, user: User, class_id: Str, pupil_id: Str) -> Pupil? {
+  // The pupil has to be proposed for a class of their own, or paired with it.
+  claim if result is not none and user.role < 1 {
+    db.pairings.row((class_id, pupil_id)) is not none
+      and db.classes.row(class_id)?.teacher_id == user.id
+  }
+
+  is_theirs =
+    db.pairings.has((class_id, pupil_id)) and db.classes.get(class_id)?.teacher_id == user.id
+  if not is_theirs and not is_circus(user) { return none }
+  stored = try db.pupils.get(pupil_id)
+  stored.read(private_rows.read_as(state.circus))
 }
 
 // ## Classes
@@ -58,5 +73,57 @@ pub fn own_class(db: State, user: User, id: Str) -> Class {
     fail calls.forbidden("Only its own teacher can change a class.")
   }
 
+  found
+}
+
+pub fn class_to_propose_to(db: State, proposer_id: Str, id: Str) -> Class {
+  found = db.classes.get(id) else fail calls.not_found("That class is no longer on the list.")
+  if found.teacher_id == proposer_id {
+    fail calls.forbidden("That's your own class, so another circus teacher has to propose to it.")
+  }
+
+  found
+}
+
+// ## Pairings
+
+// A pairing, and the side of it that the user is on. Only this module can make one.
+pub check Party {
+  pub readonly class_id: Text,
+  pub readonly pupil_id: Text,
+  pub readonly class: Class,
+  pub readonly pairing: Pairing,
+  pub readonly side: Side,
+}
+
+pub fn party(db: State, user: User, class_id: Str, pupil_id: Str) -> Party {
+  claim if succeeds {
+    is_circus(user) or db.classes.row(class_id)?.teacher_id == user.id
+  }
+
+  if db.classes.get(class_id) is some(found)
+      and (is_circus(user) or found.teacher_id == user.id)
+      and db.pairings.get((class_id, pupil_id)) is some(pairing) {
+    return Party { class_id, pupil_id, side: found.side_of(user.id), class: found, pairing }
+  }
+
+  fail calls.not_found("That pairing has been closed.")
+}
+
+// Every pairing that the user has a part in.
+pub fn parties(db: State, user: User) -> List<Party> {
+  var found = List<Party>()
+  for class_id, _ in classes(db, user) {
+    for (_, pupil_id) in db.pairings.all().under(class_id).keys() {
+      found.push(party(db, user, class_id, pupil_id))
+    }
+  }
+
+  found
+}
+
+pub fn closures(db: State, user: User) -> Map<PairKey, Closure> {
+  var found = db.closures.all().to_map()
+  found.retain((_, closure) => is_circus(user) or closure.teacher_id == user.id)
   found
 }

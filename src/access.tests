@@ -5,7 +5,9 @@ import ./account { joined, signed_in }
 import ./cast { stop_form }
 import ./classes { class_form, offer_class }
 import ./main { play }
+import ./pairings { pair_of }
 import ./people { invited }
+import ./pupils { add_pupil }
 import ./tour
 
 // This fails if a user can see or change what's another's, or use what's only for staff. It finds
@@ -39,6 +41,7 @@ test "only staff can tell what a member's email address is" with scenarios {
 const only_for_the_circus: List<Text> = [
   "/_calls/people/*", "/_calls/pupils/*", "/_calls/tour/add_stop", "/_calls/tour/update_stop",
   "/_calls/tour/remove_stop", "/_calls/tour/zones", "/_calls/tour/set_post",
+  "/_calls/pairings/propose",
 ]
 
 // List what a lower role may use after `except`, so that a route that's added later is refused too.
@@ -57,7 +60,10 @@ fn set_up_users(name: Str) -> Customer {
   month = if name == access_test.names[0] { "04" } else { "05" }
   _ = admin.send(Server.tour.add_stop(stop_form("Ashby", "{month}-01", "{month}-20")))
   stop_id = admin.send(Server.tour.add_stop(stop_form("Corfe", "{month}-22", "{month}-28")))
-  _ = offer_class(user, stop_id, class_form("Class of {name}"))
+  class_id = offer_class(user, stop_id, class_form("Class of {name}"))
+  pair = pair_of(admin, class_id, add_pupil(admin, "Pal of {name}", 9))
+  admin.send(Server.pairings.propose(pair))
+  user.send(Server.pairings.approve(pair))
   Customer {
     people: [user],
     staff: [copy admin, copy clerk],  // They may see every user's data.

@@ -4,7 +4,8 @@ import server/backend { Now, Tx, User }
 import ../share/days { Day, TypedDate, date_of }
 import ./access
 import ./account
-import ./state { About, Age, Class, ClassName, Places, School, SchoolAddress, SchoolName, State }
+import ./closing
+import ./state { Note, Age, Class, ClassName, Places, School, SchoolAddress, SchoolName, State }
 import ./timing { Deadlines, Holiday }
 import ./tour { Visit }
 
@@ -21,7 +22,7 @@ pub data ClassForm {
   oldest: Age,
   places: Places = 2,
   holidays: List<HolidayForm> = [],
-  about: About = "",
+  about: Note = "",
 }
 
 fn ClassForm.new(class: Class) -> ClassForm {
@@ -105,14 +106,18 @@ export mutation offer(
 export mutation update(user: User, edit db: State, id: Text, change: Edit<ClassForm>) -> ClassForm {
   saved = access.own_class(db, user, id)
   details = change.over(ClassForm(saved))
+  if details.places < db.pairings.count_under(id) {
+    fail calls.invalid("The class has more pairings than that. Close one first.", field: "places")
+  }
+
   db.classes.put(id, class_from(details, saved.teacher_id, saved.email, saved.stop_id))
   details
 }
 
-export mutation remove(user: User, edit db: State, seen: Seen<Offer>) {
+export mutation remove(user: User, edit db: State, edit tx: Tx, seen: Seen<Offer>) {
   id = seen.value.id
   seen.check_unchanged(Offer(db, id, access.class(db, user, id)))
-  db.classes.remove(id)
+  closing.remove_class(edit db, edit tx, id)
 }
 
 fn class_from(details: ClassForm, teacher_id: Str, email: Str, stop_id: Str) -> Class {

@@ -17,8 +17,12 @@ import ./people
 import ./routes
 import ./state { database }
 
-// Only this function can look inside a pupil's row.
-claim never uses private_rows.read_as except [access.read_pupil]
+// Only these can look inside a pupil's row. The rules show nothing of what they read.
+claim never uses private_rows.read_as except [
+  access.read_pupil,
+  access.pupil_for,
+  state.State.rules,
+]
 
 fn main() {
   system.private_file_modes()  // so that this machine's other users can't read what it saves

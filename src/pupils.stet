@@ -5,6 +5,7 @@ import unicode
 import server/backend { Staff, Tx }
 import server/private_rows { Private }
 import ./access
+import ./closing
 import ./state { Age, Nickname, Pupil, State }
 
 // What a teacher is shown of a pupil.
@@ -32,10 +33,10 @@ export mutation update(staff: Staff, edit db: State, id: Text, change: Edit<Prof
   profile
 }
 
-export mutation remove(staff: Staff, edit db: State, seen: Seen<ListedPupil>) {
+export mutation remove(staff: Staff, edit db: State, edit tx: Tx, seen: Seen<ListedPupil>) {
   id = seen.value.id
   seen.check_unchanged(ListedPupil { id, pupil: Profile(access.pupil(db, staff, id)) })
-  db.pupils.remove(id)
+  closing.remove_pupil(edit db, edit tx, id)
 }
 
 fn save(edit db: State, staff: Staff, id: Str, profile: Profile) {

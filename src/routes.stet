@@ -4,6 +4,8 @@ import server/http
 import ./account
 import ./account_mail
 import ./classes
+import ./closing
+import ./pairings
 import ./people
 import ./pupils
 import ./reset
@@ -25,6 +27,8 @@ pub fn add(edit router: backend.Router) {
   reset.add_routes(edit router)
   tour.add_routes(edit router)
   classes.add_routes(edit router)
+  pairings.add_routes(edit router)
+  closing.add_routes(edit router)
   backend.add_sign_out(edit router, database)
   router.background(() => account_mail.send_codes(database))
   router.background(() => account_mail.send_links(database))

@@ -4,6 +4,7 @@ import server/members
 import server/private_rows { Private }
 import server/saved_state
 import server/store
+import ../share/days { Day }
 import ./post { Post }
 import ./roles { Role }
 import ./route { Route, Stop }
@@ -34,7 +35,7 @@ pub type SchoolAddress = Text
   where not it.is_blank() and it.char_count() <= 300, "Enter an address of up to 300 characters."
 
 pub type Places = Int where 1 <= it <= 30, "Enter a number from 1 to 30."
-pub type About = Text where it.char_count() <= 300, "Keep it to 300 characters."
+pub type Note = Text where it.char_count() <= 300, "Keep it to 300 characters."
 
 pub const max_holidays = 20
 
@@ -50,7 +51,7 @@ pub data Class {
   oldest: Age,
   places: Places,
   holidays: List<Holiday>,
-  about: About,
+  about: Note,
 } where youngest <= oldest and holidays.size <= max_holidays
 
 pub data ClassIndexes { teacher: store.Index<Text>, stop: store.Index<Text> }
@@ -62,10 +63,40 @@ pub ClassIndexes is store.Indexes<Text, Class> {
   }
 }
 
+pub type Side = circus | town
+
+// A class's own teacher is always on the town's side, even if they later join the circus. So nobody
+// can approve for both.
+pub fn Class.side_of(self, user_id: Str) -> Side {
+  if @teacher_id == user_id { :town } else { :circus }
+}
+
+// A class's id and a pupil's.
+pub type PairKey = (Text, Text)
+
+// The circus's approval is of a particular school, so it lapses if the class's school changes.
+pub data Pairing {
+  proposer_id: Text,
+  proposer_email: Text,
+  approved_school: School,
+  is_accepted: Bool = false,  // by the town teacher
+}
+
+pub data PairingIndexes { pupil: store.Index<Text> }
+
+pub PairingIndexes is store.Indexes<PairKey, Pairing> {
+  fn add_keys(edit self, key: PairKey, _pairing: Pairing) { @pupil.add(key.1) }
+}
+
+// It has the class's name and teacher, since the class may have been removed.
+pub data Closure { teacher_id: Text, class_name: Text, by: Side, on: Day, note: Note }
+
 pub type State {
   pub names: store.Table<Text, UserName> = store.Table(),  // by user id
   pub pupils: store.Table<Text, Private<Pupil>> = store.Table(),
   pub classes: store.Table<Text, Class, store.InMemory, ClassIndexes> = store.Table(),
+  pub pairings: store.Table<PairKey, Pairing, store.InMemory, PairingIndexes> = store.Table(),
+  pub closures: store.Table<PairKey, Closure> = store.Table(),
   pub route: Route = Route {},
   pub post: Post = Post {},
 }
@@ -78,6 +109,14 @@ pub fn State.stop_of(self, class: Class) -> Stop {
 
 pub fn State.deadlines_for(self, class: Class) -> Deadlines? {
   timing.deadlines(@route, @post, class.holidays, @stop_of(class).arrives)
+}
+
+pub type Obstacle = age | time
+
+// Returns why a pupil of this age can't start writing to the class today, or none if they can.
+pub fn State.obstacle(self, class: Class, age: Int, today: Day) -> Obstacle? {
+  if age < class.youngest or age > class.oldest { return :age }
+  if @deadlines_for(class) is some(by) and today <= by.mail_letter { none } else { :time }
 }
 
 pub const database = saved_state.Database<State>.new()
@@ -98,7 +137,7 @@ pub State is saved_state.Stored {
 
   // This runs after every change. If a rule is broken, nothing is saved.
   fn rules(before: State, after: State, edit tx: saved_state.Tx) {
-    State { names, pupils, classes, route, post } = after
+    State { names, pupils, classes, pairings, closures: _, route, post } = after
     is_circus = tx.role >= Role.circus_teacher.rank()
 
     only_own_name = names.all_changes(before.names, (member_id, _, _) => member_id == tx.user_id)
@@ -126,11 +165,51 @@ pub State is saved_state.Stored {
       only_own_classes,
     )
     proved require kept_classes
+
+    circus_approves = pairings.all_changes(before.pairings, ((class_id, _), was, now) => {
+      school = now?.approved_school else return true
+      class = classes.get(class_id) else return false
+      was?.approved_school == school
+        or (is_circus and class.teacher_id != tx.user_id and class.school == school)
+    })
+
+    kept_circus_approves =
+      tx.keeps_rule("only a circus teacher approves for the circus", circus_approves)
+    proved require kept_circus_approves
+
+    town_approves = pairings.all_changes(before.pairings, ((class_id, _), was, now) => {
+      now?.is_accepted != true
+        or was?.is_accepted == true
+        or classes.get(class_id)?.teacher_id == tx.user_id
+    })
+
+    kept_town_approves = tx.keeps_rule("only a class's teacher accepts for it", town_approves)
+    proved require kept_town_approves
+
+    only_own_closings = pairings.all_changes(before.pairings, ((class_id, _), _, _) => {
+      is_circus or before.classes.get(class_id)?.teacher_id == tx.user_id
+    })
+
+    kept_own_closings =
+      tx.keeps_rule("only its teachers change or close a pairing", only_own_closings)
+    proved require kept_own_closings
+
+    is_good_match = pairings.all_changes(before.pairings, ((class_id, pupil_id), was, now) => {
+      if now is none or was?.is_accepted == now?.is_accepted { return true }
+      class = classes.get(class_id) else return false
+      stored = pupils.get(pupil_id) else return false
+      pupil = stored.read(private_rows.read_as(circus)) else return false
+      before.obstacle(class, pupil.age, post.today(tx.now)) is none
+    })
+
+    kept_good_match =
+      tx.keeps_rule("a pairing needs the right age, and time to write", is_good_match)
+    proved require kept_good_match
   }
 
   // These are true of all the rows, and are also tested when a new release starts.
   fn invariants(before: State, after: State, edit checks: saved_state.Checks) {
-    State { classes, route, .. } = after
+    State { pupils, classes, pairings, route, .. } = after
     has_stop = classes.all_new_values(
       before.classes,
       class => class.stop_id,
@@ -141,5 +220,24 @@ pub State is saved_state.Stored {
     })
 
     checks.guard_rule("a class's stop is on the tour", has_stop and stop_is_kept)
+
+    within_places = pairings.all_changes(before.pairings, ((id, _), _, _) => after.has_room(id))
+      and classes.all_changes(before.classes, (id, _, _) => after.has_room(id))
+    checks.guard_rule("a class has no more pairings than places", within_places)
+
+    has_pupil = pairings.all_changes(
+      before.pairings,
+      ((_, id), _, now) => now is none or pupils.has(id),
+    )
+      and pupils.all_changes(before.pupils, (id, _, now) => {
+        now is not none or pairings.count_by(it => it.pupil, id) == 0
+      })
+
+    checks.guard_rule("a pairing's pupil is on the list", has_pupil)
   }
+}
+
+// A class that has been removed has no places.
+fn State.has_room(self, class_id: Str) -> Bool {
+  @pairings.count_under(class_id) <= (@classes.get(class_id)?.places else 0)
 }

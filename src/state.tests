@@ -4,9 +4,13 @@ import ./route { stop_at }
 
 // Returns whether the rules let this user make this edit. Rosa is the circus teacher.
 fn is_allowed(user_id: Str, make_edit: fn(edit State)) -> Bool {
-  before = sample_state()
+  is_allowed_from(sample_state(), user_id, 0, make_edit)
+}
+
+fn is_allowed_from(before: State, user_id: Str, today: Day, make_edit: fn(edit State)) -> Bool {
+  now = Moment.epoch() + 24h * today
   role: Role = if user_id == "rosa" { :circus_teacher } else { :town_teacher }
-  var after = copy before, tx = saved_state.fake_tx(user_id, Moment.epoch(), role.rank())
+  var after = copy before, tx = saved_state.fake_tx(user_id, now, role.rank())
   make_edit(edit after)
   saved_state.run_rules(before, after, edit tx)
   tx.broken_rule is none
@@ -70,4 +74,75 @@ test "a class's stop is on the tour" {
   astray = Class { ..class_of("ann"), stop_id: "Zed" }
   expect not is_allowed("ann", current => current.classes.put("new", astray))
   expect not is_allowed("rosa", current => current.route = current.route.without_stop("Bray"))
+}
+
+// ## Pairings
+// The Owls' first letter has to be mailed by day 17, for a reply that they write on days 21, 22
+// and 25.
+
+fn pairing(is_accepted: Bool = false) -> Pairing {
+  school = class_of("ann").school
+  Pairing { proposer_id: "rosa", proposer_email: "", approved_school: school, is_accepted }
+}
+
+fn with_proposal() -> State {
+  var sample = sample_state()
+  sample.pairings.insert(("owls", "pip"), pairing())
+  sample
+}
+
+fn propose(edit current: State) { current.pairings.put(("owls", "pip"), pairing()) }
+fn accept(edit current: State) { current.pairings.put(("owls", "pip"), pairing(true)) }
+
+test "only a circus teacher approves for the circus" {
+  expect is_allowed("rosa", propose) and not is_allowed("ann", propose)
+
+  var her_own = sample_state()
+  her_own.classes.put("owls", class_of("rosa"))
+  expect not is_allowed_from(her_own, "rosa", 0, propose)
+
+  var lapsed = with_proposal()
+  _ = lapsed.pairings.update(("owls", "pip"), row => { row.approved_school.address = "Elsewhere" })
+  expect is_allowed_from(lapsed, "rosa", 0, propose)
+    and not is_allowed_from(lapsed, "ann", 0, propose)
+}
+
+test "only a class's teacher accepts for it" {
+  expect is_allowed_from(with_proposal(), "ann", 0, accept)
+  expect not is_allowed_from(with_proposal(), each("rosa", "bo"), 0, accept)
+  expect not is_allowed(each("rosa", "ann"), accept)
+}
+
+test "only its teachers change or close a pairing" {
+  for user_id in ["ann", "rosa", "bo"] {
+    expect is_allowed_from(
+      with_proposal(),
+      user_id,
+      0,
+      current => current.pairings.remove(("owls", "pip")),
+    ) == (user_id != "bo")
+  }
+}
+
+test "a pairing needs the right age, and time to write" {
+  expect is_allowed_from(sample_state(), "rosa", 17, propose)
+  expect not is_allowed_from(sample_state(), "rosa", 18, propose)
+  expect not is_allowed_from(with_proposal(), "ann", 18, accept)
+
+  var wrong_age = sample_state()
+  wrong_age.pupils.put("pip", aged(each(7, 11)))
+  expect not is_allowed_from(wrong_age, "rosa", 0, propose)
+}
+
+test "a class has no more pairings than places" {
+  var full = sample_state()
+  full.pupils.insert("dot", aged(9))
+  full.pairings.insert(("owls", "dot"), pairing())
+  full.classes.put("owls", Class { ..class_of("ann"), places: 1 })
+  expect not is_allowed_from(full, "rosa", 0, propose)
+  expect not is_allowed_from(full, "ann", 0, current => current.classes.remove("owls"))
+}
+
+test "a pairing's pupil is on the list" {
+  expect not is_allowed_from(with_proposal(), "rosa", 0, current => current.pupils.remove("pip"))
 }

@@ -1,0 +1,49 @@
+// Closing a pairing removes it, so the town teacher no longer sees the pupil. It leaves a closure,
+// which tells both teachers what happened and keeps the pair from being suggested again.
+import server/backend { Now, Tx, User }
+import ../share/days { Day }
+import ./access
+import ./state { Closure, Note, Side, State }
+
+const days_listed = 30
+
+pub data ListedClosure { nickname: Text?, class_name: Text, by: Side, on: Day, note: Text }
+
+// Gives the newest first.
+export query recent(user: User, now: Now, db: State) -> List<ListedClosure> {
+  since = db.post.today(now) - days_listed
+  var listed = List<ListedClosure>()
+  for (class_id, pupil_id), closure in access.closures(db, user) {
+    if closure.on < since { continue }
+    Closure { class_name, by, on, note, .. } = closure
+    nickname = access.pupil_for(db, user, class_id, pupil_id).map(pupil => Text(pupil.nickname))
+    listed.push(ListedClosure { nickname, class_name, by, on, note })
+  }
+
+  listed.sorted_by(closure => -closure.on)
+}
+
+pub fn close_pairing(edit db: State, edit tx: Tx, class_id: Str, pupil_id: Str, note: Note) {
+  class = db.classes.get(class_id) else panic("a pairing's class exists")
+  by = class.side_of(tx.user_id)
+  on = db.post.today(tx.now)
+  closure = Closure { teacher_id: class.teacher_id, class_name: class.name, by, on, note }
+  db.pairings.remove((class_id, pupil_id))
+  db.closures.put((class_id, pupil_id), closure)
+}
+
+pub fn remove_class(edit db: State, edit tx: Tx, class_id: Str) {
+  for (_, pupil_id) in db.pairings.all().under(class_id).keys() {
+    close_pairing(edit db, edit tx, class_id, pupil_id, "The class was taken off the list.")
+  }
+
+  db.classes.remove(class_id)
+}
+
+pub fn remove_pupil(edit db: State, edit tx: Tx, pupil_id: Str) {
+  for (class_id, _) in db.pairings.all_with_key(it => it.pupil, pupil_id).keys() {
+    close_pairing(edit db, edit tx, class_id, pupil_id, "The pupil is no longer taking part.")
+  }
+
+  db.pupils.remove(pupil_id)
+}

@@ -1,0 +1,138 @@
+// A pairing of a pupil with a class, from its proposal until either teacher closes it.
+import calls { Seen }
+import server/backend { Now, Staff, Tx, User }
+import ../share/days { Day }
+import ./access { Party }
+import ./account
+import ./classes { ListedClass, Offer }
+import ./closing
+import ./pupils { ListedPupil, Profile }
+import ./state { Note, Obstacle, Pairing, Side, State }
+
+// What a teacher is looking at when they approve. If any of it has changed, they're asked again.
+pub data Pair { pupil: ListedPupil, offer: Offer }
+
+pub data Approvals { circus: Bool, town: Bool }
+
+pub data ListedPairing {
+  key id: Text,
+  pupil: ListedPupil,
+  class: ListedClass,
+  circus_teacher: Text,
+  circus_email: Text,
+  side: Side,  // the reader's
+  approvals: Approvals,
+  obstacle: Text?,        // why a proposal can no longer be accepted
+  earlier_school: Text?,  // the one that the circus approved, if it has changed since
+}
+
+pub fn ListedPairing.new(db: State, user: User, party: Party, today: Day) -> ListedPairing {
+  (class, pairing, pupil) = (party.class, party.pairing, pupil_of(db, user, party))
+  (approvals, school) = (approvals_of(party), pairing.approved_school)
+  obstacle = if approvals.town { none } else { db.obstacle(class, pupil.pupil.age, today) }
+  ListedPairing {
+    id: "{party.class_id}/{party.pupil_id}",
+    pupil,
+    class: ListedClass(db, user.id, party.class_id, class),
+    circus_teacher: account.name_of(db, pairing.proposer_id),
+    circus_email: pairing.proposer_email,
+    side: party.side,
+    approvals,
+    obstacle: obstacle.map(found => Text(explain(found))),
+    earlier_school: if approvals.circus { none } else { "{school.name}, {school.address}" },
+  }
+}
+
+fn approvals_of(party: Party) -> Approvals {
+  Approvals {
+    circus: party.pairing.approved_school == party.class.school,
+    town: party.pairing.is_accepted,
+  }
+}
+
+fn pupil_of(db: State, user: User, party: Party) -> ListedPupil {
+  pupil = access.pupil_for(db, user, party.class_id, party.pupil_id)
+    else panic("both teachers may see a pairing's pupil")
+  ListedPupil { id: party.pupil_id, pupil: Profile(pupil) }
+}
+
+table explain(obstacle: Obstacle) -> Str {
+  :age  => "The pupil's age isn't in the class's range."
+  :time => "There isn't time for a letter and a reply before the circus arrives."
+}
+
+pub data Pairings { today: Day, listed: List<ListedPairing> }
+
+// Gives them in the order that they'll meet.
+export query list(user: User, now: Now, db: State) -> Pairings {
+  today = db.post.today(now)
+  var listed = access.parties(db, user).map(party => ListedPairing(db, user, party, today))
+  listed.sort_by(pairing => pairing.class.offer.visit.arrives)
+  Pairings { today, listed }
+}
+
+// Proposing is the circus teacher's approval.
+export mutation propose(staff: Staff, edit db: State, edit tx: Tx, seen: Seen<Pair>) {
+  (class_id, pupil_id) = (seen.value.offer.id, seen.value.pupil.id)
+  class = access.class_to_propose_to(db, tx.user_id, class_id)
+  pupil = access.pupil(db, staff, pupil_id)
+  seen.check_unchanged(Pair {
+    pupil: ListedPupil { id: pupil_id, pupil: Profile(pupil) },
+    offer: Offer(db, class_id, class),
+  })
+
+  if db.pairings.has((class_id, pupil_id)) {
+    fail calls.invalid("{pupil.nickname} has already been proposed to {class.name}.")
+  }
+
+  if db.pairings.count_under(class_id) >= class.places {
+    fail calls.invalid("{class.name} has no places left.")
+  }
+
+  if db.obstacle(class, pupil.age, db.post.today(tx.now)) is some(found) {
+    fail calls.invalid(explain(found))
+  }
+
+  proposer_email = tx.members.get(staff.id)?.name else fail calls.refusal(:signed_out)
+  pairing = Pairing { proposer_id: staff.id, proposer_email, approved_school: class.school }
+  db.pairings.insert((class_id, pupil_id), pairing)
+  db.closures.remove((class_id, pupil_id))
+}
+
+// The town teacher accepts a proposal, or the circus teacher approves a school that has changed.
+export mutation approve(user: User, edit db: State, edit tx: Tx, seen: Seen<Pair>) {
+  party = access.party(db, user, seen.value.offer.id, seen.value.pupil.id)
+  pupil = pupil_of(db, user, party)
+  seen.check_unchanged(Pair { pupil, offer: Offer(db, party.class_id, party.class) })
+
+  var pairing = party.pairing
+  match party.side {
+    :circus => pairing.approved_school = party.class.school
+    :town if pairing.is_accepted => return
+    :town => {
+      if db.obstacle(party.class, pupil.pupil.age, db.post.today(tx.now)) is some(found) {
+        fail calls.invalid(explain(found))
+      }
+
+      pairing.is_accepted = true
+    }
+  }
+
+  db.pairings.put((party.class_id, party.pupil_id), pairing)
+}
+
+// Declines, withdraws or ends a pairing. Someone who meant to withdraw a proposal is asked again if
+// it has been accepted meanwhile.
+export mutation close(
+  user: User,
+  edit db: State,
+  edit tx: Tx,
+  class_id: Text,
+  pupil_id: Text,
+  seen: Seen<Approvals>,
+  note: Note,
+) {
+  party = access.party(db, user, class_id, pupil_id)
+  seen.check_unchanged(approvals_of(party))
+  closing.close_pairing(edit db, edit tx, class_id, pupil_id, note)
+}

@@ -1,0 +1,219 @@
+// Pairings, by the calls that the page would make, or that anyone could.
+import calls { Edit, ExportCall }
+import tasks
+import server/scenarios { TestClient, kill, start, wait }
+import ./account { joined, signed_in }
+import ./cast { Stops, add_tour, stop_form }
+import ./classes { change_class, class_form, holiday, offer_class }
+import ./main { play }
+import ./people { invited }
+import ./pupils { add_pupil }
+import ./tour
+
+with scenarios
+
+// Rosa teaches Pip, who is 9, at the circus. Ann teaches the Owls in Dunmore, who are 8 to 10 and
+// have two places. Their first letter has to be mailed by March 15.
+pub data Setting { rosa: TestClient, ann: TestClient, stops: Stops, owls: Text, pip: Text }
+
+pub fn set_up() -> Setting {
+  (rosa, ann) = (signed_in("admin"), joined("ann"))
+  stops = add_tour(rosa)
+  owls = offer_class(ann, stops.dunmore, class_form("Owls"))
+  Setting { pip: add_pupil(rosa, "Pip", 9), rosa, ann, stops, owls }
+}
+
+// The pair as the circus teacher sees it now.
+pub fn pair_of(circus: TestClient, class_id: Str, pupil_id: Str) -> Seen<Pair> {
+  class = circus.send(Server.classes.list()).listed.first_where(it => it.offer.id == class_id)
+    else panic("no such class")
+  pupil = circus.send(Server.pupils.list()).first_where(it => it.id == pupil_id)
+    else panic("no such pupil")
+  Seen.of(Pair { pupil, offer: class.offer })
+}
+
+pub fn Setting.proposal(self, pupil_id: Str) -> ExportCall<()> {
+  Server.pairings.propose(pair_of(@rosa, @owls, pupil_id))
+}
+
+pub fn Setting.approval(self) -> ExportCall<()> {
+  Server.pairings.approve(pair_of(@rosa, @owls, @pip))
+}
+
+pub fn Setting.closing(self, note: Str = "") -> ExportCall<()> {
+  Server.pairings.close(@owls, @pip, Seen.of(approvals(@rosa)[0]), note)
+}
+
+pub fn proposed() -> Setting {
+  scene = set_up()
+  scene.rosa.send(scene.proposal(scene.pip))
+  scene
+}
+
+pub fn agreed() -> Setting {
+  scene = proposed()
+  scene.ann.send(scene.approval())
+  scene
+}
+
+fn approvals(teacher: TestClient) -> List<Approvals> {
+  teacher.send(Server.pairings.list()).listed.map(pairing => pairing.approvals)
+}
+
+test "each teacher can only approve for their own side" {
+  play(() => {
+    scene = proposed()
+    scene.rosa.send(scene.approval())
+    expect joined("bo").send(scene.approval()) fails e and e.kind is :not_found
+    expect scene.ann.send(scene.proposal(scene.pip)) fails e and e.kind is :forbidden
+    expect approvals(scene.ann) == [Approvals { circus: true, town: false }]
+    scene.ann.send(scene.approval())
+    expect approvals(scene.rosa) == [Approvals { circus: true, town: true }]
+  })
+}
+
+test "a town teacher who joins the circus can't approve for both sides" {
+  play(() => {
+    (scene, (bo, bo_id)) = (set_up(), invited("bo"))
+    foxes = offer_class(bo, scene.stops.dunmore, class_form("Foxes"))
+    scene.rosa.send(Server.people.set_role(bo_id, :circus_teacher))
+    expect bo.send(Server.pairings.propose(pair_of(bo, foxes, scene.pip))) fails e
+      and e.message.contains("your own class")
+  })
+}
+
+test "a pupil is proposed once, and only within the class's ages" {
+  play(() => {
+    scene = proposed()
+    expect scene.rosa.send(scene.proposal(scene.pip)) fails e and e.message.contains("already")
+    expect scene.rosa.send(scene.proposal(add_pupil(scene.rosa, "Bean", each(7, 11)))) fails e
+      and e.message.contains("age isn't in the class's range")
+    scene.rosa.send(scene.proposal(add_pupil(scene.rosa, "Dot", each(8, 10))))
+  })
+}
+
+test "a pairing can begin on the day of its deadline, and not on the day after" {
+  play(() => {
+    scene = set_up()
+    wait(24h * 14)
+    scene.rosa.send(scene.proposal(scene.pip))
+    wait(24h)
+    for (teacher, call) in [
+      (copy scene.ann, scene.approval()),
+      (copy scene.rosa, scene.proposal(add_pupil(scene.rosa, "Dot", 9))),
+    ] {
+      expect teacher.send(call) fails e and e.message.contains("There isn't time")
+    }
+  })
+}
+
+test "an approval is refused if the class, the pupil or the visit changed after it was shown" {
+  play(() => {
+    scene = proposed()
+    (stale_approval, stale_proposal) =
+      (scene.approval(), scene.proposal(add_pupil(scene.rosa, "Dot", 9)))
+    (was, now) = (stop_form("Dunmore", "04-01", "04-11"), stop_form("Dunmore", "04-02", "04-11"))
+    if each(true, false) {
+      _ = scene.rosa.send(Server.tour.update_stop(scene.stops.dunmore, Edit.of(was, now)))
+    } else {
+      change_class(scene.ann, scene.owls, class => class.address = "2 Other Street")
+    }
+
+    expect scene.ann.send(stale_approval) fails e and e.code == "changed_elsewhere"
+    expect scene.rosa.send(stale_proposal) fails e and e.code == "changed_elsewhere"
+
+    (before_birthday, pip) = (scene.approval(), Profile { nickname: "Pip", age: 9 })
+    _ = scene.rosa.send(Server.pupils.update(scene.pip, Edit.of(pip, Profile { ..pip, age: 10 })))
+    expect scene.ann.send(before_birthday) fails e and e.code == "changed_elsewhere"
+  })
+}
+
+test "a holiday that's added after the proposal can leave no time to accept it" {
+  play(() => {
+    scene = proposed()
+    change_class(scene.ann, scene.owls, class => class.holidays = [holiday("03-01", "03-22")])
+    expect scene.ann.send(scene.approval()) fails e and e.message.contains("There isn't time")
+  })
+}
+
+test "a new address needs the circus's approval again, and other edits don't" {
+  play(() => {
+    scene = agreed()
+    change_class(scene.ann, scene.owls, class => class.about = "We like ponies.")
+    expect approvals(scene.rosa)[0].circus
+    change_class(scene.ann, scene.owls, class => class.address = "2 Other Street")
+    scene.ann.send(scene.approval())
+    expect approvals(scene.rosa) == [Approvals { circus: false, town: true }]
+    scene.rosa.send(scene.approval())
+    expect approvals(scene.rosa) == [Approvals { circus: true, town: true }]
+  })
+}
+
+test "five proposals race for two places, which can't then be taken away" {
+  play(() => {
+    scene = set_up()
+    proposals =
+      ["A", "B", "C", "D", "E"].map(name => scene.proposal(add_pupil(scene.rosa, name, 9)))
+    simulate(only: [], () => {
+      replies = tasks.map_index(proposals.size, i => scene.rosa.post_call(proposals[i]))
+      expect replies.count(reply => reply.status() == 200) == 2
+      expect replies.count(reply => reply.contains("no places left")) == 3
+    })
+
+    expect change_class(scene.ann, scene.owls, class => class.places = 1) fails e
+      and e.message.contains("Close one first")
+  })
+}
+
+test "if one teacher accepts as the other withdraws, just one of them succeeds" {
+  play(() => {
+    scene = proposed()
+    racing = [(copy scene.ann, scene.approval()), (copy scene.rosa, scene.closing())]
+    simulate(only: [], () => {
+      went_through = tasks.map_index(2, i => racing[i].0.post_call(racing[i].1).status() == 200)
+      expect went_through[0] != went_through[1]
+      expect approvals(scene.ann).size == if went_through[0] { 1 } else { 0 }
+    })
+  })
+}
+
+test "however a pairing is closed, the town teacher is told and no longer sees the pupil" {
+  play(() => {
+    scene = agreed()
+    pair = pair_of(scene.rosa, scene.owls, scene.pip).value
+    expect joined("bo").send(scene.closing()) fails e and e.kind is :not_found
+    (teacher, call, side) = each(
+      (copy scene.ann, scene.closing(), Side.town),
+      (copy scene.rosa, scene.closing(), Side.circus),
+      (copy scene.rosa, Server.pupils.remove(Seen.of(pair.pupil)), Side.circus),
+      (copy scene.ann, Server.classes.remove(Seen.of(pair.offer)), Side.town),
+    )
+    teacher.send(call)
+    expect approvals(scene.ann).is_empty() and approvals(scene.rosa).is_empty()
+    expect scene.ann.send(Server.closing.recent()).map(it => (it.by, it.nickname)) == [(side, none)]
+    expect scene.ann.send(Server.pairings.approve(Seen.of(pair))) fails e and e.kind is :not_found
+  })
+}
+
+test "a pair that's proposed again needs the town teacher's approval again" {
+  play(() => {
+    scene = agreed()
+    scene.ann.send(scene.closing())
+    scene.rosa.send(scene.proposal(scene.pip))
+    expect approvals(scene.ann) == [Approvals { circus: true, town: false }]
+    expect scene.ann.send(Server.closing.recent()).is_empty()
+  })
+}
+
+test "a proposal that's sent again after a crash is saved once" {
+  play(() => {
+    scene = set_up()
+    (same_call, proposal) =
+      (scene.rosa.with_header("idempotency-key", "k"), scene.proposal(scene.pip))
+    _ = simulate(() => same_call.post_call(proposal))
+    kill()
+    start([])
+    same_call.send(proposal)
+    expect approvals(scene.ann) == [Approvals { circus: true, town: false }]
+  })
+}
