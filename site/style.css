@@ -78,6 +78,19 @@ details > .cards { margin-top: 1rem }
 .time-left { font-weight: 600 }
 .time-left.danger { font-weight: normal }
 
+/* Pairings */
+.stage { --gap: .75rem; margin-top: .5rem }
+.cards > .pairing-card { display: flex; flex-direction: column }
+.pairing-card.needs-you { border-color: var(--primary); box-shadow: 0 0 0 1px var(--primary) }
+.card-buttons { margin-top: auto; padding-top: .25rem }
+.closures { overflow-wrap: anywhere }
+.first-steps { display: grid; gap: 1.25rem; max-width: 42rem; margin: 0; list-style: none }
+.first-steps li { display: flex; gap: .9rem; margin: 0 }
+.first-steps li > div { display: grid; justify-items: start; font-size: 1.05rem; font-weight: 600 }
+.first-steps small { font-size: .9rem; font-weight: normal; color: var(--muted-foreground) }
+.first-steps svg { flex: none; width: 1.5rem; height: 1.5rem; color: var(--gold) }
+.first-steps .done svg { color: var(--success) }
+
 /* Signing in */
 .welcome { display: grid; grid-template-columns: repeat(auto-fit, minmax(min(20rem, 100%), 1fr)); align-items: center; gap: 3rem; max-width: 60rem; min-height: 85dvh; margin-inline: auto; padding: 2rem 1.25rem }
 .welcome h1 { font-size: 2.6rem; line-height: 1.1 }

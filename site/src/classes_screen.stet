@@ -87,7 +87,8 @@ view RemoveClassButton(offer: Offer) {
     aria-label="Remove {offer.details.name}"
     on.click={
       question = "Take {offer.details.name} off the list?"
-      if await dialog.confirm(question, accept: "Remove", is_destructive: true) {
+      detail = "Any pairings that it has will be closed."
+      if await dialog.confirm(question, detail, accept: "Remove", is_destructive: true) {
         await Server.classes.remove(@decision.seen)
       }
     }

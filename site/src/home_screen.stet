@@ -1,7 +1,85 @@
-// The first screen.
+// The first screen: a teacher's pairings, beginning with those that need an answer.
+import icons { Icon }
+import ../../share/days { Day }
+import ../../src/account
+import ../../src/closing { ListedClosure }
+import ../../src/pairings { ListedPairing }
+import ./dates { day_label, short_day, span_label }
+import ./first_steps { FirstSteps }
 import ./layout { Shell }
+import ./pairing_parts {
+  ApproveButton, CloseButton, CloseDialog, Holdup, Stage, stage_of, title_of,
+}
 
 view HomeScreen() at "/" in Shell {
+  live found = await Server.pairings.list()
+  live closures = await Server.closing.recent()
+  live is_circus = await Server.account.is_circus()
+  var closing_id: Text? = none
+
   <title>"Pen pals"</title>
-  <h1>"Pen pals"</h1>
+  <header>
+    <hgroup><h1>"Pen pals"</h1><p>"Today is {day_label(@found.today)}."</p></hgroup>
+  </header>
+  if @found.listed.is_empty() { <FirstSteps is_circus={@is_circus}/> }
+  for stage in Stage.all key stage {
+    here = @found.listed.filter(pairing => stage_of(pairing, @found.today) == stage)
+    if here.is_empty() { continue }
+    <div class="stack stage" data-stage={stage.name}>
+      <h2>{stage.heading}</h2>
+      <div class="cards">
+        for pairing in here {
+          <PairingCard pairing={pairing} today={@found.today} on.close={@closing_id = pairing.id}/>
+        }
+      </div>
+    </div>
+  }
+  if not @closures.is_empty() { <Closures closures={@closures}/> }
+  if @found.listed.first_where(pairing => pairing.id == @closing_id) is some(pairing) {
+    <CloseDialog pairing={pairing} on.cancel={@closing_id = none} on.closed={@closing_id = none}/>
+  }
+}
+
+view PairingCard(pairing: ListedPairing, today: Day, on.close) {
+  live visit = pairing.class.offer.visit
+  live stage = stage_of(pairing, today)
+
+  <article class="card stack pairing-card" class.needs-you={@stage is :yours_to_answer}>
+    <div class="card-title">
+      <hgroup>
+        <h3>{title_of(pairing)}</h3>
+        <p>"Age {pairing.pupil.pupil.age} · {pairing.class.offer.details.school}"</p>
+      </hgroup>
+    </div>
+    <ul class="icon-list">
+      <li>
+        <Icon name={icons.tent}/>
+        "In {@visit.town} {span_label(@visit.arrives, @visit.leaves, today)}"
+      </li>
+    </ul>
+    <Holdup pairing={pairing} today={today}/>
+    <div class="row card-buttons">
+      if @stage is :yours_to_answer { <ApproveButton pairing={pairing}/> }
+      if @stage is not (:agreed | :met) { <CloseButton pairing={pairing} on.start={on.close()}/> }
+    </div>
+  </article>
+}
+
+view Closures(closures: List<ListedClosure>) {
+  <div class="stack stage">
+    <h2>"Closed lately"</h2>
+    <ul class="list closures">
+      for i, closure in closures key i {
+        <li>
+          <div>
+            "{closure.nickname else "A pupil"} & {closure.class_name}"
+            <small>
+              "Closed by the {closure.by.name} teacher on {short_day(closure.on)}"
+              if not closure.note.is_blank() { ": “{closure.note}”" }
+            </small>
+          </div>
+        </li>
+      }
+    </ul>
+  </div>
 }

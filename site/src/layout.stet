@@ -36,6 +36,7 @@ pub view Shell(children: view()) in Layout {
     <header>
       <a class="brand" href="/"><Icon name={icons.tent}/>"Pen Pals Down the Road"</a>
       <nav>
+        <NavLink section=""><Icon name={icons.mail}/>"Pen pals"</NavLink>
         <NavLink section="classes"><Icon name={icons.school}/>"Classes"</NavLink>
         if @is_circus {
           <NavLink section="pupils"><Icon name={icons.users}/>"Pupils"</NavLink>

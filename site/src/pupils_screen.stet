@@ -72,7 +72,13 @@ view PupilButtons(row: ListedPupil, on.edit) {
     class="ghost icon"
     aria-label="Remove {@nickname}"
     on.click={
-      if await dialog.confirm("Remove {@nickname}?", accept: "Remove", is_destructive: true) {
+      detail = "Any pairings that they have will be closed."
+      if await dialog.confirm(
+        "Remove {@nickname}?",
+        detail,
+        accept: "Remove",
+        is_destructive: true,
+      ) {
         await Server.pupils.remove(@decision.seen)
       }
     }

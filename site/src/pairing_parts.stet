@@ -1,0 +1,121 @@
+// Where a pairing stands, and what its teachers can do about it.
+import calls
+import widgets/dialog
+import widgets/toasts
+import ../../share/days { Day }
+import ../../src/pairings { ListedPairing, Pair }
+import ./dates { day_label, from_today }
+
+// The first screen has a section for each of these, in this order.
+pub table Stage    | heading: Str {
+  yours_to_answer  | "Waiting for your answer"
+  agreed           | "Agreed"
+  theirs_to_answer | "Waiting for the other teacher"
+  blocked          | "Can't go ahead"
+  met              | "After the visit"
+}
+
+pub fn stage_of(pairing: ListedPairing, today: Day) -> Stage {
+  (mine, theirs) = match pairing.side {
+    :circus => (pairing.approvals.circus, pairing.approvals.town)
+    :town => (pairing.approvals.town, pairing.approvals.circus)
+  }
+
+  if pairing.obstacle is not none { return :blocked }
+  if not mine { return :yours_to_answer }
+  if not theirs { return :theirs_to_answer }
+  if pairing.class.offer.visit.leaves < today { :met } else { :agreed }
+}
+
+pub fn title_of(pairing: ListedPairing) -> Text {
+  "{pairing.pupil.pupil.nickname} & {pairing.class.offer.details.name}"
+}
+
+pub fn other_teacher(pairing: ListedPairing) -> Text {
+  if pairing.side is :circus { pairing.class.teacher } else { pairing.circus_teacher }
+}
+
+// Says what's holding up a pairing that isn't agreed.
+pub view Holdup(pairing: ListedPairing, today: Day) {
+  live details = pairing.class.offer.details
+
+  if pairing.obstacle is some(reason) {
+    <p class="holdup danger">{reason}</p>
+  } else if pairing.earlier_school is some(earlier) {
+    <p class="holdup alert warning">
+      "The school has changed from “{earlier.lines().join(", ")}” to “{@details.school}, {@details.address.lines().join(", ")}”. Letters wait until the circus teacher approves that."
+    </p>
+  } else if not pairing.approvals.town and pairing.class.deadlines is some(by) {
+    who = if pairing.side is :town {
+      "Please answer"
+    } else {
+      "{pairing.class.teacher} has to answer"
+    }
+    <p class="holdup">
+      "{who} by {day_label(by.mail_letter)} ({from_today(by.mail_letter, today)}), the last day for mailing the first letter."
+    </p>
+  }
+}
+
+pub view ApproveButton(pairing: ListedPairing) {
+  live decision = calls.deciding_on(Pair { pupil: pairing.pupil, offer: pairing.class.offer })
+  live verb = if pairing.side is :town { "Accept" } else { "Approve" }
+
+  <button
+    class="primary"
+    aria-label="{@verb} {title_of(pairing)}"
+    on.click={
+      title = title_of(pairing)
+      await Server.pairings.approve(@decision.seen)
+      toasts.show("You've approved {title}.", kind: :success)
+    }
+  >
+    {@verb}
+  </button>
+}
+
+fn closing_verb(pairing: ListedPairing) -> Str {
+  if pairing.approvals.town {
+    "End"
+  } else if pairing.side is :town {
+    "Decline"
+  } else {
+    "Withdraw"
+  }
+}
+
+pub view CloseButton(pairing: ListedPairing, on.start) {
+  <button aria-label="{closing_verb(pairing)} {title_of(pairing)}" on.click={on.start()}>
+    if pairing.approvals.town { "End this pairing" } else { {closing_verb(pairing)} }
+  </button>
+}
+
+// A screen draws this itself, so that it stays open if the pairing moves to another section.
+pub view CloseDialog(pairing: ListedPairing, on.cancel, on.closed) {
+  live decision = calls.deciding_on(pairing.approvals)
+
+  <dialog.Dialog aria-label="Close a pairing" on.close={on.cancel()}>
+    <form
+      key={pairing.id}
+      on.submit={
+        await Server.pairings.close(pairing.class.offer.id, pairing.pupil.id, @decision.seen, form)
+        await on.closed()
+      }
+    >
+      <h2>"{closing_verb(pairing)} {title_of(pairing)}?"</h2>
+      if pairing.approvals.town {
+        <p>"Its addresses and its list of letters will be gone, for both of you."</p>
+      }
+      <div>
+        <label>
+          "A note for {other_teacher(pairing)} (optional)"
+          <textarea name="note" rows="2"></textarea>
+        </label>
+      </div>
+      <footer>
+        <button type="button" on.click={on.cancel()}>"Keep it"</button>
+        <button class="danger">"{closing_verb(pairing)} it"</button>
+      </footer>
+    </form>
+  </dialog.Dialog>
+}

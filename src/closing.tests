@@ -1,0 +1,89 @@
+// Answering and closing pairings, through the page.
+import test_tabs { BrowserTab, css }
+import server/scenarios { becomes_true, wait }
+import ./classes { change_class }
+import ./main { play }
+import ./pairings { agreed, proposed, set_up }
+
+with scenarios, test_tabs
+
+fn titles(tab: BrowserTab, stage: Str) -> List<Text> { tab.texts(css("[data-stage={stage}] h3")) }
+
+test "each teacher is shown what's left to do before the first pairing" {
+  play(() => {
+    scene = set_up()
+    expect scene.ann.open_tab("/").texts(css(".done a")) == ["Offer your class"]
+    expect scene.rosa.open_tab("/").texts(css(".done a"))
+      == ["Enter the tour", "List your pupils", "Gather some classes"]
+  })
+}
+
+test "the town teacher accepts, even if the reply is lost, and the circus sees it" {
+  play(() => {
+    scene = proposed()
+    (rosa, ann) = (scene.rosa.open_tab("/"), scene.ann.open_tab("/"))
+    expect titles(rosa, "theirs_to_answer") == ["Pip & Owls"]
+    expect titles(ann, "yours_to_answer") == ["Pip & Owls"]
+      and ann.is_visible("Age 9 · Hill School")
+    expect ann.has_text(css(".holdup"), "Please answer by Mon, Mar 15 (in 14 days)")
+    expect not rosa.is_visible("Approve Pip & Owls")
+
+    ann.set_network(each(:ok, :lost_reply(1)))
+    ann.click("Accept Pip & Owls")
+    expect becomes_true(20s, () => titles(ann, "agreed") == ["Pip & Owls"])
+    expect becomes_true(5s, () => titles(rosa, "agreed") == ["Pip & Owls"])
+  })
+}
+
+test "the town teacher declines with a note, which the circus teacher reads" {
+  play(() => {
+    scene = proposed()
+    ann = scene.ann.open_tab("/")
+    ann.click("Decline Pip & Owls")
+    ann.type("A note for Admin (optional)", "We have exams.")
+    ann.click("Decline it")
+    expect ann.has_text(css(".closures"), "A pupil & Owls") and not ann.screen().contains("Pip")
+
+    rosa = scene.rosa.open_tab("/")
+    expect rosa.has_text(css(".closures"), "Pip & Owls")
+    expect rosa.is_visible("Closed by the town teacher on Mar 1: “We have exams.”")
+  })
+}
+
+test "a withdrawal stops to ask again if the proposal has just been accepted" {
+  play(() => {
+    scene = proposed()
+    rosa = scene.rosa.open_tab("/")
+    rosa.click("Withdraw Pip & Owls")
+    rosa.set_network(:late_request(2s))
+    rosa.click("Withdraw it")
+    scene.ann.send(scene.approval())
+    expect becomes_true(10s, () => rosa.has_text(css("body"), "changed since"))
+    expect rosa.is_visible("End Pip & Owls?")
+      and titles(scene.ann.open_tab("/"), "agreed").size == 1
+  })
+}
+
+test "a proposal that has run out of time says so, and can only be closed" {
+  play(() => {
+    scene = proposed()
+    wait(24h * 15)
+    ann = scene.ann.open_tab("/")
+    expect titles(ann, "blocked") == ["Pip & Owls"] and ann.has_text(css(".holdup"), "isn't time")
+    expect ann.is_visible("Decline Pip & Owls") and not ann.is_visible("Accept Pip & Owls")
+  })
+}
+
+test "the circus teacher is shown a school's old and new addresses, and approves the new one" {
+  play(() => {
+    scene = agreed()
+    change_class(scene.ann, scene.owls, class => class.address = "2 Other Street")
+    rosa = scene.rosa.open_tab("/")
+    expect rosa.has_text(
+      css(".holdup"),
+      "from “Hill School, 1 Hill Road” to “Hill School, 2 Other Street”",
+    )
+    rosa.click("Approve Pip & Owls")
+    expect titles(rosa, "agreed") == ["Pip & Owls"]
+  })
+}
