@@ -91,6 +91,10 @@ details > .cards { margin-top: 1rem }
 .first-steps svg { flex: none; width: 1.5rem; height: 1.5rem; color: var(--gold) }
 .first-steps .done svg { color: var(--success) }
 
+/* Matches */
+.opening { display: grid; grid-template-columns: repeat(auto-fit, minmax(min(19rem, 100%), 1fr)); gap: 1.25rem 3rem; overflow-wrap: anywhere }
+.opening > .stack { --gap: .75rem; align-content: start }
+
 /* Signing in */
 .welcome { display: grid; grid-template-columns: repeat(auto-fit, minmax(min(20rem, 100%), 1fr)); align-items: center; gap: 3rem; max-width: 60rem; min-height: 85dvh; margin-inline: auto; padding: 2rem 1.25rem }
 .welcome h1 { font-size: 2.6rem; line-height: 1.1 }

@@ -41,7 +41,7 @@ test "only staff can tell what a member's email address is" with scenarios {
 const only_for_the_circus: List<Text> = [
   "/_calls/people/*", "/_calls/pupils/*", "/_calls/tour/add_stop", "/_calls/tour/update_stop",
   "/_calls/tour/remove_stop", "/_calls/tour/zones", "/_calls/tour/set_post",
-  "/_calls/pairings/propose",
+  "/_calls/pairings/propose", "/_calls/suggestions/*",
 ]
 
 // List what a lower role may use after `except`, so that a route that's added later is refused too.

@@ -10,6 +10,7 @@ import ./people
 import ./pupils
 import ./reset
 import ./state { database }
+import ./suggestions
 import ./tour
 
 // To keep one user from filling the server, add `calls_per_tenant` (`stet doc OVERLOAD`).
@@ -29,6 +30,7 @@ pub fn add(edit router: backend.Router) {
   classes.add_routes(edit router)
   pairings.add_routes(edit router)
   closing.add_routes(edit router)
+  suggestions.add_routes(edit router)
   backend.add_sign_out(edit router, database)
   router.background(() => account_mail.send_codes(database))
   router.background(() => account_mail.send_links(database))

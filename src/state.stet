@@ -54,6 +54,8 @@ pub data Class {
   about: Note,
 } where youngest <= oldest and holidays.size <= max_holidays
 
+pub fn Class.takes_age(self, age: Int) -> Bool { @youngest <= age <= @oldest }
+
 pub data ClassIndexes { teacher: store.Index<Text>, stop: store.Index<Text> }
 
 pub ClassIndexes is store.Indexes<Text, Class> {
@@ -115,8 +117,12 @@ pub type Obstacle = age | time
 
 // Returns why a pupil of this age can't start writing to the class today, or none if they can.
 pub fn State.obstacle(self, class: Class, age: Int, today: Day) -> Obstacle? {
-  if age < class.youngest or age > class.oldest { return :age }
-  if @deadlines_for(class) is some(by) and today <= by.mail_letter { none } else { :time }
+  if not class.takes_age(age) { return :age }
+  if @has_time(class, today) { none } else { :time }
+}
+
+pub fn State.has_time(self, class: Class, today: Day) -> Bool {
+  @deadlines_for(class) is some(by) and today <= by.mail_letter
 }
 
 pub const database = saved_state.Database<State>.new()

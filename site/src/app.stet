@@ -7,6 +7,7 @@ import ./class_form
 import ./classes_screen
 import ./home_screen
 import ./layout { Layout }
+import ./matches_screen
 import ./people_screen
 import ./pupils_screen
 import ./reset_screens

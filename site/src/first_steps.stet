@@ -37,7 +37,7 @@ view CircusSteps(has_classes: Bool) {
     </small>
   </Step>
   <Step is_done={false}>
-    <a href="/classes">"Propose pairings"</a>
+    <a href="/matches">"Propose pairings"</a>
     <small>"We suggest those that leave time for a letter and a reply."</small>
   </Step>
 }

@@ -37,6 +37,9 @@ pub view Shell(children: view()) in Layout {
       <a class="brand" href="/"><Icon name={icons.tent}/>"Pen Pals Down the Road"</a>
       <nav>
         <NavLink section=""><Icon name={icons.mail}/>"Pen pals"</NavLink>
+        if @is_circus {
+          <NavLink section="matches"><Icon name={icons.sparkles}/>"Matches"</NavLink>
+        }
         <NavLink section="classes"><Icon name={icons.school}/>"Classes"</NavLink>
         if @is_circus {
           <NavLink section="pupils"><Icon name={icons.users}/>"Pupils"</NavLink>

@@ -1,0 +1,107 @@
+// Suggests a class for each pupil who has no pen pal to meet yet.
+import server/backend { Now, Staff }
+import ../share/days { Day }
+import ./access
+import ./classes { ListedClass }
+import ./matching { Vacancy }
+import ./pupils { ListedPupil, Profile }
+import ./state { Class, State }
+
+// Why a pupil who fits a class is or isn't suggested for it. They're listed in this order.
+pub type Standing = suggested | waiting | has_pen_pal | closed_before
+
+pub data Candidate { pupil: ListedPupil, standing: Standing }
+
+// A class that has a place left, and time to write.
+pub data Opening { class: ListedClass, places_left: Int, candidates: List<Candidate> }
+
+pub type Reason = no_class_of_that_age | no_time | no_place
+
+pub data LeftOut { pupil: ListedPupil, reason: Reason }
+
+pub data Suggestions { today: Day, openings: List<Opening>, left_out: List<LeftOut> }
+
+export query get(staff: Staff, now: Now, db: State) -> Suggestions {
+  today = db.post.today(now)
+  pupils = access.pupils(db, staff).map((id, pupil) => ListedPupil { id, pupil: Profile(pupil) })
+  is_waiting = pupils.map(pupil => not has_pen_pal_ahead(db, pupil, today))
+  open = open_classes(db, today)
+  vacancies = open.map(((id, class)) => vacancy_in(db, id, class, pupils, is_waiting))
+  class_of = matching.share_out(vacancies, pupils.size)
+
+  var found = Suggestions { today, openings: [], left_out: [] }
+  for place, (id, class) in open {
+    var candidates = List<Candidate>()
+    for i, pupil in pupils {
+      if not class.takes_age(pupil.pupil.age) or db.pairings.has((id, pupil.id)) { continue }
+      was_closed = db.closures.has((id, pupil.id))
+      standing = standing_of(class_of[i] == place, was_closed, is_waiting[i])
+      candidates.push(Candidate { pupil, standing })
+    }
+
+    found.openings.push(Opening {
+      class: ListedClass(db, staff.id, id, class),
+      places_left: class.places - vacancies[place].taken,
+      candidates: candidates.sorted_by(candidate => Int(candidate.standing)),
+    })
+  }
+
+  for i, pupil in pupils {
+    if is_waiting[i] and class_of[i] is none {
+      found.left_out.push(LeftOut { pupil, reason: reason_for(db, pupil.pupil.age, today) })
+    }
+  }
+
+  found
+}
+
+table standing_of(is_suggested: Bool, was_closed: Bool, is_waiting: Bool) -> Standing {
+  true | _    | _     => :suggested
+  _    | true | _     => :closed_before
+  _    | _    | true  => :waiting
+  _    | _    | false => :has_pen_pal
+}
+
+// The classes that could take another pupil today, with the nearest deadline first.
+fn open_classes(db: State, today: Day) -> List<(Text, Class)> {
+  open = db.classes.all().to_list().filter(((id, class)) => {
+    db.pairings.count_under(id) < class.places and db.has_time(class, today)
+  })
+
+  open.sorted_by(((_, class)) => db.deadlines_for(class)?.mail_letter else today)
+}
+
+// A pair that one of the teachers has closed is never suggested again.
+fn vacancy_in(
+  db: State,
+  id: Str,
+  class: Class,
+  pupils: [ListedPupil],
+  is_waiting: [Bool],
+) -> Vacancy {
+  var fitting = List<Int>()
+  for i, pupil in pupils {
+    is_new_pair = not db.pairings.has((id, pupil.id)) and not db.closures.has((id, pupil.id))
+    if is_waiting[i] and is_new_pair and class.takes_age(pupil.pupil.age) { fitting.push(i) }
+  }
+
+  Vacancy { taken: db.pairings.count_under(id), places: class.places, pupils: fitting }
+}
+
+// A proposal counts for as long as it can still be accepted.
+fn has_pen_pal_ahead(db: State, pupil: ListedPupil, today: Day) -> Bool {
+  db.pairings.all_with_key(it => it.pupil, pupil.id).to_list().any((((class_id, _), pairing)) => {
+    class = db.classes.get(class_id) else panic("a pairing's class exists")
+    if pairing.is_accepted { return today <= db.stop_of(class).leaves }
+    db.obstacle(class, pupil.pupil.age, today) is none
+  })
+}
+
+fn reason_for(db: State, age: Int, today: Day) -> Reason {
+  right_age = db.classes.all()
+    .values()
+    .filter(class => { class.takes_age(age) and today < db.stop_of(class).arrives })
+
+  if right_age.is_empty() { return :no_class_of_that_age }
+  if right_age.any(class => db.has_time(class, today)) { :no_place } else { :no_time }
+}
