@@ -95,6 +95,29 @@ details > .cards { margin-top: 1rem }
 .opening { display: grid; grid-template-columns: repeat(auto-fit, minmax(min(19rem, 100%), 1fr)); gap: 1.25rem 3rem; overflow-wrap: anywhere }
 .opening > .stack { --gap: .75rem; align-content: start }
 
+/* A pairing's envelope. It stays the color of paper in dark mode. */
+.card-title a { color: inherit; text-decoration: none }
+.card-title a:hover { text-decoration: underline }
+.pairing-main { --gap: 2.25rem }
+.pairing-main > * { --gap: .85rem }
+aside.card { --gap: .75rem; overflow-wrap: anywhere }
+.envelope { max-width: 34rem; padding: 1rem 1.1rem 2.25rem; border: 9px solid transparent; border-radius: 6px; color: #2a211b; box-shadow: 0 6px 18px -8px #0006; print-color-adjust: exact;
+  background: linear-gradient(var(--canvas) 0 0) padding-box,
+    repeating-linear-gradient(-45deg, #b3261e 0 16px, var(--canvas) 16px 26px, #1f4f8f 26px 42px, var(--canvas) 42px 52px) border-box }
+.envelope address { margin-inline-start: 22%; font: 1.3rem/1.45 var(--font-heading); overflow-wrap: anywhere }
+.envelope address > :first-child { font-size: 1.65rem; font-weight: 700 }
+.franking { display: flex; justify-content: end; align-items: center }
+.postmark { z-index: 1; display: grid; place-content: center; width: 4.6rem; height: 4.6rem; margin-inline-end: -.5rem; border: 3px double; border-radius: 50%; color: #1f4f8f; font-size: .72rem; line-height: 1.2; text-align: center; text-transform: uppercase; rotate: -12deg }
+.postmark strong { font-size: .9rem }
+.stamp { display: grid; place-content: center; width: 3.6rem; height: 4.3rem; outline: 4px dotted var(--canvas); outline-offset: -2px; background: #b3261e; color: #fff4dc }
+.stamp svg { width: 2.2rem; height: 2.2rem }
+
+/* A printout of a pairing is just a label for its envelope. */
+@media print {
+  main:has(.envelope) :not(:has(.envelope), .envelope, .envelope *), .stamp { display: none }
+  .envelope { box-shadow: none }
+}
+
 /* Signing in */
 .welcome { display: grid; grid-template-columns: repeat(auto-fit, minmax(min(20rem, 100%), 1fr)); align-items: center; gap: 3rem; max-width: 60rem; min-height: 85dvh; margin-inline: auto; padding: 2rem 1.25rem }
 .welcome h1 { font-size: 2.6rem; line-height: 1.1 }

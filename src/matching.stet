@@ -25,6 +25,7 @@ pub fn share_out(vacancies: [Vacancy], pupil_count: Int) -> List<Int?> {
 
 // Finds one more pupil for the class. If all that fit are spoken for, it takes one from a class
 // that can find another in the same way.
+// allow(may-not-terminate): each call adds a class to `asked`, and none is asked twice.
 fn find_pupil(
   vacancies: [Vacancy],
   class: Int,

@@ -6,6 +6,7 @@ import ./access { Party }
 import ./account
 import ./classes { ListedClass, Offer }
 import ./closing
+import ./envelopes { Directions }
 import ./pupils { ListedPupil, Profile }
 import ./state { Note, Obstacle, Pairing, Side, State }
 
@@ -24,6 +25,7 @@ pub data ListedPairing {
   approvals: Approvals,
   obstacle: Text?,        // why a proposal can no longer be accepted
   earlier_school: Text?,  // the one that the circus approved, if it has changed since
+  directions: Directions?,
 }
 
 pub fn ListedPairing.new(db: State, user: User, party: Party, today: Day) -> ListedPairing {
@@ -40,6 +42,7 @@ pub fn ListedPairing.new(db: State, user: User, party: Party, today: Day) -> Lis
     approvals,
     obstacle: obstacle.map(found => Text(explain(found))),
     earlier_school: if approvals.circus { none } else { "{school.name}, {school.address}" },
+    directions: envelopes.directions(db, party, pupil.pupil.nickname, today),
   }
 }
 
@@ -69,6 +72,13 @@ export query list(user: User, now: Now, db: State) -> Pairings {
   var listed = access.parties(db, user).map(party => ListedPairing(db, user, party, today))
   listed.sort_by(pairing => pairing.class.offer.visit.arrives)
   Pairings { today, listed }
+}
+
+pub data OnePairing { today: Day, pairing: ListedPairing }
+
+export query get(user: User, now: Now, db: State, class_id: Text, pupil_id: Text) -> OnePairing {
+  (party, today) = (access.party(db, user, class_id, pupil_id), db.post.today(now))
+  OnePairing { today, pairing: ListedPairing(db, user, party, today) }
 }
 
 // Proposing is the circus teacher's approval.

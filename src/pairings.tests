@@ -44,6 +44,8 @@ pub fn Setting.closing(self, note: Str = "") -> ExportCall<()> {
   Server.pairings.close(@owls, @pip, Seen.of(approvals(@rosa)[0]), note)
 }
 
+pub fn Setting.screen(self) -> Text { "/pen-pals/{@owls}/{@pip}" }
+
 pub fn proposed() -> Setting {
   scene = set_up()
   scene.rosa.send(scene.proposal(scene.pip))

@@ -84,6 +84,10 @@ pub data Pairing {
   is_accepted: Bool = false,  // by the town teacher
 }
 
+pub fn Pairing.is_agreed(self, class: Class) -> Bool {
+  @is_accepted and @approved_school == class.school
+}
+
 pub data PairingIndexes { pupil: store.Index<Text> }
 
 pub PairingIndexes is store.Indexes<PairKey, Pairing> {

@@ -8,6 +8,7 @@ import ./classes_screen
 import ./home_screen
 import ./layout { Layout }
 import ./matches_screen
+import ./pairing_screen
 import ./people_screen
 import ./pupils_screen
 import ./reset_screens

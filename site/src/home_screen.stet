@@ -5,6 +5,7 @@ import ../../src/account
 import ../../src/closing { ListedClosure }
 import ../../src/pairings { ListedPairing }
 import ./dates { day_label, short_day, span_label }
+import ./envelope_card { summary_of }
 import ./first_steps { FirstSteps }
 import ./layout { Shell }
 import ./pairing_parts {
@@ -43,11 +44,12 @@ view HomeScreen() at "/" in Shell {
 view PairingCard(pairing: ListedPairing, today: Day, on.close) {
   live visit = pairing.class.offer.visit
   live stage = stage_of(pairing, today)
+  live screen: Href = "/pen-pals/{pairing.class.offer.id}/{pairing.pupil.id}"
 
   <article class="card stack pairing-card" class.needs-you={@stage is :yours_to_answer}>
     <div class="card-title">
       <hgroup>
-        <h3>{title_of(pairing)}</h3>
+        <h3><a href={@screen}>{title_of(pairing)}</a></h3>
         <p>"Age {pairing.pupil.pupil.age} · {pairing.class.offer.details.school}"</p>
       </hgroup>
     </div>
@@ -56,11 +58,21 @@ view PairingCard(pairing: ListedPairing, today: Day, on.close) {
         <Icon name={icons.tent}/>
         "In {@visit.town} {span_label(@visit.arrives, @visit.leaves, today)}"
       </li>
+      if pairing.directions is some(directions) {
+        <li class="direction"><Icon name={icons.mailbox}/>{summary_of(directions.to_circus)}</li>
+      }
     </ul>
     <Holdup pairing={pairing} today={today}/>
     <div class="row card-buttons">
       if @stage is :yours_to_answer { <ApproveButton pairing={pairing}/> }
-      if @stage is not (:agreed | :met) { <CloseButton pairing={pairing} on.start={on.close()}/> }
+      if pairing.directions is not none {
+        <a class="button" href={@screen} aria-label="Letters for {title_of(pairing)}">
+          <Icon name={icons.mail}/>
+          "Address a letter"
+        </a>
+      } else {
+        <CloseButton pairing={pairing} on.start={on.close()}/>
+      }
     </div>
   </article>
 }

@@ -59,8 +59,14 @@ pub view Shell(children: view()) in Layout {
   </div>
 }
 
+// A pairing's screen belongs to the first one.
+fn current_section() -> Text {
+  first = Text(router.segments().first() else "")
+  if first == "pen-pals" { "" } else { first }
+}
+
 view NavLink(section: Str, children: view()) {
-  live is_current = (router.segments().first() else "") == section
+  live is_current = current_section() == section
 
   <a href="/{section}" aria-current={if @is_current { "page" }}>
     children()

@@ -1,0 +1,80 @@
+// The envelope to copy for a letter that's mailed today.
+import icons { Icon }
+import widgets/toasts
+import ../../share/days { Day }
+import ../../src/envelopes { Directions, Envelope, ToCircus, ToStop }
+import ../../src/pairings { ListedPairing }
+import ./dates { day_label, short_day }
+
+// Says where the class's letter should go, in one line.
+pub fn summary_of(to_circus: ToCircus) -> Text {
+  match to_circus {
+    :send(to) => "A letter to the circus goes to {to.town} if it's mailed today."
+    :wait(wait) => "No stop can take a letter that's mailed today. From {day_label(wait.until)}, it can go to {wait.town}."
+    :nowhere => "No stop ahead takes mail yet, so keep any letter until the circus adds one."
+  }
+}
+
+fn reason_for(to: ToStop, due: Day) -> Text {
+  match to.arrival {
+    :circus_is_there => "It's due on {day_label(due)}, when the circus will be in {to.town}."
+    :waits_for_circus => "It's due on {day_label(due)}, and will wait in {to.town} until the circus arrives on {day_label(to.collected)}."
+    :last_day => "It's due on {day_label(due)}, the circus's last day in {to.town}, so catch today's earliest post."
+  }
+}
+
+pub view TodaysEnvelope(pairing: ListedPairing, directions: Directions, today: Day) {
+  if pairing.side is :circus {
+    <EnvelopeCard envelope={directions.to_school} today={today}/>
+    <p class="reason">"It's due at the school on {day_label(directions.due)}."</p>
+    <EnvelopeButtons envelope={directions.to_school}/>
+    <p class="muted direction">{summary_of(directions.to_circus)}</p>
+  } else if directions.to_circus is :send(to) {
+    <EnvelopeCard envelope={to.envelope} today={today}/>
+    <p class="reason">
+      "{reason_for(to, directions.due)} The circus moves, so look here again for each letter."
+    </p>
+    <EnvelopeButtons envelope={to.envelope}/>
+  } else {
+    <p class="alert warning direction">{summary_of(directions.to_circus)}</p>
+  }
+}
+
+fn lines_of(envelope: Envelope) -> List<Text> {
+  var lines: List<Text> = [copy envelope.name, "c/o {envelope.care_of}"]
+  for line in envelope.address.lines() {
+    if not line.is_blank() { lines.push(line.trim()) }
+  }
+
+  lines
+}
+
+view EnvelopeCard(envelope: Envelope, today: Day) {
+  <div class="envelope">
+    <div class="franking">
+      <p class="postmark">"Mail on" <strong>{short_day(today)}</strong></p>
+      <div class="stamp"><Icon name={icons.ferris_wheel}/></div>
+    </div>
+    <address>
+      for i, line in lines_of(envelope) key i { <div>{line}</div> }
+    </address>
+  </div>
+}
+
+view EnvelopeButtons(envelope: Envelope) {
+  <div class="row">
+    <button
+      on.click={
+        if await Clipboard.write(lines_of(envelope).join("\n")) {
+          toasts.show("The address is copied.")
+        } else {
+          toasts.show("Your browser wouldn't copy it. Select the address instead.", kind: :error)
+        }
+      }
+    >
+      <Icon name={icons.clipboard}/>
+      "Copy address"
+    </button>
+    <button on.click={Window.print()}><Icon name={icons.printer}/>"Print"</button>
+  </div>
+}

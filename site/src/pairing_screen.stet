@@ -1,0 +1,68 @@
+// One pairing: where to send today's letter, and who is on the other end.
+import icons { Icon }
+import router
+import ../../src/pairings
+import ./class_parts { ClassFacts }
+import ./dates { day_label, from_today }
+import ./envelope_card { TodaysEnvelope }
+import ./layout { Shell }
+import ./pairing_parts { ApproveButton, CloseButton, CloseDialog, Holdup, stage_of, title_of }
+
+view PairingScreen(class_id: Text, pupil_id: Text) at "/pen-pals/{class_id}/{pupil_id}" in Shell {
+  live found = await Server.pairings.get(class_id, pupil_id)
+  live pairing = @found.pairing
+  live today = @found.today
+  live visit = @pairing.class.offer.visit
+  live stage = stage_of(@pairing, @today)
+  var is_closing = false
+
+  <title>{title_of(@pairing)}</title>
+  <header>
+    <hgroup>
+      <h1>{title_of(@pairing)}</h1>
+      <p>
+        "{@pairing.pupil.pupil.nickname} is {@pairing.pupil.pupil.age}. "
+        if @today < @visit.arrives {
+          "The circus reaches {@visit.town} on {day_label(@visit.arrives)}, {from_today(@visit.arrives, @today)}."
+        } else if @today <= @visit.leaves {
+          "The circus is in {@visit.town} until {day_label(@visit.leaves)}. Time to meet!"
+        } else {
+          "The circus has left {@visit.town}, but the letters can go on."
+        }
+      </p>
+    </hgroup>
+  </header>
+  <div class="with-aside">
+    <div class="stack pairing-main">
+      if @pairing.directions is some(directions) {
+        <div class="stack todays-letter">
+          <h2>"Mailing a letter today?"</h2>
+          <TodaysEnvelope pairing={@pairing} directions={directions} today={@today}/>
+        </div>
+      } else {
+        <div class="card stack">
+          <h2>{@stage.heading}</h2>
+          <Holdup pairing={@pairing} today={@today}/>
+          <p class="muted">
+            "The address for letters appears here once both teachers have approved."
+          </p>
+          if @stage is :yours_to_answer {
+            <div class="row"><ApproveButton pairing={@pairing}/></div>
+          }
+        </div>
+      }
+    </div>
+    <aside class="card stack">
+      <h2>{@pairing.class.offer.details.name}</h2>
+      <ClassFacts listed={@pairing.class} today={@today}/>
+      <h2>"At the circus"</h2>
+      <ul class="icon-list">
+        <li><Icon name={icons.user}/>"{@pairing.circus_teacher}, {@pairing.circus_email}"</li>
+      </ul>
+      <CloseButton pairing={@pairing} on.start={@is_closing = true}/>
+    </aside>
+  </div>
+  if @is_closing {
+    <CloseDialog pairing={@pairing} on.cancel={@is_closing = false} on.closed={router.push("/")}/>
+  }
+}

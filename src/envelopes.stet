@@ -1,0 +1,77 @@
+// Where a letter that's mailed today should be sent, in each direction.
+import ../share/days { Day }
+import ./access { Party }
+import ./route { Stop }
+import ./state { State }
+
+pub data Envelope { name: Text, care_of: Text, address: Text }
+
+// Why the letter goes to this stop.
+pub type Arrival = circus_is_there | waits_for_circus | last_day
+
+pub data ToStop { envelope: Envelope, town: Text, collected: Day, arrival: Arrival }
+
+pub data Wait { until: Day, town: Text }
+
+pub type ToCircus = send(ToStop) | wait(Wait) | nowhere
+
+pub data Directions { to_circus: ToCircus, to_school: Envelope, due: Day }
+
+// This is the only way for a town teacher to see a stop's address.
+pub fn directions(db: State, party: Party, nickname: Str, today: Day) -> Directions? {
+  // Both teachers are given directions once both have approved, and not before.
+  claim (result is not none)
+    == (party.pairing.is_accepted and party.pairing.approved_school == party.class.school)
+
+  // A pupil's letter only goes to an address that the circus teacher approved.
+  claim if result is some(found) {
+    found.to_school.address == party.pairing.approved_school.address
+  }
+
+  // The class's letter goes to the stop for the day that the mailing time has passed.
+  claim if result is some(found) {
+    match db.route.stop_for_letter(today + db.post.mailing_days) {
+      some(stop) => found.to_circus is :send(to)
+        and to.envelope.address == stop.address
+        and to.town == stop.town
+      none => found.to_circus is not :send(_)
+    }
+  }
+
+  if not party.pairing.is_agreed(party.class) { return none }
+  (class, due) = (party.class, today + db.post.mailing_days)
+  to_school = Envelope {
+    name: class.name,
+    care_of: class.school.name,
+    address: class.school.address,
+  }
+
+  to_circus = if db.route.stop_for_letter(due) is some(stop) {
+    ToCircus.send(to_stop(db, stop, nickname, due))
+  } else {
+    wait_after(db, due)
+  }
+
+  Directions { to_circus, to_school, due }
+}
+
+fn to_stop(db: State, stop: Stop, nickname: Str, due: Day) -> ToStop {
+  ToStop {
+    envelope: Envelope { name: nickname, care_of: db.post.circus_name, address: stop.address },
+    town: stop.town,
+    collected: max(due, stop.arrives),
+    arrival: if due < stop.arrives {
+      :waits_for_circus
+    } else if due < stop.leaves {
+      :circus_is_there
+    } else {
+      :last_day
+    },
+  }
+}
+
+fn wait_after(db: State, due: Day) -> ToCircus {
+  open_day = db.route.next_open_day(due) else return :nowhere
+  stop = db.route.stop_for_letter(open_day) else panic("an open day has a stop")
+  :wait(Wait { until: open_day - db.post.mailing_days, town: stop.town })
+}

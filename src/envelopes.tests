@@ -1,0 +1,93 @@
+import calls { Edit }
+import test_tabs { BrowserTab, css }
+import server/scenarios { becomes_true, wait }
+import ./account { joined }
+import ./cast { stop_form }
+import ./classes { change_class }
+import ./main { play }
+import ./pairings { agreed, proposed }
+import ./tour
+
+with scenarios, test_tabs
+
+fn envelope_on(tab: BrowserTab) -> List<Text> { tab.texts(css("address div")) }
+
+test "each teacher gets an envelope once both have approved, and not before" {
+  play(() => {
+    scene = proposed()
+    ann = scene.ann.open_tab("/")
+    ann.click("Pip & Owls")
+    expect envelope_on(ann).is_empty() and not ann.received_text().contains("Post Office")
+    expect envelope_on(scene.rosa.open_tab(scene.screen())).is_empty()
+
+    ann.click("Accept Pip & Owls")
+    expect envelope_on(ann) == ["Pip", "c/o The Circus", "Post Office", "Bramley"]
+    expect ann.has_text(css(".reason"), "due on Fri, Mar 5, when the circus will be in Bramley.")
+    ann.click("Copy address")
+    expect ann.copied() == "Pip\nc/o The Circus\nPost Office\nBramley"
+
+    rosa = scene.rosa.open_tab(scene.screen())
+    expect envelope_on(rosa) == ["Owls", "c/o Hill School", "1 Hill Road"]
+    expect rosa.is_visible("A letter to the circus goes to Bramley if it's mailed today.")
+    expect joined("bo").open_tab(scene.screen()).is_visible("That pairing has been closed.")
+  })
+}
+
+test "a screen that's left open moves on to the next stop at midnight" {
+  play(() => {
+    scene = agreed()
+    wait(24h * 8 + 14h + 59m)
+    ann = scene.ann.open_tab(scene.screen())
+    expect envelope_on(ann)[3] == "Bramley" and ann.texts(css(".postmark strong")) == ["Mar 9"]
+    wait(1m + 5s)  // The server runs the query again every two seconds.
+    expect envelope_on(ann)[3] == "Corfe" and ann.texts(css(".postmark strong")) == ["Mar 10"]
+    expect ann.has_text(css(".reason"), "wait in Corfe until the circus arrives on Wed, Mar 17.")
+  })
+}
+
+test "the teacher is told when to wait, and when the tour has nowhere left to send to" {
+  play(() => {
+    scene = agreed()
+    wait(24h * 11)
+    ann = scene.ann.open_tab(scene.screen())
+    for (id, saved, advice) in [
+      (
+        copy scene.stops.corfe,
+        stop_form("Corfe", "03-17", "03-28"),
+        "From Sat, Mar 13, it can go to Dunmore.",
+      ),
+      (
+        copy scene.stops.dunmore,
+        stop_form("Dunmore", "04-01", "04-11"),
+        "No stop ahead takes mail yet",
+      ),
+    ] {
+      without_mail = tour.StopForm { ..saved, address: "" }
+      _ = scene.rosa.send(Server.tour.update_stop(id, Edit.of(saved, without_mail)))
+      expect becomes_true(5s, () => ann.has_text(css("main"), advice))
+      expect envelope_on(ann).is_empty()
+    }
+  })
+}
+
+test "there's no envelope while a school's new address waits for approval" {
+  play(() => {
+    scene = agreed()
+    change_class(scene.ann, scene.owls, class => class.address = "2 Other Street")
+    rosa = scene.rosa.open_tab(scene.screen())
+    expect envelope_on(rosa).is_empty()
+      and envelope_on(scene.ann.open_tab(scene.screen())).is_empty()
+    rosa.click("Approve Pip & Owls")
+    expect envelope_on(rosa) == ["Owls", "c/o Hill School", "2 Other Street"]
+  })
+}
+
+test "ending a pairing from its screen leads back to the list" {
+  play(() => {
+    scene = agreed()
+    ann = scene.ann.open_tab(scene.screen())
+    ann.click("End Pip & Owls")
+    ann.click("End it")
+    expect ann.address() == "/" and ann.has_text(css(".closures"), "A pupil & Owls")
+  })
+}
