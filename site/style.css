@@ -112,6 +112,8 @@ aside.card { --gap: .75rem; overflow-wrap: anywhere }
 .stamp { display: grid; place-content: center; width: 3.6rem; height: 4.3rem; outline: 4px dotted var(--canvas); outline-offset: -2px; background: #b3261e; color: #fff4dc }
 .stamp svg { width: 2.2rem; height: 2.2rem }
 
+.letter > svg { flex: none; width: 1.4rem; height: 1.4rem; color: var(--airmail) }
+
 /* A printout of a pairing is just a label for its envelope. */
 @media print {
   main:has(.envelope) :not(:has(.envelope), .envelope, .envelope *), .stamp { display: none }

@@ -110,6 +110,10 @@ pub fn party(db: State, user: User, class_id: Str, pupil_id: Str) -> Party {
   fail calls.not_found("That pairing has been closed.")
 }
 
+pub fn paired_pupil(db: State, user: User, party: Party) -> Pupil {
+  pupil_for(db, user, party.class_id, party.pupil_id) else panic("a party may see its pupil")
+}
+
 // Every pairing that the user has a part in.
 pub fn parties(db: State, user: User) -> List<Party> {
   var found = List<Party>()

@@ -2,8 +2,9 @@ import server/access_test { Customer }
 import server/scenarios { anonymous }
 import server/two_worlds
 import ./account { joined, signed_in }
-import ./cast { stop_form }
+import ./cast { add_tour }
 import ./classes { class_form, offer_class }
+import ./letters { mail_a_letter }
 import ./main { play }
 import ./pairings { pair_of }
 import ./people { invited }
@@ -14,11 +15,10 @@ import ./tour
 // each export by itself, and what the app is meant to share is listed here.
 test "each route keeps users apart" with scenarios {
   set_time_limit(5m)
-  access_test.run(play, set_up_users, [
+  access_test.run(play_on_tour, set_up_users, [
     :shared("/_calls/account/join"),
     :shared("/_calls/reset/*"),
     :shared("/_calls/tour/get"),
-    :shared_input("POST /_calls/classes/offer", "stop_id"),  // Any teacher may choose any stop.
   ])
 }
 
@@ -50,6 +50,14 @@ const only_for_admins = """
   /_calls/people/set_disabled
   """
 
+// The tour is the same for everyone, so it's entered before there are any users.
+fn play_on_tour(scene: fn()) {
+  play(() => {
+    _ = add_tour(signed_in("admin"))
+    scene()
+  })
+}
+
 // This is called for each of two users, on one server. If the test can't make an export work, it
 // prints a line to add here, and a release waits for that.
 fn set_up_users(name: Str) -> Customer {
@@ -57,13 +65,18 @@ fn set_up_users(name: Str) -> Customer {
   expect signed_out.post("/_calls/sign_out", "").status() == 204
   ((clerk, _), (leaver, leaver_id)) =
     (invited("clerk-{name}", :circus_teacher), invited("left-{name}", :circus_teacher))
-  month = if name == access_test.names[0] { "04" } else { "05" }
-  _ = admin.send(Server.tour.add_stop(stop_form("Ashby", "{month}-01", "{month}-20")))
-  stop_id = admin.send(Server.tour.add_stop(stop_form("Corfe", "{month}-22", "{month}-28")))
+  stop_id = copy admin.send(Server.tour.get()).stops[3].visit.id
   class_id = offer_class(user, stop_id, class_form("Class of {name}"))
   pair = pair_of(admin, class_id, add_pupil(admin, "Pal of {name}", 9))
   admin.send(Server.pairings.propose(pair))
   user.send(Server.pairings.approve(pair))
+  pupil_id = pair.value.pupil.id
+  mail_a_letter(user, class_id, pupil_id)
+  mail_a_letter(admin, class_id, pupil_id)
+  sent = user.send(Server.pairings.get(class_id, pupil_id)).pairing.letters
+  user.send(Server.letters.set_received(class_id, pupil_id, sent[0].id, true))
+  user.send(Server.letters.take_back(class_id, pupil_id, sent[1].id))
+  mail_a_letter(user, class_id, pupil_id)
   Customer {
     people: [user],
     staff: [copy admin, copy clerk],  // They may see every user's data.

@@ -28,6 +28,7 @@ pub fn close_pairing(edit db: State, edit tx: Tx, class_id: Str, pupil_id: Str, 
   by = class.side_of(tx.user_id)
   on = db.post.today(tx.now)
   closure = Closure { teacher_id: class.teacher_id, class_name: class.name, by, on, note }
+  _ = db.letters.remove_range(:under((class_id, pupil_id)))
   db.pairings.remove((class_id, pupil_id))
   db.closures.put((class_id, pupil_id), closure)
 }

@@ -7,6 +7,7 @@ import ./account
 import ./classes { ListedClass, Offer }
 import ./closing
 import ./envelopes { Directions }
+import ./letters { ListedLetter }
 import ./pupils { ListedPupil, Profile }
 import ./state { Note, Obstacle, Pairing, Side, State }
 
@@ -26,6 +27,7 @@ pub data ListedPairing {
   obstacle: Text?,        // why a proposal can no longer be accepted
   earlier_school: Text?,  // the one that the circus approved, if it has changed since
   directions: Directions?,
+  letters: List<ListedLetter>,
 }
 
 pub fn ListedPairing.new(db: State, user: User, party: Party, today: Day) -> ListedPairing {
@@ -43,6 +45,7 @@ pub fn ListedPairing.new(db: State, user: User, party: Party, today: Day) -> Lis
     obstacle: obstacle.map(found => Text(explain(found))),
     earlier_school: if approvals.circus { none } else { "{school.name}, {school.address}" },
     directions: envelopes.directions(db, party, pupil.pupil.nickname, today),
+    letters: letters.listed(db, party),
   }
 }
 
@@ -54,9 +57,7 @@ fn approvals_of(party: Party) -> Approvals {
 }
 
 fn pupil_of(db: State, user: User, party: Party) -> ListedPupil {
-  pupil = access.pupil_for(db, user, party.class_id, party.pupil_id)
-    else panic("both teachers may see a pairing's pupil")
-  ListedPupil { id: party.pupil_id, pupil: Profile(pupil) }
+  ListedPupil { id: party.pupil_id, pupil: Profile(access.paired_pupil(db, user, party)) }
 }
 
 table explain(obstacle: Obstacle) -> Str {

@@ -99,3 +99,9 @@ pub fn Route.next_open_day(self, due: Day) -> Day? {
   arrivals = @stops.map(stop => stop.arrives)
   arrivals.first_where(day => day > due and @stop_for_letter(day) is not none)
 }
+
+// Whether a letter that was sent to a stop will still find the circus, now that the tour may have
+// changed.
+pub fn Route.still_collects(self, sent_to: Stop, due: Day) -> Bool {
+  @find(sent_to.id) is some(stop) and stop.address == sent_to.address and due <= stop.leaves
+}

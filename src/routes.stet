@@ -5,6 +5,7 @@ import ./account
 import ./account_mail
 import ./classes
 import ./closing
+import ./letters
 import ./pairings
 import ./people
 import ./pupils
@@ -31,6 +32,7 @@ pub fn add(edit router: backend.Router) {
   pairings.add_routes(edit router)
   closing.add_routes(edit router)
   suggestions.add_routes(edit router)
+  letters.add_routes(edit router)
   backend.add_sign_out(edit router, database)
   router.background(() => account_mail.send_codes(database))
   router.background(() => account_mail.send_links(database))

@@ -97,12 +97,19 @@ pub PairingIndexes is store.Indexes<PairKey, Pairing> {
 // It has the class's name and teacher, since the class may have been removed.
 pub data Closure { teacher_id: Text, class_name: Text, by: Side, on: Day, note: Note }
 
+// A pairing's key, and then an id that has the day and the sender.
+pub type LetterKey = (Text, Text, Text)
+
+// `stop` is the one that it was sent to, as that was then. A letter to the school has none.
+pub data Letter { sender: Side, mailed: Day, due: Day, stop: Stop?, is_received: Bool = false }
+
 pub type State {
   pub names: store.Table<Text, UserName> = store.Table(),  // by user id
   pub pupils: store.Table<Text, Private<Pupil>> = store.Table(),
   pub classes: store.Table<Text, Class, store.InMemory, ClassIndexes> = store.Table(),
   pub pairings: store.Table<PairKey, Pairing, store.InMemory, PairingIndexes> = store.Table(),
   pub closures: store.Table<PairKey, Closure> = store.Table(),
+  pub letters: store.Table<LetterKey, Letter> = store.Table(),
   pub route: Route = Route {},
   pub post: Post = Post {},
 }
@@ -147,7 +154,7 @@ pub State is saved_state.Stored {
 
   // This runs after every change. If a rule is broken, nothing is saved.
   fn rules(before: State, after: State, edit tx: saved_state.Tx) {
-    State { names, pupils, classes, pairings, closures: _, route, post } = after
+    State { names, pupils, classes, pairings, closures: _, letters, route, post } = after
     is_circus = tx.role >= Role.circus_teacher.rank()
 
     only_own_name = names.all_changes(before.names, (member_id, _, _) => member_id == tx.user_id)
@@ -215,6 +222,28 @@ pub State is saved_state.Stored {
     kept_good_match =
       tx.keeps_rule("a pairing needs the right age, and time to write", is_good_match)
     proved require kept_good_match
+
+    is_agreed_first = letters.all_changes(before.letters, ((class_id, pupil_id, _), was, now) => {
+      if was is not none or now is none { return true }
+      class = classes.get(class_id) else return false
+      pairings.get((class_id, pupil_id)) is some(pairing) and pairing.is_agreed(class)
+    })
+
+    kept_agreed_first =
+      tx.keeps_rule("no letter is mailed until both teachers approve", is_agreed_first)
+    proved require kept_agreed_first
+
+    is_directed = letters.all_new_values(
+      before.letters,
+      letter => (letter.sender, letter.due, letter.stop),
+      ((sender, due, stop)) => {
+        due == post.today(tx.now) + post.mailing_days
+          and (sender is :circus or (stop is not none and stop == route.stop_for_letter(due)))
+      },
+    )
+
+    kept_directed = tx.keeps_rule("a letter goes to the stop for the day it's due", is_directed)
+    proved require kept_directed
   }
 
   // These are true of all the rows, and are also tested when a new release starts.

@@ -146,3 +146,25 @@ test "a class has no more pairings than places" {
 test "a pairing's pupil is on the list" {
   expect not is_allowed_from(with_proposal(), "rosa", 0, current => current.pupils.remove("pip"))
 }
+
+// ## Letters
+
+fn may_mail(before: State, due: Day, stop_id: Str) -> Bool {
+  letter = Letter { sender: :town, mailed: 0, due, stop: before.route.find(stop_id) }
+  is_allowed_from(before, "ann", 0, current => current.letters.put(("owls", "pip", "1"), letter))
+}
+
+test "no letter is mailed until both teachers approve" {
+  var sample = with_proposal()
+  expect not may_mail(sample_state(), 4, "Ash") and not may_mail(sample, 4, "Ash")
+  accept(edit sample)
+  expect may_mail(sample, 4, "Ash")
+  _ = sample.classes.update("owls", class => { class.school.address = "Elsewhere" })
+  expect not may_mail(sample, 4, "Ash")
+}
+
+test "a letter goes to the stop for the day it's due" {
+  var sample = sample_state()
+  accept(edit sample)
+  expect not may_mail(sample, 4, each("Bray", "nowhere")) and not may_mail(sample, 45, "Bray")
+}

@@ -5,6 +5,7 @@ import ../../share/days { Day }
 import ../../src/envelopes { Directions, Envelope, ToCircus, ToStop }
 import ../../src/pairings { ListedPairing }
 import ./dates { day_label, short_day }
+import ./letter_list { MailedButton }
 
 // Says where the class's letter should go, in one line.
 pub fn summary_of(to_circus: ToCircus) -> Text {
@@ -27,14 +28,14 @@ pub view TodaysEnvelope(pairing: ListedPairing, directions: Directions, today: D
   if pairing.side is :circus {
     <EnvelopeCard envelope={directions.to_school} today={today}/>
     <p class="reason">"It's due at the school on {day_label(directions.due)}."</p>
-    <EnvelopeButtons envelope={directions.to_school}/>
+    <EnvelopeButtons pairing={pairing} envelope={directions.to_school} today={today}/>
     <p class="muted direction">{summary_of(directions.to_circus)}</p>
   } else if directions.to_circus is :send(to) {
     <EnvelopeCard envelope={to.envelope} today={today}/>
     <p class="reason">
       "{reason_for(to, directions.due)} The circus moves, so look here again for each letter."
     </p>
-    <EnvelopeButtons envelope={to.envelope}/>
+    <EnvelopeButtons pairing={pairing} envelope={to.envelope} today={today}/>
   } else {
     <p class="alert warning direction">{summary_of(directions.to_circus)}</p>
   }
@@ -61,8 +62,9 @@ view EnvelopeCard(envelope: Envelope, today: Day) {
   </div>
 }
 
-view EnvelopeButtons(envelope: Envelope) {
+view EnvelopeButtons(pairing: ListedPairing, envelope: Envelope, today: Day) {
   <div class="row">
+    <MailedButton pairing={pairing} envelope={envelope} today={today}/>
     <button
       on.click={
         if await Clipboard.write(lines_of(envelope).join("\n")) {

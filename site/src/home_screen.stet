@@ -8,6 +8,7 @@ import ./dates { day_label, short_day, span_label }
 import ./envelope_card { summary_of }
 import ./first_steps { FirstSteps }
 import ./layout { Shell }
+import ./letter_list { IncomingLetters }
 import ./pairing_parts {
   ApproveButton, CloseButton, CloseDialog, Holdup, Stage, stage_of, title_of,
 }
@@ -35,6 +36,7 @@ view HomeScreen() at "/" in Shell {
       </div>
     </div>
   }
+  <IncomingLetters pairings={@found.listed}/>
   if not @closures.is_empty() { <Closures closures={@closures}/> }
   if @found.listed.first_where(pairing => pairing.id == @closing_id) is some(pairing) {
     <CloseDialog pairing={pairing} on.cancel={@closing_id = none} on.closed={@closing_id = none}/>

@@ -6,6 +6,7 @@ import ./class_parts { ClassFacts }
 import ./dates { day_label, from_today }
 import ./envelope_card { TodaysEnvelope }
 import ./layout { Shell }
+import ./letter_list { LetterRow }
 import ./pairing_parts { ApproveButton, CloseButton, CloseDialog, Holdup, stage_of, title_of }
 
 view PairingScreen(class_id: Text, pupil_id: Text) at "/pen-pals/{class_id}/{pupil_id}" in Shell {
@@ -49,6 +50,16 @@ view PairingScreen(class_id: Text, pupil_id: Text) at "/pen-pals/{class_id}/{pup
           if @stage is :yours_to_answer {
             <div class="row"><ApproveButton pairing={@pairing}/></div>
           }
+        </div>
+      }
+      if not @pairing.letters.is_empty() {
+        <div class="stack">
+          <h2>"Letters"</h2>
+          <ul class="list">
+            for letter in @pairing.letters.reversed() {
+              <LetterRow pairing={@pairing} letter={letter}/>
+            }
+          </ul>
         </div>
       }
     </div>

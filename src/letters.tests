@@ -1,0 +1,123 @@
+import calls { Edit, ExportCall }
+import test_tabs { css }
+import server/scenarios { TestClient, becomes_true, wait }
+import ./account { joined, signed_in }
+import ./cast { stop_form }
+import ./main { play }
+import ./pairings { Setting, agreed, proposed }
+import ./tour
+
+with scenarios
+
+// Marks a letter as mailed, to whichever address the teacher is shown.
+pub fn mail_a_letter(teacher: TestClient, class_id: Str, pupil_id: Str) {
+  pairing = teacher.send(Server.pairings.get(class_id, pupil_id)).pairing
+  directions = pairing.directions else panic("they haven't agreed")
+  envelope = match directions.to_circus {
+    :send(to) if pairing.side is :town => to.envelope
+    else => directions.to_school
+  }
+
+  teacher.send(Server.letters.mark_mailed(class_id, pupil_id, Seen.of(envelope)))
+}
+
+fn mailing(scene: Setting, town: Str = "Bramley") -> ExportCall<()> {
+  envelope = Envelope { name: "Pip", care_of: "The Circus", address: "Post Office\n{town}" }
+  Server.letters.mark_mailed(scene.owls, scene.pip, Seen.of(envelope))
+}
+
+fn letters_of(teacher: TestClient) -> List<ListedLetter> {
+  teacher.send(Server.pairings.list()).listed.flat_map(pairing => copy pairing.letters)
+}
+
+test "a letter and its reply are followed from one teacher to the other" with test_tabs {
+  play(() => {
+    scene = agreed()
+    rosa = scene.rosa.open_tab(scene.screen())
+    rosa.set_network(each(:ok, :lost_reply(1)))
+    rosa.click("I've mailed it")
+    expect becomes_true(20s, () => rosa.is_visible("Mailed today"))
+    rosa.close()
+
+    wait(24h * 9)
+    ann = scene.ann.open_tab("/")
+    expect ann.texts(css(".letter small")) == ["Mailed Mon, Mar 1 to the school, due Fri, Mar 5"]
+    ann.click("Arrived: Pip to Owls, Mar 1")
+    expect ann.count(css(".letter")) == 0
+    ann.visit(scene.screen())
+    ann.click("I've mailed it")
+    expect ann.texts(css(".letter strong")) == ["Owls to Pip", "Pip to Owls"]
+    expect scene.rosa.open_tab("/").texts(css(".letter small"))
+      == ["Mailed Wed, Mar 10 to Corfe, due Sun, Mar 14"]
+
+    ann.click("Undo: Owls to Pip, Mar 10")
+    expect ann.texts(css(".letter strong")) == ["Pip to Owls"]
+  })
+}
+
+test "a letter is refused before both approve, to yesterday's stop, and twice in a day" {
+  play(() => {
+    scene = proposed()
+    expect scene.ann.send(mailing(scene)) fails e and e.message.contains("Both teachers")
+    scene.ann.send(scene.approval())
+    wait(24h * 9)
+    expect scene.ann.send(mailing(scene, "Bramley")) fails e
+      and e.message.contains("address has changed")
+    scene.ann.send(mailing(scene, "Corfe"))
+    expect scene.ann.send(mailing(scene, "Corfe")) fails e and e.message.contains("already marked")
+  })
+}
+
+test "no letter is mailed once the tour has nowhere to take it" {
+  play(() => {
+    scene = agreed()
+    wait(24h * 20)
+    scene.ann.send(mailing(scene, "Corfe"))
+    wait(24h * 18)
+    expect signed_in("ann").send(mailing(scene, "Dunmore")) fails e
+      and e.message.contains("No stop can")
+  })
+}
+
+test "only its receiver ticks a letter off, and only its sender undoes it" {
+  play(() => {
+    scene = agreed()
+    scene.ann.send(mailing(scene))
+    id = copy letters_of(scene.ann)[0].id
+    ticking = Server.letters.set_received(scene.owls, scene.pip, id, true)
+    undoing = Server.letters.take_back(scene.owls, scene.pip, id)
+    expect joined("bo").send(each(copy ticking, copy undoing, mailing(scene))) fails e
+      and e.kind is :not_found
+    expect scene.ann.send(ticking) fails e and e.kind is :forbidden
+    expect scene.rosa.send(undoing) fails e and e.kind is :forbidden
+    scene.rosa.send(ticking)
+    expect scene.ann.send(undoing) fails e and e.message.contains("already arrived")
+  })
+}
+
+test "both teachers are warned if the tour changes under a letter" with test_tabs {
+  play(() => {
+    scene = agreed()
+    wait(24h * 5)
+    scene.ann.send(mailing(scene))  // It's due on March 10.
+    was = stop_form("Bramley", "03-05", "03-14")
+    (now, warnings) = each(
+      (stop_form("Bramley", "03-05", "03-10"), 0),
+      (stop_form("Bramley", "03-05", "03-09"), 1),
+      (tour.StopForm { ..was, address: "The Library" }, 1),
+    )
+    _ = scene.rosa.send(Server.tour.update_stop(scene.stops.bramley, Edit.of(was, now)))
+    expect scene.rosa.open_tab("/").count(css(".may-miss")) == warnings
+    expect scene.ann.open_tab(scene.screen()).count(css(".may-miss")) == warnings
+  })
+}
+
+test "a pairing's letters go when it's closed" {
+  play(() => {
+    scene = agreed()
+    scene.ann.send(mailing(scene))
+    scene.ann.send(scene.closing())
+    scene.rosa.send(scene.proposal(scene.pip))
+    expect letters_of(scene.ann).is_empty()
+  })
+}
