@@ -120,6 +120,24 @@ aside.card { --gap: .75rem; overflow-wrap: anywhere }
   .envelope { box-shadow: none }
 }
 
+/* The timeline */
+.timeline { position: relative; display: grid; grid-template-columns: 4rem minmax(0, 1fr); row-gap: .35rem; align-items: center; padding-top: 1.4rem; font-size: .8rem; direction: ltr }
+.timeline > span, .axis { color: var(--muted-foreground) }
+.lane { position: relative; height: 1.9rem; border-radius: 4px; background: color-mix(in srgb, var(--foreground) 5%, transparent) }
+.lane > div { position: absolute; inset-block: 0; box-sizing: border-box; overflow: hidden; border-inline-end: 1px solid var(--background); border-radius: 4px; font-weight: 600; line-height: 1.9rem; text-indent: .4rem; text-overflow: ellipsis; white-space: nowrap }
+.lane.stops > div { background: #f1d391; color: #43300a }
+.lane.stops > .meeting { background: #b3261e; color: #fff }
+.lane.letters > div { background: #1f4f8f; color: #fff }
+.lane.letters > .writing { background: #c5d8f2; color: #14335c }
+.lane.holidays > div { background: repeating-linear-gradient(-45deg, #d9d2c7 0 5px, #ebe6dc 5px 10px); color: #3d362d }
+.axis { display: flex; justify-content: space-between }
+.now { position: absolute; inset: 0 0 1.4rem 4rem; pointer-events: none }
+.now > div { position: absolute; inset-block: 0; padding-inline-start: .3rem; border-inline-start: 2px solid; font-weight: 600 }
+.deadlines { display: grid; grid-template-columns: repeat(auto-fit, minmax(8.5rem, 1fr)); gap: .75rem .5rem; margin: 0; overflow-wrap: anywhere }
+.deadlines dt { font-size: .85rem; font-weight: normal; color: var(--muted-foreground) }
+.deadlines dd { margin: 0; font-weight: 600 }
+.next-step, .holdup:not(.alert) { font-weight: 600 }
+
 /* Signing in */
 .welcome { display: grid; grid-template-columns: repeat(auto-fit, minmax(min(20rem, 100%), 1fr)); align-items: center; gap: 3rem; max-width: 60rem; min-height: 85dvh; margin-inline: auto; padding: 2rem 1.25rem }
 .welcome h1 { font-size: 2.6rem; line-height: 1.1 }

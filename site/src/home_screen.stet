@@ -12,6 +12,7 @@ import ./letter_list { IncomingLetters }
 import ./pairing_parts {
   ApproveButton, CloseButton, CloseDialog, Holdup, Stage, stage_of, title_of,
 }
+import ./timeline { NextStep }
 
 view HomeScreen() at "/" in Shell {
   live found = await Server.pairings.list()
@@ -64,6 +65,7 @@ view PairingCard(pairing: ListedPairing, today: Day, on.close) {
         <li class="direction"><Icon name={icons.mailbox}/>{summary_of(directions.to_circus)}</li>
       }
     </ul>
+    if pairing.directions is not none { <NextStep pairing={pairing} today={today}/> }
     <Holdup pairing={pairing} today={today}/>
     <div class="row card-buttons">
       if @stage is :yours_to_answer { <ApproveButton pairing={pairing}/> }

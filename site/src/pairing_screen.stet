@@ -2,15 +2,18 @@
 import icons { Icon }
 import router
 import ../../src/pairings
+import ../../src/tour
 import ./class_parts { ClassFacts }
 import ./dates { day_label, from_today }
 import ./envelope_card { TodaysEnvelope }
 import ./layout { Shell }
 import ./letter_list { LetterRow }
 import ./pairing_parts { ApproveButton, CloseButton, CloseDialog, Holdup, stage_of, title_of }
+import ./timeline { NextStep, Timeline }
 
 view PairingScreen(class_id: Text, pupil_id: Text) at "/pen-pals/{class_id}/{pupil_id}" in Shell {
   live found = await Server.pairings.get(class_id, pupil_id)
+  live plan = await Server.tour.get()
   live pairing = @found.pairing
   live today = @found.today
   live visit = @pairing.class.offer.visit
@@ -38,6 +41,7 @@ view PairingScreen(class_id: Text, pupil_id: Text) at "/pen-pals/{class_id}/{pup
       if @pairing.directions is some(directions) {
         <div class="stack todays-letter">
           <h2>"Mailing a letter today?"</h2>
+          <NextStep pairing={@pairing} today={@today}/>
           <TodaysEnvelope pairing={@pairing} directions={directions} today={@today}/>
         </div>
       } else {
@@ -50,6 +54,17 @@ view PairingScreen(class_id: Text, pupil_id: Text) at "/pen-pals/{class_id}/{pup
           if @stage is :yours_to_answer {
             <div class="row"><ApproveButton pairing={@pairing}/></div>
           }
+        </div>
+      }
+      if @today < @visit.arrives and @pairing.class.deadlines is some(by) {
+        <div class="stack">
+          <h2>"Time for a letter and a reply"</h2>
+          <Timeline
+            pairing={@pairing}
+            by={by}
+            stops={@plan.stops.map(stop => stop.visit)}
+            today={@today}
+          />
         </div>
       }
       if not @pairing.letters.is_empty() {

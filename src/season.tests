@@ -1,0 +1,123 @@
+// A season that's well under way, with every kind of pairing in it.
+import calls { Edit, Seen }
+import test_tabs { BrowserTab, css }
+import server/scenarios { TestClient, wait }
+import ./account { joined }
+import ./cast { add_tour, stop_form }
+import ./classes { ClassForm, class_form, holiday, offer_class }
+import ./letters { mail_a_letter }
+import ./main { play }
+import ./pairings { Approvals, pair_of }
+import ./people { invited }
+import ./pupils { add_pupil }
+import ./tour { PostForm, StopForm }
+
+with scenarios
+
+// `pip_and_owls` is the address of that pairing's screen.
+pub data Season { rosa: TestClient, hannah: TestClient, pip_and_owls: Text }
+
+// It ends on March 3.
+pub fn busy_season() -> Season {
+  ((rosa, _), hannah, omar) = (invited("Rosa", :circus_teacher), joined("Hannah"), joined("Omar"))
+  post = rosa.send(Server.tour.get()).post
+  _ = rosa.send(Server.tour.set_post(Edit.of(post, PostForm {
+    ..post,
+    circus_name: "Circus Marlowe",
+  })))
+
+  stops = add_tour(rosa)
+  _ = rosa.send(Server.tour.add_stop(StopForm {
+    ..stop_form("Edenbridge", "04-13", "04-15"),
+    address: "",
+  }))
+
+  fowey = rosa.send(Server.tour.add_stop(stop_form("Fowey", "04-17", "04-25")))
+
+  owls = offer_class(hannah, stops.dunmore, ClassForm {
+    ..class_form("Owl Class", places: 3),
+    school: "St Brigid's Primary School",
+    address: "14 Chapel Lane\nDunmore DN4 2QT",
+    holidays: [holiday("03-15", "03-19")],
+    about: "We're reading about acrobats, and want to know how you do homework in a caravan.",
+  })
+
+  _ = offer_class(hannah, stops.dunmore, class_form("Wren Class", 5, 7))
+  _ = offer_class(omar, stops.bramley, class_form("Year 9", 13, 14))
+  gulls = offer_class(omar, fowey, ClassForm {
+    ..class_form("Year 7 Gulls", 10, 12),
+    holidays: [holiday("04-12", "04-23")],
+  })
+
+  ids = [
+    ("Pip", 9), ("Sprat", 8), ("Juno", 11), ("Mo", 10), ("Dot", 6), ("Bean", 12), ("Ziggy", 14),
+  ].map(((nickname, age)) => add_pupil(rosa, nickname, age))
+  for (class, pupil) in [(copy owls, 0), (copy owls, 1), (copy owls, 3), (copy gulls, 2)] {
+    rosa.send(Server.pairings.propose(pair_of(rosa, class, ids[pupil])))
+  }
+
+  hannah.send(Server.pairings.approve(pair_of(rosa, owls, ids[0])))
+  omar.send(Server.pairings.approve(pair_of(rosa, gulls, ids[2])))
+  unanswered = Seen.of(Approvals { circus: true, town: false })
+  hannah.send(Server.pairings.close(owls, ids[3], unanswered, "Two is plenty for us this term."))
+  mail_a_letter(rosa, owls, ids[0])
+  mail_a_letter(omar, gulls, ids[2])
+  wait(48h)
+  Season { rosa, hannah, pip_and_owls: "/pen-pals/{owls}/{ids[0]}" }
+}
+
+// Each bar of a lane, with its first day and its length, as they'd be measured on the screen.
+fn bars(tab: BrowserTab, lane: Str, days_shown: F64) -> List<(Text, Int, Int)> {
+  whole = tab.bounding_box(css(".lane.{lane}"))
+  labels = tab.texts(css(".lane.{lane} > div"))
+  var found = List<(Text, Int, Int)>()
+  for i, bar in tab.bounding_boxes(css(".lane.{lane} > div")) {
+    in_days = [bar.x - whole.x, bar.width].map(
+      pixels => (pixels * days_shown / whole.width).round().to_int_clamped(-99, 99)
+    )
+    found.push((copy labels[i], in_days[0], in_days[1]))
+  }
+
+  found
+}
+
+test "a pairing's deadlines are listed, and drawn on the right days" with test_tabs {
+  play(() => {
+    season = busy_season()
+    tab = season.hannah.open_tab(season.pip_and_owls)
+    expect tab.texts(css(".deadlines dd"))
+      == ["Mon, Mar 8", "Fri, Mar 12", "Tue, Mar 23", "Sat, Mar 27", "Thu, Apr 1"]
+    expect tab.texts(css(".axis span")) == ["Mar 3", "Apr 7"]
+    expect bars(tab, "stops", 36.0)
+      == [("Ashby", 0, 1), ("Bramley", 2, 10), ("Corfe", 14, 12), ("Dunmore", 29, 7)]
+    expect bars(tab, "letters", 36.0) == [("Letter", 5, 4), ("Writing", 9, 12), ("Reply", 21, 4)]
+    expect bars(tab, "holidays", 36.0) == [("No school", 12, 5)]
+  })
+}
+
+test "an agreed pairing says what should be mailed next, and when that's overdue" with test_tabs {
+  play(() => {
+    season = busy_season()
+    expect season.rosa.open_tab("/").texts(css(".next-step")) == [
+      "The class's reply should be mailed by Tue, Mar 23.",
+      "Juno's first letter should be mailed by Thu, Apr 1.",
+    ]
+  })
+}
+
+test "every screen fits a phone" with test_tabs {
+  play(() => {
+    season = busy_season()
+    expect_to_fit(season.rosa, ["/", "/matches", "/classes", "/pupils", "/tour"])
+    expect_to_fit(season.hannah, ["/", "/classes", "/classes/new", "/tour", season.pip_and_owls])
+  })
+}
+
+fn expect_to_fit(teacher: TestClient, screens: [Str]) {
+  tab = teacher.open_tab("/")
+  tab.resize(360, 740)
+  for screen in screens {
+    tab.visit(screen)
+    expect not tab.overflows_horizontally(css("html"))
+  }
+}
