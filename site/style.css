@@ -6,7 +6,8 @@
 :root {
   --font-heading: "Rockwell", "Roboto Slab", "Iowan Old Style", Georgia, serif;
   --background: light-dark(#fdf9f1, #1a1614);
-  --paper: light-dark(#fffefa, #26211e);
+  --card: light-dark(#fffefb, #25201d);
+  --font-size: 15px;
   --canvas: light-dark(#fff4dc, #e9dcc0);
   --airmail: light-dark(#1f4f8f, #8db4ea);
   --gold: light-dark(#b9790a, #e8b54d);
@@ -25,28 +26,36 @@ body::before {
 @media print { body::before { display: none } }
 
 .brand { font-family: var(--font-heading) }
+.brand .big-top { width: 1.9rem; height: 1.9rem; color: var(--primary-text) }
 .account-link { display: flex; align-items: center; gap: .5rem; color: inherit; text-decoration: none }
 
 /* Forms */
 .hint { display: block; margin-top: .25rem; color: var(--muted-foreground) }
 .pair { display: grid; grid-template-columns: repeat(2, minmax(0, 1fr)); gap: 1rem; align-items: start }
-.pair.triple { grid-template-columns: repeat(3, minmax(0, 1fr)); align-items: end }
+.pair.triple { grid-template-columns: repeat(auto-fit, minmax(8rem, 1fr)) }
 .long-form { max-width: 42rem }
+.holidays-field { --gap: .6rem }
 .holiday-row { display: grid; grid-template-columns: minmax(0, 1fr) minmax(0, 1fr) auto; gap: .75rem; align-items: end }
 .short-form { max-width: 28rem }
 .inline-form { display: grid; grid-template-columns: minmax(0, 20rem) 6rem auto; justify-content: start; align-items: start }
-.inline-form > button { margin-top: 1.6rem }
+.inline-form > button { margin-top: 1.72rem }
 .inline-form > button ~ * { grid-column: 1 / -1 }
 
 @media (max-width: 40rem) {
   .inline-form { grid-template-columns: minmax(0, 1fr) 6rem }
+  .holiday-row { grid-template-columns: minmax(0, 1fr) auto }
+  .holiday-row > :first-child { grid-row: 1; grid-column: 1 }
+  .holiday-row > :nth-child(2) { grid-column: 1 }
   .inline-form > button { grid-column: 1 / -1; margin-top: 0 }
 }
 
 /* Shared parts */
+td button.icon { min-width: 2.25rem }
+.card p, .road p { margin-block: 0 }
+.list small { white-space: normal }
 .with-aside { display: grid; grid-template-columns: minmax(0, 1fr) 21rem; gap: 2.5rem; align-items: start }
 .facts { display: grid; gap: .5rem; margin: 0 }
-.facts > div { display: flex; justify-content: space-between; gap: 1rem }
+.facts > div { display: flex; justify-content: space-between; align-items: baseline; gap: 1rem }
 .facts dt { color: var(--muted-foreground); font-weight: normal }
 .facts dd { margin: 0; font-weight: 600; text-align: end }
 .badge.airmail { color: var(--airmail); background: color-mix(in srgb, var(--airmail) 13%, transparent) }
@@ -64,7 +73,7 @@ body::before {
 details > .road { margin-top: 1rem }
 
 /* Classes */
-.cards { display: grid; grid-template-columns: repeat(auto-fill, minmax(min(22rem, 100%), 1fr)); gap: 1.25rem }
+.cards { display: grid; grid-template-columns: repeat(auto-fill, minmax(min(20rem, 100%), 1fr)); gap: 1.25rem }
 .cards:empty { display: none }
 details > .cards { margin-top: 1rem }
 .cards > .card { --gap: .75rem; align-content: start; overflow-wrap: anywhere }
@@ -79,7 +88,21 @@ details > .cards { margin-top: 1rem }
 .time-left.danger { font-weight: normal }
 
 /* Pairings */
-.stage { --gap: .75rem; margin-top: .5rem }
+.stages { --gap: 2rem }
+.stage { --gap: .75rem }
+main > .stage { margin-top: 1rem }
+aside .letter { flex-wrap: wrap; row-gap: .5rem }
+aside .letter > div { flex-basis: 80% }
+aside .letter > button { margin-inline-start: 1.9rem }
+.initial { display: grid; place-content: center; flex: none; width: 2.7rem; height: 3.2rem; outline: 4px dotted var(--card); outline-offset: -2px; background: #1f4f8f; color: #fff4dc; font: 700 1.5rem var(--font-heading); text-transform: uppercase; rotate: 4deg }
+.pairing-card:nth-child(even) .initial { background: #b3261e; rotate: -3deg }
+.ticket { display: flex; align-items: center; gap: 1rem; padding: 1.25rem 1.5rem; border-radius: 8px; background: #a5211a; color: #fff4dc; overflow-wrap: anywhere;
+  mask: radial-gradient(circle at 0 50%, #0000 9px, #000 10px) left / 51% 100% no-repeat,
+    radial-gradient(circle at 100% 50%, #0000 9px, #000 10px) right / 51% 100% no-repeat }
+.ticket .big-top { flex: none; width: 3rem; height: 3rem; stroke-width: 1.2 }
+.ticket > div { display: grid; gap: .15rem; padding-inline-start: 1rem; border-inline-start: 2px dashed #fff4dc66 }
+.ticket strong { font: 700 1.2rem/1.25 var(--font-heading) }
+.ticket :is(a, small) { color: inherit }
 .cards > .pairing-card { display: flex; flex-direction: column }
 .pairing-card.needs-you { border-color: var(--primary); box-shadow: 0 0 0 1px var(--primary) }
 .card-buttons { margin-top: auto; padding-top: .25rem }
@@ -101,7 +124,7 @@ details > .cards { margin-top: 1rem }
 .pairing-main { --gap: 2.25rem }
 .pairing-main > * { --gap: .85rem }
 aside.card { --gap: .75rem; overflow-wrap: anywhere }
-.envelope { max-width: 34rem; padding: 1rem 1.1rem 2.25rem; border: 9px solid transparent; border-radius: 6px; color: #2a211b; box-shadow: 0 6px 18px -8px #0006; print-color-adjust: exact;
+.envelope { max-width: 38rem; padding: 1rem 1.1rem 2.25rem; border: 9px solid transparent; border-radius: 6px; color: #2a211b; box-shadow: 0 6px 18px -8px #0006; print-color-adjust: exact;
   background: linear-gradient(var(--canvas) 0 0) padding-box,
     repeating-linear-gradient(-45deg, #b3261e 0 16px, var(--canvas) 16px 26px, #1f4f8f 26px 42px, var(--canvas) 42px 52px) border-box }
 .envelope address { margin-inline-start: 22%; font: 1.3rem/1.45 var(--font-heading); overflow-wrap: anywhere }
@@ -116,7 +139,7 @@ aside.card { --gap: .75rem; overflow-wrap: anywhere }
 
 /* A printout of a pairing is just a label for its envelope. */
 @media print {
-  main:has(.envelope) :not(:has(.envelope), .envelope, .envelope *), .stamp { display: none }
+  .shell:has(.envelope) > header, main:has(.envelope) :not(:has(.envelope), .envelope, .envelope *), .stamp { display: none }
   .envelope { box-shadow: none }
 }
 
@@ -130,10 +153,11 @@ aside.card { --gap: .75rem; overflow-wrap: anywhere }
 .lane.letters > div { background: #1f4f8f; color: #fff }
 .lane.letters > .writing { background: #c5d8f2; color: #14335c }
 .lane.holidays > div { background: repeating-linear-gradient(-45deg, #d9d2c7 0 5px, #ebe6dc 5px 10px); color: #3d362d }
+.lane > div.too-narrow { font-size: 0 }
 .axis { display: flex; justify-content: space-between }
 .now { position: absolute; inset: 0 0 1.4rem 4rem; pointer-events: none }
 .now > div { position: absolute; inset-block: 0; padding-inline-start: .3rem; border-inline-start: 2px solid; font-weight: 600 }
-.deadlines { display: grid; grid-template-columns: repeat(auto-fit, minmax(8.5rem, 1fr)); gap: .75rem .5rem; margin: 0; overflow-wrap: anywhere }
+.deadlines { display: grid; grid-template-columns: repeat(auto-fit, minmax(8.2rem, 1fr)); gap: .75rem .5rem; margin: 0; overflow-wrap: anywhere }
 .deadlines dt { font-size: .85rem; font-weight: normal; color: var(--muted-foreground) }
 .deadlines dd { margin: 0; font-weight: 600 }
 .next-step, .holdup:not(.alert) { font-weight: 600 }
@@ -141,7 +165,7 @@ aside.card { --gap: .75rem; overflow-wrap: anywhere }
 /* Signing in */
 .welcome { display: grid; grid-template-columns: repeat(auto-fit, minmax(min(20rem, 100%), 1fr)); align-items: center; gap: 3rem; max-width: 60rem; min-height: 85dvh; margin-inline: auto; padding: 2rem 1.25rem }
 .welcome h1 { font-size: 2.6rem; line-height: 1.1 }
-.welcome-tent { width: 4rem; height: 4rem; color: var(--primary-text) }
+.welcome .big-top { width: 6rem; height: 6rem; color: var(--primary-text); stroke-width: 1.1 }
 .lead { font-size: 1.15rem; color: var(--muted-foreground) }
 .steps { display: grid; gap: .5rem }
 .steps li::marker { color: var(--primary-text); font-weight: 700 }

@@ -51,6 +51,7 @@ pub data ListedClass {
   offer: Offer,
   teacher: Text,
   email: Text,
+  places_taken: Int,
   deadlines: Deadlines?,
   is_visit_in_holidays: Bool,
   is_mine: Bool,
@@ -62,6 +63,7 @@ pub fn ListedClass.new(db: State, user_id: Str, id: Str, class: Class) -> Listed
     offer: Offer(db, id, class),
     teacher: account.name_of(db, class.teacher_id),
     email: class.email,
+    places_taken: db.pairings.count_under(id),
     deadlines: db.deadlines_for(class),
     is_visit_in_holidays: timing.is_all_holiday(class.holidays, stop.arrives, stop.leaves),
     is_mine: class.teacher_id == user_id,

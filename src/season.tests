@@ -95,12 +95,50 @@ test "a pairing's deadlines are listed, and drawn on the right days" with test_t
   })
 }
 
-test "an agreed pairing says what should be mailed next, and when that's overdue" with test_tabs {
+test "an agreed pairing says what should be mailed next" with test_tabs {
   play(() => {
     season = busy_season()
     expect season.rosa.open_tab("/").texts(css(".next-step")) == [
       "The class's reply should be mailed by Tue, Mar 23.",
       "Juno's first letter should be mailed by Thu, Apr 1.",
+    ]
+  })
+}
+
+test "the reply is overdue from the day after its deadline, until it's mailed" with test_tabs {
+  play(() => {
+    season = busy_season()
+    wait(24h * 20 + 14h + 59m)
+    tab = season.hannah.open_tab(season.pip_and_owls)
+    expect tab.is_visible("The class's reply should be mailed by Tue, Mar 23.")
+    wait(2m)
+    expect tab.has_text(css(".next-step"), "should have been mailed by Tue, Mar 23.")
+
+    // The stop changed at midnight too, so her first press is stopped for her to check it.
+    tab.click("I've mailed it")
+    expect tab.has_text(css("body"), "changed since") and not tab.is_visible("Mailed today")
+    tab.click("I've mailed it")
+    expect tab.is_visible("Both sides have written.")
+  })
+}
+
+test "the lists say where the circus is, whose places are taken, and who writes to whom"
+    with test_tabs {
+  play(() => {
+    tab = busy_season().rosa.open_tab("/")
+    expect tab.texts(css(".ticket div > *"))
+      == ["Today, Wed, Mar 3", "The circus is in Ashby", "Next: Bramley, in 2 days"]
+    tab.click("Classes")
+    expect tab.texts(css(".class-card hgroup p"))[..2]
+      == ["Ages 13–14 · 0 of 2 places taken", "Ages 8–10 · 2 of 3 places taken"]
+    tab.click("Pupils")
+    expect tab.texts(css("tbody td:first-child"))
+      == ["Bean", "Dot", "Juno", "Mo", "Pip", "Sprat", "Ziggy"]
+    expect tab.texts(css(".pen-pals"))[2..6] == [
+      "Year 7 Gulls, Fowey",
+      "None yet",
+      "Owl Class, Dunmore",
+      "Owl Class, Dunmore (not agreed)",
     ]
   })
 }

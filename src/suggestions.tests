@@ -28,7 +28,7 @@ test "the screen suggests what fits, says why the rest are left out, and propose
 
     tab = scene.rosa.open_tab("/matches")
     expect tab.texts(css(".opening hgroup > *"))
-      == ["Foxes", "ages 9–12 · 1 place left", "Owls", "ages 8–10 · 2 places left"]
+      == ["Foxes", "Ages 9–12 · 1 place left", "Owls", "Ages 8–10 · 2 places left"]
     expect tab.texts(css("[data-standing=suggested] strong")) == ["Bean", "Pip"]
     expect tab.texts(css(".left-out strong")) == ["Sprat", "Dot", "Juno"]
     expect tab.texts(css(".left-out small")) == [

@@ -30,7 +30,7 @@ pub data PostForm {
   circus_name: CircusName,
   mailing_days: DayCount,
   writing_days: DayCount,
-  zone: Text,
+  zone: Text?,  // The page's picker needs an optional, but none is refused.
 }
 
 fn PostForm.new(saved: Post) -> PostForm {
@@ -111,7 +111,8 @@ export query zones(_: Staff) -> List<Text> { tzdata.names() }
 
 export mutation set_post(_: Staff, edit db: State, change: Edit<PostForm>) -> PostForm {
   PostForm { circus_name, mailing_days, writing_days, zone } = change.over(PostForm(db.post))
-  if tzdata.load(zone) is none { fail calls.invalid("Choose a time zone from the list.") }
-  db.post = Post { circus_name, mailing_days, writing_days, zone }
+  known_zone = tzdata.names().first_where(name => name == zone)
+    else fail calls.invalid("Choose a time zone from the list.")
+  db.post = Post { circus_name, mailing_days, writing_days, zone: known_zone }
   PostForm(db.post)
 }

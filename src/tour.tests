@@ -29,8 +29,11 @@ test "the tour is listed in order, with where the circus is and where mail goes"
 
     tab.click("Change name and times")
     tab.type("Days in the mail", "13")
+    tab.type("The circus's time zone", "new y")
+    tab.click("America/New York")
     tab.click("Save")
-    expect tab.is_visible("13 days") and mail_town(tab) == ["Corfe"]
+    expect tab.texts(css(".facts dd")) == ["13 days", "3 school days", "America/New_York"]
+    expect mail_town(tab) == ["Corfe"]
 
     tab.click("Remove Corfe")
     tab.click("Remove")

@@ -67,7 +67,7 @@ view EditClassScreen(id: Text) at "/classes/{id}/edit" in Shell {
 
 view ClassFields(edit details: Draft<ClassForm>) {
   <div class="pair">
-    <Field label="Class" placeholder="Owl Class" value={edit @details.name} required/>
+    <Field label="Class" value={edit @details.name} required/>
     <Field label="School" value={edit @details.school} required/>
   </div>
   <div>
@@ -95,7 +95,7 @@ view ClassFields(edit details: Draft<ClassForm>) {
 }
 
 view HolidayFields(edit details: Draft<ClassForm>) {
-  <fieldset class="stack">
+  <fieldset class="stack holidays-field">
     <legend>"School holidays"</legend>
     <small class="hint">
       "Add any up to the end of the visit. We won't count on your class in those, or at weekends."

@@ -6,8 +6,8 @@ import ../../src/classes { ClassForm, ListedClass }
 import ./dates { day_label, from_today, span_label }
 
 pub fn ages_label(details: ClassForm) -> Text {
-  if details.youngest == details.oldest { return "age {details.youngest}" }
-  "ages {details.youngest}–{details.oldest}"
+  if details.youngest == details.oldest { return "Age {details.youngest}" }
+  "Ages {details.youngest}–{details.oldest}"
 }
 
 fn holidays_label(details: ClassForm, today: Day) -> Text {
@@ -26,7 +26,7 @@ pub view ClassFacts(listed: ListedClass, today: Day) {
 
   <ul class="icon-list">
     <li>
-      <Icon name={icons.tent}/>
+      <Icon name={icons.map_pin}/>
       "In {@visit.town} {span_label(@visit.arrives, @visit.leaves, today)}"
     </li>
     <li><Icon name={icons.school}/>"{@details.school}, {@details.address.lines().join(", ")}"</li>

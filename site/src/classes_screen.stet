@@ -61,7 +61,9 @@ view ClassCard(listed: ListedClass, today: Day) {
     <div class="card-title">
       <hgroup>
         <h2>{@details.name}</h2>
-        <p>"{ages_label(@details)} · {@details.places.with_noun("place", "places")}"</p>
+        <p>
+          "{ages_label(@details)} · {listed.places_taken} of {@details.places.with_noun("place", "places")} taken"
+        </p>
       </hgroup>
       if listed.is_mine {
         <a

@@ -4,7 +4,8 @@ import ../../share/days { Day }
 import ../../src/account
 import ../../src/closing { ListedClosure }
 import ../../src/pairings { ListedPairing }
-import ./dates { day_label, short_day, span_label }
+import ../../src/tour
+import ./dates { short_day, span_label }
 import ./envelope_card { summary_of }
 import ./first_steps { FirstSteps }
 import ./layout { Shell }
@@ -13,35 +14,51 @@ import ./pairing_parts {
   ApproveButton, CloseButton, CloseDialog, Holdup, Stage, stage_of, title_of,
 }
 import ./timeline { NextStep }
+import ./today_card { TodayCard }
 
 view HomeScreen() at "/" in Shell {
   live found = await Server.pairings.list()
   live closures = await Server.closing.recent()
   live is_circus = await Server.account.is_circus()
+  live plan = await Server.tour.get()
   var closing_id: Text? = none
 
   <title>"Pen pals"</title>
-  <header>
-    <hgroup><h1>"Pen pals"</h1><p>"Today is {day_label(@found.today)}."</p></hgroup>
-  </header>
-  if @found.listed.is_empty() { <FirstSteps is_circus={@is_circus}/> }
-  for stage in Stage.all key stage {
-    here = @found.listed.filter(pairing => stage_of(pairing, @found.today) == stage)
-    if here.is_empty() { continue }
-    <div class="stack stage" data-stage={stage.name}>
-      <h2>{stage.heading}</h2>
-      <div class="cards">
-        for pairing in here {
-          <PairingCard pairing={pairing} today={@found.today} on.close={@closing_id = pairing.id}/>
-        }
-      </div>
+  <h1>"Pen pals"</h1>
+  <div class="with-aside">
+    <div class="stack stages">
+      if @found.listed.is_empty() { <FirstSteps is_circus={@is_circus}/> }
+      for stage in Stage.all key stage {
+        here = @found.listed.filter(pairing => stage_of(pairing, @found.today) == stage)
+        if here.is_empty() { continue }
+        <div class="stack stage" data-stage={stage.name}>
+          <h2>{stage.heading}</h2>
+          <div class="cards">
+            for pairing in here {
+              <PairingCard
+                pairing={pairing}
+                today={@found.today}
+                on.close={@closing_id = pairing.id}
+              />
+            }
+          </div>
+        </div>
+      }
     </div>
-  }
-  <IncomingLetters pairings={@found.listed}/>
-  if not @closures.is_empty() { <Closures closures={@closures}/> }
+    <aside class="stack stages">
+      <TodayCard plan={@plan}/>
+      <IncomingLetters pairings={@found.listed}/>
+      if not @closures.is_empty() { <Closures closures={@closures}/> }
+    </aside>
+  </div>
   if @found.listed.first_where(pairing => pairing.id == @closing_id) is some(pairing) {
     <CloseDialog pairing={pairing} on.cancel={@closing_id = none} on.closed={@closing_id = none}/>
   }
+}
+
+fn initial_of(nickname: Str) -> Text {
+  for letter in nickname.trim().chars { return "{letter}" }
+  ""
 }
 
 view PairingCard(pairing: ListedPairing, today: Day, on.close) {
@@ -55,10 +72,11 @@ view PairingCard(pairing: ListedPairing, today: Day, on.close) {
         <h3><a href={@screen}>{title_of(pairing)}</a></h3>
         <p>"Age {pairing.pupil.pupil.age} · {pairing.class.offer.details.school}"</p>
       </hgroup>
+      <div class="initial" aria-hidden="true">{initial_of(pairing.pupil.pupil.nickname)}</div>
     </div>
     <ul class="icon-list">
       <li>
-        <Icon name={icons.tent}/>
+        <Icon name={icons.map_pin}/>
         "In {@visit.town} {span_label(@visit.arrives, @visit.leaves, today)}"
       </li>
       if pairing.directions is some(directions) {

@@ -5,6 +5,7 @@ import router
 import widgets/dialog
 import widgets/toasts
 import ../../src/account
+import ./big_top { BigTop }
 import ./sign_in { SignInAgain }
 
 // Goes around every screen.
@@ -34,7 +35,7 @@ pub view Shell(children: view()) in Layout {
 
   <div class="shell">
     <header>
-      <a class="brand" href="/"><Icon name={icons.tent}/>"Pen Pals Down the Road"</a>
+      <a class="brand" href="/"><BigTop/>"Pen Pals Down the Road"</a>
       <nav>
         <NavLink section=""><Icon name={icons.mail}/>"Pen pals"</NavLink>
         if @is_circus {

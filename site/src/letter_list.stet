@@ -84,7 +84,7 @@ pub view IncomingLetters(pairings: List<ListedPairing>) {
   if not @incoming.is_empty() {
     <div class="stack stage">
       <h2>"In the mail to you"</h2>
-      <ul class="list card">
+      <ul class="list">
         for (pairing, letter) in @incoming key "{pairing.id}/{letter.id}" {
           <LetterRow pairing={pairing} letter={letter}/>
         }

@@ -11,7 +11,9 @@ import ./layout { Shell }
 
 view MatchesScreen() at "/matches" in Shell {
   live found = await Server.suggestions.get()
-  live openings = @found.openings.filter(opening => not opening.candidates.is_empty())
+  live openings = @found.openings
+    .filter(opening => not opening.candidates.is_empty())
+    .sorted_by(opening => not opening.candidates.any(candidate => candidate.standing is :suggested))
 
   <title>"Matches"</title>
   <header>
@@ -55,12 +57,14 @@ view OpeningCard(opening: Opening, today: Day) {
       <TimeLeft listed={opening.class} today={today}/>
     </div>
     <div class="stack">
-      if not @suggested.is_empty() {
-        <h3>"Suggested"</h3>
+      <h3>"Suggested"</h3>
+      if @suggested.is_empty() {
+        <p class="muted">"Nobody, though you can still choose a pupil yourself."</p>
+      } else {
         <Candidates candidates={@suggested} offer={@offer}/>
       }
       if not @others.is_empty() {
-        <details open={@suggested.is_empty()}>
+        <details>
           <summary>
             "{@others.size.with_noun("other pupil", "other pupils")} of the right age"
           </summary>

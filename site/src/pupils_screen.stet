@@ -4,15 +4,18 @@ import editing { Draft }
 import icons { Icon }
 import extra/data_table
 import widgets/dialog
+import ../../src/pairings { ListedPairing }
 import ../../src/pupils { ListedPupil }
 import ./layout { DialogButtons, Field, Shell }
 
 view PupilsScreen() at "/pupils" in Shell {
   live listed = await Server.pupils.list()
+  live paired = await Server.pairings.list()
   live columns = [
-    data_table.column("pupil.nickname", "Nickname"),
-    data_table.column("pupil.age", "Age"),
-    data_table.actions_column("Changes", width: 104),
+    data_table.column("pupil.nickname", "Nickname", width: 260),
+    data_table.column("pupil.age", "Age", width: 90),
+    data_table.column("pen_pals", "Pen pals", cell_class: "wrap", has_data: false),
+    data_table.actions_column("Changes", width: 112),
   ]
   live table = data_table.table(
     @listed,
@@ -36,6 +39,9 @@ view PupilsScreen() at "/pupils" in Shell {
   <data_table.Table table={@table} label="Pupils" empty="No pupils yet. Add the first one above.">
     view cell(row, field) {
       match field {
+        "pen_pals" => <PenPals
+          pairings={@paired.listed.filter(pairing => pairing.pupil.id == row.id)}
+        />
         "actions" => <PupilButtons row={row} on.edit={@edited_id = row.id}/>
         else => "{@table.cell_text(row, field)}"
       }
@@ -44,6 +50,19 @@ view PupilsScreen() at "/pupils" in Shell {
   if @listed.first_where(row => row.id == @edited_id) is some(row) {
     <PupilEditor row={row} on.close={@edited_id = none}/>
   }
+}
+
+view PenPals(pairings: List<ListedPairing>) {
+  <div class="row pen-pals">
+    if pairings.is_empty() { <span class="muted">"None yet"</span> }
+    for pairing in pairings {
+      offer = pairing.class.offer
+      <a href="/pen-pals/{offer.id}/{pairing.pupil.id}">
+        "{offer.details.name}, {offer.visit.town}"
+        if pairing.directions is none { " (not agreed)" }
+      </a>
+    }
+  </div>
 }
 
 view NewPupilForm() {

@@ -74,6 +74,7 @@ view Bar(scale: Scale, first: Day, last: Day, label: Str, ...div) {
     <div
       style.left="{scale.percent(@start - scale.first)}%"
       style.width="{scale.percent(@length)}%"
+      class.too-narrow={scale.percent(@length) < 6.0}
       title="{label}: {short_day(first)} – {short_day(last)}"
       ...
     >

@@ -1,6 +1,7 @@
 // The dialogs in which the circus changes its tour.
 import editing { Draft }
-import locale
+import text_search
+import widgets/combobox { Option }
 import widgets/dialog
 import ../../src/tour { PostForm, StopForm }
 import ./layout { DialogButtons, Field }
@@ -58,7 +59,6 @@ view StopFields(edit stop: Draft<StopForm>) {
 }
 
 pub view PostEditor(post: PostForm, on.close) {
-  live zones = Server.tour.zones()
   var draft = Draft.of(post)
 
   <dialog.Dialog aria-label="Name and times" on.close={on.close()}>
@@ -92,16 +92,34 @@ pub view PostEditor(post: PostForm, on.close) {
           required
         />
       </div>
-      <label>
-        "The circus's time zone"
-        <select value={edit @draft.zone}>
-          for zone in (@zones else [copy post.zone]) { <option value={zone}>{zone}</option> }
-        </select>
-      </label>
-      if locale.zone_name() is some(own) and own != @draft.zone.text() {
-        <button type="button" class="link" on.click={@draft.zone.set(own)}>"Use {own}"</button>
-      }
+      <ZoneField zone={edit @draft.zone} saved={post.zone}/>
       <DialogButtons on.cancel={on.close()}/>
     </form>
   </dialog.Dialog>
+}
+
+fn zone_option(name: Str) -> Option { Option { value: name, label: name.replace("_", " ") } }
+
+view ZoneField(edit zone: Draft<Text?>, saved: Text?) {
+  live names = Server.tour.zones()
+  var typed = ""
+  live options = @names.map(all => {
+    all.map(name => zone_option(name)).filter(option => text_search.contains(option.label, @typed))
+  })
+
+  <div>
+    <label>
+      "The circus's time zone"
+      <combobox.SelectField
+        value={edit @zone}
+        options={@options}
+        saved={saved.map(name => zone_option(name))}
+        on.search={@typed = value}
+        required
+      />
+    </label>
+    <small class="hint">
+      "Type a large city nearby. Each day's addresses change at its midnight."
+    </small>
+  </div>
 }

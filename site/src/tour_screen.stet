@@ -125,7 +125,7 @@ view PostCard(post: PostForm, may_edit: Bool) {
         <dt>"A class replies in"</dt>
         <dd>{post.writing_days.with_noun("school day", "school days")}</dd>
       </div>
-      <div><dt>"Time zone"</dt><dd>{post.zone}</dd></div>
+      <div><dt>"Time zone"</dt><dd>{post.zone else ""}</dd></div>
     </dl>
     <p class="muted">
       "A letter goes to the stop where the circus will be when it's due. If the circus is packing up or on the road that day, it goes to the next stop and waits there."

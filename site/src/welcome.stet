@@ -1,11 +1,11 @@
 // What a visitor sees before they sign in.
-import icons { Icon }
+import ./big_top { BigTop }
 import ./sign_in { SignInForm }
 
 pub view Welcome() {
   <main class="welcome">
     <div class="stack">
-      <Icon name={icons.tent} class="welcome-tent"/>
+      <BigTop/>
       <h1>"Pen Pals Down the Road"</h1>
       <p class="lead">
         "The circus is coming to your town, and its children would like to write to your class first."

@@ -1,0 +1,26 @@
+// Where the circus is today, and where it's going next.
+import ../../src/tour { Tour, Visit }
+import ./big_top { BigTop }
+import ./dates { day_label, from_today }
+
+pub view TodayCard(plan: Tour) {
+  live visits = plan.stops.map(stop => stop.visit)
+  live here = @visits.last_where(visit => visit.arrives <= plan.today <= visit.leaves)
+  live next = @visits.first_where(visit => visit.arrives > plan.today)
+
+  <div class="ticket">
+    <BigTop/>
+    <div>
+      <small>"Today, {day_label(plan.today)}"</small>
+      <strong>{whereabouts(@here, @next)}</strong>
+      if @next is some(visit) {
+        <a href="/tour">"Next: {visit.town}, {from_today(visit.arrives, plan.today)}"</a>
+      }
+    </div>
+  </div>
+}
+
+fn whereabouts(here: Visit?, next: Visit?) -> Text {
+  if here is some(visit) { return "The circus is in {visit.town}" }
+  if next is none { "No stops are announced" } else { "The circus is on the road" }
+}
