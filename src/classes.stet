@@ -5,6 +5,7 @@ import ../share/days { Day, TypedDate, date_of }
 import ./access
 import ./account
 import ./closing
+import ./notices
 import ./state { Note, Age, Class, ClassName, Places, School, SchoolAddress, SchoolName, State }
 import ./timing { Deadlines, Holiday }
 import ./tour { Visit }
@@ -105,21 +106,41 @@ export mutation offer(
   id
 }
 
-export mutation update(user: User, edit db: State, id: Text, change: Edit<ClassForm>) -> ClassForm {
+export mutation update(
+  user: User,
+  edit db: State,
+  edit tx: Tx,
+  id: Text,
+  change: Edit<ClassForm>,
+) -> ClassForm {
   saved = access.own_class(db, user, id)
   details = change.over(ClassForm(saved))
   if details.places < db.pairings.count_under(id) {
     fail calls.invalid("The class has more pairings than that. Close one first.", field: "places")
   }
 
-  db.classes.put(id, class_from(details, saved.teacher_id, saved.email, saved.stop_id))
+  changed = class_from(details, saved.teacher_id, saved.email, saved.stop_id)
+  if changed.school != saved.school { ask_for_approval(db, edit tx, id, saved) }
+  db.classes.put(id, changed)
   details
+}
+
+// Tells each circus teacher who had approved the class's school, once.
+fn ask_for_approval(db: State, edit tx: Tx, id: Str, class: Class) {
+  lapsing = db.pairings.all().under(id).values().filter(it => it.approved_school == class.school)
+  for proposer_id in Set.of(lapsing.map(pairing => pairing.proposer_id)) {
+    notices.tell(edit tx, proposer_id, :school_changed, class.name)
+  }
 }
 
 export mutation remove(user: User, edit db: State, edit tx: Tx, seen: Seen<Offer>) {
   id = seen.value.id
-  seen.check_unchanged(Offer(db, id, access.class(db, user, id)))
+  class = access.class(db, user, id)
+  seen.check_unchanged(Offer(db, id, class))
   closing.remove_class(edit db, edit tx, id)
+  if class.side_of(user.id) is :circus {
+    notices.tell(edit tx, class.teacher_id, :class_removed, class.name)
+  }
 }
 
 fn class_from(details: ClassForm, teacher_id: Str, email: Str, stop_id: Str) -> Class {

@@ -3,6 +3,7 @@
 import server/backend { Now, Tx, User }
 import ../share/days { Day }
 import ./access
+import ./notices
 import ./state { Closure, Note, Side, State }
 
 const days_listed = 30
@@ -25,12 +26,14 @@ export query recent(user: User, now: Now, db: State) -> List<ListedClosure> {
 
 pub fn close_pairing(edit db: State, edit tx: Tx, class_id: Str, pupil_id: Str, note: Note) {
   class = db.classes.get(class_id) else panic("a pairing's class exists")
+  pairing = db.pairings.get((class_id, pupil_id)) else panic("only an open pairing is closed")
   by = class.side_of(tx.user_id)
   on = db.post.today(tx.now)
   closure = Closure { teacher_id: class.teacher_id, class_name: class.name, by, on, note }
   _ = db.letters.remove_range(:under((class_id, pupil_id)))
   db.pairings.remove((class_id, pupil_id))
   db.closures.put((class_id, pupil_id), closure)
+  notices.tell(edit tx, pairing.teacher_facing(by, class), :closed, class.name)
 }
 
 pub fn remove_class(edit db: State, edit tx: Tx, class_id: Str) {

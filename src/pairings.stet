@@ -8,8 +8,9 @@ import ./classes { ListedClass, Offer }
 import ./closing
 import ./envelopes { Directions }
 import ./letters { ListedLetter }
+import ./notices
 import ./pupils { ListedPupil, Profile }
-import ./state { Note, Obstacle, Pairing, Side, State }
+import ./state { Class, Note, Obstacle, Pairing, Side, State }
 
 // What a teacher is looking at when they approve. If any of it has changed, they're asked again.
 pub data Pair { pupil: ListedPupil, offer: Offer }
@@ -100,14 +101,12 @@ export mutation propose(staff: Staff, edit db: State, edit tx: Tx, seen: Seen<Pa
     fail calls.invalid("{class.name} has no places left.")
   }
 
-  if db.obstacle(class, pupil.age, db.post.today(tx.now)) is some(found) {
-    fail calls.invalid(explain(found))
-  }
-
+  check_fit(db, class, pupil.age, db.post.today(tx.now))
   proposer_email = tx.members.get(staff.id)?.name else fail calls.refusal(:signed_out)
   pairing = Pairing { proposer_id: staff.id, proposer_email, approved_school: class.school }
   db.pairings.insert((class_id, pupil_id), pairing)
   db.closures.remove((class_id, pupil_id))
+  notices.tell(edit tx, class.teacher_id, :proposed, class.name)
 }
 
 // The town teacher accepts a proposal, or the circus teacher approves a school that has changed.
@@ -117,19 +116,25 @@ export mutation approve(user: User, edit db: State, edit tx: Tx, seen: Seen<Pair
   seen.check_unchanged(Pair { pupil, offer: Offer(db, party.class_id, party.class) })
 
   var pairing = party.pairing
-  match party.side {
-    :circus => pairing.approved_school = party.class.school
-    :town if pairing.is_accepted => return
-    :town => {
-      if db.obstacle(party.class, pupil.pupil.age, db.post.today(tx.now)) is some(found) {
-        fail calls.invalid(explain(found))
-      }
-
-      pairing.is_accepted = true
-    }
+  if party.side is :circus {
+    pairing.approved_school = party.class.school
+  } else if not pairing.is_accepted {
+    check_fit(db, party.class, pupil.pupil.age, db.post.today(tx.now))
+    pairing.is_accepted = true
   }
 
+  if pairing == party.pairing { return }
   db.pairings.put((party.class_id, party.pupil_id), pairing)
+  notices.tell(
+    edit tx,
+    pairing.teacher_facing(party.side, party.class),
+    :approved,
+    party.class.name,
+  )
+}
+
+fn check_fit(db: State, class: Class, age: Int, today: Day) {
+  if db.obstacle(class, age, today) is some(found) { fail calls.invalid(explain(found)) }
 }
 
 // Declines, withdraws or ends a pairing. Someone who meant to withdraw a proposal is asked again if

@@ -88,6 +88,11 @@ pub fn Pairing.is_agreed(self, class: Class) -> Bool {
   @is_accepted and @approved_school == class.school
 }
 
+// The id of the teacher on the other side from `side`.
+pub fn Pairing.teacher_facing(self, side: Side, class: Class) -> Text {
+  if side is :town { @proposer_id } else { class.teacher_id }
+}
+
 pub data PairingIndexes { pupil: store.Index<Text> }
 
 pub PairingIndexes is store.Indexes<PairKey, Pairing> {

@@ -49,7 +49,7 @@ view TownSteps(has_classes: Bool) {
   </Step>
   <Step is_done={false}>
     <span>"Wait for a proposal"</span>
-    <small>"When the circus teacher proposes a pupil, you can accept or decline here."</small>
+    <small>"We'll email you when the circus teacher proposes a pupil, to accept or decline."</small>
   </Step>
   <Step is_done={false}>
     <span>"Write back"</span>
