@@ -7,10 +7,9 @@
 import server/backend { After, Staff, Tx }
 import server/members
 import server/password_reset
-import ./account
 import ./account { UserName }
 import ./account_mail
-import ./roles
+import ./closing
 import ./roles { Role }
 import ./state { database, State }
 
@@ -79,16 +78,20 @@ export mutation set_role(staff: Staff, edit _db: State, edit tx: Tx, id: Text, r
   members.set_role(edit tx, id, role.rank(), members.as_staff(staff), database)
 }
 
-// For someone who has left. They're signed out and can't sign in, and their rows stay.
+// For someone who has left, or isn't who they said. They're signed out and can't sign in. Their
+// classes go too, so that no pupil is suggested to them or goes on writing to them.
 export mutation set_disabled(
   staff: Staff,
-  edit _db: State,
+  edit db: State,
   edit tx: Tx,
   id: Text,
   is_disabled: Bool,
 ) {
   if is_disabled {
     members.disable(edit tx, id, members.as_staff(staff), database)
+    for class_id in db.classes.all_with_key(it => it.teacher, id).keys() {
+      closing.remove_class(edit db, edit tx, class_id)
+    }
   } else {
     members.enable(edit tx, id, members.as_staff(staff), database)
   }

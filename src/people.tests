@@ -1,10 +1,12 @@
-import test_tabs { open_tab }
+import test_tabs { css, open_tab }
 import server/scenarios { TestClient, anonymous, checkpoint }
 import ./account { mailed_code, signed_in }
 import ./main { play }
+import ./pairings { agreed }
 import ./people
 import ./reset
 import ./roles { Role }
+import ./suggestions
 
 // Returns someone whom the admin has invited, and their account's id.
 pub fn invited(name: Str, role: Role = :town_teacher) -> (TestClient, Text) {
@@ -35,6 +37,7 @@ test "an admin invites a circus teacher, demotes them, and disables them"
     office.click("Make ann@example.com town teacher")
     expect ann.send(Server.people.list()) fails e and e.kind is :forbidden
     office.click("Disable ann@example.com")
+    office.click(css("dialog button", text: "Disable"))
     expect ann.send(Server.people.list()) fails e and e.kind is :signed_out
   })
 }
@@ -56,5 +59,14 @@ test "an admin can disable another, even the first, but not themselves" with sce
     ann.send(Server.people.set_disabled(id_of(ann, "admin"), true))
     expect first.send(Server.people.list()) fails e and e.kind is :signed_out
     expect ann.send(Server.people.set_disabled(ann_id, true)) fails e and e.kind is :forbidden
+  })
+}
+
+test "a disabled town teacher's classes are neither written to nor suggested" with scenarios {
+  play(() => {
+    rosa = agreed().rosa
+    rosa.send(Server.people.set_disabled(id_of(rosa, "ann"), true))
+    expect rosa.send(Server.pairings.list()).listed.is_empty()
+    expect rosa.send(Server.suggestions.get()).openings.is_empty()
   })
 }

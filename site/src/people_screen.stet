@@ -1,4 +1,5 @@
 // The circus's list of accounts. For anyone else the query is refused, and they get the error page.
+import widgets/dialog
 import ../../src/account
 import ../../src/people { Person }
 import ../../src/roles { Role }
@@ -44,6 +45,11 @@ view PeopleScreen() at "/people" in Shell {
   </form>
 }
 
+fn confirm_disabling(person: Person) -> Bool {
+  detail = "Any classes of theirs will be taken off the list, and their pairings closed."
+  await dialog.confirm("Disable {person.name}?", detail, accept: "Disable", is_destructive: true)
+}
+
 view PersonRow(person: Person, is_admin: Bool) {
   <li tabindex="-1">
     <div>
@@ -65,7 +71,11 @@ view PersonRow(person: Person, is_admin: Bool) {
       verb = if person.is_disabled { "Enable" } else { "Disable" }
       <button
         aria-label="{verb} {person.email}"
-        on.click={await Server.people.set_disabled(person.id, not person.is_disabled)}
+        on.click={
+          if person.is_disabled or await confirm_disabling(person) {
+            await Server.people.set_disabled(person.id, not person.is_disabled)
+          }
+        }
       >
         {verb}
       </button>
