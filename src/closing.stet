@@ -4,7 +4,7 @@ import server/backend { Now, Tx, User }
 import ../share/days { Day }
 import ./access
 import ./notices
-import ./state { Closure, Note, Side, State }
+import ./state { Closure, LetterKey, Note, PairKey, Side, State }
 
 const days_listed = 30
 
@@ -36,8 +36,30 @@ pub fn close_pairing(edit db: State, edit tx: Tx, class_id: Str, pupil_id: Str, 
   notices.tell(edit tx, pairing.teacher_facing(by, class), :closed, class.name)
 }
 
+// Removing rows can't break a rule about how they begin, which is what the rules' proofs need.
+spec fn has_only_lost_rows(db: State, before: State) -> Bool {
+  (every key: PairKey {
+    db.pairings.row(key) is none or identical(db.pairings.row(key), before.pairings.row(key))
+  })
+    and every key: LetterKey {
+      db.letters.row(key) is none or identical(db.letters.row(key), before.letters.row(key))
+    }
+}
+
+pub fn remove_classes_of(edit db: State, edit tx: Tx, teacher_id: Str) {
+  for class_id in db.classes.all_with_key(it => it.teacher, teacher_id).keys() {
+    invariant has_only_lost_rows(db, old db)
+
+    remove_class(edit db, edit tx, class_id)
+  }
+}
+
 pub fn remove_class(edit db: State, edit tx: Tx, class_id: Str) {
+  claim has_only_lost_rows(db, old db)
+
   for (_, pupil_id) in db.pairings.all().under(class_id).keys() {
+    invariant has_only_lost_rows(db, old db)
+
     close_pairing(edit db, edit tx, class_id, pupil_id, "The class was taken off the list.")
   }
 

@@ -89,9 +89,7 @@ export mutation set_disabled(
 ) {
   if is_disabled {
     members.disable(edit tx, id, members.as_staff(staff), database)
-    for class_id in db.classes.all_with_key(it => it.teacher, id).keys() {
-      closing.remove_class(edit db, edit tx, class_id)
-    }
+    closing.remove_classes_of(edit db, edit tx, id)
   } else {
     members.enable(edit tx, id, members.as_staff(staff), database)
   }
