@@ -1,0 +1,93 @@
+// What each of the rules in state.stet tests. Most compare the State `before` a change with the one
+// `after` it.
+part of state
+
+// ## Classes
+
+fn only_own_classes(before: State, after: State, user_id: Str, is_circus: Bool) -> Bool {
+  after.classes.all_changes(before.classes, (_, was, now) => {
+    was_theirs = was is none or was?.teacher_id == user_id
+    if now is some(class) {
+      was_theirs and class.teacher_id == user_id
+    } else {
+      was_theirs or is_circus
+    }
+  })
+}
+
+fn classes_have_stops(before: State, after: State) -> Bool {
+  is_on_tour = after.classes.all_new_values(
+    before.classes,
+    class => class.stop_id,
+    id => after.route.find(id) is not none,
+  )
+
+  is_on_tour and before.route.stops.all(stop => {
+    after.route.find(stop.id) is not none or after.classes.count_by(it => it.stop, stop.id) == 0
+  })
+}
+
+// ## Pairings
+
+fn circus_approves(before: State, after: State, user_id: Str, is_circus: Bool) -> Bool {
+  after.pairings.all_changes(before.pairings, ((class_id, _), was, now) => {
+    school = now?.approved_school else return true
+    class = after.classes.get(class_id) else return false
+    was?.approved_school == school
+      or (is_circus and class.teacher_id != user_id and class.school == school)
+  })
+}
+
+fn town_accepts(before: State, after: State, user_id: Str) -> Bool {
+  after.pairings.all_changes(before.pairings, ((class_id, _), was, now) => {
+    is_accepting = now?.is_accepted == true and was?.is_accepted != true
+    not is_accepting or after.classes.get(class_id)?.teacher_id == user_id
+  })
+}
+
+fn only_own_pairings(before: State, after: State, user_id: Str) -> Bool {
+  after.pairings.all_changes(before.pairings, ((class_id, _), _, _) => {
+    before.classes.get(class_id)?.teacher_id == user_id
+  })
+}
+
+fn within_places(before: State, after: State) -> Bool {
+  after.pairings.all_changes(before.pairings, ((id, _), _, _) => has_room(after, id))
+    and after.classes.all_changes(before.classes, (id, _, _) => has_room(after, id))
+}
+
+// A class that has been removed has no places.
+fn has_room(db: State, class_id: Str) -> Bool {
+  db.pairings.count_under(class_id) <= (db.classes.get(class_id)?.places else 0)
+}
+
+fn pairings_have_pupils(before: State, after: State) -> Bool {
+  is_listed = after.pairings.all_changes(before.pairings, ((_, id), _, now) => {
+    now is none or after.pupils.has(id)
+  })
+
+  is_listed and after.pupils.all_changes(before.pupils, (id, _, now) => {
+    now is not none or after.pairings.count_by(it => it.pupil, id) == 0
+  })
+}
+
+// ## Letters
+
+fn letters_follow_agreement(before: State, after: State) -> Bool {
+  after.letters.all_changes(before.letters, ((class_id, pupil_id, _), was, now) => {
+    if was is not none or now is none { return true }
+    class = after.classes.get(class_id) else return false
+    after.pairings.get((class_id, pupil_id)) is some(pairing) and pairing.is_agreed(class)
+  })
+}
+
+fn letters_are_directed(before: State, after: State, today: Day) -> Bool {
+  after.letters.all_new_values(
+    before.letters,
+    letter => (letter.sender, letter.due, letter.stop),
+    ((sender, due, stop)) => {
+      due == today + after.post.mailing_days
+        and (sender is :circus or (stop is not none and stop == after.route.stop_for_letter(due)))
+    },
+  )
+}
