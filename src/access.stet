@@ -30,7 +30,7 @@ pub fn pupils(db: State, staff: Staff) -> Map<Text, Pupil> {
 // This is the only way for a town teacher to see a pupil.
 pub fn pupil_for(db: State, user: User, class_id: Str, pupil_id: Str) -> Pupil? {
   // The pupil has to be proposed for a class of their own, or paired with it.
-  claim if result is not none and user.role < 1 {
+  claim if result is not none and user.role < Role.circus_teacher.rank() {
     db.pairings.row((class_id, pupil_id)) is not none
       and db.classes.row(class_id)?.teacher_id == user.id
   }
@@ -98,7 +98,9 @@ pub check Party {
 
 pub fn party(db: State, user: User, class_id: Str, pupil_id: Str) -> Party {
   claim if succeeds {
-    is_circus(user) or db.classes.row(class_id)?.teacher_id == user.id
+    db.classes.row(class_id) == result.class
+      and db.pairings.row((class_id, pupil_id)) == result.pairing
+      and (is_circus(user) or result.class.teacher_id == user.id)
   }
 
   if db.classes.get(class_id) is some(found)

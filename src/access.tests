@@ -1,15 +1,16 @@
+import calls { Edit }
 import server/access_test { Customer }
-import server/scenarios { anonymous }
+import server/scenarios { TestClient, anonymous }
 import server/two_worlds
 import ./account { joined, signed_in }
-import ./cast { add_tour }
+import ./cast { add_tour, stop_form }
 import ./classes { class_form, offer_class }
-import ./letters { mail_a_letter }
+import ./letters { mail_a_letter, mailing }
 import ./main { play }
-import ./pairings { pair_of }
+import ./pairings { agreed, pair_of, proposed }
 import ./people { invited }
-import ./pupils { add_pupil }
-import ./tour
+import ./pupils { Profile, add_pupil }
+import ./tour { StopForm }
 
 // This fails if a user can see or change what's another's, or use what's only for staff. It finds
 // each export by itself, and what the app is meant to share is listed here.
@@ -22,10 +23,67 @@ test "each route keeps users apart" with scenarios {
   ])
 }
 
-// The test above lets a `:shared` route send anything. This one plays a scene twice, changing only
-// a secret, and fails if any route then sends an outsider something different. Copy it for each
-// thing that your app hides, such as a private title or a bid.
-test "only staff can tell what a member's email address is" with scenarios {
+// ## Secrets
+// Each of these plays a scene twice, changing only a secret, and fails if any route then sends an
+// outsider something different.
+
+// The test can't make up a valid age, so the outsiders try these calls in the scene.
+fn try_to_edit_pupils(outsider: TestClient, id: Str, guess: Profile) {
+  expect outsider.send(Server.pupils.add(guess)) fails e and e.kind is :forbidden
+  expect outsider.send(Server.pupils.update(id, Edit.of(guess, guess))) fails e
+    and e.kind is :forbidden
+}
+
+test "a town teacher can't tell anything about a pupil who isn't proposed to them" with scenarios {
+  set_time_limit(5m)
+  two_worlds.run(play, worlds => {
+    (scene, bo) = (agreed(), joined("bo"))
+    foxes = offer_class(bo, scene.stops.dunmore, class_form("Foxes"))
+    (id, dot) = (add_pupil(scene.rosa, "Dot", 9), Profile { nickname: "Dot", age: 9 })
+    scene.rosa.send(Server.pairings.propose(pair_of(scene.rosa, foxes, id)))
+    _ = worlds.secretly_either(
+      owner: scene.rosa,
+      outsiders: [scene.ann, anonymous()],
+      () => scene.rosa.post_call(Server.pupils.update(id, Edit.of(dot, dot))),
+      () => scene.rosa.post_call(Server.pupils.update(id, Edit.of(dot, Profile {
+        nickname: "Juno",
+        age: 16,
+      }))),
+    )
+    try_to_edit_pupils(scene.ann, id, dot)
+    for class_id in [copy scene.owls, foxes] {
+      expect scene.ann.send(Server.pairings.get(class_id, id)) fails e and e.kind is :not_found
+    }
+
+    scene.ann.send(mailing(scene))
+  })
+}
+
+test "a town teacher can't tell a stop's address before they've accepted" with scenarios {
+  set_time_limit(5m)
+  two_worlds.run(
+    play,
+    worlds => {
+      (scene, was) = (proposed(), stop_form("Bramley", "03-05", "03-14"))
+      moved = ["The Library", "The Mill"].map(address => {
+        Server.tour.update_stop(scene.stops.bramley, Edit.of(was, StopForm { ..was, address }))
+      })
+
+      _ = worlds.secretly_either(
+        owner: scene.rosa,
+        outsiders: [scene.ann, anonymous()],
+        () => scene.rosa.post_call(moved[0]),
+        () => scene.rosa.post_call(moved[1]),
+      )
+      try_to_edit_pupils(scene.ann, scene.pip, Profile { nickname: "Pip", age: 9 })
+      expect scene.ann.send(Server.pairings.get(scene.owls, scene.pip)).pairing.directions is none
+      expect scene.ann.send(mailing(scene)) fails e and e.message.contains("Both teachers")
+    },
+    except: ["POST /_calls/pairings/approve"],
+  )
+}
+
+test "a town teacher can't tell another's email address" with scenarios {
   set_time_limit(5m)
   two_worlds.run(play, worlds => {
     (admin, (bo, _)) = (signed_in("admin"), invited("bo"))
@@ -35,8 +93,11 @@ test "only staff can tell what a member's email address is" with scenarios {
       () => admin.post_call(Server.people.invite("Ann", "ann@example.com", :town_teacher)),
       () => admin.post_call(Server.people.invite("Ann", "amy@example.com", :town_teacher)),
     )
+    try_to_edit_pupils(bo, "", Profile { nickname: "Pip", age: 9 })
   })
 }
+
+// ## The users for the first test
 
 const only_for_the_circus: List<Text> = [
   "/_calls/people/*", "/_calls/pupils/*", "/_calls/tour/add_stop", "/_calls/tour/update_stop",

@@ -21,7 +21,7 @@ pub fn mail_a_letter(teacher: TestClient, class_id: Str, pupil_id: Str) {
   teacher.send(Server.letters.mark_mailed(class_id, pupil_id, Seen.of(envelope)))
 }
 
-fn mailing(scene: Setting, town: Str = "Bramley") -> ExportCall<()> {
+pub fn mailing(scene: Setting, town: Str = "Bramley") -> ExportCall<()> {
   envelope = Envelope { name: "Pip", care_of: "The Circus", address: "Post Office\n{town}" }
   Server.letters.mark_mailed(scene.owls, scene.pip, Seen.of(envelope))
 }

@@ -13,8 +13,6 @@ pub data Stop { id: Text, town: Town, arrives: Day, leaves: Day, address: StopAd
 
 pub fn Stop.takes_mail(self) -> Bool { not @address.is_blank() }
 
-pub fn Stop.includes(self, day: Day) -> Bool { @arrives <= day <= @leaves }
-
 // The circus may leave one town and reach the next on the same day.
 pub fn Stop.is_before(self, other: Stop) -> Bool {
   @arrives < other.arrives and @leaves <= other.arrives
@@ -85,10 +83,14 @@ pub fn Route.stop_for_letter(self, due: Day) -> Stop? {
 }
 
 // The first stop that the circus reaches after `day`.
-pub fn Route.next_after(self, day: Day) -> Stop? { @stops.first_where(stop => stop.arrives > day) }
+fn Route.next_after(self, day: Day) -> Stop? { @stops.first_where(stop => stop.arrives > day) }
 
 // The day that the circus has a letter in its hands. One that comes early waits for it.
 pub fn Route.collected_on(self, due: Day) -> Day? {
+  claim if result is some(day) {
+    due <= day and @stop_for_letter(due) is some(sent_to) and sent_to.arrives <= day <= sent_to.leaves
+  }
+
   stop = try @stop_for_letter(due)
   max(due, stop.arrives)
 }

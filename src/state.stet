@@ -38,6 +38,18 @@ pub type Obstacle = age | time
 
 // Returns why a pupil of this age can't start writing to the class today, or none if they can.
 pub fn State.obstacle(self, class: Class, age: Int, today: Day) -> Obstacle? {
+  // The rules and the mutations both call this, so only these claims would notice a mistake in it.
+  claim (result is none)
+    == (class.youngest <= age <= class.oldest
+      and @route.find(class.stop_id) is some(stop)
+      and timing.deadlines(@route, @post, class.holidays, stop.arrives) is some(by)
+      and today <= by.mail_letter)
+
+  // No child starts writing to a class that they'd meet before a reply could come.
+  claim if result is none {
+    any stop in @route.stops { stop.id == class.stop_id and today + 2 * @post.mailing_days < stop.arrives }
+  }
+
   if not class.takes_age(age) { return :age }
   if @has_time(class, today) { none } else { :time }
 }
