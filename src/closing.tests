@@ -1,9 +1,12 @@
 // Answering and closing pairings, through the page.
+import calls { Edit }
 import test_tabs { BrowserTab, css }
 import server/scenarios { becomes_true, wait }
+import ./account { signed_in }
 import ./classes { change_class }
 import ./main { play }
 import ./pairings { agreed, proposed, set_up }
+import ./pupils { Profile }
 
 with scenarios, test_tabs
 
@@ -85,5 +88,25 @@ test "the circus teacher is shown a school's old and new addresses, and approves
     )
     rosa.click("Approve Pip & Owls")
     expect titles(rosa, "agreed") == ["Pip & Owls"]
+  })
+}
+
+test "a birthday doesn't undo an agreed pairing, but the town teacher is told" {
+  play(() => {
+    (scene, pip) = (agreed(), Profile { nickname: "Pip", age: 9 })
+    age = each(10, 11)
+    _ = scene.rosa.send(Server.pupils.update(scene.pip, Edit.of(pip, Profile { ..pip, age })))
+    ann = scene.ann.open_tab("/")
+    expect titles(ann, "agreed") == ["Pip & Owls"]
+    expect ann.is_visible("Pip is {age}, which is now outside the class's ages.") == (age == 11)
+  })
+}
+
+test "a pairing stays agreed through the visit, and is then listed apart" {
+  play(() => {
+    _ = agreed()
+    (days, stage) = each((41, "agreed"), (42, "met"))  // The circus leaves on April 11.
+    wait(24h * days)
+    expect titles(signed_in("ann").open_tab("/"), stage) == ["Pip & Owls"]
   })
 }

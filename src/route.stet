@@ -88,7 +88,9 @@ fn Route.next_after(self, day: Day) -> Stop? { @stops.first_where(stop => stop.a
 // The day that the circus has a letter in its hands. One that comes early waits for it.
 pub fn Route.collected_on(self, due: Day) -> Day? {
   claim if result is some(day) {
-    due <= day and @stop_for_letter(due) is some(sent_to) and sent_to.arrives <= day <= sent_to.leaves
+    due <= day
+      and @stop_for_letter(due) is some(sent_to)
+      and sent_to.arrives <= day <= sent_to.leaves
   }
 
   stop = try @stop_for_letter(due)

@@ -47,7 +47,9 @@ pub fn State.obstacle(self, class: Class, age: Int, today: Day) -> Obstacle? {
 
   // No child starts writing to a class that they'd meet before a reply could come.
   claim if result is none {
-    any stop in @route.stops { stop.id == class.stop_id and today + 2 * @post.mailing_days < stop.arrives }
+    any stop in @route.stops {
+      stop.id == class.stop_id and today + 2 * @post.mailing_days < stop.arrives
+    }
   }
 
   if not class.takes_age(age) { return :age }

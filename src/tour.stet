@@ -99,6 +99,11 @@ fn save_stop(edit db: State, id: Str, details: StopForm) {
     fail calls.invalid("The circus can't leave before it arrives.", field: "leaves")
   }
 
+  // A mistyped year would otherwise send every letter here.
+  if leaves - arrives > 366 {
+    fail calls.invalid("That's a stay of over a year. Check the dates.", field: "leaves")
+  }
+
   stop = Stop { id, town: details.town, arrives, leaves, address: details.address }
   if db.route.clash_with(stop) is some(other) {
     fail calls.invalid("Those dates overlap with the stop in {other.town}.")

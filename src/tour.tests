@@ -55,6 +55,8 @@ test "impossible dates are explained" with test_tabs {
     expect tab.is_visible("That day has already passed.")
     add_by_form(tab, "Cross", "2027-05-10", "3027-05-12")
     expect tab.is_visible("Check the year.")
+    add_by_form(tab, "Cross", "2027-05-10", "2072-05-12")
+    expect tab.is_visible("That's a stay of over a year. Check the dates.")
   })
 }
 

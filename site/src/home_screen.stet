@@ -11,7 +11,7 @@ import ./first_steps { FirstSteps }
 import ./layout { Shell }
 import ./letter_list { IncomingLetters }
 import ./pairing_parts {
-  ApproveButton, CloseButton, CloseDialog, Holdup, Stage, stage_of, title_of,
+  AgeWarning, ApproveButton, CloseButton, CloseDialog, Holdup, Stage, stage_of, title_of,
 }
 import ./timeline { NextStep }
 import ./today_card { TodayCard }
@@ -84,6 +84,7 @@ view PairingCard(pairing: ListedPairing, today: Day, on.close) {
       }
     </ul>
     if pairing.directions is not none { <NextStep pairing={pairing} today={today}/> }
+    <AgeWarning pairing={pairing}/>
     <Holdup pairing={pairing} today={today}/>
     <div class="row card-buttons">
       if @stage is :yours_to_answer { <ApproveButton pairing={pairing}/> }

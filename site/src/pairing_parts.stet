@@ -57,6 +57,18 @@ pub view Holdup(pairing: ListedPairing, today: Day) {
   }
 }
 
+// A birthday or an edit doesn't undo an agreed pairing, but both teachers should know.
+pub view AgeWarning(pairing: ListedPairing) {
+  live pupil = pairing.pupil.pupil
+  live details = pairing.class.offer.details
+
+  if pairing.approvals.town and not (@details.youngest <= @pupil.age <= @details.oldest) {
+    <p class="alert warning">
+      "{@pupil.nickname} is {@pupil.age}, which is now outside the class's ages."
+    </p>
+  }
+}
+
 pub view ApproveButton(pairing: ListedPairing) {
   live decision = calls.deciding_on(Pair { pupil: pairing.pupil, offer: pairing.class.offer })
   live verb = if pairing.side is :town { "Accept" } else { "Approve" }

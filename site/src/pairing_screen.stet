@@ -8,7 +8,9 @@ import ./dates { day_label, from_today }
 import ./envelope_card { TodaysEnvelope }
 import ./layout { Shell }
 import ./letter_list { LetterRow }
-import ./pairing_parts { ApproveButton, CloseButton, CloseDialog, Holdup, stage_of, title_of }
+import ./pairing_parts {
+  AgeWarning, ApproveButton, CloseButton, CloseDialog, Holdup, stage_of, title_of,
+}
 import ./timeline { NextStep, Timeline }
 
 view PairingScreen(class_id: Text, pupil_id: Text) at "/pen-pals/{class_id}/{pupil_id}" in Shell {
@@ -36,6 +38,7 @@ view PairingScreen(class_id: Text, pupil_id: Text) at "/pen-pals/{class_id}/{pup
       </p>
     </hgroup>
   </header>
+  <AgeWarning pairing={@pairing}/>
   <div class="with-aside">
     <div class="stack pairing-main">
       if @pairing.directions is some(directions) {

@@ -38,6 +38,9 @@ pub view StopEditor(id: Text, details: StopForm, on.close) {
       }
     >
       <h2>"The stop in {details.town}"</h2>
+      <p class="muted">
+        "Any classes stay with this stop, and their deadlines follow its dates. For a different town, add a new stop instead."
+      </p>
       <StopFields stop={edit @draft}/>
       <DialogButtons on.cancel={on.close()}/>
     </form>
