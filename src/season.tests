@@ -95,6 +95,21 @@ test "a pairing's deadlines are listed, and drawn on the right days" with test_t
   })
 }
 
+test "the drawing marks today, and a class's last day still counts" with test_tabs {
+  play(() => {
+    season = busy_season()
+    wait(24h * 12)
+    tab = season.hannah.open_tab(season.pip_and_owls)
+    expect tab.texts(css(".axis span")) == ["Mar 8", "Apr 7"]
+    (whole, marker) = (tab.bounding_box(css(".lane.stops")), tab.bounding_box(css(".now > div")))
+    expect ((marker.x - whole.x) * 31.0 / whole.width).round() == 7.0
+    tab.click("Classes")
+    expect tab.is_visible("The first letter has to be mailed by Mon, Mar 15 (today).")
+    tab.click("Pen pals")
+    expect tab.is_visible("The circus is on the road")
+  })
+}
+
 test "an agreed pairing says what should be mailed next" with test_tabs {
   play(() => {
     season = busy_season()
@@ -140,6 +155,25 @@ test "the lists say where the circus is, whose places are taken, and who writes 
       "Owl Class, Dunmore",
       "Owl Class, Dunmore (not agreed)",
     ]
+  })
+}
+
+test "each link in the bar opens its screen, and is then marked" with test_tabs {
+  play(() => {
+    tab = busy_season().rosa.open_tab("/account")
+    for name in ["Pen pals", "Matches", "Classes", "Pupils", "Tour"] {
+      tab.click(css("nav a", text: name))
+      expect tab.title() == name and tab.texts(css("nav [aria-current]")) == [name]
+    }
+  })
+}
+
+test "nothing that a teacher presses at random breaks the page" with test_tabs {
+  set_time_limit(2m)
+  play(() => {
+    season = busy_season()
+    teacher = each(copy season.rosa, copy season.hannah)
+    teacher.open_tab(each("/", "/classes", copy season.pip_and_owls)).run_random_steps(40)
   })
 }
 

@@ -37,15 +37,15 @@ pub view Shell(children: view()) in Layout {
     <header>
       <a class="brand" href="/"><BigTop/>"Pen Pals Down the Road"</a>
       <nav>
-        <NavLink section=""><Icon name={icons.mail}/>"Pen pals"</NavLink>
+        <NavLink href="/"><Icon name={icons.mail}/>"Pen pals"</NavLink>
         if @is_circus {
-          <NavLink section="matches"><Icon name={icons.sparkles}/>"Matches"</NavLink>
+          <NavLink href="/matches"><Icon name={icons.sparkles}/>"Matches"</NavLink>
         }
-        <NavLink section="classes"><Icon name={icons.school}/>"Classes"</NavLink>
+        <NavLink href="/classes"><Icon name={icons.school}/>"Classes"</NavLink>
         if @is_circus {
-          <NavLink section="pupils"><Icon name={icons.users}/>"Pupils"</NavLink>
+          <NavLink href="/pupils"><Icon name={icons.users}/>"Pupils"</NavLink>
         }
-        <NavLink section="tour"><Icon name={icons.route}/>"Tour"</NavLink>
+        <NavLink href="/tour"><Icon name={icons.route}/>"Tour"</NavLink>
       </nav>
       <div class="row">
         <a href="/account" class="account-link" aria-label="Your account">
@@ -62,14 +62,12 @@ pub view Shell(children: view()) in Layout {
 
 // A pairing's screen belongs to the first one.
 fn current_section() -> Text {
-  first = Text(router.segments().first() else "")
-  if first == "pen-pals" { "" } else { first }
+  first = router.segments().first() else ""
+  if first == "pen-pals" { "/" } else { "/{first}" }
 }
 
-view NavLink(section: Str, children: view()) {
-  live is_current = current_section() == section
-
-  <a href="/{section}" aria-current={if @is_current { "page" }}>
+view NavLink(href: Href, children: view()) {
+  <a href={href} aria-current={if current_section() == "{href}" { "page" }}>
     children()
   </a>
 }
