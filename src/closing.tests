@@ -110,3 +110,13 @@ test "a pairing stays agreed through the visit, and is then listed apart" {
     expect titles(signed_in("ann").open_tab("/"), stage) == ["Pip & Owls"]
   })
 }
+
+test "a closed pairing is listed for 30 days" {
+  play(() => {
+    scene = proposed()
+    scene.ann.send(scene.closing())
+    (days, listed) = each((30, 1), (31, 0))
+    wait(24h * days)
+    expect signed_in("ann").open_tab("/").count(css(".closures li")) == listed
+  })
+}

@@ -1,7 +1,7 @@
 import calls { Edit }
 import test_tabs { BrowserTab, css }
 import server/scenarios { becomes_true, wait }
-import ./account { joined }
+import ./account { joined, signed_in }
 import ./cast { stop_form }
 import ./classes { change_class }
 import ./main { play }
@@ -89,5 +89,14 @@ test "ending a pairing from its screen leads back to the list" {
     ann.click("End Pip & Owls")
     ann.click("End it")
     expect ann.address() == "/" and ann.has_text(css(".closures"), "A pupil & Owls")
+  })
+}
+
+test "a letter that's due on the tour's very last day comes with a warning" {
+  play(() => {
+    scene = agreed()
+    wait(24h * 37)
+    ann = signed_in("ann").open_tab(scene.screen())
+    expect ann.has_text(css(".reason"), "due on Sun, Apr 11, the circus's last day in Dunmore")
   })
 }

@@ -37,9 +37,17 @@ test "the screen suggests what fits, says why the rest are left out, and propose
       "Age 16 · No class ahead takes that age.",
     ]
 
+    tab.click("2 other pupils of the right age")
+    expect tab.texts(css("details strong")) == ["Pip", "Sprat"]
+    expect tab.texts(css("details small"))[1] == "Age 12 · has no pen pal yet"
+
     tab.click("Propose Bean to Foxes")
     expect tab.texts(css(".opening h2")) == ["Owls"]
     expect bo.open_tab("/").texts(css(".pairing-card h3")) == ["Bean & Foxes"]
+
+    scene.rosa.send(scene.proposal(add_pupil(scene.rosa, "Mo", 10)))
+    tab.reload()
+    expect tab.is_visible("Ages 8–10 · 1 place left")
   })
 }
 

@@ -35,6 +35,11 @@ test "the tour is listed in order, with where the circus is and where mail goes"
     expect tab.texts(css(".facts dd")) == ["13 days", "3 school days", "America/New_York"]
     expect mail_town(tab) == ["Corfe"]
 
+    tab.click("Edit Dunmore")
+    tab.type("Leaves", "2028-01-05")
+    tab.click("Save")
+    expect tab.texts(css(".road .dates"))[4] == "Apr 1 – Jan 5, 2028 · in 31 days"
+
     tab.click("Remove Corfe")
     tab.click("Remove")
     expect tab.texts(css(".road h2")) == ["Ashby", "Bramley", "Cross", "Dunmore"]
