@@ -25,34 +25,50 @@ export query get(staff: Staff, now: Now, db: State) -> Suggestions {
   today = db.post.today(now)
   pupils = access.pupils(db, staff).map((id, pupil) => ListedPupil { id, pupil: Profile(pupil) })
   is_waiting = pupils.map(pupil => not has_pen_pal_ahead(db, pupil, today))
-  open = open_classes(db, today)
+  in_time = classes_in_time(db, today)
+  open = in_time.filter(((id, class)) => db.pairings.count_under(id) < class.places)
   vacancies = open.map(((id, class)) => vacancy_in(db, id, class, pupils, is_waiting))
   class_of = matching.share_out(vacancies, pupils.size)
 
   var found = Suggestions { today, openings: [], left_out: [] }
   for place, (id, class) in open {
-    var candidates = List<Candidate>()
-    for i, pupil in pupils {
-      if not class.takes_age(pupil.pupil.age) or db.pairings.has((id, pupil.id)) { continue }
-      was_closed = db.closures.has((id, pupil.id))
-      standing = standing_of(class_of[i] == place, was_closed, is_waiting[i])
-      candidates.push(Candidate { pupil, standing })
-    }
-
+    candidates = candidates_for(db, id, class, pupils, is_waiting, i => class_of[i] == place)
     found.openings.push(Opening {
       class: ListedClass(db, staff.id, id, class),
       places_left: class.places - vacancies[place].taken,
-      candidates: candidates.sorted_by(candidate => Int(candidate.standing)),
+      candidates,
     })
   }
 
   for i, pupil in pupils {
     if is_waiting[i] and class_of[i] is none {
-      found.left_out.push(LeftOut { pupil, reason: reason_for(db, pupil.pupil.age, today) })
+      found.left_out.push(LeftOut {
+        pupil,
+        reason: reason_for(db, in_time, pupil.pupil.age, today),
+      })
     }
   }
 
   found
+}
+
+// Every pupil of the right age who isn't already paired with the class.
+fn candidates_for(
+  db: State,
+  id: Str,
+  class: Class,
+  pupils: [ListedPupil],
+  is_waiting: [Bool],
+  is_suggested: fn(Int) -> Bool,
+) -> List<Candidate> {
+  var candidates = List<Candidate>()
+  for i, pupil in pupils {
+    if not class.takes_age(pupil.pupil.age) or db.pairings.has((id, pupil.id)) { continue }
+    standing = standing_of(is_suggested(i), db.closures.has((id, pupil.id)), is_waiting[i])
+    candidates.push(Candidate { pupil, standing })
+  }
+
+  candidates.sorted_by(candidate => Int(candidate.standing))
 }
 
 table standing_of(is_suggested: Bool, was_closed: Bool, is_waiting: Bool) -> Standing {
@@ -62,13 +78,10 @@ table standing_of(is_suggested: Bool, was_closed: Bool, is_waiting: Bool) -> Sta
   _    | _    | false => :has_pen_pal
 }
 
-// The classes that could take another pupil today, with the nearest deadline first.
-fn open_classes(db: State, today: Day) -> List<(Text, Class)> {
-  open = db.classes.all().to_list().filter(((id, class)) => {
-    db.pairings.count_under(id) < class.places and db.has_time(class, today)
-  })
-
-  open.sorted_by(((_, class)) => db.deadlines_for(class)?.mail_letter else today)
+// The classes that there's still time to write to, with the nearest deadline first.
+fn classes_in_time(db: State, today: Day) -> List<(Text, Class)> {
+  in_time = db.classes.all().to_list().filter(((_, class)) => db.has_time(class, today))
+  in_time.sorted_by(((_, class)) => db.deadlines_for(class)?.mail_letter else today)
 }
 
 // A pair that one of the teachers has closed is never suggested again.
@@ -97,11 +110,11 @@ fn has_pen_pal_ahead(db: State, pupil: ListedPupil, today: Day) -> Bool {
   })
 }
 
-fn reason_for(db: State, age: Int, today: Day) -> Reason {
-  right_age = db.classes.all()
+fn reason_for(db: State, in_time: [(Text, Class)], age: Int, today: Day) -> Reason {
+  if in_time.any(((_, class)) => class.takes_age(age)) { return :no_place }
+  has_class_ahead = db.classes.all()
     .values()
-    .filter(class => { class.takes_age(age) and today < db.stop_of(class).arrives })
+    .any(class => { class.takes_age(age) and today < db.stop_of(class).arrives })
 
-  if right_age.is_empty() { return :no_class_of_that_age }
-  if right_age.any(class => db.has_time(class, today)) { :no_place } else { :no_time }
+  if has_class_ahead { :no_time } else { :no_class_of_that_age }
 }

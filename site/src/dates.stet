@@ -17,12 +17,11 @@ pub fn span_label(first: Day, last: Day, today: Day) -> Text {
   if first == last { end } else { "{short_day(first)} – {end}" }
 }
 
-// As in "tomorrow" or "in 12 days".
+// Says how far ahead a day is, as in "tomorrow" or "in 12 days".
 pub fn from_today(day: Day, today: Day) -> Text {
   match day - today {
     0 => "today"
     1 => "tomorrow"
-    -1 => "yesterday"
-    else => if day > today { "in {day - today} days" } else { "{today - day} days ago" }
+    else => "in {day - today} days"
   }
 }
