@@ -3,7 +3,7 @@ import test_tabs { BrowserTab, css }
 import server/scenarios { becomes_true, wait }
 import ./account { joined, signed_in }
 import ./cast { stop_form }
-import ./classes { change_class }
+import ./classes { change_class, holiday }
 import ./main { play }
 import ./pairings { agreed, proposed }
 import ./tour
@@ -98,5 +98,16 @@ test "a letter that's due on the tour's very last day comes with a warning" {
     wait(24h * 37)
     ann = signed_in("ann").open_tab(scene.screen())
     expect ann.has_text(css(".reason"), "due on Sun, Apr 11, the circus's last day in Dunmore")
+  })
+}
+
+test "the circus teacher is told if a letter will reach the school in its holidays" {
+  play(() => {
+    scene = agreed()
+    (first, remark) =
+      each(("03-06", ""), ("03-05", ", in its holidays, so it will wait there to be read"))
+    change_class(scene.ann, scene.owls, class => class.holidays = [holiday(first, "03-09")])
+    expect scene.rosa.open_tab(scene.screen()).texts(css(".reason"))
+      == ["It's due at the school on Fri, Mar 5{remark}."]
   })
 }

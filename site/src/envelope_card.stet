@@ -1,7 +1,8 @@
 // The envelope to copy for a letter that's mailed today.
 import icons { Icon }
 import widgets/toasts
-import ../../share/days { Day }
+import ../../share/days { Day, date_of }
+import ../../src/classes { HolidayForm }
 import ../../src/envelopes { Directions, Envelope, ToCircus, ToStop }
 import ../../src/pairings { ListedPairing }
 import ./dates { day_label, short_day }
@@ -24,10 +25,16 @@ fn reason_for(to: ToStop, due: Day) -> Text {
   }
 }
 
+fn at_the_school(holidays: [HolidayForm], due: Day) -> Text {
+  is_away = holidays.any(holiday => holiday.first <= date_of(due) <= holiday.last)
+  remark = if is_away { ", in its holidays, so it will wait there to be read" } else { "" }
+  "It's due at the school on {day_label(due)}{remark}."
+}
+
 pub view TodaysEnvelope(pairing: ListedPairing, directions: Directions, today: Day) {
   if pairing.side is :circus {
     <EnvelopeCard envelope={directions.to_school} today={today}/>
-    <p class="reason">"It's due at the school on {day_label(directions.due)}."</p>
+    <p class="reason">{at_the_school(pairing.class.offer.details.holidays, directions.due)}</p>
     <EnvelopeButtons pairing={pairing} envelope={directions.to_school} today={today}/>
     <p class="muted direction">{summary_of(directions.to_circus)}</p>
   } else if directions.to_circus is :send(to) {
