@@ -35,6 +35,11 @@ pub fn pupil_for(db: State, user: User, class_id: Str, pupil_id: Str) -> Pupil? 
       and db.classes.row(class_id)?.teacher_id == user.id
   }
 
+  // It's that pupil whom they're given, and not another.
+  claim if result is some(found) {
+    db.pupils.row(pupil_id) is some(row) and row.read(private_rows.read_as(state.circus)) == found
+  }
+
   is_theirs =
     db.pairings.has((class_id, pupil_id)) and db.classes.get(class_id)?.teacher_id == user.id
   if not is_theirs and not is_circus(user) { return none }
