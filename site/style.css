@@ -71,7 +71,8 @@ body::before {
 }
 
 /* Shared parts */
-td button.icon { min-width: 2.25rem }
+.row-buttons { display: flex; justify-content: end; gap: .5rem }
+.row-buttons > button { margin-inline: 0 }
 .card p, .road p { margin-block: 0 }
 .list small { white-space: normal }
 .with-aside {
@@ -149,6 +150,7 @@ details > .cards { margin-top: 1rem }
 /* Pairings */
 .stages { --gap: 2rem }
 .stage { --gap: .75rem }
+.stage > .cards { grid-template-columns: repeat(auto-fit, minmax(min(20rem, 100%), 1fr)) }
 main > .stage { margin-top: 1rem }
 aside .letter { flex-wrap: wrap; row-gap: .5rem }
 aside .letter > div { flex-basis: 80% }
@@ -207,7 +209,7 @@ aside .letter > button { margin-inline-start: 1.9rem }
   gap: 1.25rem 3rem;
   overflow-wrap: anywhere;
 }
-.opening > .stack { --gap: .75rem; align-content: start }
+.opening > .stack { --gap: .75rem; align-content: start; margin: 0 }
 
 /* A pairing's envelope. It stays the color of paper in dark mode. */
 .card-title a { color: inherit; text-decoration: none }

@@ -42,7 +42,9 @@ view PupilsScreen() at "/pupils" in Shell {
         "pen_pals" => <PenPals
           pairings={@paired.listed.filter(pairing => pairing.pupil.id == row.id)}
         />
-        "actions" => <PupilButtons row={row} on.edit={@edited_id = row.id}/>
+        "actions" => <div class="row-buttons">
+          <PupilButtons row={row} on.edit={@edited_id = row.id}/>
+        </div>
         else => "{@table.cell_text(row, field)}"
       }
     }
