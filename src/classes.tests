@@ -21,6 +21,16 @@ pub fn change_class(teacher: TestClient, id: Str, change: fn(edit ClassForm)) {
   _ = teacher.send(Server.classes.update(id, Edit.of(saved, changed)))
 }
 
+// Each line of a pupil's envelope that a town teacher can edit.
+pub type EnvelopeLine = school | address
+
+pub fn rewrite(teacher: TestClient, id: Str, line: EnvelopeLine) {
+  change_class(teacher, id, class => match line {
+    :school => class.school = "Vale School"
+    :address => class.address = "2 Other Street"
+  })
+}
+
 pub fn holiday(first: Str, last: Str) -> HolidayForm {
   HolidayForm { id: 1, first: date(first), last: date(last) }
 }

@@ -3,7 +3,7 @@ import calls { Edit }
 import test_tabs { BrowserTab, css }
 import server/scenarios { becomes_true, wait }
 import ./account { signed_in }
-import ./classes { change_class }
+import ./classes { EnvelopeLine, rewrite }
 import ./main { play }
 import ./pairings { agreed, proposed, set_up }
 import ./pupils { Profile }
@@ -80,12 +80,13 @@ test "a proposal that has run out of time says so, and can only be closed" {
 test "the circus teacher is shown a school's old and new addresses, and approves the new one" {
   play(() => {
     scene = agreed()
-    change_class(scene.ann, scene.owls, class => class.address = "2 Other Street")
-    rosa = scene.rosa.open_tab("/")
-    expect rosa.has_text(
-      css(".holdup"),
-      "from “Hill School, 1 Hill Road” to “Hill School, 2 Other Street”",
+    (line, rewritten) = each(
+      (EnvelopeLine.school, "Vale School, 1 Hill Road"),
+      (EnvelopeLine.address, "Hill School, 2 Other Street"),
     )
+    rewrite(scene.ann, scene.owls, line)
+    rosa = scene.rosa.open_tab("/")
+    expect rosa.has_text(css(".holdup"), "from “Hill School, 1 Hill Road” to “{rewritten}”")
     rosa.click("Approve Pip & Owls")
     expect titles(rosa, "agreed") == ["Pip & Owls"]
   })

@@ -3,7 +3,7 @@ import test_tabs { BrowserTab, css }
 import server/scenarios { becomes_true, wait }
 import ./account { joined, signed_in }
 import ./cast { stop_form }
-import ./classes { change_class, holiday }
+import ./classes { EnvelopeLine, change_class, holiday, rewrite }
 import ./main { play }
 import ./pairings { agreed, proposed }
 import ./tour
@@ -73,12 +73,16 @@ test "the teacher is told when to wait, and when the tour has nowhere left to se
 test "there's no envelope while a school's new address waits for approval" {
   play(() => {
     scene = agreed()
-    change_class(scene.ann, scene.owls, class => class.address = "2 Other Street")
+    (line, rewritten) = each(
+      (EnvelopeLine.school, "Owls, c/o Vale School, 1 Hill Road"),
+      (EnvelopeLine.address, "Owls, c/o Hill School, 2 Other Street"),
+    )
+    rewrite(scene.ann, scene.owls, line)
     rosa = scene.rosa.open_tab(scene.screen())
     expect envelope_on(rosa).is_empty()
       and envelope_on(scene.ann.open_tab(scene.screen())).is_empty()
     rosa.click("Approve Pip & Owls")
-    expect envelope_on(rosa) == ["Owls", "c/o Hill School", "2 Other Street"]
+    expect envelope_on(rosa).join(", ") == rewritten
   })
 }
 

@@ -1,6 +1,6 @@
 import calls { Seen }
 import server/scenarios { checkpoint, last_as_reply, wait }
-import ./classes { change_class }
+import ./classes { change_class, rewrite }
 import ./main { play }
 import ./pairings { set_up }
 
@@ -23,7 +23,7 @@ test "each step of a pairing is mailed to the other teacher, without the pupil's
     expect mail_to("ann", () => scene.rosa.send(scene.proposal(scene.pip))).contains("proposed")
     expect mail_to("admin", () => scene.ann.send(scene.approval())).contains("approved")
     expect mail_to("admin", () => {
-      change_class(scene.ann, scene.owls, class => class.address = "2 Other Street")
+      rewrite(scene.ann, scene.owls, each(:school, :address))
       change_class(scene.ann, scene.owls, class => class.about = "We've moved.")
     }).contains("has changed")
 

@@ -32,6 +32,10 @@ pub data ListedPairing {
 }
 
 pub fn ListedPairing.new(db: State, user: User, party: Party, today: Day) -> ListedPairing {
+  // Letters are never stopped unless one of the teachers is shown that their approval is missing.
+  claim (result.directions is not none) == (result.approvals.circus and result.approvals.town)
+  claim result.approvals.town == party.pairing.is_accepted
+
   (class, pairing, pupil) = (party.class, party.pairing, pupil_of(db, user, party))
   (approvals, school) = (approvals_of(party), pairing.approved_school)
   obstacle = if approvals.town { none } else { db.obstacle(class, pupil.pupil.age, today) }

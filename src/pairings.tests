@@ -4,7 +4,7 @@ import tasks
 import server/scenarios { TestClient, kill, start, wait }
 import ./account { joined, signed_in }
 import ./cast { Stops, add_tour, stop_form }
-import ./classes { change_class, class_form, holiday, offer_class }
+import ./classes { change_class, class_form, holiday, offer_class, rewrite }
 import ./main { play }
 import ./people { invited }
 import ./pupils { add_pupil }
@@ -138,12 +138,12 @@ test "a holiday that's added after the proposal can leave no time to accept it" 
   })
 }
 
-test "a new address needs the circus's approval again, and other edits don't" {
+test "a new line on the envelope needs the circus's approval again, and other edits don't" {
   play(() => {
     scene = agreed()
     change_class(scene.ann, scene.owls, class => class.about = "We like ponies.")
     expect approvals(scene.rosa)[0].circus
-    change_class(scene.ann, scene.owls, class => class.address = "2 Other Street")
+    rewrite(scene.ann, scene.owls, each(:school, :address))
     scene.ann.send(scene.approval())
     expect approvals(scene.rosa) == [Approvals { circus: false, town: true }]
     scene.rosa.send(scene.approval())

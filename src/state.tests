@@ -94,6 +94,23 @@ fn with_proposal() -> State {
 fn propose(edit current: State) { current.pairings.put(("owls", "pip"), pairing()) }
 fn accept(edit current: State) { current.pairings.put(("owls", "pip"), pairing(true)) }
 
+fn approve_again(edit current: State) {
+  class = current.classes.get("owls") else panic("the sample has the Owls")
+  _ = current.pairings.update(("owls", "pip"), row => { row.approved_school = class.school })
+}
+
+// Changes each line of the Owls' envelope in turn.
+fn rewrite_a_line(edit current: State) {
+  owls = class_of("ann")
+  current.classes.put(
+    "owls",
+    each(
+      Class { ..owls, school: School { ..owls.school, name: "Vale School" } },
+      Class { ..owls, school: School { ..owls.school, address: "Elsewhere" } },
+    ),
+  )
+}
+
 test "only a circus teacher approves for the circus" {
   expect is_allowed("rosa", propose) and not is_allowed("ann", propose)
 
@@ -102,9 +119,14 @@ test "only a circus teacher approves for the circus" {
   expect not is_allowed_from(her_own, "rosa", 0, propose)
 
   var lapsed = with_proposal()
-  _ = lapsed.pairings.update(("owls", "pip"), row => { row.approved_school.address = "Elsewhere" })
-  expect is_allowed_from(lapsed, "rosa", 0, propose)
-    and not is_allowed_from(lapsed, "ann", 0, propose)
+  rewrite_a_line(edit lapsed)
+  expect is_allowed_from(lapsed, "rosa", 0, approve_again)
+    and not is_allowed_from(lapsed, "ann", 0, approve_again)
+
+  // She can only approve what the class says now.
+  var unpaired = copy lapsed
+  unpaired.pairings.remove(("owls", "pip"))
+  expect not is_allowed_from(unpaired, "rosa", 0, propose)
 }
 
 test "only a class's teacher accepts for it" {
@@ -159,7 +181,7 @@ test "no letter is mailed until both teachers approve" {
   expect not may_mail(sample_state(), 4, "Ash") and not may_mail(sample, 4, "Ash")
   accept(edit sample)
   expect may_mail(sample, 4, "Ash")
-  _ = sample.classes.update("owls", class => { class.school.address = "Elsewhere" })
+  rewrite_a_line(edit sample)
   expect not may_mail(sample, 4, "Ash")
 }
 
