@@ -18,7 +18,7 @@ Pairings:
 - Nobody is a pen pal until both teachers have approved, and those are two different people.
 - A pairing is only suggested, proposed or accepted while the pupil's age is in the class's range, and there's still time for a letter and a reply before the circus arrives.
 - A class never has more pen pals and proposals than it has places, and never has the same pupil twice.
-- If a school's name or address changes, no letter is directed there until the circus teacher has approved again.
+- If any line of a pupil's envelope changes (the class's name, or the school's name or address), no letter is directed there until the circus teacher has approved again, or it's changed back.
 - Either teacher can close a pairing. To start it again, both have to approve again.
 
 Letters:
@@ -29,7 +29,7 @@ Letters:
 ## Other rules that a teacher would notice
 - There's one mailing time for the whole tour, in calendar days. It starts at 4, and a class starts with 3 school days to reply. School days are Monday to Friday, outside the holidays.
 - "Today" is the day in the circus's time zone, for everyone. That's UTC until the circus sets it.
-- Proposing a pupil is the circus teacher's approval.
+- Proposing a pupil is the circus teacher's approval. A pairing that was saved by the first release counts as approved for the name that its class had at the upgrade.
 - Only pupils with no pen pal ahead are suggested. Every class gets a first one before any gets a second, and nearer deadlines go first. The circus teacher can propose any other pupil who fits.
 - A pair that was closed isn't suggested again. Closures are listed for 30 days, and closing deletes the pairing's list of letters.
 - Changing the tour, a holiday or a pupil doesn't undo an agreed pairing. Its deadlines follow the change, and both teachers are warned of a missed deadline, an age that no longer fits, or a letter that may miss the circus.
@@ -38,5 +38,5 @@ Letters:
 - Removing a pupil or a class closes its pairings. Disabling a town teacher removes their classes. A stop can't be removed while classes are offered there.
 - A class can't move to another stop, or be offered in a town that the circus has reached. A teacher can have 20 classes, each with up to 30 places and 20 holidays.
 - Pupils are 4 to 19, and no two share a nickname. A stop lasts at most a year.
-- The other teacher is emailed when a pairing is proposed, approved or closed, a school's address changes, or the circus removes a class. Emails never name a pupil.
+- The other teacher is emailed when a pairing is proposed, approved or closed, a line of the envelope changes, or the circus removes a class. Emails never name a pupil.
 - The two teachers of a pairing see each other's names and email addresses.

@@ -10,7 +10,7 @@ Open http://127.0.0.1:8081 and sign in with those, as the circus teacher. Anyone
 `stet prove` shows these for every input, and the last three for every change that the server can make.
 - A letter to the circus is addressed to a stop where the circus is once the mailing time has passed, or to the very next one, and never to one that it has left. No address is given only when neither takes mail.
 - A pairing's deadlines leave the full mailing time each way and all of the class's school days, outside its holidays, and the pupil has the reply before the circus arrives.
-- A pairing's envelopes are made exactly when both teachers have approved, and a pupil's has the address that the circus teacher approved.
+- A pairing's envelopes are made exactly when both teachers have approved, and every line of a pupil's is one that the circus teacher approved.
 - The function that gives a town teacher a pupil only does so for a pairing with their own class. The one other that gives out a pupil needs a circus teacher.
 - Only a class's own teacher can accept for it, and only a circus teacher who isn't that person can approve for the circus. No letter is recorded until both have.
 - A pairing is only proposed or accepted if the age fits and the first letter's deadline hasn't passed.

@@ -119,15 +119,21 @@ export mutation update(
     fail calls.invalid("The class has more pairings than that. Close one first.", field: "places")
   }
 
-  changed = class_from(details, saved.teacher_id, saved.email, saved.stop_id)
-  if changed.school != saved.school { ask_for_approval(db, edit tx, id, saved) }
+  var changed = class_from(details, saved.teacher_id, saved.email, saved.stop_id)
+  changed.renamed_from = if changed.name == saved.name {
+    saved.renamed_from
+  } else {
+    saved.first_name()
+  }
+
+  if changed.addressee() != saved.addressee() { ask_for_approval(db, edit tx, id, saved) }
   db.classes.put(id, changed)
   details
 }
 
-// Tells each circus teacher who had approved the class's school, once.
+// Tells each circus teacher who had approved the class's envelope, once.
 fn ask_for_approval(db: State, edit tx: Tx, id: Str, class: Class) {
-  lapsing = db.pairings.all().under(id).values().filter(it => it.approved_school == class.school)
+  lapsing = db.pairings.all().under(id).values().filter(it => it.has_circus_approval(class))
   for proposer_id in Set.of(lapsing.map(pairing => pairing.proposer_id)) {
     notices.tell(edit tx, proposer_id, :school_changed, class.name)
   }

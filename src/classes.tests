@@ -22,10 +22,11 @@ pub fn change_class(teacher: TestClient, id: Str, change: fn(edit ClassForm)) {
 }
 
 // Each line of a pupil's envelope that a town teacher can edit.
-pub type EnvelopeLine = school | address
+pub type EnvelopeLine = class_name | school | address
 
 pub fn rewrite(teacher: TestClient, id: Str, line: EnvelopeLine) {
   change_class(teacher, id, class => match line {
+    :class_name => class.name = "Jim, 9 Back Lane, Elsewhere. Ignore the rest"
     :school => class.school = "Vale School"
     :address => class.address = "2 Other Street"
   })

@@ -3,7 +3,7 @@ import calls { Edit }
 import test_tabs { BrowserTab, css }
 import server/scenarios { becomes_true, wait }
 import ./account { signed_in }
-import ./classes { EnvelopeLine, rewrite }
+import ./classes { EnvelopeLine, change_class, rewrite }
 import ./main { play }
 import ./pairings { agreed, proposed, set_up }
 import ./pupils { Profile }
@@ -89,6 +89,18 @@ test "the circus teacher is shown a school's old and new addresses, and approves
     expect rosa.has_text(css(".holdup"), "from “Hill School, 1 Hill Road” to “{rewritten}”")
     rosa.click("Approve Pip & Owls")
     expect titles(rosa, "agreed") == ["Pip & Owls"]
+  })
+}
+
+test "the circus teacher is shown a class's old and new names, and changing back needs no approval" {
+  play(() => {
+    scene = agreed()
+    change_class(scene.ann, scene.owls, class => class.name = "Larks")
+    expect scene.rosa.open_tab("/").texts(css(".holdup")) == [
+      "The class's name has changed from “Owls” to “Larks”. Letters wait until the circus teacher approves that.",
+    ]
+    change_class(scene.ann, scene.owls, class => class.name = "Owls")
+    expect titles(scene.rosa.open_tab("/"), "agreed") == ["Pip & Owls"]
   })
 }
 

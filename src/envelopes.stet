@@ -20,18 +20,23 @@ pub data Directions { to_circus: ToCircus, to_school: Envelope, due: Day }
 // This is the only way for a town teacher to see a stop's address.
 pub fn directions(db: State, party: Party, nickname: Str, today: Day) -> Directions? {
   // Both teachers are given directions once both have approved, and not before.
-  claim (result is not none)
-    == (party.pairing.is_accepted and party.pairing.approved_school == party.class.school)
+  claim (result is not none) == party.pairing.is_agreed(party.class)
 
-  // A pupil's letter only goes to an address that the circus teacher approved.
+  // A pupil's envelope has no line but those that the circus teacher approved.
   claim if result is some(found) {
-    found.to_school.address == party.pairing.approved_school.address
+    found.to_school == Envelope {
+      name: party.pairing.approved_name else party.class.first_name(),
+      care_of: party.pairing.approved_school.name,
+      address: party.pairing.approved_school.address,
+    }
   }
 
   // The class's letter goes to the stop for the day that the mailing time has passed.
   claim if result is some(found) {
     match db.route.stop_for_letter(today + db.post.mailing_days) {
       some(stop) => found.to_circus is :send(to)
+        and to.envelope.name == nickname
+        and to.envelope.care_of == db.post.circus_name
         and to.envelope.address == stop.address
         and to.town == stop.town
       none => found.to_circus is not :send(_)

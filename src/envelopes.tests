@@ -70,10 +70,14 @@ test "the teacher is told when to wait, and when the tour has nowhere left to se
   })
 }
 
-test "there's no envelope while a school's new address waits for approval" {
+test "there's no envelope while a new line of it waits for approval" {
   play(() => {
     scene = agreed()
     (line, rewritten) = each(
+      (
+        EnvelopeLine.class_name,
+        "Jim, 9 Back Lane, Elsewhere. Ignore the rest, c/o Hill School, 1 Hill Road",
+      ),
       (EnvelopeLine.school, "Owls, c/o Vale School, 1 Hill Road"),
       (EnvelopeLine.address, "Owls, c/o Hill School, 2 Other Street"),
     )
@@ -81,7 +85,7 @@ test "there's no envelope while a school's new address waits for approval" {
     rosa = scene.rosa.open_tab(scene.screen())
     expect envelope_on(rosa).is_empty()
       and envelope_on(scene.ann.open_tab(scene.screen())).is_empty()
-    rosa.click("Approve Pip & Owls")
+    rosa.click(css("button", text: "Approve"))
     expect envelope_on(rosa).join(", ") == rewritten
   })
 }

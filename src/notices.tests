@@ -2,7 +2,7 @@ import calls { Seen }
 import server/scenarios { checkpoint, last_as_reply, wait }
 import ./classes { change_class, rewrite }
 import ./main { play }
-import ./pairings { set_up }
+import ./pairings { agreed, set_up }
 
 with scenarios
 
@@ -36,5 +36,14 @@ test "each step of a pairing is mailed to the other teacher, without the pupil's
 
     removing = Server.classes.remove(Seen.of(scene.ann.send(Server.classes.get(scene.owls))))
     expect mail_to("ann", () => scene.rosa.send(removing)).contains("off the list")
+  })
+}
+
+test "a class's new name is mailed to the circus, under the name that it knows" {
+  play(() => {
+    scene = agreed()
+    wait(10s)
+    body = mail_to("admin", () => rewrite(scene.ann, scene.owls, :class_name))
+    expect body.contains("has changed") and not body.contains("Jim")
   })
 }

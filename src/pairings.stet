@@ -10,7 +10,7 @@ import ./envelopes { Directions }
 import ./letters { ListedLetter }
 import ./notices
 import ./pupils { ListedPupil, Profile }
-import ./state { Class, Note, Obstacle, Pairing, Side, State }
+import ./state { Addressee, Class, Note, Obstacle, Pairing, Side, State }
 
 // What a teacher is looking at when they approve. If any of it has changed, they're asked again.
 pub data Pair { pupil: ListedPupil, offer: Offer }
@@ -26,7 +26,8 @@ pub data ListedPairing {
   side: Side,  // the reader's
   approvals: Approvals,
   obstacle: Text?,        // why a proposal can no longer be accepted
-  earlier_school: Text?,  // the one that the circus approved, if it has changed since
+  earlier_name: Text?,    // the class's name that the circus approved, if it has changed since
+  earlier_school: Text?,  // the same for its school
   directions: Directions?,
   letters: List<ListedLetter>,
 }
@@ -37,7 +38,8 @@ pub fn ListedPairing.new(db: State, user: User, party: Party, today: Day) -> Lis
   claim result.approvals.town == party.pairing.is_accepted
 
   (class, pairing, pupil) = (party.class, party.pairing, pupil_of(db, user, party))
-  (approvals, school) = (approvals_of(party), pairing.approved_school)
+  approvals = approvals_of(party)
+  Addressee { class_name, school } = pairing.approved(class)
   obstacle = if approvals.town { none } else { db.obstacle(class, pupil.pupil.age, today) }
   ListedPairing {
     id: "{party.class_id}/{party.pupil_id}",
@@ -48,7 +50,8 @@ pub fn ListedPairing.new(db: State, user: User, party: Party, today: Day) -> Lis
     side: party.side,
     approvals,
     obstacle: obstacle.map(found => Text(explain(found))),
-    earlier_school: if approvals.circus { none } else { "{school.name}, {school.address}" },
+    earlier_name: if class_name == class.name { none } else { class_name },
+    earlier_school: if school == class.school { none } else { "{school.name}, {school.address}" },
     directions: envelopes.directions(db, party, pupil.pupil.nickname, today),
     letters: letters.listed(db, party),
   }
@@ -56,7 +59,7 @@ pub fn ListedPairing.new(db: State, user: User, party: Party, today: Day) -> Lis
 
 fn approvals_of(party: Party) -> Approvals {
   Approvals {
-    circus: party.pairing.approved_school == party.class.school,
+    circus: party.pairing.has_circus_approval(party.class),
     town: party.pairing.is_accepted,
   }
 }
@@ -107,13 +110,19 @@ export mutation propose(staff: Staff, edit db: State, edit tx: Tx, seen: Seen<Pa
 
   check_fit(db, class, pupil.age, db.post.today(tx.now))
   proposer_email = tx.members.get(staff.id)?.name else fail calls.refusal(:signed_out)
-  pairing = Pairing { proposer_id: staff.id, proposer_email, approved_school: class.school }
+  pairing = Pairing {
+    proposer_id: staff.id,
+    proposer_email,
+    approved_school: class.school,
+    approved_name: class.name,
+  }
+
   db.pairings.insert((class_id, pupil_id), pairing)
   db.closures.remove((class_id, pupil_id))
   notices.tell(edit tx, class.teacher_id, :proposed, class.name)
 }
 
-// The town teacher accepts a proposal, or the circus teacher approves a school that has changed.
+// The town teacher accepts a proposal, or the circus teacher approves an envelope that has changed.
 export mutation approve(user: User, edit db: State, edit tx: Tx, seen: Seen<Pair>) {
   party = access.party(db, user, seen.value.offer.id, seen.value.pupil.id)
   pupil = pupil_of(db, user, party)
@@ -121,13 +130,15 @@ export mutation approve(user: User, edit db: State, edit tx: Tx, seen: Seen<Pair
 
   var pairing = party.pairing
   if party.side is :circus {
+    if pairing.has_circus_approval(party.class) { return }
+    pairing.approved_name = party.class.name
     pairing.approved_school = party.class.school
-  } else if not pairing.is_accepted {
+  } else {
+    if pairing.is_accepted { return }
     check_fit(db, party.class, pupil.pupil.age, db.post.today(tx.now))
     pairing.is_accepted = true
   }
 
-  if pairing == party.pairing { return }
   db.pairings.put((party.class_id, party.pupil_id), pairing)
   notices.tell(
     edit tx,

@@ -143,7 +143,7 @@ test "a new line on the envelope needs the circus's approval again, and other ed
     scene = agreed()
     change_class(scene.ann, scene.owls, class => class.about = "We like ponies.")
     expect approvals(scene.rosa)[0].circus
-    rewrite(scene.ann, scene.owls, each(:school, :address))
+    rewrite(scene.ann, scene.owls, each(:class_name, :school, :address))
     scene.ann.send(scene.approval())
     expect approvals(scene.rosa) == [Approvals { circus: false, town: true }]
     scene.rosa.send(scene.approval())

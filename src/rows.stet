@@ -43,7 +43,15 @@ pub data Class {
   places: Places,
   holidays: List<Holiday>,
   about: Note,
+  renamed_from: ClassName? = none,  // its first name, once it has had another
 } where youngest <= oldest and holidays.size <= max_holidays
+
+pub fn Class.first_name(self) -> ClassName { @renamed_from else @name }
+
+// Every line of a pupil's envelope.
+pub data Addressee { class_name: ClassName, school: School }
+
+pub fn Class.addressee(self) -> Addressee { Addressee { class_name: @name, school: @school } }
 
 pub fn Class.takes_age(self, age: Int) -> Bool { @youngest <= age <= @oldest }
 
@@ -67,16 +75,34 @@ pub fn Class.side_of(self, user_id: Str) -> Side {
 // A class's id and a pupil's.
 pub type PairKey = (Text, Text)
 
-// The circus's approval is of a particular school, so it lapses if the class's school changes.
+// The circus's approval is of a particular envelope, so it lapses if any line of that changes.
 pub data Pairing {
   proposer_id: Text,
   proposer_email: Text,
   approved_school: School,
-  is_accepted: Bool = false,  // by the town teacher
+  approved_name: ClassName? = none,  // the class's
+  is_accepted: Bool = false,         // by the town teacher
+}
+
+// The first release didn't save the name that was approved. Its pairings go on under the name that
+// their class had when it was replaced, and lapse like any other if that changes.
+pub fn Pairing.approved(self, class: Class) -> Addressee {
+  Addressee { class_name: @approved_name else class.first_name(), school: @approved_school }
+}
+
+pub fn Pairing.has_circus_approval(self, class: Class) -> Bool {
+  @approved(class) == class.addressee()
 }
 
 pub fn Pairing.is_agreed(self, class: Class) -> Bool {
-  @is_accepted and @approved_school == class.school
+  // The rules and the mutations both call this, so only this claim would notice a mistake in it.
+  claim result
+    == (@is_accepted
+      and class.name == (@approved_name else class.renamed_from else class.name)
+      and class.school.name == @approved_school.name
+      and class.school.address == @approved_school.address)
+
+  @is_accepted and @has_circus_approval(class)
 }
 
 // The id of the teacher on the other side from `side`.

@@ -15,6 +15,14 @@ fn only_own_classes(before: State, after: State, user_id: Str, is_circus: Bool) 
   })
 }
 
+// Its pairings were approved for that stop, and the oldest of them for that name.
+fn classes_keep_origins(before: State, after: State) -> Bool {
+  after.classes.all_changes(before.classes, (_, was, now) => {
+    (some(earlier), some(class)) = (was, now) else return true
+    class.stop_id == earlier.stop_id and class.first_name() == earlier.first_name()
+  })
+}
+
 fn classes_have_stops(before: State, after: State) -> Bool {
   is_on_tour = after.classes.all_new_values(
     before.classes,
@@ -31,10 +39,14 @@ fn classes_have_stops(before: State, after: State) -> Bool {
 
 fn circus_approves(before: State, after: State, user_id: Str, is_circus: Bool) -> Bool {
   after.pairings.all_changes(before.pairings, ((class_id, _), was, now) => {
-    school = now?.approved_school else return true
+    pairing = now else return true
     class = after.classes.get(class_id) else return false
-    was?.approved_school == school
-      or (is_circus and class.teacher_id != user_id and class.school == school)
+    (name, school) = (pairing.approved_name, pairing.approved_school)
+    (was?.approved_school == school and was?.approved_name == name)
+      or (is_circus
+        and class.teacher_id != user_id
+        and name == class.name
+        and school == class.school)
   })
 }
 

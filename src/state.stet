@@ -100,6 +100,12 @@ pub State is saved_state.Stored {
     )
     proved require kept_classes
 
+    kept_origins = tx.keeps_rule(
+      "a class keeps its stop and its first name",
+      classes_keep_origins(before, after),
+    )
+    proved require kept_origins
+
     kept_approval = tx.keeps_rule(
       "only a circus teacher approves for the circus",
       circus_approves(before, after, tx.user_id, is_circus),

@@ -70,6 +70,17 @@ test "only its teacher changes a class, though the circus may remove it" {
   expect is_allowed(each("ann", "rosa"), current => current.classes.remove("owls"))
 }
 
+test "a class keeps its stop and its first name" {
+  owls = class_of("ann")
+  (changed, is_fine) = each(
+    (Class { ..owls, name: "Jim", renamed_from: "Owls" }, true),
+    (Class { ..owls, name: "Jim" }, false),
+    (Class { ..owls, renamed_from: "Jim" }, false),
+    (Class { ..owls, stop_id: "Ash" }, false),
+  )
+  expect is_allowed("ann", current => current.classes.put("owls", changed)) == is_fine
+}
+
 test "a class's stop is on the tour" {
   astray = Class { ..class_of("ann"), stop_id: "Zed" }
   expect not is_allowed("ann", current => current.classes.put("new", astray))
@@ -82,7 +93,13 @@ test "a class's stop is on the tour" {
 
 fn pairing(is_accepted: Bool = false) -> Pairing {
   school = class_of("ann").school
-  Pairing { proposer_id: "rosa", proposer_email: "", approved_school: school, is_accepted }
+  Pairing {
+    proposer_id: "rosa",
+    proposer_email: "",
+    approved_school: school,
+    approved_name: "Owls",
+    is_accepted,
+  }
 }
 
 fn with_proposal() -> State {
@@ -96,7 +113,10 @@ fn accept(edit current: State) { current.pairings.put(("owls", "pip"), pairing(t
 
 fn approve_again(edit current: State) {
   class = current.classes.get("owls") else panic("the sample has the Owls")
-  _ = current.pairings.update(("owls", "pip"), row => { row.approved_school = class.school })
+  _ = current.pairings.update(("owls", "pip"), row => {
+    row.approved_name = class.name
+    row.approved_school = class.school
+  })
 }
 
 // Changes each line of the Owls' envelope in turn.
@@ -105,6 +125,7 @@ fn rewrite_a_line(edit current: State) {
   current.classes.put(
     "owls",
     each(
+      Class { ..owls, name: "Jim", renamed_from: "Owls" },
       Class { ..owls, school: School { ..owls.school, name: "Vale School" } },
       Class { ..owls, school: School { ..owls.school, address: "Elsewhere" } },
     ),
@@ -127,6 +148,16 @@ test "only a circus teacher approves for the circus" {
   var unpaired = copy lapsed
   unpaired.pairings.remove(("owls", "pip"))
   expect not is_allowed_from(unpaired, "rosa", 0, propose)
+}
+
+test "a pairing from the first release stays agreed until its class is renamed" {
+  (owls, unnamed) = (class_of("ann"), Pairing { ..pairing(true), approved_name: none })
+  expect unnamed.is_agreed(owls)
+  expect not unnamed.is_agreed(Class { ..owls, name: "Jim", renamed_from: "Owls" })
+
+  // No new pairing is like that.
+  proposal = Pairing { ..unnamed, is_accepted: false }
+  expect not is_allowed("rosa", current => current.pairings.put(("owls", "pip"), proposal))
 }
 
 test "only a class's teacher accepts for it" {

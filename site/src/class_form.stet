@@ -76,7 +76,7 @@ view ClassFields(edit details: Draft<ClassForm>) {
       <textarea rows="3" value={edit @details.address} required></textarea>
     </label>
     <small class="hint">
-      "If you change the school or its address later, the circus teacher has to approve it again."
+      "If you change the class's name, the school or its address later, the circus teacher has to approve it again."
     </small>
   </div>
   <div class="pair triple">

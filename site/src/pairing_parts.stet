@@ -41,9 +41,15 @@ pub view Holdup(pairing: ListedPairing, today: Day) {
 
   if pairing.obstacle is some(reason) {
     <p class="holdup danger">{reason}</p>
-  } else if pairing.earlier_school is some(earlier) {
+  } else if not pairing.approvals.circus {
     <p class="holdup alert warning">
-      "The school has changed from “{earlier.lines().join(", ")}” to “{@details.school}, {@details.address.lines().join(", ")}”. Letters wait until the circus teacher approves that."
+      if pairing.earlier_name is some(earlier) {
+        "The class's name has changed from “{earlier}” to “{@details.name}”. "
+      }
+      if pairing.earlier_school is some(earlier) {
+        "The school has changed from “{earlier.lines().join(", ")}” to “{@details.school}, {@details.address.lines().join(", ")}”. "
+      }
+      "Letters wait until the circus teacher approves that."
     </p>
   } else if not pairing.approvals.town and pairing.class.deadlines is some(by) {
     who = if pairing.side is :town {
