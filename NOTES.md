@@ -12,6 +12,7 @@ Who may see and do what:
 - A **circus teacher** keeps the tour and the pupils, sees every class, proposes pairings, and may take any class off the list. An **admin** is a circus teacher who also gives out roles. One server is for one circus.
 - A **town teacher** sees the tour's towns and dates, and offers and changes their own classes. They see no other teacher's class, pairing or letters.
 - A town teacher sees a pupil only while that pupil is proposed for, or paired with, their own class. Even then it's only a nickname and an age.
+- An email about a class goes only to its own teacher, or to someone who is a circus teacher when it's sent. None goes to a disabled account.
 - A visitor who hasn't signed in sees nothing.
 
 Pairings:
@@ -38,5 +39,5 @@ Letters:
 - Removing a pupil or a class closes its pairings. Disabling a town teacher removes their classes. A stop can't be removed while classes are offered there.
 - A class can't move to another stop, or be offered in a town that the circus has reached. A teacher can have 20 classes, each with up to 30 places and 20 holidays.
 - Pupils are 4 to 19, and no two share a nickname. A stop lasts at most a year.
-- The other teacher is emailed when a pairing is proposed, approved or closed, a line of the envelope changes, or the circus removes a class. Emails never name a pupil.
+- The other teacher is emailed when a pairing is proposed, approved or closed, a line of the envelope changes, or the circus removes a class. Emails never name a pupil. The circus's go to whoever proposed the pairing, or to every circus teacher if that person has been disabled or made a town teacher.
 - The two teachers of a pairing see each other's names and email addresses.

@@ -2,6 +2,7 @@
 // test the user themselves.
 import calls
 import server/backend { Staff, User }
+import server/members { Member }
 import server/private_rows { Private }
 import ./roles { Role }
 import ./state { Class, Closure, PairKey, Pairing, Pupil, Side, State }
@@ -88,6 +89,13 @@ pub fn class_to_propose_to(db: State, proposer_id: Str, id: Str) -> Class {
   }
 
   found
+}
+
+// Whether someone may be emailed about a class that's taught by `teacher_id`. An address that has
+// only been invited may have been mistyped.
+pub fn may_hear_of_class(member: Member, teacher_id: Str) -> Bool {
+  if member.disabled or member.invited { return false }
+  member.id == teacher_id or member.role >= Role.circus_teacher.rank()
 }
 
 // ## Pairings

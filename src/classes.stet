@@ -135,7 +135,7 @@ export mutation update(
 fn ask_for_approval(db: State, edit tx: Tx, id: Str, class: Class) {
   lapsing = db.pairings.all().under(id).values().filter(it => it.has_circus_approval(class))
   for proposer_id in Set.of(lapsing.map(pairing => pairing.proposer_id)) {
-    notices.tell(edit tx, proposer_id, :school_changed, class.name)
+    notices.tell(edit tx, proposer_id, :school_changed, class)
   }
 }
 
@@ -145,7 +145,7 @@ export mutation remove(user: User, edit db: State, edit tx: Tx, seen: Seen<Offer
   seen.check_unchanged(Offer(db, id, class))
   closing.remove_class(edit db, edit tx, id)
   if class.side_of(user.id) is :circus {
-    notices.tell(edit tx, class.teacher_id, :class_removed, class.name)
+    notices.tell(edit tx, class.teacher_id, :class_removed, class)
   }
 }
 

@@ -33,7 +33,7 @@ pub fn close_pairing(edit db: State, edit tx: Tx, class_id: Str, pupil_id: Str, 
   _ = db.letters.remove_range(:under((class_id, pupil_id)))
   db.pairings.remove((class_id, pupil_id))
   db.closures.put((class_id, pupil_id), closure)
-  notices.tell(edit tx, pairing.teacher_facing(by, class), :closed, class.name)
+  notices.tell(edit tx, pairing.teacher_facing(by, class), :closed, class)
 }
 
 // Removing rows can't break a rule about how they begin, which is what the rules' proofs need.

@@ -10,9 +10,12 @@ import server/compression
 import server/config
 import server/earlier_pages
 import server/http
+import server/mail
 import server/private_rows
 import server/saved_state
 import ./access
+import ./account_mail
+import ./notices
 import ./people
 import ./routes
 import ./state { database }
@@ -22,6 +25,13 @@ claim never uses private_rows.read_as except [
   access.read_pupil,
   access.pupil_for,
   state.State.rules,
+]
+
+// The app's only other emails are the codes and links that let someone in.
+claim never uses mail.Transport except [
+  notices.send,
+  account_mail.send_codes,
+  account_mail.send_links,
 ]
 
 fn main() {

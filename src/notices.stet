@@ -5,8 +5,11 @@ import smtp
 import server/backend { Tx }
 import server/jobs
 import server/mail
+import server/members { Member }
+import ./access
 import ./mail_settings { Mailer }
-import ./state { database }
+import ./roles { Role }
+import ./state { database, Class, State }
 
 pub table News   | subject: Str                             | sentence: Str {
   proposed       | "A pen pal is waiting for your answer"   | "The circus teacher has proposed a pen pal. Please accept or decline soon, while there's time to write."
@@ -18,7 +21,8 @@ pub table News   | subject: Str                             | sentence: Str {
 
 News is Json
 
-data Notice { user_id: Text, news: News, class_name: Text }
+// `teacher_id` is the class's teacher. The first release's notices don't say who that is.
+data Notice { user_id: Text, news: News, class_name: Text, teacher_id: Text? = none }
 Notice is Json { is_saved = true }
 
 data Notices {}
@@ -28,22 +32,53 @@ Notices is jobs.Queue {
   Value = Notice
 }
 
-// It's saved with the change that it's about, and sent afterward.
-pub fn tell(edit tx: Tx, user_id: Str, news: News, class_name: Str) {
-  Notices {}.add(edit tx, user_id, Notice { user_id, news, class_name })
+// It's saved with the change that it's about, and sent afterward. It takes no text, so a pupil's
+// name can't be passed to it.
+pub fn tell(edit tx: Tx, user_id: Str, news: News, class: Class) {
+  notice = Notice { user_id, news, class_name: class.name, teacher_id: class.teacher_id }
+  Notices {}.add(edit tx, user_id, notice)
 }
 
 // Sends notices until the server stops. `account_mail.send_links` logs what's wrong with the
 // settings.
 pub fn send_all() {
   (mailer, site_url) = (mail_settings.mailer(), mail_settings.site_url()) catch _ { return }
-  Notices {}.run_calls(database, :one_peer, job => send(mailer, site_url, job))
+  Notices {}.run(database, :one_peer, job => try_to_send(mailer, site_url, job), pass_on)
 }
 
-fn send(mailer: Mailer, site_url: Href, job: jobs.Job<Notice>) {
-  Notice { user_id, news, class_name } = job.value
-  member = database.members().get(user_id) else return
-  if member.disabled { return }
+type Outcome = sent | may_not_hear
+
+// A role can change while a notice waits, so this looks at each try.
+fn try_to_send(mailer: Mailer, site_url: Href, job: jobs.Job<Notice>) -> Outcome {
+  notice = job.value
+  member = database.members().get(notice.user_id) else return :may_not_hear
+  if not access.may_hear_of_class(member, notice.teacher_id else notice.user_id) {
+    return :may_not_hear
+  }
+
+  send(mailer, site_url, job.idempotency_key, member, notice)
+  :sent
+}
+
+// If a notice was for someone who has left the circus, those who are still there get it.
+fn pass_on(edit _db: State, edit tx: Tx, notice: Notice, outcome: Outcome) {
+  teacher_id = notice.teacher_id else return
+  if outcome is :sent or notice.user_id == teacher_id { return }
+  for member in tx.members.list().items {
+    if member.id != teacher_id and access.may_hear_of_class(member, teacher_id) {
+      Notices {}.add(edit tx, member.id, Notice { ..notice, user_id: member.id })
+    }
+  }
+}
+
+fn send(mailer: Mailer, site_url: Href, key: Str, member: Member, notice: Notice) {
+  // News of a class only goes to its own teacher or to the circus, and never to a disabled account.
+  proved require not member.disabled
+  proved require if notice.teacher_id is some(teacher_id) {
+    member.id == teacher_id or member.role >= Role.circus_teacher.rank()
+  }
+
+  Notice { news, class_name, .. } = notice
   address = smtp.Address.parse_international(member.name) else return
   message = smtp.Mail {
     sender: smtp.Mailbox { name: "Pen Pals Down the Road", address: mailer.sender },
@@ -52,7 +87,5 @@ fn send(mailer: Mailer, site_url: Href, job: jobs.Job<Notice>) {
     text: "About {class_name}\n\n{news.sentence}\n\n{site_url}\n",
   }
 
-  with mail.Transport = mailer.relay {
-    jobs.require_sent(mail.try_send(job.idempotency_key, message))
-  }
+  with mail.Transport = mailer.relay { jobs.require_sent(mail.try_send(key, message)) }
 }

@@ -1,8 +1,9 @@
 import calls { Seen }
-import server/scenarios { checkpoint, last_as_reply, wait }
+import server/scenarios { Checkpoint, checkpoint, last_as_reply, set_peer, wait }
 import ./classes { change_class, rewrite }
 import ./main { play }
-import ./pairings { agreed, set_up }
+import ./pairings { Setting, agreed, set_up }
+import ./people { id_of, invited }
 
 with scenarios
 
@@ -45,5 +46,93 @@ test "a class's new name is mailed to the circus, under the name that it knows" 
     wait(10s)
     body = mail_to("admin", () => rewrite(scene.ann, scene.owls, :class_name))
     expect body.contains("has changed") and not body.contains("Jim")
+  })
+}
+
+// ## Who is told
+
+// Whoever has had an email, once for each.
+fn told(since: Checkpoint) -> List<Text> {
+  names: List<Text> = ["admin", "ann", "cy", "di", "ed", "flo"]
+  names.flat_map(name => List.filled(since.outgoing_calls("MAIL {name}@example.com").size, name))
+}
+
+// Cy and Di teach at the circus too, and it's Cy who proposes Pip. Ed is another town teacher.
+fn proposed_by_cy() -> (Setting, Text) {
+  (scene, (cy, cy_id)) = (set_up(), invited("cy", :circus_teacher))
+  _ = (invited("di", :circus_teacher), invited("ed"))
+  cy.send(scene.proposal(scene.pip))
+  wait(10s)
+  (scene, cy_id)
+}
+
+fn send_away(scene: Setting, id: Str) {
+  scene.rosa.send(
+    each(Server.people.set_role(id, :town_teacher), Server.people.set_disabled(id, true))
+  )
+}
+
+fn act_for_the_class(scene: Setting) {
+  match each("accept", "decline", "move") {
+    "accept" => scene.ann.send(scene.approval())
+    "decline" => scene.ann.send(scene.closing())
+    else => rewrite(scene.ann, scene.owls, :address)
+  }
+}
+
+test "of the circus's teachers, only the one who proposed a pairing hears of it" {
+  play(() => {
+    ((scene, _), since) = (proposed_by_cy(), checkpoint())
+    act_for_the_class(scene)
+    wait(10s)
+    expect told(since) == ["cy"]
+  })
+}
+
+test "once its proposer has left the circus, a pairing's news goes to the others" {
+  play(() => {
+    ((scene, cy_id), since) = (proposed_by_cy(), checkpoint())
+    send_away(scene, cy_id)
+    act_for_the_class(scene)
+    wait(10s)
+    expect told(since) == ["admin", "di"]
+  })
+}
+
+test "news that was waiting to be sent doesn't follow a teacher out of the circus" {
+  play(() => {
+    (scene, cy_id) = proposed_by_cy()
+    set_peer("smtp", :down)
+    scene.ann.send(scene.approval())
+    wait(10s)
+    send_away(scene, cy_id)
+    since = checkpoint()
+    set_peer("smtp", :ok)
+    wait(15m)
+    expect told(since) == ["admin", "di"]
+  })
+}
+
+test "news that's passed on isn't sent to a disabled or invited teacher, or to the class's own" {
+  play(() => {
+    (scene, cy_id) = proposed_by_cy()
+    scene.rosa.send(Server.people.invite("Flo", "flo@example.com", :circus_teacher))
+    wait(10s)
+    since = checkpoint()
+    scene.rosa.send(Server.people.set_role(cy_id, :town_teacher))
+    scene.rosa.send(Server.people.set_disabled(id_of(scene.rosa, "di"), true))
+    scene.rosa.send(Server.people.set_role(id_of(scene.rosa, "ann"), :circus_teacher))
+    scene.ann.send(scene.approval())
+    wait(10s)
+    expect told(since) == ["admin"]
+  })
+}
+
+test "a town teacher who is disabled hears nothing of the pairings that this closes" {
+  play(() => {
+    ((scene, _), since) = (proposed_by_cy(), checkpoint())
+    scene.rosa.send(Server.people.set_disabled(id_of(scene.rosa, "ann"), true))
+    wait(10s)
+    expect told(since).is_empty()
   })
 }

@@ -119,7 +119,7 @@ export mutation propose(staff: Staff, edit db: State, edit tx: Tx, seen: Seen<Pa
 
   db.pairings.insert((class_id, pupil_id), pairing)
   db.closures.remove((class_id, pupil_id))
-  notices.tell(edit tx, class.teacher_id, :proposed, class.name)
+  notices.tell(edit tx, class.teacher_id, :proposed, class)
 }
 
 // The town teacher accepts a proposal, or the circus teacher approves an envelope that has changed.
@@ -140,12 +140,7 @@ export mutation approve(user: User, edit db: State, edit tx: Tx, seen: Seen<Pair
   }
 
   db.pairings.put((party.class_id, party.pupil_id), pairing)
-  notices.tell(
-    edit tx,
-    pairing.teacher_facing(party.side, party.class),
-    :approved,
-    party.class.name,
-  )
+  notices.tell(edit tx, pairing.teacher_facing(party.side, party.class), :approved, party.class)
 }
 
 fn check_fit(db: State, class: Class, age: Int, today: Day) {
