@@ -24,6 +24,7 @@ Pairings:
 
 Letters:
 - A letter is directed only to the stop where the circus will be when the mailing time has passed, or to the next stop after that.
+- A letter is recorded by the side that sends it. Only the other side says that it has arrived, and nothing else about it ever changes. Only its sender can undo it, and not once it has arrived.
 - A town teacher is given a stop's address only for a pairing that both teachers have approved.
 - The circus is never in two towns at once, though it may leave one and reach the next on the same day.
 
@@ -35,7 +36,7 @@ Letters:
 - A pair that was closed isn't suggested again. Closures are listed for 30 days, and closing deletes the pairing's list of letters.
 - Changing the tour, a holiday or a pupil doesn't undo an agreed pairing. Its deadlines follow the change, and both teachers are warned of a missed deadline, an age that no longer fits, or a letter that may miss the circus.
 - Letters can go on after the visit, for as long as the tour has stops that take mail.
-- Each side can mark one letter a day as mailed. Its sender can undo that until its receiver says that it has arrived.
+- Each side can mark one letter a day as mailed.
 - Removing a pupil or a class closes its pairings. Disabling a town teacher removes their classes. A stop can't be removed while classes are offered there.
 - A class can't move to another stop, or be offered in a town that the circus has reached. A teacher can have 20 classes, each with up to 30 places and 20 holidays.
 - Pupils are 4 to 19, and no two share a nickname. A stop lasts at most a year.

@@ -93,13 +93,49 @@ fn letters_follow_agreement(before: State, after: State) -> Bool {
   })
 }
 
+// The side that the user is on for this class, if any. This doesn't call `Class.side_of`, or a
+// mistake there would change the rules along with the code.
+fn acting_side(db: State, class_id: Str, user_id: Str, is_circus: Bool) -> Side? {
+  class = try db.classes.get(class_id)
+  if class.teacher_id == user_id { return :town }
+  if is_circus { :circus } else { none }
+}
+
+fn senders_record(before: State, after: State, user_id: Str, is_circus: Bool, today: Day) -> Bool {
+  after.letters.all_changes(before.letters, ((class_id, _, _), was, now) => {
+    (none, some(letter)) = (was, now) else return true
+    acting_side(before, class_id, user_id, is_circus) == letter.sender
+      and letter.mailed == today
+      and not letter.is_received
+  })
+}
+
+fn receivers_tick(before: State, after: State, user_id: Str, is_circus: Bool) -> Bool {
+  after.letters.all_changes(before.letters, ((class_id, _, _), was, now) => {
+    (some(earlier), some(letter)) = (was, now) else return true
+    side = acting_side(before, class_id, user_id, is_circus) else return false
+    side != earlier.sender and letter == Letter { ..earlier, is_received: letter.is_received }
+  })
+}
+
+// A pairing's letters also go when it's closed, and another rule says who may do that.
+fn senders_undo(before: State, after: State, user_id: Str, is_circus: Bool) -> Bool {
+  after.letters.all_changes(before.letters, ((class_id, pupil_id, _), was, now) => {
+    (some(letter), none) = (was, now) else return true
+    not after.pairings.has((class_id, pupil_id))
+      or (acting_side(before, class_id, user_id, is_circus) == letter.sender
+        and not letter.is_received)
+  })
+}
+
 fn letters_are_directed(before: State, after: State, today: Day) -> Bool {
   after.letters.all_new_values(
     before.letters,
     letter => (letter.sender, letter.due, letter.stop),
     ((sender, due, stop)) => {
-      due == today + after.post.mailing_days
-        and (sender is :circus or (stop is not none and stop == after.route.stop_for_letter(due)))
+      if due != today + after.post.mailing_days { return false }
+      if sender is :circus { return stop is none }
+      stop is not none and stop == after.route.stop_for_letter(due)
     },
   )
 }

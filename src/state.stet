@@ -130,6 +130,24 @@ pub State is saved_state.Stored {
     )
     proved require kept_agreement
 
+    kept_sender = tx.keeps_rule(
+      "a letter is recorded by its sender, on the day that it's mailed",
+      senders_record(before, after, tx.user_id, is_circus, today),
+    )
+    proved require kept_sender
+
+    kept_receiver = tx.keeps_rule(
+      "only its receiver ticks a letter off, and nothing else about it changes",
+      receivers_tick(before, after, tx.user_id, is_circus),
+    )
+    proved require kept_receiver
+
+    kept_letters = tx.keeps_rule(
+      "only its sender undoes a letter, and not once it has arrived",
+      senders_undo(before, after, tx.user_id, is_circus),
+    )
+    proved require kept_letters
+
     kept_direction = tx.keeps_rule(
       "a letter goes to the stop for the day it's due",
       letters_are_directed(before, after, today),

@@ -221,3 +221,63 @@ test "a letter goes to the stop for the day it's due" {
   accept(edit sample)
   expect not may_mail(sample, 4, each("Bray", "nowhere")) and not may_mail(sample, 45, "Bray")
 }
+
+const letter_key: LetterKey = ("owls", "pip", "1")
+
+fn letter_from(sender: Side) -> Letter {
+  stop = if sender is :town { sample_state().route.find("Ash") } else { none }
+  Letter { sender, mailed: 0, due: 4, stop }
+}
+
+fn with_agreement() -> State {
+  var sample = sample_state()
+  accept(edit sample)
+  sample
+}
+
+fn with_letter(letter: Letter) -> State {
+  var sample = with_agreement()
+  sample.letters.insert(letter_key, letter)
+  sample
+}
+
+fn may_save(before: State, user_id: Str, letter: Letter) -> Bool {
+  is_allowed_from(before, user_id, 0, current => current.letters.put(letter_key, letter))
+}
+
+// A side, its teacher, and the other side's.
+fn each_side() -> (Side, Str, Str) {
+  each((Side.town, "ann", "rosa"), (Side.circus, "rosa", "ann"))
+}
+
+test "a letter to the school is given no stop" {
+  astray = Letter { ..letter_from(:town), sender: :circus }
+  expect not may_save(with_agreement(), "rosa", astray)
+}
+
+test "a letter is recorded by its sender, on the day that it's mailed" {
+  ((side, sender, receiver), sample) = (each_side(), with_agreement())
+  letter = letter_from(side)
+  expect may_save(sample, sender, letter)
+  expect not may_save(sample, receiver, letter) and not may_save(sample, "bo", letter)
+  expect not may_save(sample, sender, Letter { ..letter, mailed: -1 })
+  expect not may_save(sample, sender, Letter { ..letter, is_received: true })
+}
+
+test "only its receiver ticks a letter off, and nothing else about it changes" {
+  (side, sender, receiver) = each_side()
+  letter = Letter { ..letter_from(side), is_received: each(false, true) }
+  (sample, ticked) = (with_letter(letter), Letter { ..letter, is_received: not letter.is_received })
+  expect may_save(sample, receiver, ticked)
+  expect not may_save(sample, sender, ticked) and not may_save(sample, "bo", ticked)
+  expect not may_save(sample, receiver, Letter { ..ticked, mailed: -1 })
+}
+
+test "only its sender undoes a letter, and not once it has arrived" {
+  ((side, sender, receiver), is_received) = (each_side(), each(false, true))
+  sample = with_letter(Letter { ..letter_from(side), is_received })
+  for user_id in [sender, receiver, "bo"] {
+    expect is_allowed_from(sample, user_id, 0, current => current.letters.remove(letter_key))
+      == (user_id == sender and not is_received)
+  }
+}
