@@ -7,17 +7,18 @@ Pairs a traveling circus's pupils with school classes in the towns ahead, while 
 Open http://127.0.0.1:8081 and sign in with those, as the circus teacher. Anyone else who joins is a town teacher, and `stet run` prints the emails that it would send them. It needs Node 22.15 or later. Under your account, People lets an admin add more circus teachers and admins. Admins can demote or disable each other.
 
 ## What's proved
-`stet prove` shows these for every input, and the last three for every change that the server can make.
+`stet prove` shows these for every input, and the last four for every change that the server can make.
 - A letter to the circus is addressed to a stop where the circus is once the mailing time has passed, or to the very next one, and never to one that it has left. No address is given only when neither takes mail.
 - A pairing's deadlines leave the full mailing time each way and all of the class's school days, outside its holidays, and the pupil has the reply before the circus arrives.
 - A pairing's envelopes are made exactly when both teachers have approved, and every line of a pupil's is one that the circus teacher approved.
 - The function that gives a town teacher a pupil only does so for a pairing with their own class. The one other that gives out a pupil needs a circus teacher.
 - Only a class's own teacher can accept for it, and only a circus teacher who isn't that person can approve for the circus. No letter is recorded until both have.
 - A pairing is only proposed or accepted if the age fits and the first letter's deadline hasn't passed.
+- A class never has more pairings than places.
 - Only the circus changes its pupils and its tour. Only a class's teacher changes it, though the circus may remove it.
 
 ## What's only checked or tested
-- Checked at every change: a class has no more pairings than places, stops don't overlap, and nothing is left pointing at a removed stop, class or pupil.
+- Checked at every change: stops don't overlap, and nothing is left pointing at a removed stop, class or pupil.
 - Compared with slow, plain models: the deadlines are the latest that would work, and the suggestions place as many pupils as any arrangement could.
 - Tested: which day it is in the circus's time zone, which pairs are suggested, the emails, races, crashes and stale screens, and that no route shows a town teacher an unproposed pupil, an address before they've agreed, or another teacher's class.
 - Nothing about the page is proved. Tests read back its lists, dates and drawing.

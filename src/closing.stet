@@ -49,6 +49,7 @@ spec fn has_only_lost_rows(db: State, before: State) -> Bool {
 pub fn remove_classes_of(edit db: State, edit tx: Tx, teacher_id: Str) {
   for class_id in db.classes.all_with_key(it => it.teacher, teacher_id).keys() {
     invariant has_only_lost_rows(db, old db)
+    invariant if (old db).is_valid() { db.is_valid() }
 
     remove_class(edit db, edit tx, class_id)
   }
@@ -56,9 +57,13 @@ pub fn remove_classes_of(edit db: State, edit tx: Tx, teacher_id: Str) {
 
 pub fn remove_class(edit db: State, edit tx: Tx, class_id: Str) {
   claim has_only_lost_rows(db, old db)
+  claim if (old db).is_valid() { db.is_valid() }
 
-  for (_, pupil_id) in db.pairings.all().under(class_id).keys() {
+  keys = db.pairings.keys_in(:under(class_id))
+  for done, (_, pupil_id) in keys {
     invariant has_only_lost_rows(db, old db)
+    invariant if (old db).is_valid() { db.is_valid() }
+    invariant db.pairings.count_in(:under(class_id)) == keys.size - done
 
     close_pairing(edit db, edit tx, class_id, pupil_id, "The class was taken off the list.")
   }
@@ -68,6 +73,8 @@ pub fn remove_class(edit db: State, edit tx: Tx, class_id: Str) {
 
 pub fn remove_pupil(edit db: State, edit tx: Tx, pupil_id: Str) {
   for (class_id, _) in db.pairings.all_with_key(it => it.pupil, pupil_id).keys() {
+    invariant if (old db).is_valid() { db.is_valid() }
+
     close_pairing(edit db, edit tx, class_id, pupil_id, "The pupil is no longer taking part.")
   }
 

@@ -68,6 +68,17 @@ fn within_places(before: State, after: State) -> Bool {
     and after.classes.all_changes(before.classes, (id, _, _) => has_room(after, id))
 }
 
+fn all_have_room(db: State) -> Bool {
+  claim if result { db.is_within_places() }
+
+  for (class_id, _) in db.pairings.all().keys() {
+    if not has_room(db, class_id) { return false }
+  }
+
+  proof paired_classes_are_enough(db)
+  true
+}
+
 // A class that has been removed has no places.
 fn has_room(db: State, class_id: Str) -> Bool {
   db.pairings.count_under(class_id) <= (db.classes.get(class_id)?.places else 0)

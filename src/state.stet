@@ -2,6 +2,7 @@
 // and each change is synced to a log on disk before the reply is sent.
 part rows
 part rules
+part valid
 
 import server/members
 import server/private_rows { Private }
@@ -166,6 +167,11 @@ pub State is saved_state.Stored {
     kept_good_match =
       tx.keeps_rule("a pairing needs the right age, and time to write", is_good_match)
     proved require kept_good_match
+
+    // Only the tests that break a rule on purpose skip this.
+    if not tx.skips_proof {
+      proved require if before.is_valid() { after.is_within_places() }
+    }
   }
 
   // These are true of all the rows, and are also tested when a new release starts.
@@ -173,5 +179,12 @@ pub State is saved_state.Stored {
     checks.guard_rule("a class's stop is on the tour", classes_have_stops(before, after))
     checks.guard_rule("a class has no more pairings than places", within_places(before, after))
     checks.guard_rule("a pairing's pupil is on the list", pairings_have_pupils(before, after))
+
+    // A start compares the rows with an empty State. Its proof can only follow a plain walk.
+    starts_well = before.pairings.size() > 0 or all_have_room(after)
+    checks.guard_rule("the first rows are valid", starts_well)
+    proved require if before.is_valid() and checks.have_passed() and starts_well {
+      after.is_valid()
+    }
   }
 }

@@ -194,6 +194,12 @@ test "a class has no more pairings than places" {
   full.classes.put("owls", Class { ..class_of("ann"), places: 1 })
   expect not is_allowed_from(full, "rosa", 0, propose)
   expect not is_allowed_from(full, "ann", 0, current => current.classes.remove("owls"))
+
+  full.classes.put("owls", class_of("ann"))
+  expect is_allowed_from(full, "rosa", 0, propose)
+  propose(edit full)
+  smaller = Class { ..class_of("ann"), places: 1 }
+  expect not is_allowed_from(full, "ann", 0, current => current.classes.put("owls", smaller))
 }
 
 test "a pairing's pupil is on the list" {
