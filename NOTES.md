@@ -20,6 +20,7 @@ Pairings:
 - A pairing is only suggested, proposed or accepted while the pupil's age is in the class's range, and there's still time for a letter and a reply before the circus arrives.
 - A class never has more pen pals and proposals than it has places, and never has the same pupil twice.
 - If any line of a pupil's envelope changes (the class's name, or the school's name or address), no letter is directed there until the circus teacher has approved again, or it's changed back.
+- A class's stop is on the tour, a pairing's class and pupil are on their lists, and a letter's pairing is open.
 - Either teacher can close a pairing. To start it again, both have to approve again.
 
 Letters:
@@ -33,7 +34,7 @@ Letters:
 - "Today" is the day in the circus's time zone, for everyone. That's UTC until the circus sets it.
 - Proposing a pupil is the circus teacher's approval. A pairing that was saved by the first release counts as approved for the name that its class had at the upgrade.
 - Only pupils with no pen pal ahead are suggested. Every class gets a first one before any gets a second, and nearer deadlines go first. The circus teacher can propose any other pupil who fits.
-- A pair that was closed isn't suggested again. Closures are listed for 30 days, and closing deletes the pairing's list of letters.
+- A pair that was closed isn't suggested again. Closures are listed for 30 days, even if the class or the pupil has been removed, and closing deletes the pairing's list of letters.
 - Changing the tour, a holiday or a pupil doesn't undo an agreed pairing. Its deadlines follow the change, and both teachers are warned of a missed deadline, an age that no longer fits, or a letter that may miss the circus.
 - Letters can go on after the visit, for as long as the tour has stops that take mail.
 - Each side can mark one letter a day as mailed.

@@ -14,11 +14,11 @@ Open http://127.0.0.1:8081 and sign in with those, as the circus teacher. Anyone
 - The function that gives a town teacher a pupil only does so for a pairing with their own class. The one other that gives out a pupil needs a circus teacher.
 - Only a class's own teacher can accept for it, and only a circus teacher who isn't that person can approve for the circus. No letter is recorded until both have.
 - A pairing is only proposed or accepted if the age fits and the first letter's deadline hasn't passed.
-- A class never has more pairings than places.
+- A class never has more pairings than places. Its stop is on the tour, a pairing's class and pupil exist, and a letter's pairing is open. Two things outlive what they name, on purpose: a letter keeps a copy of its stop, and a closure stays after its class or pupil has gone.
 - Only the circus changes its pupils and its tour. Only a class's teacher changes it, though the circus may remove it.
 
 ## What's only checked or tested
-- Checked at every change: stops don't overlap, and nothing is left pointing at a removed stop, class or pupil.
+- Checked at every change: stops don't overlap.
 - Compared with slow, plain models: the deadlines are the latest that would work, and the suggestions place as many pupils as any arrangement could.
 - Tested: which day it is in the circus's time zone, which pairs are suggested, the emails, races, crashes and stale screens, and that no route shows a town teacher an unproposed pupil, an address before they've agreed, or another teacher's class.
 - Nothing about the page is proved. Tests read back its lists, dates and drawing.

@@ -1,11 +1,15 @@
 import calls { Edit, ExportCall }
 import test_tabs { css }
-import server/scenarios { TestClient, becomes_true, wait }
+import server/scenarios { TestClient, becomes_true, kill, start_build, stored_rows, wait }
 import ./account { joined, signed_in }
 import ./cast { stop_form }
 import ./main { play }
-import ./pairings { Setting, agreed, proposed }
+import ./pairings { Setting, agreed, pair_of, proposed }
+import ./people { id_of }
 import ./tour
+import ./pupils
+import ./classes
+import ./closing
 
 with scenarios
 
@@ -110,6 +114,47 @@ test "both teachers are warned if the tour changes under a letter" with test_tab
     expect scene.rosa.open_tab("/").count(css(".may-miss")) == warnings
     expect scene.ann.open_tab(scene.screen()).count(css(".may-miss")) == warnings
   })
+}
+
+test "a letter to a stop that's then removed is still listed, with a warning" {
+  play(() => {
+    scene = agreed()
+    scene.ann.send(mailing(scene))
+    bramley = copy scene.rosa.send(Server.tour.get()).stops[1].visit
+    scene.rosa.send(Server.tour.remove_stop(Seen.of(bramley)))
+    start_another_release()
+    [letter] = letters_of(scene.ann) else panic("one letter was mailed")
+    expect letter.town == "Bramley" and letter.may_miss
+  })
+}
+
+test "no letter is left behind by a pupil, a class or a teacher who goes" {
+  play(() => {
+    scene = agreed()
+    scene.ann.send(mailing(scene))
+    mail_a_letter(scene.rosa, scene.owls, scene.pip)
+    expect stored_rows("letters").size == 2
+
+    pair = pair_of(scene.rosa, scene.owls, scene.pip).value
+    (removing, nickname) = each<(ExportCall<()>, Text?)>(
+      (Server.pupils.remove(Seen.of(pair.pupil)), none),
+      (Server.classes.remove(Seen.of(pair.offer)), some("Pip")),
+      (Server.people.set_disabled(id_of(scene.rosa, "ann"), true), some("Pip")),
+    )
+    scene.rosa.send(removing)
+    start_another_release()
+    expect stored_rows("letters").is_empty() and stored_rows("pairings").is_empty()
+
+    // The closure stays, with its own copy of the class's name, and none of the pupil's.
+    [closure] = scene.rosa.send(Server.closing.recent()) else panic("one pairing was closed")
+    expect closure.class_name == "Owls" and closure.nickname == nickname
+  })
+}
+
+// A new release tests all the rows as it starts.
+fn start_another_release() {
+  kill()
+  start_build(1, [])
 }
 
 test "a pairing's letters go when it's closed" {

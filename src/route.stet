@@ -32,6 +32,10 @@ fn are_in_order(stops: [Stop]) -> Bool {
 
 pub fn Route.find(self, id: Str) -> Stop? { @stops.first_where(stop => stop.id == id) }
 
+pub spec fn Route.has_stop(self, id: Str) -> Bool {
+  any stop in @stops { stop.id == id }
+}
+
 // Returns another stop whose dates rule this one out, if there is one.
 pub fn Route.clash_with(self, stop: Stop) -> Stop? {
   @stops.first_where(other => {

@@ -68,17 +68,6 @@ fn within_places(before: State, after: State) -> Bool {
     and after.classes.all_changes(before.classes, (id, _, _) => has_room(after, id))
 }
 
-fn all_have_room(db: State) -> Bool {
-  claim if result { db.is_within_places() }
-
-  for (class_id, _) in db.pairings.all().keys() {
-    if not has_room(db, class_id) { return false }
-  }
-
-  proof paired_classes_are_enough(db)
-  true
-}
-
 // A class that has been removed has no places.
 fn has_room(db: State, class_id: Str) -> Bool {
   db.pairings.count_under(class_id) <= (db.classes.get(class_id)?.places else 0)
@@ -149,4 +138,37 @@ fn letters_are_directed(before: State, after: State, today: Day) -> Bool {
       stop is not none and stop == after.route.stop_for_letter(due)
     },
   )
+}
+
+fn letters_have_pairings(before: State, after: State) -> Bool {
+  is_open = after.letters.all_changes(before.letters, ((class_id, pupil_id, _), _, now) => {
+    now is none or after.pairings.has((class_id, pupil_id))
+  })
+
+  is_open and after.pairings.all_changes(before.pairings, (key, _, now) => {
+    now is not none or after.letters.count_under(key) == 0
+  })
+}
+
+// ## All the rows
+
+fn has_valid_rows(db: State) -> Bool {
+  claim if result { db.is_valid() }
+
+  for class in db.classes.all().values() {
+    if db.route.find(class.stop_id) is none { return false }
+  }
+
+  for (class_id, pupil_id) in db.pairings.all().keys() {
+    if not (db.classes.has(class_id) and db.pupils.has(pupil_id) and has_room(db, class_id)) {
+      return false
+    }
+  }
+
+  for (class_id, pupil_id, _) in db.letters.all().keys() {
+    if not db.pairings.has((class_id, pupil_id)) { return false }
+  }
+
+  proof paired_classes_are_enough(db)
+  true
 }

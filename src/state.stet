@@ -171,6 +171,9 @@ pub State is saved_state.Stored {
     // Only the tests that break a rule on purpose skip this.
     if not tx.skips_proof {
       proved require if before.is_valid() { after.is_within_places() }
+      proved require if before.is_valid() { after.has_every_stop() }
+      proved require if before.is_valid() { after.has_every_party() }
+      proved require if before.is_valid() { after.has_every_pairing() }
     }
   }
 
@@ -179,9 +182,10 @@ pub State is saved_state.Stored {
     checks.guard_rule("a class's stop is on the tour", classes_have_stops(before, after))
     checks.guard_rule("a class has no more pairings than places", within_places(before, after))
     checks.guard_rule("a pairing's pupil is on the list", pairings_have_pupils(before, after))
+    checks.guard_rule("a letter's pairing is open", letters_have_pairings(before, after))
 
     // A start compares the rows with an empty State. Its proof can only follow a plain walk.
-    starts_well = before.pairings.size() > 0 or all_have_room(after)
+    starts_well = before.classes.size() > 0 or has_valid_rows(after)
     checks.guard_rule("the first rows are valid", starts_well)
     proved require if before.is_valid() and checks.have_passed() and starts_well {
       after.is_valid()

@@ -204,6 +204,10 @@ test "a class has no more pairings than places" {
 
 test "a pairing's pupil is on the list" {
   expect not is_allowed_from(with_proposal(), "rosa", 0, current => current.pupils.remove("pip"))
+
+  var nobody = with_proposal()
+  nobody.pupils.remove("pip")
+  expect not has_valid_rows(nobody)
 }
 
 // ## Letters
@@ -286,4 +290,13 @@ test "only its sender undoes a letter, and not once it has arrived" {
     expect is_allowed_from(sample, user_id, 0, current => current.letters.remove(letter_key))
       == (user_id == sender and not is_received)
   }
+}
+
+test "a letter's pairing is open" {
+  sample = with_letter(letter_from(:town))
+  expect not is_allowed_from(sample, "rosa", 0, current => current.pairings.remove(("owls", "pip")))
+  expect is_allowed_from(sample, "rosa", 0, current => {
+    current.pairings.remove(("owls", "pip"))
+    current.letters.remove(letter_key)
+  })
 }

@@ -2,9 +2,34 @@
 // change keeps them true, and `State.invariants` that a server only starts if they're true.
 part of state
 
-pub spec fn State.is_valid(self) -> Bool { @is_within_places() }
+pub spec fn State.is_valid(self) -> Bool {
+  @is_within_places() and @has_every_stop() and @has_every_party() and @has_every_pairing()
+}
 
-pub spec fn State.is_within_places(self) -> Bool {
+// Each class's stop is on the tour.
+spec fn State.has_every_stop(self) -> Bool {
+  every id: Text {
+    if @classes.row(id) is some(class) { @route.has_stop(class.stop_id) }
+  }
+}
+
+// Each pairing's class and pupil are on their lists.
+spec fn State.has_every_party(self) -> Bool {
+  every key: PairKey {
+    if @pairings.row(key) is not none {
+      @classes.row(key.0) is not none and @pupils.row(key.1) is not none
+    }
+  }
+}
+
+// Each letter's pairing is open.
+spec fn State.has_every_pairing(self) -> Bool {
+  every key: LetterKey {
+    if @letters.row(key) is not none { @pairings.row((key.0, key.1)) is not none }
+  }
+}
+
+spec fn State.is_within_places(self) -> Bool {
   every id: Text { @fits_its_places(id) }
 }
 
