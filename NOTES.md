@@ -21,7 +21,7 @@ Pairings:
 - A class never has more pen pals and proposals than it has places, and never has the same pupil twice.
 - If any line of a pupil's envelope changes (the class's name, or the school's name or address), no letter is directed there until the circus teacher has approved again, or it's changed back.
 - A class's stop is on the tour, a pairing's class and pupil are on their lists, and a letter's pairing is open.
-- Either teacher can close a pairing. To start it again, both have to approve again.
+- Either teacher can close a pairing. To start it again, both have to approve again. Until then it has a closure, which says which side closed it.
 
 Letters:
 - A letter is directed only to the stop where the circus will be when the mailing time has passed, or to the next stop after that.

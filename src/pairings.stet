@@ -109,9 +109,9 @@ export mutation propose(staff: Staff, edit db: State, edit tx: Tx, seen: Seen<Pa
   }
 
   check_fit(db, class, pupil.age, db.post.today(tx.now))
-  proposer_email = tx.members.get(staff.id)?.name else fail calls.refusal(:signed_out)
+  proposer_email = tx.members.get(tx.user_id)?.name else fail calls.refusal(:signed_out)
   pairing = Pairing {
-    proposer_id: staff.id,
+    proposer_id: tx.user_id,
     proposer_email,
     approved_school: class.school,
     approved_name: class.name,

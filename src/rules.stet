@@ -2,6 +2,14 @@
 // `after` it.
 part of state
 
+// The side that the user is on for this class, if any. This doesn't call `Class.side_of`, or a
+// mistake there would change the rules along with the code.
+fn acting_side(db: State, class_id: Str, user_id: Str, is_circus: Bool) -> Side? {
+  class = try db.classes.get(class_id)
+  if class.teacher_id == user_id { return :town }
+  if is_circus { :circus } else { none }
+}
+
 // ## Classes
 
 fn only_own_classes(before: State, after: State, user_id: Str, is_circus: Bool) -> Bool {
@@ -63,6 +71,15 @@ fn only_own_pairings(before: State, after: State, user_id: Str) -> Bool {
   })
 }
 
+// The town teacher is given their address, and they get the pairing's emails.
+fn proposers_are_named(before: State, after: State, user_id: Str) -> Bool {
+  after.pairings.all_changes(before.pairings, (_, was, now) => {
+    pairing = now else return true
+    earlier = was else return pairing.proposer_id == user_id
+    pairing.proposer_id == earlier.proposer_id and pairing.proposer_email == earlier.proposer_email
+  })
+}
+
 fn within_places(before: State, after: State) -> Bool {
   after.pairings.all_changes(before.pairings, ((id, _), _, _) => has_room(after, id))
     and after.classes.all_changes(before.classes, (id, _, _) => has_room(after, id))
@@ -83,6 +100,31 @@ fn pairings_have_pupils(before: State, after: State) -> Bool {
   })
 }
 
+// ## Closures
+
+// Without its closure, a pair that was declined would be suggested again.
+fn closures_last(before: State, after: State) -> Bool {
+  after.pairings.all_changes(
+    before.pairings,
+    (key, _, now) => now is not none or after.closures.has(key),
+  )
+    and after.closures.all_changes(
+      before.closures,
+      (key, _, now) => now is not none or after.pairings.has(key),
+    )
+}
+
+// A closure is shown to whichever town teacher it names.
+fn closures_are_true(before: State, after: State, user_id: Str, is_circus: Bool) -> Bool {
+  after.closures.all_changes(before.closures, (key, _, now) => {
+    closure = now else return true
+    before.pairings.has(key)
+      and not after.pairings.has(key)
+      and before.classes.get(key.0)?.teacher_id == closure.teacher_id
+      and acting_side(before, key.0, user_id, is_circus) == closure.by
+  })
+}
+
 // ## Letters
 
 fn letters_follow_agreement(before: State, after: State) -> Bool {
@@ -91,14 +133,6 @@ fn letters_follow_agreement(before: State, after: State) -> Bool {
     class = after.classes.get(class_id) else return false
     after.pairings.get((class_id, pupil_id)) is some(pairing) and pairing.is_agreed(class)
   })
-}
-
-// The side that the user is on for this class, if any. This doesn't call `Class.side_of`, or a
-// mistake there would change the rules along with the code.
-fn acting_side(db: State, class_id: Str, user_id: Str, is_circus: Bool) -> Side? {
-  class = try db.classes.get(class_id)
-  if class.teacher_id == user_id { return :town }
-  if is_circus { :circus } else { none }
 }
 
 fn senders_record(before: State, after: State, user_id: Str, is_circus: Bool, today: Day) -> Bool {

@@ -125,6 +125,24 @@ pub State is saved_state.Stored {
     )
     proved require kept_pairings
 
+    kept_proposer = tx.keeps_rule(
+      "a pairing names the teacher who proposed it",
+      proposers_are_named(before, after, tx.user_id),
+    )
+    proved require kept_proposer
+
+    kept_closures = tx.keeps_rule(
+      "a closed pairing has a closure until it's proposed again",
+      closures_last(before, after),
+    )
+    proved require kept_closures
+
+    kept_closer = tx.keeps_rule(
+      "a closure says who closed the pairing, and whose class it was",
+      closures_are_true(before, after, tx.user_id, is_circus),
+    )
+    proved require kept_closer
+
     kept_agreement = tx.keeps_rule(
       "no letter is mailed until both teachers approve",
       letters_follow_agreement(before, after),

@@ -109,6 +109,18 @@ fn with_proposal() -> State {
 }
 
 fn propose(edit current: State) { current.pairings.put(("owls", "pip"), pairing()) }
+
+fn close(edit current: State, by: Side, teacher_id: Str = "ann") {
+  current.pairings.remove(("owls", "pip"))
+  current.closures.put(("owls", "pip"), Closure {
+    teacher_id,
+    class_name: "Owls",
+    by,
+    on: 0,
+    note: "",
+  })
+}
+
 fn accept(edit current: State) { current.pairings.put(("owls", "pip"), pairing(true)) }
 
 fn approve_again(edit current: State) {
@@ -172,9 +184,48 @@ test "only its teachers change or close a pairing" {
       with_proposal(),
       user_id,
       0,
-      current => current.pairings.remove(("owls", "pip")),
+      current => close(edit current, if user_id == "ann" { :town } else { :circus }),
     ) == (user_id != "bo")
   }
+
+  // Taking back an acceptance is a change that no other rule forbids.
+  expect not is_allowed_from(with_agreement(), "bo", 0, propose)
+}
+
+test "a pairing names the teacher who proposed it" {
+  key: PairKey = ("owls", "pip")
+  forged = Pairing { ..pairing(), proposer_id: "bo" }
+  expect not is_allowed("rosa", current => current.pairings.put(key, forged))
+
+  changed = each(forged, Pairing { ..pairing(), proposer_email: "bo@example.com" })
+  expect not is_allowed_from(
+    with_proposal(),
+    "ann",
+    0,
+    current => current.pairings.put(key, changed),
+  )
+}
+
+test "a closed pairing has a closure until it's proposed again" {
+  key: PairKey = ("owls", "pip")
+  var sample = with_proposal()
+  expect not is_allowed_from(sample, "rosa", 0, current => current.pairings.remove(key))
+  close(edit sample, :town)
+  expect not is_allowed_from(sample, "rosa", 0, current => current.closures.remove(key))
+  expect is_allowed_from(sample, "rosa", 0, current => {
+    current.closures.remove(key)
+    propose(edit current)
+  })
+}
+
+test "a closure says who closed the pairing, and whose class it was" {
+  expect not is_allowed_from(with_proposal(), "rosa", 0, current => close(edit current, :town))
+  expect not is_allowed_from(with_proposal(), "ann", 0, current => close(edit current, :town, "bo"))
+  expect not is_allowed("ann", current => close(edit current, :town))
+  expect not is_allowed_from(with_proposal(), "ann", 0, current => {
+    close(edit current, :town)
+    propose(edit current)
+  })
 }
 
 test "a pairing needs the right age, and time to write" {
@@ -294,9 +345,9 @@ test "only its sender undoes a letter, and not once it has arrived" {
 
 test "a letter's pairing is open" {
   sample = with_letter(letter_from(:town))
-  expect not is_allowed_from(sample, "rosa", 0, current => current.pairings.remove(("owls", "pip")))
+  expect not is_allowed_from(sample, "rosa", 0, current => close(edit current, :circus))
   expect is_allowed_from(sample, "rosa", 0, current => {
-    current.pairings.remove(("owls", "pip"))
+    close(edit current, :circus)
     current.letters.remove(letter_key)
   })
 }
