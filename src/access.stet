@@ -4,6 +4,7 @@ import calls
 import server/backend { Staff, User }
 import server/members { Member }
 import server/private_rows { Private }
+import server/store
 import ./roles { Role }
 import ./state { Class, Closure, PairKey, Pairing, Pupil, Side, State }
 
@@ -109,11 +110,15 @@ pub check Party {
   pub readonly side: Side,
 }
 
+spec fn is_party(db: State, user: User, found: Party) -> Bool {
+  db.classes.row(found.class_id) == found.class
+    and db.pairings.row((found.class_id, found.pupil_id)) == found.pairing
+    and (user.role >= Role.circus_teacher.rank() or found.class.teacher_id == user.id)
+}
+
 pub fn party(db: State, user: User, class_id: Str, pupil_id: Str) -> Party {
   claim if succeeds {
-    db.classes.row(class_id) == result.class
-      and db.pairings.row((class_id, pupil_id)) == result.pairing
-      and (is_circus(user) or result.class.teacher_id == user.id)
+    result.class_id == class_id and result.pupil_id == pupil_id and is_party(db, user, result)
   }
 
   if db.classes.get(class_id) is some(found)
@@ -131,18 +136,43 @@ pub fn paired_pupil(db: State, user: User, party: Party) -> Pupil {
 
 // Every pairing that the user has a part in.
 pub fn parties(db: State, user: User) -> List<Party> {
+  claim every found in result { is_party(db, user, found) }
+
+  parties_in(classes(db, user), db.pairings, user)
+}
+
+type PairingTable = store.Table<PairKey, Pairing, store.InMemory, state.PairingIndexes>
+
+// This isn't given the pupils, so privacy.stet's proof needn't look inside its loops.
+fn parties_in(visible: Map<Text, Class>, pairings: PairingTable, user: User) -> List<Party> {
+  claim are_from(result, visible, pairings)
+
   var found = List<Party>()
-  for class_id, _ in classes(db, user) {
-    for (_, pupil_id) in db.pairings.all().under(class_id).keys() {
-      found.push(party(db, user, class_id, pupil_id))
+  for class_id, class in visible {
+    invariant are_from(found, visible, pairings)
+
+    for ((_, pupil_id), pairing) in pairings.all().under(class_id).to_list() {
+      invariant are_from(found, visible, pairings)
+
+      found.push(Party { class_id, pupil_id, class, pairing, side: class.side_of(user.id) })
     }
   }
 
   found
 }
 
-pub fn closures(db: State, user: User) -> Map<PairKey, Closure> {
-  var found = db.closures.all().to_map()
-  found.retain((_, closure) => is_circus(user) or closure.teacher_id == user.id)
-  found
+spec fn are_from(found: [Party], visible: Map<Text, Class>, pairings: PairingTable) -> Bool {
+  every it in found {
+    visible.get(it.class_id) == it.class and pairings.row((it.class_id, it.pupil_id)) == it.pairing
+  }
+}
+
+pub fn closures(db: State, user: User) -> List<(PairKey, Closure)> {
+  claim every (_, closure) in result {
+    user.role >= Role.circus_teacher.rank() or closure.teacher_id == user.id
+  }
+
+  db.closures.all()
+    .to_list()
+    .filter(((_, closure)) => is_circus(user) or closure.teacher_id == user.id)
 }

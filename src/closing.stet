@@ -13,13 +13,12 @@ pub data ListedClosure { nickname: Text?, class_name: Text, by: Side, on: Day, n
 // Gives the newest first.
 export query recent(user: User, now: Now, db: State) -> List<ListedClosure> {
   since = db.post.today(now) - days_listed
-  var listed = List<ListedClosure>()
-  for (class_id, pupil_id), closure in access.closures(db, user) {
-    if closure.on < since { continue }
+  lately = access.closures(db, user).filter(((_, closure)) => closure.on >= since)
+  listed = lately.map((((class_id, pupil_id), closure)) => {
     Closure { class_name, by, on, note, .. } = closure
     nickname = access.pupil_for(db, user, class_id, pupil_id).map(pupil => Text(pupil.nickname))
-    listed.push(ListedClosure { nickname, class_name, by, on, note })
-  }
+    ListedClosure { nickname, class_name, by, on, note }
+  })
 
   listed.sorted_by(closure => -closure.on)
 }

@@ -10,6 +10,7 @@ import ./envelopes { Directions }
 import ./letters { ListedLetter }
 import ./notices
 import ./pupils { ListedPupil, Profile }
+import ./route { Route }
 import ./state { Addressee, Class, Note, Obstacle, Pairing, Side, State }
 
 // What a teacher is looking at when they approve. If any of it has changed, they're asked again.
@@ -78,9 +79,16 @@ pub data Pairings { today: Day, listed: List<ListedPairing> }
 // Gives them in the order that they'll meet.
 export query list(user: User, now: Now, db: State) -> Pairings {
   today = db.post.today(now)
-  var listed = access.parties(db, user).map(party => ListedPairing(db, user, party, today))
-  listed.sort_by(pairing => pairing.class.offer.visit.arrives)
-  Pairings { today, listed }
+  parties = in_meeting_order(db.route, access.parties(db, user))
+  Pairings { today, listed: parties.map(party => ListedPairing(db, user, party, today)) }
+}
+
+// This isn't given the pupils, so privacy.stet's proof needn't look inside the sort.
+fn in_meeting_order(route: Route, take parties: List<Party>) -> List<Party> {
+  parties.sort_by(
+    party => route.find(party.class.stop_id)?.arrives else panic("a class's stop is on the tour")
+  )
+  parties
 }
 
 pub data OnePairing { today: Day, pairing: ListedPairing }

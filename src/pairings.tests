@@ -197,6 +197,16 @@ test "however a pairing is closed, the town teacher is told and no longer sees t
   })
 }
 
+test "pairings are listed in the order that they'll meet" {
+  play(() => {
+    scene = proposed()
+    foxes = offer_class(scene.ann, scene.stops.corfe, class_form("Foxes"))
+    scene.rosa.send(Server.pairings.propose(pair_of(scene.rosa, foxes, scene.pip)))
+    listed = scene.ann.send(Server.pairings.list()).listed
+    expect listed.map(pairing => pairing.class.offer.visit.town) == ["Corfe", "Dunmore"]
+  })
+}
+
 test "a pair that's proposed again needs the town teacher's approval again" {
   play(() => {
     scene = agreed()
