@@ -10,6 +10,12 @@ import ./state { Class, Closure, PairKey, Pairing, Pupil, Side, State }
 
 pub fn is_circus(user: User) -> Bool { user.role >= Role.circus_teacher.rank() }
 
+// What the queries claim of each class that they show. It doesn't call `is_circus`, or a mistake
+// there would change the rule along with the code.
+pub spec fn may_see_class(db: State, user: User, id: Text) -> Bool {
+  user.role >= Role.circus_teacher.rank() or db.classes.row(id)?.teacher_id == user.id
+}
+
 // ## Pupils
 
 // Only the circus has a `Staff` to pass.
@@ -59,6 +65,8 @@ pub fn check_may_offer(user: User) {
 
 // The classes that the user may see, by id.
 pub fn classes(db: State, user: User) -> Map<Text, Class> {
+  claim every id, _ in result { may_see_class(db, user, id) }
+
   if is_circus(user) { return db.classes.all().to_map() }
   db.classes.all_with_key(it => it.teacher, user.id).to_map()
 }

@@ -1,4 +1,4 @@
-import calls { Edit }
+import calls { Edit, Seen }
 import server/access_test { Customer }
 import server/scenarios { TestClient, anonymous }
 import server/two_worlds
@@ -7,7 +7,7 @@ import ./cast { add_tour, stop_form }
 import ./classes { class_form, offer_class }
 import ./letters { mail_a_letter, mailing }
 import ./main { play }
-import ./pairings { agreed, pair_of, proposed }
+import ./pairings { Approvals, agreed, pair_of, proposed }
 import ./people { invited }
 import ./pupils { Profile, add_pupil }
 import ./tour { StopForm }
@@ -41,6 +41,11 @@ test "a town teacher can't tell anything about a pupil who isn't proposed to the
     foxes = offer_class(bo, scene.stops.dunmore, class_form("Foxes"))
     (id, dot) = (add_pupil(scene.rosa, "Dot", 9), Profile { nickname: "Dot", age: 9 })
     scene.rosa.send(Server.pairings.propose(pair_of(scene.rosa, foxes, id)))
+
+    // Ann has declined Dot, so she still has a closure for that pair.
+    scene.rosa.send(scene.proposal(id))
+    unanswered = Seen.of(Approvals { circus: true, town: false })
+    scene.ann.send(Server.pairings.close(scene.owls, id, unanswered, ""))
     _ = worlds.secretly_either(
       owner: scene.rosa,
       outsiders: [scene.ann, anonymous()],
@@ -81,6 +86,24 @@ test "a town teacher can't tell a stop's address before they've accepted" with s
     },
     except: ["POST /_calls/pairings/approve"],
   )
+}
+
+test "a town teacher can't tell that their pen pal is proposed to another's class" with scenarios {
+  set_time_limit(5m)
+  two_worlds.run(play, worlds => {
+    (scene, bo) = (agreed(), joined("bo"))
+    foxes = offer_class(bo, scene.stops.dunmore, class_form("Foxes"))
+    pair = pair_of(scene.rosa, foxes, scene.pip)
+    _ = worlds.secretly(
+      owner: scene.rosa,
+      outsiders: [scene.ann, anonymous()],
+      () => scene.rosa.post_call(Server.pairings.propose(pair)),
+    )
+    try_to_edit_pupils(scene.ann, scene.pip, pair.value.pupil.pupil)
+    expect scene.ann.send(Server.pairings.get(foxes, scene.pip)) fails e and e.kind is :not_found
+    expect scene.ann.send(Server.pairings.approve(pair)) fails e and e.kind is :not_found
+    scene.ann.send(mailing(scene))
+  })
 }
 
 test "a town teacher can't tell another's email address" with scenarios {

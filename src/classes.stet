@@ -59,6 +59,8 @@ pub data ListedClass {
 }
 
 pub fn ListedClass.new(db: State, user_id: Str, id: Str, class: Class) -> ListedClass {
+  claim result.offer.id == id
+
   stop = db.stop_of(class)
   ListedClass {
     offer: Offer(db, id, class),
@@ -75,12 +77,18 @@ pub data Classes { today: Day, listed: List<ListedClass> }
 
 // Gives them in the order that the circus reaches them.
 export query list(user: User, now: Now, db: State) -> Classes {
+  claim if succeeds {
+    every class in result.listed { access.may_see_class(db, user, class.offer.id) }
+  }
+
   var listed = access.classes(db, user).map((id, class) => ListedClass(db, user.id, id, class))
   listed.sort_by(class => class.offer.visit.arrives)
   Classes { today: db.post.today(now), listed }
 }
 
 export query get(user: User, db: State, id: Text) -> Offer {
+  claim if succeeds { db.classes.row(result.id)?.teacher_id == user.id }
+
   Offer(db, id, access.own_class(db, user, id))
 }
 

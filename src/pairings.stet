@@ -74,10 +74,28 @@ table explain(obstacle: Obstacle) -> Str {
   :time => "There isn't time for a letter and a reply before the circus arrives."
 }
 
+// The reader has a part in the pairing. It only has envelopes if its saved row is agreed, and the
+// class's is for the stop that takes a letter mailed today.
+spec fn is_fit_to_show(db: State, user: User, now: Moment, listed: ListedPairing) -> Bool {
+  class_id = listed.class.offer.id
+  class = db.classes.row(class_id) else return false
+  pairing = db.pairings.row((class_id, listed.pupil.id)) else return false
+  access.may_see_class(db, user, class_id)
+    and (listed.directions is not none) == pairing.is_agreed(class)
+    and if listed.directions?.to_circus is some(:send(to)) {
+      db.route.stop_for_letter(db.post.today(now) + db.post.mailing_days)?.address
+        == to.envelope.address
+    }
+}
+
 pub data Pairings { today: Day, listed: List<ListedPairing> }
 
 // Gives them in the order that they'll meet.
 export query list(user: User, now: Now, db: State) -> Pairings {
+  claim if succeeds {
+    every listed in result.listed { is_fit_to_show(db, user, now, listed) }
+  }
+
   today = db.post.today(now)
   parties = in_meeting_order(db.route, access.parties(db, user))
   Pairings { today, listed: parties.map(party => ListedPairing(db, user, party, today)) }
@@ -94,6 +112,8 @@ fn in_meeting_order(route: Route, take parties: List<Party>) -> List<Party> {
 pub data OnePairing { today: Day, pairing: ListedPairing }
 
 export query get(user: User, now: Now, db: State, class_id: Text, pupil_id: Text) -> OnePairing {
+  claim if succeeds { is_fit_to_show(db, user, now, result.pairing) }
+
   (party, today) = (access.party(db, user, class_id, pupil_id), db.post.today(now))
   OnePairing { today, pairing: ListedPairing(db, user, party, today) }
 }

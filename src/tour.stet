@@ -5,6 +5,7 @@ import server/backend { Now, Staff, Tx, User }
 import ../share/days { Day, TypedDate, date_of }
 import ./access
 import ./post { CircusName, DayCount, Post }
+import ./roles { Role }
 import ./route { Stop, StopAddress, Town }
 import ./state { State }
 
@@ -44,6 +45,10 @@ pub data ListedStop { visit: Visit, details: StopForm?, gets_todays_mail: Bool }
 pub data Tour { today: Day, post: PostForm, stops: List<ListedStop> }
 
 export query get(user: User, now: Now, db: State) -> Tour {
+  claim if succeeds and user.role < Role.circus_teacher.rank() {
+    every stop in result.stops { stop.details is none and not stop.gets_todays_mail }
+  }
+
   today = db.post.today(now)
   is_circus = access.is_circus(user)
   mail_stop = db.route.stop_for_letter(today + db.post.mailing_days)
