@@ -21,7 +21,24 @@ pub data LeftOut { pupil: ListedPupil, reason: Reason }
 
 pub data Suggestions { today: Day, openings: List<Opening>, left_out: List<LeftOut> }
 
+// The class has a place left and time to write, and each pupil is of its ages and new to it.
+spec fn is_sound(db: State, opening: Opening, today: Day) -> Bool {
+  id = opening.class.offer.id
+  class = db.classes.row(id) else return false
+  db.pairings.count_in(:under(id)) < class.places
+    and db.has_time(class, today)
+    and every it in opening.candidates { fits(db, id, class, it.pupil) }
+}
+
+spec fn fits(db: State, id: Str, class: Class, listed: ListedPupil) -> Bool {
+  class.youngest <= listed.pupil.age <= class.oldest and db.pairings.row((id, listed.id)) is none
+}
+
 export query get(staff: Staff, now: Now, db: State) -> Suggestions {
+  claim if succeeds {
+    every opening in result.openings { is_sound(db, opening, db.post.today(now)) }
+  }
+
   today = db.post.today(now)
   pupils = access.pupils(db, staff).map((id, pupil) => ListedPupil { id, pupil: Profile(pupil) })
   is_waiting = pupils.map(pupil => not has_pen_pal_ahead(db, pupil, today))
@@ -32,6 +49,8 @@ export query get(staff: Staff, now: Now, db: State) -> Suggestions {
 
   var found = Suggestions { today, openings: [], left_out: [] }
   for place, (id, class) in open {
+    invariant every opening in found.openings { is_sound(db, opening, today) }
+
     candidates = candidates_for(db, id, class, pupils, is_waiting, i => class_of[i] == place)
     found.openings.push(Opening {
       class: ListedClass(db, staff.id, id, class),
@@ -61,6 +80,8 @@ fn candidates_for(
   is_waiting: [Bool],
   is_suggested: fn(Int) -> Bool,
 ) -> List<Candidate> {
+  claim every it in result { fits(db, id, class, it.pupil) }
+
   var candidates = List<Candidate>()
   for i, pupil in pupils {
     if not class.takes_age(pupil.pupil.age) or db.pairings.has((id, pupil.id)) { continue }
@@ -80,6 +101,8 @@ table standing_of(is_suggested: Bool, was_closed: Bool, is_waiting: Bool) -> Sta
 
 // The classes that there's still time to write to, with the nearest deadline first.
 fn classes_in_time(db: State, today: Day) -> List<(Text, Class)> {
+  claim every (id, class) in result { db.classes.row(id) == class and db.has_time(class, today) }
+
   in_time = db.classes.all().to_list().filter(((_, class)) => db.has_time(class, today))
   in_time.sorted_by(((_, class)) => db.deadlines_for(class)?.mail_letter else today)
 }
