@@ -30,6 +30,16 @@ fn are_in_order(stops: [Stop]) -> Bool {
   true
 }
 
+// The circus is never in two towns at once: it has left each stop by the day that it reaches any
+// later one. This doesn't call `is_before`, or a mistake there would change the rule too.
+pub proof fn stops_never_overlap(route: Route, earlier: Int, later: Int) {
+  require 0 <= earlier < later < route.stops.size
+  claim route.stops[earlier].leaves <= route.stops[later].arrives
+  decreases later
+
+  if later - 1 > earlier { stops_never_overlap(route, earlier, later - 1) }
+}
+
 pub fn Route.find(self, id: Str) -> Stop? { @stops.first_where(stop => stop.id == id) }
 
 pub spec fn Route.has_stop(self, id: Str) -> Bool {
