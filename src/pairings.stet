@@ -74,14 +74,19 @@ table explain(obstacle: Obstacle) -> Str {
   :time => "There isn't time for a letter and a reply before the circus arrives."
 }
 
-// The reader has a part in the pairing. It only has envelopes if its saved row is agreed, and the
-// class's is for the stop that takes a letter mailed today.
+// The reader has a part in the pairing. It only has envelopes if its saved row is agreed. The
+// pupil's has the lines that were approved, and the class's is for the stop that takes a letter
+// mailed today.
 spec fn is_fit_to_show(db: State, user: User, now: Moment, listed: ListedPairing) -> Bool {
   class_id = listed.class.offer.id
   class = db.classes.row(class_id) else return false
   pairing = db.pairings.row((class_id, listed.pupil.id)) else return false
+  Addressee { class_name, school } = pairing.approved(class)
   access.may_see_class(db, user, class_id)
     and (listed.directions is not none) == pairing.is_agreed(class)
+    and (if listed.directions?.to_school is some(to) {
+      to.name == class_name and to.care_of == school.name and to.address == school.address
+    })
     and if listed.directions?.to_circus is some(:send(to)) {
       db.route.stop_for_letter(db.post.today(now) + db.post.mailing_days)?.address
         == to.envelope.address
