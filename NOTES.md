@@ -6,6 +6,7 @@
 - **Who writes first?** We plan for the pupil to write, and the class to reply.
 - **What if the whole visit is in the school's holidays?** We warn both teachers, and still allow the pairing, since children can meet at the show.
 - **Is a town teacher really a teacher?** Anyone can join, and only their email address is confirmed. The circus teacher sees that address and the school's, and has to check them before she proposes a pupil.
+- **Who takes over a pairing when its proposer leaves the circus?** Its emails go to every circus teacher, and any of them can act on it. The town teacher is still shown the proposer's name and address as their contact, since nobody else has been named.
 
 ## Rules that must always hold
 Who may see and do what:

@@ -7,27 +7,40 @@ Pairs a traveling circus's pupils with school classes in the towns ahead, while 
 Open http://127.0.0.1:8081 and sign in with those, as the circus teacher. Anyone else who joins is a town teacher, and `stet run` prints the emails that it would send them. It needs Node 22.15 or later. Under your account, People lets an admin add more circus teachers and admins. Admins can demote or disable each other.
 
 ## What's proved
-`stet prove` shows these for every input, and the last four for every change that the server can make.
+`stet prove` shows these for every input:
 - A letter to the circus is addressed to a stop where the circus is once the mailing time has passed, or to the very next one, and never to one that it has left. No address is given only when neither takes mail.
 - A pairing's deadlines leave the full mailing time each way and all of the class's school days, outside its holidays, and the pupil has the reply before the circus arrives.
-- A pairing's envelopes are made exactly when both teachers have approved, and every line of a pupil's is one that the circus teacher approved.
-- The function that gives a town teacher a pupil only does so for a pairing with their own class. The one other that gives out a pupil needs a circus teacher.
+- A pairing's envelopes are given out exactly when both teachers have approved, and every line of a pupil's is one that the circus teacher approved. If they're withheld, the pairing shows an approval as missing. A pairing from the first release has no record of the class's name, so the name at the upgrade stands in for it.
+- A class is only among the suggestions if it has a place left and time to write, and only with pupils of its ages whom it doesn't have yet.
+- The queries for the tour, classes, pairings and closures tell a town teacher nothing about a pupil who isn't proposed to them or paired with them, even by a count or a refusal.
+- The queries for classes and pairings list only a town teacher's own. A pairing's envelope has the address of today's stop, and the tour has no addresses for them.
+- A notice is only sent to an account that isn't disabled, and that is the class's teacher or has a circus role as it's sent. One that the first release left waiting is only checked for being disabled.
+
+And these for every change that the server can make:
 - Only a class's own teacher can accept for it, and only a circus teacher who isn't that person can approve for the circus. No letter is recorded until both have.
 - A pairing is only proposed or accepted if the age fits and the first letter's deadline hasn't passed.
-- A class never has more pairings than places. Its stop is on the tour, a pairing's class and pupil exist, and a letter's pairing is open. Two things outlive what they name, on purpose: a letter keeps a copy of its stop, and a closure stays after its class or pupil has gone.
-- Only the circus changes its pupils and its tour. Only a class's teacher changes it, though the circus may remove it.
+- A class never has more pairings than places.
+- A class's stop is on the tour, a pairing's class and pupil exist, and a letter's pairing is open. Two things outlive what they name, on purpose: a letter keeps a copy of its stop, and a closure stays after its class or pupil has gone.
+- A letter is recorded by the side that sends it, with that day's stop. Only the other side ticks it off, and nothing else about it changes. Only its sender undoes it, and not once it has arrived, though closing the pairing removes them all.
+- Only its class's teacher or the circus changes or closes a pairing. It always names its proposer, and leaves a closure that says which side closed it, until it's proposed again.
+- Only the circus changes its pupils and its tour. Only a class's teacher changes it, and never to another stop, though the circus may remove it.
+
+The proofs take Stet's word for the store, and for who is signed in and with what role. They're about the rows that this release saves, and they stop at the server's reply. They'd also pass a server that refused every change.
 
 ## What's only checked or tested
-- Checked at every change: stops don't overlap.
-- Compared with slow, plain models: the deadlines are the latest that would work, and the suggestions place as many pupils as any arrangement could.
-- Tested: which day it is in the circus's time zone, which pairs are suggested, the emails, races, crashes and stale screens, and that no route shows a town teacher an unproposed pupil, an address before they've agreed, or another teacher's class.
+- Checked at every change: each stop ends by the day that the next begins, from which it's proved that no two overlap. Only the circus sets someone else's name.
+- Checked when a new release starts: the rows that it finds are within their places, and point at nothing that's gone, as above.
+- Compared with slow, plain models: the deadlines are the latest that would work, the suggestions place as many pupils as any arrangement could, and every proposal, approval, closure and letter that's allowed is accepted.
+- Tested: that each email is sent, to which of the circus's teachers, and that it names no pupil.
+- Tested: that no route, including those that write, gives a town teacher a hint of an unproposed pupil's nickname or age, an address before they've agreed, or another teacher's class, pairing or email address. These tests can't try every argument, and print the routes that they skimp on.
+- Tested: which day it is in the circus's time zone, which of the fitting pairs are suggested, roles and signing in, races, crashes and stale screens.
 - Nothing about the page is proved. Tests read back its lists, dates and drawing.
 
 `stet test --thorough --scripts` runs them all.
 
 ## Finding your way
 - src/route.stet, src/timing.stet and src/matching.stet work out stops, deadlines and suggestions, from plain values.
-- src/state.stet has the saved data and its rules, and src/access.stet says who may see what. Most other files in src/ export what one screen calls.
+- src/state.stet has the saved data and its rules, and src/access.stet says who may see what. src/valid.stet and src/privacy.stet are only for proofs. Most other files in src/ export what one screen calls.
 - site/src/ is the page. It uses Stet's look, data table, dialogs, toasts, combobox, avatars and icons. We left out its tabs, since each list is short enough to show whole. The timeline is drawn by hand, since Stet has no part for charts.
 
 ## Putting it online
