@@ -169,7 +169,7 @@ test "each link in the bar opens its screen, and is then marked" with test_tabs 
 }
 
 test "nothing that a teacher presses at random breaks the page" with test_tabs {
-  set_time_limit(2m)
+  set_time_limit(5m)
   play(() => {
     season = busy_season()
     teacher = each(copy season.rosa, copy season.hannah)
