@@ -58,7 +58,7 @@ fn told(since: Checkpoint) -> List<Text> {
 }
 
 // Cy and Di teach at the circus too, and it's Cy who proposes Pip. Ed is another town teacher.
-fn proposed_by_cy() -> (Setting, Text) {
+pub fn proposed_by_cy() -> (Setting, Text) {
   (scene, (cy, cy_id)) = (set_up(), invited("cy", :circus_teacher))
   _ = (invited("di", :circus_teacher), invited("ed"))
   cy.send(scene.proposal(scene.pip))
@@ -66,7 +66,7 @@ fn proposed_by_cy() -> (Setting, Text) {
   (scene, cy_id)
 }
 
-fn send_away(scene: Setting, id: Str) {
+pub fn send_away(scene: Setting, id: Str) {
   scene.rosa.send(
     each(Server.people.set_role(id, :town_teacher), Server.people.set_disabled(id, true))
   )
