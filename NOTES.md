@@ -6,7 +6,7 @@
 - **Who writes first?** We plan for the pupil to write, and the class to reply.
 - **What if the whole visit is in the school's holidays?** We warn both teachers, and still allow the pairing, since children can meet at the show.
 - **Is a town teacher really a teacher?** Anyone can join, and only their email address is confirmed. The circus teacher sees that address and the school's, and has to check them before she proposes a pupil.
-- **Who takes over a pairing when its proposer leaves the circus?** Its emails go to every circus teacher, and any of them can act on it. The town teacher is still shown the proposer's name and address as their contact, since nobody else has been named.
+- **Who takes over a pairing when its proposer leaves the circus?** Its emails go to every circus teacher, and any of them can act on it. The town teacher's contact becomes the circus teacher or admin with the oldest account. The approvals that the proposer gave still stand, even if they were disabled. The alternative is to stop those letters until someone else approves.
 
 ## Rules that must always hold
 Who may see and do what:
@@ -14,6 +14,7 @@ Who may see and do what:
 - A **town teacher** sees the tour's towns and dates, and offers and changes their own classes. They see no other teacher's class, pairing or letters.
 - A town teacher sees a pupil only while that pupil is proposed for, or paired with, their own class. Even then it's only a nickname and an age.
 - An email about a class goes only to its own teacher, or to someone who is a circus teacher when it's sent. None goes to a disabled account.
+- The contact whom a town teacher is shown at the circus is a circus teacher now, and isn't disabled.
 - A visitor who hasn't signed in sees nothing.
 
 Pairings:

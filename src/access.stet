@@ -107,6 +107,11 @@ pub fn may_hear_of_class(member: Member, teacher_id: Str) -> Bool {
   member.id == teacher_id or member.role >= Role.circus_teacher.rank()
 }
 
+// Whether someone is on the circus's side for a class that's taught by `teacher_id`.
+pub fn speaks_for_circus(member: Member, teacher_id: Str) -> Bool {
+  member.id != teacher_id and may_hear_of_class(member, teacher_id)
+}
+
 // ## Pairings
 
 // A pairing, and the side of it that the user is on. Only this module can make one.

@@ -11,6 +11,7 @@ import ./pairings { Approvals, agreed, pair_of, proposed }
 import ./people { invited }
 import ./pupils { Profile, add_pupil }
 import ./tour { StopForm }
+import ./contacts
 
 // This fails if a user can see or change what's another's, or use what's only for staff. It finds
 // each export by itself, and what the app is meant to share is listed here.
@@ -58,6 +59,8 @@ test "a town teacher can't tell anything about a pupil who isn't proposed to the
     try_to_edit_pupils(scene.ann, id, dot)
     for class_id in [copy scene.owls, foxes] {
       expect scene.ann.send(Server.pairings.get(class_id, id)) fails e and e.kind is :not_found
+      expect scene.ann.send(Server.contacts.at_circus(class_id, id)) fails e
+        and e.kind is :not_found
     }
 
     scene.ann.send(mailing(scene))
@@ -101,6 +104,8 @@ test "a town teacher can't tell that their pen pal is proposed to another's clas
     )
     try_to_edit_pupils(scene.ann, scene.pip, pair.value.pupil.pupil)
     expect scene.ann.send(Server.pairings.get(foxes, scene.pip)) fails e and e.kind is :not_found
+    expect scene.ann.send(Server.contacts.at_circus(foxes, scene.pip)) fails e
+      and e.kind is :not_found
     expect scene.ann.send(Server.pairings.approve(pair)) fails e and e.kind is :not_found
     scene.ann.send(mailing(scene))
   })

@@ -43,7 +43,7 @@ test "the town teacher declines with a note, which the circus teacher reads" {
     scene = proposed()
     ann = scene.ann.open_tab("/")
     ann.click("Decline Pip & Owls")
-    ann.type("A note for Admin (optional)", "We have exams.")
+    ann.type("A note for the circus (optional)", "We have exams.")
     ann.click("Decline it")
     expect ann.has_text(css(".closures"), "A pupil & Owls") and not ann.screen().contains("Pip")
 

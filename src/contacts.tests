@@ -3,22 +3,23 @@ import test_tabs { BrowserTab, css }
 import server/scenarios { becomes_true }
 import ./main { play }
 import ./notices { proposed_by_cy, send_away }
+import ./pairings { proposed }
 import ./people { id_of }
 import ./roles { Role }
 
 with scenarios, test_tabs
 
-fn contacts_on(tab: BrowserTab) -> List<Text> { tab.texts(css("aside > ul:last-of-type li")) }
+fn contacts_on(tab: BrowserTab) -> List<Text> { tab.texts(css(".contact li")) }
 
 test "a teacher who has left the circus is no longer its contact" {
   play(() => {
     (scene, cy_id) = proposed_by_cy()
-    expect contacts_on(scene.ann.open_tab(scene.screen())) == ["cy, cy@example.com"]
+    expect contacts_on(scene.rosa.open_tab(scene.screen())) == ["cy, cy@example.com"]
     send_away(scene, cy_id)
     ann = scene.ann.open_tab(scene.screen())
     expect contacts_on(ann) == ["Admin, admin@example.com"]
     ann.click("Decline Pip & Owls")
-    expect ann.is_visible("A note for Admin (optional)")
+    expect ann.is_visible("A note for the circus (optional)")
     expect not ann.received_text().contains("cy@example.com")
   })
 }
@@ -50,5 +51,15 @@ test "however roles change, the contact is the proposer or else a teacher who is
       contact = if is_cy_there { "cy, cy@example.com" } else { "Admin, admin@example.com" }
       expect becomes_true(5s, () => contacts_on(ann) == [contact])
     }
+  })
+}
+
+test "a class's own teacher is never its contact, even as the only admin left" {
+  play(() => {
+    scene = proposed()
+    scene.rosa.send(Server.people.set_role(id_of(scene.rosa, "ann"), :admin))
+    scene.ann.send(Server.people.set_disabled(id_of(scene.ann, "admin"), true))
+    ann = scene.ann.open_tab(scene.screen())
+    expect ann.is_visible("Accept Pip & Owls") and contacts_on(ann).is_empty()
   })
 }

@@ -65,7 +65,7 @@ fn pass_on(edit _db: State, edit tx: Tx, notice: Notice, outcome: Outcome) {
   teacher_id = notice.teacher_id else return
   if outcome is :sent or notice.user_id == teacher_id { return }
   for member in tx.members.list().items {
-    if member.id != teacher_id and access.may_hear_of_class(member, teacher_id) {
+    if access.speaks_for_circus(member, teacher_id) {
       Notices {}.add(edit tx, member.id, Notice { ..notice, user_id: member.id })
     }
   }

@@ -3,7 +3,6 @@ import calls { Seen }
 import server/backend { Now, Staff, Tx, User }
 import ../share/days { Day }
 import ./access { Party }
-import ./account
 import ./classes { ListedClass, Offer }
 import ./closing
 import ./envelopes { Directions }
@@ -22,8 +21,6 @@ pub data ListedPairing {
   key id: Text,
   pupil: ListedPupil,
   class: ListedClass,
-  circus_teacher: Text,
-  circus_email: Text,
   side: Side,  // the reader's
   approvals: Approvals,
   obstacle: Text?,        // why a proposal can no longer be accepted
@@ -46,8 +43,6 @@ pub fn ListedPairing.new(db: State, user: User, party: Party, today: Day) -> Lis
     id: "{party.class_id}/{party.pupil_id}",
     pupil,
     class: ListedClass(db, user.id, party.class_id, class),
-    circus_teacher: account.name_of(db, pairing.proposer_id),
-    circus_email: pairing.proposer_email,
     side: party.side,
     approvals,
     obstacle: obstacle.map(found => Text(explain(found))),
@@ -142,10 +137,8 @@ export mutation propose(staff: Staff, edit db: State, edit tx: Tx, seen: Seen<Pa
   }
 
   check_fit(db, class, pupil.age, db.post.today(tx.now))
-  proposer_email = tx.members.get(tx.user_id)?.name else fail calls.refusal(:signed_out)
   pairing = Pairing {
     proposer_id: tx.user_id,
-    proposer_email,
     approved_school: class.school,
     approved_name: class.name,
   }

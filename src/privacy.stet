@@ -2,10 +2,12 @@
 // class, even by a count or a refusal. Nothing calls this code. It has a function for each query
 // that reads the saved data and that a town teacher may call, so add one for a new query.
 import server/backend { Now, User }
+import server/members { Member }
 import server/private_rows { Private }
 import ./account
 import ./classes
 import ./closing
+import ./contacts
 import ./pairings
 import ./roles { Role }
 import ./state { PairKey, Pupil, State }
@@ -50,6 +52,18 @@ pub fn by_pairing(edit db: State, user: User, now: Now, key: PairKey, secret: Se
   claim result
 
   is_kept(edit db, user, secret, saved => pairings.get(user, now, saved, key.0, key.1))
+}
+
+pub fn by_contact(
+  edit db: State,
+  everyone: [Member],
+  user: User,
+  key: PairKey,
+  secret: Secret,
+) -> Kept {
+  claim result
+
+  is_kept(edit db, user, secret, saved => contacts.for_pairing(saved, everyone, user, key.0, key.1))
 }
 
 pub fn by_closures(edit db: State, user: User, now: Now, secret: Secret) -> Kept {

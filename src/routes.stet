@@ -5,6 +5,7 @@ import ./account
 import ./account_mail
 import ./classes
 import ./closing
+import ./contacts
 import ./letters
 import ./notices
 import ./pairings
@@ -32,6 +33,7 @@ pub fn add(edit router: backend.Router) {
   classes.add_routes(edit router)
   pairings.add_routes(edit router)
   closing.add_routes(edit router)
+  contacts.add_routes(edit router)
   suggestions.add_routes(edit router)
   letters.add_routes(edit router)
   backend.add_sign_out(edit router, database)

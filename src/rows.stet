@@ -78,11 +78,12 @@ pub type PairKey = (Text, Text)
 // The circus's approval is of a particular envelope, so it lapses if any line of that changes.
 pub data Pairing {
   proposer_id: Text,
-  proposer_email: Text,
   approved_school: School,
   approved_name: ClassName? = none,  // the class's
   is_accepted: Bool = false,         // by the town teacher
 }
+
+pub Pairing is Bytes { removed = ["proposer_email"] }
 
 // The first release didn't save the name that was approved. Its pairings go on under the name that
 // their class had when it was replaced, and lapse like any other if that changes.

@@ -71,12 +71,12 @@ fn only_own_pairings(before: State, after: State, user_id: Str) -> Bool {
   })
 }
 
-// The town teacher is given their address, and they get the pairing's emails.
+// While they're at the circus, they're the town teacher's contact, and get the pairing's emails.
 fn proposers_are_named(before: State, after: State, user_id: Str) -> Bool {
   after.pairings.all_changes(before.pairings, (_, was, now) => {
     pairing = now else return true
     earlier = was else return pairing.proposer_id == user_id
-    pairing.proposer_id == earlier.proposer_id and pairing.proposer_email == earlier.proposer_email
+    pairing.proposer_id == earlier.proposer_id
   })
 }
 

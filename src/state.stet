@@ -4,6 +4,7 @@ part rows
 part rules
 part valid
 
+import bytes { Bytes }
 import server/members
 import server/private_rows { Private }
 import server/saved_state

@@ -93,13 +93,7 @@ test "a class's stop is on the tour" {
 
 fn pairing(is_accepted: Bool = false) -> Pairing {
   school = class_of("ann").school
-  Pairing {
-    proposer_id: "rosa",
-    proposer_email: "",
-    approved_school: school,
-    approved_name: "Owls",
-    is_accepted,
-  }
+  Pairing { proposer_id: "rosa", approved_school: school, approved_name: "Owls", is_accepted }
 }
 
 fn with_proposal() -> State {
@@ -196,13 +190,11 @@ test "a pairing names the teacher who proposed it" {
   key: PairKey = ("owls", "pip")
   forged = Pairing { ..pairing(), proposer_id: "bo" }
   expect not is_allowed("rosa", current => current.pairings.put(key, forged))
-
-  changed = each(forged, Pairing { ..pairing(), proposer_email: "bo@example.com" })
   expect not is_allowed_from(
     with_proposal(),
     "ann",
     0,
-    current => current.pairings.put(key, changed),
+    current => current.pairings.put(key, forged),
   )
 }
 

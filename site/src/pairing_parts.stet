@@ -31,8 +31,9 @@ pub fn title_of(pairing: ListedPairing) -> Text {
   "{pairing.pupil.pupil.nickname} & {pairing.class.offer.details.name}"
 }
 
-pub fn other_teacher(pairing: ListedPairing) -> Text {
-  if pairing.side is :circus { pairing.class.teacher } else { pairing.circus_teacher }
+// Every circus teacher can read a town teacher's note.
+fn reader_of_note(pairing: ListedPairing) -> Text {
+  if pairing.side is :circus { pairing.class.teacher } else { "the circus" }
 }
 
 // Says what's holding up a pairing that isn't agreed.
@@ -126,7 +127,7 @@ pub view CloseDialog(pairing: ListedPairing, on.cancel, on.closed) {
       }
       <div>
         <label>
-          "A note for {other_teacher(pairing)} (optional)"
+          "A note for {reader_of_note(pairing)} (optional)"
           <textarea name="note" rows="2"></textarea>
         </label>
       </div>

@@ -1,6 +1,7 @@
 // One pairing: where to send today's letter, and who is on the other end.
 import icons { Icon }
 import router
+import ../../src/contacts
 import ../../src/pairings
 import ../../src/tour
 import ./class_parts { ClassFacts }
@@ -15,6 +16,7 @@ import ./timeline { NextStep, Timeline }
 
 view PairingScreen(class_id: Text, pupil_id: Text) at "/pen-pals/{class_id}/{pupil_id}" in Shell {
   live found = await Server.pairings.get(class_id, pupil_id)
+  live contact = await Server.contacts.at_circus(class_id, pupil_id)
   live plan = await Server.tour.get()
   live pairing = @found.pairing
   live today = @found.today
@@ -84,10 +86,12 @@ view PairingScreen(class_id: Text, pupil_id: Text) at "/pen-pals/{class_id}/{pup
     <aside class="card stack">
       <h2>{@pairing.class.offer.details.name}</h2>
       <ClassFacts listed={@pairing.class} today={@today}/>
-      <h2>"At the circus"</h2>
-      <ul class="icon-list">
-        <li><Icon name={icons.user}/>"{@pairing.circus_teacher}, {@pairing.circus_email}"</li>
-      </ul>
+      if @contact is some(contact) {
+        <h2>"At the circus"</h2>
+        <ul class="icon-list contact">
+          <li><Icon name={icons.user}/>"{contact.name}, {contact.email}"</li>
+        </ul>
+      }
       <CloseButton pairing={@pairing} on.start={@is_closing = true}/>
     </aside>
   </div>
