@@ -38,6 +38,7 @@ Letters:
 - Only pupils with no pen pal ahead are suggested. Every class gets a first one before any gets a second, and nearer deadlines go first. The circus teacher can propose any other pupil who fits.
 - A pair that was closed isn't suggested again. Closures are listed for 30 days, even if the class or the pupil has been removed, and closing deletes the pairing's list of letters.
 - Changing the tour, a holiday or a pupil doesn't undo an agreed pairing. Its deadlines follow the change, and both teachers are warned of a missed deadline, an age that no longer fits, or a letter that may miss the circus.
+- A first letter that's due too late for the class to have its days to reply gets a warning too, until it's ticked off. The warnings go on while a changed envelope waits for approval, and end once both sides have written.
 - Letters can go on after the visit, for as long as the tour has stops that take mail.
 - Each side can mark one letter a day as mailed.
 - Removing a pupil or a class closes its pairings. Disabling a town teacher removes their classes. A stop can't be removed while classes are offered there.

@@ -83,7 +83,7 @@ view PairingCard(pairing: ListedPairing, today: Day, on.close) {
         <li class="direction"><Icon name={icons.mailbox}/>{summary_of(directions.to_circus)}</li>
       }
     </ul>
-    if pairing.directions is not none { <NextStep pairing={pairing} today={today}/> }
+    <NextStep pairing={pairing} today={today}/>
     <AgeWarning pairing={pairing}/>
     <Holdup pairing={pairing} today={today}/>
     <div class="row card-buttons">

@@ -52,6 +52,7 @@ view PairingScreen(class_id: Text, pupil_id: Text) at "/pen-pals/{class_id}/{pup
       } else {
         <div class="card stack">
           <h2>{@stage.heading}</h2>
+          <NextStep pairing={@pairing} today={@today}/>
           <Holdup pairing={@pairing} today={@today}/>
           <p class="muted">
             "The address for letters appears here once both teachers have approved."

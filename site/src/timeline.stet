@@ -1,5 +1,6 @@
 // The deadlines for the first letter and its reply, drawn against the tour and the holidays.
 import ../../share/days { Day }
+import ../../src/letters { ListedLetter }
 import ../../src/pairings { ListedPairing }
 import ../../src/timing { Deadlines }
 import ../../src/tour { Visit }
@@ -96,13 +97,20 @@ view DeadlineList(pairing: ListedPairing, by: Deadlines) {
   </dl>
 }
 
-// Says what's next in the first exchange of an agreed pairing, going by the letters that are
-// listed.
+// The day that the class is due its first letter, if one has been mailed and none has arrived.
+fn first_letter_due(letters: [ListedLetter]) -> Day? {
+  sent = letters.filter(letter => letter.sender is :circus)
+  if sent.any(letter => letter.is_received) { none } else { sent.map(letter => letter.due).min() }
+}
+
+// Says what's next in the first exchange of an accepted pairing, going by the letters that are
+// listed. The deadlines don't wait while a new address does.
 pub view NextStep(pairing: ListedPairing, today: Day) {
   live has_letter = pairing.letters.any(letter => letter.sender is :circus)
+  live awaited = first_letter_due(pairing.letters)
   live has_reply = pairing.letters.any(letter => letter.sender is :town)
 
-  if today >= pairing.class.offer.visit.arrives { return }
+  if not pairing.approvals.town or today >= pairing.class.offer.visit.arrives { return }
   if @has_letter and @has_reply {
     <p class="next-step success">"Both sides have written."</p>
   } else if pairing.class.deadlines is some(by) {
@@ -112,12 +120,17 @@ pub view NextStep(pairing: ListedPairing, today: Day) {
       ("{pairing.pupil.pupil.nickname}'s first letter", by.mail_letter)
     }
 
-    if today <= deadline {
-      <p class="next-step">"{what} should be mailed by {day_label(deadline)}."</p>
-    } else {
+    if today > deadline {
       <p class="next-step danger">
         "{what} should have been mailed by {day_label(deadline)}. They may meet before the reply comes."
       </p>
+    } else if @awaited is some(due) and due > by.class_reads {
+      verb = if today <= due { "isn't" } else { "wasn't" }
+      <p class="next-step danger">
+        "{what} should be mailed by {day_label(deadline)}, but {pairing.pupil.pupil.nickname}'s letter {verb} due until {day_label(due)}. They may meet before the reply comes."
+      </p>
+    } else {
+      <p class="next-step">"{what} should be mailed by {day_label(deadline)}."</p>
     }
   } else {
     <p class="next-step danger">
