@@ -22,6 +22,15 @@ test "a first letter that's mailed too late doesn't end the warning" {
   })
 }
 
+test "a first letter is in time on the day of its deadline, and not on the day after" {
+  play(() => {
+    (scene, (days, warnings)) = (agreed(), each((14, 0), (15, 1)))
+    wait(24h * days)
+    mail_a_letter(scene.rosa, scene.owls, scene.pip)
+    expect scene.ann.open_tab("/").count(css(".next-step.danger")) == warnings
+  })
+}
+
 test "the deadline is still shown while a new address waits for approval" {
   play(() => {
     scene = agreed()
