@@ -49,6 +49,31 @@ test "a class's new name is mailed to the circus, under the name that it knows" 
   })
 }
 
+// ## How many
+
+// Gives up at the first refusal, and returns its message.
+fn rename_and_back(scene: Setting, times: Int) -> Text? {
+  for _ in 0..times {
+    for name in ["Larks", "Owls"] {
+      change_class(scene.ann, scene.owls, class => class.name = name) catch e { return e.message }
+    }
+  }
+
+  none
+}
+
+test "a town teacher can't flood the circus by renaming a class back and forth" {
+  play(() => {
+    scene = agreed()
+    wait(10s)
+    since = checkpoint()
+    refusal = rename_and_back(scene, 50)
+    wait(10m)
+    expect since.outgoing_calls("MAIL").size == 5
+    expect refusal is some(message) and message.contains("tomorrow")
+  })
+}
+
 // ## Who is told
 
 // Whoever has had an email, once for each.
