@@ -1,6 +1,6 @@
 import calls { Seen }
-import server/scenarios { Checkpoint, checkpoint, last_as_reply, set_peer, wait }
-import ./classes { change_class, rewrite }
+import server/scenarios { Checkpoint, checkpoint, kill, last_as_reply, set_peer, start, wait }
+import ./classes { EnvelopeLine, change_class, class_form, rewrite }
 import ./main { play }
 import ./pairings { Setting, agreed, set_up }
 import ./people { id_of, invited }
@@ -71,6 +71,52 @@ test "a town teacher can't flood the circus by renaming a class back and forth" 
     wait(10m)
     expect since.outgoing_calls("MAIL").size == 5
     expect refusal is some(message) and message.contains("tomorrow")
+  })
+}
+
+type Move = rewrite(EnvelopeLine) | restore | describe | accept | crash
+type Moves = List<Move> where it.size <= 4
+
+fn make_move(scene: Setting, move: Move) {
+  match move {
+    :rewrite(line) => rewrite(scene.ann, scene.owls, line)
+    :restore => change_class(scene.ann, scene.owls, class => class = class_form("Owls"))
+    :describe => change_class(scene.ann, scene.owls, class => class.about = "We like ponies.")
+    :accept => scene.ann.send(scene.approval())
+    :crash => {
+      wait(10s)  // An email that's on its way may be sent twice.
+      kill()
+      start([])
+    }
+  }
+}
+
+fn is_approved(scene: Setting) -> Bool {
+  scene.ann.send(Server.pairings.get(scene.owls, scene.pip)).pairing.approvals.circus
+}
+
+test "the circus hears of every lapse, and a class causes at most five a day" (drawn: Moves) {
+  set_time_limit(3m)
+  play(() => {
+    (scene, moves) = (agreed(), drawn + [Move.restore])
+    for _ in 0..2 {
+      wait(24h, jumps: 1)
+      since = checkpoint()
+      var lapses = 0
+      for _ in 0..6 {
+        for move in moves {
+          was_approved = is_approved(scene)
+          make_move(scene, move) catch _ {
+            expect lapses == 5 and was_approved and move is :rewrite(_)
+          }
+
+          if was_approved and not is_approved(scene) { lapses += 1 }
+        }
+      }
+
+      wait(1m)
+      expect lapses <= 5 and since.outgoing_calls("MAIL").size == lapses
+    }
   })
 }
 
