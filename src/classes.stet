@@ -6,12 +6,15 @@ import ./access
 import ./account
 import ./closing
 import ./notices
-import ./state { Note, Age, Class, ClassName, Places, School, SchoolAddress, SchoolName, State }
+import ./state { Note, Age, Class, ClassName, Places, School, SchoolAddress, SchoolName, State, Tally }
 import ./timing { Deadlines, Holiday }
 import ./tour { Visit }
 
 // Anyone can join, so this keeps one account from burying the real offers.
 const max_classes_each = 20
+
+// Each of these is emailed, so this keeps one class from flooding the circus.
+const max_daily_lapses = 5
 
 pub data HolidayForm { key id: Int, first: TypedDate, last: TypedDate }
 
@@ -134,17 +137,34 @@ export mutation update(
     saved.first_name()
   }
 
-  if changed.addressee() != saved.addressee() { ask_for_approval(db, edit tx, id, saved) }
+  changed.lapses = saved.lapses
+  if changed.addressee() != saved.addressee() {
+    changed.lapses = ask_for_approval(db, edit tx, id, saved)
+  }
+
   db.classes.put(id, changed)
   details
 }
 
-// Tells each circus teacher who had approved the class's envelope, once.
-fn ask_for_approval(db: State, edit tx: Tx, id: Str, class: Class) {
+// Tells each circus teacher who had approved the class's envelope, once. Returns the class's new
+// count of lapses.
+fn ask_for_approval(db: State, edit tx: Tx, id: Str, class: Class) -> Tally {
   lapsing = db.pairings.all().under(id).values().filter(it => it.has_circus_approval(class))
+  if lapsing.is_empty() { return class.lapses }
+
+  today = db.post.today(tx.now)
+  earlier = if class.lapses.on == today { class.lapses.count } else { 0 }
+  if earlier >= max_daily_lapses {
+    fail calls.invalid(
+      "The circus has been asked to approve a new name or address {max_daily_lapses} times today. Please make this change tomorrow."
+    )
+  }
+
   for proposer_id in Set.of(lapsing.map(pairing => pairing.proposer_id)) {
     notices.tell(edit tx, proposer_id, :school_changed, class)
   }
+
+  Tally { on: today, count: earlier + 1 }
 }
 
 export mutation remove(user: User, edit db: State, edit tx: Tx, seen: Seen<Offer>) {

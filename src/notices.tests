@@ -1,8 +1,8 @@
 import calls { Seen }
 import server/scenarios { Checkpoint, checkpoint, kill, last_as_reply, set_peer, start, wait }
-import ./classes { EnvelopeLine, change_class, class_form, rewrite }
+import ./classes { EnvelopeLine, change_class, class_form, offer_class, rewrite }
 import ./main { play }
-import ./pairings { Setting, agreed, set_up }
+import ./pairings { Setting, agreed, pair_of, set_up }
 import ./people { id_of, invited }
 
 with scenarios
@@ -71,6 +71,23 @@ test "a town teacher can't flood the circus by renaming a class back and forth" 
     wait(10m)
     expect since.outgoing_calls("MAIL").size == 5
     expect refusal is some(message) and message.contains("tomorrow")
+  })
+}
+
+test "a school that moves can readdress all 20 of a teacher's classes, and correct a typo in each" {
+  play(() => {
+    scene = set_up()
+    others =
+      List.filled_by(19, _ => offer_class(scene.ann, scene.stops.dunmore, class_form("Owls")))
+    for id in others + [scene.owls] {
+      scene.rosa.send(Server.pairings.propose(pair_of(scene.rosa, id, scene.pip)))
+      for address in ["2 Otter Street", "2 Other Street"] {
+        change_class(scene.ann, id, class => class.address = address)
+        scene.rosa.send(Server.pairings.approve(pair_of(scene.rosa, id, scene.pip)))
+      }
+    }
+
+    expect scene.ann.send(Server.pairings.list()).listed.count(it => it.approvals.circus) == 20
   })
 }
 

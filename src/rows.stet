@@ -32,6 +32,9 @@ pub const max_holidays = 20
 
 pub data School { name: SchoolName, address: SchoolAddress }
 
+// How many times something happened on the last day that it did.
+pub data Tally { on: Day = 0, count: Int = 0 }
+
 pub data Class {
   teacher_id: Text,
   email: Text,  // the teacher's, so that the circus can check who they are
@@ -44,6 +47,7 @@ pub data Class {
   holidays: List<Holiday>,
   about: Note,
   renamed_from: ClassName? = none,  // its first name, once it has had another
+  lapses: Tally = Tally {},  // the edits that have undone the circus's approval
 } where youngest <= oldest and holidays.size <= max_holidays
 
 pub fn Class.first_name(self) -> ClassName { @renamed_from else @name }
