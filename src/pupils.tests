@@ -52,3 +52,11 @@ test "someone who joins is a town teacher, and can't list the pupils" with test_
     expect joined("bo").send(Server.pupils.list()) fails e and e.kind is :forbidden
   })
 }
+
+test "a second space doesn't make a new nickname" {
+  play(() => {
+    rosa = signed_in("admin")
+    _ = add_pupil(rosa, "Little Mo", 9)
+    expect add_pupil(rosa, "Little  Mo", 11) fails e and e.message.contains("already has")
+  })
+}
