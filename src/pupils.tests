@@ -60,3 +60,38 @@ test "a second space doesn't make a new nickname" {
     expect add_pupil(rosa, "Little  Mo", 11) fails e and e.message.contains("already has")
   })
 }
+
+// What typing or pasting can leave in a nickname.
+table Gap     | text: Str {
+  space       | " "
+  tab         | "\t"
+  no_break    | "\u{a0}"
+  zero_width  | "\u{200b}"
+  soft_hyphen | "\u{ad}"
+  direction   | "\u{200e}"
+}
+
+type Gaps = List<Gap> where it.size <= 3
+
+fn spaced(gaps: [Gap]) -> Text { gaps.map(gap => gap.text).join("") }
+
+test "a nickname is taken exactly when it reads like another" (
+  before: Gaps,
+  between: Gaps,
+  after: Gaps,
+) {
+  play(() => {
+    rosa = signed_in("admin")
+    (_, id) = (add_pupil(rosa, "Little Mo", 9), add_pupil(rosa, "Pip", 9))
+    nickname = "{spaced(before)}little{spaced(between)}Mo{spaced(after)}"
+    (was, now) = (Profile { nickname: "Pip", age: 9 }, Profile { nickname, age: 9 })
+    reply = if each(true, false) {
+      rosa.post_call(Server.pupils.add(now))
+    } else {
+      rosa.post_call(Server.pupils.update(id, Edit.of(was, now)))
+    }
+
+    is_two_words = between.any(gap => gap is :space | :tab | :no_break)
+    expect if is_two_words { reply.contains("already has") } else { reply.status() == 200 }
+  })
+}
