@@ -43,7 +43,7 @@ Letters:
 - Each side can mark one letter a day as mailed.
 - Removing a pupil or a class closes its pairings. Disabling a town teacher removes their classes. A stop can't be removed while classes are offered there.
 - A class can't move to another stop, or be offered in a town that the circus has reached. A teacher can have 20 classes, each with up to 30 places and 20 holidays.
-- Pupils are 4 to 19, and no two share a nickname. A stop lasts at most a year.
+- Pupils are 4 to 19, and no two share a nickname, even one that differs in its capitals or the width of its spaces. A stop lasts at most a year.
 - The other teacher is emailed when a pairing is proposed, approved or closed, a line of the envelope changes, or the circus removes a class. Emails never name a pupil. The circus's go to whoever proposed the pairing, or to every circus teacher if that person has been disabled or made a town teacher.
 - Edits to a class can undo the circus's approval five times a day, since each is emailed. A sixth is refused until the next day.
 - The two teachers of a pairing see each other's names and email addresses.

@@ -46,10 +46,16 @@ fn save(edit db: State, staff: Staff, id: Str, profile: Profile) {
 
 // An envelope has only the nickname to say whom it's for.
 fn check_nickname_is_free(db: State, staff: Staff, id: Str, nickname: Str) {
-  wanted = unicode.name_key(nickname)
+  wanted = as_read(nickname)
   for other_id, other in access.pupils(db, staff) {
-    if other_id != id and unicode.name_key(other.nickname) == wanted {
+    if other_id != id and as_read(other.nickname) == wanted {
       fail calls.invalid("Another pupil already has that nickname.", field: "nickname")
     }
   }
+}
+
+// A reader can't count spaces, or see some of the characters that come with pasted text.
+fn as_read(nickname: Str) -> Text {
+  visible = unicode.split_where(nickname, unicode.is_default_ignorable).join("")
+  unicode.name_key(unicode.words(visible).join(" "))
 }
