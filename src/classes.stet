@@ -6,7 +6,9 @@ import ./access
 import ./account
 import ./closing
 import ./notices
-import ./state { Note, Age, Class, ClassName, Places, School, SchoolAddress, SchoolName, State, Tally }
+import ./state {
+  Note, Age, Class, ClassName, Places, School, SchoolAddress, SchoolName, State, Tally,
+}
 import ./timing { Deadlines, Holiday }
 import ./tour { Visit }
 

@@ -1,4 +1,5 @@
 import test_tabs { css }
+import time
 import server/scenarios { TestClient }
 import ./account { joined, signed_in }
 import ./cast { add_tour, date }
@@ -92,6 +93,21 @@ test "the circus sees every class in the tour's order, and what's wrong with any
     tab.click("Remove Foxes")
     tab.click("Remove")
     expect tab.texts(css(".class-card h2")) == ["Owls"]
+  })
+}
+
+test "a holiday that begins in the wrong year shows that year" with test_tabs {
+  play(() => {
+    ann = joined("ann")
+    first = time.Date.parse("2026-03-15") else panic("that's a date")
+    mistyped = ClassForm {
+      ..class_form("Owls"),
+      holidays: [HolidayForm { id: 1, first, last: date("03-22") }],
+    }
+
+    _ = offer_class(ann, add_tour(signed_in("admin")).dunmore, mistyped)
+    expect ann.open_tab("/classes").texts(css(".icon-list li"))[3]
+      == "Holidays: Mar 15, 2026 – Mar 22, 2027"
   })
 }
 
