@@ -38,7 +38,7 @@ test "the tour is listed in order, with where the circus is and where mail goes"
     tab.click("Edit Dunmore")
     tab.type("Leaves", "2028-01-05")
     tab.click("Save")
-    expect tab.texts(css(".road .dates"))[4] == "Apr 1 – Jan 5, 2028 · in 31 days"
+    expect tab.texts(css(".road .dates"))[4] == "Apr 1, 2027 – Jan 5, 2028 · in 31 days"
 
     tab.click("Remove Corfe")
     tab.click("Remove")

@@ -10,11 +10,14 @@ pub fn day_label(day: Day) -> Text {
   "{locale.date(date_of(day), :short_weekday)}, {short_day(day)}"
 }
 
-// As in "Mar 4 – Mar 9". The year is added unless it's all in this one.
+// As in "Mar 4 – Mar 9". The year is added unless it's all in this one, and each day has its own if
+// they differ.
 pub fn span_label(first: Day, last: Day, today: Day) -> Text {
   is_this_year = [first, last].all(day => date_of(day).year == date_of(today).year)
   end = if is_this_year { short_day(last) } else { locale.date(date_of(last)) }
-  if first == last { end } else { "{short_day(first)} – {end}" }
+  is_one_year = date_of(first).year == date_of(last).year
+  start = if is_one_year { short_day(first) } else { locale.date(date_of(first)) }
+  if first == last { end } else { "{start} – {end}" }
 }
 
 // Says how far ahead a day is, as in "tomorrow" or "in 12 days".
