@@ -83,6 +83,9 @@ pub fn Route.stop_for_letter(self, due: Day) -> Stop? {
   // A letter never chases a circus that has already left.
   claim if result is some(stop) { due <= stop.leaves }
 
+  // Nor is it sent to a blank address. The other claims share `takes_mail` with the code.
+  claim if result is some(stop) { not stop.address.is_blank() }
+
   // A teacher is only told to wait if the rule leaves nowhere to send it.
   claim if result is none {
     every stop in @stops { not (stop.takes_mail() and @allows(stop, due)) }
