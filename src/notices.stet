@@ -1,5 +1,6 @@
 // Emails that tell a teacher when the other one has acted, since a deadline won't wait for them to
 // look. They never name a pupil.
+import error
 import json { Json }
 import smtp
 import server/backend { Tx }
@@ -79,7 +80,8 @@ fn send(mailer: Mailer, site_url: Href, key: Str, member: Member, notice: Notice
   }
 
   Notice { news, class_name, .. } = notice
-  address = smtp.Address.parse_international(member.name) else return
+  address = smtp.Address.parse_international(member.name)
+    else fail jobs.give_up(error.other("an account's name isn't an email address"))
   message = smtp.Mail {
     sender: smtp.Mailbox { name: "Pen Pals Down the Road", address: mailer.sender },
     to: [smtp.Mailbox { name: "", address }],

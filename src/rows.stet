@@ -47,7 +47,7 @@ pub data Class {
   holidays: List<Holiday>,
   about: Note,
   renamed_from: ClassName? = none,  // its first name, once it has had another
-  lapses: Tally = Tally {},  // the edits that have undone the circus's approval
+  lapses: Tally = Tally {},         // the edits that have undone the circus's approval
 } where youngest <= oldest and holidays.size <= max_holidays
 
 pub fn Class.first_name(self) -> ClassName { @renamed_from else @name }

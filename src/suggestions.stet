@@ -104,7 +104,10 @@ fn classes_in_time(db: State, today: Day) -> List<(Text, Class)> {
   claim every (id, class) in result { db.classes.row(id) == class and db.has_time(class, today) }
 
   in_time = db.classes.all().to_list().filter(((_, class)) => db.has_time(class, today))
-  in_time.sorted_by(((_, class)) => db.deadlines_for(class)?.mail_letter else today)
+  in_time.sorted_by(
+    ((_, class)) => db.deadlines_for(class)?.mail_letter
+      else panic("a class that has time has deadlines")
+  )
 }
 
 // A pair that one of the teachers has closed is never suggested again.
