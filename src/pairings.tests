@@ -130,6 +130,18 @@ test "an approval is refused if the class, the pupil or the visit changed after 
   })
 }
 
+// The proofs only know what was saved as approved, and not what she was looking at.
+test "the circus can't approve a line of the envelope that it hasn't been shown" {
+  play(() => {
+    scene = agreed()
+    change_class(scene.ann, scene.owls, class => class.address = "3 Hill Road")
+    stale_approval = scene.approval()
+    rewrite(scene.ann, scene.owls, each(:class_name, :school, :address))
+    expect scene.rosa.send(stale_approval) fails e and e.code == "changed_elsewhere"
+    expect approvals(scene.rosa) == [Approvals { circus: false, town: true }]
+  })
+}
+
 test "a holiday that's added after the proposal can leave no time to accept it" {
   play(() => {
     scene = proposed()
