@@ -1,6 +1,12 @@
 # Notes
 
 ## Open questions about the spec
+The first four allow a harm, so please answer them before the next release.
+- **Should the first release's pairings be approved again?** It didn't save the class's name, so they count as approved for the name at the upgrade. If a class had been renamed "Jim, 9 Back Lane", that's on the pupil's envelope, and no circus teacher approved it. The alternative stops all their letters until she approves each once.
+- **Can a pupil or a stop be edited into a different one?** We take each edit for a correction. So if "Pip, 9" is typed over with "Juno, 10", the class has Juno, whom its teacher never accepted, and if Dunmore is typed over with Zennor, its classes are said to be there. Nobody is emailed. The alternative is to ask the town teacher to accept again after a new nickname or town.
+- **May a changed envelope be approved after the deadline?** We allow it, with a warning, so that a corrected address doesn't end a pairing. If the change came before the town teacher accepted, the pairing can then be agreed for the first time with no time left. The alternative is to refuse unless a letter has been mailed.
+- **How long may a closing note be kept?** It's free text, so it can name a child. The town teacher sees it for 30 days, and it stays saved even after the pupil is removed. The alternative is to erase it then.
+- **Should a new account be approved before it offers classes?** It isn't now. A stranger with 100 addresses can offer 2,000 classes, which bury the real ones under Matches, and each account has to be disabled by hand.
 - **When is a letter sent on to "the next stop after that"?** We do it when the letter is due while the circus is on the road, on the day that it packs up, or at a stop that takes no mail. If neither stop can take it, the teacher is told which day to wait for.
 - **Does a reply count if it's only waiting in the town where they meet?** We say no: the pupil has to have it before the day that the circus arrives. So a class at the first stop can't be paired until an earlier stop takes mail. Winter quarters can be entered as a stop.
 - **Who writes first?** We plan for the pupil to write, and the class to reply.
@@ -34,7 +40,7 @@ Letters:
 ## Other rules that a teacher would notice
 - There's one mailing time for the whole tour, in calendar days. It starts at 4, and a class starts with 3 school days to reply. School days are Monday to Friday, outside the holidays.
 - "Today" is the day in the circus's time zone, for everyone. That's UTC until the circus sets it.
-- Proposing a pupil is the circus teacher's approval. A pairing that was saved by the first release counts as approved for the name that its class had at the upgrade.
+- Proposing a pupil is the circus teacher's approval.
 - Only pupils with no pen pal ahead are suggested. Every class gets a first one before any gets a second, and nearer deadlines go first. The circus teacher can propose any other pupil who fits.
 - A pair that was closed isn't suggested again. Closures are listed for 30 days, even if the class or the pupil has been removed, and closing deletes the pairing's list of letters.
 - Changing the tour, a holiday or a pupil doesn't undo an agreed pairing. Its deadlines follow the change, and both teachers are warned of a missed deadline, an age that no longer fits, or a letter that may miss the circus.
@@ -43,7 +49,7 @@ Letters:
 - Each side can mark one letter a day as mailed.
 - Removing a pupil or a class closes its pairings. Disabling a town teacher removes their classes. A stop can't be removed while classes are offered there.
 - A class can't move to another stop, or be offered in a town that the circus has reached. A teacher can have 20 classes, each with up to 30 places and 20 holidays.
-- Pupils are 4 to 19, and no two share a nickname, even one that differs in its capitals or the width of its spaces. A stop lasts at most a year.
+- Pupils are 4 to 19, and no two share a nickname, even one that differs in its capitals or the width of its spaces. A stop lasts at most a year, and no two begin on the same day.
 - The other teacher is emailed when a pairing is proposed, approved or closed, a line of the envelope changes, or the circus removes a class. Emails never name a pupil. The circus's go to whoever proposed the pairing, or to every circus teacher if that person has been disabled or made a town teacher.
 - Edits to a class can undo the circus's approval five times a day, since each is emailed. A sixth is refused until the next day.
 - The two teachers of a pairing see each other's names and email addresses.

@@ -8,17 +8,18 @@ Open http://127.0.0.1:8081 and sign in with those, as the circus teacher. Anyone
 
 ## What's proved
 `stet prove` shows these for every input:
-- A letter to the circus is addressed to a stop where the circus is once the mailing time has passed, or to the very next one, and never to one that it has left. No address is given only when neither takes mail.
+- A letter to the circus is addressed to a stop where the circus is once the mailing time has passed, or to the very next one, and never to one that it has left or whose address is blank. No address is given only when neither takes mail.
 - A pairing's deadlines leave the full mailing time each way and all of the class's school days, outside its holidays, and the pupil has the reply before the circus arrives.
 - A pairing's envelopes are given out exactly when both teachers have approved, and every line of a pupil's is one that the circus teacher approved. If they're withheld, the pairing shows an approval as missing. A pairing from the first release has no record of the class's name, so the name at the upgrade stands in for it.
 - A class is only among the suggestions if it has a place left and time to write, and only with pupils of its ages whom it doesn't have yet.
-- The queries for the tour, classes, pairings and closures tell a town teacher nothing about a pupil who isn't proposed to them or paired with them, even by a count or a refusal.
+- The queries for the tour, classes, pairings, contacts and closures tell a town teacher nothing about a pupil who isn't proposed to them or paired with them, even by a count or a refusal.
 - The queries for classes and pairings list only a town teacher's own. A pairing's envelope has the address of today's stop, and the tour has no addresses for them.
+- The circus's contact is only given for a teacher's own pairing, and is the address of an account that has a circus role and isn't disabled. That one is given, and which, is only tested.
 - A notice is only sent to an account that isn't disabled, and that is the class's teacher or has a circus role as it's sent. One that the first release left waiting is only checked for being disabled.
 
 And these for every change that the server can make:
 - Only a class's own teacher can accept for it, and only a circus teacher who isn't that person can approve for the circus. No letter is recorded until both have.
-- A pairing is only proposed or accepted if the age fits and the first letter's deadline hasn't passed.
+- A pairing is only proposed or accepted if the age fits and the first letter's deadline hasn't passed. The circus's approval of a changed envelope is held to neither.
 - A class never has more pairings than places.
 - A class's stop is on the tour, a pairing's class and pupil exist, and a letter's pairing is open. Two things outlive what they name, on purpose: a letter keeps a copy of its stop, and a closure stays after its class or pupil has gone.
 - A letter is recorded by the side that sends it, with that day's stop. Only the other side ticks it off, and nothing else about it changes. Only its sender undoes it, and not once it has arrived, though closing the pairing removes them all.
@@ -30,8 +31,9 @@ The proofs take Stet's word for the store, and for who is signed in and with wha
 ## What's only checked or tested
 - Checked at every change: each stop ends by the day that the next begins, from which it's proved that no two overlap. Only the circus sets someone else's name.
 - Checked when a new release starts: the rows that it finds are within their places, and point at nothing that's gone, as above.
-- Compared with slow, plain models: the deadlines are the latest that would work, the suggestions place as many pupils as any arrangement could, and every proposal, approval, closure and letter that's allowed is accepted.
-- Tested: that each email is sent, to which of the circus's teachers, and that it names no pupil.
+- Compared with slow, plain models: the deadlines are the latest that would work, the suggestions place as many pupils as any arrangement could, every proposal, approval, closure and letter that's allowed is accepted, and until the class has written, both teachers are warned exactly when no reply can come in time.
+- Tested: that each email is sent, to which of the circus's teachers, that it names no pupil, and that edits to a class ask for approval at most five times a day.
+- Tested: that a teacher only approves what they were shown, and that no two nicknames read alike but for their capitals and spacing. The proofs take whatever was saved as approved.
 - Tested: that no route, including those that write, gives a town teacher a hint of an unproposed pupil's nickname or age, an address before they've agreed, or another teacher's class, pairing or email address. These tests can't try every argument, and print the routes that they skimp on.
 - Tested: which day it is in the circus's time zone, which of the fitting pairs are suggested, roles and signing in, races, crashes and stale screens.
 - Nothing about the page is proved. Tests read back its lists, dates and drawing.
@@ -47,6 +49,6 @@ The proofs take Stet's word for the store, and for who is signed in and with wha
 For a hosting service, run `stet release --verify --target x86_64-linux-gnu` and then `stet deploy docker`, which adds a Dockerfile and out/backup. Ship everything in out/, and give it these settings. `stet doc DEPLOY BACKUPS` has the rest.
 - HOST=0.0.0.0 serves other machines, and PORT is 8080 by default. HOSTS lists the names that people call it by, separated by commas, such as penpals.example.com or a router's nas.lan or nas.fritz.box. The server refuses any other, apart from an address or a local name such as localhost.
 - STET_BEHIND_PROXY=https says that a proxy in front of it handles TLS. With no proxy, as on a local network, set it to `none`. Passwords and cookies then travel unencrypted.
-- DATA is the folder that it saves in, which has to be on a disk that lasts. After the first start, set DATA_THERE=1, so that it won't start empty if that disk is missing. Back it up with `out/backup --from FOLDER --to NEW_FOLDER`, and never with cp.
+- DATA is the folder that it saves in, which has to be on a disk that lasts. After the first start, set DATA_THERE=1, so that it won't start empty if that disk is missing. Back it up with `out/backup --from FOLDER --to NEW_FOLDER`, and never with cp. Do that before each upgrade too, since an earlier release may not start on a later one's data.
 - ADMIN_EMAIL and ADMIN_PASSWORD add an admin, who is the first circus teacher. Use an address that's yours, since its mail can reset the password. If no admin can sign in, a new address adds another.
 - SMTP is the mail relay's HOST:PORT, and SMTP_LOGIN is user:password@HOST if it needs a login. MAIL_FROM is the sender's address, and SITE_URL is where a mail's links lead.
