@@ -36,7 +36,24 @@ type Steps = List<Step> where it.size <= 20
 
 data Letter { mailed: Int, is_from_town: Bool, is_received: Bool }
 data Pairing { pair: Pair, approved_name: Text, is_accepted: Bool, letters: List<Letter> = [] }
-data Model { pairings: List<Pairing>, names: List<Text>, today: Int }
+
+data Model {
+  pairings: List<Pairing>,
+  names: List<Text>,
+  today: Int,
+  lapsed_today: List<Class> = [],
+}
+
+// Returns whether the class may take this name, and renames it if so.
+fn Model.rename(edit self, class: Class, name: Str) -> Bool {
+  if @pairings.any(it => it.pair.class == class and it.approved_name == @names[Int(class)]) {
+    if @lapsed_today.count(it => it == class) == 5 { return false }
+    @lapsed_today.push(class)
+  }
+
+  @names[Int(class)] = name
+  true
+}
 
 // Returns whether the action is allowed, and takes it if so. Letters are ticked off and undone
 // oldest first.
@@ -166,17 +183,19 @@ fn follow(steps: [Step]) {
         expect if model.act(who, action, pair) { status == 200 } else { 400 <= status < 500 }
       }
       :rename(class) => {
-        edit name = model.names[Int(class)]
-        name = if name.strip_suffix(" II") is some(earlier) { Text(earlier) } else { "{name} II" }
-        change_class(
-          cast.teachers[Int(class.teacher)],
-          cast.class_ids[Int(class)],
-          form => form.name = name,
-        )
+        was = copy model.names[Int(class)]
+        name = if was.strip_suffix(" II") is some(earlier) { Text(earlier) } else { "{was} II" }
+        (teacher, id) = (cast.teachers[Int(class.teacher)], cast.class_ids[Int(class)])
+        if model.rename(class, name) {
+          change_class(teacher, id, form => form.name = name)
+        } else {
+          expect change_class(teacher, id, form => form.name = name) fails e and e.kind is :invalid
+        }
       }
       :five_days => if model.today < day("03-26") {
         wait(24h * 5, jumps: 1)
         model.today += 5
+        model.lapsed_today.clear()
       }
       :crash => {
         kill()
@@ -212,4 +231,9 @@ test "the server agrees with the model as each teacher tries each action" {
   }
 
   play(() => follow(steps))
+}
+
+test "the server agrees with the model as a class is renamed past its daily limit" {
+  renames = List.filled(12, Step.rename(:owls))
+  play(() => follow(renames + [Step.five_days] + renames))
 }
