@@ -1,19 +1,5 @@
 # Notes
 
-## Open questions about the spec
-The first four allow a harm, so please answer them before the next release.
-- **Should the first release's pairings be approved again?** It didn't save the class's name, so they count as approved for the name at the upgrade. If a class had been renamed "Jim, 9 Back Lane", that's on the pupil's envelope, and no circus teacher approved it. The alternative stops all their letters until she approves each once.
-- **Can a pupil or a stop be edited into a different one?** We take each edit for a correction. So if "Pip, 9" is typed over with "Juno, 10", the class has Juno, whom its teacher never accepted, and if Dunmore is typed over with Zennor, its classes are said to be there. Nobody is emailed. The alternative is to ask the town teacher to accept again after a new nickname or town.
-- **May a changed envelope be approved after the deadline?** We allow it, with a warning, so that a corrected address doesn't end a pairing. If the change came before the town teacher accepted, the pairing can then be agreed for the first time with no time left. The alternative is to refuse unless a letter has been mailed.
-- **How long may a closing note be kept?** It's free text, so it can name a child. The town teacher sees it for 30 days, and it stays saved even after the pupil is removed. The alternative is to erase it then.
-- **Should a new account be approved before it offers classes?** It isn't now. A stranger with 100 addresses can offer 2,000 classes, which bury the real ones under Matches, and each account has to be disabled by hand.
-- **When is a letter sent on to "the next stop after that"?** We do it when the letter is due while the circus is on the road, on the day that it packs up, or at a stop that takes no mail. If neither stop can take it, the teacher is told which day to wait for.
-- **Does a reply count if it's only waiting in the town where they meet?** We say no: the pupil has to have it before the day that the circus arrives. So a class at the first stop can't be paired until an earlier stop takes mail. Winter quarters can be entered as a stop.
-- **Who writes first?** We plan for the pupil to write, and the class to reply.
-- **What if the whole visit is in the school's holidays?** We warn both teachers, and still allow the pairing, since children can meet at the show.
-- **Is a town teacher really a teacher?** Anyone can join, and only their email address is confirmed. The circus teacher sees that address and the school's, and has to check them before she proposes a pupil.
-- **Who takes over a pairing when its proposer leaves the circus?** Its emails go to every circus teacher, and any of them can act on it. The town teacher's contact becomes the circus teacher or admin with the oldest account. The approvals that the proposer gave still stand, even if they were disabled. The alternative is to stop those letters until someone else approves.
-
 ## Rules that must always hold
 Who may see and do what:
 - A **circus teacher** keeps the tour and the pupils, sees every class, proposes pairings, and may take any class off the list. An **admin** is a circus teacher who also gives out roles. One server is for one circus.
@@ -40,7 +26,12 @@ Letters:
 ## Other rules that a teacher would notice
 - There's one mailing time for the whole tour, in calendar days. It starts at 4, and a class starts with 3 school days to reply. School days are Monday to Friday, outside the holidays.
 - "Today" is the day in the circus's time zone, for everyone. That's UTC until the circus sets it.
+- Anyone can join, and offer classes with no approval of their account. Only their email address is confirmed, so the circus teacher is shown that and the school's address, to check before she proposes a pupil.
+- The deadlines plan for the pupil to write first, and the class to reply. The pupil has to have the reply before the day that the circus arrives, so a class at the first stop can't be paired until an earlier stop takes mail. Winter quarters can be entered as a stop.
+- A letter goes on to the next stop if it's due while the circus is on the road, on the day that it packs up, or at a stop that takes no mail. If neither stop can take it, the teacher is told which day to wait for.
+- If the whole visit is in the school's holidays, both teachers are warned, and the pairing is still allowed.
 - Proposing a pupil is the circus teacher's approval.
+- The circus may approve a changed envelope after the deadline, with the warning, even if the pairing is then agreed for the first time.
 - Only pupils with no pen pal ahead are suggested. Every class gets a first one before any gets a second, and nearer deadlines go first. The circus teacher can propose any other pupil who fits.
 - A pair that was closed isn't suggested again. Closures are listed for 30 days, even if the class or the pupil has been removed, and closing deletes the pairing's list of letters.
 - Changing the tour, a holiday or a pupil doesn't undo an agreed pairing. Its deadlines follow the change, and both teachers are warned of a missed deadline, an age that no longer fits, or a letter that may miss the circus.
@@ -53,3 +44,4 @@ Letters:
 - The other teacher is emailed when a pairing is proposed, approved or closed, a line of the envelope changes, or the circus removes a class. Emails never name a pupil. The circus's go to whoever proposed the pairing, or to every circus teacher if that person has been disabled or made a town teacher.
 - Edits to a class can undo the circus's approval five times a day, since each is emailed. A sixth is refused until the next day.
 - The two teachers of a pairing see each other's names and email addresses.
+- If a pairing's proposer leaves the circus, the approvals that they gave still stand, and any circus teacher can act on it. The town teacher's contact becomes the circus teacher or admin with the oldest account.
