@@ -8,7 +8,7 @@ import ./classes { change_class, class_form, holiday, offer_class, rewrite }
 import ./main { play }
 import ./people { invited }
 import ./pupils { add_pupil }
-import ./tour
+import ./tour { change_stop }
 
 with scenarios
 
@@ -54,6 +54,22 @@ pub fn proposed() -> Setting {
 
 pub fn agreed() -> Setting {
   scene = proposed()
+  scene.ann.send(scene.approval())
+  scene
+}
+
+// The same, but the tour is just Ashby, for all of March, and Dunmore, from April 12 to 17. So the
+// first letter has to be mailed by March 20.
+pub fn agreed_on_short_tour() -> Setting {
+  scene = set_up()
+  for stop in scene.rosa.send(Server.tour.get()).stops[1..3] {
+    scene.rosa.send(Server.tour.remove_stop(Seen.of(stop.visit)))
+  }
+
+  (ashby, dunmore) = (stop_form("Ashby", "03-01", "03-31"), stop_form("Dunmore", "04-12", "04-17"))
+  change_stop(scene.rosa, scene.stops.ashby, stop => stop = ashby)
+  change_stop(scene.rosa, scene.stops.dunmore, stop => stop = dunmore)
+  scene.rosa.send(scene.proposal(scene.pip))
   scene.ann.send(scene.approval())
   scene
 }

@@ -1,10 +1,18 @@
 import test_tabs { BrowserTab, css }
-import server/scenarios { wait }
+import server/scenarios { TestClient, wait }
 import ./account { joined, signed_in }
 import ./cast { add_tour, day, stop_form }
 import ./main { play }
 
 with scenarios
+
+pub fn change_stop(circus: TestClient, id: Str, change: fn(edit StopForm)) {
+  saved = circus.send(Server.tour.get()).stops.first_where(it => it.visit.id == id)?.details
+    else panic("no such stop")
+  var changed = copy saved
+  change(edit changed)
+  _ = circus.send(Server.tour.update_stop(id, Edit.of(saved, changed)))
+}
 
 fn add_by_form(tab: BrowserTab, town: Str, arrives: Str, leaves: Str) {
   tab.type("Town", town)
