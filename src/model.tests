@@ -9,7 +9,8 @@ import ./envelopes { Envelope }
 import ./letters
 import ./main { play }
 import ./pairings { Approvals, ListedPairing, agreed, pair_of }
-import ./pupils { add_pupil }
+import ./pupils { Profile, add_pupil, change_pupil }
+import ./tour { change_stop }
 
 with scenarios
 
@@ -21,28 +22,57 @@ table Class | teacher: Teacher | places: Int {
   foxes     | :bo              | 1
 }
 
-table Pupil | nickname: Str {
-  pip       | "Pip"
-  dot       | "Dot"
-}
+type Pupil = pip | dot
 
 data Pair { class: Class, pupil: Pupil }
 
 type Action = propose | approve | close | mail | tick | undo
-type Step = act(Teacher, Action, Pair) | rename(Class) | five_days | crash
+
+// A second edit of the same kind puts back what the first changed.
+type Retyping = nickname(Pupil) | age(Pupil) | town
+
+type Step = act(Teacher, Action, Pair) | rename(Class) | retype(Retyping) | five_days | crash
 type Steps = List<Step> where it.size <= 20
+type Retypings = List<Retyping> where it.size <= 4
 
 // ## The model
 
 data Letter { mailed: Int, is_from_town: Bool, is_received: Bool }
-data Pairing { pair: Pair, approved_name: Text, is_accepted: Bool, letters: List<Letter> = [] }
+
+data Pairing {
+  pair: Pair,
+  approved_name: Text,
+  accepted: (Text, Text)? = none,  // a nickname and a town
+  letters: List<Letter> = [],
+}
 
 data Model {
   pairings: List<Pairing>,
   names: List<Text>,
   today: Int,
   lapsed_today: List<Class> = [],
+  pupils: List<Profile> = [
+    Profile { nickname: "Pip", age: 9 },
+    Profile { nickname: "Dot", age: 9 },
+  ],
+  town: Text = "Dunmore",  // Both classes are there.
 }
+
+fn toggled(name: Str) -> Text {
+  if name.strip_suffix(" II") is some(earlier) { Text(earlier) } else { "{name} II" }
+}
+
+fn Model.retype(edit self, what: Retyping) {
+  match what {
+    :nickname(pupil) => @pupils[Int(pupil)].nickname = toggled(@pupils[Int(pupil)].nickname)
+    :age(pupil) => @pupils[Int(pupil)].age = if @pupils[Int(pupil)].age == 9 { 15 } else { 9 }
+    :town => @town = toggled(@town)
+  }
+}
+
+fn Model.on_offer(self, pair: Pair) -> (Text, Text) { (@pupils[Int(pair.pupil)].nickname, @town) }
+
+fn Model.is_accepted(self, pairing: Pairing) -> Bool { pairing.accepted == @on_offer(pairing.pair) }
 
 // Returns whether the class may take this name, and renames it if so.
 fn Model.rename(edit self, class: Class, name: Str) -> Bool {
@@ -59,12 +89,13 @@ fn Model.rename(edit self, class: Class, name: Str) -> Bool {
 // oldest first.
 fn Model.act(edit self, who: Teacher, action: Action, pair: Pair) -> Bool {
   (name, is_in_time) = (copy @names[Int(pair.class)], @today <= day("03-15"))
+  (on_offer, is_of_age) = (@on_offer(pair), @pupils[Int(pair.pupil)].age == 9)
   is_town = who == pair.class.teacher
   if who != :rosa and not is_town { return false }
   at = @pairings.find_where(it => it.pair == pair) else {
     is_full = @pairings.count(it => it.pair.class == pair.class) == pair.class.places
-    if action != :propose or is_town or is_full or not is_in_time { return false }
-    @pairings.push(Pairing { pair, approved_name: name, is_accepted: false })
+    if action != :propose or is_town or is_full or not (is_in_time and is_of_age) { return false }
+    @pairings.push(Pairing { pair, approved_name: name })
     return true
   }
 
@@ -77,8 +108,10 @@ fn Model.act(edit self, who: Teacher, action: Action, pair: Pair) -> Bool {
   edit pairing = @pairings[at]
   match action {
     :approve if not is_town => pairing.approved_name = name
-    :approve if pairing.is_accepted or is_in_time => pairing.is_accepted = true
-    :mail if pairing.is_accepted and pairing.approved_name == name => {
+    :approve if pairing.accepted == on_offer => {}
+    :approve if is_of_age and (is_in_time or pairing.accepted is not none) =>
+      pairing.accepted = on_offer
+    :mail if pairing.accepted == on_offer and pairing.approved_name == name => {
       if pairing.letters.any(it => it.mailed == today and it.is_from_town == is_town) {
         return false
       }
@@ -113,7 +146,11 @@ fn Model.envelope(self, who: Teacher, pair: Pair) -> Envelope {
     "Dunmore"
   }
 
-  Envelope { name: pair.pupil.nickname, care_of: "The Circus", address: "Post Office\n{town}" }
+  Envelope {
+    name: @pupils[Int(pair.pupil)].nickname,
+    care_of: "The Circus",
+    address: "Post Office\n{town}",
+  }
 }
 
 // ## The server
@@ -151,8 +188,8 @@ fn expect_same_lists(cast: Cast, model: Model, who: Teacher) {
   for pairing in theirs {
     shown = listed.first_where(it => cast.is_of(it, pairing.pair)) else panic("it isn't listed")
     is_approved = pairing.approved_name == model.names[Int(pairing.pair.class)]
-    expect shown.approvals == Approvals { circus: is_approved, town: pairing.is_accepted }
-    expect (shown.directions is not none) == (is_approved and pairing.is_accepted)
+    expect (shown.directions is not none) == (is_approved and model.is_accepted(pairing))
+    expect shown.approvals == Approvals { circus: is_approved, town: model.is_accepted(pairing) }
     expect pairing.letters == shown.letters.map(it => {
       Letter { mailed: it.mailed, is_from_town: it.sender is :town, is_received: it.is_received }
     })
@@ -161,8 +198,9 @@ fn expect_same_lists(cast: Cast, model: Model, who: Teacher) {
 
 fn follow(steps: [Step]) {
   (scene, bo) = (agreed(), joined("bo"))
+  dunmore = copy scene.stops.dunmore
   cast = Cast {
-    class_ids: [scene.owls, offer_class(bo, scene.stops.dunmore, class_form("Foxes", places: 1))],
+    class_ids: [scene.owls, offer_class(bo, dunmore, class_form("Foxes", places: 1))],
     pupil_ids: [scene.pip, add_pupil(scene.rosa, "Dot", 9)],
     teachers: [scene.rosa, scene.ann, bo],
   }
@@ -170,7 +208,7 @@ fn follow(steps: [Step]) {
   first = Pairing {
     pair: Pair { class: :owls, pupil: :pip },
     approved_name: "Owls",
-    is_accepted: true,
+    accepted: ("Pip", "Dunmore"),
   }
 
   var model = Model { pairings: [first], names: ["Owls", "Foxes"], today: day("03-01") }
@@ -183,13 +221,22 @@ fn follow(steps: [Step]) {
         expect if model.act(who, action, pair) { status == 200 } else { 400 <= status < 500 }
       }
       :rename(class) => {
-        was = copy model.names[Int(class)]
-        name = if was.strip_suffix(" II") is some(earlier) { Text(earlier) } else { "{was} II" }
+        name = toggled(model.names[Int(class)])
         (teacher, id) = (cast.teachers[Int(class.teacher)], cast.class_ids[Int(class)])
         if model.rename(class, name) {
           change_class(teacher, id, form => form.name = name)
         } else {
           expect change_class(teacher, id, form => form.name = name) fails e and e.kind is :invalid
+        }
+      }
+      :retype(what) => {
+        model.retype(what)
+        match what {
+          :nickname(pupil) | :age(pupil) => {
+            (id, typed) = (cast.pupil_ids[Int(pupil)], model.pupils[Int(pupil)])
+            change_pupil(cast.teachers[0], id, profile => profile = copy typed)
+          }
+          :town => change_stop(cast.teachers[0], dunmore, stop => stop.town = model.town)
         }
       }
       :five_days => if model.today < day("03-26") {
@@ -236,4 +283,19 @@ test "the server agrees with the model as each teacher tries each action" {
 test "the server agrees with the model as a class is renamed past its daily limit" {
   renames = List.filled(12, Step.rename(:owls))
   play(() => follow(renames + [Step.five_days] + renames))
+}
+
+test "the server agrees with the model as an accepted pairing is retyped" (edits: Retypings) {
+  set_time_limit(2m)
+  var steps = List.filled(each(0, 3), Step.five_days)  // That's before the deadline, or after it.
+  for what in edits {
+    steps.push(:retype(what))
+    for action in [Action.mail, :approve, :mail] {
+      for who in Teacher.all {
+        steps.push(:act(who, action, Pair { class: :owls, pupil: :pip }))
+      }
+    }
+  }
+
+  play(() => follow(steps))
 }
