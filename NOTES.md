@@ -11,9 +11,11 @@ Who may see and do what:
 
 Pairings:
 - Nobody is a pen pal until both teachers have approved, and those are two different people.
-- A pairing is only suggested, proposed or accepted while the pupil's age is in the class's range, and there's still time for a letter and a reply before the circus arrives.
+- Only a class's own teacher can accept for it, the first time or again.
+- A pairing is only suggested, proposed or first accepted while the pupil's age is in the class's range, and there's still time for a letter and a reply before the circus arrives. Accepting again needs only the age.
 - A class never has more pen pals and proposals than it has places, and never has the same pupil twice.
 - If any line of a pupil's envelope changes (the class's name, or the school's name or address), no letter is directed there until the circus teacher has approved again, or it's changed back.
+- An acceptance is of one nickname and one town. If the pupil's nickname or the town of the class's stop changes at all, no letter is directed or recorded until the town teacher has accepted again, or it's changed back.
 - A class's stop is on the tour, a pairing's class and pupil are on their lists, and a letter's pairing is open.
 - Either teacher can close a pairing. To start it again, both have to approve again. Until then it has a closure, which says which side closed it.
 
@@ -34,8 +36,9 @@ Letters:
 - The circus may approve a changed envelope after the deadline, with the warning, even if the pairing is then agreed for the first time.
 - Only pupils with no pen pal ahead are suggested. Every class gets a first one before any gets a second, and nearer deadlines go first. The circus teacher can propose any other pupil who fits.
 - A pair that was closed isn't suggested again. Closures are listed for 30 days, even if the class or the pupil has been removed, and closing deletes the pairing's list of letters.
-- Changing the tour, a holiday or a pupil doesn't undo an agreed pairing. Its deadlines follow the change, and both teachers are warned of a missed deadline, an age that no longer fits, or a letter that may miss the circus.
-- A first letter that's due too late for the class to have its days to reply gets a warning too, until it's ticked off. The warnings go on while a changed envelope waits for approval, and end once both sides have written.
+- While an approval or an acceptance has lapsed, both teachers see what it was of, beside what's there now. The pairing keeps its place, its letters and its warnings, and the pupil isn't suggested elsewhere. Its letters are listed under the present names, and can still be ticked off.
+- Changing a stop's dates or mailing address, a holiday or an age doesn't undo an agreed pairing. Its deadlines follow the change, and both teachers are warned of a missed deadline, an age that no longer fits, or a letter that may miss the circus.
+- A first letter that's due too late for the class to have its days to reply gets a warning too, until it's ticked off. The warnings end once both sides have written.
 - Letters can go on after the visit, for as long as the tour has stops that take mail.
 - Each side can mark one letter a day as mailed.
 - Removing a pupil or a class closes its pairings. Disabling a town teacher removes their classes. A stop can't be removed while classes are offered there.

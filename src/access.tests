@@ -45,7 +45,7 @@ test "a town teacher can't tell anything about a pupil who isn't proposed to the
 
     // Ann has declined Dot, so she still has a closure for that pair.
     scene.rosa.send(scene.proposal(id))
-    unanswered = Seen.of(Approvals { circus: true, town: false })
+    unanswered = Seen.of(Approvals { circus: true, town: :awaited })
     scene.ann.send(Server.pairings.close(scene.owls, id, unanswered, ""))
     _ = worlds.secretly_either(
       owner: scene.rosa,

@@ -2,7 +2,7 @@
 import ../share/days { Day }
 import ./access { Party }
 import ./route { Stop }
-import ./state { State }
+import ./state { Nickname, State }
 
 pub data Envelope { name: Text, care_of: Text, address: Text }
 
@@ -18,9 +18,10 @@ pub type ToCircus = send(ToStop) | wait(Wait) | nowhere
 pub data Directions { to_circus: ToCircus, to_school: Envelope, due: Day }
 
 // This is the only way for a town teacher to see a stop's address.
-pub fn directions(db: State, party: Party, nickname: Str, today: Day) -> Directions? {
+pub fn directions(db: State, party: Party, nickname: Nickname, today: Day) -> Directions? {
   // Both teachers are given directions once both have approved, and not before.
-  claim (result is not none) == party.pairing.is_agreed(party.class)
+  claim (result is not none)
+    == party.pairing.is_agreed(party.class, db.terms_for(party.class, nickname))
 
   // A pupil's envelope has no line but those that the circus teacher approved.
   claim if result is some(found) {
@@ -43,7 +44,7 @@ pub fn directions(db: State, party: Party, nickname: Str, today: Day) -> Directi
     }
   }
 
-  if not party.pairing.is_agreed(party.class) { return none }
+  if not party.pairing.is_agreed(party.class, db.terms_for(party.class, nickname)) { return none }
   (class, due) = (party.class, today + db.post.mailing_days)
   to_school = Envelope {
     name: class.name,

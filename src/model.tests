@@ -169,7 +169,7 @@ fn Cast.is_of(self, listed: ListedPairing, pair: Pair) -> Bool {
 fn Cast.call(self, action: Action, pair: Pair, envelope: Envelope) -> ExportCall<()> {
   (class_id, pupil_id) = (@class_ids[Int(pair.class)], @pupil_ids[Int(pair.pupil)])
   saved = @listed(:rosa).first_where(it => @is_of(it, pair))
-  approvals = saved?.approvals else Approvals { circus: true, town: true }
+  approvals = saved?.approvals else Approvals { circus: true, town: :given }
   letter_id = saved?.letters.first()?.id else ""
   match action {
     :propose => Server.pairings.propose(pair_of(@teachers[0], class_id, pupil_id))
@@ -189,7 +189,10 @@ fn expect_same_lists(cast: Cast, model: Model, who: Teacher) {
     shown = listed.first_where(it => cast.is_of(it, pairing.pair)) else panic("it isn't listed")
     is_approved = pairing.approved_name == model.names[Int(pairing.pair.class)]
     expect (shown.directions is not none) == (is_approved and model.is_accepted(pairing))
-    expect shown.approvals == Approvals { circus: is_approved, town: model.is_accepted(pairing) }
+    expect shown.approvals.circus == is_approved
+    expect (shown.approvals.town is :given) == model.is_accepted(pairing)
+    expect (shown.approvals.town is :awaited) == (pairing.accepted is none)
+    expect shown.accepted.map(terms => (Text(terms.nickname), Text(terms.town))) == pairing.accepted
     expect pairing.letters == shown.letters.map(it => {
       Letter { mailed: it.mailed, is_from_town: it.sender is :town, is_received: it.is_received }
     })

@@ -1,6 +1,7 @@
 // A pairing of a pupil with a class, from its proposal until either teacher closes it.
 import calls { Seen }
 import server/backend { Now, Staff, Tx, User }
+import server/private_rows
 import ../share/days { Day }
 import ./access { Party }
 import ./classes { ListedClass, Offer }
@@ -10,12 +11,15 @@ import ./letters { ListedLetter }
 import ./notices
 import ./pupils { ListedPupil, Profile }
 import ./route { Route }
-import ./state { Addressee, Class, Note, Obstacle, Pairing, Side, State }
+import ./state { Addressee, Class, Note, Obstacle, Pairing, Side, State, Terms }
 
 // What a teacher is looking at when they approve. If any of it has changed, they're asked again.
 pub data Pair { pupil: ListedPupil, offer: Offer }
 
-pub data Approvals { circus: Bool, town: Bool }
+// A pairing whose acceptance has lapsed is still under way, and may have letters.
+pub type Acceptance = awaited | given | lapsed
+
+pub data Approvals { circus: Bool, town: Acceptance }
 
 pub data ListedPairing {
   key id: Text,
@@ -26,37 +30,45 @@ pub data ListedPairing {
   obstacle: Text?,        // why a proposal can no longer be accepted
   earlier_name: Text?,    // the class's name that the circus approved, if it has changed since
   earlier_school: Text?,  // the same for its school
+  accepted: Terms?,       // what the town teacher last accepted, if that was saved
   directions: Directions?,
   letters: List<ListedLetter>,
 }
 
 pub fn ListedPairing.new(db: State, user: User, party: Party, today: Day) -> ListedPairing {
   // Letters are never stopped unless one of the teachers is shown that their approval is missing.
-  claim (result.directions is not none) == (result.approvals.circus and result.approvals.town)
-  claim result.approvals.town == party.pairing.is_accepted
+  claim (result.directions is not none)
+    == (result.approvals.circus and result.approvals.town is :given)
+  claim (result.approvals.town is not :awaited) == party.pairing.is_accepted
 
   (class, pairing, pupil) = (party.class, party.pairing, pupil_of(db, user, party))
-  approvals = approvals_of(party)
   Addressee { class_name, school } = pairing.approved(class)
-  obstacle = if approvals.town { none } else { db.obstacle(class, pupil.pupil.age, today) }
+  obstacle = if pairing.is_accepted { none } else { db.obstacle(class, pupil.pupil.age, today) }
   ListedPairing {
     id: "{party.class_id}/{party.pupil_id}",
     pupil,
     class: ListedClass(db, user.id, party.class_id, class),
     side: party.side,
-    approvals,
+    approvals: approvals_of(db, party, pupil),
     obstacle: obstacle.map(found => Text(explain(found))),
     earlier_name: if class_name == class.name { none } else { class_name },
     earlier_school: if school == class.school { none } else { "{school.name}, {school.address}" },
+    accepted: pairing.accepted,
     directions: envelopes.directions(db, party, pupil.pupil.nickname, today),
     letters: letters.listed(db, party),
   }
 }
 
-fn approvals_of(party: Party) -> Approvals {
+fn approvals_of(db: State, party: Party, pupil: ListedPupil) -> Approvals {
   Approvals {
     circus: party.pairing.has_circus_approval(party.class),
-    town: party.pairing.is_accepted,
+    town: if party.pairing.has_acceptance(db.terms_for(party.class, pupil.pupil.nickname)) {
+      :given
+    } else if party.pairing.is_accepted {
+      :lapsed
+    } else {
+      :awaited
+    },
   }
 }
 
@@ -70,21 +82,26 @@ table explain(obstacle: Obstacle) -> Str {
 }
 
 // The reader has a part in the pairing. It only has envelopes if its saved row is agreed. The
-// pupil's has the lines that were approved, and the class's is for the stop that takes a letter
-// mailed today.
+// pupil's has the lines that were approved, and the class's is for the nickname that was accepted,
+// at the stop that takes a letter mailed today.
 spec fn is_fit_to_show(db: State, user: User, now: Moment, listed: ListedPairing) -> Bool {
   class_id = listed.class.offer.id
   class = db.classes.row(class_id) else return false
   pairing = db.pairings.row((class_id, listed.pupil.id)) else return false
+  stored = db.pupils.row(listed.pupil.id) else return false
+  pupil = stored.read(private_rows.read_as(state.circus)) else return false
+  stop = db.route.find(class.stop_id) else return false
+  terms = Terms { nickname: pupil.nickname, town: stop.town }
   Addressee { class_name, school } = pairing.approved(class)
   access.may_see_class(db, user, class_id)
-    and (listed.directions is not none) == pairing.is_agreed(class)
+    and (listed.directions is not none) == pairing.is_agreed(class, terms)
     and (if listed.directions?.to_school is some(to) {
       to.name == class_name and to.care_of == school.name and to.address == school.address
     })
     and if listed.directions?.to_circus is some(:send(to)) {
-      db.route.stop_for_letter(db.post.today(now) + db.post.mailing_days)?.address
-        == to.envelope.address
+      pairing.accepted?.nickname == to.envelope.name
+        and db.route.stop_for_letter(db.post.today(now) + db.post.mailing_days)?.address
+          == to.envelope.address
     }
 }
 
@@ -148,7 +165,8 @@ export mutation propose(staff: Staff, edit db: State, edit tx: Tx, seen: Seen<Pa
   notices.tell(edit tx, class.teacher_id, :proposed, class)
 }
 
-// The town teacher accepts a proposal, or the circus teacher approves an envelope that has changed.
+// The town teacher accepts a proposal, or a nickname or a town that has changed. Or the circus
+// teacher approves an envelope that has.
 export mutation approve(user: User, edit db: State, edit tx: Tx, seen: Seen<Pair>) {
   party = access.party(db, user, seen.value.offer.id, seen.value.pupil.id)
   pupil = pupil_of(db, user, party)
@@ -160,9 +178,18 @@ export mutation approve(user: User, edit db: State, edit tx: Tx, seen: Seen<Pair
     pairing.approved_name = party.class.name
     pairing.approved_school = party.class.school
   } else {
-    if pairing.is_accepted { return }
-    check_fit(db, party.class, pupil.pupil.age, db.post.today(tx.now))
+    terms = db.terms_for(party.class, pupil.pupil.nickname)
+    if pairing.has_acceptance(terms) { return }
+
+    // Only the first is held to the deadline, so that a corrected spelling can't end a friendship.
+    if not pairing.is_accepted {
+      check_fit(db, party.class, pupil.pupil.age, db.post.today(tx.now))
+    } else if not party.class.takes_age(pupil.pupil.age) {
+      fail calls.invalid(explain(:age))
+    }
+
     pairing.is_accepted = true
+    pairing.accepted = terms
   }
 
   db.pairings.put((party.class_id, party.pupil_id), pairing)
@@ -185,6 +212,6 @@ export mutation close(
   note: Note,
 ) {
   party = access.party(db, user, class_id, pupil_id)
-  seen.check_unchanged(approvals_of(party))
+  seen.check_unchanged(approvals_of(db, party, pupil_of(db, user, party)))
   closing.close_pairing(edit db, edit tx, class_id, pupil_id, note)
 }

@@ -84,9 +84,9 @@ test "each teacher can only approve for their own side" {
     scene.rosa.send(scene.approval())
     expect joined("bo").send(scene.approval()) fails e and e.kind is :not_found
     expect scene.ann.send(scene.proposal(scene.pip)) fails e and e.kind is :forbidden
-    expect approvals(scene.ann) == [Approvals { circus: true, town: false }]
+    expect approvals(scene.ann) == [Approvals { circus: true, town: :awaited }]
     scene.ann.send(scene.approval())
-    expect approvals(scene.rosa) == [Approvals { circus: true, town: true }]
+    expect approvals(scene.rosa) == [Approvals { circus: true, town: :given }]
   })
 }
 
@@ -154,7 +154,7 @@ test "the circus can't approve a line of the envelope that it hasn't been shown"
     stale_approval = scene.approval()
     rewrite(scene.ann, scene.owls, each(:class_name, :school, :address))
     expect scene.rosa.send(stale_approval) fails e and e.code == "changed_elsewhere"
-    expect approvals(scene.rosa) == [Approvals { circus: false, town: true }]
+    expect approvals(scene.rosa) == [Approvals { circus: false, town: :given }]
   })
 }
 
@@ -173,9 +173,9 @@ test "a new line on the envelope needs the circus's approval again, and other ed
     expect approvals(scene.rosa)[0].circus
     rewrite(scene.ann, scene.owls, each(:class_name, :school, :address))
     scene.ann.send(scene.approval())
-    expect approvals(scene.rosa) == [Approvals { circus: false, town: true }]
+    expect approvals(scene.rosa) == [Approvals { circus: false, town: :given }]
     scene.rosa.send(scene.approval())
-    expect approvals(scene.rosa) == [Approvals { circus: true, town: true }]
+    expect approvals(scene.rosa) == [Approvals { circus: true, town: :given }]
   })
 }
 
@@ -240,7 +240,7 @@ test "a pair that's proposed again needs the town teacher's approval again" {
     scene = agreed()
     scene.ann.send(scene.closing())
     scene.rosa.send(scene.proposal(scene.pip))
-    expect approvals(scene.ann) == [Approvals { circus: true, town: false }]
+    expect approvals(scene.ann) == [Approvals { circus: true, town: :awaited }]
     expect scene.ann.send(Server.closing.recent()).is_empty()
   })
 }
@@ -254,6 +254,6 @@ test "a proposal that's sent again after a crash is saved once" {
     kill()
     start([])
     same_call.send(proposal)
-    expect approvals(scene.ann) == [Approvals { circus: true, town: false }]
+    expect approvals(scene.ann) == [Approvals { circus: true, town: :awaited }]
   })
 }

@@ -79,12 +79,17 @@ pub fn Class.side_of(self, user_id: Str) -> Side {
 // A class's id and a pupil's.
 pub type PairKey = (Text, Text)
 
-// The circus's approval is of a particular envelope, so it lapses if any line of that changes.
+// What a town teacher accepts: whom the class writes to, and where they'll meet.
+pub data Terms { nickname: Nickname, town: Town }
+
+// The circus's approval is of a particular envelope, and the town teacher's acceptance is of
+// particular terms. Each lapses while what it was given for is different.
 pub data Pairing {
   proposer_id: Text,
   approved_school: School,
   approved_name: ClassName? = none,  // the class's
-  is_accepted: Bool = false,         // by the town teacher
+  is_accepted: Bool = false,         // by the town teacher, even if that has lapsed since
+  accepted: Terms? = none,           // Earlier releases didn't record what was accepted.
 }
 
 pub Pairing is Bytes { removed = ["proposer_email"] }
@@ -99,15 +104,19 @@ pub fn Pairing.has_circus_approval(self, class: Class) -> Bool {
   @approved(class) == class.addressee()
 }
 
-pub fn Pairing.is_agreed(self, class: Class) -> Bool {
+pub fn Pairing.has_acceptance(self, terms: Terms) -> Bool { @is_accepted and @accepted == terms }
+
+pub fn Pairing.is_agreed(self, class: Class, terms: Terms) -> Bool {
   // The rules and the mutations both call this, so only this claim would notice a mistake in it.
   claim result
     == (@is_accepted
+      and @accepted?.nickname == terms.nickname
+      and @accepted?.town == terms.town
       and class.name == (@approved_name else class.renamed_from else class.name)
       and class.school.name == @approved_school.name
       and class.school.address == @approved_school.address)
 
-  @is_accepted and @has_circus_approval(class)
+  @has_acceptance(terms) and @has_circus_approval(class)
 }
 
 // The id of the teacher on the other side from `side`.

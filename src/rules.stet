@@ -10,6 +10,17 @@ fn acting_side(db: State, class_id: Str, user_id: Str, is_circus: Bool) -> Side?
   if is_circus { :circus } else { none }
 }
 
+fn pupil_in(db: State, pupil_id: Str, reader: Reader) -> Pupil? {
+  stored = try db.pupils.get(pupil_id)
+  stored.read(reader)
+}
+
+// This doesn't call `State.terms_for`, for the same reason.
+fn present_terms(db: State, class: Class, pupil_id: Str, reader: Reader) -> Terms? {
+  (pupil, stop) = (try pupil_in(db, pupil_id, reader), try db.route.find(class.stop_id))
+  Terms { nickname: pupil.nickname, town: stop.town }
+}
+
 // ## Classes
 
 fn only_own_classes(before: State, after: State, user_id: Str, is_circus: Bool) -> Bool {
@@ -58,10 +69,26 @@ fn circus_approves(before: State, after: State, user_id: Str, is_circus: Bool) -
   })
 }
 
-fn town_accepts(before: State, after: State, user_id: Str) -> Bool {
-  after.pairings.all_changes(before.pairings, ((class_id, _), was, now) => {
-    is_accepting = now?.is_accepted == true and was?.is_accepted != true
-    not is_accepting or after.classes.get(class_id)?.teacher_id == user_id
+fn town_accepts(before: State, after: State, user_id: Str, reader: Reader) -> Bool {
+  after.pairings.all_changes(before.pairings, ((class_id, pupil_id), was, now) => {
+    pairing = now else return true
+    is_first = pairing.is_accepted and was?.is_accepted != true
+    if not is_first and pairing.accepted == was?.accepted { return true }
+    class = after.classes.get(class_id) else return false
+    terms = present_terms(after, class, pupil_id, reader) else return false
+    class.teacher_id == user_id and pairing.accepted == terms
+  })
+}
+
+fn matches_are_good(before: State, after: State, today: Day, reader: Reader) -> Bool {
+  after.pairings.all_changes(before.pairings, ((class_id, pupil_id), was, now) => {
+    pairing = now else return true
+    is_first = was?.is_accepted != pairing.is_accepted  // It's proposed, or first accepted.
+    if not is_first and pairing.accepted == was?.accepted { return true }
+    class = after.classes.get(class_id) else return false
+    pupil = pupil_in(after, pupil_id, reader) else return false
+    if is_first { return before.obstacle(class, pupil.age, today) is none }
+    class.youngest <= pupil.age <= class.oldest
   })
 }
 
@@ -127,11 +154,12 @@ fn closures_are_true(before: State, after: State, user_id: Str, is_circus: Bool)
 
 // ## Letters
 
-fn letters_follow_agreement(before: State, after: State) -> Bool {
+fn letters_follow_agreement(before: State, after: State, reader: Reader) -> Bool {
   after.letters.all_changes(before.letters, ((class_id, pupil_id, _), was, now) => {
     if was is not none or now is none { return true }
     class = after.classes.get(class_id) else return false
-    after.pairings.get((class_id, pupil_id)) is some(pairing) and pairing.is_agreed(class)
+    terms = present_terms(after, class, pupil_id, reader) else return false
+    after.pairings.get((class_id, pupil_id)) is some(pairing) and pairing.is_agreed(class, terms)
   })
 }
 

@@ -58,7 +58,7 @@ pub fn busy_season() -> Season {
 
   hannah.send(Server.pairings.approve(pair_of(rosa, owls, ids[0])))
   omar.send(Server.pairings.approve(pair_of(rosa, gulls, ids[2])))
-  unanswered = Seen.of(Approvals { circus: true, town: false })
+  unanswered = Seen.of(Approvals { circus: true, town: :awaited })
   hannah.send(Server.pairings.close(owls, ids[3], unanswered, "Two is plenty for us this term."))
   mail_a_letter(rosa, owls, ids[0])
   mail_a_letter(omar, gulls, ids[2])

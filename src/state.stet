@@ -6,13 +6,13 @@ part valid
 
 import bytes { Bytes }
 import server/members
-import server/private_rows { Private }
+import server/private_rows { Private, Reader }
 import server/saved_state
 import server/store
 import ../share/days { Day }
 import ./post { Post }
 import ./roles { Role }
-import ./route { Route, Stop }
+import ./route { Route, Stop, Town }
 import ./timing { Deadlines, Holiday }
 
 pub type State {
@@ -30,6 +30,11 @@ pub State is store.Tables
 
 pub fn State.stop_of(self, class: Class) -> Stop {
   @route.find(class.stop_id) else panic("a class's stop is on the tour")
+}
+
+// What the class's teacher would be accepting now.
+pub fn State.terms_for(self, class: Class, nickname: Nickname) -> Terms {
+  Terms { nickname, town: @stop_of(class).town }
 }
 
 pub fn State.deadlines_for(self, class: Class) -> Deadlines? {
@@ -80,8 +85,11 @@ pub State is saved_state.Stored {
 
   // This runs after every change. If a rule is broken, nothing is saved.
   fn rules(before: State, after: State, edit tx: saved_state.Tx) {
-    State { names, pupils, classes, pairings, closures: _, letters: _, route, post } = after
+    State { names, pupils, classes: _, pairings: _, closures: _, letters: _, route, post } = after
     (is_circus, today) = (tx.role >= Role.circus_teacher.rank(), post.today(tx.now))
+
+    // The rules' tests are given this, since no function that others could call may make one.
+    reader = private_rows.read_as(circus)
 
     only_own_name = names.all_changes(before.names, (member_id, _, _) => member_id == tx.user_id)
     tx.guard_rule("only the circus can set someone else's name", only_own_name or is_circus)
@@ -115,8 +123,8 @@ pub State is saved_state.Stored {
     proved require kept_approval
 
     kept_acceptance = tx.keeps_rule(
-      "only a class's teacher accepts for it",
-      town_accepts(before, after, tx.user_id),
+      "only a class's teacher accepts for it, and only the present nickname and town",
+      town_accepts(before, after, tx.user_id, reader),
     )
     proved require kept_acceptance
 
@@ -146,7 +154,7 @@ pub State is saved_state.Stored {
 
     kept_agreement = tx.keeps_rule(
       "no letter is mailed until both teachers approve",
-      letters_follow_agreement(before, after),
+      letters_follow_agreement(before, after, reader),
     )
     proved require kept_agreement
 
@@ -174,17 +182,10 @@ pub State is saved_state.Stored {
     )
     proved require kept_direction
 
-    // This one is written out here, since no function that others could call may read a pupil.
-    is_good_match = pairings.all_changes(before.pairings, ((class_id, pupil_id), was, now) => {
-      if now is none or was?.is_accepted == now?.is_accepted { return true }
-      class = classes.get(class_id) else return false
-      stored = pupils.get(pupil_id) else return false
-      pupil = stored.read(private_rows.read_as(circus)) else return false
-      before.obstacle(class, pupil.age, today) is none
-    })
-
-    kept_good_match =
-      tx.keeps_rule("a pairing needs the right age, and time to write", is_good_match)
+    kept_good_match = tx.keeps_rule(
+      "a pairing needs the right age, and at first it needs time to write",
+      matches_are_good(before, after, today, reader),
+    )
     proved require kept_good_match
 
     // Only the tests that break a rule on purpose skip this.

@@ -91,9 +91,18 @@ test "a class's stop is on the tour" {
 // The Owls' first letter has to be mailed by day 17, for a reply that they write on days 21, 22
 // and 25.
 
+const pip_for_bray = Terms { nickname: "Pip", town: "Bray" }
+
 fn pairing(is_accepted: Bool = false) -> Pairing {
   school = class_of("ann").school
-  Pairing { proposer_id: "rosa", approved_school: school, approved_name: "Owls", is_accepted }
+  accepted = if is_accepted { pip_for_bray } else { none }
+  Pairing {
+    proposer_id: "rosa",
+    approved_school: school,
+    approved_name: "Owls",
+    is_accepted,
+    accepted,
+  }
 }
 
 fn with_proposal() -> State {
@@ -158,11 +167,11 @@ test "only a circus teacher approves for the circus" {
 
 test "a pairing from the first release stays agreed until its class is renamed" {
   (owls, unnamed) = (class_of("ann"), Pairing { ..pairing(true), approved_name: none })
-  expect unnamed.is_agreed(owls)
-  expect not unnamed.is_agreed(Class { ..owls, name: "Jim", renamed_from: "Owls" })
+  expect unnamed.is_agreed(owls, pip_for_bray)
+  expect not unnamed.is_agreed(Class { ..owls, name: "Jim", renamed_from: "Owls" }, pip_for_bray)
 
   // No new pairing is like that.
-  proposal = Pairing { ..unnamed, is_accepted: false }
+  proposal = Pairing { ..pairing(), approved_name: none }
   expect not is_allowed("rosa", current => current.pairings.put(("owls", "pip"), proposal))
 }
 
@@ -170,6 +179,33 @@ test "only a class's teacher accepts for it" {
   expect is_allowed_from(with_proposal(), "ann", 0, accept)
   expect not is_allowed_from(with_proposal(), each("rosa", "bo"), 0, accept)
   expect not is_allowed(each("rosa", "ann"), accept)
+}
+
+// Ann has accepted another nickname or another town, or there's no record of which.
+fn with_lapse() -> State {
+  accepted = each(
+    some(Terms { ..pip_for_bray, nickname: "Juno" }),
+    some(Terms { ..pip_for_bray, town: "Zennor" }),
+    none,
+  )
+  var sample = sample_state()
+  sample.pairings.insert(("owls", "pip"), Pairing { ..pairing(true), accepted })
+  sample
+}
+
+test "only a class's teacher accepts again, which needs the right age but no time" {
+  var sample = with_lapse()
+  expect is_allowed_from(sample, "ann", each(0, 18), accept)
+  expect not is_allowed_from(sample, each("rosa", "bo"), 0, accept)
+  sample.pupils.put("pip", aged(each(7, 11)))
+  expect not is_allowed_from(sample, "ann", 0, accept)
+}
+
+test "a teacher can only accept the present nickname and town" {
+  lapse = with_lapse()
+  expect not is_allowed_from(each(with_proposal(), with_agreement()), "ann", 0, current => {
+    current.pairings.put(("owls", "pip"), lapse.pairings.all().values()[0])
+  })
 }
 
 test "only its teachers change or close a pairing" {
@@ -263,6 +299,7 @@ fn may_mail(before: State, due: Day, stop_id: Str) -> Bool {
 test "no letter is mailed until both teachers approve" {
   var sample = with_proposal()
   expect not may_mail(sample_state(), 4, "Ash") and not may_mail(sample, 4, "Ash")
+  expect not may_mail(with_lapse(), 4, "Ash")
   accept(edit sample)
   expect may_mail(sample, 4, "Ash")
   rewrite_a_line(edit sample)

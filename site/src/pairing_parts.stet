@@ -16,10 +16,8 @@ pub table Stage    | heading: Str {
 }
 
 pub fn stage_of(pairing: ListedPairing, today: Day) -> Stage {
-  (mine, theirs) = match pairing.side {
-    :circus => (pairing.approvals.circus, pairing.approvals.town)
-    :town => (pairing.approvals.town, pairing.approvals.circus)
-  }
+  (circus, town) = (pairing.approvals.circus, pairing.approvals.town is :given)
+  (mine, theirs) = if pairing.side is :circus { (circus, town) } else { (town, circus) }
 
   if pairing.obstacle is not none { return :blocked }
   if not mine { return :yours_to_answer }
@@ -52,7 +50,7 @@ pub view Holdup(pairing: ListedPairing, today: Day) {
       }
       "Letters wait until the circus teacher approves that."
     </p>
-  } else if not pairing.approvals.town and pairing.class.deadlines is some(by) {
+  } else if pairing.approvals.town is :awaited and pairing.class.deadlines is some(by) {
     who = if pairing.side is :town {
       "Please answer"
     } else {
@@ -62,6 +60,16 @@ pub view Holdup(pairing: ListedPairing, today: Day) {
       "{who} by {day_label(by.mail_letter)} ({from_today(by.mail_letter, today)}), the last day for mailing the first letter."
     </p>
   }
+  if pairing.approvals.town is :lapsed {
+    <p class="holdup alert warning">
+      if pairing.accepted is some(terms) {
+        "The town teacher accepted “{terms.nickname}” for “{terms.town}”, and it's now “{pairing.pupil.pupil.nickname}” for “{pairing.class.offer.visit.town}”. "
+      } else {
+        "The nickname and the town need confirming after an upgrade. "
+      }
+      "Letters wait until the town teacher accepts again."
+    </p>
+  }
 }
 
 // A birthday or an edit doesn't undo an agreed pairing, but both teachers should know.
@@ -69,7 +77,8 @@ pub view AgeWarning(pairing: ListedPairing) {
   live pupil = pairing.pupil.pupil
   live details = pairing.class.offer.details
 
-  if pairing.approvals.town and not (@details.youngest <= @pupil.age <= @details.oldest) {
+  if pairing.approvals.town is not :awaited
+      and not (@details.youngest <= @pupil.age <= @details.oldest) {
     <p class="alert warning">
       "{@pupil.nickname} is {@pupil.age}, which is now outside the class's ages."
     </p>
@@ -94,7 +103,7 @@ pub view ApproveButton(pairing: ListedPairing) {
 }
 
 fn closing_verb(pairing: ListedPairing) -> Str {
-  if pairing.approvals.town {
+  if pairing.approvals.town is not :awaited {
     "End"
   } else if pairing.side is :town {
     "Decline"
@@ -105,7 +114,11 @@ fn closing_verb(pairing: ListedPairing) -> Str {
 
 pub view CloseButton(pairing: ListedPairing, on.start) {
   <button aria-label="{closing_verb(pairing)} {title_of(pairing)}" on.click={on.start()}>
-    if pairing.approvals.town { "End this pairing" } else { {closing_verb(pairing)} }
+    if pairing.approvals.town is not :awaited {
+      "End this pairing"
+    } else {
+      {closing_verb(pairing)}
+    }
   </button>
 }
 
@@ -122,7 +135,7 @@ pub view CloseDialog(pairing: ListedPairing, on.cancel, on.closed) {
       }
     >
       <h2>"{closing_verb(pairing)} {title_of(pairing)}?"</h2>
-      if pairing.approvals.town {
+      if pairing.approvals.town is not :awaited {
         <p>"Its addresses and its list of letters will be gone, for both of you."</p>
       }
       <div>

@@ -104,13 +104,13 @@ fn first_letter_due(letters: [ListedLetter]) -> Day? {
 }
 
 // Says what's next in the first exchange of an accepted pairing, going by the letters that are
-// listed. The deadlines don't wait while a new address does.
+// listed. The deadlines don't wait while a new address, nickname or town does.
 pub view NextStep(pairing: ListedPairing, today: Day) {
   live has_letter = pairing.letters.any(letter => letter.sender is :circus)
   live awaited = first_letter_due(pairing.letters)
   live has_reply = pairing.letters.any(letter => letter.sender is :town)
 
-  if not pairing.approvals.town or today >= pairing.class.offer.visit.arrives { return }
+  if pairing.approvals.town is :awaited or today >= pairing.class.offer.visit.arrives { return }
   if @has_letter and @has_reply {
     <p class="next-step success">"Both sides have written."</p>
   } else if pairing.class.deadlines is some(by) {
