@@ -1,7 +1,7 @@
 // A town teacher's acceptance is of one nickname and one town.
 import tasks
 import test_tabs { css }
-import server/scenarios { TestClient, wait }
+import server/scenarios { Checkpoint, TestClient, checkpoint, wait }
 import ./account { joined }
 import ./cast { date, stop_form }
 import ./classes { change_class, class_form, offer_class }
@@ -17,6 +17,28 @@ with scenarios, test_tabs
 fn pen_pals(teacher: TestClient) -> List<Text> {
   listed = teacher.send(Server.pairings.list()).listed
   listed.filter(it => it.directions is not none).map(it => Text(it.pupil.pupil.nickname))
+}
+
+// Waits for the emails that are on their way, so that they aren't counted.
+fn after_all_mail() -> Checkpoint {
+  wait(10s)
+  checkpoint()
+}
+
+// Whoever has had an email, once for each, and the class that it's about. None names a pupil.
+fn mailed(since: Checkpoint) -> List<Text> {
+  wait(10s)
+  for mail in since.outgoing_calls("MAIL") {
+    words = "{mail.header("subject")}\n{mail.body}"
+    expect not ["Pip", "Juno", "Zed", "Mo"].any(nickname => words.contains(nickname))
+  }
+
+  names: List<Text> = ["admin", "ann", "bo"]
+  names.flat_map(name => {
+    since.outgoing_calls("MAIL {name}@example.com")
+      .map(mail => "{name}: {mail.body.lines()[0]}")
+      .sorted()
+  })
 }
 
 fn retype_pip(scene: Setting, nickname: Str, age: Int = 9) {
@@ -44,7 +66,9 @@ test "after a new nickname, both see the old one, and the letters wait until it'
   play(() => {
     scene = agreed_on_short_tour()
     mail_a_letter(scene.ann, scene.owls, scene.pip)
+    since = after_all_mail()
     retype_pip(scene, "Juno", 10)
+    expect mailed(since) == ["ann: About Owls"]
 
     (rosa, ann) = (scene.rosa.open_tab(scene.screen()), scene.ann.open_tab(scene.screen()))
     for tab in [copy rosa, copy ann] {
@@ -63,11 +87,39 @@ test "after a new nickname, both see the old one, and the letters wait until it'
   })
 }
 
-test "a nickname that's changed back needs no accepting" {
+test "a nickname that's changed back needs no accepting, and only its first change is mailed" {
+  play(() => {
+    (scene, since) = (agreed_on_short_tour(), after_all_mail())
+    for nickname in ["Juno", "Zed", "Pip"] { retype_pip(scene, nickname) }
+    expect pen_pals(scene.ann) == ["Pip"] and mailed(since) == ["ann: About Owls"]
+  })
+}
+
+test "each edit mails each class whose acceptance it undoes, with no daily limit" {
   play(() => {
     scene = agreed_on_short_tour()
-    for nickname in ["Juno", "Zed", "Pip"] { retype_pip(scene, nickname) }
-    expect pen_pals(scene.ann) == ["Pip"]
+    wrens = offer_class(scene.ann, scene.stops.dunmore, class_form("Wrens"))
+    scene.rosa.send(Server.pairings.propose(pair_of(scene.rosa, wrens, scene.pip)))
+    scene.ann.send(Server.pairings.approve(pair_of(scene.rosa, wrens, scene.pip)))
+    for _ in 0..6 {
+      since = after_all_mail()
+      for nickname in ["Juno", "Pip"] { retype_pip(scene, nickname) }
+      for town in ["Zennor", "Dunmore"] { retype_dunmore(scene, town) }
+      expect mailed(since)
+        == ["ann: About Owls", "ann: About Owls", "ann: About Wrens", "ann: About Wrens"]
+    }
+  })
+}
+
+test "an edit that's refused is mailed to nobody" {
+  play(() => {
+    (scene, since) = (agreed_on_short_tour(), after_all_mail())
+    _ = add_pupil(scene.rosa, "Juno", 9)
+    expect retype_pip(scene, "Juno") fails e and e.message.contains("already has")
+    overlapping = stop_form("Zennor", "03-20", "04-17")
+    expect change_stop(scene.rosa, scene.stops.dunmore, stop => stop = overlapping) fails e
+      and e.message.contains("overlap")
+    expect pen_pals(scene.ann) == ["Pip"] and mailed(since) == []
   })
 }
 
@@ -79,8 +131,9 @@ test "after a new town, each accepted pairing there is accepted again by itself"
     scene.ann.send(Server.pairings.approve(pair_of(scene.rosa, scene.owls, mo)))
     larks = offer_class(bo, scene.stops.dunmore, class_form("Larks"))
     scene.rosa.send(Server.pairings.propose(pair_of(scene.rosa, larks, dot)))
+    since = after_all_mail()
     retype_dunmore(scene, "Zennor")
-    expect pen_pals(scene.rosa) == []
+    expect pen_pals(scene.rosa) == [] and mailed(since) == ["ann: About Owls"]
 
     bo.open_tab("/").click("Accept Dot & Larks")
     expect pen_pals(bo) == ["Dot"]
@@ -94,7 +147,7 @@ test "after a new town, each accepted pairing there is accepted again by itself"
 
 test "a new age, new dates, a new mailing address or another stop's new town lapses nothing" {
   play(() => {
-    scene = agreed_on_short_tour()
+    (scene, since) = (agreed_on_short_tour(), after_all_mail())
     retype_pip(scene, "Pip", 10)
     change_stop(scene.rosa, scene.stops.dunmore, stop => {
       stop.address = "The Mill"
@@ -102,7 +155,7 @@ test "a new age, new dates, a new mailing address or another stop's new town lap
     })
 
     change_stop(scene.rosa, scene.stops.ashby, stop => stop.town = "Ashby Magna")
-    expect pen_pals(scene.ann) == ["Pip"]
+    expect pen_pals(scene.ann) == ["Pip"] and mailed(since) == []
   })
 }
 

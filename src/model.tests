@@ -1,7 +1,7 @@
 // The server against a plain model of NOTES.md. The proofs say that nothing forbidden is saved, as
 // a server that refused everything would too. This also checks that all the rest is accepted.
 import calls { ExportCall, Seen }
-import server/scenarios { TestClient, kill, start, wait }
+import server/scenarios { TestClient, checkpoint, kill, start, wait }
 import ./account { joined }
 import ./cast { day }
 import ./classes { change_class, class_form, offer_class }
@@ -62,12 +62,16 @@ fn toggled(name: Str) -> Text {
   if name.strip_suffix(" II") is some(earlier) { Text(earlier) } else { "{name} II" }
 }
 
-fn Model.retype(edit self, what: Retyping) {
+// Returns the classes that lose an acceptance by it.
+fn Model.retype(edit self, what: Retyping) -> List<Class> {
+  standing = @pairings.filter(it => @is_accepted(it))
   match what {
     :nickname(pupil) => @pupils[Int(pupil)].nickname = toggled(@pupils[Int(pupil)].nickname)
     :age(pupil) => @pupils[Int(pupil)].age = if @pupils[Int(pupil)].age == 9 { 15 } else { 9 }
     :town => @town = toggled(@town)
   }
+
+  Class.all.filter(class => standing.any(it => it.pair.class == class and not @is_accepted(it)))
 }
 
 fn Model.on_offer(self, pair: Pair) -> (Text, Text) { (@pupils[Int(pair.pupil)].nickname, @town) }
@@ -155,7 +159,12 @@ fn Model.envelope(self, who: Teacher, pair: Pair) -> Envelope {
 
 // ## The server
 
-data Cast { teachers: List<TestClient>, class_ids: List<Text>, pupil_ids: List<Text> }
+data Cast {
+  teachers: List<TestClient>,
+  class_ids: List<Text>,
+  pupil_ids: List<Text>,
+  stop_id: Text,
+}
 
 fn Cast.listed(self, who: Teacher) -> List<ListedPairing> {
   @teachers[Int(who)].send(Server.pairings.list()).listed
@@ -199,12 +208,29 @@ fn expect_same_lists(cast: Cast, model: Model, who: Teacher) {
   }
 }
 
+// Each class that loses an acceptance is sent one email, and nobody else is asked to accept again.
+fn retype(cast: Cast, edit model: Model, what: Retyping) {
+  (rosa, lapsing, since) = (cast.teachers[0], model.retype(what), checkpoint())
+  match what {
+    :nickname(pupil) | :age(pupil) =>
+      change_pupil(rosa, cast.pupil_ids[Int(pupil)], it => it = copy model.pupils[Int(pupil)])
+    :town => change_stop(rosa, cast.stop_id, stop => stop.town = model.town)
+  }
+
+  wait(10s)
+  asking = since.outgoing_calls("MAIL").filter(mail => mail.contains("accept again"))
+  expect asking.size == lapsing.size
+  for class in lapsing {
+    expect since.outgoing_calls("MAIL {class.teacher.name}@example.com").any(it => asking.has(it))
+  }
+}
+
 fn follow(steps: [Step]) {
   (scene, bo) = (agreed(), joined("bo"))
-  dunmore = copy scene.stops.dunmore
   cast = Cast {
-    class_ids: [scene.owls, offer_class(bo, dunmore, class_form("Foxes", places: 1))],
+    class_ids: [scene.owls, offer_class(bo, scene.stops.dunmore, class_form("Foxes", places: 1))],
     pupil_ids: [scene.pip, add_pupil(scene.rosa, "Dot", 9)],
+    stop_id: scene.stops.dunmore,
     teachers: [scene.rosa, scene.ann, bo],
   }
 
@@ -232,16 +258,7 @@ fn follow(steps: [Step]) {
           expect change_class(teacher, id, form => form.name = name) fails e and e.kind is :invalid
         }
       }
-      :retype(what) => {
-        model.retype(what)
-        match what {
-          :nickname(pupil) | :age(pupil) => {
-            (id, typed) = (cast.pupil_ids[Int(pupil)], model.pupils[Int(pupil)])
-            change_pupil(cast.teachers[0], id, profile => profile = copy typed)
-          }
-          :town => change_stop(cast.teachers[0], dunmore, stop => stop.town = model.town)
-        }
-      }
+      :retype(what) => retype(cast, edit model, what)
       :five_days => if model.today < day("03-26") {
         wait(24h * 5, jumps: 1)
         model.today += 5

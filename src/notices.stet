@@ -16,6 +16,7 @@ pub table News   | subject: Str                             | sentence: Str {
   proposed       | "A pen pal is waiting for your answer"   | "The circus teacher has proposed a pen pal. Please accept or decline soon, while there's time to write."
   approved       | "A pairing has been approved"            | "The other teacher has approved a pairing."
   school_changed | "A school's address needs your approval" | "The class's name, or its school's name or address, has changed. Letters wait until you approve it."
+  terms_changed  | "A pen pal needs accepting again"        | "A pen pal's nickname, or the town where you'll meet, has changed. Letters wait until you accept again."
   closed         | "A pairing has been closed"              | "The other teacher has closed a pairing, so please send it no more letters."
   class_removed  | "Your class was taken off the list"      | "The circus teacher has taken this class off the list of pen pals."
 }

@@ -6,6 +6,7 @@ import server/backend { Staff, Tx }
 import server/private_rows { Private }
 import ./access
 import ./closing
+import ./notices
 import ./state { Age, Nickname, Pupil, State }
 
 // What a teacher is shown of a pupil.
@@ -27,10 +28,28 @@ export mutation add(staff: Staff, edit db: State, edit tx: Tx, profile: Profile)
   id
 }
 
-export mutation update(staff: Staff, edit db: State, id: Text, change: Edit<Profile>) -> Profile {
-  profile = change.over(Profile(access.pupil(db, staff, id)))
+export mutation update(
+  staff: Staff,
+  edit db: State,
+  edit tx: Tx,
+  id: Text,
+  change: Edit<Profile>,
+) -> Profile {
+  saved = access.pupil(db, staff, id)
+  profile = change.over(Profile(saved))
+  if profile.nickname != saved.nickname { ask_to_accept_again(db, edit tx, id, saved.nickname) }
   save(edit db, staff, id, profile)
   profile
+}
+
+// Tells the teacher of each class whose acceptance stands until the pupil has another nickname.
+fn ask_to_accept_again(db: State, edit tx: Tx, id: Str, nickname: Nickname) {
+  for ((class_id, _), pairing) in db.pairings.all_with_key(it => it.pupil, id).to_list() {
+    class = db.classes.get(class_id) else panic("a pairing's class exists")
+    if pairing.has_acceptance(db.terms_for(class, nickname)) {
+      notices.tell(edit tx, class.teacher_id, :terms_changed, class)
+    }
+  }
 }
 
 export mutation remove(staff: Staff, edit db: State, edit tx: Tx, seen: Seen<ListedPupil>) {

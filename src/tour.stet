@@ -4,6 +4,7 @@ import tzdata
 import server/backend { Now, Staff, Tx, User }
 import ../share/days { Day, TypedDate, date_of }
 import ./access
+import ./notices
 import ./post { CircusName, DayCount, Post }
 import ./roles { Role }
 import ./route { Stop, StopAddress, Town }
@@ -72,14 +73,30 @@ export mutation add_stop(_: Staff, edit db: State, edit tx: Tx, details: StopFor
 }
 
 export mutation update_stop(
-  _: Staff,
+  staff: Staff,
   edit db: State,
+  edit tx: Tx,
   id: Text,
   change: Edit<StopForm>,
 ) -> StopForm {
-  details = change.over(StopForm(saved_stop(db, id)))
+  saved = saved_stop(db, id)
+  details = change.over(StopForm(saved))
+  if details.town != saved.town { ask_to_accept_again(db, edit tx, staff, id) }
   save_stop(edit db, id, details)
   details
+}
+
+// Tells the teacher of each class that has an acceptance standing for the stop's town, once.
+fn ask_to_accept_again(db: State, edit tx: Tx, staff: Staff, stop_id: Str) {
+  for (class_id, class) in db.classes.all_with_key(it => it.stop, stop_id).to_list() {
+    has_accepted = db.pairings.all().under(class_id).to_list().any((((_, pupil_id), pairing)) => {
+      pairing.has_acceptance(db.terms_for(class, access.pupil(db, staff, pupil_id).nickname))
+    })
+
+    if has_accepted {
+      notices.tell(edit tx, class.teacher_id, :terms_changed, class)
+    }
+  }
 }
 
 export mutation remove_stop(_: Staff, edit db: State, seen: Seen<Visit>) {
