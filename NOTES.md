@@ -45,6 +45,7 @@ Letters:
 - A class can't move to another stop, or be offered in a town that the circus has reached. A teacher can have 20 classes, each with up to 30 places and 20 holidays.
 - Pupils are 4 to 19, and no two share a nickname, even one that differs in its capitals or the width of its spaces. A stop lasts at most a year, and no two begin on the same day.
 - The other teacher is emailed when a pairing is proposed, approved or closed, a line of the envelope changes, or the circus removes a class. Emails never name a pupil. The circus's go to whoever proposed the pairing, or to every circus teacher if that person has been disabled or made a town teacher.
+- The forms for a pupil and a stop say that a new nickname or town has to be accepted again, if any class has accepted the one that's there.
 - An edit to a pupil or a stop sends one email for each class whose acceptance it undoes, and none for one that had already lapsed. There's no daily limit on those edits.
 - Edits to a class can undo the circus's approval five times a day, since each is emailed. A sixth is refused until the next day.
 - The two teachers of a pairing see each other's names and email addresses.

@@ -243,3 +243,30 @@ test "an acceptance that races with an edit is never taken for one of what was t
     })
   })
 }
+
+// Opens the form for a pupil or a stop.
+fn is_warned(scene: Setting, screen: Str, name: Str) -> Bool {
+  tab = scene.rosa.open_tab(screen)
+  tab.click("Edit {name}")
+  tab.has_text(css("dialog"), "has to be accepted again")
+}
+
+test "the forms warn before saving, if a class has accepted the nickname or the town that's there" {
+  play(() => {
+    scene = proposed()
+    _ = add_pupil(scene.rosa, "Dot", 9)
+    expect not is_warned(scene, "/pupils", "Pip") and not is_warned(scene, "/tour", "Dunmore")
+
+    scene.ann.send(scene.approval())
+    expect is_warned(scene, "/pupils", "Pip") and is_warned(scene, "/tour", "Dunmore")
+    expect not is_warned(scene, "/pupils", "Dot") and not is_warned(scene, "/tour", "Corfe")
+
+    if each(true, false) {
+      retype_pip(scene, "Juno")
+      expect not is_warned(scene, "/pupils", "Juno") and is_warned(scene, "/tour", "Dunmore")
+    } else {
+      retype_dunmore(scene, "Zennor")
+      expect is_warned(scene, "/pupils", "Pip") and not is_warned(scene, "/tour", "Zennor")
+    }
+  })
+}

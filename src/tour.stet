@@ -40,14 +40,15 @@ fn PostForm.new(saved: Post) -> PostForm {
   PostForm { circus_name, mailing_days, writing_days, zone }
 }
 
-// Only the circus is sent `details`, or told which stop `gets_todays_mail`.
-pub data ListedStop { visit: Visit, details: StopForm?, gets_todays_mail: Bool }
+// Only the circus is sent `details`, or told which stop `gets_todays_mail`, or whether its town
+// `is_accepted` by any class.
+pub data ListedStop { visit: Visit, details: StopForm?, gets_todays_mail: Bool, is_accepted: Bool }
 
 pub data Tour { today: Day, post: PostForm, stops: List<ListedStop> }
 
 export query get(user: User, now: Now, db: State) -> Tour {
   claim if succeeds and user.role < Role.circus_teacher.rank() {
-    every stop in result.stops { stop.details is none and not stop.gets_todays_mail }
+    every stop in result.stops { stop.details is none and not stop.gets_todays_mail and not stop.is_accepted }
   }
 
   today = db.post.today(now)
@@ -57,9 +58,16 @@ export query get(user: User, now: Now, db: State) -> Tour {
     visit: Visit(stop),
     details: if is_circus { StopForm(stop) } else { none },
     gets_todays_mail: is_circus and mail_stop?.id == stop.id,
+    is_accepted: is_circus and is_town_accepted(db, stop),
   })
 
   Tour { today, post: PostForm(db.post), stops }
+}
+
+fn is_town_accepted(db: State, stop: Stop) -> Bool {
+  db.classes.all_with_key(it => it.stop, stop.id).keys().any(class_id => {
+    db.pairings.all().under(class_id).values().any(pairing => pairing.accepted?.town == stop.town)
+  })
 }
 
 export mutation add_stop(_: Staff, edit db: State, edit tx: Tx, details: StopForm) -> Text {

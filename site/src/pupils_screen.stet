@@ -50,7 +50,11 @@ view PupilsScreen() at "/pupils" in Shell {
     }
   </data_table.Table>
   if @listed.first_where(row => row.id == @edited_id) is some(row) {
-    <PupilEditor row={row} on.close={@edited_id = none}/>
+    is_accepted = @paired.listed.any(pairing => {
+      pairing.pupil.id == row.id and pairing.accepted?.nickname == row.pupil.nickname
+    })
+
+    <PupilEditor row={row} is_accepted={is_accepted} on.close={@edited_id = none}/>
   }
 }
 
@@ -108,7 +112,7 @@ view PupilButtons(row: ListedPupil, on.edit) {
   </button>
 }
 
-view PupilEditor(row: ListedPupil, on.close) {
+view PupilEditor(row: ListedPupil, is_accepted: Bool, on.close) {
   var draft = Draft.of(row.pupil)
 
   <dialog.Dialog aria-label="Edit a pupil" on.close={on.close()}>
@@ -121,6 +125,11 @@ view PupilEditor(row: ListedPupil, on.close) {
       }
     >
       <h2>"Edit {row.pupil.nickname}"</h2>
+      if is_accepted {
+        <p class="alert warning">
+          "A class has accepted “{row.pupil.nickname}”. A new nickname, even a new spelling, has to be accepted again, and letters wait until then."
+        </p>
+      }
       <Field label="Their nickname" value={edit @draft.nickname} required/>
       <Field label="Their age" value={edit @draft.age} inputmode="numeric" required/>
       <DialogButtons on.cancel={on.close()}/>

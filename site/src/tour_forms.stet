@@ -25,7 +25,7 @@ pub view NewStopDialog(on.close) {
   </dialog.Dialog>
 }
 
-pub view StopEditor(id: Text, details: StopForm, on.close) {
+pub view StopEditor(id: Text, details: StopForm, is_accepted: Bool, on.close) {
   var draft = Draft.of(details)
 
   <dialog.Dialog aria-label="Edit a stop" on.close={on.close()}>
@@ -41,6 +41,11 @@ pub view StopEditor(id: Text, details: StopForm, on.close) {
       <p class="muted">
         "Any classes stay with this stop, and their deadlines follow its dates. For a different town, add a new stop instead."
       </p>
+      if is_accepted {
+        <p class="alert warning">
+          "A class has accepted a pen pal for “{details.town}”. A new town, even a new spelling, has to be accepted again, and letters wait until then."
+        </p>
+      }
       <StopFields stop={edit @draft}/>
       <DialogButtons on.cancel={on.close()}/>
     </form>
