@@ -25,11 +25,9 @@ pub fn directions(db: State, party: Party, nickname: Nickname, today: Day) -> Di
 
   // A pupil's envelope has no line but those that the circus teacher approved.
   claim if result is some(found) {
-    found.to_school == Envelope {
-      name: party.pairing.approved_name else party.class.first_name(),
-      care_of: party.pairing.approved_school.name,
-      address: party.pairing.approved_school.address,
-    }
+    party.pairing.approved_name == found.to_school.name
+      and party.pairing.approved_school.name == found.to_school.care_of
+      and party.pairing.approved_school.address == found.to_school.address
   }
 
   // The class's letter goes to the stop for the day that the mailing time has passed.

@@ -76,9 +76,8 @@ fn pass_on(edit _db: State, edit tx: Tx, notice: Notice, outcome: Outcome) {
 fn send(mailer: Mailer, site_url: Href, key: Str, member: Member, notice: Notice) {
   // News of a class only goes to its own teacher or to the circus, and never to a disabled account.
   proved require not member.disabled
-  proved require if notice.teacher_id is some(teacher_id) {
-    member.id == teacher_id or member.role >= Role.circus_teacher.rank()
-  }
+  proved require notice.teacher_id is some(teacher_id)
+    and (member.id == teacher_id or member.role >= Role.circus_teacher.rank())
 
   Notice { news, class_name, .. } = notice
   address = smtp.Address.parse_international(member.name)

@@ -92,11 +92,11 @@ spec fn is_fit_to_show(db: State, user: User, now: Moment, listed: ListedPairing
   pupil = stored.read(private_rows.read_as(state.circus)) else return false
   stop = db.route.find(class.stop_id) else return false
   terms = Terms { nickname: pupil.nickname, town: stop.town }
-  Addressee { class_name, school } = pairing.approved(class)
+  (name, school) = (pairing.approved_name, pairing.approved_school)
   access.may_see_class(db, user, class_id)
     and (listed.directions is not none) == pairing.is_agreed(class, terms)
     and (if listed.directions?.to_school is some(to) {
-      to.name == class_name and to.care_of == school.name and to.address == school.address
+      name == to.name and to.care_of == school.name and to.address == school.address
     })
     and if listed.directions?.to_circus is some(:send(to)) {
       pairing.accepted?.nickname == to.envelope.name

@@ -112,7 +112,7 @@ pub fn Pairing.is_agreed(self, class: Class, terms: Terms) -> Bool {
     == (@is_accepted
       and @accepted?.nickname == terms.nickname
       and @accepted?.town == terms.town
-      and class.name == (@approved_name else class.renamed_from else class.name)
+      and @approved_name == class.name
       and class.school.name == @approved_school.name
       and class.school.address == @approved_school.address)
 

@@ -48,7 +48,9 @@ pub data Tour { today: Day, post: PostForm, stops: List<ListedStop> }
 
 export query get(user: User, now: Now, db: State) -> Tour {
   claim if succeeds and user.role < Role.circus_teacher.rank() {
-    every stop in result.stops { stop.details is none and not stop.gets_todays_mail and not stop.is_accepted }
+    every stop in result.stops {
+      stop.details is none and not stop.gets_todays_mail and not stop.is_accepted
+    }
   }
 
   today = db.post.today(now)

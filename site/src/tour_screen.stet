@@ -91,7 +91,12 @@ view StopRow(stop: ListedStop, today: Day) {
       </button>
       <RemoveStopButton visit={@visit}/>
       if @is_editing {
-        <StopEditor id={@visit.id} details={details} is_accepted={stop.is_accepted} on.close={@is_editing = false}/>
+        <StopEditor
+          id={@visit.id}
+          details={details}
+          is_accepted={stop.is_accepted}
+          on.close={@is_editing = false}
+        />
       }
     }
   </li>
