@@ -5,7 +5,7 @@ Who may see and do what:
 - A **circus teacher** keeps the tour and the pupils, sees every class, proposes pairings, and may take any class off the list. An **admin** is a circus teacher who also gives out roles. One server is for one circus.
 - A **town teacher** sees the tour's towns and dates, and offers and changes their own classes. They see no other teacher's class, pairing or letters.
 - A town teacher sees a pupil only while that pupil is proposed for, or paired with, their own class. Even then it's only a nickname and an age.
-- An email about a class goes only to its own teacher, or to someone who is a circus teacher when it's sent. None goes to a disabled account.
+- An email about a class goes only to its own teacher, or to someone who is a circus teacher when it's sent. None goes to a disabled account, and a waiting one that doesn't record whose class it's about is dropped.
 - The contact whom a town teacher is shown at the circus is a circus teacher now, and isn't disabled.
 - A visitor who hasn't signed in sees nothing.
 
@@ -16,6 +16,7 @@ Pairings:
 - A class never has more pen pals and proposals than it has places, and never has the same pupil twice.
 - If any line of a pupil's envelope changes (the class's name, or the school's name or address), no letter is directed there until the circus teacher has approved again, or it's changed back.
 - An acceptance is of one nickname and one town. If the pupil's nickname or the town of the class's stop changes at all, no letter is directed or recorded until the town teacher has accepted again, or it's changed back.
+- Nothing stands in for an approval. If a saved pairing has no record of the class's name, the circus approves once more. If an accepted one has no record of the nickname and town, the town teacher accepts again.
 - A class's stop is on the tour, a pairing's class and pupil are on their lists, and a letter's pairing is open.
 - Either teacher can close a pairing. To start it again, both have to approve again. Until then it has a closure, which says which side closed it.
 
@@ -37,6 +38,7 @@ Letters:
 - Only pupils with no pen pal ahead are suggested. Every class gets a first one before any gets a second, and nearer deadlines go first. The circus teacher can propose any other pupil who fits.
 - A pair that was closed isn't suggested again. Closures are listed for 30 days, even if the class or the pupil has been removed, and closing deletes the pairing's list of letters.
 - While an approval or an acceptance has lapsed, both teachers see what it was of, beside what's there now. The pairing keeps its place, its letters and its warnings, and the pupil isn't suggested elsewhere. Its letters are listed under the present names, and can still be ticked off.
+- A pairing that lacks one of those records says that it needs confirming after an upgrade. Nobody is emailed to ask for that, but each confirmation is emailed to the other teacher, like any approval.
 - Changing a stop's dates or mailing address, a holiday or an age doesn't undo an agreed pairing. Its deadlines follow the change, and both teachers are warned of a missed deadline, an age that no longer fits, or a letter that may miss the circus.
 - A first letter that's due too late for the class to have its days to reply gets a warning too, until it's ticked off. The warnings end once both sides have written.
 - Letters can go on after the visit, for as long as the tour has stops that take mail.

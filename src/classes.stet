@@ -133,12 +133,7 @@ export mutation update(
   }
 
   var changed = class_from(details, saved.teacher_id, saved.email, saved.stop_id)
-  changed.renamed_from = if changed.name == saved.name {
-    saved.renamed_from
-  } else {
-    saved.first_name()
-  }
-
+  changed.renamed_from = saved.renamed_from
   changed.lapses = saved.lapses
   if changed.addressee() != saved.addressee() {
     changed.lapses = ask_for_approval(db, edit tx, id, saved)

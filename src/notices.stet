@@ -23,7 +23,8 @@ pub table News   | subject: Str                             | sentence: Str {
 
 News is Json
 
-// `teacher_id` is the class's teacher. The first release's notices don't say who that is.
+// `teacher_id` is the class's teacher. The first release's notices don't say who that is, and are
+// dropped.
 data Notice { user_id: Text, news: News, class_name: Text, teacher_id: Text? = none }
 Notice is Json { is_saved = true }
 
@@ -54,10 +55,8 @@ type Outcome = sent | may_not_hear
 fn try_to_send(mailer: Mailer, site_url: Href, job: jobs.Job<Notice>) -> Outcome {
   notice = job.value
   member = database.members().get(notice.user_id) else return :may_not_hear
-  if not access.may_hear_of_class(member, notice.teacher_id else notice.user_id) {
-    return :may_not_hear
-  }
-
+  teacher_id = notice.teacher_id else return :may_not_hear
+  if not access.may_hear_of_class(member, teacher_id) { return :may_not_hear }
   send(mailer, site_url, job.idempotency_key, member, notice)
   :sent
 }

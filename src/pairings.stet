@@ -11,7 +11,7 @@ import ./letters { ListedLetter }
 import ./notices
 import ./pupils { ListedPupil, Profile }
 import ./route { Route }
-import ./state { Addressee, Class, Note, Obstacle, Pairing, Side, State, Terms }
+import ./state { Class, Note, Obstacle, Pairing, Side, State, Terms }
 
 // What a teacher is looking at when they approve. If any of it has changed, they're asked again.
 pub data Pair { pupil: ListedPupil, offer: Offer }
@@ -28,8 +28,8 @@ pub data ListedPairing {
   side: Side,  // the reader's
   approvals: Approvals,
   obstacle: Text?,        // why a proposal can no longer be accepted
-  earlier_name: Text?,    // the class's name that the circus approved, if it has changed since
-  earlier_school: Text?,  // the same for its school
+  approved_name: Text?,   // the class's name that the circus last approved, if that was saved
+  earlier_school: Text?,  // the school that it approved, if that has changed since
   accepted: Terms?,       // what the town teacher last accepted, if that was saved
   directions: Directions?,
   letters: List<ListedLetter>,
@@ -42,7 +42,7 @@ pub fn ListedPairing.new(db: State, user: User, party: Party, today: Day) -> Lis
   claim (result.approvals.town is not :awaited) == party.pairing.is_accepted
 
   (class, pairing, pupil) = (party.class, party.pairing, pupil_of(db, user, party))
-  Addressee { class_name, school } = pairing.approved(class)
+  school = pairing.approved_school
   obstacle = if pairing.is_accepted { none } else { db.obstacle(class, pupil.pupil.age, today) }
   ListedPairing {
     id: "{party.class_id}/{party.pupil_id}",
@@ -51,7 +51,7 @@ pub fn ListedPairing.new(db: State, user: User, party: Party, today: Day) -> Lis
     side: party.side,
     approvals: approvals_of(db, party, pupil),
     obstacle: obstacle.map(found => Text(explain(found))),
-    earlier_name: if class_name == class.name { none } else { class_name },
+    approved_name: pairing.approved_name.map(name => Text(name)),
     earlier_school: if school == class.school { none } else { "{school.name}, {school.address}" },
     accepted: pairing.accepted,
     directions: envelopes.directions(db, party, pupil.pupil.nickname, today),

@@ -46,11 +46,10 @@ pub data Class {
   places: Places,
   holidays: List<Holiday>,
   about: Note,
-  renamed_from: ClassName? = none,  // its first name, once it has had another
-  lapses: Tally = Tally {},         // the edits that have undone the circus's approval
+  // Earlier releases saved its first name. Nothing goes by it now.
+  renamed_from: ClassName? = none,
+  lapses: Tally = Tally {},  // the edits that have undone the circus's approval
 } where youngest <= oldest and holidays.size <= max_holidays
-
-pub fn Class.first_name(self) -> ClassName { @renamed_from else @name }
 
 // Every line of a pupil's envelope.
 pub data Addressee { class_name: ClassName, school: School }
@@ -87,21 +86,15 @@ pub data Terms { nickname: Nickname, town: Town }
 pub data Pairing {
   proposer_id: Text,
   approved_school: School,
-  approved_name: ClassName? = none,  // the class's
+  approved_name: ClassName? = none,  // the class's, which the first release didn't record
   is_accepted: Bool = false,         // by the town teacher, even if that has lapsed since
   accepted: Terms? = none,           // Earlier releases didn't record what was accepted.
 }
 
 pub Pairing is Bytes { removed = ["proposer_email"] }
 
-// The first release didn't save the name that was approved. Its pairings go on under the name that
-// their class had when it was replaced, and lapse like any other if that changes.
-pub fn Pairing.approved(self, class: Class) -> Addressee {
-  Addressee { class_name: @approved_name else class.first_name(), school: @approved_school }
-}
-
 pub fn Pairing.has_circus_approval(self, class: Class) -> Bool {
-  @approved(class) == class.addressee()
+  @approved_name == class.name and @approved_school == class.school
 }
 
 pub fn Pairing.has_acceptance(self, terms: Terms) -> Bool { @is_accepted and @accepted == terms }

@@ -34,11 +34,11 @@ fn only_own_classes(before: State, after: State, user_id: Str, is_circus: Bool) 
   })
 }
 
-// Its pairings were approved for that stop, and the oldest of them for that name.
-fn classes_keep_origins(before: State, after: State) -> Bool {
+// Its pairings were approved for that stop.
+fn classes_keep_stops(before: State, after: State) -> Bool {
   after.classes.all_changes(before.classes, (_, was, now) => {
     (some(earlier), some(class)) = (was, now) else return true
-    class.stop_id == earlier.stop_id and class.first_name() == earlier.first_name()
+    class.stop_id == earlier.stop_id
   })
 }
 

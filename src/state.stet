@@ -110,11 +110,8 @@ pub State is saved_state.Stored {
     )
     proved require kept_classes
 
-    kept_origins = tx.keeps_rule(
-      "a class keeps its stop and its first name",
-      classes_keep_origins(before, after),
-    )
-    proved require kept_origins
+    kept_stops = tx.keeps_rule("a class keeps its stop", classes_keep_stops(before, after))
+    proved require kept_stops
 
     kept_approval = tx.keeps_rule(
       "only a circus teacher approves for the circus",

@@ -70,15 +70,13 @@ test "only its teacher changes a class, though the circus may remove it" {
   expect is_allowed(each("ann", "rosa"), current => current.classes.remove("owls"))
 }
 
-test "a class keeps its stop and its first name" {
+test "a class keeps its stop" {
   owls = class_of("ann")
-  (changed, is_fine) = each(
-    (Class { ..owls, name: "Jim", renamed_from: "Owls" }, true),
-    (Class { ..owls, name: "Jim" }, false),
-    (Class { ..owls, renamed_from: "Jim" }, false),
-    (Class { ..owls, stop_id: "Ash" }, false),
-  )
-  expect is_allowed("ann", current => current.classes.put("owls", changed)) == is_fine
+  expect is_allowed("ann", current => current.classes.put("owls", Class { ..owls, name: "Jim" }))
+  expect not is_allowed("ann", current => current.classes.put("owls", Class {
+    ..owls,
+    stop_id: "Ash",
+  }))
 }
 
 test "a class's stop is on the tour" {
@@ -140,7 +138,7 @@ fn rewrite_a_line(edit current: State) {
   current.classes.put(
     "owls",
     each(
-      Class { ..owls, name: "Jim", renamed_from: "Owls" },
+      Class { ..owls, name: "Jim" },
       Class { ..owls, school: School { ..owls.school, name: "Vale School" } },
       Class { ..owls, school: School { ..owls.school, address: "Elsewhere" } },
     ),
@@ -165,10 +163,12 @@ test "only a circus teacher approves for the circus" {
   expect not is_allowed_from(unpaired, "rosa", 0, propose)
 }
 
-test "a pairing from the first release stays agreed until its class is renamed" {
+test "a pairing with no record of the class's name isn't agreed" {
   (owls, unnamed) = (class_of("ann"), Pairing { ..pairing(true), approved_name: none })
-  expect unnamed.is_agreed(owls, pip_for_bray)
-  expect not unnamed.is_agreed(Class { ..owls, name: "Jim", renamed_from: "Owls" }, pip_for_bray)
+  expect not unnamed.is_agreed(
+    Class { ..owls, renamed_from: each(none, some("Owls")) },
+    pip_for_bray,
+  )
 
   // No new pairing is like that.
   proposal = Pairing { ..pairing(), approved_name: none }

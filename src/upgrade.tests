@@ -3,12 +3,13 @@
 //   It closed Dot's proposal with a note. Then the Owls were renamed "Jim, 9 Back Lane".
 // - On March 2, the last release that didn't record acceptances agreed Mo with Ann's Wrens.
 // The mail relay was down from Pip's acceptance on, so three notices are waiting.
-import server/scenarios { checkpoint, start, wait }
+import test_tabs { css }
+import server/scenarios { checkpoint, set_peer, start, stored_rows, wait }
 import ./account { signed_in }
 import ./main { play }
-import ./pairings
+import ./pairings { Approvals }
 
-with scenarios
+with scenarios, test_tabs
 
 const state_0: [u8] = embed "../test/old_data/state.0"
 const state_1: [u8] = embed "../test/old_data/state.1"
@@ -39,10 +40,54 @@ test "a name that the circus never approved isn't put on an envelope, even once 
   })
 }
 
+test "the first release's pairing keeps its letter, and needs both teachers to confirm it" {
+  play_on_old_data(() => {
+    start([])
+    (rosa, ann) = (signed_in("admin").open_tab("/"), signed_in("ann").open_tab("/"))
+    for tab in [copy rosa, copy ann] {
+      tab.click("Pip & Jim, 9 Back Lane")
+      expect tab.count(css(".letter")) == 1 and tab.count(css("address")) == 0
+      expect tab.texts(css(".holdup")) == [
+        "The class's name, “Jim, 9 Back Lane”, needs confirming after an upgrade. Letters wait until the circus teacher approves that.",
+        "The nickname and the town need confirming after an upgrade. Letters wait until the town teacher accepts again.",
+      ]
+    }
+
+    (first, second) = each((copy rosa, copy ann), (copy ann, copy rosa))
+    first.click(css("main button.primary"))
+    second.reload()
+    for tab in [copy rosa, copy ann] {
+      expect tab.count(css(".holdup")) == 1 and tab.count(css("address")) == 0
+    }
+
+    second.click(css("main button.primary"))
+    first.reload()
+    expect rosa.texts(css("address div")) == ["Jim, 9 Back Lane", "c/o Hill School", "1 Hill Road"]
+    expect ann.texts(css("address div")) == ["Pip", "c/o The Circus", "Post Office", "Ashby"]
+  })
+}
+
+test "a later release's pairing needs only the town teacher, who isn't held to the deadline" {
+  play_on_old_data(() => {
+    wait(24h * each(0, 22))
+    start([])
+    ann = signed_in("ann")
+    expect ann.send(Server.pairings.list()).listed[1].approvals
+      == Approvals { circus: true, town: :lapsed }
+    tab = ann.open_tab("/")
+    tab.click("Accept Mo & Wrens")
+    expect tab.texts(css("[data-stage=agreed] h3")) == ["Mo & Wrens"]
+  })
+}
+
 test "an upgrade mails nobody, and drops just the notice that doesn't say whose class it's about" {
   play_on_old_data(() => {
     since = checkpoint()
+    set_peer("smtp", :down)
     start([])
+    wait(1m)
+    expect stored_rows("kit_jobs").size == 2
+    set_peer("smtp", :ok)
     wait(2h)
     expect since.outgoing_calls("MAIL").map(mail => Text(mail.body.lines()[0]))
       == ["About Wrens", "About Wrens"]

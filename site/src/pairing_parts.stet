@@ -42,7 +42,9 @@ pub view Holdup(pairing: ListedPairing, today: Day) {
     <p class="holdup danger">{reason}</p>
   } else if not pairing.approvals.circus {
     <p class="holdup alert warning">
-      if pairing.earlier_name is some(earlier) {
+      if pairing.approved_name is none {
+        "The class's name, “{@details.name}”, needs confirming after an upgrade. "
+      } else if pairing.approved_name is some(earlier) and earlier != @details.name {
         "The class's name has changed from “{earlier}” to “{@details.name}”. "
       }
       if pairing.earlier_school is some(earlier) {
