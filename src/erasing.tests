@@ -1,12 +1,13 @@
 // A closing note can name a child, so it's only kept while its closure is listed.
-import server/scenarios { stored_rows, wait }
+import calls { Edit }
+import server/scenarios { count_files_containing, kill, start, stored_rows, wait }
 import ./account { signed_in }
 import ./cast { date, stop_form }
 import ./closing
 import ./main { play }
 import ./pairings { agreed_on_short_tour }
 import ./suggestions
-import ./tour { change_stop }
+import ./tour { PostForm, change_stop }
 
 with scenarios
 
@@ -32,5 +33,51 @@ test "a note is erased though nobody signs in, and its pair still isn't suggeste
     change_stop(rosa, scene.stops.ashby, stop => stop.leaves = date("04-30"))
     [owls] = rosa.send(Server.suggestions.get()).openings else panic("the Owls have time")
     expect owls.candidates.map(pip => pip.standing) == [:closed_before]
+  })
+}
+
+// The first and the last to begin each day, and one that's off the hour.
+table Zone   | id: Str              | minutes_ahead: Int {
+  utc        | "UTC"                | 0
+  kiritimati | "Pacific/Kiritimati" | 840
+  pago_pago  | "Pacific/Pago_Pago"  | -660
+  kathmandu  | "Asia/Kathmandu"     | 345
+}
+
+type HourOfDay = Int where 0 <= it <= 23
+
+fn closure_rows() -> List<Text> { stored_rows("closures").map(row => "{row.key} {row.value}") }
+
+test "a note lasts while it's listed, and a day later it's all that has gone, from every file" (
+  zone: Zone,
+  closed_after: HourOfDay,
+  crash_after: HourOfDay?,
+) {
+  set_time_limit(2m)
+  play(() => {
+    scene = agreed_on_short_tour()
+    post = scene.rosa.send(Server.tour.get()).post
+    _ = scene.rosa.send(Server.tour.set_post(Edit.of(post, PostForm { ..post, zone: zone.id })))
+    wait(1h * closed_after, jumps: 1)
+    each(copy scene.rosa, copy scene.ann).send(scene.closing(note))
+    saved = closure_rows()
+
+    // The scene began at 09:00 UTC. This goes on to two minutes before the listing ends.
+    minute_of_day = ((9 + closed_after) * 60 + zone.minutes_ahead).floor_mod(24 * 60)
+    wait(24h * 29, jumps: 1)
+    wait(48h - 1m * (minute_of_day + 2))
+    expect notes_shown("ann") == [note] and count_files_containing(note) > 0
+    wait(2m)
+    expect notes_shown("ann") == []
+
+    if crash_after is some(hours) {
+      wait(1h * hours)
+      kill()
+      start([])
+    }
+
+    wait(24h - 1h * (crash_after else 0) - 1m)
+    expect closure_rows() == saved.map(row => row.replace(note, ""))
+    expect count_files_containing(note) == 0
   })
 }

@@ -4,7 +4,7 @@
 // - On March 2, the last release that didn't record acceptances agreed Mo with Ann's Wrens.
 // The mail relay was down from Pip's acceptance on, so three notices are waiting.
 import test_tabs { css }
-import server/scenarios { checkpoint, set_peer, start, stored_rows, wait }
+import server/scenarios { checkpoint, count_files_containing, set_peer, start, stored_rows, wait }
 import ./account { signed_in }
 import ./main { play }
 import ./pairings { Approvals }
@@ -91,5 +91,15 @@ test "an upgrade mails nobody, and drops just the notice that doesn't say whose 
     wait(2h)
     expect since.outgoing_calls("MAIL").map(mail => Text(mail.body.lines()[0]))
       == ["About Wrens", "About Wrens"]
+  })
+}
+
+test "a note that an earlier release kept too long is erased too" {
+  play_on_old_data(() => {
+    wait(24h * 90)
+    start([])
+    expect count_files_containing("Dot is in hospital") > 0
+    wait(24h)
+    expect count_files_containing("Dot is in hospital") == 0 and stored_rows("closures").size == 1
   })
 }
