@@ -19,6 +19,7 @@ Pairings:
 - Nothing stands in for an approval. If a saved pairing has no record of the class's name, the circus approves once more. If an accepted one has no record of the nickname and town, the town teacher accepts again.
 - A class's stop is on the tour, a pairing's class and pupil are on their lists, and a letter's pairing is open.
 - Either teacher can close a pairing. To start it again, both have to approve again. Until then it has a closure, which says which side closed it.
+- A closing note is erased from the saved data within a day after its closure stops being listed, even if nobody signs in. That never happens while it's listed, and changes nothing else.
 
 Letters:
 - A letter is directed only to the stop where the circus will be when the mailing time has passed, or to the next stop after that.

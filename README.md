@@ -45,11 +45,18 @@ The proofs take Stet's word for the store, and for who is signed in and with wha
 - src/state.stet has the saved data and its rules, and src/access.stet says who may see what. src/valid.stet and src/privacy.stet are only for proofs. Most other files in src/ export what one screen calls.
 - site/src/ is the page. It uses Stet's look, data table, dialogs, toasts, combobox, avatars and icons. We left out its tabs, since each list is short enough to show whole. The timeline is drawn by hand, since Stet has no part for charts.
 
+## Erased notes
+A closure is listed for 30 days. Within an hour after that, a running server erases its note, and within a day the note has left the files in DATA. A server that was stopped catches up once it starts. The note may still linger:
+- in backups, for as long as you keep them, including any that a deploy makes by itself;
+- in DATA/state.before.*, if you've ever forced an earlier release to start, until you delete those files;
+- in disk blocks that the files no longer use, so encrypt the disk;
+- in the browser of a teacher who typed it and never sent it, and in any copy that a teacher made.
+
 ## Upgrading
 Earlier releases didn't record all that was approved, and nothing stands in for that. So after an upgrade from one, **every accepted pairing's letters stop until it's confirmed.** Each says so on its screen, but nobody is emailed, so tell the teachers yourself.
 - The town teacher accepts each of their accepted pairings once more. That needs the age to fit, but not the deadline.
 - The circus teacher approves once more each pairing that the first release saved without the class's name. She should read that name first, since it goes on the envelope.
-- An email that the first release left waiting is dropped. All other saved data is kept.
+- An email that the first release left waiting is dropped. Notes are erased from closures that are no longer listed. All other saved data is kept.
 
 ## Putting it online
 For a hosting service, run `stet release --verify --target x86_64-linux-gnu` and then `stet deploy docker`, which adds a Dockerfile and out/backup. Ship everything in out/, and give it these settings. `stet doc DEPLOY BACKUPS` has the rest.

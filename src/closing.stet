@@ -1,19 +1,27 @@
 // Closing a pairing removes it, so the town teacher no longer sees the pupil. It leaves a closure,
 // which tells both teachers what happened and keeps the pair from being suggested again.
 import server/backend { Now, Tx, User }
+import server/jobs
 import ../share/days { Day }
 import ./access
 import ./notices
-import ./state { Closure, LetterKey, Note, PairKey, Side, State }
+import ./state { database, Closure, LetterKey, Note, PairKey, Side, State }
 
 const days_listed = 30
+
+fn is_listed(closure: Closure, today: Day) -> Bool { closure.on >= today - days_listed }
 
 pub data ListedClosure { nickname: Text?, class_name: Text, by: Side, on: Day, note: Text }
 
 // Gives the newest first.
 export query recent(user: User, now: Now, db: State) -> List<ListedClosure> {
-  since = db.post.today(now) - days_listed
-  lately = access.closures(db, user).filter(((_, closure)) => closure.on >= since)
+  // A rule keeps each note for this long, so none is erased while it's listed.
+  claim if succeeds {
+    every closure in result { db.post.today(now) <= closure.on + 30 }
+  }
+
+  today = db.post.today(now)
+  lately = access.closures(db, user).filter(((_, closure)) => is_listed(closure, today))
   listed = lately.map((((class_id, pupil_id), closure)) => {
     Closure { class_name, by, on, note, .. } = closure
     nickname = access.pupil_for(db, user, class_id, pupil_id).map(pupil => Text(pupil.nickname))
@@ -21,6 +29,30 @@ export query recent(user: User, now: Now, db: State) -> List<ListedClosure> {
   })
 
   listed.sorted_by(closure => -closure.on)
+}
+
+// A note can name a child. This looks every hour, since the day begins by the circus's time zone,
+// which can change. It goes on until the server stops.
+pub fn keep_erasing_notes() { jobs.every(database, "erase notes", 1h, erase_old_notes) }
+
+fn erase_old_notes(edit db: State, edit tx: Tx) {
+  // Every note that's past its 30 days is erased, and nothing else changes.
+  claim identical(db, State { ..old db, closures: db.closures })
+  claim every key: PairKey {
+    db.closures.row(key) == as_kept((old db).closures.row(key), db.post.today(tx.now))
+  }
+
+  today = db.post.today(tx.now)
+  for (key, closure) in db.closures.all().to_list() {
+    if not closure.note.is_empty() and not is_listed(closure, today) {
+      db.closures.put(key, Closure { ..closure, note: "" })
+    }
+  }
+}
+
+spec fn as_kept(row: Closure?, today: Day) -> Closure? {
+  closure = try row
+  if today <= closure.on + 30 { closure } else { Closure { ..closure, note: "" } }
 }
 
 pub fn close_pairing(edit db: State, edit tx: Tx, class_id: Str, pupil_id: Str, note: Note) {

@@ -40,6 +40,7 @@ pub fn add(edit router: backend.Router) {
   router.background(() => account_mail.send_codes(database))
   router.background(() => account_mail.send_links(database))
   router.background(() => notices.send_all())
+  router.background(() => closing.keep_erasing_notes())
 }
 
 // Says who sent each request.

@@ -143,12 +143,23 @@ fn closures_last(before: State, after: State) -> Bool {
 
 // A closure is shown to whichever town teacher it names.
 fn closures_are_true(before: State, after: State, user_id: Str, is_circus: Bool) -> Bool {
-  after.closures.all_changes(before.closures, (key, _, now) => {
+  after.closures.all_changes(before.closures, (key, was, now) => {
     closure = now else return true
+    if was is not none and not before.pairings.has(key) { return true }  // The next rule has this.
     before.pairings.has(key)
       and not after.pairings.has(key)
       and before.classes.get(key.0)?.teacher_id == closure.teacher_id
       and acting_side(before, key.0, user_id, is_circus) == closure.by
+  })
+}
+
+// This doesn't call closing.stet for how long one is listed, or a mistake there would change the
+// rule too.
+fn closures_only_lose_notes(before: State, after: State, today: Day) -> Bool {
+  after.closures.all_changes(before.closures, (key, was, now) => {
+    (some(earlier), some(closure)) = (was, now) else return true
+    before.pairings.has(key)  // It's a new closure of the same pair.
+      or (closure == Closure { ..earlier, note: "" } and today > earlier.on + 30)
   })
 }
 

@@ -76,6 +76,7 @@ pub const store_options: saved_state.Options = saved_state.Options {
     names: :confirmed_emails,
     top_role: Role.admin.rank(),  // so that an admin who leaves can be removed by another
   },
+  erase_within: 12h,  // so that a closing note has left the files too, a day after its listing ends
 }
 
 pub State is saved_state.Stored {
@@ -148,6 +149,12 @@ pub State is saved_state.Stored {
       closures_are_true(before, after, tx.user_id, is_circus),
     )
     proved require kept_closer
+
+    kept_notes = tx.keeps_rule(
+      "a closure only loses its note, once it's no longer listed",
+      closures_only_lose_notes(before, after, today),
+    )
+    proved require kept_notes
 
     kept_agreement = tx.keeps_rule(
       "no letter is mailed until both teachers approve",

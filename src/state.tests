@@ -256,6 +256,28 @@ test "a closure says who closed the pairing, and whose class it was" {
   })
 }
 
+test "a closure only loses its note, once it's no longer listed" {
+  noted = Closure { teacher_id: "ann", class_name: "Owls", by: :circus, on: 0, note: "Pip is ill" }
+  var sample = sample_state()
+  sample.closures.insert(("owls", "pip"), noted)
+  erased = Closure { ..noted, note: "" }
+  (changed, today, is_fine) = each(
+    (copy erased, 31, true),
+    (copy erased, 30, false),
+    (Closure { ..noted, note: "Pip is well" }, 31, false),
+    (Closure { ..erased, teacher_id: "bo" }, 31, false),
+    (Closure { ..erased, on: 31 }, 31, false),
+  )
+
+  // A job has no user.
+  expect is_allowed_from(
+    sample,
+    each("", "rosa"),
+    today,
+    current => current.closures.put(("owls", "pip"), changed),
+  ) == is_fine
+}
+
 test "a pairing needs the right age, and time to write" {
   expect is_allowed_from(sample_state(), "rosa", 17, propose)
   expect not is_allowed_from(sample_state(), "rosa", 18, propose)
