@@ -104,6 +104,7 @@ pub fn remove_class(edit db: State, edit tx: Tx, class_id: Str) {
 
 pub fn remove_pupil(edit db: State, edit tx: Tx, pupil_id: Str) {
   for (class_id, _) in db.pairings.all_with_key(it => it.pupil, pupil_id).keys() {
+    invariant has_only_lost_rows(db, old db)
     invariant if (old db).is_valid() { db.is_valid() }
 
     close_pairing(edit db, edit tx, class_id, pupil_id, "The pupil is no longer taking part.")

@@ -141,14 +141,16 @@ fn closures_last(before: State, after: State) -> Bool {
     )
 }
 
+fn is_closing(before: State, after: State, key: PairKey) -> Bool {
+  before.pairings.has(key) and not after.pairings.has(key)
+}
+
 // A closure is shown to whichever town teacher it names.
 fn closures_are_true(before: State, after: State, user_id: Str, is_circus: Bool) -> Bool {
   after.closures.all_changes(before.closures, (key, was, now) => {
     closure = now else return true
-    if was is not none and not before.pairings.has(key) { return true }  // The next rule has this.
-    before.pairings.has(key)
-      and not after.pairings.has(key)
-      and before.classes.get(key.0)?.teacher_id == closure.teacher_id
+    if not is_closing(before, after, key) { return was is not none }  // The next rule has edits.
+    before.classes.get(key.0)?.teacher_id == closure.teacher_id
       and acting_side(before, key.0, user_id, is_circus) == closure.by
   })
 }
@@ -158,7 +160,7 @@ fn closures_are_true(before: State, after: State, user_id: Str, is_circus: Bool)
 fn closures_only_lose_notes(before: State, after: State, today: Day) -> Bool {
   after.closures.all_changes(before.closures, (key, was, now) => {
     (some(earlier), some(closure)) = (was, now) else return true
-    before.pairings.has(key)  // It's a new closure of the same pair.
+    is_closing(before, after, key)
       or (closure == Closure { ..earlier, note: "" } and today > earlier.on + 30)
   })
 }
