@@ -2,8 +2,11 @@
 import server/scenarios
 import ./account { joined, signed_in }  // so that stet eval has them
 
-// Starts the server and runs a scene. Put any settings that the server needs here, as in "LIMIT=5".
-pub fn play(autostart: Bool = true, files: [(Str, [u8])] = [], scene: fn()) {
+// Starts the server and runs a scene. `stet eval` uses this, so it takes nothing else.
+pub fn play(scene: fn()) { play_on_disk(true, [], scene) }
+
+// Put any settings that the server needs here, as in "LIMIT=5".
+pub fn play_on_disk(autostart: Bool, files: [(Str, [u8])], scene: fn()) {
   settings: [Str] = [
     "ADMIN_EMAIL=admin@example.com",
     "ADMIN_PASSWORD=a-password",

@@ -6,7 +6,7 @@
 import test_tabs { css }
 import server/scenarios { checkpoint, count_files_containing, set_peer, start, stored_rows, wait }
 import ./account { signed_in }
-import ./main { play }
+import ./main { play_on_disk }
 import ./pairings { Approvals }
 
 with scenarios, test_tabs
@@ -22,7 +22,7 @@ fn play_on_old_data(scene: fn()) {
     ("data/state.1", state_1),
     ("data/state.end", state_end),
   ]
-  play(autostart: false, files: files, () => {
+  play_on_disk(autostart: false, files: files, () => {
     wait(50h)
     scene()
   })
