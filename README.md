@@ -10,20 +10,21 @@ Open http://127.0.0.1:8081 and sign in with those, as the circus teacher. Anyone
 `stet prove` shows these for every input:
 - A letter to the circus is addressed to a stop where the circus is once the mailing time has passed, or to the very next one, and never to one that it has left or whose address is blank. No address is given only when neither takes mail.
 - A pairing's deadlines leave the full mailing time each way and all of the class's school days, outside its holidays, and the pupil has the reply before the circus arrives.
-- A pairing's envelopes are given out exactly when both teachers have approved, and every line of a pupil's is one that the circus teacher approved. If they're withheld, the pairing shows an approval as missing. A pairing from the first release has no record of the class's name, so the name at the upgrade stands in for it.
+- A pairing's envelopes are given out exactly when the circus teacher has approved every line of the pupil's, and the town teacher has accepted the pupil's present nickname and the stop's present town. The class's is for that nickname. A missing record is never taken for an approval. If they're withheld, the pairing shows an approval as missing.
 - A class is only among the suggestions if it has a place left and time to write, and only with pupils of its ages whom it doesn't have yet.
 - The queries for the tour, classes, pairings, contacts and closures tell a town teacher nothing about a pupil who isn't proposed to them or paired with them, even by a count or a refusal.
 - The queries for classes and pairings list only a town teacher's own. A pairing's envelope has the address of today's stop, and the tour has no addresses for them.
 - The circus's contact is only given for a teacher's own pairing, and is the address of an account that has a circus role and isn't disabled. That one is given, and which, is only tested.
-- A notice is only sent to an account that isn't disabled, and that is the class's teacher or has a circus role as it's sent. One that the first release left waiting is only checked for being disabled.
+- A notice is only sent to an account that isn't disabled, and that is the class's teacher or has a circus role as it's sent. One that doesn't say whose class it's about is never sent.
+- The job that erases notes empties those of all the closures that are over 30 days old, and changes no other saved data of the app's. No closure that old is listed. That the job runs in time is only tested.
 
 And these for every change that the server can make:
-- Only a class's own teacher can accept for it, and only a circus teacher who isn't that person can approve for the circus. No letter is recorded until both have.
-- A pairing is only proposed or accepted if the age fits and the first letter's deadline hasn't passed. The circus's approval of a changed envelope is held to neither.
+- Only a class's own teacher can accept for it, the first time or again, and only the nickname and town that are there then. Only a circus teacher who isn't that person can approve for the circus. No letter is recorded unless both approvals stand.
+- A pairing is only proposed or first accepted if the age fits and the first letter's deadline hasn't passed. Accepting again needs the age to fit. The circus's approval of a changed envelope is held to neither.
 - A class never has more pairings than places.
 - A class's stop is on the tour, a pairing's class and pupil exist, and a letter's pairing is open. Two things outlive what they name, on purpose: a letter keeps a copy of its stop, and a closure stays after its class or pupil has gone.
 - A letter is recorded by the side that sends it, with that day's stop. Only the other side ticks it off, and nothing else about it changes. Only its sender undoes it, and not once it has arrived, though closing the pairing removes them all.
-- Only its class's teacher or the circus changes or closes a pairing. It always names its proposer, and leaves a closure that says which side closed it, until it's proposed again.
+- Only its class's teacher or the circus changes or closes a pairing. It always names its proposer, and leaves a closure that says which side closed it, until it's proposed again. The only edit to a closure is the loss of its note, and not in its 30 days.
 - Only the circus changes its pupils and its tour. Only a class's teacher changes it, and never to another stop, though the circus may remove it.
 
 The proofs take Stet's word for the store, and for who is signed in and with what role. They're about the rows that this release saves, and they stop at the server's reply. They'd also pass a server that refused every change.
@@ -31,8 +32,9 @@ The proofs take Stet's word for the store, and for who is signed in and with wha
 ## What's only checked or tested
 - Checked at every change: each stop ends by the day that the next begins, from which it's proved that no two overlap. Only the circus sets someone else's name.
 - Checked when a new release starts: the rows that it finds are within their places, and point at nothing that's gone, as above.
-- Compared with slow, plain models: the deadlines are the latest that would work, the suggestions place as many pupils as any arrangement could, every proposal, approval, closure and letter that's allowed is accepted, and until the class has written, both teachers are warned exactly when no reply can come in time.
+- Compared with slow, plain models: the deadlines are the latest that would work, the suggestions place as many pupils as any arrangement could, every proposal, approval, closure and letter that's allowed is accepted, a class is emailed exactly when an edit undoes its acceptance, and until the class has written, both teachers are warned exactly when no reply can come in time.
 - Tested: that each email is sent, to which of the circus's teachers, that it names no pupil, and that edits to a class ask for approval at most five times a day.
+- Tested: that a note has left the rows and the files a day after its listing ends, in four time zones and across a crash, and an upgrade from data that two earlier releases wrote.
 - Tested: that a teacher only approves what they were shown, and that no two nicknames read alike but for their capitals and spacing. The proofs take whatever was saved as approved.
 - Tested: that no route, including those that write, gives a town teacher a hint of an unproposed pupil's nickname or age, an address before they've agreed, or another teacher's class, pairing or email address. These tests can't try every argument, and print the routes that they skimp on.
 - Tested: which day it is in the circus's time zone, which of the fitting pairs are suggested, roles and signing in, races, crashes and stale screens.
@@ -46,7 +48,7 @@ The proofs take Stet's word for the store, and for who is signed in and with wha
 - site/src/ is the page. It uses Stet's look, data table, dialogs, toasts, combobox, avatars and icons. We left out its tabs, since each list is short enough to show whole. The timeline is drawn by hand, since Stet has no part for charts.
 
 ## Erased notes
-A closure is listed for 30 days. Within an hour after that, a running server erases its note, and within a day the note has left the files in DATA. A server that was stopped catches up once it starts. The note may still linger:
+A closure is listed for 30 days after the day of closing. Within an hour after that, a running server erases its note, and within a day the note has left the files in DATA. A server that was stopped catches up once it starts. The note may still linger:
 - in backups, for as long as you keep them, including any that a deploy makes by itself;
 - in DATA/state.before.*, if you've ever forced an earlier release to start, until you delete those files;
 - in disk blocks that the files no longer use, so encrypt the disk;
