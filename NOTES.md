@@ -39,7 +39,7 @@ Letters:
 - Only pupils with no pen pal ahead are suggested. Every class gets a first one before any gets a second, and nearer deadlines go first. The circus teacher can propose any other pupil who fits.
 - A pair that was closed isn't suggested again. Closures are listed for 30 days, even if the class or the pupil has been removed, and closing deletes the pairing's list of letters.
 - While an approval or an acceptance has lapsed, both teachers see what it was of, beside what's there now. The pairing keeps its place, its letters and its warnings, and the pupil isn't suggested elsewhere. Its letters are listed under the present names, and can still be ticked off.
-- A pairing that lacks one of those records says that it needs confirming after an upgrade. Nobody is emailed to ask for that, but each confirmation is emailed to the other teacher, like any approval.
+- A pairing with no record of what was approved or accepted says that it needs confirming after an upgrade. Nobody is emailed to ask for that, but each confirmation is emailed to the other teacher, like any approval.
 - Changing a stop's dates or mailing address, a holiday or an age doesn't undo an agreed pairing. Its deadlines follow the change, and both teachers are warned of a missed deadline, an age that no longer fits, or a letter that may miss the circus.
 - A first letter that's due too late for the class to have its days to reply gets a warning too, until it's ticked off. The warnings end once both sides have written.
 - Letters can go on after the visit, for as long as the tour has stops that take mail.
