@@ -73,10 +73,14 @@ test "after a new nickname, both see the old one, and the letters wait until it'
     (rosa, ann) = (scene.rosa.open_tab(scene.screen()), scene.ann.open_tab(scene.screen()))
     for tab in [copy rosa, copy ann] {
       expect tab.count(css("address")) == 0 and tab.count(css(".letter")) == 1
-      expect tab.texts(css(".holdup")) == [
-        "The town teacher accepted “Pip” for “Dunmore”, and it's now “Juno” for “Dunmore”. Letters wait until the town teacher accepts again.",
-      ]
     }
+
+    expect rosa.texts(css(".holdup")) == [
+      "The town teacher accepted “Pip” for “Dunmore”, and it's now “Juno” for “Dunmore”. Letters wait until the town teacher accepts again.",
+    ]
+    expect ann.texts(css(".holdup")) == [
+      "You accepted “Pip” for “Dunmore”, and it's now “Juno” for “Dunmore”. Letters wait until you accept again.",
+    ]
 
     expect not rosa.is_visible("Approve Juno & Owls")
     rosa.click("Arrived: Owls to Juno, Mar 1")

@@ -44,12 +44,12 @@ test "the first release's pairing keeps its letter, and needs both teachers to c
   play_on_old_data(() => {
     start([])
     (rosa, ann) = (signed_in("admin").open_tab("/"), signed_in("ann").open_tab("/"))
-    for tab in [copy rosa, copy ann] {
+    for (tab, who_accepts) in [(copy rosa, "the town teacher accepts"), (copy ann, "you accept")] {
       tab.click("Pip & Jim, 9 Back Lane")
       expect tab.count(css(".letter")) == 1 and tab.count(css("address")) == 0
       expect tab.texts(css(".holdup")) == [
         "The class's name, “Jim, 9 Back Lane”, needs confirming after an upgrade. Letters wait until the circus teacher approves that.",
-        "The nickname and the town need confirming after an upgrade. Letters wait until the town teacher accepts again.",
+        "The nickname and the town need confirming after an upgrade. Letters wait until {who_accepts} again.",
       ]
     }
 

@@ -63,13 +63,14 @@ pub view Holdup(pairing: ListedPairing, today: Day) {
     </p>
   }
   if pairing.approvals.town is :lapsed {
+    is_mine = pairing.side is :town
     <p class="holdup alert warning">
       if pairing.accepted is some(terms) {
-        "The town teacher accepted “{terms.nickname}” for “{terms.town}”, and it's now “{pairing.pupil.pupil.nickname}” for “{pairing.class.offer.visit.town}”. "
+        "{if is_mine { "You" } else { "The town teacher" }} accepted “{terms.nickname}” for “{terms.town}”, and it's now “{pairing.pupil.pupil.nickname}” for “{pairing.class.offer.visit.town}”. "
       } else {
         "The nickname and the town need confirming after an upgrade. "
       }
-      "Letters wait until the town teacher accepts again."
+      "Letters wait until {if is_mine { "you accept" } else { "the town teacher accepts" }} again."
     </p>
   }
 }
