@@ -7,6 +7,7 @@ import ./cast { add_tour, stop_form }
 import ./classes { class_form, offer_class }
 import ./letters { mail_a_letter, mailing }
 import ./main { play }
+import ./meetings { offering }
 import ./pairings { Approvals, agreed, pair_of, proposed }
 import ./people { invited }
 import ./pupils { Profile, add_pupil }
@@ -166,6 +167,7 @@ fn set_up_users(name: Str) -> Customer {
   user.send(Server.letters.set_received(class_id, pupil_id, sent[0].id, true))
   user.send(Server.letters.take_back(class_id, pupil_id, sent[1].id))
   mail_a_letter(user, class_id, pupil_id)
+  user.send(offering(class_id, "04-06"))
   Customer {
     people: [user],
     staff: [copy admin, copy clerk],  // They may see every user's data.

@@ -135,6 +135,7 @@ export mutation update(
   var changed = class_from(details, saved.teacher_id, saved.email, saved.stop_id)
   changed.renamed_from = saved.renamed_from
   changed.lapses = saved.lapses
+  changed.offers_made = saved.offers_made
   if changed.addressee() != saved.addressee() {
     changed.lapses = ask_for_approval(db, edit tx, id, saved)
   }
@@ -150,7 +151,7 @@ fn ask_for_approval(db: State, edit tx: Tx, id: Str, class: Class) -> Tally {
   if lapsing.is_empty() { return class.lapses }
 
   today = db.post.today(tx.now)
-  earlier = if class.lapses.on == today { class.lapses.count } else { 0 }
+  earlier = class.lapses.count_on(today)
   if earlier >= max_daily_lapses {
     fail calls.invalid(
       "The circus has been asked to approve a new name or address {max_daily_lapses} times today. Please make this change tomorrow."

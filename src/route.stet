@@ -13,6 +13,8 @@ pub data Stop { id: Text, town: Town, arrives: Day, leaves: Day, address: StopAd
 
 pub fn Stop.takes_mail(self) -> Bool { not @address.is_blank() }
 
+pub fn Stop.includes(self, day: Day) -> Bool { @arrives <= day <= @leaves }
+
 // The circus may leave one town and reach the next on the same day.
 pub fn Stop.is_before(self, other: Stop) -> Bool {
   @arrives < other.arrives and @leaves <= other.arrives

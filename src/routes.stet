@@ -7,6 +7,7 @@ import ./classes
 import ./closing
 import ./contacts
 import ./letters
+import ./meetings
 import ./notices
 import ./pairings
 import ./people
@@ -36,6 +37,7 @@ pub fn add(edit router: backend.Router) {
   contacts.add_routes(edit router)
   suggestions.add_routes(edit router)
   letters.add_routes(edit router)
+  meetings.add_routes(edit router)
   backend.add_sign_out(edit router, database)
   router.background(() => account_mail.send_codes(database))
   router.background(() => account_mail.send_links(database))

@@ -35,6 +35,10 @@ pub data School { name: SchoolName, address: SchoolAddress }
 // How many times something happened on the last day that it did.
 pub data Tally { on: Day = 0, count: Int = 0 }
 
+pub fn Tally.count_on(self, day: Day) -> Int {
+  if @on == day { @count } else { 0 }
+}
+
 pub data Class {
   teacher_id: Text,
   email: Text,  // the teacher's, so that the circus can check who they are
@@ -48,7 +52,8 @@ pub data Class {
   about: Note,
   // Earlier releases saved its first name. Nothing goes by it now.
   renamed_from: ClassName? = none,
-  lapses: Tally = Tally {},  // the edits that have undone the circus's approval
+  lapses: Tally = Tally {},       // the edits that have undone the circus's approval
+  offers_made: Tally = Tally {},  // the meetings that its teacher has offered
 } where youngest <= oldest and holidays.size <= max_holidays
 
 // Every line of a pupil's envelope.
@@ -131,3 +136,13 @@ pub type LetterKey = (Text, Text, Text)
 
 // `stop` is the one that it was sent to, as that was then. A letter to the school has none.
 pub data Letter { sender: Side, mailed: Day, due: Day, stop: Stop?, is_received: Bool = false }
+
+pub type Place = Text
+  where not unicode.trim(it).is_empty() and it.char_count() <= 100,
+    "Enter a place of up to 100 characters."
+
+// What both sides agree to. It has no pupils, since those are whoever is agreed at the time.
+pub data Plan { slot: Slot, place: Place }
+
+// A plan that waits for the other side to confirm it.
+pub data MeetingOffer { plan: Plan, by: Side }

@@ -225,6 +225,29 @@ fn letters_have_pairings(before: State, after: State) -> Bool {
   })
 }
 
+// ## Meetings
+
+fn offers_are_true(before: State, after: State, user_id: Str, is_circus: Bool) -> Bool {
+  after.offers.all_changes(before.offers, (class_id, _, now) => {
+    side = acting_side(before, class_id, user_id, is_circus)
+    if now is some(offer) { side == offer.by } else { is_circus or side is not none }
+  })
+}
+
+fn offers_are_good(before: State, after: State, today: Day, reader: Reader) -> Bool {
+  after.offers.all_changes(before.offers, (class_id, _, now) => {
+    offer = now else return true
+    today <= offer.plan.slot.day and has_agreed_pairing(before, class_id, reader)
+  })
+}
+
+fn has_agreed_pairing(db: State, class_id: Str, reader: Reader) -> Bool {
+  class = db.classes.get(class_id) else return false
+  db.pairings.all().under(class_id).to_list().any((((_, pupil_id), pairing)) => {
+    present_terms(db, class, pupil_id, reader) is some(terms) and pairing.is_agreed(class, terms)
+  })
+}
+
 // ## All the rows
 
 fn has_valid_rows(db: State) -> Bool {

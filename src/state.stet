@@ -5,11 +5,13 @@ part rules
 part valid
 
 import bytes { Bytes }
+import unicode
 import server/members
 import server/private_rows { Private, Reader }
 import server/saved_state
 import server/store
 import ../share/days { Day }
+import ../share/slots { Slot }
 import ./post { Post }
 import ./roles { Role }
 import ./route { Route, Stop, Town }
@@ -22,6 +24,7 @@ pub type State {
   pub pairings: store.Table<PairKey, Pairing, store.InMemory, PairingIndexes> = store.Table(),
   pub closures: store.Table<PairKey, Closure> = store.Table(),
   pub letters: store.Table<LetterKey, Letter> = store.Table(),
+  pub offers: store.Table<Text, MeetingOffer> = store.Table(),  // by class id
   pub route: Route = Route {},
   pub post: Post = Post {},
 }
@@ -86,7 +89,18 @@ pub State is saved_state.Stored {
 
   // This runs after every change. If a rule is broken, nothing is saved.
   fn rules(before: State, after: State, edit tx: saved_state.Tx) {
-    State { names, pupils, classes: _, pairings: _, closures: _, letters: _, route, post } = after
+    State {
+      names,
+      pupils,
+      classes: _,
+      pairings: _,
+      closures: _,
+      letters: _,
+      offers: _,
+      route,
+      post,
+    } = after
+
     (is_circus, today) = (tx.role >= Role.circus_teacher.rank(), post.today(tx.now))
 
     // The rules' tests are given this, since no function that others could call may make one.
@@ -191,6 +205,18 @@ pub State is saved_state.Stored {
       matches_are_good(before, after, today, reader),
     )
     proved require kept_good_match
+
+    kept_offers = tx.keeps_rule(
+      "an offer says which side made it, and only the class's teachers drop it",
+      offers_are_true(before, after, tx.user_id, is_circus),
+    )
+    proved require kept_offers
+
+    kept_good_offer = tx.keeps_rule(
+      "an offer needs an agreed pen pal, and a day that hasn't passed",
+      offers_are_good(before, after, today, reader),
+    )
+    proved require kept_good_offer
 
     // Only the tests that break a rule on purpose skip this.
     if not tx.skips_proof {

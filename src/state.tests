@@ -402,3 +402,36 @@ test "a letter's pairing is open" {
     current.letters.remove(letter_key)
   })
 }
+
+// ## Meetings
+// The circus is in Bray from day 40 to day 50.
+
+fn plan_on(day: Day, starts: Int = 600) -> Plan {
+  Plan { slot: Slot { day, starts, ends: starts + 60 }, place: "Hall" }
+}
+
+fn offer(edit current: State, by: Side) {
+  current.offers.put("owls", MeetingOffer { plan: plan_on(45), by })
+}
+
+fn with_offer(by: Side) -> State {
+  var sample = with_agreement()
+  offer(edit sample, by)
+  sample
+}
+
+test "an offer says which side made it, and only the class's teachers drop it" {
+  (side, maker, other) = each_side()
+  for user_id in [maker, other, "bo"] {
+    expect is_allowed_from(with_agreement(), user_id, 0, current => offer(edit current, side))
+      == (user_id == maker)
+    expect is_allowed_from(with_offer(side), user_id, 0, current => current.offers.remove("owls"))
+      == (user_id != "bo")
+  }
+}
+
+test "an offer needs an agreed pen pal, and a day that hasn't passed" {
+  expect is_allowed_from(with_agreement(), "ann", 45, current => offer(edit current, :town))
+  expect not is_allowed_from(with_agreement(), "ann", 46, current => offer(edit current, :town))
+  expect not is_allowed_from(with_lapse(), "ann", 0, current => offer(edit current, :town))
+}
