@@ -6,6 +6,15 @@ pub type Minute = Int where 7 * 60 <= it <= 21 * 60
 
 pub data Slot { day: Day, starts: Minute, ends: Minute } where starts < ends
 
+// The circus teacher goes along to every meeting, and needs this long between two of them.
+const minutes_between = 30
+
+pub fn Slot.is_too_near(self, other: Slot) -> Bool {
+  @day == other.day
+    and @starts < other.ends + minutes_between
+    and other.starts < @ends + minutes_between
+}
+
 // As in "9:00 to 10:30".
 pub fn Slot.times(self) -> Text { "{on_the_clock(@starts)} to {on_the_clock(@ends)}" }
 

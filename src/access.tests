@@ -148,6 +148,17 @@ fn play_on_tour(scene: fn()) {
   })
 }
 
+// It's at the first free hour, and the class is left with an offer from the circus too.
+fn book_a_meeting(teacher: TestClient, circus: TestClient, class_id: Str) {
+  hour = 10 + 2 * (teacher.send(Server.meetings.get(class_id)).taken?.size else 0)
+  proposal = offering(class_id, "04-06", "{hour}:00", "{hour + 1}:00")
+  teacher.send(proposal)
+  circus.send(proposal)
+  open = teacher.send(Server.meetings.get(class_id)).meeting.offer else panic("there's an offer")
+  teacher.send(Server.meetings.confirm(class_id, Seen.of(open)))
+  circus.send(proposal)
+}
+
 // This is called for each of two users, on one server. If the test can't make an export work, it
 // prints a line to add here, and a release waits for that.
 fn set_up_users(name: Str) -> Customer {
@@ -167,7 +178,7 @@ fn set_up_users(name: Str) -> Customer {
   user.send(Server.letters.set_received(class_id, pupil_id, sent[0].id, true))
   user.send(Server.letters.take_back(class_id, pupil_id, sent[1].id))
   mail_a_letter(user, class_id, pupil_id)
-  user.send(offering(class_id, "04-06"))
+  book_a_meeting(user, admin, class_id)
   Customer {
     people: [user],
     staff: [copy admin, copy clerk],  // They may see every user's data.

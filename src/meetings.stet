@@ -2,12 +2,13 @@
 import calls { Seen }
 import time
 import server/backend { Now, Tx, User }
+import server/store
 import ../share/days { Day, TypedDate }
 import ../share/slots { Minute, Slot }
 import ./access
 import ./classes { Offer }
 import ./pupils { ListedPupil, Profile }
-import ./state { Class, MeetingOffer, Place, Plan, Side, State, Tally }
+import ./state { Booking, Class, MeetingOffer, Place, Plan, Side, State, Tally }
 
 // Each of these is emailed, so this keeps one class from flooding the circus.
 const max_daily_offers = 5
@@ -23,6 +24,7 @@ pub data ListedMeeting {
   class: Offer,
   side: Side,                 // the reader's
   pupils: List<ListedPupil>,  // those whose pairings are agreed now
+  booked: Plan?,              // It's on hold while there are no pupils.
   offer: ListedOffer?,
 }
 
@@ -31,6 +33,7 @@ fn ListedMeeting.new(db: State, user: User, class_id: Str, class: Class) -> List
     class: Offer(db, class_id, class),
     side: class.side_of(user.id),
     pupils: agreed_pupils(db, user, class_id, class),
+    booked: db.bookings.get(class_id)?.plan,
     offer: db.offers.get(class_id).map(open => ListedOffer(open)),
   }
 }
@@ -43,29 +46,57 @@ fn agreed_pupils(db: State, user: User, class_id: Str, class: Class) -> List<Lis
   })
 }
 
-pub data OneMeeting { today: Day, meeting: ListedMeeting }
+// `taken` is none if no offer can be made.
+pub data OneMeeting { today: Day, meeting: ListedMeeting, taken: List<Slot>? }
 
 export query get(user: User, now: Now, db: State, class_id: Text) -> OneMeeting {
-  meeting = ListedMeeting(db, user, class_id, access.class(db, user, class_id))
-  OneMeeting { today: db.post.today(now), meeting }
+  (class, today) = (access.class(db, user, class_id), db.post.today(now))
+  (meeting, stop) = (ListedMeeting(db, user, class_id, class), db.stop_of(class))
+  if meeting.pupils.is_empty() or stop.leaves < today {
+    return OneMeeting { today, meeting, taken: none }
+  }
+
+  taken = taken_slots(db.bookings, class_id, max(today, stop.arrives), stop.leaves)
+  OneMeeting { today, meeting, taken }
+}
+
+type BookingTable = store.Table<Text, Booking, store.InMemory, state.BookingIndexes>
+
+// The other classes' bookings on these days, in order. This is all that a town teacher learns of
+// them.
+fn taken_slots(bookings: BookingTable, class_id: Str, first: Day, last: Day) -> List<Slot> {
+  bookings
+    .all_by(it => it.day)
+    .from(first)
+    .through(last)
+    .to_list()
+    .filter(((other_id, _)) => other_id != class_id)
+    .map(((_, booking)) => booking.plan.slot)
+    .sorted_by(slot => (slot.day, slot.starts))
 }
 
 // ## Offering
 
-type Hindrance = no_pen_pal | day_passed | outside_stop
+type Hindrance = no_pen_pal | day_passed | outside_stop | clash
 
 table explain(hindrance: Hindrance) -> Str {
   :no_pen_pal   => "Nothing can be offered or confirmed until the class has an agreed pen pal."
   :day_passed   => "That day has already passed."
   :outside_stop => "The circus isn't in town on that day."
+  :clash        => "Another meeting is booked then, or less than 30 minutes away."
 }
 
-// Returns why the class can't be offered this slot today, or none if it can.
+// Returns why this slot can't be offered or confirmed for the class today, or none if it can.
 fn hindrance(db: State, user: User, id: Str, class: Class, slot: Slot, today: Day) -> Hindrance? {
   if agreed_pupils(db, user, id, class).is_empty() { return :no_pen_pal }
   if slot.day < today { return :day_passed }
   if not db.stop_of(class).includes(slot.day) { return :outside_stop }
-  none
+  is_taken = db.bookings
+    .all_with_key(it => it.day, slot.day)
+    .to_list()
+    .any(((other_id, other)) => { other_id != id and slot.is_too_near(other.plan.slot) })
+
+  if is_taken { :clash } else { none }
 }
 
 fn check_slot(db: State, user: User, id: Str, class: Class, slot: Slot, today: Day) {
@@ -114,6 +145,27 @@ fn minute_from(typed: time.TimeOfDay) -> Minute {
   Minute.of(ms / 60_000) else fail calls.invalid("Choose times from 7:00 to 21:00.")
 }
 
+// ## Answering
+
+// This replaces the class's booking, if it has one.
+export mutation confirm(
+  user: User,
+  edit db: State,
+  edit tx: Tx,
+  class_id: Text,
+  seen: Seen<ListedOffer>,
+) {
+  class = access.class(db, user, class_id)
+  MeetingOffer { plan, by } = offer_as_seen(db, class_id, seen)
+  if by == class.side_of(user.id) {
+    fail calls.forbidden("Only the other side can confirm this offer.")
+  }
+
+  check_slot(db, user, class_id, class, plan.slot, db.post.today(tx.now))
+  db.offers.remove(class_id)
+  db.bookings.put(class_id, Booking { plan })
+}
+
 export mutation drop_offer(user: User, edit db: State, class_id: Text, seen: Seen<ListedOffer>) {
   _ = access.class(db, user, class_id)
   _ = offer_as_seen(db, class_id, seen)
@@ -124,4 +176,11 @@ fn offer_as_seen(db: State, class_id: Str, seen: Seen<ListedOffer>) -> MeetingOf
   open = db.offers.get(class_id) else fail calls.not_found("That offer is no longer open.")
   seen.check_unchanged(ListedOffer(open))
   open
+}
+
+export mutation cancel(user: User, edit db: State, class_id: Text, seen: Seen<Plan>) {
+  _ = access.class(db, user, class_id)
+  booking = db.bookings.get(class_id) else fail calls.not_found("That meeting is no longer booked.")
+  seen.check_unchanged(booking.plan)
+  db.bookings.remove(class_id)
 }

@@ -1,14 +1,16 @@
 // Meetings, by the calls that the page would make, or that anyone could.
 import calls { ExportCall }
-import server/scenarios { TestClient, wait }
+import tasks
+import server/scenarios { TestClient, kill, start, wait }
 import ./account { joined, signed_in }
 import ./cast { date, day, stop_form }
 import ./classes { change_class, class_form, offer_class }
 import ./main { play }
 import ./pairings { pair_of }
 import ./people { id_of }
-import ./pupils { add_pupil }
+import ./pupils { add_pupil, change_pupil }
 import ./tour
+import ./roles
 
 with scenarios
 
@@ -72,6 +74,39 @@ fn Dunmore.seen_offer(self, class_id: Str) -> Seen<ListedOffer> {
 
 pub fn Dunmore.dropping(self, class_id: Str) -> ExportCall<()> {
   Server.meetings.drop_offer(class_id, @seen_offer(class_id))
+}
+
+pub fn Dunmore.confirming(self, class_id: Str) -> ExportCall<()> {
+  Server.meetings.confirm(class_id, @seen_offer(class_id))
+}
+
+pub fn Dunmore.cancelling(self, class_id: Str) -> ExportCall<()> {
+  Server.meetings.cancel(class_id, Seen.of(@meeting(class_id).booked else panic("it isn't booked")))
+}
+
+pub fn Dunmore.book(
+  self,
+  teacher: TestClient,
+  class_id: Str,
+  on: Str,
+  starts: Str = "10:00",
+  ends: Str = "11:00",
+) {
+  teacher.send(offering(class_id, on, starts, ends))
+  @rosa.send(@confirming(class_id))
+}
+
+// The Owls are booked for April 13, from 10:00 to 11:00, in the school hall.
+pub fn with_owls_booked() -> Dunmore {
+  scene = in_dunmore()
+  scene.book(scene.ann, scene.owls, "04-13")
+  scene
+}
+
+pub fn Dunmore.booked_day(self, class_id: Str) -> Day? { @meeting(class_id).booked?.slot.day }
+
+pub fn Dunmore.pupils(self, class_id: Str) -> List<Text> {
+  @meeting(class_id).pupils.map(it => Text(it.pupil.nickname)).sorted()
 }
 
 // Takes a day of 2027, such as "04-13", and times such as "09:30".
@@ -174,12 +209,165 @@ test "a town teacher makes five offers a day for each class, and nothing resets 
   })
 }
 
-test "an offer can be for today, and not for yesterday" {
+test "a meeting can be offered and confirmed for today, and not for yesterday" {
   play(() => {
-    scene = in_dunmore()
+    var scene = in_dunmore()
+    scene.ann.send(offering(scene.owls, "04-13"))
     wait(24h * 44, jumps: 1)  // That's until April 14.
     ann = signed_in("ann")
+    scene.rosa = signed_in("admin")
+    expect refusal(scene.rosa, scene.confirming(scene.owls)).contains("already passed")
     expect refusal(ann, offering(scene.owls, "04-13")).contains("already passed")
     ann.send(offering(scene.owls, "04-14", "07:00", "08:00"))
+    scene.rosa.send(scene.confirming(scene.owls))
+    expect scene.booked_day(scene.owls) == day("04-14")
+  })
+}
+
+// ## Booking
+
+test "only the other side confirms an offer, even if its maker has joined the circus" {
+  play(() => {
+    (scene, (cy, _)) = (in_dunmore(), people.invited("cy", :circus_teacher))
+    scene.rosa.send(offering(scene.larks, "04-14"))
+    expect cy.send(scene.confirming(scene.larks)) fails e and e.kind is :forbidden
+
+    scene.ann.send(offering(scene.owls, "04-13"))
+    expect scene.bo.send(Server.meetings.get(scene.owls)) fails e and e.kind is :not_found
+    expect scene.bo.send(scene.confirming(scene.owls)) fails e and e.kind is :not_found
+    for role in [roles.Role.town_teacher, :circus_teacher] {
+      scene.rosa.send(Server.people.set_role(id_of(scene.rosa, "ann"), role))
+      expect scene.ann.send(scene.confirming(scene.owls)) fails e and e.kind is :forbidden
+    }
+
+    scene.rosa.send(scene.confirming(scene.owls))
+    kill()
+    start([])
+    expect scene.booked_day(scene.owls) == day("04-13") and scene.meeting(scene.owls).offer is none
+  })
+}
+
+test "a confirmation is stopped if the day, a time or the place isn't what was shown" {
+  play(() => {
+    scene = in_dunmore()
+    scene.ann.send(offering(scene.owls, "04-13"))
+    stale = scene.confirming(scene.owls)
+    scene.ann.send(
+      each(
+        offering(scene.owls, "04-14"),
+        offering(scene.owls, "04-13", starts: "10:01"),
+        offering(scene.owls, "04-13", ends: "11:01"),
+        offering(scene.owls, "04-13", place: "My house"),
+      )
+    )
+    expect scene.rosa.send(stale) fails e and e.code == "changed_elsewhere"
+  })
+}
+
+test "a booking stands until a newer offer is confirmed, or either side cancels it" {
+  play(() => {
+    scene = with_owls_booked()
+    stale_cancel = scene.cancelling(scene.owls)
+    scene.rosa.send(offering(scene.owls, "04-13", "10:30", "11:30"))
+    scene.ann.send(scene.dropping(scene.owls))
+    scene.rosa.send(offering(scene.owls, "04-14"))
+    expect scene.booked_day(scene.owls) == day("04-13")
+    scene.ann.send(scene.confirming(scene.owls))
+    expect scene.booked_day(scene.owls) == day("04-14")
+    scene.bo.send(offering(scene.larks, "04-13"))
+
+    expect scene.rosa.send(stale_cancel) fails e and e.code == "changed_elsewhere"
+    expect scene.bo.send(scene.cancelling(scene.owls)) fails e and e.kind is :not_found
+    scene.rosa.send(offering(scene.owls, "04-15"))
+    each(copy scene.ann, copy scene.rosa).send(scene.cancelling(scene.owls))
+    expect scene.booked_day(scene.owls) is none and scene.meeting(scene.owls).offer is not none
+  })
+}
+
+test "an offer is refused within 30 minutes of another class's booking" {
+  play(() => {
+    scene = with_owls_booked()
+    for (starts, ends) in [
+      ("11:29", "12:00"), ("09:00", "09:31"), ("08:00", "13:00"), ("10:15", "10:45"),
+    ] {
+      expect refusal(scene.bo, offering(scene.larks, "04-13", starts, ends)).contains("30 minutes")
+    }
+
+    (starts, ends) = each(("11:30", "12:00"), ("09:00", "09:30"))
+    scene.book(scene.bo, scene.larks, "04-13", starts, ends)
+  })
+}
+
+test "if two offers for one time are confirmed at once, one is booked and the other stays open" {
+  play(() => {
+    scene = in_dunmore()
+    scene.ann.send(offering(scene.owls, "04-13"))
+    scene.bo.send(offering(scene.larks, "04-13"))
+    ids = [copy scene.owls, copy scene.larks]
+    confirmations = ids.map(id => scene.confirming(id))
+    simulate(only: [], () => {
+      replies = tasks.map_index(2, i => scene.rosa.post_call(confirmations[i]))
+      expect replies.count(reply => reply.status() == 200) == 1
+      expect replies.count(reply => reply.contains("30 minutes")) == 1
+      for i, id in ids {
+        (meeting, won) = (scene.meeting(id), replies[i].status() == 200)
+        expect (meeting.booked is not none) == won and (meeting.offer is none) == won
+      }
+    })
+  })
+}
+
+fn taken(teacher: TestClient, class_id: Str) -> List<Slot>? {
+  teacher.send(Server.meetings.get(class_id)).taken
+}
+
+test "a teacher who can make an offer sees the times that are taken during her stop, in any town" {
+  play(() => {
+    scene = with_owls_booked()
+    eden = scene.rosa.send(Server.tour.add_stop(stop_form("Eden", "04-17", "04-20")))
+    for (on, starts, ends) in [
+      ("04-18", "08:00", "09:00"), ("04-17", "15:00", "16:00"), ("04-17", "08:00", "09:00"),
+    ] {
+      class_id = offer_class(scene.ann, eden, class_form("Wrens"))
+      scene.propose(class_id, scene.pip)
+      expect taken(scene.ann, class_id) is none
+      scene.approve(scene.ann, class_id, scene.pip)
+      scene.book(scene.ann, class_id, on, starts, ends)
+    }
+
+    in_eden =
+      [(480, 540), (900, 960)].map(((starts, ends)) => Slot { day: day("04-17"), starts, ends })
+    expect taken(scene.ann, scene.owls) == in_eden
+    expect taken(scene.bo, scene.larks)
+      == [Slot { day: day("04-13"), starts: 600, ends: 660 }] + in_eden
+    expect refusal(scene.bo, offering(scene.larks, "04-17", "09:15", "10:00"))
+      .contains("30 minutes")
+    wait(24h * 47, jumps: 1)  // That's until April 17.
+    expect taken(signed_in("bo"), scene.larks) == in_eden
+    wait(24h, jumps: 1)
+    expect taken(signed_in("bo"), scene.larks) is none
+  })
+}
+
+test "a meeting is for those who are agreed now, and keeps its time while there are none" {
+  play(() => {
+    scene = with_owls_booked()
+    scene.rosa.send(offering(scene.owls, "04-15"))
+    change_pupil(scene.rosa, scene.pip, pupil => pupil.nickname = "Pippa")
+    expect scene.pupils(scene.owls) == ["Mo"]
+
+    change_class(scene.ann, scene.owls, class => class.name = "Wrens")
+    expect scene.pupils(scene.owls) == [] and taken(scene.ann, scene.owls) is none
+    for call in [offering(scene.owls, "04-14"), scene.confirming(scene.owls)] {
+      expect refusal(scene.ann, call).contains("agreed pen pal")
+    }
+
+    expect refusal(scene.bo, offering(scene.larks, "04-13")).contains("30 minutes")
+    for id in [copy scene.pip, copy scene.mo] { scene.approve(scene.rosa, scene.owls, id) }
+    expect scene.pupils(scene.owls) == ["Mo"]
+    scene.approve(scene.ann, scene.owls, scene.pip)
+    scene.agree(scene.ann, scene.owls, scene.dot)
+    expect scene.pupils(scene.owls) == ["Dot", "Mo", "Pippa"]
+    expect scene.booked_day(scene.owls) == day("04-13")
   })
 }

@@ -146,3 +146,12 @@ pub data Plan { slot: Slot, place: Place }
 
 // A plan that waits for the other side to confirm it.
 pub data MeetingOffer { plan: Plan, by: Side }
+
+// A plan that one side offered and the other confirmed.
+pub data Booking { plan: Plan }
+
+pub data BookingIndexes { day: store.Index<Day> }
+
+pub BookingIndexes is store.Indexes<Text, Booking> {
+  fn add_keys(edit self, _class_id: Text, booking: Booking) { @day.add(booking.plan.slot.day) }
+}

@@ -234,17 +234,53 @@ fn offers_are_true(before: State, after: State, user_id: Str, is_circus: Bool) -
   })
 }
 
-fn offers_are_good(before: State, after: State, today: Day, reader: Reader) -> Bool {
+// A class keeps its teacher, who is never on the circus's side of it. So these are two people.
+fn bookings_are_agreed(before: State, after: State, user_id: Str, is_circus: Bool) -> Bool {
+  after.bookings.all_changes(before.bookings, (class_id, _, now) => {
+    side = acting_side(before, class_id, user_id, is_circus)
+    booking = now else return is_circus or side is not none
+    offer = before.offers.get(class_id) else return false
+    side is not none
+      and side != offer.by
+      and booking.plan == offer.plan
+      and not after.offers.has(class_id)
+  })
+}
+
+fn plans_are_good(before: State, after: State, today: Day, reader: Reader) -> Bool {
   after.offers.all_changes(before.offers, (class_id, _, now) => {
     offer = now else return true
-    today <= offer.plan.slot.day and has_agreed_pairing(before, class_id, reader)
+    may_arrange(before, class_id, offer.plan.slot, today, reader)
   })
+    and after.bookings.all_changes(before.bookings, (class_id, _, now) => {
+      booking = now else return true
+      may_arrange(before, class_id, booking.plan.slot, today, reader)
+    })
+}
+
+fn may_arrange(db: State, class_id: Str, slot: Slot, today: Day, reader: Reader) -> Bool {
+  today <= slot.day and has_agreed_pairing(db, class_id, reader) and is_clear(db, class_id, slot)
 }
 
 fn has_agreed_pairing(db: State, class_id: Str, reader: Reader) -> Bool {
   class = db.classes.get(class_id) else return false
   db.pairings.all().under(class_id).to_list().any((((_, pupil_id), pairing)) => {
     present_terms(db, class, pupil_id, reader) is some(terms) and pairing.is_agreed(class, terms)
+  })
+}
+
+fn bookings_are_apart(before: State, after: State) -> Bool {
+  after.bookings.all_changes(before.bookings, (class_id, _, now) => {
+    booking = now else return true
+    is_clear(after, class_id, booking.plan.slot)
+  })
+}
+
+// This doesn't call `Slot.is_too_near`, or a mistake there would change the rules too.
+fn is_clear(db: State, class_id: Str, slot: Slot) -> Bool {
+  db.bookings.all_with_key(it => it.day, slot.day).to_list().all(((other_id, booking)) => {
+    other = booking.plan.slot
+    other_id == class_id or other.ends + 30 <= slot.starts or slot.ends + 30 <= other.starts
   })
 }
 

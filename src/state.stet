@@ -25,6 +25,7 @@ pub type State {
   pub closures: store.Table<PairKey, Closure> = store.Table(),
   pub letters: store.Table<LetterKey, Letter> = store.Table(),
   pub offers: store.Table<Text, MeetingOffer> = store.Table(),  // by class id
+  pub bookings: store.Table<Text, Booking, store.InMemory, BookingIndexes> = store.Table(),  // too
   pub route: Route = Route {},
   pub post: Post = Post {},
 }
@@ -97,6 +98,7 @@ pub State is saved_state.Stored {
       closures: _,
       letters: _,
       offers: _,
+      bookings: _,
       route,
       post,
     } = after
@@ -212,11 +214,17 @@ pub State is saved_state.Stored {
     )
     proved require kept_offers
 
-    kept_good_offer = tx.keeps_rule(
-      "an offer needs an agreed pen pal, and a day that hasn't passed",
-      offers_are_good(before, after, today, reader),
+    kept_good_plan = tx.keeps_rule(
+      "a meeting is only offered or booked with an agreed pen pal, and a free time that's to come",
+      plans_are_good(before, after, today, reader),
     )
-    proved require kept_good_offer
+    proved require kept_good_plan
+
+    kept_bookings = tx.keeps_rule(
+      "a booking is what one side offered and the other confirmed, and only they cancel it",
+      bookings_are_agreed(before, after, tx.user_id, is_circus),
+    )
+    proved require kept_bookings
 
     // Only the tests that break a rule on purpose skip this.
     if not tx.skips_proof {
@@ -233,6 +241,7 @@ pub State is saved_state.Stored {
     checks.guard_rule("a class has no more pairings than places", within_places(before, after))
     checks.guard_rule("a pairing's pupil is on the list", pairings_have_pupils(before, after))
     checks.guard_rule("a letter's pairing is open", letters_have_pairings(before, after))
+    checks.guard_rule("bookings are 30 minutes apart", bookings_are_apart(before, after))
 
     // A start compares the rows with an empty State. Its proof can only follow a plain walk.
     starts_well = before.classes.size() > 0 or has_valid_rows(after)

@@ -430,8 +430,65 @@ test "an offer says which side made it, and only the class's teachers drop it" {
   }
 }
 
-test "an offer needs an agreed pen pal, and a day that hasn't passed" {
-  expect is_allowed_from(with_agreement(), "ann", 45, current => offer(edit current, :town))
-  expect not is_allowed_from(with_agreement(), "ann", 46, current => offer(edit current, :town))
-  expect not is_allowed_from(with_lapse(), "ann", 0, current => offer(edit current, :town))
+fn confirm(edit current: State, plan: Plan = plan_on(45)) {
+  current.offers.remove("owls")
+  current.bookings.put("owls", Booking { plan })
+}
+
+fn with_booking() -> State {
+  var sample = with_agreement()
+  confirm(edit sample)
+  sample
+}
+
+test "a booking is what one side offered and the other confirmed, and only they cancel it" {
+  (side, maker, other) = each_side()
+  for user_id in [maker, other, "bo"] {
+    expect is_allowed_from(with_offer(side), user_id, 0, current => confirm(edit current))
+      == (user_id == other)
+    expect is_allowed_from(with_booking(), user_id, 0, current => current.bookings.remove("owls"))
+      == (user_id != "bo")
+  }
+
+  unoffered = each(plan_on(46), plan_on(45, 601), Plan { ..plan_on(45), place: "Barn" })
+  expect not is_allowed_from(
+    with_offer(side),
+    other,
+    0,
+    current => confirm(edit current, unoffered),
+  )
+  expect not is_allowed_from(with_agreement(), other, 0, current => confirm(edit current))
+}
+
+// Tries Ann's offer for day 45 from 10:00 to 11:00, and then her confirmation of the circus's.
+fn may_arrange_from(before: State, today: Day) -> Bool {
+  if each(true, false) {
+    return is_allowed_from(before, "ann", today, current => offer(edit current, :town))
+  }
+
+  var offered = copy before
+  offer(edit offered, :circus)
+  is_allowed_from(offered, "ann", today, current => confirm(edit current))
+}
+
+// Bo's class has Pip too, and is booked for an hour on day 45.
+fn with_other_booking(starts: Int) -> State {
+  var sample = with_agreement()
+  sample.classes.insert("larks", class_of("bo"))
+  sample.pairings.insert(("larks", "pip"), pairing(true))
+  sample.bookings.insert("larks", Booking { plan: plan_on(45, starts) })
+  sample
+}
+
+test "a meeting is only offered or booked with an agreed pen pal, and a free time that's to come" {
+  expect may_arrange_from(with_agreement(), 45) and not may_arrange_from(with_agreement(), 46)
+  expect not may_arrange_from(with_lapse(), 0)
+}
+
+test "bookings are 30 minutes apart" {
+  (starts, is_apart) = each((510, true), (511, false), (689, false), (690, true))
+  var sample = with_other_booking(starts)
+  expect may_arrange_from(sample, 0) == is_apart
+  confirm(edit sample)
+  expect bookings_are_apart(State {}, sample) == is_apart
 }
