@@ -1,10 +1,12 @@
 // When a meeting is. Its times are the circus's, so they're never converted for a reader.
+import json { Json }
 import ./days { Day }
 
 // A number of minutes since midnight, from 7:00 to 21:00.
 pub type Minute = Int where 7 * 60 <= it <= 21 * 60
 
 pub data Slot { day: Day, starts: Minute, ends: Minute } where starts < ends
+pub Slot is Json
 
 // The circus teacher goes along to every meeting, and needs this long between two of them.
 const minutes_between = 30

@@ -7,6 +7,7 @@ import ../share/days { Day, TypedDate }
 import ../share/slots { Minute, Slot }
 import ./access
 import ./classes { Offer }
+import ./notices
 import ./pupils { ListedPupil, Profile }
 import ./state { Booking, Class, MeetingOffer, Place, Plan, Side, State, Tally }
 
@@ -127,6 +128,7 @@ export mutation offer(user: User, edit db: State, edit tx: Tx, class_id: Text, d
   }
 
   db.offers.put(class_id, MeetingOffer { plan, by })
+  notices.tell_of_meeting(edit tx, :offered, class, offer: plan.slot)
 }
 
 fn plan_from(details: PlanForm) -> Plan {
@@ -164,12 +166,20 @@ export mutation confirm(
   check_slot(db, user, class_id, class, plan.slot, db.post.today(tx.now))
   db.offers.remove(class_id)
   db.bookings.put(class_id, Booking { plan })
+  notices.tell_of_meeting(edit tx, :booked, class, booking: plan.slot)
 }
 
-export mutation drop_offer(user: User, edit db: State, class_id: Text, seen: Seen<ListedOffer>) {
-  _ = access.class(db, user, class_id)
-  _ = offer_as_seen(db, class_id, seen)
+export mutation drop_offer(
+  user: User,
+  edit db: State,
+  edit tx: Tx,
+  class_id: Text,
+  seen: Seen<ListedOffer>,
+) {
+  class = access.class(db, user, class_id)
+  open = offer_as_seen(db, class_id, seen)
   db.offers.remove(class_id)
+  notices.tell_of_meeting(edit tx, :offer_dropped, class, offer: open.plan.slot)
 }
 
 fn offer_as_seen(db: State, class_id: Str, seen: Seen<ListedOffer>) -> MeetingOffer {
@@ -178,9 +188,10 @@ fn offer_as_seen(db: State, class_id: Str, seen: Seen<ListedOffer>) -> MeetingOf
   open
 }
 
-export mutation cancel(user: User, edit db: State, class_id: Text, seen: Seen<Plan>) {
-  _ = access.class(db, user, class_id)
+export mutation cancel(user: User, edit db: State, edit tx: Tx, class_id: Text, seen: Seen<Plan>) {
+  class = access.class(db, user, class_id)
   booking = db.bookings.get(class_id) else fail calls.not_found("That meeting is no longer booked.")
   seen.check_unchanged(booking.plan)
   db.bookings.remove(class_id)
+  notices.tell_of_meeting(edit tx, :cancelled, class, booking: booking.plan.slot)
 }

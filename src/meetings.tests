@@ -1,16 +1,16 @@
 // Meetings, by the calls that the page would make, or that anyone could.
 import calls { ExportCall }
 import tasks
-import server/scenarios { TestClient, kill, start, wait }
+import server/scenarios { TestClient, checkpoint, kill, set_peer, start, wait }
 import ./account { joined, signed_in }
 import ./cast { date, day, stop_form }
 import ./classes { change_class, class_form, offer_class }
 import ./main { play }
 import ./pairings { pair_of }
-import ./people { id_of }
+import ./people { id_of, invited }
 import ./pupils { add_pupil, change_pupil }
 import ./tour
-import ./roles
+import ./roles { Role }
 
 with scenarios
 
@@ -228,14 +228,14 @@ test "a meeting can be offered and confirmed for today, and not for yesterday" {
 
 test "only the other side confirms an offer, even if its maker has joined the circus" {
   play(() => {
-    (scene, (cy, _)) = (in_dunmore(), people.invited("cy", :circus_teacher))
+    (scene, (cy, _)) = (in_dunmore(), invited("cy", :circus_teacher))
     scene.rosa.send(offering(scene.larks, "04-14"))
     expect cy.send(scene.confirming(scene.larks)) fails e and e.kind is :forbidden
 
     scene.ann.send(offering(scene.owls, "04-13"))
     expect scene.bo.send(Server.meetings.get(scene.owls)) fails e and e.kind is :not_found
     expect scene.bo.send(scene.confirming(scene.owls)) fails e and e.kind is :not_found
-    for role in [roles.Role.town_teacher, :circus_teacher] {
+    for role in [Role.town_teacher, :circus_teacher] {
       scene.rosa.send(Server.people.set_role(id_of(scene.rosa, "ann"), role))
       expect scene.ann.send(scene.confirming(scene.owls)) fails e and e.kind is :forbidden
     }
@@ -369,5 +369,72 @@ test "a meeting is for those who are agreed now, and keeps its time while there 
     scene.agree(scene.ann, scene.owls, scene.dot)
     expect scene.pupils(scene.owls) == ["Dot", "Mo", "Pippa"]
     expect scene.booked_day(scene.owls) == day("04-13")
+  })
+}
+
+// ## Emails
+
+// Each email that the step causes: whom it's for, its subject, and any days and times that it
+// gives. None has a place or a pupil.
+pub fn mail_from(step: fn()) -> List<Text> {
+  wait(10s)
+  since = checkpoint()
+  step()
+  wait(10s)
+  names: List<Text> = ["admin", "ann", "bo", "cy", "di"]
+  mails = names.flat_map(name => since.outgoing_calls("MAIL {name}@example.com").map(mail => {
+    subject = mail.header("subject")
+    expect not ["Hall", "hall", "Pip", "Dot"].any(word => "{subject} {mail.body}".contains(word))
+    times = mail.body.lines().filter(line => line.contains(", 2027, ")).map(line => ". {line}")
+    "{name}: {subject}{times.join("")}"
+  }))
+
+  expect mails.size == since.outgoing_calls("MAIL").size
+  mails
+}
+
+test "each step of a meeting is mailed to the other side, with its day and times" {
+  play(() => {
+    scene = in_dunmore()
+    (one, other, to_one, to_other) = each(
+      (copy scene.ann, copy scene.rosa, "ann", "admin"),
+      (copy scene.rosa, copy scene.ann, "admin", "ann"),
+    )
+    when = "Tuesday, April 13, 2027, 10:00 to 11:00"
+    proposal = offering(scene.owls, "04-13", place: "Hall, ask for Pip")
+    expect mail_from(() => one.send(proposal))
+      == ["{to_other}: A meeting is waiting for your answer. The offer: {when}"]
+    expect mail_from(() => other.send(scene.confirming(scene.owls)))
+      == ["{to_one}: A meeting is booked. The booking: {when}"]
+    expect mail_from(() => one.send(scene.cancelling(scene.owls)))
+      == ["{to_other}: A meeting was cancelled. The booking: {when}"]
+    each(copy one, copy other).send(proposal)
+    expect mail_from(() => one.send(scene.dropping(scene.owls)))
+      == ["{to_other}: An offer to meet was dropped. The offer: {when}"]
+    expect mail_from(() => _ = refusal(one, offering(scene.owls, "04-11"))) == []
+  })
+}
+
+fn readers(mails: [Text]) -> List<Text> { mails.map(mail => Text(mail.cut(':').0)) }
+
+test "the circus's emails go once to each of its teachers but the class's own" {
+  play(() => {
+    (scene, (cy, cy_id)) = (in_dunmore(), invited("cy", :circus_teacher))
+    _ = invited("di", :circus_teacher)
+    scene.rosa.send(Server.people.set_role(id_of(scene.rosa, "ann"), :circus_teacher))
+    expect readers(mail_from(() => scene.ann.send(offering(scene.owls, "04-13"))))
+      == ["admin", "cy", "di"]
+    expect readers(mail_from(() => cy.send(scene.confirming(scene.owls)))) == ["ann"]
+
+    // Cy leaves while her email is waiting, and it isn't passed on to those who have their own.
+    set_peer("smtp", :down)
+    scene.ann.send(scene.cancelling(scene.owls))
+    sent = mail_from(() => {
+      scene.rosa.send(Server.people.set_role(cy_id, :town_teacher))
+      set_peer("smtp", :ok)
+      wait(15m)
+    })
+
+    expect readers(sent) == ["admin", "di"]
   })
 }

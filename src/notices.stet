@@ -1,12 +1,15 @@
 // Emails that tell a teacher when the other one has acted, since a deadline won't wait for them to
-// look. They never name a pupil.
+// look. They never name a pupil, or a meeting's place.
 import error
 import json { Json }
 import smtp
+import zone
 import server/backend { Tx }
 import server/jobs
 import server/mail
 import server/members { Member }
+import ../share/days { date_of }
+import ../share/slots { Slot }
 import ./access
 import ./mail_settings { Mailer }
 import ./roles { Role }
@@ -19,13 +22,25 @@ pub table News   | subject: Str                             | sentence: Str {
   terms_changed  | "A pen pal needs accepting again"        | "A pen pal's nickname, or the town where you'll meet, has changed. Letters wait until you accept again."
   closed         | "A pairing has been closed"              | "The other teacher has closed a pairing, so please send it no more letters."
   class_removed  | "Your class was taken off the list"      | "The circus teacher has taken this class off the list of pen pals."
+  offered        | "A meeting is waiting for your answer"   | "The other teacher has offered a meeting. Please confirm it, or offer another."
+  booked         | "A meeting is booked"                    | "The other teacher has confirmed the offer, so the meeting is booked."
+  offer_dropped  | "An offer to meet was dropped"           | "The other teacher has dropped the offer to meet."
+  cancelled      | "A meeting was cancelled"                | "The other teacher has cancelled the booking."
 }
 
 News is Json
 
 // `teacher_id` is the class's teacher. The first release's notices don't say who that is, and are
 // dropped.
-data Notice { user_id: Text, news: News, class_name: Text, teacher_id: Text? = none }
+data Notice {
+  user_id: Text,
+  news: News,
+  class_name: Text,
+  teacher_id: Text? = none,
+  booking: Slot? = none,
+  offer: Slot? = none,
+}
+
 Notice is Json { is_saved = true }
 
 data Notices {}
@@ -40,6 +55,31 @@ Notices is jobs.Queue {
 pub fn tell(edit tx: Tx, user_id: Str, news: News, class: Class) {
   notice = Notice { user_id, news, class_name: class.name, teacher_id: class.teacher_id }
   Notices {}.add(edit tx, user_id, notice)
+}
+
+// Tells the other side from the user's, which at the circus is every teacher but the class's own.
+// It takes no place, since that can name a pupil.
+pub fn tell_of_meeting(
+  edit tx: Tx,
+  news: News,
+  class: Class,
+  booking: Slot? = none,
+  offer: Slot? = none,
+) {
+  teacher_id = class.teacher_id
+  notice = Notice { user_id: teacher_id, news, class_name: class.name, teacher_id, booking, offer }
+  match class.side_of(tx.user_id) {
+    :circus => Notices {}.add(edit tx, teacher_id, notice)
+    :town => tell_the_circus(edit tx, teacher_id, notice)
+  }
+}
+
+fn tell_the_circus(edit tx: Tx, teacher_id: Str, notice: Notice) {
+  for member in tx.members.list().items {
+    if access.speaks_for_circus(member, teacher_id) {
+      Notices {}.add(edit tx, member.id, Notice { ..notice, user_id: member.id })
+    }
+  }
 }
 
 // Sends notices until the server stops. `account_mail.send_links` logs what's wrong with the
@@ -65,10 +105,10 @@ fn try_to_send(mailer: Mailer, site_url: Href, job: jobs.Job<Notice>) -> Outcome
 fn pass_on(edit _db: State, edit tx: Tx, notice: Notice, outcome: Outcome) {
   teacher_id = notice.teacher_id else return
   if outcome is :sent or notice.user_id == teacher_id { return }
-  for member in tx.members.list().items {
-    if access.speaks_for_circus(member, teacher_id) {
-      Notices {}.add(edit tx, member.id, Notice { ..notice, user_id: member.id })
-    }
+
+  // They each have their own notice of a meeting already.
+  if notice.booking is none and notice.offer is none {
+    tell_the_circus(edit tx, teacher_id, notice)
   }
 }
 
@@ -79,14 +119,20 @@ fn send(mailer: Mailer, site_url: Href, key: Str, member: Member, notice: Notice
     and (member.id == teacher_id or member.role >= Role.circus_teacher.rank())
 
   Notice { news, class_name, .. } = notice
+  times = line_for("The booking", notice.booking) + line_for("The offer", notice.offer)
   address = smtp.Address.parse_international(member.name)
     else fail jobs.give_up(error.other("an account's name isn't an email address"))
   message = smtp.Mail {
     sender: smtp.Mailbox { name: "Pen Pals Down the Road", address: mailer.sender },
     to: [smtp.Mailbox { name: "", address }],
     subject: news.subject,
-    text: "About {class_name}\n\n{news.sentence}\n\n{site_url}\n",
+    text: "About {class_name}\n\n{news.sentence}\n{times}\n{site_url}\n",
   }
 
   with mail.Transport = mailer.relay { jobs.require_sent(mail.try_send(key, message)) }
+}
+
+fn line_for(label: Str, slot: Slot?) -> Text {
+  when = slot else return ""
+  "{label}: {zone.format("%A, %B %-d, %Y", date_of(when.day).start_of_day())}, {when.times()}\n"
 }
