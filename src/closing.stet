@@ -4,6 +4,7 @@ import server/backend { Now, Tx, User }
 import server/jobs
 import ../share/days { Day }
 import ./access
+import ./calling_off
 import ./notices
 import ./state { database, Closure, LetterKey, Note, PairKey, Side, State }
 
@@ -65,6 +66,7 @@ pub fn close_pairing(edit db: State, edit tx: Tx, class_id: Str, pupil_id: Str, 
   db.pairings.remove((class_id, pupil_id))
   db.closures.put((class_id, pupil_id), closure)
   notices.tell(edit tx, pairing.teacher_facing(by, class), :closed, class)
+  calling_off.after_closing(edit db, edit tx, class_id, class)
 }
 
 // Removing rows can't break a rule about how they begin, which is what the rules' proofs need.

@@ -284,6 +284,42 @@ fn is_clear(db: State, class_id: Str, slot: Slot) -> Bool {
   })
 }
 
+fn meetings_fit_stops(before: State, after: State) -> Bool {
+  if after.route != before.route {
+    return after.offers.all().keys().all(id => fits_its_stop(after, id))
+      and after.bookings.all().keys().all(id => fits_its_stop(after, id))
+  }
+
+  after.offers.all_changes(before.offers, (id, _, _) => fits_its_stop(after, id))
+    and after.bookings.all_changes(before.bookings, (id, _, _) => fits_its_stop(after, id))
+}
+
+// This doesn't call `Stop.includes`, for the same reason.
+fn fits_its_stop(db: State, class_id: Str) -> Bool {
+  stop_id = db.classes.get(class_id)?.stop_id
+  (offer, booking) = (db.offers.get(class_id), db.bookings.get(class_id))
+  db.route.stops.all(stop => {
+    stop.id != stop_id
+      or ((offer is not some(open) or stop.arrives <= open.plan.slot.day <= stop.leaves)
+        and (booking is not some(booked) or stop.arrives <= booked.plan.slot.day <= stop.leaves))
+  })
+}
+
+fn meetings_have_pen_pals(before: State, after: State) -> Bool {
+  after.offers.all_changes(before.offers, (id, _, _) => has_someone_to_meet(after, id))
+    and after.bookings.all_changes(before.bookings, (id, _, _) => has_someone_to_meet(after, id))
+    and after.pairings.all_changes(
+      before.pairings,
+      ((id, _), _, _) => has_someone_to_meet(after, id),
+    )
+}
+
+// A class with no offer and no booking needs nobody.
+fn has_someone_to_meet(db: State, class_id: Str) -> Bool {
+  not (db.offers.has(class_id) or db.bookings.has(class_id))
+    or db.pairings.all().under(class_id).values().any(pairing => pairing.is_accepted)
+}
+
 // ## All the rows
 
 fn has_valid_rows(db: State) -> Bool {

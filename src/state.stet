@@ -242,6 +242,11 @@ pub State is saved_state.Stored {
     checks.guard_rule("a pairing's pupil is on the list", pairings_have_pupils(before, after))
     checks.guard_rule("a letter's pairing is open", letters_have_pairings(before, after))
     checks.guard_rule("bookings are 30 minutes apart", bookings_are_apart(before, after))
+    checks.guard_rule("a meeting is within its stop's dates", meetings_fit_stops(before, after))
+    checks.guard_rule(
+      "a meeting's class has an accepted pairing",
+      meetings_have_pen_pals(before, after),
+    )
 
     // A start compares the rows with an empty State. Its proof can only follow a plain walk.
     starts_well = before.classes.size() > 0 or has_valid_rows(after)

@@ -492,3 +492,23 @@ test "bookings are 30 minutes apart" {
   confirm(edit sample)
   expect bookings_are_apart(State {}, sample) == is_apart
 }
+
+test "a meeting is within its stop's dates" {
+  (arrives, leaves, fits) = each((45, 45, true), (46, 50, false), (40, 44, false))
+  moved = Route { stops: [stop_at("Bray", arrives, leaves)] }
+  for sample in [with_booking(), with_offer(:town)] {
+    expect is_allowed_from(sample, "rosa", 0, current => current.route = moved) == fits
+  }
+
+  expect may_arrange_from(State { ..with_agreement(), route: moved }, 0) == fits
+}
+
+test "a meeting's class has an accepted pairing" {
+  sample = each(with_booking(), with_offer(:town))
+  expect not is_allowed_from(sample, "ann", 0, current => close(edit current, :town))
+  expect is_allowed_from(sample, "ann", 0, current => {
+    close(edit current, :town)
+    current.offers.remove("owls")
+    current.bookings.remove("owls")
+  })
+}

@@ -4,6 +4,7 @@ import tzdata
 import server/backend { Now, Staff, Tx, User }
 import ../share/days { Day, TypedDate, date_of }
 import ./access
+import ./calling_off
 import ./notices
 import ./post { CircusName, DayCount, Post }
 import ./roles { Role }
@@ -78,7 +79,7 @@ export mutation add_stop(_: Staff, edit db: State, edit tx: Tx, details: StopFor
   }
 
   id = tx.new_id()
-  save_stop(edit db, id, details)
+  save_stop(edit db, edit tx, id, details)
   id
 }
 
@@ -92,7 +93,7 @@ export mutation update_stop(
   saved = saved_stop(db, id)
   details = change.over(StopForm(saved))
   if details.town != saved.town { ask_to_accept_again(db, edit tx, staff, id) }
-  save_stop(edit db, id, details)
+  save_stop(edit db, edit tx, id, details)
   details
 }
 
@@ -125,7 +126,7 @@ pub fn saved_stop(db: State, id: Str) -> Stop {
   db.route.find(id) else fail calls.not_found("That stop is no longer on the tour.")
 }
 
-fn save_stop(edit db: State, id: Str, details: StopForm) {
+fn save_stop(edit db: State, edit tx: Tx, id: Str, details: StopForm) {
   (arrives, leaves) = (details.arrives.day_number(), details.leaves.day_number())
   if leaves < arrives {
     fail calls.invalid("The circus can't leave before it arrives.", field: "leaves")
@@ -142,6 +143,7 @@ fn save_stop(edit db: State, id: Str, details: StopForm) {
   }
 
   db.route = db.route.with_stop(stop)
+  calling_off.after_saving(edit db, edit tx, stop)
 }
 
 export query zones(_: Staff) -> List<Text> { tzdata.names() }

@@ -1,0 +1,145 @@
+import calls { Seen }
+import tasks
+import server/scenarios { TestClient, count_files_containing, stored_rows, wait }
+import ./account { signed_in }
+import ./cast { date, day }
+import ./main { play }
+import ./meetings { Dunmore, in_dunmore, mail_from, offering, with_owls_booked }
+import ./pairings { pair_of }
+import ./people { id_of }
+import ./pupils { add_pupil, change_pupil }
+import ./tour { change_stop }
+import ./classes
+
+with scenarios
+
+const called_off = "A meeting was called off"
+const the_booking = "The booking: Tuesday, April 13, 2027, 10:00 to 11:00"
+const the_offer = "The offer: Thursday, April 15, 2027, 10:00 to 11:00"
+
+fn move_dunmore(scene: Dunmore, arrives: Str, leaves: Str) {
+  change_stop(scene.rosa, scene.stop_id, stop => {
+    stop.arrives = date(arrives)
+    stop.leaves = date(leaves)
+  })
+}
+
+fn end_pairing(scene: Dunmore, teacher: TestClient, pupil_id: Str) {
+  approvals = teacher.send(Server.pairings.get(scene.owls, pupil_id)).pairing.approvals
+  teacher.send(Server.pairings.close(scene.owls, pupil_id, Seen.of(approvals), ""))
+}
+
+fn is_hall_saved() -> Bool { stored_rows().any(row => row.value.contains("School hall")) }
+
+test "new dates call off just the bookings that they leave out, and the old dates don't undo that" {
+  play(() => {
+    scene = with_owls_booked()
+    scene.book(scene.bo, scene.larks, "04-14")
+    expect mail_from(() => move_dunmore(scene, "04-13", "04-14")) == []
+    expect mail_from(() => move_dunmore(scene, "04-14", "04-17"))
+      == ["ann: {called_off}. {the_booking}"]
+    expect scene.pupils(scene.owls) == ["Mo", "Pip"] and scene.pupils(scene.larks) == ["Dot"]
+    move_dunmore(scene, "04-12", "04-17")
+    expect scene.booked_day(scene.owls) is none and scene.booked_day(scene.larks) == day("04-14")
+  })
+}
+
+test "a booking and an offer are each called off by their own day, and share one email" {
+  play(() => {
+    scene = with_owls_booked()
+    scene.rosa.send(offering(scene.owls, "04-15"))
+    (arrives, leaves, lost) = each(
+      ("04-14", "04-17", Text(the_booking)),
+      ("04-12", "04-14", Text(the_offer)),
+      ("04-14", "04-14", "{the_booking}. {the_offer}"),
+    )
+    expect mail_from(() => move_dunmore(scene, arrives, leaves)) == ["ann: {called_off}. {lost}"]
+    meeting = scene.meeting(scene.owls)
+    expect (meeting.booked is none) == lost.contains(the_booking)
+    expect (meeting.offer is none) == lost.contains(the_offer)
+  })
+}
+
+test "nobody is told of a day that has passed" {
+  play(() => {
+    var scene = with_owls_booked()
+    scene.rosa.send(offering(scene.owls, "04-15"))
+    (days, lost) = each((43, "{the_booking}. {the_offer}"), (45, Text(the_offer)), (46, ""))
+    wait(24h * days, jumps: 1)  // That's until April 13, 15 or 16.
+    scene.rosa = signed_in("admin")
+    expect mail_from(() => move_dunmore(scene, "04-17", "04-17"))
+      == if lost.is_empty() { List<Text>() } else { ["ann: {called_off}. {lost}"] }
+    expect not is_hall_saved()
+  })
+}
+
+test "ending the last accepted pairing calls the meeting off, and nothing of it stays saved" {
+  play(() => {
+    scene = with_owls_booked()
+    scene.propose(scene.owls, add_pupil(scene.rosa, "Zed", 9))
+    closed: Text = "admin: A pairing has been closed"
+    expect mail_from(() => end_pairing(scene, scene.ann, scene.pip)) == [closed]
+    expect scene.pupils(scene.owls) == ["Mo"] and scene.booked_day(scene.owls) == day("04-13")
+    expect is_hall_saved()
+
+    expect mail_from(() => end_pairing(scene, scene.ann, scene.mo)).sorted()
+      == ["admin: {called_off}. {the_booking}", closed]
+    expect not is_hall_saved()
+    scene.bo.send(offering(scene.larks, "04-13", place: "The gym"))
+    wait(24h)
+    expect count_files_containing("School hall") == 0
+  })
+}
+
+test "a lapsed pairing keeps the meeting, until its pupil is removed" {
+  play(() => {
+    scene = with_owls_booked()
+    change_pupil(scene.rosa, scene.pip, pupil => pupil.nickname = "Pippa")
+    end_pairing(scene, scene.rosa, scene.mo)
+    expect scene.pupils(scene.owls) == [] and scene.booked_day(scene.owls) == day("04-13")
+    removal = Server.pupils.remove(Seen.of(pair_of(scene.rosa, scene.owls, scene.pip).value.pupil))
+    expect mail_from(() => scene.rosa.send(removal)).sorted()
+      == ["ann: {called_off}. {the_booking}", "ann: A pairing has been closed"]
+  })
+}
+
+test "removing a class calls its meeting off with one email, though none to a disabled teacher" {
+  play(() => {
+    scene = with_owls_booked()
+    scene.ann.send(offering(scene.owls, "04-15"))
+    removal = Server.classes.remove(Seen.of(scene.meeting(scene.owls).class))
+    (teacher, call, told) = each(
+      (copy scene.ann, copy removal, "admin"),
+      (copy scene.rosa, copy removal, "ann"),
+      (copy scene.rosa, Server.people.set_disabled(id_of(scene.rosa, "ann"), true), ""),
+    )
+    expect mail_from(() => teacher.send(call)).filter(mail => mail.contains(called_off))
+      == if told.is_empty() {
+        List<Text>()
+      } else {
+        ["{told}: {called_off}. {the_booking}. {the_offer}"]
+      }
+
+    expect not is_hall_saved()
+  })
+}
+
+test "a confirmation that races with new dates, or with the last pairing's end, leaves no booking" {
+  play(() => {
+    scene = in_dunmore()
+    end_pairing(scene, scene.ann, scene.mo)
+    scene.rosa.send(offering(scene.owls, "04-13"))
+    (confirmation, is_moved) = (scene.confirming(scene.owls), each(true, false))
+    simulate(only: [], () => {
+      _ = tasks.all(
+        () => scene.ann.post_call(confirmation),
+        () => if is_moved {
+          move_dunmore(scene, "04-14", "04-17")
+        } else {
+          end_pairing(scene, scene.rosa, scene.pip)
+        },
+      )
+      expect not is_hall_saved()
+    })
+  })
+}
