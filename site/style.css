@@ -274,6 +274,14 @@ aside.card { --gap: .75rem; overflow-wrap: anywhere }
   .envelope { box-shadow: none }
 }
 
+/* Meetings */
+.meeting-card { overflow-wrap: anywhere }
+.plan { --gap: .5rem; padding-inline-start: .9rem; border-inline-start: 3px solid var(--gold) }
+.plan.offered { border-inline-start: 3px dashed var(--airmail) }
+.plan > .badge { align-self: start; justify-self: start }
+.no-school { margin: 0 }
+.taken ul { max-height: 9rem; margin: .25rem 0 0; overflow-y: auto }
+
 /* The timeline */
 .timeline {
   position: relative;

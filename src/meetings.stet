@@ -27,15 +27,30 @@ pub data ListedMeeting {
   pupils: List<ListedPupil>,  // those whose pairings are agreed now
   booked: Plan?,              // It's on hold while there are no pupils.
   offer: ListedOffer?,
+  hindrance: Text?,  // why the offer can't be confirmed
 }
 
-fn ListedMeeting.new(db: State, user: User, class_id: Str, class: Class) -> ListedMeeting {
+fn ListedMeeting.new(
+  db: State,
+  user: User,
+  class_id: Str,
+  class: Class,
+  today: Day,
+) -> ListedMeeting {
+  open = db.offers.get(class_id)
+  found = if open is some(it) {
+    hindrance(db, user, class_id, class, it.plan.slot, today)
+  } else {
+    none
+  }
+
   ListedMeeting {
     class: Offer(db, class_id, class),
     side: class.side_of(user.id),
     pupils: agreed_pupils(db, user, class_id, class),
     booked: db.bookings.get(class_id)?.plan,
-    offer: db.offers.get(class_id).map(open => ListedOffer(open)),
+    offer: open.map(it => ListedOffer(it)),
+    hindrance: found.map(it => Text(explain(it))),
   }
 }
 
@@ -52,7 +67,7 @@ pub data OneMeeting { today: Day, meeting: ListedMeeting, taken: List<Slot>? }
 
 export query get(user: User, now: Now, db: State, class_id: Text) -> OneMeeting {
   (class, today) = (access.class(db, user, class_id), db.post.today(now))
-  (meeting, stop) = (ListedMeeting(db, user, class_id, class), db.stop_of(class))
+  (meeting, stop) = (ListedMeeting(db, user, class_id, class, today), db.stop_of(class))
   if meeting.pupils.is_empty() or stop.leaves < today {
     return OneMeeting { today, meeting, taken: none }
   }

@@ -26,7 +26,7 @@ pub table News   | subject: Str                             | sentence: Str {
   booked         | "A meeting is booked"                    | "The other teacher has confirmed the offer, so the meeting is booked."
   offer_dropped  | "An offer to meet was dropped"           | "The other teacher has dropped the offer to meet."
   cancelled      | "A meeting was cancelled"                | "The other teacher has cancelled the booking."
-  called_off | "A meeting was called off" | "This is called off, because the stop's dates have changed or the class has no pen pal left."
+  called_off     | "A meeting was called off"               | "This is called off, because the stop's dates have changed or the class has no pen pal left."
 }
 
 News is Json

@@ -2,6 +2,7 @@
 import icons { Icon }
 import router
 import ../../src/contacts
+import ../../src/meetings
 import ../../src/pairings
 import ../../src/tour
 import ./class_parts { ClassFacts }
@@ -9,6 +10,7 @@ import ./dates { day_label, from_today }
 import ./envelope_card { TodaysEnvelope }
 import ./layout { Shell }
 import ./letter_list { LetterRow }
+import ./meeting_card { MeetingCard }
 import ./pairing_parts {
   AgeWarning, ApproveButton, CloseButton, CloseDialog, Holdup, stage_of, title_of,
 }
@@ -17,6 +19,7 @@ import ./timeline { NextStep, Timeline }
 view PairingScreen(class_id: Text, pupil_id: Text) at "/pen-pals/{class_id}/{pupil_id}" in Shell {
   live found = await Server.pairings.get(class_id, pupil_id)
   live contact = await Server.contacts.at_circus(class_id, pupil_id)
+  live meeting = await Server.meetings.get(class_id)
   live plan = await Server.tour.get()
   live pairing = @found.pairing
   live today = @found.today
@@ -62,6 +65,7 @@ view PairingScreen(class_id: Text, pupil_id: Text) at "/pen-pals/{class_id}/{pup
           }
         </div>
       }
+      <MeetingCard found={@meeting}/>
       if @today < @visit.arrives and @pairing.class.deadlines is some(by) {
         <div class="stack">
           <h2>"Time for a letter and a reply"</h2>
