@@ -192,7 +192,7 @@ aside .letter > button { margin-inline-start: 1.9rem }
 .ticket strong { font: 700 1.2rem/1.25 var(--font-heading) }
 .ticket :is(a, small) { color: inherit }
 .cards > .pairing-card { display: flex; flex-direction: column }
-.pairing-card.needs-you { border-color: var(--primary); box-shadow: 0 0 0 1px var(--primary) }
+.card.needs-you { border-color: var(--primary); box-shadow: 0 0 0 1px var(--primary) }
 .card-buttons { margin-top: auto; padding-top: .25rem }
 .closures { overflow-wrap: anywhere }
 .first-steps { display: grid; gap: 1.25rem; max-width: 42rem; margin: 0; list-style: none }
@@ -281,6 +281,18 @@ aside.card { --gap: .75rem; overflow-wrap: anywhere }
 .plan > .badge { align-self: start; justify-self: start }
 .no-school { margin: 0 }
 .taken ul { max-height: 9rem; margin: .25rem 0 0; overflow-y: auto }
+.schedule td, .to-arrange { overflow-wrap: anywhere }
+.schedule .no-school { font-weight: normal }
+
+/* The schedule's columns may be narrow, so that all five fit on a tablet or a sheet of paper. */
+.schedule td.wrap { min-width: 6rem }
+.schedule td.wrap:first-child { min-width: 14rem }
+
+@media print {
+  .screen-only, .shell:has(.schedule) > header { display: none }
+  .nicknames a { color: inherit; text-decoration: none }
+  .schedule tr, .to-arrange li { break-inside: avoid }
+}
 
 /* The timeline */
 .timeline {

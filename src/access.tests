@@ -131,7 +131,7 @@ test "a town teacher can't tell another's email address" with scenarios {
 const only_for_the_circus: List<Text> = [
   "/_calls/people/*", "/_calls/pupils/*", "/_calls/tour/add_stop", "/_calls/tour/update_stop",
   "/_calls/tour/remove_stop", "/_calls/tour/zones", "/_calls/tour/set_post",
-  "/_calls/pairings/propose", "/_calls/suggestions/*",
+  "/_calls/pairings/propose", "/_calls/suggestions/*", "/_calls/schedule/get",
 ]
 
 // List what a lower role may use after `except`, so that a route that's added later is refused too.

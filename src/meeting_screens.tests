@@ -41,7 +41,7 @@ test "one teacher offers a meeting, and the other confirms it and later cancels 
     wait(5s)
     for tab in [copy ann, copy rosa] {
       expect plans(tab) == ["Booked", "Tue, Apr 13, 9:05 to 11:00", "Hall"]
-      expect tab.is_visible("It's for Owls, Mo, and Pip.") and tab.count(css(".no-school")) == 0
+      expect tab.is_visible("The class meets Mo and Pip.") and tab.count(css(".no-school")) == 0
     }
 
     rosa.click("Cancel the booking for Owls")
@@ -108,7 +108,7 @@ test "a meeting that's on hold lists nobody, and nothing can be offered or confi
     scene.rosa.send(offering(scene.owls, "04-14"))
     change_pupil(scene.rosa, scene.pip, pupil => pupil.nickname = "Pippa")
     ann = scene.ann.open_tab(owls_screen(scene))
-    expect ann.texts(css(".coming")) == ["It's for Owls and Mo."]
+    expect ann.texts(css(".coming")) == ["The class meets Mo."]
     change_class(scene.ann, scene.owls, class => class.name = "Wrens")
     ann.reload()
     expect plans(ann)[0] == "On hold" and ann.count(css(".coming")) == 0

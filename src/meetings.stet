@@ -1,5 +1,6 @@
 // Arranging the day that a class meets its pen pals. One side offers, and the other confirms.
 import calls { Seen }
+import fields
 import time
 import server/backend { Now, Tx, User }
 import server/store
@@ -30,7 +31,9 @@ pub data ListedMeeting {
   hindrance: Text?,  // why the offer can't be confirmed
 }
 
-fn ListedMeeting.new(
+pub ListedMeeting is fields.Fields
+
+pub fn ListedMeeting.new(
   db: State,
   user: User,
   class_id: Str,

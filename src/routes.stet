@@ -13,6 +13,7 @@ import ./pairings
 import ./people
 import ./pupils
 import ./reset
+import ./schedule
 import ./state { database }
 import ./suggestions
 import ./tour
@@ -38,6 +39,7 @@ pub fn add(edit router: backend.Router) {
   suggestions.add_routes(edit router)
   letters.add_routes(edit router)
   meetings.add_routes(edit router)
+  schedule.add_routes(edit router)
   backend.add_sign_out(edit router, database)
   router.background(() => account_mail.send_codes(database))
   router.background(() => account_mail.send_links(database))

@@ -161,7 +161,7 @@ test "the lists say where the circus is, whose places are taken, and who writes 
 test "each link in the bar opens its screen, and is then marked" with test_tabs {
   play(() => {
     tab = busy_season().rosa.open_tab("/account")
-    for name in ["Pen pals", "Matches", "Classes", "Pupils", "Tour"] {
+    for name in ["Pen pals", "Matches", "Schedule", "Classes", "Pupils", "Tour"] {
       tab.click(css("nav a", text: name))
       expect tab.title() == name and tab.texts(css("nav [aria-current]")) == [name]
     }
@@ -180,7 +180,7 @@ test "nothing that a teacher presses at random breaks the page" with test_tabs {
 test "every screen fits a phone" with test_tabs {
   play(() => {
     season = busy_season()
-    expect_to_fit(season.rosa, ["/", "/matches", "/classes", "/pupils", "/tour"])
+    expect_to_fit(season.rosa, ["/", "/matches", "/schedule", "/classes", "/pupils", "/tour"])
     expect_to_fit(season.hannah, ["/", "/classes", "/classes/new", "/tour", season.pip_and_owls])
   })
 }

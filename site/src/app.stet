@@ -12,6 +12,7 @@ import ./pairing_screen
 import ./people_screen
 import ./pupils_screen
 import ./reset_screens
+import ./schedule_screen
 import ./tour_screen
 import ./welcome { Welcome }
 

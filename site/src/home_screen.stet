@@ -3,13 +3,16 @@ import icons { Icon }
 import ../../share/days { Day }
 import ../../src/account
 import ../../src/closing { ListedClosure }
+import ../../src/meetings { ListedMeeting }
 import ../../src/pairings { ListedPairing }
+import ../../src/schedule
 import ../../src/tour
 import ./dates { short_day, span_label }
 import ./envelope_card { summary_of }
 import ./first_steps { FirstSteps }
 import ./layout { Shell }
 import ./letter_list { IncomingLetters }
+import ./meeting_parts { MeetingFacts }
 import ./pairing_parts {
   AgeWarning, ApproveButton, CloseButton, CloseDialog, Holdup, Stage, stage_of, title_of,
 }
@@ -18,6 +21,7 @@ import ./today_card { TodayCard }
 
 view HomeScreen() at "/" in Shell {
   live found = await Server.pairings.list()
+  live offers = await Server.schedule.waiting()
   live closures = await Server.closing.recent()
   live is_circus = await Server.account.is_circus()
   live plan = await Server.tour.get()
@@ -28,6 +32,16 @@ view HomeScreen() at "/" in Shell {
   <div class="with-aside">
     <div class="stack stages">
       if @found.listed.is_empty() { <FirstSteps is_circus={@is_circus}/> }
+      if not @offers.listed.is_empty() {
+        <div class="stack stage waiting-offers">
+          <h2>"Meetings waiting for your answer"</h2>
+          <div class="cards">
+            for meeting in @offers.listed key meeting.class.id {
+              <OfferCard meeting={meeting} today={@offers.today}/>
+            }
+          </div>
+        </div>
+      }
       for stage in Stage.all key stage {
         here = @found.listed.filter(pairing => stage_of(pairing, @found.today) == stage)
         if here.is_empty() { continue }
@@ -54,6 +68,26 @@ view HomeScreen() at "/" in Shell {
   if @found.listed.first_where(pairing => pairing.id == @closing_id) is some(pairing) {
     <CloseDialog pairing={pairing} on.cancel={@closing_id = none} on.closed={@closing_id = none}/>
   }
+}
+
+view OfferCard(meeting: ListedMeeting, today: Day) {
+  live title = "{meeting.class.details.name} in {meeting.class.visit.town}"
+
+  <article class="card stack needs-you">
+    <div class="card-title">
+      <hgroup>
+        <h3>
+          if meeting.pupils.first() is some(pupil) {
+            <a href="/pen-pals/{meeting.class.id}/{pupil.id}">{@title}</a>
+          } else {
+            {@title}
+          }
+        </h3>
+        <p>{meeting.class.details.school}</p>
+      </hgroup>
+    </div>
+    <MeetingFacts meeting={meeting} today={today}/>
+  </article>
 }
 
 fn initial_of(nickname: Str) -> Text {

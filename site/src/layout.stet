@@ -40,6 +40,7 @@ pub view Shell(children: view()) in Layout {
         <NavLink href="/"><Icon name={icons.mail}/>"Pen pals"</NavLink>
         if @is_circus {
           <NavLink href="/matches"><Icon name={icons.sparkles}/>"Matches"</NavLink>
+          <NavLink href="/schedule"><Icon name={icons.calendar}/>"Schedule"</NavLink>
         }
         <NavLink href="/classes"><Icon name={icons.school}/>"Classes"</NavLink>
         if @is_circus {

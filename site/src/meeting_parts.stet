@@ -26,7 +26,7 @@ pub view MeetingFacts(meeting: ListedMeeting, today: Day) {
   }
   if not meeting.pupils.is_empty() {
     nicknames = in_order(meeting.pupils).map(it => Text(it.pupil.nickname))
-    <p class="coming">"It's for {locale.list([Text(meeting.class.details.name)] + nicknames)}."</p>
+    <p class="coming">"The class meets {locale.list(nicknames)}."</p>
   }
 }
 
