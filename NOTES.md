@@ -68,6 +68,6 @@ Meetings:
 - While lapses leave a class with no agreed pairing, its booking is on hold and keeps its time. It can still be cancelled, and its offer dropped.
 - The taken times that a teacher sees are from today on, and leave out that class's own booking. On a day that two stops share, they include the other town's.
 - A booking or an offer stays on its pairings' screens after its day. An offer that waits for an answer is on the other side's first screen until its day has passed, with the reason if it can't be confirmed.
-- The stop's form says which bookings its new dates would call off, including past ones. A save that calls any off is stopped if the stop's bookings have changed since they were shown.
+- The stop's form says which bookings its new dates would call off, including past ones. Its save is stopped once if the stop's bookings have changed since they were shown.
 - An offer, a confirmation, a dropped offer and a cancellation each email the other side. A change that calls anything off sends one more for that class, about the booking and the offer together, leaving out any whose day has passed. The circus's go to every circus teacher but the class's own.
 - The circus's schedule has the bookings from today on, including those on hold, in order of day and time. Below it are the classes with an agreed pen pal and no booking whose stop isn't over, soonest first.

@@ -281,6 +281,7 @@ aside.card { --gap: .75rem; overflow-wrap: anywhere }
 .plan > .badge { align-self: start; justify-self: start }
 .no-school { margin: 0 }
 .taken ul { max-height: 9rem; margin: .25rem 0 0; overflow-y: auto }
+.calling-off ul { margin-block: .25rem; overflow-wrap: anywhere }
 .schedule td, .to-arrange { overflow-wrap: anywhere }
 .schedule .no-school { font-weight: normal }
 

@@ -75,7 +75,11 @@ test "a town teacher can't tell a stop's address before they've accepted" with s
     worlds => {
       (scene, was) = (proposed(), stop_form("Bramley", "03-05", "03-14"))
       moved = ["The Library", "The Mill"].map(address => {
-        Server.tour.update_stop(scene.stops.bramley, Edit.of(was, StopForm { ..was, address }))
+        Server.tour.update_stop(
+          scene.stops.bramley,
+          Seen.of([]),
+          Edit.of(was, StopForm { ..was, address }),
+        )
       })
 
       _ = worlds.secretly_either(

@@ -1,8 +1,9 @@
-import calls { Seen }
+import calls { Edit, Seen }
 import tasks
+import test_tabs { css }
 import server/scenarios { TestClient, count_files_containing, stored_rows, wait }
 import ./account { signed_in }
-import ./cast { date, day }
+import ./cast { date, day, stop_form }
 import ./main { play }
 import ./meetings { Dunmore, in_dunmore, mail_from, offering, with_owls_booked }
 import ./pairings { pair_of }
@@ -10,6 +11,7 @@ import ./people { id_of }
 import ./pupils { add_pupil, change_pupil }
 import ./tour { change_stop }
 import ./classes
+import ./schedule
 
 with scenarios
 
@@ -134,12 +136,57 @@ test "a confirmation that races with new dates, or with the last pairing's end, 
       _ = tasks.all(
         () => scene.ann.post_call(confirmation),
         () => if is_moved {
-          move_dunmore(scene, "04-14", "04-17")
+          // If the confirmation came after she looked, she's stopped and looks again.
+          move_dunmore(scene, "04-14", "04-17") catch e {
+            expect e.code == "changed_elsewhere"
+            move_dunmore(scene, "04-14", "04-17")
+          }
         } else {
           end_pairing(scene, scene.rosa, scene.pip)
         },
       )
       expect not is_hall_saved()
     })
+  })
+}
+
+test "the stop's form names the bookings that its new dates would call off" with test_tabs {
+  play(() => {
+    scene = with_owls_booked()
+    scene.book(scene.bo, scene.larks, "04-14")
+    tab = scene.rosa.open_tab("/tour")
+    tab.click("Edit Dunmore")
+    expect tab.count(css(".calling-off")) == 0
+    tab.type("Leaves", "2027-04-13")
+    expect tab.texts(css(".calling-off li")) == ["Larks, Wed, Apr 14, 10:00 to 11:00"]
+    tab.type("Leaves", "2027-04-14")
+    tab.type("Arrives", "2027-04-14")
+    expect tab.texts(css(".calling-off li")) == ["Owls, Tue, Apr 13, 10:00 to 11:00"]
+    expect scene.booked_day(scene.owls) == day("04-13")
+    tab.click("Save")
+
+    move_dunmore(scene, "04-12", "04-17")
+    expect scene.rosa.send(Server.schedule.get()).to_arrange.map(it => copy it.class.id)
+      == [scene.owls]
+  })
+}
+
+test "new dates don't call off a booking that was made after the form was read" with test_tabs {
+  play(() => {
+    scene = in_dunmore()
+    tab = scene.rosa.open_tab("/tour")
+    tab.click("Edit Dunmore")
+    tab.type("Arrives", "2027-04-14")
+    scene.book(scene.ann, scene.owls, "04-13")
+    (was, now) = (stop_form("Dunmore", "04-12", "04-17"), stop_form("Dunmore", "04-14", "04-17"))
+    expect scene.rosa.send(
+      Server.tour.update_stop(scene.stop_id, Seen.of([]), Edit.of(was, now))
+    ) fails e and e.code == "changed_elsewhere"
+
+    wait(5s)
+    tab.click("Save")
+    expect scene.booked_day(scene.owls) == day("04-13") and tab.count(css(".calling-off li")) == 1
+    tab.click("Save")
+    expect scene.booked_day(scene.owls) is none
   })
 }

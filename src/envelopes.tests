@@ -1,4 +1,4 @@
-import calls { Edit }
+import calls { Edit, Seen }
 import test_tabs { BrowserTab, css }
 import server/scenarios { becomes_true, wait }
 import ./account { joined, signed_in }
@@ -63,7 +63,7 @@ test "the teacher is told when to wait, and when the tour has nowhere left to se
       ),
     ] {
       without_mail = tour.StopForm { ..saved, address: "" }
-      _ = scene.rosa.send(Server.tour.update_stop(id, Edit.of(saved, without_mail)))
+      _ = scene.rosa.send(Server.tour.update_stop(id, Seen.of([]), Edit.of(saved, without_mail)))
       expect becomes_true(5s, () => ann.has_text(css("main"), advice))
       expect envelope_on(ann).is_empty()
     }

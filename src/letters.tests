@@ -110,7 +110,9 @@ test "both teachers are warned if the tour changes under a letter" with test_tab
       (stop_form("Bramley", "03-05", "03-09"), 1),
       (tour.StopForm { ..was, address: "The Library" }, 1),
     )
-    _ = scene.rosa.send(Server.tour.update_stop(scene.stops.bramley, Edit.of(was, now)))
+    _ = scene.rosa.send(
+      Server.tour.update_stop(scene.stops.bramley, Seen.of([]), Edit.of(was, now))
+    )
     expect scene.rosa.open_tab("/").count(css(".may-miss")) == warnings
     expect scene.ann.open_tab(scene.screen()).count(css(".may-miss")) == warnings
   })

@@ -132,7 +132,9 @@ test "an approval is refused if the class, the pupil or the visit changed after 
       (scene.approval(), scene.proposal(add_pupil(scene.rosa, "Dot", 9)))
     (was, now) = (stop_form("Dunmore", "04-01", "04-11"), stop_form("Dunmore", "04-02", "04-11"))
     if each(true, false) {
-      _ = scene.rosa.send(Server.tour.update_stop(scene.stops.dunmore, Edit.of(was, now)))
+      _ = scene.rosa.send(
+        Server.tour.update_stop(scene.stops.dunmore, Seen.of([]), Edit.of(was, now))
+      )
     } else {
       change_class(scene.ann, scene.owls, class => class.address = "2 Other Street")
     }

@@ -3,6 +3,7 @@ import calls { Edit, Seen }
 import tzdata
 import server/backend { Now, Staff, Tx, User }
 import ../share/days { Day, TypedDate, date_of }
+import ../share/slots { Slot }
 import ./access
 import ./calling_off
 import ./notices
@@ -41,16 +42,27 @@ fn PostForm.new(saved: Post) -> PostForm {
   PostForm { circus_name, mailing_days, writing_days, zone }
 }
 
-// Only the circus is sent `details`, or told which stop `gets_todays_mail`, or whether its town
-// `is_accepted` by any class.
-pub data ListedStop { visit: Visit, details: StopForm?, gets_todays_mail: Bool, is_accepted: Bool }
+pub data StopBooking { key class_id: Text, class_name: Text, slot: Slot }
+
+// Only the circus is sent `details` and `bookings`, or told which stop `gets_todays_mail`, or
+// whether its town `is_accepted` by any class.
+pub data ListedStop {
+  visit: Visit,
+  details: StopForm?,
+  gets_todays_mail: Bool,
+  is_accepted: Bool,
+  bookings: List<StopBooking>,
+}
 
 pub data Tour { today: Day, post: PostForm, stops: List<ListedStop> }
 
 export query get(user: User, now: Now, db: State) -> Tour {
   claim if succeeds and user.role < Role.circus_teacher.rank() {
     every stop in result.stops {
-      stop.details is none and not stop.gets_todays_mail and not stop.is_accepted
+      stop.details is none
+        and not stop.gets_todays_mail
+        and not stop.is_accepted
+        and stop.bookings.is_empty()
     }
   }
 
@@ -62,6 +74,7 @@ export query get(user: User, now: Now, db: State) -> Tour {
     details: if is_circus { StopForm(stop) } else { none },
     gets_todays_mail: is_circus and mail_stop?.id == stop.id,
     is_accepted: is_circus and is_town_accepted(db, stop),
+    bookings: if is_circus { bookings_at(db, stop.id) } else { [] },
   })
 
   Tour { today, post: PostForm(db.post), stops }
@@ -71,6 +84,17 @@ fn is_town_accepted(db: State, stop: Stop) -> Bool {
   db.classes.all_with_key(it => it.stop, stop.id).keys().any(class_id => {
     db.pairings.all().under(class_id).values().any(pairing => pairing.accepted?.town == stop.town)
   })
+}
+
+// Gives the earliest first.
+fn bookings_at(db: State, stop_id: Str) -> List<StopBooking> {
+  booked = db.classes.all_with_key(it => it.stop, stop_id).keys().filter_map(class_id => {
+    slot = try db.bookings.get(class_id)?.plan.slot
+    class = db.classes.get(class_id) else panic("its key was just found")
+    StopBooking { class_id, class_name: class.name, slot }
+  })
+
+  booked.sorted_by(booking => (booking.slot.day, booking.slot.starts))
 }
 
 export mutation add_stop(_: Staff, edit db: State, edit tx: Tx, details: StopForm) -> Text {
@@ -83,15 +107,22 @@ export mutation add_stop(_: Staff, edit db: State, edit tx: Tx, details: StopFor
   id
 }
 
+// `seen` is the bookings that the form went by when it said which would be called off.
 export mutation update_stop(
   staff: Staff,
   edit db: State,
   edit tx: Tx,
   id: Text,
+  seen: Seen<List<StopBooking>>,
   change: Edit<StopForm>,
 ) -> StopForm {
   saved = saved_stop(db, id)
   details = change.over(StopForm(saved))
+  seen.check_unchanged(
+    bookings_at(db, id),
+    message: "This stop's bookings have changed. Please check whether any would be called off.",
+  )
+
   if details.town != saved.town { ask_to_accept_again(db, edit tx, staff, id) }
   save_stop(edit db, edit tx, id, details)
   details

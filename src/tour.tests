@@ -7,11 +7,12 @@ import ./main { play }
 with scenarios
 
 pub fn change_stop(circus: TestClient, id: Str, change: fn(edit StopForm)) {
-  saved = circus.send(Server.tour.get()).stops.first_where(it => it.visit.id == id)?.details
+  stop = circus.send(Server.tour.get()).stops.first_where(it => it.visit.id == id)
     else panic("no such stop")
+  saved = stop.details else panic("only the circus can change a stop")
   var changed = copy saved
   change(edit changed)
-  _ = circus.send(Server.tour.update_stop(id, Edit.of(saved, changed)))
+  _ = circus.send(Server.tour.update_stop(id, Seen.of(stop.bookings), Edit.of(saved, changed)))
 }
 
 fn add_by_form(tab: BrowserTab, town: Str, arrives: Str, leaves: Str) {

@@ -1,9 +1,12 @@
 // The dialogs in which the circus changes its tour.
+import calls
 import editing { Draft }
 import text_search
 import widgets/combobox { Option }
 import widgets/dialog
-import ../../src/tour { PostForm, StopForm }
+import ../../share/days { Day, date_of }
+import ../../src/tour { PostForm, StopBooking, StopForm }
+import ./dates { slot_label }
 import ./layout { DialogButtons, Field }
 
 pub view NewStopDialog(on.close) {
@@ -25,15 +28,28 @@ pub view NewStopDialog(on.close) {
   </dialog.Dialog>
 }
 
-pub view StopEditor(id: Text, details: StopForm, is_accepted: Bool, on.close) {
+pub view StopEditor(
+  id: Text,
+  details: StopForm,
+  is_accepted: Bool,
+  bookings: List<StopBooking>,
+  today: Day,
+  on.close,
+) {
   var draft = Draft.of(details)
+  live decision = calls.deciding_on(bookings)
+  live left_out = bookings.filter(booking => {
+    day = date_of(booking.slot.day)
+    (@draft.arrives.value() is some(arrives) and day < arrives)
+      or (@draft.leaves.value() is some(leaves) and leaves < day)
+  })
 
   <dialog.Dialog aria-label="Edit a stop" on.close={on.close()}>
     <form
       edits={edit @draft}
       key={id}
       on.submit={
-        await Server.tour.update_stop(id, form)
+        await Server.tour.update_stop(id, @decision.seen, form)
         on.close()
       }
     >
@@ -47,6 +63,19 @@ pub view StopEditor(id: Text, details: StopForm, is_accepted: Bool, on.close) {
         </p>
       }
       <StopFields stop={edit @draft}/>
+      if not @left_out.is_empty() {
+        <div class="alert warning calling-off" role="status">
+          <div>
+            "Saving these dates calls off:"
+            <ul>
+              for booking in @left_out {
+                <li>"{booking.class_name}, {slot_label(booking.slot, today)}"</li>
+              }
+            </ul>
+            "Changing the dates back won't undo that."
+          </div>
+        </div>
+      }
       <DialogButtons on.cancel={on.close()}/>
     </form>
   </dialog.Dialog>

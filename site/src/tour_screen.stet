@@ -95,6 +95,8 @@ view StopRow(stop: ListedStop, today: Day) {
           id={@visit.id}
           details={details}
           is_accepted={stop.is_accepted}
+          bookings={stop.bookings}
+          today={today}
           on.close={@is_editing = false}
         />
       }
