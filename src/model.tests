@@ -1,15 +1,18 @@
 // The server against a plain model of NOTES.md. The proofs say that nothing forbidden is saved, as
 // a server that refused everything would too. This also checks that all the rest is accepted.
 import calls { ExportCall, Seen }
-import server/scenarios { TestClient, checkpoint, kill, start, wait }
+import server/scenarios { Checkpoint, TestClient, checkpoint, kill, start, wait }
+import ../share/slots { Slot }
 import ./account { joined }
-import ./cast { day }
+import ./cast { date, day }
 import ./classes { change_class, class_form, offer_class }
 import ./envelopes { Envelope }
 import ./letters
 import ./main { play }
+import ./meetings { ListedOffer, offering }
 import ./pairings { Approvals, ListedPairing, agreed, pair_of }
 import ./pupils { Profile, add_pupil, change_pupil }
+import ./state { Plan }
 import ./tour { change_stop }
 
 with scenarios
@@ -31,7 +34,26 @@ type Action = propose | approve | close | mail | tick | undo
 // A second edit of the same kind puts back what the first changed.
 type Retyping = nickname(Pupil) | age(Pupil) | town
 
-type Step = act(Teacher, Action, Pair) | rename(Class) | retype(Retyping) | five_days | crash
+// The second is a minute too near the first, and the third is just far enough. The circus leaves
+// Dunmore on April 11, or on April 5 while its stay is cut short.
+table When   | on: Str | starts: Int | ends: Int {
+  first      | "04-05" | 600         | 660
+  too_near   | "04-05" | 689         | 750
+  far_enough | "04-05" | 690         | 750
+  late       | "04-06" | 600         | 660
+}
+
+type Arranging = offer(When) | confirm | drop | cancel
+
+type Step =
+  | act(Teacher, Action, Pair)
+  | arrange(Teacher, Arranging, Class)
+  | rename(Class)
+  | retype(Retyping)
+  | redate
+  | five_days
+  | crash
+
 type Steps = List<Step> where it.size <= 20
 type Retypings = List<Retyping> where it.size <= 4
 
@@ -46,6 +68,12 @@ data Pairing {
   letters: List<Letter> = [],
 }
 
+data Meeting {
+  booked: When? = none,
+  offer: (When, Bool)? = none,  // and whether it's the town's
+  offers_today: Int = 0,
+}
+
 data Model {
   pairings: List<Pairing>,
   names: List<Text>,
@@ -56,6 +84,8 @@ data Model {
     Profile { nickname: "Dot", age: 9 },
   ],
   town: Text = "Dunmore",  // Both classes are there.
+  is_cut_short: Bool = false,
+  meetings: List<Meeting> = [Meeting {}, Meeting {}],
 }
 
 fn toggled(name: Str) -> Text {
@@ -132,6 +162,68 @@ fn Model.act(edit self, who: Teacher, action: Action, pair: Pair) -> Bool {
   true
 }
 
+fn Model.coming(self, class: Class) -> List<Text> {
+  @pairings
+    .filter(
+      it => it.pair.class == class and @is_accepted(it) and it.approved_name == @names[Int(class)]
+    )
+    .map(it => Text(@pupils[Int(it.pair.pupil)].nickname))
+    .sorted()
+}
+
+fn Model.is_in_town(self, when: When) -> Bool { not (@is_cut_short and when is :late) }
+
+// It tries each minute of the meeting against each minute of the other class's.
+fn Model.may_meet(self, class: Class, when: When) -> Bool {
+  if @coming(class).is_empty() or not @is_in_town(when) { return false }
+  other = @meetings[1 - Int(class)].booked else return true
+  other.on != when.on or every mine in when.starts..=when.ends {
+    every theirs in other.starts..=other.ends { (mine - theirs).abs() >= 30 }
+  }
+}
+
+// Returns whether it's allowed, and does it if so.
+fn Model.arrange(edit self, who: Teacher, what: Arranging, class: Class) -> Bool {
+  (is_town, was) = (who == class.teacher, copy @meetings[Int(class)])
+  if who != :rosa and not is_town { return false }
+  @meetings[Int(class)] = match (what, was.offer) {
+    (:offer(when), _)
+      if @may_meet(class, when) and not (is_town and was.offers_today == 5) => Meeting {
+        ..was,
+        offer: (when, is_town),
+        offers_today: was.offers_today + if is_town { 1 } else { 0 },
+      }
+    (:confirm, some((when, is_towns)))
+      if is_towns != is_town and @may_meet(class, when) => Meeting {
+        ..was,
+        booked: when,
+        offer: none,
+      }
+    (:drop, some(_)) => Meeting { ..was, offer: none }
+    (:cancel, _) if was.booked is not none => Meeting { ..was, booked: none }
+    else => return false
+  }
+
+  true
+}
+
+// This follows every step. Returns the classes that lose a booking, an offer or both.
+fn Model.call_off(edit self) -> List<Class> {
+  was = copy @meetings
+  for class in Class.all {
+    has_pen_pal = @pairings.any(it => it.pair.class == class and it.accepted is not none)
+    if was[Int(class)].booked is some(when) and not (has_pen_pal and @is_in_town(when)) {
+      @meetings[Int(class)].booked = none
+    }
+
+    if was[Int(class)].offer is some((when, _)) and not (has_pen_pal and @is_in_town(when)) {
+      @meetings[Int(class)].offer = none
+    }
+  }
+
+  Class.all.filter(class => was[Int(class)] != @meetings[Int(class)])
+}
+
 // The stops are those of cast.tests, and the test goes no further than March 26.
 fn Model.envelope(self, who: Teacher, pair: Pair) -> Envelope {
   if who is :rosa {
@@ -190,6 +282,54 @@ fn Cast.call(self, action: Action, pair: Pair, envelope: Envelope) -> ExportCall
   }
 }
 
+fn When.plan(self) -> Plan {
+  Plan { slot: Slot { day: day(@on), starts: @starts, ends: @ends }, place: "School hall" }
+}
+
+fn listed_offer(meeting: Meeting) -> ListedOffer? {
+  (when, is_towns) = try meeting.offer
+  ListedOffer { plan: when.plan(), by: if is_towns { :town } else { :circus } }
+}
+
+fn on_the_clock(minute: Int) -> Text { "{(minute / 60).zero_pad(2)}:{(minute % 60).zero_pad(2)}" }
+
+// If there's nothing to answer, it answers something that's made up.
+fn Cast.arranging(self, what: Arranging, class: Class, meeting: Meeting) -> ExportCall<()> {
+  id = @class_ids[Int(class)]
+  offer = listed_offer(meeting) else ListedOffer { plan: When.first.plan(), by: :circus }
+  match what {
+    :offer(when) => offering(id, when.on, on_the_clock(when.starts), on_the_clock(when.ends))
+    :confirm => Server.meetings.confirm(id, Seen.of(offer))
+    :drop => Server.meetings.drop_offer(id, Seen.of(offer))
+    :cancel => Server.meetings.cancel(id, Seen.of((meeting.booked else :first).plan()))
+  }
+}
+
+fn expect_same_meeting(cast: Cast, model: Model, class: Class) {
+  (meeting, coming) = (model.meetings[Int(class)], model.coming(class))
+  shown = cast.teachers[Int(class.teacher)].send(Server.meetings.get(cast.class_ids[Int(class)]))
+  expect shown.meeting.booked == meeting.booked.map(when => when.plan())
+  expect shown.meeting.offer == listed_offer(meeting)
+  expect shown.meeting.pupils.map(it => Text(it.pupil.nickname)).sorted() == coming
+  expect (shown.taken is none) == coming.is_empty()
+  if shown.taken is some(taken) {
+    expect taken == [model.meetings[1 - Int(class)]].filter_map(it => it.booked?.plan().slot)
+  }
+}
+
+// `told` has a teacher for each email that should have a meeting's times.
+fn expect_meeting_mail(since: Checkpoint, told: [Teacher]) {
+  wait(10s)
+  for who in Teacher.all {
+    mails = since.outgoing_calls("MAIL {if who is :rosa { "admin" } else { who.name }}@example.com")
+    expect mails.count(mail => mail.contains(", 2027, ")) == told.count(it => it == who)
+  }
+}
+
+fn facing(who: Teacher, class: Class) -> Teacher {
+  if who is :rosa { class.teacher } else { :rosa }
+}
+
 fn expect_same_lists(cast: Cast, model: Model, who: Teacher) {
   (listed, theirs) =
     (cast.listed(who), model.pairings.filter(it => who is :rosa or it.pair.class.teacher == who))
@@ -242,12 +382,25 @@ fn follow(steps: [Step]) {
 
   var model = Model { pairings: [first], names: ["Owls", "Foxes"], today: day("03-01") }
   for step in steps {
+    since = checkpoint()
+    var told = List<Teacher>()
     match step {
       :act(who, action, pair) => {
         status = cast.teachers[Int(who)].post_call(
           cast.call(action, pair, model.envelope(who, pair))
         ).status()
         expect if model.act(who, action, pair) { status == 200 } else { 400 <= status < 500 }
+      }
+      :arrange(who, what, class) => {
+        call = cast.arranging(what, class, model.meetings[Int(class)])
+        status = cast.teachers[Int(who)].post_call(call).status()
+        expect if model.arrange(who, what, class) { status == 200 } else { 400 <= status < 500 }
+        if status == 200 { told.push(facing(who, class)) }
+      }
+      :redate => {
+        model.is_cut_short = not model.is_cut_short
+        leaves = date(if model.is_cut_short { "04-05" } else { "04-11" })
+        change_stop(cast.teachers[0], cast.stop_id, stop => stop.leaves = leaves)
       }
       :rename(class) => {
         name = toggled(model.names[Int(class)])
@@ -263,6 +416,7 @@ fn follow(steps: [Step]) {
         wait(24h * 5, jumps: 1)
         model.today += 5
         model.lapsed_today.clear()
+        for edit meeting in model.meetings { meeting.offers_today = 0 }
       }
       :crash => {
         kill()
@@ -270,6 +424,9 @@ fn follow(steps: [Step]) {
       }
     }
 
+    actor = if step is :act(who, _, _) { who } else { Teacher.rosa }
+    expect_meeting_mail(since, told + model.call_off().map(class => facing(actor, class)))
+    for class in Class.all { expect_same_meeting(cast, model, class) }
     for who in Teacher.all { expect_same_lists(cast, model, who) }
   }
 }
@@ -318,4 +475,50 @@ test "the server agrees with the model as an accepted pairing is retyped" (edits
   }
 
   play(() => follow(steps))
+}
+
+type Upsets = List<Step> where it.size <= 6
+
+// Both classes have a pen pal and a booking. After each drawn step, each side tries to rebook.
+test "the server agrees with the model as meetings are arranged" (upsets: Upsets, when: When) {
+  set_time_limit(2m)
+  pair = Pair { class: :foxes, pupil: :dot }
+  var steps: List<Step> = [:act(:rosa, :propose, pair), :act(:bo, :approve, pair)]
+  for (class, at) in [(Class.owls, When.first), (Class.foxes, When.late)] {
+    steps.extend([Step.arrange(:rosa, :offer(at), class), :arrange(class.teacher, :confirm, class)])
+  }
+
+  for upset in upsets {
+    steps.push(upset)
+    for class in Class.all { steps.push(:arrange(:rosa, :confirm, class)) }
+    for class in Class.all { steps.push(:arrange(class.teacher, :offer(when), class)) }
+  }
+
+  play(() => follow(steps))
+}
+
+test "the server agrees with the model as each teacher tries each step of a meeting" {
+  set_time_limit(2m)
+  (dot, pip) = (Pair { class: :foxes, pupil: :dot }, Pair { class: :owls, pupil: :pip })
+  var steps: List<Step> = [:act(:rosa, :propose, dot), :act(:bo, :approve, dot)]
+  upset = each(
+    Step.redate,
+    :rename(:owls),
+    :retype(:town),
+    :act(:ann, :close, pip),
+    :act(:rosa, :close, dot),
+  )
+  for between in [upset, :five_days] {
+    for when in When.all {
+      for class in Class.all {
+        for what in [Arranging.drop, :offer(when), :cancel, :confirm, :offer(when)] {
+          for who in Teacher.all { steps.push(:arrange(who, what, class)) }
+        }
+      }
+    }
+
+    steps.push(between)
+  }
+
+  play(() => follow(steps + [Step.arrange(:bo, :offer(:first), :foxes)]))
 }
