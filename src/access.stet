@@ -66,6 +66,7 @@ pub fn check_may_offer(user: User) {
 // The classes that the user may see, by id.
 pub fn classes(db: State, user: User) -> Map<Text, Class> {
   claim every id, _ in result { may_see_class(db, user, id) }
+  claim every id, class in result { db.classes.row(id) == class }
 
   if is_circus(user) { return db.classes.all().to_map() }
   db.classes.all_with_key(it => it.teacher, user.id).to_map()
@@ -154,7 +155,7 @@ pub fn parties(db: State, user: User) -> List<Party> {
   parties_in(classes(db, user), db.pairings, user)
 }
 
-type PairingTable = store.Table<PairKey, Pairing, store.InMemory, state.PairingIndexes>
+pub type PairingTable = store.Table<PairKey, Pairing, store.InMemory, state.PairingIndexes>
 
 // This isn't given the pupils, so privacy.stet's proof needn't look inside its loops.
 fn parties_in(visible: Map<Text, Class>, pairings: PairingTable, user: User) -> List<Party> {

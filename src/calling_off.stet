@@ -8,19 +8,55 @@ import ./state { Class, State }
 
 // For when one of the class's pairings has closed. A lapsed acceptance still counts.
 pub fn after_closing(edit db: State, edit tx: Tx, class_id: Str, class: Class) {
-  if db.pairings.all().under(class_id).values().any(pairing => pairing.is_accepted) { return }
+  claim keeps_all_but_meetings(db, old db)
+  claim every id: Text {
+    if id == class_id and not db.has_accepted_pairing(id) {
+      db.bookings.row(id) is none and db.offers.row(id) is none
+    } else {
+      is_untouched(db, old db, id)
+    }
+  }
+
+  if db.pairings.keys_in(:under(class_id)).any(key => db.pairings.get(key)?.is_accepted == true) {
+    return
+  }
+
   call_off(edit db, edit tx, class_id, class, unless_during: none)
 }
 
 // For when the stop has been saved, perhaps with new dates.
 pub fn after_saving(edit db: State, edit tx: Tx, stop: Stop) {
-  for (class_id, class) in db.classes.all_with_key(it => it.stop, stop.id).to_list() {
+  claim keeps_all_but_meetings(db, old db)
+  claim every id: Text {
+    if db.classes.row(id)?.stop_id == stop.id {
+      keeps_days_in(db, old db, id, stop)
+    } else {
+      is_untouched(db, old db, id)
+    }
+  }
+
+  ids = db.classes.all_with_key(it => it.stop, stop.id).keys()
+  for done, class_id in ids {
+    invariant keeps_all_but_meetings(db, old db)
+    invariant every id: Text {
+      if ids[..done].has(id) {
+        keeps_days_in(db, old db, id, stop)
+      } else {
+        is_untouched(db, old db, id)
+      }
+    }
+
+    class = db.classes.get(class_id) else panic("its key was just found")
     call_off(edit db, edit tx, class_id, class, unless_during: stop)
   }
 }
 
 // The booking and the offer share one email, which leaves out a day that has passed.
 fn call_off(edit db: State, edit tx: Tx, class_id: Str, class: Class, unless_during: Stop?) {
+  claim keeps_all_but_meetings(db, old db)
+  claim keeps_days_in(db, old db, class_id, unless_during)
+  claim every id: Text { id == class_id or is_untouched(db, old db, id) }
+
   today = db.post.today(tx.now)
   var booking: Slot? = none, offer: Slot? = none
   if db.bookings.get(class_id)?.plan.slot is some(slot)
@@ -38,4 +74,24 @@ fn call_off(edit db: State, edit tx: Tx, class_id: Str, class: Class, unless_dur
   if booking is not none or offer is not none {
     notices.tell_of_meeting(edit tx, :called_off, class, booking: booking, offer: offer)
   }
+}
+
+spec fn keeps_all_but_meetings(db: State, before: State) -> Bool {
+  identical(db, State { ..before, offers: db.offers, bookings: db.bookings })
+}
+
+spec fn is_untouched(db: State, before: State, id: Text) -> Bool {
+  identical(db.bookings.row(id), before.bookings.row(id))
+    and identical(db.offers.row(id), before.offers.row(id))
+}
+
+// The class's booking and its offer are each as they were if they're during the stop, or else gone.
+spec fn keeps_days_in(db: State, before: State, id: Text, stop: Stop?) -> Bool {
+  (booking, offer) = (before.bookings.row(id), before.offers.row(id))
+  identical(db.bookings.row(id), if is_during(booking?.plan.slot, stop) { booking } else { none })
+    and identical(db.offers.row(id), if is_during(offer?.plan.slot, stop) { offer } else { none })
+}
+
+spec fn is_during(slot: Slot?, stop: Stop?) -> Bool {
+  slot is some(when) and stop is some(it) and it.arrives <= when.day <= it.leaves
 }

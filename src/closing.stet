@@ -57,6 +57,9 @@ spec fn as_kept(row: Closure?, today: Day) -> Closure? {
 }
 
 pub fn close_pairing(edit db: State, edit tx: Tx, class_id: Str, pupil_id: Str, note: Note) {
+  claim has_only_lost_rows(db, old db)
+  claim if (old db).is_valid() { db.is_valid() }
+
   class = db.classes.get(class_id) else panic("a pairing's class exists")
   pairing = db.pairings.get((class_id, pupil_id)) else panic("only an open pairing is closed")
   by = class.side_of(tx.user_id)
@@ -74,8 +77,14 @@ spec fn has_only_lost_rows(db: State, before: State) -> Bool {
   (every key: PairKey {
     db.pairings.row(key) is none or identical(db.pairings.row(key), before.pairings.row(key))
   })
-    and every key: LetterKey {
+    and (every key: LetterKey {
       db.letters.row(key) is none or identical(db.letters.row(key), before.letters.row(key))
+    })
+    and (every id: Text {
+      db.offers.row(id) is none or identical(db.offers.row(id), before.offers.row(id))
+    })
+    and every id: Text {
+      db.bookings.row(id) is none or identical(db.bookings.row(id), before.bookings.row(id))
     }
 }
 
@@ -105,9 +114,13 @@ pub fn remove_class(edit db: State, edit tx: Tx, class_id: Str) {
 }
 
 pub fn remove_pupil(edit db: State, edit tx: Tx, pupil_id: Str) {
-  for (class_id, _) in db.pairings.all_with_key(it => it.pupil, pupil_id).keys() {
+  claim every key: PairKey { key.1 != pupil_id or db.pairings.row(key) is none }
+
+  keys = db.pairings.all_with_key(it => it.pupil, pupil_id).keys()
+  for done, (class_id, _) in keys {
     invariant has_only_lost_rows(db, old db)
     invariant if (old db).is_valid() { db.is_valid() }
+    invariant every i in 0..done { db.pairings.row(keys[i]) is none }
 
     close_pairing(edit db, edit tx, class_id, pupil_id, "The pupil is no longer taking part.")
   }

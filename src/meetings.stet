@@ -3,6 +3,7 @@ import calls { Seen }
 import fields
 import time
 import server/backend { Now, Tx, User }
+import server/private_rows
 import server/store
 import ../share/days { Day, TypedDate }
 import ../share/slots { Minute, Slot }
@@ -10,7 +11,8 @@ import ./access
 import ./classes { Offer }
 import ./notices
 import ./pupils { ListedPupil, Profile }
-import ./state { Booking, Class, MeetingOffer, Place, Plan, Side, State, Tally }
+import ./route { Stop }
+import ./state { Booking, Class, MeetingOffer, Place, Plan, Side, State, Tally, Terms }
 
 // Each of these is emailed, so this keeps one class from flooding the circus.
 const max_daily_offers = 5
@@ -40,9 +42,12 @@ pub fn ListedMeeting.new(
   class: Class,
   today: Day,
 ) -> ListedMeeting {
-  open = db.offers.get(class_id)
+  claim if succeeds { result.class.id == class_id }
+  claim if succeeds and db.classes.row(class_id) == class { is_true_to(db, result) }
+
+  (pupils, open) = (agreed_pupils(db, user, class_id, class), db.offers.get(class_id))
   found = if open is some(it) {
-    hindrance(db, user, class_id, class, it.plan.slot, today)
+    hindrance(db.bookings, class_id, db.stop_of(class), not pupils.is_empty(), it.plan.slot, today)
   } else {
     none
   }
@@ -50,7 +55,7 @@ pub fn ListedMeeting.new(
   ListedMeeting {
     class: Offer(db, class_id, class),
     side: class.side_of(user.id),
-    pupils: agreed_pupils(db, user, class_id, class),
+    pupils,
     booked: db.bookings.get(class_id)?.plan,
     offer: open.map(it => ListedOffer(it)),
     hindrance: found.map(it => Text(explain(it))),
@@ -58,38 +63,97 @@ pub fn ListedMeeting.new(
 }
 
 fn agreed_pupils(db: State, user: User, class_id: Str, class: Class) -> List<ListedPupil> {
-  db.pairings.all().under(class_id).to_list().filter_map((((_, id), pairing)) => {
-    pupil = access.pupil_for(db, user, class_id, id) else panic("a teacher may see their pen pals")
-    if not pairing.is_agreed(class, db.terms_for(class, pupil.nickname)) { return none }
-    ListedPupil { id, pupil: Profile(pupil) }
-  })
+  claim if db.classes.row(class_id) == class { are_the_agreed(db, class_id, result) }
+
+  ids = paired_ids(db.pairings, class_id)
+  those_found(ids.map(id => pupil_if_agreed(db, user, class_id, class, id)))
+}
+
+fn paired_ids(pairings: access.PairingTable, class_id: Str) -> List<Text> {
+  claim every id: Text {
+    if pairings.row((class_id, id)) is not none { result.has(id) }
+  }
+
+  pairings.keys_in(:under(class_id)).map(((_, id)) => copy id)
+}
+
+fn pupil_if_agreed(db: State, user: User, class_id: Str, class: Class, id: Str) -> ListedPupil? {
+  claim if result is some(it) { it.id == id }
+  claim if db.classes.row(class_id) == class {
+    result?.pupil.nickname == agreed_nickname(db, class_id, id)
+  }
+
+  pairing = try db.pairings.get((class_id, id))
+  pupil = access.pupil_for(db, user, class_id, id) else panic("a teacher may see their pen pals")
+  if not pairing.is_agreed(class, db.terms_for(class, pupil.nickname)) { return none }
+  ListedPupil { id, pupil: Profile(pupil) }
+}
+
+// This isn't given the pupils' table, so privacy.stet's proof needn't look inside its loop.
+fn those_found(found: [ListedPupil?]) -> List<ListedPupil> {
+  claim every it in result { found.has(some(it)) }
+  claim every it in found {
+    if it is some(pupil) { result.has(pupil) }
+  }
+
+  found.filter_map(it => copy it)
+}
+
+// The meeting is the class's own, and lists just the pupils whose pairings are agreed now.
+pub spec fn is_true_to(db: State, listed: ListedMeeting) -> Bool {
+  class_id = listed.class.id
+  listed.booked == db.bookings.row(class_id)?.plan
+    and listed.offer?.plan == db.offers.row(class_id)?.plan
+    and are_the_agreed(db, class_id, listed.pupils)
+}
+
+spec fn are_the_agreed(db: State, class_id: Text, pupils: [ListedPupil]) -> Bool {
+  (every it in pupils { agreed_nickname(db, class_id, it.id) == it.pupil.nickname })
+    and every id: Text {
+      if agreed_nickname(db, class_id, id) is not none {
+        any it in pupils { it.id == id }
+      }
+    }
+}
+
+// It's none unless the saved rows have that pairing as agreed.
+spec fn agreed_nickname(db: State, class_id: Text, pupil_id: Text) -> state.Nickname? {
+  (class, pairing) = (try db.classes.row(class_id), try db.pairings.row((class_id, pupil_id)))
+  stored = try db.pupils.row(pupil_id)
+  (pupil, stop) =
+    (try stored.read(private_rows.read_as(state.circus)), try db.route.find(class.stop_id))
+  terms = Terms { nickname: pupil.nickname, town: stop.town }
+  if pairing.is_agreed(class, terms) { pupil.nickname } else { none }
 }
 
 // `taken` is none if no offer can be made.
 pub data OneMeeting { today: Day, meeting: ListedMeeting, taken: List<Slot>? }
 
 export query get(user: User, now: Now, db: State, class_id: Text) -> OneMeeting {
-  (class, today) = (access.class(db, user, class_id), db.post.today(now))
-  (meeting, stop) = (ListedMeeting(db, user, class_id, class, today), db.stop_of(class))
-  if meeting.pupils.is_empty() or stop.leaves < today {
-    return OneMeeting { today, meeting, taken: none }
+  claim if succeeds {
+    result.meeting.class.id == class_id and access.may_see_class(db, user, class_id)
   }
 
-  taken = taken_slots(db.bookings, class_id, max(today, stop.arrives), stop.leaves)
-  OneMeeting { today, meeting, taken }
+  claim if succeeds { is_true_to(db, result.meeting) }
+
+  (class, today) = (access.class(db, user, class_id), db.post.today(now))
+  meeting = ListedMeeting(db, user, class_id, class, today)
+  OneMeeting { today, taken: taken_slots(db.bookings, meeting, today), meeting }
 }
 
 type BookingTable = store.Table<Text, Booking, store.InMemory, state.BookingIndexes>
 
-// The other classes' bookings on these days, in order. This is all that a town teacher learns of
-// them.
-fn taken_slots(bookings: BookingTable, class_id: Str, first: Day, last: Day) -> List<Slot> {
+// The other classes' bookings for the rest of the stop, in order. This is all that a town teacher
+// learns of them.
+fn taken_slots(bookings: BookingTable, meeting: ListedMeeting, today: Day) -> List<Slot>? {
+  visit = meeting.class.visit
+  if meeting.pupils.is_empty() or visit.leaves < today { return none }
   bookings
     .all_by(it => it.day)
-    .from(first)
-    .through(last)
+    .from(max(today, visit.arrives))
+    .through(visit.leaves)
     .to_list()
-    .filter(((other_id, _)) => other_id != class_id)
+    .filter(((other_id, _)) => other_id != meeting.class.id)
     .map(((_, booking)) => booking.plan.slot)
     .sorted_by(slot => (slot.day, slot.starts))
 }
@@ -106,22 +170,41 @@ table explain(hindrance: Hindrance) -> Str {
 }
 
 // Returns why this slot can't be offered or confirmed for the class today, or none if it can.
-fn hindrance(db: State, user: User, id: Str, class: Class, slot: Slot, today: Day) -> Hindrance? {
-  if agreed_pupils(db, user, id, class).is_empty() { return :no_pen_pal }
+fn hindrance(
+  bookings: BookingTable,
+  class_id: Str,
+  stop: Stop,
+  has_pen_pal: Bool,
+  slot: Slot,
+  today: Day,
+) -> Hindrance? {
+  if not has_pen_pal { return :no_pen_pal }
   if slot.day < today { return :day_passed }
-  if not db.stop_of(class).includes(slot.day) { return :outside_stop }
-  is_taken = db.bookings
+  if not stop.includes(slot.day) { return :outside_stop }
+  is_taken = bookings
     .all_with_key(it => it.day, slot.day)
     .to_list()
-    .any(((other_id, other)) => { other_id != id and slot.is_too_near(other.plan.slot) })
+    .any(((other_id, other)) => { other_id != class_id and slot.is_too_near(other.plan.slot) })
 
   if is_taken { :clash } else { none }
 }
 
 fn check_slot(db: State, user: User, id: Str, class: Class, slot: Slot, today: Day) {
-  if hindrance(db, user, id, class, slot, today) is some(found) {
+  claim if succeeds and db.classes.row(id) == class {
+    today <= slot.day
+      and db.is_in_town(id, slot.day)
+      and db.is_free(id, slot)
+      and db.has_accepted_pairing(id)
+      and any pupil_id: Text { agreed_nickname(db, id, pupil_id) is not none }
+  }
+
+  pupils = agreed_pupils(db, user, id, class)
+  if hindrance(db.bookings, id, db.stop_of(class), not pupils.is_empty(), slot, today)
+      is some(found) {
     fail calls.invalid(explain(found))
   }
+
+  prove agreed_nickname(db, id, pupils[0].id) is not none or db.classes.row(id) != class
 }
 
 pub data PlanForm { day: TypedDate, starts: time.TimeOfDay, ends: time.TimeOfDay, place: Place }

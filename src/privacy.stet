@@ -8,8 +8,10 @@ import ./account
 import ./classes
 import ./closing
 import ./contacts
+import ./meetings
 import ./pairings
 import ./roles { Role }
+import ./schedule
 import ./state { PairKey, Pupil, State }
 import ./tour
 
@@ -70,6 +72,32 @@ pub fn by_closures(edit db: State, user: User, now: Now, secret: Secret) -> Kept
   claim result
 
   is_kept(edit db, user, secret, saved => closing.recent(user, now, saved))
+}
+
+pub fn by_meeting(edit db: State, user: User, now: Now, id: Text, secret: Secret) -> Kept {
+  claim result
+
+  is_kept(edit db, user, secret, saved => meetings.get(user, now, saved, id))
+}
+
+pub fn by_waiting_offers(edit db: State, user: User, now: Now, secret: Secret) -> Kept {
+  claim result
+
+  spec was = db
+  kept = is_kept(edit db, user, secret, saved => schedule.waiting(user, now, saved))
+
+  // Each meeting in the list has a list of its own, so the proof first compares them one by one.
+  prove every id: Text {
+    every class: state.Class {
+      if meetings.ListedMeeting(was, user, id, class, db.post.today(now)) returns before {
+        if meetings.ListedMeeting(db, user, id, class, db.post.today(now)) returns after {
+          may_know(db, user, secret.pupil_id) or identical(before, after)
+        }
+      }
+    }
+  }
+
+  kept
 }
 
 // Whether the query ends the same way before and after the secret changes, unless the user may know

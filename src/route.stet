@@ -57,6 +57,9 @@ pub fn Route.clash_with(self, stop: Stop) -> Stop? {
 
 // Adds the stop, or replaces the one that has its id. It mustn't clash with another.
 pub fn Route.with_stop(self, stop: Stop) -> Route {
+  claim result.stops.has(stop)
+  claim every other in @stops { other.id == stop.id or result.stops.has(other) }
+
   var stops = @stops.filter(other => other.id != stop.id)
   stops.push(stop)
   stops.sort_by(other => other.arrives)

@@ -263,10 +263,16 @@ fn may_arrange(db: State, class_id: Str, slot: Slot, today: Day, reader: Reader)
 }
 
 fn has_agreed_pairing(db: State, class_id: Str, reader: Reader) -> Bool {
+  claim result == any pupil_id: Text { is_agreed_in(db, class_id, pupil_id, reader) }
+
+  db.pairings.keys_in(:under(class_id))
+    .any(((_, pupil_id)) => is_agreed_in(db, class_id, pupil_id, reader))
+}
+
+fn is_agreed_in(db: State, class_id: Str, pupil_id: Str, reader: Reader) -> Bool {
   class = db.classes.get(class_id) else return false
-  db.pairings.all().under(class_id).to_list().any((((_, pupil_id), pairing)) => {
-    present_terms(db, class, pupil_id, reader) is some(terms) and pairing.is_agreed(class, terms)
-  })
+  terms = present_terms(db, class, pupil_id, reader) else return false
+  db.pairings.get((class_id, pupil_id)) is some(pairing) and pairing.is_agreed(class, terms)
 }
 
 fn bookings_are_apart(before: State, after: State) -> Bool {
@@ -278,6 +284,8 @@ fn bookings_are_apart(before: State, after: State) -> Bool {
 
 // This doesn't call `Slot.is_too_near`, or a mistake there would change the rules too.
 fn is_clear(db: State, class_id: Str, slot: Slot) -> Bool {
+  claim result == db.is_free(class_id, slot)
+
   db.bookings.all_with_key(it => it.day, slot.day).to_list().all(((other_id, booking)) => {
     other = booking.plan.slot
     other_id == class_id or other.ends + 30 <= slot.starts or slot.ends + 30 <= other.starts
@@ -294,15 +302,18 @@ fn meetings_fit_stops(before: State, after: State) -> Bool {
     and after.bookings.all_changes(before.bookings, (id, _, _) => fits_its_stop(after, id))
 }
 
-// This doesn't call `Stop.includes`, for the same reason.
 fn fits_its_stop(db: State, class_id: Str) -> Bool {
-  stop_id = db.classes.get(class_id)?.stop_id
-  (offer, booking) = (db.offers.get(class_id), db.bookings.get(class_id))
-  db.route.stops.all(stop => {
-    stop.id != stop_id
-      or ((offer is not some(open) or stop.arrives <= open.plan.slot.day <= stop.leaves)
-        and (booking is not some(booked) or stop.arrives <= booked.plan.slot.day <= stop.leaves))
-  })
+  claim if result { db.meets_in_town(class_id) }
+
+  (db.offers.get(class_id) is not some(offer) or is_stop_day(db, class_id, offer.plan.slot.day))
+    and (db.bookings.get(class_id) is not some(booking)
+      or is_stop_day(db, class_id, booking.plan.slot.day))
+}
+
+// This doesn't call `Stop.includes`, for the same reason.
+fn is_stop_day(db: State, class_id: Str, day: Day) -> Bool {
+  class = db.classes.get(class_id) else return false
+  db.route.find(class.stop_id) is some(stop) and stop.arrives <= day <= stop.leaves
 }
 
 fn meetings_have_pen_pals(before: State, after: State) -> Bool {
@@ -316,14 +327,22 @@ fn meetings_have_pen_pals(before: State, after: State) -> Bool {
 
 // A class with no offer and no booking needs nobody.
 fn has_someone_to_meet(db: State, class_id: Str) -> Bool {
+  claim if result and (db.offers.has(class_id) or db.bookings.has(class_id)) {
+    db.has_accepted_pairing(class_id)
+  }
+
   not (db.offers.has(class_id) or db.bookings.has(class_id))
-    or db.pairings.all().under(class_id).values().any(pairing => pairing.is_accepted)
+    or db.pairings.keys_in(:under(class_id)).any(key => db.pairings.get(key)?.is_accepted == true)
 }
 
 // ## All the rows
 
 fn has_valid_rows(db: State) -> Bool {
-  claim if result { db.is_valid() }
+  claim if result {
+    db.has_every_stop() and db.has_every_party() and db.has_every_pairing()
+  }
+
+  claim if result { db.is_within_places() }
 
   for class in db.classes.all().values() {
     if db.route.find(class.stop_id) is none { return false }
@@ -340,5 +359,22 @@ fn has_valid_rows(db: State) -> Bool {
   }
 
   proof paired_classes_are_enough(db)
+  true
+}
+
+fn has_valid_meetings(db: State) -> Bool {
+  claim if result { db.has_meetings_in_town() }
+  claim if result { db.has_bookings_apart() }
+  claim if result { db.has_someone_at_meetings() }
+
+  for class_id in db.offers.all().keys() {
+    if not (fits_its_stop(db, class_id) and has_someone_to_meet(db, class_id)) { return false }
+  }
+
+  for (class_id, booking) in db.bookings.all().to_list() {
+    if not (fits_its_stop(db, class_id) and has_someone_to_meet(db, class_id)) { return false }
+    if not is_clear(db, class_id, booking.plan.slot) { return false }
+  }
+
   true
 }

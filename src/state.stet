@@ -232,6 +232,9 @@ pub State is saved_state.Stored {
       proved require if before.is_valid() { after.has_every_stop() }
       proved require if before.is_valid() { after.has_every_party() }
       proved require if before.is_valid() { after.has_every_pairing() }
+      proved require if before.is_valid() { after.has_meetings_in_town() }
+      proved require if before.is_valid() { after.has_bookings_apart() }
+      proved require if before.is_valid() { after.has_someone_at_meetings() }
     }
   }
 
@@ -249,7 +252,7 @@ pub State is saved_state.Stored {
     )
 
     // A start compares the rows with an empty State. Its proof can only follow a plain walk.
-    starts_well = before.classes.size() > 0 or has_valid_rows(after)
+    starts_well = before.classes.size() > 0 or (has_valid_rows(after) and has_valid_meetings(after))
     checks.guard_rule("the first rows are valid", starts_well)
     proved require if before.is_valid() and checks.have_passed() and starts_well {
       after.is_valid()
