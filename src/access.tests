@@ -7,11 +7,11 @@ import ./cast { add_tour, stop_form }
 import ./classes { class_form, offer_class }
 import ./letters { mail_a_letter, mailing }
 import ./main { play }
-import ./meetings { offering }
+import ./meetings { ListedOffer, in_dunmore, offering }
 import ./pairings { Approvals, agreed, pair_of, proposed }
 import ./people { invited }
 import ./pupils { Profile, add_pupil }
-import ./tour { StopForm }
+import ./tour { StopForm, change_stop }
 import ./contacts
 
 // This fails if a user can see or change what's another's, or use what's only for staff. It finds
@@ -34,6 +34,16 @@ fn try_to_edit_pupils(outsider: TestClient, id: Str, guess: Profile) {
   expect outsider.send(Server.pupils.add(guess)) fails e and e.kind is :forbidden
   expect outsider.send(Server.pupils.update(id, Edit.of(guess, guess))) fails e
     and e.kind is :forbidden
+}
+
+// Nor can it make up a meeting. This leaves the class with no offer and no booking.
+fn try_a_meeting(outsider: TestClient, circus: TestClient, class_id: Str, on: Str) {
+  circus.send(offering(class_id, on))
+  open = outsider.send(Server.meetings.get(class_id)).meeting.offer else panic("there's an offer")
+  outsider.send(Server.meetings.confirm(class_id, Seen.of(open)))
+  outsider.send(Server.meetings.cancel(class_id, Seen.of(open.plan)))
+  outsider.send(offering(class_id, on))
+  outsider.send(Server.meetings.drop_offer(class_id, Seen.of(ListedOffer { ..open, by: :town })))
 }
 
 test "a town teacher can't tell anything about a pupil who isn't proposed to them" with scenarios {
@@ -65,6 +75,7 @@ test "a town teacher can't tell anything about a pupil who isn't proposed to the
     }
 
     scene.ann.send(mailing(scene))
+    try_a_meeting(scene.ann, scene.rosa, scene.owls, "04-06")
   })
 }
 
@@ -91,6 +102,7 @@ test "a town teacher can't tell a stop's address before they've accepted" with s
       try_to_edit_pupils(scene.ann, scene.pip, Profile { nickname: "Pip", age: 9 })
       expect scene.ann.send(Server.pairings.get(scene.owls, scene.pip)).pairing.directions is none
       expect scene.ann.send(mailing(scene)) fails e and e.message.contains("Both teachers")
+      expect scene.ann.send(offering(scene.owls, "04-06")) fails e and e.message.contains("agreed")
     },
     except: ["POST /_calls/pairings/approve"],
   )
@@ -113,6 +125,37 @@ test "a town teacher can't tell that their pen pal is proposed to another's clas
       and e.kind is :not_found
     expect scene.ann.send(Server.pairings.approve(pair)) fails e and e.kind is :not_found
     scene.ann.send(mailing(scene))
+    try_a_meeting(scene.ann, scene.rosa, scene.owls, "04-06")
+  })
+}
+
+test "a town teacher can't tell whose booking a taken time is, or where, or what's on offer"
+    with scenarios {
+  set_time_limit(5m)
+  two_worlds.run(play, worlds => {
+    scene = in_dunmore()
+    wrens = offer_class(scene.ann, scene.stop_id, class_form("Wrens"))
+    scene.agree(scene.ann, wrens, scene.pip)
+    _ = worlds.secretly_either(
+      owner: scene.ann,
+      outsiders: [scene.bo, anonymous()],
+      () => {
+        scene.book(scene.ann, scene.owls, "04-13")
+        scene.ann.post_call(offering(scene.owls, "04-14"))
+      },
+      () => {
+        scene.ann.send(offering(wrens, "04-13", place: "The gym"))
+        scene.rosa.send(scene.confirming(wrens))
+        scene.ann.post_call(offering(wrens, "04-15"))
+      },
+    )
+    try_to_edit_pupils(scene.bo, scene.dot, Profile { nickname: "Dot", age: 9 })
+    expect scene.bo.send(offering(scene.larks, "04-13")) fails e
+      and e.message.contains("30 minutes")
+    try_a_meeting(scene.bo, scene.rosa, scene.larks, "04-14")
+    scene.propose(scene.larks, scene.mo)
+    unanswered = Seen.of(Approvals { circus: true, town: :awaited })
+    scene.bo.send(Server.pairings.close(scene.larks, scene.mo, unanswered, ""))
   })
 }
 
@@ -127,6 +170,9 @@ test "a town teacher can't tell another's email address" with scenarios {
       () => admin.post_call(Server.people.invite("Ann", "amy@example.com", :town_teacher)),
     )
     try_to_edit_pupils(bo, "", Profile { nickname: "Pip", age: 9 })
+    stop = stop_form("Eden", "05-01", "05-02")
+    expect bo.send(Server.tour.update_stop("", Seen.of([]), Edit.of(stop, stop))) fails e
+      and e.kind is :forbidden
   })
 }
 
@@ -168,8 +214,12 @@ fn book_a_meeting(teacher: TestClient, circus: TestClient, class_id: Str) {
 fn set_up_users(name: Str) -> Customer {
   (user, signed_out, admin) = (joined(name), joined("old-{name}"), signed_in("admin"))
   expect signed_out.post("/_calls/sign_out", "").status() == 204
+
+  // Every circus teacher is emailed about every class's meeting. With a user's name in their
+  // address, that would be taken for a mail to that user.
+  initial = name.first_bytes(1)
   ((clerk, _), (leaver, leaver_id)) =
-    (invited("clerk-{name}", :circus_teacher), invited("left-{name}", :circus_teacher))
+    (invited("clerk-{initial}", :circus_teacher), invited("left-{initial}", :circus_teacher))
   stop_id = copy admin.send(Server.tour.get()).stops[3].visit.id
   class_id = offer_class(user, stop_id, class_form("Class of {name}"))
   pair = pair_of(admin, class_id, add_pupil(admin, "Pal of {name}", 9))
@@ -183,6 +233,11 @@ fn set_up_users(name: Str) -> Customer {
   user.send(Server.letters.take_back(class_id, pupil_id, sent[1].id))
   mail_a_letter(user, class_id, pupil_id)
   book_a_meeting(user, admin, class_id)
+  change_stop(
+    admin,
+    admin.send(Server.tour.get()).stops[0].visit.id,
+    stop => stop.address = "The Mill",
+  )
   Customer {
     people: [user],
     staff: [copy admin, copy clerk],  // They may see every user's data.

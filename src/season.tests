@@ -7,6 +7,7 @@ import ./cast { add_tour, stop_form }
 import ./classes { ClassForm, class_form, holiday, offer_class }
 import ./letters { mail_a_letter }
 import ./main { play }
+import ./meetings { offering }
 import ./pairings { Approvals, pair_of }
 import ./people { invited }
 import ./pupils { add_pupil }
@@ -62,6 +63,11 @@ pub fn busy_season() -> Season {
   hannah.send(Server.pairings.close(owls, ids[3], unanswered, "Two is plenty for us this term."))
   mail_a_letter(rosa, owls, ids[0])
   mail_a_letter(omar, gulls, ids[2])
+  hannah.send(offering(owls, "04-06"))
+  open = rosa.send(Server.meetings.get(owls)).meeting.offer else panic("Hannah has made an offer")
+  rosa.send(Server.meetings.confirm(owls, Seen.of(open)))
+  rosa.send(offering(owls, "04-10", "14:00", "15:30", "The big top"))
+  omar.send(offering(gulls, "04-20"))
   wait(48h)
   Season { rosa, hannah, pip_and_owls: "/pen-pals/{owls}/{ids[0]}" }
 }

@@ -3,11 +3,15 @@
 //   It closed Dot's proposal with a note. Then the Owls were renamed "Jim, 9 Back Lane".
 // - On March 2, the last release that didn't record acceptances agreed Mo with Ann's Wrens.
 // The mail relay was down from Pip's acceptance on, so three notices are waiting.
+import calls { Seen }
 import test_tabs { css }
 import server/scenarios { checkpoint, count_files_containing, set_peer, start, stored_rows, wait }
+import ../share/days { date_of }
 import ./account { signed_in }
 import ./main { play_on_disk }
+import ./meetings { offering }
 import ./pairings { Approvals }
+import ./schedule
 
 with scenarios, test_tabs
 
@@ -101,5 +105,20 @@ test "a note that an earlier release kept too long is erased too" {
     expect count_files_containing("Dot is in hospital") > 0
     wait(24h)
     expect count_files_containing("Dot is in hospital") == 0 and stored_rows("closures").size == 1
+  })
+}
+
+test "a class that an earlier release saved can be booked, once it has an agreed pen pal" {
+  play_on_old_data(() => {
+    start([])
+    (rosa, ann) = (signed_in("admin"), signed_in("ann"))
+    mo = copy ann.send(Server.pairings.list()).listed[1]
+    (wrens, on) = (mo.class.offer.id, "{date_of(mo.class.offer.visit.arrives)}"[5..])
+    expect ann.send(offering(wrens, on)) fails e and e.message.contains("agreed pen pal")
+    ann.send(Server.pairings.approve(pairings.pair_of(rosa, wrens, mo.pupil.id)))
+    ann.send(offering(wrens, on))
+    open = rosa.send(Server.meetings.get(wrens)).meeting.offer else panic("there's an offer")
+    rosa.send(Server.meetings.confirm(wrens, Seen.of(open)))
+    expect rosa.send(Server.schedule.get()).booked.map(it => copy it.pupils) == [[mo.pupil]]
   })
 }
