@@ -35,6 +35,15 @@ body::before {
   text-decoration: none;
 }
 
+/* The circus's six links need more of the bar than a small laptop or a tablet has. */
+@media (48rem <= width < 72rem) {
+  .shell > header:has(nav > :nth-child(6)) :is(nav svg, .account-link .wide-only) { display: none }
+}
+
+@media (48rem <= width < 58rem) {
+  .shell > header:has(nav > :nth-child(6)) .brand { font-size: 0 }
+}
+
 /* Forms */
 .hint { display: block; margin-top: .25rem; color: var(--muted-foreground) }
 .pair {

@@ -191,6 +191,17 @@ test "every screen fits a phone" with test_tabs {
   })
 }
 
+test "the circus's links stay clear of the rest of the bar at any width" with test_tabs {
+  play(() => {
+    tab = busy_season().rosa.open_tab("/schedule")
+    for width in [770, 900, 930, 1150, 1160] {
+      tab.resize(width, 600)
+      (last, brand) = (tab.bounding_box(css("nav > :last-child")), tab.bounding_box(css(".brand")))
+      expect last.x + last.width <= tab.bounding_box(css(".account-link")).x and brand.height < 40.0
+    }
+  })
+}
+
 fn expect_to_fit(teacher: TestClient, screens: [Str]) {
   tab = teacher.open_tab("/")
   tab.resize(360, 740)

@@ -24,8 +24,11 @@ pub type State {
   pub pairings: store.Table<PairKey, Pairing, store.InMemory, PairingIndexes> = store.Table(),
   pub closures: store.Table<PairKey, Closure> = store.Table(),
   pub letters: store.Table<LetterKey, Letter> = store.Table(),
-  pub offers: store.Table<Text, MeetingOffer> = store.Table(),  // by class id
-  pub bookings: store.Table<Text, Booking, store.InMemory, BookingIndexes> = store.Table(),  // too
+
+  // A class's meeting is under its id, so it has one of each at most.
+  pub offers: store.Table<Text, MeetingOffer> = store.Table(),
+  pub bookings: store.Table<Text, Booking, store.InMemory, BookingIndexes> = store.Table(),
+
   pub route: Route = Route {},
   pub post: Post = Post {},
 }
