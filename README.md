@@ -1,6 +1,6 @@
 # Pen Pals Down the Road
 
-Pairs a traveling circus's pupils with school classes in the towns ahead, while there's still time for a letter and a reply before they meet. The circus teacher enters the tour and her pupils, town teachers offer their classes, and the app suggests pairings. Once both teachers approve, it addresses each day's envelope to the right stop, and keeps track of what's in the mail. SPEC.md is the brief, and NOTES.md has the rules.
+Pairs a traveling circus's pupils with school classes in the towns ahead, while there's still time for a letter and a reply before they meet. The circus teacher enters the tour and her pupils, town teachers offer their classes, and the app suggests pairings. Once both teachers approve, it addresses each day's envelope to the right stop, and keeps track of what's in the mail. The two teachers then book the day that they meet, and the circus has a schedule. SPEC.md is the brief, and NOTES.md has the rules.
 
     ADMIN_EMAIL=you@example.com ADMIN_PASSWORD=a-long-password stet run --watch
 
@@ -12,8 +12,10 @@ Open http://127.0.0.1:8081 and sign in with those, as the circus teacher. Anyone
 - A pairing's deadlines leave the full mailing time each way and all of the class's school days, outside its holidays, and the pupil has the reply before the circus arrives.
 - A pairing's envelopes are given out exactly when the circus teacher has approved every line of the pupil's, and the town teacher has accepted the pupil's present nickname and the stop's present town. The class's is for that nickname. A missing record is never taken for an approval. If they're withheld, the pairing shows an approval as missing.
 - A class is only among the suggestions if it has a place left and time to write, and only with pupils of its ages whom it doesn't have yet.
-- The queries for the tour, classes, pairings, contacts and closures tell a town teacher nothing about a pupil who isn't proposed to them or paired with them, even by a count or a refusal.
-- The queries for classes and pairings list only a town teacher's own. A pairing's envelope has the address of today's stop, and the tour has no addresses for them.
+- The queries for the tour, classes, pairings, contacts, closures and meetings tell a town teacher nothing about a pupil who isn't proposed to them or paired with them, even by a count or a refusal.
+- The queries for classes, pairings and meetings list only a town teacher's own. A pairing's envelope has the address of today's stop, and the tour has no addresses or bookings for them.
+- A meeting lists just the pupils whose pairings are agreed now, on a pairing's screen, the first screen and the schedule. Which meetings those last two list, and in what order, is only tested.
+- The step that follows a stop's new dates removes just the bookings and offers that they leave out. The one that follows a closed pairing removes the class's only if it has no accepted pairing left.
 - The circus's contact is only given for a teacher's own pairing, and is the address of an account that has a circus role and isn't disabled. That one is given, and which, is only tested.
 - A notice is only sent to an account that isn't disabled, and that is the class's teacher or has a circus role as it's sent. One that doesn't say whose class it's about is never sent.
 - The job that erases notes empties those of all the closures that are over 30 days old, and changes no other saved data of the app's. No closure that old is listed. That the job runs in time is only tested.
@@ -25,18 +27,22 @@ And these for every change that the server can make:
 - A class's stop is on the tour, a pairing's class and pupil exist, and a letter's pairing is open. Two things outlive what they name, on purpose: a letter keeps a copy of its stop, and a closure stays after its class or pupil has gone.
 - A letter is recorded by the side that sends it, with that day's stop. Only the other side ticks it off, and nothing else about it changes. Only its sender undoes it, and not once it has arrived, though closing the pairing removes them all.
 - Only its class's teacher or the circus changes or closes a pairing. It always names its proposer, and leaves a closure that says which side closed it, until it's proposed again. The only edit to a closure is the loss of its note, and not in its 30 days.
+- A meeting is only booked from the open offer, with the same day, times and place, by the side that didn't make it. One side is the class's teacher, and the other is someone else who is at the circus as they act. Only those sides drop an offer or cancel a booking.
+- A meeting is only offered or booked while the class has an agreed pairing, for today or later, and at least 30 minutes from any other class's booking.
+- Every booking and offer is within its stop's dates, and for a class that has an accepted pairing, if only a lapsed one. Every booking is at least 30 minutes from any other.
 - Only the circus changes its pupils and its tour. Only a class's teacher changes it, and never to another stop, though the circus may remove it.
 
 The proofs take Stet's word for the store, and for who is signed in and with what role. They're about the rows that this release saves, and they stop at the server's reply. They'd also pass a server that refused every change.
 
 ## What's only checked or tested
-- Checked at every change: each stop ends by the day that the next begins, from which it's proved that no two overlap. Only the circus sets someone else's name.
-- Checked when a new release starts: the rows that it finds are within their places, and point at nothing that's gone, as above.
-- Compared with slow, plain models: the deadlines are the latest that would work, the suggestions place as many pupils as any arrangement could, every proposal, approval, closure and letter that's allowed is accepted, a class is emailed exactly when an edit undoes its acceptance, and until the class has written, both teachers are warned exactly when no reply can come in time.
-- Tested: that each email is sent, to which of the circus's teachers, that it names no pupil, and that edits to a class ask for approval at most five times a day.
+- Checked at every change: each stop ends by the day that the next begins, from which it's proved that no two overlap. Only the circus sets someone else's name. A meeting is from 7:00 to 21:00, ends after it starts, and has a place.
+- Checked when a new release starts: the rows that it finds are within their places, point at nothing that's gone, and have meetings that fit their stops and each other, as above.
+- Compared with slow, plain models: the deadlines are the latest that would work, the suggestions place as many pupils as any arrangement could, every proposal, approval, closure, letter and step of a meeting that's allowed is accepted, each such step or calling off sends one email to the other side, a class is emailed exactly when an edit undoes its acceptance, and until the class has written, both teachers are warned exactly when no reply can come in time.
+- Tested: that each email is sent, to which of the circus's teachers, that it names no pupil or meeting place, that edits to a class ask for approval at most five times a day, and that its teacher makes at most five offers a day.
+- Tested: which times are shown as taken, the warning that there's no school, which bookings the stop's form names, and that a place has left the rows and the files once its meeting is called off.
 - Tested: that a note has left the rows and the files a day after its listing ends, in four time zones and across a crash, and an upgrade from data that two earlier releases wrote.
-- Tested: that a teacher only approves what they were shown, and that no two nicknames read alike but for their capitals and spacing. The proofs take whatever was saved as approved.
-- Tested: that no route, including those that write, gives a town teacher a hint of an unproposed pupil's nickname or age, an address before they've agreed, or another teacher's class, pairing or email address. These tests can't try every argument, and print the routes that they skimp on.
+- Tested: that a teacher only approves or confirms what they were shown, and that no two nicknames read alike but for their capitals and spacing. The proofs take whatever was saved as approved.
+- Tested: that no route, including those that write, gives a town teacher a hint of an unproposed pupil's nickname or age, an address before they've agreed, or another teacher's class, pairing, meeting or email address, beyond the times that are taken. These tests can't try every argument, and print the routes that they skimp on.
 - Tested: which day it is in the circus's time zone, which of the fitting pairs are suggested, roles and signing in, races, crashes and stale screens.
 - Nothing about the page is proved. Tests read back its lists, dates and drawing.
 
@@ -44,6 +50,7 @@ The proofs take Stet's word for the store, and for who is signed in and with wha
 
 ## Finding your way
 - src/route.stet, src/timing.stet and src/matching.stet work out stops, deadlines and suggestions, from plain values.
+- src/meetings.stet offers and books meetings, src/calling_off.stet removes those that a change has undone, and src/schedule.stet lists them.
 - src/state.stet has the saved data and its rules, and src/access.stet says who may see what. src/valid.stet and src/privacy.stet are only for proofs. Most other files in src/ export what one screen calls.
 - site/src/ is the page. It uses Stet's look, data table, dialogs, toasts, combobox, avatars and icons. We left out its tabs, since each list is short enough to show whole. The timeline is drawn by hand, since Stet has no part for charts.
 
@@ -55,7 +62,9 @@ A closure is listed for 30 days after the day of closing. Within an hour after t
 - in the browser of a teacher who typed it and never sent it, and in any copy that a teacher made.
 
 ## Upgrading
-Earlier releases didn't record all that was approved, and nothing stands in for that. So after an upgrade from one, **every accepted pairing's letters stop until it's confirmed.** Each says so on its screen, but nobody is emailed, so tell the teachers yourself.
+Adding meetings changes no saved pairing. The release before them refuses data that has a meeting, so back up first.
+
+The releases before that one didn't record all that was approved, and nothing stands in for that. So after an upgrade from one, **every accepted pairing's letters stop until it's confirmed.** Each says so on its screen, but nobody is emailed, so tell the teachers yourself.
 - The town teacher accepts each of their accepted pairings once more. That needs the age to fit, but not the deadline.
 - The circus teacher approves once more each pairing that the first release saved without the class's name. She should read that name first, since it goes on the envelope.
 - An email that the first release left waiting is dropped. Notes are erased from closures that are no longer listed. All other saved data is kept.
