@@ -8,11 +8,14 @@ pub type CircusName = Text
 
 pub type DayCount = Int where 1 <= it <= 30, "Enter from 1 to 30 days."
 
+pub type SpareDays = Int where 0 <= it <= 7, "Enter from 0 to 7 days."
+
 pub data Post {
   circus_name: CircusName = "The Circus",
   mailing_days: DayCount = 4,  // calendar days, in either direction
   writing_days: DayCount = 3,  // the school days that a class needs for its reply
   zone: Text = "UTC",
+  spare_days: SpareDays = 0,  // how late a letter may be, and still find the circus at its stop
 }
 
 // Everyone shares the circus's day, so that two teachers never get different answers.

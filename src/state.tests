@@ -55,6 +55,7 @@ test "only the circus changes its pupils" {
 test "only the circus changes its tour" {
   expect is_allowed("rosa", current => current.post.mailing_days = 9)
   expect not is_allowed("ann", current => current.post.mailing_days = 9)
+  expect not is_allowed("ann", current => current.post.spare_days = 2)
   expect not is_allowed("ann", current => current.route = current.route.without_stop("Ash"))
 }
 

@@ -7,7 +7,7 @@ import ../share/slots { Slot }
 import ./access
 import ./calling_off
 import ./notices
-import ./post { CircusName, DayCount, Post }
+import ./post { CircusName, DayCount, Post, SpareDays }
 import ./roles { Role }
 import ./route { Stop, StopAddress, Town }
 import ./state { State }
@@ -33,13 +33,14 @@ fn StopForm.new(stop: Stop) -> StopForm {
 pub data PostForm {
   circus_name: CircusName,
   mailing_days: DayCount,
+  spare_days: SpareDays,
   writing_days: DayCount,
   zone: Text?,  // The page's picker needs an optional, but none is refused.
 }
 
 fn PostForm.new(saved: Post) -> PostForm {
-  Post { circus_name, mailing_days, writing_days, zone } = saved
-  PostForm { circus_name, mailing_days, writing_days, zone }
+  Post { circus_name, mailing_days, spare_days, writing_days, zone } = saved
+  PostForm { circus_name, mailing_days, spare_days, writing_days, zone }
 }
 
 pub data StopBooking { key class_id: Text, class_name: Text, slot: Slot }
@@ -180,9 +181,10 @@ fn save_stop(edit db: State, edit tx: Tx, id: Str, details: StopForm) {
 export query zones(_: Staff) -> List<Text> { tzdata.names() }
 
 export mutation set_post(_: Staff, edit db: State, change: Edit<PostForm>) -> PostForm {
-  PostForm { circus_name, mailing_days, writing_days, zone } = change.over(PostForm(db.post))
+  PostForm { circus_name, mailing_days, spare_days, writing_days, zone } =
+    change.over(PostForm(db.post))
   known_zone = tzdata.names().first_where(name => name == zone)
     else fail calls.invalid("Choose a time zone from the list.")
-  db.post = Post { circus_name, mailing_days, writing_days, zone: known_zone }
+  db.post = Post { circus_name, mailing_days, spare_days, writing_days, zone: known_zone }
   PostForm(db.post)
 }

@@ -41,7 +41,7 @@ test "the tour is listed in order, with where the circus is and where mail goes"
     tab.type("The circus's time zone", "new y")
     tab.click("America/New York")
     tab.click("Save")
-    expect tab.texts(css(".facts dd")) == ["13 days", "3 school days", "America/New_York"]
+    expect tab.texts(css(".facts dd")) == ["13 days", "0 days", "3 school days", "America/New_York"]
     expect mail_town(tab) == ["Corfe"]
 
     tab.click("Edit Dunmore")

@@ -122,3 +122,24 @@ test "a class that an earlier release saved can be booked, once it has an agreed
     expect rosa.send(Server.schedule.get()).booked.map(it => copy it.pupils) == [[mo.pupil]]
   })
 }
+
+// ## The last release without days to spare
+// It saved the scene that spare_days.tests starts from, with a name and a time zone for the circus.
+
+const tour_0: [u8] = embed "../test/old_tour/state.0"
+const tour_1: [u8] = embed "../test/old_tour/state.1"
+
+test "a tour that's already saved has 0 days to spare, and its letters go where they did" {
+  files: [(Str, [u8])] = [("data/state.0", tour_0), ("data/state.1", tour_1)]
+  play_on_disk(autostart: false, files: files, () => {
+    (days, town) = each((2, "Ashby"), (3, "Bramley"))
+    wait(24h * days)
+    start([])
+    ann = signed_in("ann").open_tab("/tour")
+    expect ann.texts(css(".facts dd")) == ["4 days", "0 days", "3 school days", "Europe/London"]
+    ann.click("Pen pals")
+    expect ann.texts(css("[data-stage=agreed] h3")) == ["Pip & Owls"]
+    ann.click("Pip & Owls")
+    expect ann.texts(css("address div")) == ["Pip", "c/o Circus Marlowe", "Post Office", town]
+  })
+}

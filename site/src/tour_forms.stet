@@ -123,12 +123,19 @@ pub view PostEditor(post: PostForm, on.close) {
           required
         />
         <Field
-          label="School days to reply"
+          label="Days to spare"
+          hint="In case a letter to the circus is late. From 0 to 7."
           inputmode="numeric"
-          value={edit @draft.writing_days}
+          value={edit @draft.spare_days}
           required
         />
       </div>
+      <Field
+        label="School days to reply"
+        inputmode="numeric"
+        value={edit @draft.writing_days}
+        required
+      />
       <ZoneField zone={edit @draft.zone} saved={post.zone}/>
       <DialogButtons on.cancel={on.close()}/>
     </form>

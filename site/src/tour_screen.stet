@@ -128,6 +128,7 @@ view PostCard(post: PostForm, may_edit: Bool) {
     <h2>"The post"</h2>
     <dl class="facts">
       <div><dt>"A letter takes"</dt><dd>{post.mailing_days.with_noun("day", "days")}</dd></div>
+      <div><dt>"Days to spare"</dt><dd>{post.spare_days.with_noun("day", "days")}</dd></div>
       <div>
         <dt>"A class replies in"</dt>
         <dd>{post.writing_days.with_noun("school day", "school days")}</dd>
