@@ -32,7 +32,7 @@ pub fn directions(db: State, party: Party, nickname: Nickname, today: Day) -> Di
 
   // The class's letter goes to the stop for the day that the mailing time has passed.
   claim if result is some(found) {
-    match db.route.stop_for_letter(today + db.post.mailing_days) {
+    match db.route.stop_for_letter(today + db.post.mailing_days, db.post.spare_days) {
       some(stop) => found.to_circus is :send(to)
         and to.envelope.name == nickname
         and to.envelope.care_of == db.post.circus_name
@@ -50,7 +50,7 @@ pub fn directions(db: State, party: Party, nickname: Nickname, today: Day) -> Di
     address: class.school.address,
   }
 
-  to_circus = if db.route.stop_for_letter(due) is some(stop) {
+  to_circus = if db.route.stop_for_letter(due, db.post.spare_days) is some(stop) {
     ToCircus.send(to_stop(db, stop, nickname, due))
   } else {
     wait_after(db, due)
@@ -76,6 +76,6 @@ fn to_stop(db: State, stop: Stop, nickname: Str, due: Day) -> ToStop {
 
 fn wait_after(db: State, due: Day) -> ToCircus {
   open_day = db.route.next_open_day(due) else return :nowhere
-  stop = db.route.stop_for_letter(open_day) else panic("an open day has a stop")
+  stop = db.route.stop_for_letter(open_day, db.post.spare_days) else panic("an open day has a stop")
   :wait(Wait { until: open_day - db.post.mailing_days, town: stop.town })
 }

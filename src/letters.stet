@@ -56,7 +56,7 @@ export mutation mark_mailed(
   }
 
   due = today + db.post.mailing_days
-  stop = if party.side is :town { db.route.stop_for_letter(due) } else { none }
+  stop = if party.side is :town { db.route.stop_for_letter(due, db.post.spare_days) } else { none }
   db.letters.insert(key, Letter { sender: party.side, mailed: today, due, stop })
 }
 

@@ -93,6 +93,7 @@ spec fn is_fit_to_show(db: State, user: User, now: Moment, listed: ListedPairing
   stop = db.route.find(class.stop_id) else return false
   terms = Terms { nickname: pupil.nickname, town: stop.town }
   (name, school) = (pairing.approved_name, pairing.approved_school)
+  due = db.post.today(now) + db.post.mailing_days
   access.may_see_class(db, user, class_id)
     and (listed.directions is not none) == pairing.is_agreed(class, terms)
     and (if listed.directions?.to_school is some(to) {
@@ -100,8 +101,7 @@ spec fn is_fit_to_show(db: State, user: User, now: Moment, listed: ListedPairing
     })
     and if listed.directions?.to_circus is some(:send(to)) {
       pairing.accepted?.nickname == to.envelope.name
-        and db.route.stop_for_letter(db.post.today(now) + db.post.mailing_days)?.address
-          == to.envelope.address
+        and db.route.stop_for_letter(due, db.post.spare_days)?.address == to.envelope.address
     }
 }
 

@@ -1,5 +1,6 @@
 // The circus's route, and the stop that a letter should be sent to.
 import ../share/days { Day }
+import ./post { SpareDays }
 
 pub type Town = Text
   where not it.is_blank() and it.char_count() <= 60, "Enter a town of up to 60 characters."
@@ -14,6 +15,9 @@ pub data Stop { id: Text, town: Town, arrives: Day, leaves: Day, address: StopAd
 pub fn Stop.takes_mail(self) -> Bool { not @address.is_blank() }
 
 pub fn Stop.includes(self, day: Day) -> Bool { @arrives <= day <= @leaves }
+
+// How late a letter that's due on `due` may be, and still find the circus here.
+pub fn Stop.days_to_spare(self, due: Day) -> Int { @leaves - due }
 
 // The circus may leave one town and reach the next on the same day.
 pub fn Stop.is_before(self, other: Stop) -> Bool {
@@ -79,8 +83,19 @@ spec fn Route.allows(self, stop: Stop, due: Day) -> Bool {
     or (due < stop.arrives and every other in @stops { not (due < other.arrives < stop.arrives) })
 }
 
-// Returns the stop for a letter that the post will deliver on `due`.
-pub fn Route.stop_for_letter(self, due: Day) -> Stop? {
+// Returns the stop for a letter that the post should deliver on `due`, but may be `spare` days
+// late.
+pub fn Route.stop_for_letter(self, due: Day, spare: SpareDays) -> Stop? {
+  usual = try @usual_stop(due)
+  if usual.days_to_spare(due) >= spare { return usual }
+
+  // A stop further on might give it enough too, but the spec's rule allows only the next.
+  next = @next_after(due) else return usual
+  if next.takes_mail() and next.days_to_spare(due) >= spare { next } else { usual }
+}
+
+// Returns the stop for a letter that needs no days to spare.
+pub fn Route.usual_stop(self, due: Day) -> Stop? {
   claim if result is some(stop) {
     @stops.has(stop) and stop.takes_mail() and @allows(stop, due)
   }
@@ -108,14 +123,14 @@ pub fn Route.stop_for_letter(self, due: Day) -> Stop? {
 fn Route.next_after(self, day: Day) -> Stop? { @stops.first_where(stop => stop.arrives > day) }
 
 // The day that the circus has a letter in its hands. One that comes early waits for it.
-pub fn Route.collected_on(self, due: Day) -> Day? {
+pub fn Route.collected_on(self, due: Day, spare: SpareDays) -> Day? {
   claim if result is some(day) {
     due <= day
-      and @stop_for_letter(due) is some(sent_to)
+      and @stop_for_letter(due, spare) is some(sent_to)
       and sent_to.arrives <= day <= sent_to.leaves
   }
 
-  stop = try @stop_for_letter(due)
+  stop = try @stop_for_letter(due, spare)
   max(due, stop.arrives)
 }
 
@@ -123,7 +138,7 @@ pub fn Route.collected_on(self, due: Day) -> Day? {
 pub fn Route.next_open_day(self, due: Day) -> Day? {
   // Where a letter goes only opens up on a day that the circus arrives somewhere.
   arrivals = @stops.map(stop => stop.arrives)
-  arrivals.first_where(day => day > due and @stop_for_letter(day) is not none)
+  arrivals.first_where(day => day > due and @usual_stop(day) is not none)
 }
 
 // Whether a letter that was sent to a stop will still find the circus, now that the tour may have

@@ -2,7 +2,9 @@ pub fn stop_at(town: Town, arrives: Day, leaves: Day, takes_mail: Bool = true) -
   Stop { id: town, town, arrives, leaves, address: if takes_mail { "The Green" } else { "" } }
 }
 
-fn town_for(route: Route, due: Day) -> Text { route.stop_for_letter(due)?.town else "nowhere" }
+fn town_for(route: Route, due: Day, spare: SpareDays = 0) -> Text {
+  route.stop_for_letter(due, spare)?.town else "nowhere"
+}
 
 test "a letter goes to where the circus is, or to the next stop once it's packing or on the road" {
   route = Route { stops: [stop_at("Ash", 10, 14), stop_at("Bray", 17, 20)] }
@@ -33,7 +35,26 @@ test "a letter never skips over a stop that takes no mail" {
   expect town_for(route, 14) == "Ash"
   expect town_for(route, each(15, 16)) == "nowhere"
   expect route.next_open_day(15) == 17 and town_for(route, 17) == "Cove"
-  expect route.collected_on(17) == 22 and route.collected_on(23) == 23
+  expect route.collected_on(17, 0) == 22 and route.collected_on(23, 0) == 23
+}
+
+test "a letter with too few days to spare is sent on, if the next stop gives it enough" {
+  route = Route { stops: [stop_at("Ash", 10, 14), stop_at("Bray", 17, 17)] }
+  expect town_for(route, 12, spare: each(0, 1, 2)) == "Ash"
+  expect town_for(route, 12, spare: each(3, 4, 5)) == "Bray"
+  expect town_for(route, 12, spare: each(6, 7)) == "Ash"
+  expect route.collected_on(12, 2) == 12 and route.collected_on(12, 3) == 17
+}
+
+test "a letter never skips over a stop for its days to spare" {
+  (ash, cove) = (stop_at("Ash", 10, 14), stop_at("Cove", 22, 30))
+  past_no_mail = Route { stops: [copy ash, stop_at("Bray", 17, 21, false), copy cove] }
+  expect town_for(past_no_mail, each(13, 14), spare: 5) == "Ash"
+
+  past_short_stay = Route { stops: [ash, stop_at("Bray", 17, 17), cove] }
+  expect town_for(past_short_stay, 13, spare: 5) == "Ash"
+  expect town_for(past_short_stay, each(14, 15, 16), spare: 5) == "Bray"
+  expect town_for(past_short_stay, 17, spare: 5) == "Cove"
 }
 
 test "stops are kept in order, and clash if they overlap by more than a traveling day" {
@@ -62,11 +83,14 @@ pub fn route_of(legs: [Leg]) -> Route {
   route
 }
 
-test "the day to wait for is the first that has somewhere to send to" (legs: List<Leg>) {
+test "the day to wait for is the first that has somewhere to send to" (
+  legs: List<Leg>,
+  spare: SpareDays,
+) {
   route = route_of(legs)
   var next_open: Day? = none
   for due in reverse 0..=(route.stops.last()?.leaves else 0) + 1 {
-    if route.stop_for_letter(due) is not none {
+    if route.stop_for_letter(due, spare) is not none {
       next_open = due
     } else {
       expect route.next_open_day(due) == next_open

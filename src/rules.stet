@@ -210,7 +210,7 @@ fn letters_are_directed(before: State, after: State, today: Day) -> Bool {
     ((sender, due, stop)) => {
       if due != today + after.post.mailing_days { return false }
       if sender is :circus { return stop is none }
-      stop is not none and stop == after.route.stop_for_letter(due)
+      stop is not none and stop == after.route.stop_for_letter(due, after.post.spare_days)
     },
   )
 }

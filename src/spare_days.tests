@@ -1,15 +1,19 @@
 // The margin that the circus leaves for late post.
-import calls { Edit }
-import test_tabs { css }
-import server/scenarios { TestClient, kill, start }
+import calls { Edit, Seen }
+import tasks
+import test_tabs { BrowserTab, css }
+import server/scenarios { TestClient, checkpoint, kill, start, stored_rows, wait }
 import ./account { joined, signed_in }
-import ./cast { Stops, stop_form }
+import ./cast { Stops, date, stop_form }
 import ./classes { class_form, offer_class }
+import ./letters { mailing }
 import ./main { play }
+import ./meetings { offering }
 import ./pairings { Setting }
 import ./post { SpareDays }
 import ./pupils { add_pupil }
-import ./tour { PostForm }
+import ./suggestions { suggested }
+import ./tour { PostForm, change_stop }
 
 with scenarios, test_tabs
 
@@ -36,6 +40,15 @@ pub fn set_spare_days(teacher: TestClient, spare_days: SpareDays) {
   _ = teacher.send(Server.tour.set_post(Edit.of(saved, PostForm { ..saved, spare_days })))
 }
 
+fn envelope_on(tab: BrowserTab) -> List<Text> { tab.texts(css("address div")) }
+
+// The town on Ann's envelope, which has to be the one that the circus's tour marks.
+fn mail_town(scene: Setting) -> Text {
+  town = copy envelope_on(scene.ann.open_tab(scene.screen()))[3]
+  expect scene.rosa.open_tab("/tour").texts(css(".road li:has(.airmail) h2")) == [copy town]
+  town
+}
+
 test "the circus sets from 0 to 7 days to spare, which a town teacher sees and can't change" {
   play(() => {
     scene = on_weekly_tour()
@@ -58,6 +71,7 @@ test "the circus sets from 0 to 7 days to spare, which a town teacher sees and c
     ann = scene.ann.open_tab("/tour")
     expect ann.texts(css(".facts > :nth-child(2) > *")) == ["Days to spare", "7 days"]
     expect not ann.is_visible("Change name and times")
+    expect mail_town(scene) == "Bramley"
   })
 }
 
@@ -71,5 +85,119 @@ test "the server refuses a number of days that the form wouldn't send" {
     call.body = call.body.replace(`"spare_days":7`, `"spare_days":` + sent)
     expect call.send().status() == status
     expect rosa.send(Server.tour.get()).post.spare_days == kept
+  })
+}
+
+test "a letter that's due on the Sunday goes on to the next stop, and Pip's is as before" {
+  play(() => {
+    scene = on_weekly_tour()
+    set_spare_days(scene.rosa, 2)
+    wait(24h)
+    expect mail_town(scene) == "Ashby"
+    wait(24h)
+    expect mail_town(scene) == "Bramley"
+
+    rosa = scene.rosa.open_tab(scene.screen())
+    expect envelope_on(rosa) == ["Owls", "c/o Hill School", "1 Hill Road"]
+    expect rosa.texts(css(".reason")) == ["It's due at the school on Sun, Mar 7."]
+    scene.ann.send(mailing(scene, "Bramley"))
+    expect scene.rosa.open_tab("/").texts(css(".letter small"))
+      == ["Mailed Wed, Mar 3 to Bramley, due Sun, Mar 7"]
+  })
+}
+
+test "the days that a letter waits for the circus count too" {
+  play(() => {
+    scene = on_weekly_tour()
+    change_stop(scene.rosa, scene.stops.bramley, it => it = stop_form("Bramley", "03-12", "03-12"))
+    set_spare_days(scene.rosa, 3)
+    wait(48h)
+    expect mail_town(scene) == "Bramley"
+  })
+}
+
+test "deadlines, suggestions and warnings follow the days to spare" {
+  play(() => {
+    scene = on_weekly_tour()
+    mo = add_pupil(scene.rosa, "Mo", 9)
+    wait(24h * 8)
+    ann = scene.ann.open_tab(scene.screen())
+    expect ann.texts(css(".deadlines dd"))
+      == ["Thu, Mar 11", "Mon, Mar 15", "Wed, Mar 17", "Sun, Mar 21", "Tue, Mar 23"]
+    expect suggested(scene.rosa) == ["Mo & Owls"] and not ann.is_visible(css(".next-step.danger"))
+
+    set_spare_days(scene.rosa, 2)
+    ann.reload()
+    expect ann.texts(css(".deadlines dd"))
+      == ["Mon, Mar 8", "Fri, Mar 12", "Tue, Mar 16", "Sat, Mar 20", "Tue, Mar 23"]
+    expect ann.has_text(css(".next-step.danger"), "should have been mailed by Mon, Mar 8.")
+    expect suggested(scene.rosa).is_empty()
+    expect scene.rosa.send(scene.proposal(mo)) fails e and e.message.contains("isn't time")
+    expect scene.ann.open_tab("/").texts(css("[data-stage=agreed] h3")) == ["Pip & Owls"]
+  })
+}
+
+test "changing the days to spare undoes no pairing or meeting, and emails nobody" {
+  play(() => {
+    scene = on_weekly_tour()
+    scene.ann.send(offering(scene.owls, "03-24"))
+    open = scene.rosa.send(Server.meetings.get(scene.owls)).meeting.offer else panic("it's offered")
+    scene.rosa.send(Server.meetings.confirm(scene.owls, Seen.of(open)))
+    scene.rosa.send(offering(scene.owls, "03-29"))
+    wait(24h * 8)
+
+    tables = ["pairings", "bookings", "offers"]
+    (rows, since) = (tables.flat_map(name => stored_rows(name)), checkpoint())
+    set_spare_days(scene.rosa, each(2, 7))
+    wait(1h)
+    expect rows.size == 3 and tables.flat_map(name => stored_rows(name)) == rows
+    expect since.outgoing_calls("MAIL").is_empty()
+  })
+}
+
+test "a letter that's already mailed keeps its stop, and isn't said to be in danger" {
+  play(() => {
+    scene = on_weekly_tour()
+    wait(48h)
+    scene.ann.send(mailing(scene, "Ashby"))
+    set_spare_days(scene.rosa, 2)
+    tab = each(copy scene.rosa, copy scene.ann).open_tab(scene.screen())
+    expect tab.texts(css(".letter small")) == ["Mailed Wed, Mar 3 to Ashby, due Sun, Mar 7"]
+    expect tab.count(css(".may-miss")) == 0
+  })
+}
+
+test "a letter isn't recorded from a screen that shows the stop from before the change" {
+  play(() => {
+    scene = on_weekly_tour()
+    wait(48h)
+    ann = scene.ann.open_tab(scene.screen())
+    expect envelope_on(ann)[3] == "Ashby"
+    set_spare_days(scene.rosa, 2)
+    expect scene.ann.send(mailing(scene, "Ashby")) fails e
+      and e.message.contains("address has changed")
+    ann.click("I've mailed it")
+    expect ann.has_text(css("body"), "changed since") and stored_rows("letters").is_empty()
+  })
+}
+
+test "if Ann mails as the days to spare change, her letter is listed at her stop or not at all" {
+  play(() => {
+    scene = on_weekly_tour()
+    wait(48h)
+    simulate(only: [], () => {
+      went_through = tasks.map_index(2, i => {
+        if i == 0 {
+          return scene.ann.post_call(mailing(scene, "Ashby")).status() == 200
+        }
+
+        set_spare_days(scene.rosa, 2)
+        true
+      })
+
+      listed = scene.ann.send(Server.pairings.get(scene.owls, scene.pip)).pairing.letters
+      expect listed.filter_map(letter => copy letter.town)
+        == if went_through[0] { ["Ashby"] } else { [] }
+    })
   })
 }

@@ -335,6 +335,14 @@ test "a letter goes to the stop for the day it's due" {
   expect not may_mail(sample, 4, each("Bray", "nowhere")) and not may_mail(sample, 45, "Bray")
 }
 
+test "a letter goes to a stop that gives it the days to spare" {
+  var sample = with_agreement()
+  sample.route = sample.route.with_stop(stop_at("Ash", 0, 5))
+  (spare_days, right, wrong) = each((1, "Ash", "Bray"), (2, "Bray", "Ash"))
+  sample.post.spare_days = spare_days
+  expect may_mail(sample, 4, right) and not may_mail(sample, 4, wrong)
+}
+
 const letter_key: LetterKey = ("owls", "pip", "1")
 
 fn letter_from(sender: Side) -> Letter {

@@ -10,7 +10,7 @@ import ./tour
 
 with scenarios
 
-fn suggested(circus: TestClient) -> List<Text> {
+pub fn suggested(circus: TestClient) -> List<Text> {
   circus.send(Server.suggestions.get()).openings.flat_map(opening => {
     chosen = opening.candidates.filter(candidate => candidate.standing is :suggested)
     chosen.map(it => "{it.pupil.pupil.nickname} & {opening.class.offer.details.name}")

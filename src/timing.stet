@@ -37,7 +37,7 @@ pub fn deadlines(route: Route, post: Post, holidays: [Holiday], arrival: Day) ->
 
   // The reply is sent where any letter would be, and the pupil has it before they meet.
   claim if result is some(by) {
-    route.collected_on(by.mail_reply + post.mailing_days) == by.pupil_reads
+    route.collected_on(by.mail_reply + post.mailing_days, post.spare_days) == by.pupil_reads
       and by.pupil_reads < arrival
   }
 
@@ -55,7 +55,7 @@ pub fn deadlines(route: Route, post: Post, holidays: [Holiday], arrival: Day) ->
   earliest = arrival - longest_lead
   for mail_reply in reverse earliest..arrival {
     if not is_school_day(holidays, mail_reply) { continue }
-    pupil_reads = route.collected_on(mail_reply + post.mailing_days) else continue
+    pupil_reads = route.collected_on(mail_reply + post.mailing_days, post.spare_days) else continue
     if pupil_reads >= arrival { continue }
     class_reads = try start_of_writing(holidays, post.writing_days, earliest, mail_reply)
     mail_letter = class_reads - post.mailing_days

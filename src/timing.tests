@@ -58,7 +58,9 @@ fn is_answered_in_time(
     days_spent += 1
     if days_spent < post.writing_days { continue }
     due = today + post.mailing_days
-    if route.stop_for_letter(due) is some(stop) { return due < arrival and stop.arrives < arrival }
+    if route.stop_for_letter(due, post.spare_days) is some(stop) {
+      return due < arrival and stop.arrives < arrival
+    }
   }
 
   false
