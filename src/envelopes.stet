@@ -7,9 +7,15 @@ import ./state { Nickname, State }
 pub data Envelope { name: Text, care_of: Text, address: Text }
 
 // Why the letter goes to this stop.
-pub type Arrival = circus_is_there | waits_for_circus | last_day
+pub type Arrival = circus_is_there | waits_for_circus | last_day | sent_on
 
-pub data ToStop { envelope: Envelope, town: Text, collected: Day, arrival: Arrival }
+pub data ToStop {
+  envelope: Envelope,
+  town: Text,
+  collected: Day,
+  arrival: Arrival,
+  too_few_days: Int?,  // its days to spare there, if the circus asks for more
+}
 
 pub data Wait { until: Day, town: Text }
 
@@ -60,17 +66,21 @@ pub fn directions(db: State, party: Party, nickname: Nickname, today: Day) -> Di
 }
 
 fn to_stop(db: State, stop: Stop, nickname: Str, due: Day) -> ToStop {
+  days = stop.days_to_spare(due)
   ToStop {
     envelope: Envelope { name: nickname, care_of: db.post.circus_name, address: stop.address },
     town: stop.town,
     collected: max(due, stop.arrives),
-    arrival: if due < stop.arrives {
+    arrival: if db.route.usual_stop(due) != stop {
+      :sent_on
+    } else if due < stop.arrives {
       :waits_for_circus
     } else if due < stop.leaves {
       :circus_is_there
     } else {
       :last_day
     },
+    too_few_days: if days < db.post.spare_days { days } else { none },
   }
 }
 

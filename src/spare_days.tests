@@ -42,11 +42,26 @@ pub fn set_spare_days(teacher: TestClient, spare_days: SpareDays) {
 
 fn envelope_on(tab: BrowserTab) -> List<Text> { tab.texts(css("address div")) }
 
+// This closes its tab, which would otherwise go on polling through the days that a scene skips.
+fn glance(teacher: TestClient, screen: Str, selector: Str) -> List<Text> {
+  tab = teacher.open_tab(screen)
+  texts = tab.texts(css(selector))
+  tab.close()
+  texts
+}
+
 // The town on Ann's envelope, which has to be the one that the circus's tour marks.
 fn mail_town(scene: Setting) -> Text {
-  town = copy envelope_on(scene.ann.open_tab(scene.screen()))[3]
-  expect scene.rosa.open_tab("/tour").texts(css(".road li:has(.airmail) h2")) == [copy town]
+  town = copy glance(scene.ann, scene.screen(), "address div")[3]
+  expect glance(scene.rosa, "/tour", ".road li:has(.airmail) h2") == [copy town]
   town
+}
+
+// The words under Ann's envelope, without the sentence that they always end with.
+fn reason_shown(scene: Setting) -> Text {
+  words = copy glance(scene.ann, scene.screen(), ".reason")[0]
+  words.strip_suffix(" The circus moves, so look here again for each letter.")
+    else panic("that sentence is missing")
 }
 
 test "the circus sets from 0 to 7 days to spare, which a town teacher sees and can't change" {
@@ -94,8 +109,11 @@ test "a letter that's due on the Sunday goes on to the next stop, and Pip's is a
     set_spare_days(scene.rosa, 2)
     wait(24h)
     expect mail_town(scene) == "Ashby"
+    expect reason_shown(scene) == "It's due on Sat, Mar 6, when the circus will be in Ashby."
     wait(24h)
     expect mail_town(scene) == "Bramley"
+    expect reason_shown(scene)
+      == "It's due on Sun, Mar 7, and was sent on to Bramley in case the post is late. It will wait there until the circus arrives on Tue, Mar 9."
 
     rosa = scene.rosa.open_tab(scene.screen())
     expect envelope_on(rosa) == ["Owls", "c/o Hill School", "1 Hill Road"]
@@ -113,6 +131,42 @@ test "the days that a letter waits for the circus count too" {
     set_spare_days(scene.rosa, 3)
     wait(48h)
     expect mail_town(scene) == "Bramley"
+    expect reason_shown(scene).ends_with("until the circus arrives on Fri, Mar 12.")
+
+    // Corfe would give this one enough, but it isn't the next stop.
+    wait(24h * 3)
+    expect mail_town(scene) == "Bramley"
+    expect reason_shown(scene)
+      == "It's due on Wed, Mar 10, and will wait in Bramley until the circus arrives on Fri, Mar 12. It has only 2 days to spare, so it may miss the circus if the post is late."
+  })
+}
+
+test "a letter that would go to the next stop anyway isn't said to be sent on" {
+  play(() => {
+    scene = on_weekly_tour()
+    set_spare_days(scene.rosa, each(0, 2))
+    wait(24h * 3)
+    expect reason_shown(scene)
+      == "It's due on Mon, Mar 8, and will wait in Bramley until the circus arrives on Tue, Mar 9."
+  })
+}
+
+test "a letter to the last stop keeps its address, with a warning of how few days it has" {
+  play(() => {
+    scene = on_weekly_tour()
+    set_spare_days(scene.rosa, 2)
+    wait(24h * 22)
+    for words in [
+      "It's due on Sat, Mar 27, when the circus will be in Dunmore.",
+      "It's due on Sun, Mar 28, when the circus will be in Dunmore. It has only 1 day to spare, so it may miss the circus if the post is late.",
+      "It's due on Mon, Mar 29, the circus's last day in Dunmore, so catch today's earliest post. It has no days to spare, so it may miss the circus if the post is late.",
+    ] {
+      expect mail_town(scene) == "Dunmore" and reason_shown(scene) == words
+      wait(24h)
+    }
+
+    expect scene.ann.open_tab(scene.screen())
+      .has_text(css(".direction"), "No stop ahead takes mail")
   })
 }
 

@@ -22,7 +22,13 @@ fn reason_for(to: ToStop, due: Day) -> Text {
     :circus_is_there => "It's due on {day_label(due)}, when the circus will be in {to.town}."
     :waits_for_circus => "It's due on {day_label(due)}, and will wait in {to.town} until the circus arrives on {day_label(to.collected)}."
     :last_day => "It's due on {day_label(due)}, the circus's last day in {to.town}, so catch today's earliest post."
+    :sent_on => "It's due on {day_label(due)}, and was sent on to {to.town} in case the post is late. It will wait there until the circus arrives on {day_label(to.collected)}."
   }
+}
+
+fn warning_of(days_to_spare: Int) -> Text {
+  how_few: Text = if days_to_spare == 0 { "no days" } else { "only {days_to_spare.with_noun("day", "days")}" }
+  "It has {how_few} to spare, so it may miss the circus if the post is late."
 }
 
 fn at_the_school(holidays: [HolidayForm], due: Day) -> Text {
@@ -40,7 +46,9 @@ pub view TodaysEnvelope(pairing: ListedPairing, directions: Directions, today: D
   } else if directions.to_circus is :send(to) {
     <EnvelopeCard envelope={to.envelope} today={today}/>
     <p class="reason">
-      "{reason_for(to, directions.due)} The circus moves, so look here again for each letter."
+      "{reason_for(to, directions.due)} "
+      if to.too_few_days is some(days) { <strong class="warning">"{warning_of(days)} "</strong> }
+      "The circus moves, so look here again for each letter."
     </p>
     <EnvelopeButtons pairing={pairing} envelope={to.envelope} today={today}/>
   } else {
