@@ -6,7 +6,7 @@ import server/scenarios { TestClient, checkpoint, kill, start, stored_rows, wait
 import ./account { joined, signed_in }
 import ./cast { Stops, date, stop_form }
 import ./classes { class_form, offer_class }
-import ./letters { mailing }
+import ./letters { mail_a_letter, mailing }
 import ./main { play }
 import ./meetings { offering }
 import ./pairings { Setting }
@@ -188,6 +188,30 @@ test "deadlines, suggestions and warnings follow the days to spare" {
     expect suggested(scene.rosa).is_empty()
     expect scene.rosa.send(scene.proposal(mo)) fails e and e.message.contains("isn't time")
     expect scene.ann.open_tab("/").texts(css("[data-stage=agreed] h3")) == ["Pip & Owls"]
+  })
+}
+
+test "both teachers are warned on a day when a reply would be sent on too late, before its deadline" {
+  play(() => {
+    scene = on_weekly_tour()
+    change_stop(scene.rosa, scene.stops.dunmore, stop => stop.leaves = date("03-23"))
+    set_spare_days(scene.rosa, 3)
+    mail_a_letter(scene.rosa, scene.owls, scene.pip)
+    wait(24h * 14)
+    for (town, ending) in [
+      ("Corfe", "."),
+      (
+        "Dunmore",
+        ", but one that's mailed today is sent on to Dunmore. They may meet before it comes.",
+      ),
+      ("Corfe", "."),
+    ] {
+      words: Text = "The class's reply should be mailed by Wed, Mar 17{ending}"
+      expect mail_town(scene) == town
+      expect glance(scene.ann, scene.screen(), ".next-step") == [copy words]
+      expect glance(scene.rosa, "/", ".next-step") == [words]
+      wait(24h)
+    }
   })
 }
 

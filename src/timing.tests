@@ -1,5 +1,6 @@
 import ../share/days { date_of }
 import ./cast { day }
+import ./post { SpareDays }
 import ./route { Leg, Short, route_of, stop_at }
 
 fn sample_route(corfe_takes_mail: Bool = true) -> Route {
@@ -43,6 +44,15 @@ test "no reply can be in time for the first stop, or from a school that's never 
   expect deadlines(sample_route(), Post {}, [closed], day("04-01")) is none
 }
 
+test "days to spare bring them forward, unless the class's stop can't give a reply enough either" {
+  expect deadlines(sample_route(), Post { spare_days: 2 }, [], day("04-01"))
+    == on_days("03-14", "03-18", "03-22", "03-26")
+
+  short_visit = sample_route().with_stop(stop_at("Dunmore", day("04-01"), day("04-01")))
+  expect deadlines(short_visit, Post { spare_days: 7 }, [], day("04-01"))
+    == on_days("03-15", "03-19", "03-23", "03-27")
+}
+
 // A plain model, which follows one letter forward a day at a time.
 fn is_answered_in_time(
   route: Route,
@@ -59,7 +69,10 @@ fn is_answered_in_time(
     if days_spent < post.writing_days { continue }
     due = today + post.mailing_days
     if route.stop_for_letter(due, post.spare_days) is some(stop) {
-      return due < arrival and stop.arrives < arrival
+      if due < arrival and stop.arrives < arrival { return true }
+
+      // The class only keeps a reply back on a day when it would be sent on, which it's warned of.
+      if stop == route.usual_stop(due) { return false }
     }
   }
 
@@ -71,9 +84,15 @@ test "a letter is answered in time exactly when it's mailed by the deadline" (
   breaks: List<(u8, Short)>,
   mailing: Short,
   writing: Short,
+  drawn_spare: SpareDays,
 ) {
   route = route_of(legs)
-  post = Post { mailing_days: mailing + 1, writing_days: writing + 1 }
+  post = Post {
+    mailing_days: mailing + 1,
+    writing_days: writing + 1,
+    spare_days: each(0, drawn_spare),
+  }
+
   off = breaks[..min(breaks.size, 5)].map(((first, length)) => {
     Holiday { id: 0, first: first % 64, last: Int(first % 64) + length }
   })
