@@ -11,7 +11,9 @@ import ./letters
 import ./main { play }
 import ./meetings { ListedOffer, offering }
 import ./pairings { Approvals, ListedPairing, agreed, pair_of }
+import ./post { SpareDays }
 import ./pupils { Profile, add_pupil, change_pupil }
+import ./spare_days { set_spare_days }
 import ./state { Plan }
 import ./tour { change_stop }
 
@@ -51,6 +53,7 @@ type Step =
   | rename(Class)
   | retype(Retyping)
   | redate
+  | spare(SpareDays)
   | five_days
   | crash
 
@@ -85,6 +88,7 @@ data Model {
   ],
   town: Text = "Dunmore",  // Both classes are there.
   is_cut_short: Bool = false,
+  spare_days: SpareDays = 0,
   meetings: List<Meeting> = [Meeting {}, Meeting {}],
 }
 
@@ -119,10 +123,19 @@ fn Model.rename(edit self, class: Class, name: Str) -> Bool {
   true
 }
 
+// These were worked out by hand, for a reply that's due in Corfe with its days to spare.
+table first_letter_by(spare_days: SpareDays) -> Str {
+  0..=1 => "03-15"
+  2     => "03-14"
+  3..=5 => "03-13"
+  6     => "03-12"
+  else  => "03-11"
+}
+
 // Returns whether the action is allowed, and takes it if so. Letters are ticked off and undone
 // oldest first.
 fn Model.act(edit self, who: Teacher, action: Action, pair: Pair) -> Bool {
-  (name, is_in_time) = (copy @names[Int(pair.class)], @today <= day("03-15"))
+  (name, is_in_time) = (copy @names[Int(pair.class)], @today <= day(first_letter_by(@spare_days)))
   (on_offer, is_of_age) = (@on_offer(pair), @pupils[Int(pair.pupil)].age == 9)
   is_town = who == pair.class.teacher
   if who != :rosa and not is_town { return false }
@@ -224,7 +237,20 @@ fn Model.call_off(edit self) -> List<Class> {
   Class.all.filter(class => was[Int(class)] != @meetings[Int(class)])
 }
 
-// The stops are those of cast.tests, and the test goes no further than March 26.
+// The stops are those of cast.tests, and the test goes no further than March 26. Gives the town for
+// a class's letter, and its days to spare there.
+fn Model.mail_stop(self) -> (Text, Int) {
+  stops: [(Text, Int)] = [
+    ("Bramley", day("03-14")),
+    ("Corfe", day("03-28")),
+    ("Dunmore", day(if @is_cut_short { "04-05" } else { "04-11" })),
+  ]
+
+  usual = if @today < day("03-10") { 0 } else if @today < day("03-24") { 1 } else { 2 }
+  ahead = stops[usual..].map(((town, leaves)) => (copy town, leaves - (@today + 4)))
+  ahead.first_where(((_, days)) => days >= @spare_days) else ahead[0]
+}
+
 fn Model.envelope(self, who: Teacher, pair: Pair) -> Envelope {
   if who is :rosa {
     return Envelope {
@@ -234,18 +260,10 @@ fn Model.envelope(self, who: Teacher, pair: Pair) -> Envelope {
     }
   }
 
-  town = if @today < day("03-10") {
-    "Bramley"
-  } else if @today < day("03-24") {
-    "Corfe"
-  } else {
-    "Dunmore"
-  }
-
   Envelope {
     name: @pupils[Int(pair.pupil)].nickname,
     care_of: "The Circus",
-    address: "Post Office\n{town}",
+    address: "Post Office\n{@mail_stop().0}",
   }
 }
 
@@ -338,6 +356,14 @@ fn expect_same_lists(cast: Cast, model: Model, who: Teacher) {
     shown = listed.first_where(it => cast.is_of(it, pairing.pair)) else panic("it isn't listed")
     is_approved = pairing.approved_name == model.names[Int(pairing.pair.class)]
     expect (shown.directions is not none) == (is_approved and model.is_accepted(pairing))
+    if shown.directions is some(directions) {
+      :send(to) = directions.to_circus else panic("every stop takes mail")
+      days = model.mail_stop().1
+      expect to.envelope == model.envelope(:ann, pairing.pair)
+      expect to.too_few_days == if days < model.spare_days { some(days) } else { none }
+    }
+
+    expect shown.class.deadlines?.mail_letter == day(first_letter_by(model.spare_days))
     expect shown.approvals.circus == is_approved
     expect (shown.approvals.town is :given) == model.is_accepted(pairing)
     expect (shown.approvals.town is :awaited) == (pairing.accepted is none)
@@ -401,6 +427,10 @@ fn follow(steps: [Step]) {
         model.is_cut_short = not model.is_cut_short
         leaves = date(if model.is_cut_short { "04-05" } else { "04-11" })
         change_stop(cast.teachers[0], cast.stop_id, stop => stop.leaves = leaves)
+      }
+      :spare(days) => {
+        model.spare_days = days
+        set_spare_days(cast.teachers[0], days)
       }
       :rename(class) => {
         name = toggled(model.names[Int(class)])
@@ -472,6 +502,17 @@ test "the server agrees with the model as an accepted pairing is retyped" (edits
         steps.push(:act(who, action, Pair { class: :owls, pupil: :pip }))
       }
     }
+  }
+
+  play(() => follow(steps))
+}
+
+test "the server agrees with the model as the days to spare change under a class's letters" {
+  set_time_limit(2m)
+  (days, pip) = (each(0..=7), Pair { class: :owls, pupil: :pip })
+  var steps: List<Step> = [:redate]
+  for _ in 0..6 {
+    steps.extend([Step.spare(days), :act(:ann, :mail, pip), :spare(7 - days), :five_days])
   }
 
   play(() => follow(steps))
