@@ -48,6 +48,15 @@ pub fn directions(db: State, party: Party, nickname: Nickname, today: Day) -> Di
     }
   }
 
+  // The teacher is told exactly when it's sent on, and exactly when it has too few days to spare.
+  claim if result is some(found) and found.to_circus is :send(to) {
+    found.due == today + db.post.mailing_days
+      and db.route.stop_for_letter(found.due, db.post.spare_days) is some(stop)
+      and (to.arrival is :sent_on) == (db.route.usual_stop(found.due) != stop)
+      and (to.too_few_days is none) == (found.due + db.post.spare_days <= stop.leaves)
+      and if to.too_few_days is some(days) { found.due + days == stop.leaves }
+  }
+
   if not party.pairing.is_agreed(party.class, db.terms_for(party.class, nickname)) { return none }
   (class, due) = (party.class, today + db.post.mailing_days)
   to_school = Envelope {

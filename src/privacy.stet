@@ -4,6 +4,7 @@
 import server/backend { Now, User }
 import server/members { Member }
 import server/private_rows { Private }
+import ./access
 import ./account
 import ./classes
 import ./closing
@@ -47,7 +48,19 @@ pub fn by_class(edit db: State, user: User, id: Text, secret: Secret) -> Kept {
 pub fn by_pairings(edit db: State, user: User, now: Now, secret: Secret) -> Kept {
   claim result
 
-  is_kept(edit db, user, secret, saved => pairings.list(user, now, saved))
+  spec was = db
+  kept = is_kept(edit db, user, secret, saved => pairings.list(user, now, saved))
+
+  // The proof first compares the pairings one by one.
+  prove every party: access.Party {
+    if pairings.ListedPairing(was, user, party, db.post.today(now)) returns before {
+      if pairings.ListedPairing(db, user, party, db.post.today(now)) returns after {
+        may_know(db, user, secret.pupil_id) or identical(before, after)
+      }
+    }
+  }
+
+  kept
 }
 
 pub fn by_pairing(edit db: State, user: User, now: Now, key: PairKey, secret: Secret) -> Kept {

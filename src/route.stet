@@ -86,6 +86,28 @@ spec fn Route.allows(self, stop: Stop, due: Day) -> Bool {
 // Returns the stop for a letter that the post should deliver on `due`, but may be `spare` days
 // late.
 pub fn Route.stop_for_letter(self, due: Day, spare: SpareDays) -> Stop? {
+  // Whatever the days to spare, it keeps to the spec's rule, and to an address that the circus
+  // hasn't left.
+  claim if result is some(stop) {
+    @stops.has(stop) and @allows(stop, due) and due <= stop.leaves and not stop.address.is_blank()
+  }
+
+  // With none to spare nothing changes, and no number takes an address away or gives one.
+  claim if spare == 0 { result == @usual_stop(due) }
+  claim (result is none) == (@usual_stop(due) is none)
+
+  // It's only sent on from a stop where it has too few days, to a later one where it has enough.
+  claim if result is some(stop) and @usual_stop(due) is some(first) {
+    stop == first or (first.arrives < stop.arrives and first.leaves < due + spare <= stop.leaves)
+  }
+
+  // It's only left with too few if the rule allows no stop that would give it enough.
+  claim if result is some(stop) and stop.leaves < due + spare {
+    every other in @stops {
+      not (other.takes_mail() and @allows(other, due) and due + spare <= other.leaves)
+    }
+  }
+
   usual = try @usual_stop(due)
   if usual.days_to_spare(due) >= spare { return usual }
 

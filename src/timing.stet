@@ -41,6 +41,15 @@ pub fn deadlines(route: Route, post: Post, holidays: [Holiday], arrival: Day) ->
       and by.pupil_reads < arrival
   }
 
+  // A reply that's mailed on its deadline has an address. The circus is there on or after the day
+  // that it's due, and both of those come before the visit.
+  claim if result is some(by) {
+    route.stop_for_letter(by.mail_reply + post.mailing_days, post.spare_days) is some(stop)
+      and by.mail_reply + post.mailing_days <= stop.leaves
+      and by.mail_reply + post.mailing_days < arrival
+      and stop.arrives < arrival
+  }
+
   // A class is never expected to read or mail anything during its holidays.
   claim if result is some(by) {
     every holiday in holidays {

@@ -181,6 +181,9 @@ fn save_stop(edit db: State, edit tx: Tx, id: Str, details: StopForm) {
 export query zones(_: Staff) -> List<Text> { tzdata.names() }
 
 export mutation set_post(_: Staff, edit db: State, change: Edit<PostForm>) -> PostForm {
+  // No pairing, meeting or mailed letter is touched.
+  claim identical(db, State { ..old db, post: db.post })
+
   PostForm { circus_name, mailing_days, spare_days, writing_days, zone } =
     change.over(PostForm(db.post))
   known_zone = tzdata.names().first_where(name => name == zone)

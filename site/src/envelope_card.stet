@@ -27,7 +27,12 @@ fn reason_for(to: ToStop, due: Day) -> Text {
 }
 
 fn warning_of(days_to_spare: Int) -> Text {
-  how_few: Text = if days_to_spare == 0 { "no days" } else { "only {days_to_spare.with_noun("day", "days")}" }
+  how_few: Text = if days_to_spare == 0 {
+    "no days"
+  } else {
+    "only {days_to_spare.with_noun("day", "days")}"
+  }
+
   "It has {how_few} to spare, so it may miss the circus if the post is late."
 }
 
