@@ -51,7 +51,7 @@ Meetings:
 - A letter goes on to the next stop if it's due while the circus is on the road, on the day that it packs up, or at a stop that takes no mail. If neither stop can take it, the teacher is told which day to wait for.
 - The circus sets the days to spare, from 0 to 7, and every teacher sees them with the tour. They start at 0, also for a tour that was saved before. A letter's are counted from the day that it's due to the day that the circus leaves its stop.
 - A letter to the circus that would have too few days to spare is sent on to the next stop, if that takes mail and gives it enough, and the words under its envelope say why. Otherwise it keeps its stop, and they warn how few it has. The tour's mark, the deadlines, the suggestions and the warnings all go by that stop.
-- Changing the days to spare undoes no pairing or meeting, and emails nobody. A letter that's already mailed keeps its stop, and isn't said to be in danger just for having too few.
+- Changing the days to spare undoes no pairing or meeting, and emails nobody. A letter that's already mailed keeps its stop, and isn't said to be in danger just for having too few. A proposal that isn't accepted yet follows the new deadline, so it can't be accepted while that has passed.
 - If the whole visit is in the school's holidays, both teachers are warned, and the pairing is still allowed.
 - Proposing a pupil is the circus teacher's approval.
 - The circus may approve a changed envelope after the deadline, with the warning, even if the pairing is then agreed for the first time.

@@ -8,8 +8,10 @@ Open http://127.0.0.1:8081 and sign in with those, as the circus teacher. Anyone
 
 ## What's proved
 `stet prove` shows these for every input:
-- A letter to the circus is addressed to a stop where the circus is once the mailing time has passed, or to the very next one, and never to one that it has left or whose address is blank. No address is given only when neither takes mail.
-- A pairing's deadlines leave the full mailing time each way and all of the class's school days, outside its holidays, and the pupil has the reply before the circus arrives.
+- A letter to the circus is addressed to a stop where the circus is once the mailing time has passed, or to the very next one, and never to one that it has left or whose address is blank. No address is given only when neither takes mail. That holds for any days to spare.
+- With 0 days to spare, a letter has its usual stop, and no number takes its address away. It's only sent on from a stop where it has too few days to a later one where it has enough, and is only left with too few if neither the stop where the circus is nor the next gives it enough. Its directions say exactly when it's sent on, and how few days it has. Which stop is the usual one on a day of packing up, and the stop that the tour marks, are only tested.
+- Saving the days to spare changes no pairing, meeting or mailed letter. That it emails nobody is only tested.
+- A pairing's deadlines leave the full mailing time each way and all of the class's school days, outside its holidays, and a reply that's mailed on its deadline, to that day's address, reaches the pupil before the circus arrives.
 - A pairing's envelopes are given out exactly when the circus teacher has approved every line of the pupil's, and the town teacher has accepted the pupil's present nickname and the stop's present town. The class's is for that nickname. A missing record is never taken for an approval. If they're withheld, the pairing shows an approval as missing.
 - A class is only among the suggestions if it has a place left and time to write, and only with pupils of its ages whom it doesn't have yet.
 - The queries for the tour, classes, pairings, contacts, closures and meetings tell a town teacher nothing about a pupil who isn't proposed to them or paired with them, even by a count or a refusal.
@@ -37,10 +39,11 @@ The proofs take Stet's word for the store, and for who is signed in and with wha
 ## What's only checked or tested
 - Checked at every change: each stop ends by the day that the next begins, from which it's proved that no two overlap. Only the circus sets someone else's name. A meeting is from 7:00 to 21:00, ends after it starts, and has a place.
 - Checked when a new release starts: the rows that it finds are within their places, point at nothing that's gone, and have meetings that fit their stops and each other, as above.
-- Compared with slow, plain models: the deadlines are the latest that would work, the suggestions place as many pupils as any arrangement could, every proposal, approval, closure, letter and step of a meeting that's allowed is accepted, each such step or calling off sends one email to the other side, a class is emailed exactly when an edit undoes its acceptance, and until the class has written, both teachers are warned exactly when no reply can come in time.
+- Compared with slow, plain models: the deadlines are the latest that would work, with 0 days to spare and with more, the suggestions place as many pupils as any arrangement could, every proposal, approval, closure, letter and step of a meeting that's allowed is accepted, each such step or calling off sends one email to the other side, a class is emailed exactly when an edit undoes its acceptance, and until the class has written, both teachers are warned exactly when no reply can come in time. That last model has 0 days to spare.
+- Tested: the warnings that follow from days to spare, including on a day before its deadline when a reply would be sent on too late, and that a mailed letter gets none for having too few.
 - Tested: that each email is sent, to which of the circus's teachers, that it names no pupil or meeting place, that edits to a class ask for approval at most five times a day, and that its teacher makes at most five offers a day.
 - Tested: which times are shown as taken, the warning that there's no school, which bookings the stop's form names, and that a place has left the rows and the files once its meeting is called off.
-- Tested: that a note has left the rows and the files a day after its listing ends, in four time zones and across a crash, and an upgrade from data that two earlier releases wrote.
+- Tested: that a note has left the rows and the files a day after its listing ends, in four time zones and across a crash, and an upgrade from data that three earlier releases wrote.
 - Tested: that a teacher only approves or confirms what they were shown, and that no two nicknames read alike but for their capitals and spacing. The proofs take whatever was saved as approved.
 - Tested: that no route, including those that write, gives a town teacher a hint of an unproposed pupil's nickname or age, an address before they've agreed, or another teacher's class, pairing, meeting or email address, beyond the times that are taken. These tests can't try every argument, and print the routes that they skimp on.
 - Tested: which day it is in the circus's time zone, which of the fitting pairs are suggested, roles and signing in, races, crashes and stale screens.
@@ -62,6 +65,8 @@ A closure is listed for 30 days after the day of closing. Within an hour after t
 - in the browser of a teacher who typed it and never sent it, and in any copy that a teacher made.
 
 ## Upgrading
+A tour that's already saved has 0 days to spare, so its addresses and deadlines stay as they were. Once the circus has saved some, the release before refuses the data, so back up first. A Tour tab that was left open needs a reload before it can save the name and times.
+
 Adding meetings changes no saved pairing. The release before them refuses data that has a meeting, so back up first.
 
 The releases before that one didn't record all that was approved, and nothing stands in for that. So after an upgrade from one, **every accepted pairing's letters stop until it's confirmed.** Each says so on its screen, but nobody is emailed, so tell the teachers yourself.
