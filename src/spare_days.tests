@@ -263,16 +263,18 @@ test "if Ann mails as the days to spare change, her letter is listed at her stop
   play(() => {
     scene = on_weekly_tour()
     wait(48h)
+    saved = scene.rosa.send(Server.tour.get()).post
+    racing = [
+      scene.ann.new_call(mailing(scene, "Ashby")),
+      scene.rosa.new_call(Server.tour.set_post(Edit.of(saved, PostForm {
+        ..saved,
+        spare_days: 2,
+      }))),
+    ]
+
     simulate(only: [], () => {
-      went_through = tasks.map_index(2, i => {
-        if i == 0 {
-          return scene.ann.post_call(mailing(scene, "Ashby")).status() == 200
-        }
-
-        set_spare_days(scene.rosa, 2)
-        true
-      })
-
+      went_through = tasks.map_index(2, i => racing[i].send().status() == 200)
+      expect went_through[1]
       listed = scene.ann.send(Server.pairings.get(scene.owls, scene.pip)).pairing.letters
       expect listed.filter_map(letter => copy letter.town)
         == if went_through[0] { ["Ashby"] } else { [] }
