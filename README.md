@@ -9,7 +9,7 @@ Open http://127.0.0.1:8081 and sign in with those, as the circus teacher. Anyone
 ## What's proved
 `stet prove` shows these for every input:
 - A letter to the circus is addressed to a stop where the circus is once the mailing time has passed, or to the very next one, and never to one that it has left or whose address is blank. No address is given only when neither takes mail. That holds for any days to spare.
-- With 0 days to spare, a letter has its usual stop, and no number takes its address away. It's only sent on from a stop where it has too few days to a later one where it has enough, and is only left with too few if neither the stop where the circus is nor the next gives it enough. Its directions say exactly when it's sent on, and how few days it has. Which stop is the usual one on a day of packing up, and the stop that the tour marks, are only tested.
+- With 0 days to spare, a letter has its usual stop, and no number takes its address away. It's only sent on from a stop where it has too few days to a later one where it has enough, and is only left with too few if neither the stop where the circus will be nor the next gives it enough. Its directions say exactly when it's sent on, and how few days it has. Which stop is the usual one on a day of packing up, and the stop that the tour marks, are only tested.
 - Saving the days to spare changes no pairing, meeting or mailed letter. That it emails nobody is only tested.
 - A pairing's deadlines leave the full mailing time each way and all of the class's school days, outside its holidays, and a reply that's mailed on its deadline, to that day's address, reaches the pupil before the circus arrives.
 - A pairing's envelopes are given out exactly when the circus teacher has approved every line of the pupil's, and the town teacher has accepted the pupil's present nickname and the stop's present town. The class's is for that nickname. A missing record is never taken for an approval. If they're withheld, the pairing shows an approval as missing.
