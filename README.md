@@ -7,34 +7,46 @@ Pairs a traveling circus's pupils with school classes in the towns ahead, while 
 Open http://127.0.0.1:8081 and sign in with those, as the circus teacher. Anyone else who joins is a town teacher, and `stet run` prints the emails that it would send them. It needs Node 22.15 or later. Under your account, People lets an admin add more circus teachers and admins. Admins can demote or disable each other.
 
 ## What's proved
-`stet prove` shows these for every input:
-- A letter to the circus is addressed to a stop where the circus is once the mailing time has passed, or to the very next one, and never to one that it has left or whose address is blank. No address is given only when neither takes mail. That holds for any days to spare.
-- With 0 days to spare, a letter has its usual stop, and no number takes its address away. It's only sent on from a stop where it has too few days to a later one where it has enough, and is only left with too few if neither the stop where the circus will be nor the next gives it enough. Its directions say exactly when it's sent on, and how few days it has. Which stop is the usual one on a day of packing up, and the stop that the tour marks, are only tested.
-- Saving the days to spare changes no pairing, meeting or mailed letter. That it emails nobody is only tested.
-- A pairing's deadlines leave the full mailing time each way and all of the class's school days, outside its holidays, and a reply that's mailed on its deadline, to that day's address, reaches the pupil before the circus arrives.
-- A pairing's envelopes are given out exactly when the circus teacher has approved every line of the pupil's, and the town teacher has accepted the pupil's present nickname and the stop's present town. The class's is for that nickname. A missing record is never taken for an approval. If they're withheld, the pairing shows an approval as missing.
-- A class is only among the suggestions if it has a place left and time to write, and only with pupils of its ages whom it doesn't have yet.
-- The queries for the tour, classes, pairings, contacts, closures and meetings tell a town teacher nothing about a pupil who isn't proposed to them or paired with them, even by a count or a refusal.
-- The queries for classes, pairings and meetings list only a town teacher's own. A pairing's envelope has the address of today's stop, and the tour has no addresses or bookings for them.
-- A meeting lists just the pupils whose pairings are agreed now, on a pairing's screen, the first screen and the schedule. Which meetings those last two list, and in what order, is only tested.
-- The step that follows a stop's new dates removes just the bookings and offers that they leave out. The one that follows a closed pairing removes the class's only if it has no accepted pairing left.
-- The circus's contact is only given for a teacher's own pairing, and is the address of an account that has a circus role and isn't disabled. That one is given, and which, is only tested.
-- A notice is only sent to an account that isn't disabled, and that is the class's teacher or has a circus role as it's sent. One that doesn't say whose class it's about is never sent.
-- The job that erases notes empties those of all the closures that are over 30 days old, and changes no other saved data of the app's. No closure that old is listed. That the job runs in time is only tested.
+`stet prove` shows these for every input, and for every change that the server can make. A pairing is *agreed* while both teachers' approvals stand, and a letter is *due* once the days in the mail have passed.
 
-And these for every change that the server can make:
-- Only a class's own teacher can accept for it, the first time or again, and only the nickname and town that are there then. Only a circus teacher who isn't that person can approve for the circus. No letter is recorded unless both approvals stand.
-- A pairing is only proposed or first accepted if the age fits and the first letter's deadline hasn't passed. Accepting again needs the age to fit. The circus's approval of a changed envelope is held to neither.
+Where a letter goes:
+- A letter to the circus is addressed to the stop where the circus is on the day that it's due, or to the very next one. It's never addressed to a stop that the circus has left, or whose address is blank, and it only has no address if neither stop takes mail. Which of the two it goes to with 0 days to spare is only tested.
+- Days to spare never take an address away. They only send a letter on from a stop where it has too few to one where it has enough, and it's only left with too few if neither stop gives it enough. The teacher is told when it's sent on, or how few days it has.
+- Saving the days to spare undoes no pairing or meeting, and changes no mailed letter.
+- A letter is recorded by the side that sends it, with the stop for the day that it's marked as mailed, and only while the pairing is agreed. Only the other side ticks it off, and nothing else about it changes. Only its sender undoes it, and not once it has arrived, though closing the pairing removes all its letters.
+
+Deadlines:
+- The deadlines leave the full days in the mail each way, and all of the class's school days to reply, outside its holidays.
+- A reply that's mailed on its deadline, to that day's address, reaches the pupil before the circus arrives, if the post is on time. It may have too few days to spare, and one that's mailed earlier can be late (see NOTES.md).
+- A pairing is only proposed or first accepted if the pupil's age fits, and the first letter's deadline hasn't passed. Accepting again needs only the age, and approving a changed envelope needs neither.
+- A class is only suggested if it has a place left and time to write, and only with pupils of its ages whom it doesn't have yet.
+
+Pairings:
+- Only a class's own teacher can accept for it, and only the pupil's nickname and the stop's town as they are then. Only a circus teacher who isn't that person can approve for the circus.
+- A pairing has envelopes exactly when the circus has approved every line of the one to the school, and the town teacher has accepted the present nickname and town. The one to the circus has that nickname. Otherwise the pairing shows an approval as missing, also when an earlier release didn't record it.
 - A class never has more pairings than places.
-- A class's stop is on the tour, a pairing's class and pupil exist, and a letter's pairing is open. Two things outlive what they name, on purpose: a letter keeps a copy of its stop, and a closure stays after its class or pupil has gone.
-- A letter is recorded by the side that sends it, with that day's stop. Only the other side ticks it off, and nothing else about it changes. Only its sender undoes it, and not once it has arrived, though closing the pairing removes them all.
-- Only its class's teacher or the circus changes or closes a pairing. It always names its proposer, and leaves a closure that says which side closed it, until it's proposed again. The only edit to a closure is the loss of its note, and not in its 30 days.
-- A meeting is only booked from the open offer, with the same day, times and place, by the side that didn't make it. One side is the class's teacher, and the other is someone else who is at the circus as they act. Only those sides drop an offer or cancel a booking.
-- A meeting is only offered or booked while the class has an agreed pairing, for today or later, and at least 30 minutes from any other class's booking.
-- Every booking and offer is within its stop's dates, and for a class that has an accepted pairing, if only a lapsed one. Every booking is at least 30 minutes from any other.
+- Only the class's teacher or the circus changes or closes a pairing. It always names who proposed it. Closing it leaves a closure that says which side did so, until it's proposed again.
+- A closure is listed for at most 30 days, and isn't edited in that time. After that, the job that erases notes empties its note, and changes nothing else.
 - Only the circus changes its pupils and its tour. Only a class's teacher changes it, and never to another stop, though the circus may remove it.
+- No class is left without its stop, no pairing without its class or pupil, and no letter without its pairing.
 
-The proofs take Stet's word for the store, and for who is signed in and with what role. They're about the rows that this release saves, and they stop at the server's reply. They'd also pass a server that refused every change.
+Meetings:
+- A meeting is only booked from the open offer, with the same day, times and place, by the side that didn't make it. One side is the class's teacher, and the other is someone else who is at the circus at the time. Only those sides drop an offer or cancel a booking.
+- A meeting is only offered or booked while the class has an agreed pairing, for today or later, and at least 30 minutes from any other class's booking.
+- Every booking and offer stays within its stop's dates, and its class has a pairing that its teacher has accepted, even if she has to accept it again. When new dates or a closed pairing call meetings off, they remove only those that would break this rule.
+- A meeting lists just the pupils whose pairings are agreed now.
+
+Who sees what:
+- A town teacher who looks up the tour, classes, pairings, contacts, closures or meetings learns nothing from the list of pupils about one who isn't proposed to them or paired with them, even by a count or a refusal. A closing note or a meeting's place is shown as it was typed, so it can still name a child.
+- A town teacher is only shown their own classes, pairings and meetings, apart from the times that are taken. The tour shows them no addresses or bookings.
+- A town teacher is only given a contact at the circus for their own pairing, and it's someone who is a circus teacher or admin now, and isn't disabled.
+- An email about a class never goes to a disabled account. It goes only to someone who is at the circus as it's sent, or to the person whom it records as the class's teacher. That it records the right person is only tested.
+
+Where the proofs stop:
+- They stop at the server's reply, so nothing about the page is proved. They take Stet's word for the store, and for who is signed in and with what role, and they're about the data that this release saves.
+- They mostly rule out wrong answers, so they'd also pass a server that refused every change, found no deadlines, sent no email or left things off its lists.
+- They take today's date and the saved holidays as given. Working out the first and saving the second are only tested.
+- Also only tested: that a class or a pairing is shown with its own deadlines, the stop that the tour marks, the day that a teacher is told to wait for, which contact is given, that changing the days to spare emails nobody, and that notes are erased on time.
 
 ## What's only checked or tested
 - Checked at every change: each stop ends by the day that the next begins, from which it's proved that no two overlap. Only the circus sets someone else's name. A meeting is from 7:00 to 21:00, ends after it starts, and has a place.
@@ -47,7 +59,7 @@ The proofs take Stet's word for the store, and for who is signed in and with wha
 - Tested: that a teacher only approves or confirms what they were shown, and that no two nicknames read alike but for their capitals and spacing. The proofs take whatever was saved as approved.
 - Tested: that no route, including those that write, gives a town teacher a hint of an unproposed pupil's nickname or age, an address before they've agreed, or another teacher's class, pairing, meeting or email address, beyond the times that are taken. These tests can't try every argument, and print the routes that they skimp on.
 - Tested: which day it is in the circus's time zone, which of the fitting pairs are suggested, roles and signing in, races, crashes and stale screens.
-- Nothing about the page is proved. Tests read back its lists, dates and drawing.
+- Tested: the page's lists, dates and drawing, and which meetings the first screen and the schedule list, in what order.
 
 `stet test --thorough --scripts` runs them all.
 
