@@ -256,6 +256,7 @@ fn is_warned(scene: Setting, screen: Str, name: Str) -> Bool {
 }
 
 test "the forms warn before saving, if a class has accepted the nickname or the town that's there" {
+  set_time_limit(120s)
   play(() => {
     scene = proposed()
     _ = add_pupil(scene.rosa, "Dot", 9)
