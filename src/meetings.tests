@@ -125,6 +125,16 @@ pub fn offering(
   })
 }
 
+pub fn confirm_offer(teacher: TestClient, class_id: Str) {
+  open = teacher.send(Server.meetings.get(class_id)).meeting.offer else panic("there's no offer")
+  teacher.send(Server.meetings.confirm(class_id, Seen.of(open)))
+}
+
+pub fn cancel_booking(teacher: TestClient, class_id: Str) {
+  plan = teacher.send(Server.meetings.get(class_id)).meeting.booked else panic("it isn't booked")
+  teacher.send(Server.meetings.cancel(class_id, Seen.of(plan)))
+}
+
 fn at(clock: Str) -> time.TimeOfDay { time.TimeOfDay.parse(clock) else panic("that isn't a time") }
 
 fn refusal(teacher: TestClient, call: ExportCall<()>) -> Text {

@@ -19,7 +19,7 @@ with scenarios, test_tabs
 
 // The circus leaves each town on a Monday, and reaches the next on Tuesday. Pip is agreed with
 // Ann's Owls in Dunmore, who have three places.
-fn on_weekly_tour() -> Setting {
+pub fn on_weekly_tour() -> Setting {
   (rosa, ann) = (signed_in("admin"), joined("ann"))
   stops = Stops {
     ashby: rosa.send(Server.tour.add_stop(stop_form("Ashby", "03-01", "03-08"))),
