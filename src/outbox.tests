@@ -1,10 +1,13 @@
 // The order in which emails arrive when the mail relay has kept them waiting.
+import calls { Seen }
 import server/scenarios {
   Behavior, Checkpoint, PeerResponse, checkpoint, kill, set_peer, set_peer_behavior, start, wait,
 }
+import ./classes { rewrite }
 import ./main { play }
-import ./meetings { cancel_booking, confirm_offer, offering }
+import ./meetings { Dunmore, cancel_booking, confirm_offer, in_dunmore, offering }
 import ./pairings { Setting }
+import ./pupils { change_pupil }
 import ./spare_days { on_weekly_tour }
 
 with scenarios
@@ -116,4 +119,104 @@ test "each email is given up three days after its own step, wherever it is in li
     wait(30m)
     expect inbox(recovery, "ann") == arriving
   })
+}
+
+// ## Any steps, and any trouble with the relay
+
+table Reader | address: Str {
+  rosa       | "admin@example.com"
+  ann        | "ann@example.com"
+  bo         | "bo@example.com"
+}
+
+type Trouble = calm | busy | down | hangs_up | puts_off(Reader) | crash
+type Pause = none_at_all | seconds | minutes
+type Troubles = List<(Trouble, Pause)> where 1 <= it.size <= 6
+
+const story_length = 14
+
+// The story has news of pairings and of meetings for both sides, and two emails from one step.
+fn take_step(scene: Dunmore, step: Int) {
+  (rosa, ann, owls) = (scene.rosa, scene.ann, scene.owls)
+  match step {
+    0 => ann.send(offering(owls, "04-13"))
+    1 => confirm_offer(rosa, owls)
+    2 => rosa.send(offering(scene.larks, "04-14"))
+    3 => change_pupil(rosa, scene.pip, pupil => pupil.nickname = "Pippa")
+    4 => rewrite(ann, owls, :address)
+    5 => cancel_booking(rosa, owls)
+    6 => confirm_offer(scene.bo, scene.larks)
+    7 => scene.approve(ann, owls, scene.pip)
+    8 => scene.approve(rosa, owls, scene.pip)
+    9 => rosa.send(offering(owls, "04-15"))
+    10 => confirm_offer(ann, owls)
+    11 => scene.propose(scene.larks, scene.mo)
+    12 => rosa.send(Server.classes.remove(Seen.of(scene.meeting(scene.larks).class)))
+    else => ann.send(Server.classes.remove(Seen.of(scene.meeting(owls).class)))
+  }
+}
+
+fn make_trouble(trouble: Trouble) {
+  set_peer("smtp", :ok, optional: true)
+  match trouble {
+    :calm => {}
+    :busy => set_peer("smtp", :status(421), optional: true)
+    :down => set_peer("smtp", :down, optional: true)
+    :hangs_up => set_peer("smtp", :drop, optional: true)
+    :puts_off(reader) => set_peer_behavior(
+      "smtp",
+      Behavior { response: :status(450), path: reader.address },
+      optional: true,
+    )
+    :crash => {
+      kill()
+      start([])
+    }
+  }
+}
+
+// An email whose answer was lost is sent again, and a mailbox hides a copy that follows it.
+fn bodies(since: Checkpoint, reader: Reader) -> List<Text> {
+  var kept = List<Text>(), last_id = ""
+  for mail in since.outgoing_calls("MAIL {reader.address}") {
+    if mail.header("message-id") != last_id { kept.push(mail.body) }
+    last_id = mail.header("message-id")
+  }
+
+  kept
+}
+
+// What each reader gets, if the troubles take turns before the story's steps.
+fn inboxes_after(troubles: [(Trouble, Pause)]) -> List<List<Text>> {
+  var inboxes = List<List<Text>>()
+  play(() => {
+    scene = in_dunmore()
+    wait(10s)
+    since = checkpoint()
+    for step in 0..story_length {
+      (trouble, pause) = troubles[step % troubles.size]
+      make_trouble(trouble)
+      take_step(scene, step)
+      match pause {
+        :none_at_all => {}
+        :seconds => wait(7s)
+        :minutes => wait(2m)
+      }
+    }
+
+    make_trouble(:calm)
+    wait(1h, jumps: 30)
+    inboxes = Reader.all.map(reader => bodies(since, reader))
+  })
+
+  inboxes
+}
+
+test "whatever the relay does, everyone gets the emails of a calm day, in the same order" (
+  troubles: Troubles,
+) {
+  set_time_limit(3m)
+  calm = inboxes_after([(:calm, :seconds)])
+  expect calm.map(inbox => inbox.size) == [8, 5, 6]
+  expect inboxes_after(troubles) == calm
 }
