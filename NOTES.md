@@ -10,6 +10,7 @@ Who may see and do what:
 - A **town teacher** sees the tour's towns and dates, and offers and changes their own classes. They see no other teacher's class, pairing, letters or meeting. One who can offer a meeting sees which times are taken during their stop, and nothing of whose they are or where.
 - A town teacher sees a pupil only while that pupil is proposed for, or paired with, their own class. Even then it's only a nickname and an age.
 - An email about a class goes only to its own teacher, or to someone who is a circus teacher when it's sent. None goes to a disabled account, and a waiting one that doesn't record whose class it's about is dropped.
+- Nobody gets older news of a class after newer news of it, unless it was passed on.
 - The contact whom a town teacher is shown at the circus is a circus teacher now, and isn't disabled.
 - A visitor who hasn't signed in sees nothing.
 
@@ -67,6 +68,7 @@ Meetings:
 - A class can't move to another stop, or be offered in a town that the circus has reached. A teacher can have 20 classes, each with up to 30 places and 20 holidays.
 - Pupils are 4 to 19, and no two share a nickname, even one that differs in its capitals or the width of its spaces. A stop lasts at most a year, and no two begin on the same day.
 - The other teacher is emailed when a pairing is proposed, approved or closed, a line of the envelope changes, or the circus removes a class. Emails never name a pupil. The circus's emails about a pairing go to whoever proposed the pairing, or to every circus teacher if that person has been disabled or made a town teacher.
+- Each person gets their emails about classes in the order of the steps. One that's passed on from a teacher who has left the circus counts from when it's passed on. One that's given up holds back no others, and one person's never hold back another's.
 - The forms for a pupil and a stop say that a new nickname or town has to be accepted again, if any class has accepted the one that's there.
 - An edit to a pupil or a stop sends one email for each class whose acceptance it undoes, and none for one that had already lapsed. There's no daily limit on those edits.
 - Edits to a class can undo the circus's approval five times a day, since each is emailed. A sixth is refused until the next day.

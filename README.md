@@ -54,8 +54,9 @@ Where the proofs stop:
 - Compared with slow, plain models: the deadlines are the latest that would work, with 0 days to spare and with more, the suggestions place as many pupils as any arrangement could, every proposal, approval, closure, letter and step of a meeting that's allowed is accepted, each such step or calling off sends one email to the other side, a class is emailed exactly when an edit undoes its acceptance, and until the class has written, both teachers are warned exactly when no reply can come in time. That last model has 0 days to spare.
 - Tested: the warnings that follow from days to spare, including on a day before its deadline when a reply would be sent on too late, and that a mailed letter gets none for having too few.
 - Tested: that each email is sent, to which of the circus's teachers, that it names no pupil or meeting place, that edits to a class ask for approval at most five times a day, and that its teacher makes at most five offers a day.
+- Tested: that each person's emails come in order, whatever the relay does and across a crash or an upgrade, that one person's hold back nobody else's, and when one is given up.
 - Tested: which times are shown as taken, the warning that there's no school, which bookings the stop's form names, and that a place has left the rows and the files once its meeting is called off.
-- Tested: that a note has left the rows and the files a day after its listing ends, in four time zones and across a crash, and an upgrade from data that three earlier releases wrote.
+- Tested: that a note has left the rows and the files a day after its listing ends, in four time zones and across a crash, and an upgrade from data that four earlier releases wrote.
 - Tested: that a teacher only approves or confirms what they were shown, and that no two nicknames read alike but for their capitals and spacing. The proofs take whatever was saved as approved.
 - Tested: that no route, including those that write, gives a town teacher a hint of an unproposed pupil's nickname or age, an address before they've agreed, or another teacher's class, pairing, meeting or email address, beyond the times that are taken. These tests can't try every argument, and print the routes that they skimp on.
 - Tested: which day it is in the circus's time zone, which of the fitting pairs are suggested, roles and signing in, races, crashes and stale screens.
@@ -66,8 +67,12 @@ Where the proofs stop:
 ## Finding your way
 - src/route.stet, src/timing.stet and src/matching.stet work out stops, deadlines and suggestions, from plain values.
 - src/meetings.stet offers and books meetings, src/calling_off.stet removes those that a change has undone, and src/schedule.stet lists them.
+- src/notices.stet words the emails about classes, and src/outbox.stet sends them in order.
 - src/state.stet has the saved data and its rules, and src/access.stet says who may see what. src/valid.stet and src/privacy.stet are only for proofs. Most other files in src/ export what one screen calls.
 - site/src/ is the page. It uses Stet's look, data table, dialogs, toasts, combobox, avatars and icons. We left out its tabs, since each list is short enough to show whole. The timeline is drawn by hand, since Stet has no part for charts.
+
+## When the mail relay is down
+Emails about classes wait, also across a restart, and each person's are sent in order. **One that the relay still won't take three days after its step is given up, and is never sent.** So is one that the relay refuses for good. Each of those is logged as an error, and the person's later emails still go.
 
 ## Erased notes
 A closure is listed for 30 days after the day of closing. Within an hour after that, a running server erases its note, and within a day the note has left the files in DATA. A server that was stopped catches up once it starts. The note may still linger:
@@ -77,6 +82,8 @@ A closure is listed for 30 days after the day of closing. Within an hour after t
 - in the browser of a teacher who typed it and never sent it, and in any copy that a teacher made.
 
 ## Upgrading
+Emails that an earlier release left waiting are put in order as this one starts. The release before refuses data that has a waiting email, so back up first.
+
 A tour that's already saved has 0 days to spare, so its addresses and deadlines stay as they were. Once the circus has saved some, the release before refuses the data, so back up first. A Tour tab that was left open needs a reload before it can save the name and times.
 
 Adding meetings changes no saved pairing. The release before them refuses data that has a meeting, so back up first.

@@ -72,12 +72,13 @@ fn call_off(edit db: State, edit tx: Tx, class_id: Str, class: Class, unless_dur
   }
 
   if booking is not none or offer is not none {
-    notices.tell_of_meeting(edit tx, :called_off, class, booking: booking, offer: offer)
+    notices.tell_of_meeting(edit db, edit tx, :called_off, class, booking: booking, offer: offer)
   }
 }
 
+// Their emails may be added too.
 spec fn keeps_all_but_meetings(db: State, before: State) -> Bool {
-  identical(db, State { ..before, offers: db.offers, bookings: db.bookings })
+  identical(db, State { ..before, offers: db.offers, bookings: db.bookings, outbox: db.outbox })
 }
 
 spec fn is_untouched(db: State, before: State, id: Text) -> Bool {

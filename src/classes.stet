@@ -137,7 +137,7 @@ export mutation update(
   changed.lapses = saved.lapses
   changed.offers_made = saved.offers_made
   if changed.addressee() != saved.addressee() {
-    changed.lapses = ask_for_approval(db, edit tx, id, saved)
+    changed.lapses = ask_for_approval(edit db, edit tx, id, saved)
   }
 
   db.classes.put(id, changed)
@@ -146,7 +146,7 @@ export mutation update(
 
 // Tells each circus teacher who had approved the class's envelope, once. Returns the class's new
 // count of lapses.
-fn ask_for_approval(db: State, edit tx: Tx, id: Str, class: Class) -> Tally {
+fn ask_for_approval(edit db: State, edit tx: Tx, id: Str, class: Class) -> Tally {
   lapsing = db.pairings.all().under(id).values().filter(it => it.has_circus_approval(class))
   if lapsing.is_empty() { return class.lapses }
 
@@ -159,7 +159,7 @@ fn ask_for_approval(db: State, edit tx: Tx, id: Str, class: Class) -> Tally {
   }
 
   for proposer_id in Set.of(lapsing.map(pairing => pairing.proposer_id)) {
-    notices.tell(edit tx, proposer_id, :school_changed, class)
+    notices.tell(edit db, edit tx, proposer_id, :school_changed, class)
   }
 
   Tally { on: today, count: earlier + 1 }
@@ -171,7 +171,7 @@ export mutation remove(user: User, edit db: State, edit tx: Tx, seen: Seen<Offer
   seen.check_unchanged(Offer(db, id, class))
   closing.remove_class(edit db, edit tx, id)
   if class.side_of(user.id) is :circus {
-    notices.tell(edit tx, class.teacher_id, :class_removed, class)
+    notices.tell(edit db, edit tx, class.teacher_id, :class_removed, class)
   }
 }
 

@@ -68,7 +68,7 @@ pub fn close_pairing(edit db: State, edit tx: Tx, class_id: Str, pupil_id: Str, 
   _ = db.letters.remove_range(:under((class_id, pupil_id)))
   db.pairings.remove((class_id, pupil_id))
   db.closures.put((class_id, pupil_id), closure)
-  notices.tell(edit tx, pairing.teacher_facing(by, class), :closed, class)
+  notices.tell(edit db, edit tx, pairing.teacher_facing(by, class), :closed, class)
   calling_off.after_closing(edit db, edit tx, class_id, class)
 }
 

@@ -16,6 +16,7 @@ import server/saved_state
 import ./access
 import ./account_mail
 import ./notices
+import ./outbox
 import ./people
 import ./privacy  // so that its claim is proved
 import ./routes
@@ -45,6 +46,7 @@ fn main() {
     // After a deploy, a returning visitor then downloads only what has changed in the scripts.
     earlier_pages.remember(edit page, database.upload_folder().path)
     people.add_first_admin()
+    outbox.take_over_earlier_jobs()
 
     // Up to four cores serve requests. They share what's provided above, and each has its own
     // copy of anything that's created inside this call (stet doc SERVICE.cores).

@@ -2,6 +2,7 @@
 // look. They never name a pupil, or a meeting's place.
 import error
 import json { Json }
+import logging
 import smtp
 import zone
 import server/backend { Tx }
@@ -12,6 +13,7 @@ import ../share/days { date_of }
 import ../share/slots { Slot }
 import ./access
 import ./mail_settings { Mailer }
+import ./outbox
 import ./roles { Role }
 import ./state { database, Class, State }
 
@@ -29,11 +31,11 @@ pub table News   | subject: Str                             | sentence: Str {
   called_off     | "A meeting was called off"               | "This is called off, because the stop's dates have changed or the class has no pen pal left."
 }
 
-News is Json
+pub News is Json
 
 // `teacher_id` is the class's teacher. The first release's notices don't say who that is, and are
 // dropped.
-data Notice {
+pub data Notice {
   user_id: Text,
   news: News,
   class_name: Text,
@@ -42,25 +44,18 @@ data Notice {
   offer: Slot? = none,
 }
 
-Notice is Json { is_saved = true }
+pub Notice is Json { is_saved = true }
 
-data Notices {}
-
-Notices is jobs.Queue {
-  name = "notices"
-  Value = Notice
-}
-
-// It's saved with the change that it's about, and sent afterward. It takes no text, so a pupil's
-// name can't be passed to it.
-pub fn tell(edit tx: Tx, user_id: Str, news: News, class: Class) {
+// It takes no text, so a pupil's name can't be passed to it.
+pub fn tell(edit db: State, edit tx: Tx, user_id: Str, news: News, class: Class) {
   notice = Notice { user_id, news, class_name: class.name, teacher_id: class.teacher_id }
-  Notices {}.add(edit tx, user_id, notice)
+  outbox.add(edit db, edit tx, notice, tx.now)
 }
 
 // Tells the other side from the user's, which at the circus is every teacher but the class's own.
 // It takes no place, since that can name a pupil.
 pub fn tell_of_meeting(
+  edit db: State,
   edit tx: Tx,
   news: News,
   class: Class,
@@ -70,50 +65,46 @@ pub fn tell_of_meeting(
   teacher_id = class.teacher_id
   notice = Notice { user_id: teacher_id, news, class_name: class.name, teacher_id, booking, offer }
   match class.side_of(tx.user_id) {
-    :circus => Notices {}.add(edit tx, teacher_id, notice)
-    :town => tell_the_circus(edit tx, teacher_id, notice)
+    :circus => outbox.add(edit db, edit tx, notice, tx.now)
+    :town => tell_the_circus(edit db, edit tx, teacher_id, notice)
   }
 }
 
-fn tell_the_circus(edit tx: Tx, teacher_id: Str, notice: Notice) {
+fn tell_the_circus(edit db: State, edit tx: Tx, teacher_id: Str, notice: Notice) {
   for member in tx.members.list().items {
     if access.speaks_for_circus(member, teacher_id) {
-      Notices {}.add(edit tx, member.id, Notice { ..notice, user_id: member.id })
+      outbox.add(edit db, edit tx, Notice { ..notice, user_id: member.id }, tx.now)
     }
   }
 }
 
-// Sends notices until the server stops. `account_mail.send_links` logs what's wrong with the
-// settings.
-pub fn send_all() {
-  (mailer, site_url) = (mail_settings.mailer(), mail_settings.site_url()) catch _ { return }
-  Notices {}.run(database, :one_peer, job => try_to_send(mailer, site_url, job), pass_on)
-}
+pub type Outcome = sent | may_not_hear | given_up
 
-type Outcome = sent | may_not_hear
-
-// A role can change while a notice waits, so this looks at each try.
-fn try_to_send(mailer: Mailer, site_url: Href, job: jobs.Job<Notice>) -> Outcome {
-  notice = job.value
+// Fails if it's worth another try. A role can change while a notice waits, so this looks at each.
+pub fn try_to_send(mailer: Mailer, site_url: Href, key: Str, notice: Notice) -> Outcome {
   member = database.members().get(notice.user_id) else return :may_not_hear
   teacher_id = notice.teacher_id else return :may_not_hear
   if not access.may_hear_of_class(member, teacher_id) { return :may_not_hear }
-  send(mailer, site_url, job.idempotency_key, member, notice)
-  :sent
+  send(mailer, site_url, key, member, notice)
+}
+
+pub fn give_up(reason: error.Error) -> Outcome {
+  logging.error("gave up on an email about a class: {reason}")
+  :given_up
 }
 
 // If a notice was for someone who has left the circus, those who are still there get it.
-fn pass_on(edit _db: State, edit tx: Tx, notice: Notice, outcome: Outcome) {
+pub fn pass_on(edit db: State, edit tx: Tx, notice: Notice) {
   teacher_id = notice.teacher_id else return
-  if outcome is :sent or notice.user_id == teacher_id { return }
+  if notice.user_id == teacher_id { return }
 
   // They each have their own notice of a meeting already.
   if notice.booking is none and notice.offer is none {
-    tell_the_circus(edit tx, teacher_id, notice)
+    tell_the_circus(edit db, edit tx, teacher_id, notice)
   }
 }
 
-fn send(mailer: Mailer, site_url: Href, key: Str, member: Member, notice: Notice) {
+fn send(mailer: Mailer, site_url: Href, key: Str, member: Member, notice: Notice) -> Outcome {
   // News of a class only goes to its own teacher or to the circus, and never to a disabled account.
   proved require not member.disabled
   proved require notice.teacher_id is some(teacher_id)
@@ -122,7 +113,7 @@ fn send(mailer: Mailer, site_url: Href, key: Str, member: Member, notice: Notice
   Notice { news, class_name, .. } = notice
   times = line_for("The booking", notice.booking) + line_for("The offer", notice.offer)
   address = smtp.Address.parse_international(member.name)
-    else fail jobs.give_up(error.other("an account's name isn't an email address"))
+    else return give_up(error.other("an account's name isn't an email address"))
   message = smtp.Mail {
     sender: smtp.Mailbox { name: "Pen Pals Down the Road", address: mailer.sender },
     to: [smtp.Mailbox { name: "", address }],
@@ -130,7 +121,13 @@ fn send(mailer: Mailer, site_url: Href, key: Str, member: Member, notice: Notice
     text: "About {class_name}\n\n{news.sentence}\n{times}\n{site_url}\n",
   }
 
-  with mail.Transport = mailer.relay { jobs.require_sent(mail.try_send(key, message)) }
+  with mail.Transport = mailer.relay {
+    verdict = mail.try_send(key, message)
+    if verdict is :give_up(refusal, _) { return give_up(refusal) }
+    jobs.require_sent(verdict)
+  }
+
+  :sent
 }
 
 fn line_for(label: Str, slot: Slot?) -> Text {

@@ -1,11 +1,13 @@
 // The order in which emails arrive when the mail relay has kept them waiting.
 import calls { Seen }
+import tasks
 import server/scenarios {
   Behavior, Checkpoint, PeerResponse, checkpoint, kill, set_peer, set_peer_behavior, start, wait,
 }
 import ./classes { rewrite }
 import ./main { play }
 import ./meetings { Dunmore, cancel_booking, confirm_offer, in_dunmore, offering }
+import ./notices { proposed_by_cy, send_away }
 import ./pairings { Setting }
 import ./pupils { change_pupil }
 import ./spare_days { on_weekly_tour }
@@ -17,7 +19,7 @@ const booked_at_two = "A meeting is booked. The booking: Wednesday, March 24, 20
 const cancelled = "A meeting was cancelled. The booking: Wednesday, March 24, 2027, 10:00 to 11:00"
 
 // Each email's subject, with any day and times, in the order that they came.
-fn inbox(since: Checkpoint, name: Str) -> List<Text> {
+pub fn inbox(since: Checkpoint, name: Str) -> List<Text> {
   since.outgoing_calls("MAIL {name}@example.com").map(mail => {
     times = mail.body.lines().filter(line => line.contains(", 2027, ")).map(line => ". {line}")
     "{mail.header("subject")}{times.join("")}"
@@ -118,6 +120,52 @@ test "each email is given up three days after its own step, wherever it is in li
     set_peer("smtp", :ok)
     wait(30m)
     expect inbox(recovery, "ann") == arriving
+  })
+}
+
+test "an email that's passed on goes behind those that were waiting by then" {
+  play(() => {
+    (scene, cy_id) = proposed_by_cy()
+    since = checkpoint()
+    set_peer("smtp", :status(421))
+    scene.ann.send(scene.approval())
+    scene.ann.send(offering(scene.owls, "04-06"))
+    wait(10s)
+    send_away(scene, cy_id)
+    wait(6m)
+    scene.rosa.send(offering(scene.owls, "04-07"))
+    confirm_offer(scene.ann, scene.owls)
+    set_peer("smtp", :ok)
+    wait(15m)
+    expect inbox(since, "di").map(mail => Text(mail.cut('.').0)) == [
+      "A meeting is waiting for your answer",
+      "A pairing has been approved",
+      "A meeting is booked",
+    ]
+  })
+}
+
+test "two teachers who act at once each have their emails reach the circus in order" {
+  play(() => {
+    scene = in_dunmore()
+    wait(10s)
+    since = checkpoint()
+    acting = [
+      (copy scene.ann, copy scene.owls, "04-13"),
+      (copy scene.bo, copy scene.larks, "04-14"),
+    ]
+    simulate(only: [], () => {
+      _ = tasks.map_index(2, i => {
+        (teacher, class_id, on) = acting[i]
+        for starts in ["08:00", "09:00", "10:00"] { teacher.send(offering(class_id, on, starts)) }
+      })
+
+      wait(10s)
+      for day in ["April 13, 2027, ", "April 14, 2027, "] {
+        expect inbox(since, "admin").filter_map(mail => mail.cut_text(day).1.map(it => Text(it)))
+          == ["8:00 to 11:00", "9:00 to 11:00", "10:00 to 11:00"]
+      }
+    })
   })
 }
 

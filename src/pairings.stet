@@ -162,7 +162,7 @@ export mutation propose(staff: Staff, edit db: State, edit tx: Tx, seen: Seen<Pa
 
   db.pairings.insert((class_id, pupil_id), pairing)
   db.closures.remove((class_id, pupil_id))
-  notices.tell(edit tx, class.teacher_id, :proposed, class)
+  notices.tell(edit db, edit tx, class.teacher_id, :proposed, class)
 }
 
 // The town teacher accepts a proposal, or a nickname or a town that has changed. Or the circus
@@ -193,7 +193,13 @@ export mutation approve(user: User, edit db: State, edit tx: Tx, seen: Seen<Pair
   }
 
   db.pairings.put((party.class_id, party.pupil_id), pairing)
-  notices.tell(edit tx, pairing.teacher_facing(party.side, party.class), :approved, party.class)
+  notices.tell(
+    edit db,
+    edit tx,
+    pairing.teacher_facing(party.side, party.class),
+    :approved,
+    party.class,
+  )
 }
 
 fn check_fit(db: State, class: Class, age: Int, today: Day) {

@@ -37,17 +37,20 @@ export mutation update(
 ) -> Profile {
   saved = access.pupil(db, staff, id)
   profile = change.over(Profile(saved))
-  if profile.nickname != saved.nickname { ask_to_accept_again(db, edit tx, id, saved.nickname) }
+  if profile.nickname != saved.nickname {
+    ask_to_accept_again(edit db, edit tx, id, saved.nickname)
+  }
+
   save(edit db, staff, id, profile)
   profile
 }
 
 // Tells the teacher of each class whose acceptance stands until the pupil has another nickname.
-fn ask_to_accept_again(db: State, edit tx: Tx, id: Str, nickname: Nickname) {
+fn ask_to_accept_again(edit db: State, edit tx: Tx, id: Str, nickname: Nickname) {
   for ((class_id, _), pairing) in db.pairings.all_with_key(it => it.pupil, id).to_list() {
     class = db.classes.get(class_id) else panic("a pairing's class exists")
     if pairing.has_acceptance(db.terms_for(class, nickname)) {
-      notices.tell(edit tx, class.teacher_id, :terms_changed, class)
+      notices.tell(edit db, edit tx, class.teacher_id, :terms_changed, class)
     }
   }
 }

@@ -8,7 +8,7 @@ import ./closing
 import ./contacts
 import ./letters
 import ./meetings
-import ./notices
+import ./outbox
 import ./pairings
 import ./people
 import ./pupils
@@ -43,7 +43,7 @@ pub fn add(edit router: backend.Router) {
   backend.add_sign_out(edit router, database)
   router.background(() => account_mail.send_codes(database))
   router.background(() => account_mail.send_links(database))
-  router.background(() => notices.send_all())
+  router.background(() => outbox.send_all())
   router.background(() => closing.keep_erasing_notes())
 }
 

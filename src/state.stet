@@ -12,6 +12,7 @@ import server/saved_state
 import server/store
 import ../share/days { Day }
 import ../share/slots { Slot }
+import ./outbox { Waiting }
 import ./post { Post }
 import ./roles { Role }
 import ./route { Route, Stop, Town }
@@ -28,6 +29,9 @@ pub type State {
   // A class's meeting is under its id, so it has one of each at most.
   pub offers: store.Table<Text, MeetingOffer> = store.Table(),
   pub bookings: store.Table<Text, Booking, store.InMemory, BookingIndexes> = store.Table(),
+
+  // By the id of whom it's for, and then in the order that they were added.
+  pub outbox: store.Table<(Text, Text), Waiting> = store.Table(),
 
   pub route: Route = Route {},
   pub post: Post = Post {},
@@ -102,6 +106,7 @@ pub State is saved_state.Stored {
       letters: _,
       offers: _,
       bookings: _,
+      outbox: _,
       route,
       post,
     } = after

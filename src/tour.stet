@@ -124,20 +124,20 @@ export mutation update_stop(
     message: "This stop's bookings have changed. Please check whether any would be called off.",
   )
 
-  if details.town != saved.town { ask_to_accept_again(db, edit tx, staff, id) }
+  if details.town != saved.town { ask_to_accept_again(edit db, edit tx, staff, id) }
   save_stop(edit db, edit tx, id, details)
   details
 }
 
 // Tells the teacher of each class that has an acceptance standing for the stop's town, once.
-fn ask_to_accept_again(db: State, edit tx: Tx, staff: Staff, stop_id: Str) {
+fn ask_to_accept_again(edit db: State, edit tx: Tx, staff: Staff, stop_id: Str) {
   for (class_id, class) in db.classes.all_with_key(it => it.stop, stop_id).to_list() {
     has_accepted = db.pairings.all().under(class_id).to_list().any((((_, pupil_id), pairing)) => {
       pairing.has_acceptance(db.terms_for(class, access.pupil(db, staff, pupil_id).nickname))
     })
 
     if has_accepted {
-      notices.tell(edit tx, class.teacher_id, :terms_changed, class)
+      notices.tell(edit db, edit tx, class.teacher_id, :terms_changed, class)
     }
   }
 }

@@ -10,8 +10,10 @@ import ../share/days { date_of }
 import ./account { signed_in }
 import ./main { play_on_disk }
 import ./meetings { offering }
+import ./outbox { inbox }
 import ./pairings { Approvals }
 import ./schedule
+import ./classes
 
 with scenarios, test_tabs
 
@@ -90,7 +92,7 @@ test "an upgrade mails nobody, and drops just the notice that doesn't say whose 
     set_peer("smtp", :down)
     start([])
     wait(1m)
-    expect stored_rows("kit_jobs").size == 2
+    expect stored_rows("outbox").size == 2
     set_peer("smtp", :ok)
     wait(2h)
     expect since.outgoing_calls("MAIL").map(mail => Text(mail.body.lines()[0]))
@@ -141,5 +143,39 @@ test "a tour that's already saved has 0 days to spare, and its letters go where 
     expect ann.texts(css("[data-stage=agreed] h3")) == ["Pip & Owls"]
     ann.click("Pip & Owls")
     expect ann.texts(css("address div")) == ["Pip", "c/o Circus Marlowe", "Post Office", town]
+  })
+}
+
+// ## The last release that sent emails in any order
+// From the same scene, Ann's meeting was booked for 10:00, and the relay refused that email for
+// good. While the relay was down, the meeting was moved to 14:00 and cancelled. The cancellation is
+// next to be tried.
+
+const mail_0: [u8] = embed "../test/old_mail/state.0"
+const mail_1: [u8] = embed "../test/old_mail/state.1"
+
+test "emails that an earlier release left waiting go in order, and ahead of newer ones" {
+  files: [(Str, [u8])] = [("data/state.0", mail_0), ("data/state.1", mail_1)]
+  play_on_disk(autostart: false, files: files, () => {
+    wait(6m)
+    since = checkpoint()
+    set_peer("smtp", :down)
+    start([])
+    rosa = signed_in("admin")
+    owls = copy rosa.send(Server.classes.list()).listed[0].offer.id
+
+    // A scene's own keys are the ones that the saved scene used.
+    rosa.with_header("idempotency-key", "after-the-upgrade").send(offering(owls, "03-25"))
+    start([])
+    set_peer("smtp", :ok)
+    wait(15m)
+    expect inbox(since, "ann") == [
+      "A meeting is booked. The booking: Wednesday, March 24, 2027, 14:00 to 15:00",
+      "A meeting was cancelled. The booking: Wednesday, March 24, 2027, 14:00 to 15:00",
+      "A meeting is waiting for your answer. The offer: Thursday, March 25, 2027, 10:00 to 11:00",
+    ]
+
+    expect inbox(since, "admin").size == 1
+    expect stored_rows("kit_jobs").is_empty() and stored_rows("outbox").is_empty()
   })
 }
