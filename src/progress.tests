@@ -1,12 +1,14 @@
 // What the teachers are told about the first letter and its reply.
 import test_tabs { css }
-import server/scenarios { wait }
+import server/scenarios { TestClient, checkpoint, wait }
 import ../share/days { Day, date_of }
 import ./cast { day }
 import ./classes { HolidayForm, change_class, rewrite }
-import ./letters { mail_a_letter }
+import ./letters { mail_a_letter, mailing }
 import ./main { play }
-import ./pairings { agreed }
+import ./pairings { Setting, agreed }
+import ./spare_days { glance, on_weekly_tour }
+import ./tour { change_stop }
 
 with scenarios, test_tabs
 
@@ -98,5 +100,81 @@ test "both teachers are warned exactly when no reply can come before the visit" 
       expect tab.count(css(".next-step")) == 1
       expect tab.is_visible(css(".next-step.danger")) == not can_be_answered(story, mailed)
     }
+  })
+}
+
+// ## Once both sides have written
+
+const good_news: List<Text> = ["Both sides have written."]
+
+// The line that both teachers have, on their first screens and on the pairing's. Anything but the
+// good news has to look like a warning.
+fn next_step(scene: Setting) -> List<Text> {
+  words = glance(scene.ann, "/", ".next-step")
+  look = if words == good_news { ".next-step.success" } else { ".next-step.danger" }
+  expect glance(scene.rosa, "/", look) == words
+  expect glance(scene.ann, scene.screen(), look) == words
+  expect glance(scene.rosa, scene.screen(), look) == words
+  words
+}
+
+fn tick_off(scene: Setting, teacher: TestClient, mailed: Day) {
+  pairing = teacher.send(Server.pairings.get(scene.owls, scene.pip)).pairing
+  letter = pairing.letters.first_where(it => it.sender != pairing.side and it.mailed == mailed)
+    else panic("no letter was mailed then")
+  teacher.send(Server.letters.set_received(scene.owls, scene.pip, letter.id, true))
+}
+
+test "a reply that goes to the class's own town is late, though it's due before the visit" {
+  play(() => {
+    scene = on_weekly_tour()
+    mail_a_letter(scene.rosa, scene.owls, scene.pip)
+    (date, town, words) = each<(Int, Str, List<Text>)>(
+      (17, "Corfe", good_news),
+      (18, "Dunmore", ["The class's letter is late, so they may meet before it comes."]),
+    )
+    wait(24h * (date - 1), jumps: 1)
+    scene.ann.send(mailing(scene, town))
+    expect next_step(scene) == words
+  })
+}
+
+test "a pupil's letter that's due on the day of the visit is late, until it's ticked off" {
+  play(() => {
+    scene = on_weekly_tour()
+    mail_a_letter(scene.ann, scene.owls, scene.pip)
+    (date, words) = each<(Int, List<Text>)>(
+      (18, good_news),
+      (19, ["Pip's letter is late, so they may meet before it comes."]),
+    )
+    wait(24h * (date - 1), jumps: 1)
+    mail_a_letter(scene.rosa, scene.owls, scene.pip)
+    expect next_step(scene) == words
+    wait(24h * (22 - date), jumps: 1)
+    expect next_step(scene) == words
+    tick_off(scene, scene.ann, march(date))
+    expect next_step(scene) == good_news
+  })
+}
+
+test "a reply whose stop is cut short may miss the circus, until it comes or another is mailed" {
+  play(() => {
+    scene = on_weekly_tour()
+    mail_a_letter(scene.rosa, scene.owls, scene.pip)
+    wait(24h * 8, jumps: 1)
+    scene.ann.send(mailing(scene, "Bramley"))
+    since = checkpoint()
+    change_stop(scene.rosa, scene.stops.bramley, stop => stop.leaves = date_of(march(11)))
+    expect next_step(scene)
+      == ["The class's letter may miss the circus. Another should be mailed by Wed, Mar 17."]
+
+    wait(24h, jumps: 1)
+    if each(true, false) {
+      scene.ann.send(mailing(scene, "Corfe"))
+    } else {
+      tick_off(scene, scene.rosa, march(9))
+    }
+
+    expect next_step(scene) == good_news and since.outgoing_calls("MAIL").is_empty()
   })
 }

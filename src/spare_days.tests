@@ -43,7 +43,7 @@ pub fn set_spare_days(teacher: TestClient, spare_days: SpareDays) {
 fn envelope_on(tab: BrowserTab) -> List<Text> { tab.texts(css("address div")) }
 
 // This closes its tab, which would otherwise go on polling through the days that a scene skips.
-fn glance(teacher: TestClient, screen: Str, selector: Str) -> List<Text> {
+pub fn glance(teacher: TestClient, screen: Str, selector: Str) -> List<Text> {
   tab = teacher.open_tab(screen)
   texts = tab.texts(css(selector))
   tab.close()
