@@ -1,4 +1,5 @@
 // What the teachers are told about the first letter and its reply.
+import calls { Seen }
 import test_tabs { css }
 import server/scenarios { TestClient, checkpoint, wait }
 import ../share/days { Day, date_of }
@@ -176,5 +177,152 @@ test "a reply whose stop is cut short may miss the circus, until it comes or ano
     }
 
     expect next_step(scene) == good_news and since.outgoing_calls("MAIL").is_empty()
+  })
+}
+
+// ## Against a plain model, once both have written
+
+type MailDay = Int where 1 <= it <= 22
+
+data Mailed { on: MailDay, is_from_class: Bool, is_ticked: Bool }
+
+type MoreMail = List<Mailed> where it.size <= 2
+
+// Each is done to the stop that the class's first letter went to, apart from the last two.
+type Upset = cut_short | readdressed | removed | put_off | visit_sooner | visit_later
+type Upsets = List<Upset> where it.size <= 2
+
+// The days of March, and beyond, that the circus is at a stop. It has none once it's removed.
+data Stay { days: List<Int>, has_same_address: Bool = true }
+
+fn stay_from(first: Int, last: Int) -> List<Int> {
+  List.filled_by(last - first + 1, i => first + i)
+}
+
+// On the weekly tour, as a position in it.
+fn sent_to(letter: Mailed) -> Int { [8, 15, 22].count(last_day => letter.on + 4 >= last_day) }
+
+// Looks for a day before the visit on which its reader has it.
+fn is_in_time(letter: Mailed, tour: [Stay]) -> Bool {
+  stay = tour[sent_to(letter)]
+  letter.is_ticked or any date in letter.on + 4..tour[3].days[0] {
+    not letter.is_from_class or (stay.has_same_address and stay.days.has(date))
+  }
+}
+
+// Whether it's due before the visit, and isn't waiting at a stop that comes no sooner.
+fn has_a_chance(letter: Mailed, tour: [Stay]) -> Bool {
+  arrival = tour[3].days[0]
+  letter.on + 4 < arrival
+    and not (tour[sent_to(letter)].days.first() is some(first) and first >= arrival)
+}
+
+fn words_for(letters: [Mailed], tour: [Stay], deadline: Str?) -> Text {
+  (replies, pips) =
+    (letters.filter(it => it.is_from_class), letters.filter(it => not it.is_from_class))
+  var sentences = List<Text>()
+  if not pips.any(it => is_in_time(it, tour)) {
+    sentences.push("Pip's letter is late, so they may meet before it comes.")
+  }
+
+  if not replies.any(it => is_in_time(it, tour)) {
+    sentences.push(
+      if replies.any(it => has_a_chance(it, tour)) {
+        "The class's letter may miss the circus."
+      } else {
+        "The class's letter is late, so they may meet before it comes."
+      }
+    )
+
+    if deadline is some(label) { sentences.push("Another should be mailed by {label}.") }
+  }
+
+  if sentences.is_empty() { good_news[0] } else { sentences.join(" ") }
+}
+
+// Changes the server's tour and the model's. The visit can't be removed or put off, so it's made
+// later.
+fn upset_tour(scene: Setting, edit tour: List<Stay>, upset: Upset, at: Int) {
+  ids = [scene.stops.ashby, scene.stops.bramley, scene.stops.corfe, scene.stops.dunmore]
+  var after = copy tour
+  match upset {
+    :cut_short => after[at].days.truncate(3)
+    :readdressed => after[at].has_same_address = false
+    :removed if at < 3 => after[at].days = []
+    :put_off if at < 3 => after[at].days = stay_from(50, 56)
+    :visit_sooner => {
+      after[2].days = []
+      after[3].days = stay_from(16, 22)
+    }
+    else => after[3].days = stay_from(30, 36)
+  }
+
+  for i, stay in after {
+    if tour[i].days.is_empty() or stay == tour[i] { continue }
+    if stay.days.is_empty() {
+      listed = scene.rosa.send(Server.tour.get()).stops.first_where(it => it.visit.id == ids[i])
+      scene.rosa.send(Server.tour.remove_stop(Seen.of(listed?.visit else panic("it's listed"))))
+    } else {
+      change_stop(scene.rosa, ids[i], stop => {
+        stop.arrives = date_of(march(stay.days[0]))
+        stop.leaves = date_of(march(stay.days[stay.days.size - 1]))
+        if not stay.has_same_address { stop.address = "The Mill" }
+      })
+    }
+
+    tour[i] = stay
+  }
+}
+
+// The reply's deadline as the pairing's screen lists it, unless that has passed.
+fn reply_deadline(scene: Setting) -> Text? {
+  found = scene.ann.send(Server.pairings.get(scene.owls, scene.pip))
+  if found.today > (try found.pairing.class.deadlines).mail_reply { return none }
+  copy glance(scene.ann, scene.screen(), ".deadlines dd")[2]
+}
+
+test "both teachers have good news exactly when each side has a letter in time" (
+  pip_writes: MailDay,
+  class_writes: MailDay,
+  more: MoreMail,
+  upsets: Upsets,
+) {
+  set_time_limit(3m)
+  reply = Mailed { on: class_writes, is_from_class: true, is_ticked: false }
+  var letters = [Mailed { on: pip_writes, is_from_class: false, is_ticked: false }, reply].list()
+  for letter in more {
+    letters.retain(it => it.on != letter.on or it.is_from_class != letter.is_from_class)
+    letters.push(letter)
+  }
+
+  letters.sort_by(letter => letter.on)
+  play(() => {
+    scene = on_weekly_tour()
+    var today = 1
+    for letter in letters {
+      wait(24h * (letter.on - today), jumps: 1)
+      today = letter.on
+      (sender, reader) = if letter.is_from_class {
+        (scene.ann, scene.rosa)
+      } else {
+        (scene.rosa, scene.ann)
+      }
+
+      mail_a_letter(sender, scene.owls, scene.pip)
+      if letter.is_ticked { tick_off(scene, reader, march(today)) }
+    }
+
+    var tour = [(1, 8), (9, 15), (16, 22), (23, 29)].map(((first, last)) => Stay {
+      days: stay_from(first, last),
+    })
+
+    for step in 0..=upsets.size {
+      if step > 0 {
+        upset_tour(scene, edit tour, upsets[step - 1], sent_to(reply))
+      }
+
+      words = words_for(letters, tour, reply_deadline(scene))
+      expect next_step(scene) == if today < tour[3].days[0] { [words] } else { [] }
+    }
   })
 }
