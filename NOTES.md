@@ -61,7 +61,9 @@ Meetings:
 - While an approval or an acceptance has lapsed, both teachers see what it was of, beside what's there now, and the town teacher reads "you" for her own acceptance. The pairing keeps its place, its letters and its warnings, and the pupil isn't suggested elsewhere. Its letters are listed under the present names, and can still be ticked off.
 - A pairing with no record of what was approved or accepted says that it needs confirming after an upgrade. Nobody is emailed to ask for that, but each confirmation is emailed to the other teacher, like any approval.
 - Changing a stop's dates or mailing address, a holiday or an age doesn't undo an agreed pairing. Its deadlines follow the change, and both teachers are warned of a missed deadline, an age that no longer fits, or a letter that may miss the circus.
-- A first letter that's due too late for the class to have its days to reply gets a warning too, until it's ticked off. The warnings end once both sides have written.
+- A first letter that's due too late for the class to have its days to reply gets a warning too, until it's ticked off.
+- Once both sides have written, the teachers read that only if each side has a letter that's in time, going by the tour as it is now. A letter is in time if it's ticked off, or if it's due before the day that the circus reaches the class's town. One to the circus that isn't ticked off must also be going to a stop that the circus reaches before that day, and not be marked "may miss the circus".
+- Otherwise both are warned in that same place, until the circus arrives, and nobody is emailed. The warning says whose letter it is: that it's late if all of that side's are, and otherwise that it may miss the circus. For the class's, it adds the reply's deadline if that hasn't passed.
 - Letters can go on after the visit, for as long as the tour has stops that take mail.
 - Each side can mark one letter a day as mailed.
 - Removing a pupil or a class closes its pairings. Disabling a town teacher removes their classes. A stop can't be removed while classes are offered there.

@@ -51,7 +51,7 @@ Where the proofs stop:
 ## What's only checked or tested
 - Checked at every change: each stop ends by the day that the next begins, from which it's proved that no two overlap. Only the circus sets someone else's name. A meeting is from 7:00 to 21:00, ends after it starts, and has a place.
 - Checked when a new release starts: the rows that it finds are within their places, point at nothing that's gone, and have meetings that fit their stops and each other, as above.
-- Compared with slow, plain models: the deadlines are the latest that would work, with 0 days to spare and with more, the suggestions place as many pupils as any arrangement could, every proposal, approval, closure, letter and step of a meeting that's allowed is accepted, each such step or calling off sends one email to the other side, a class is emailed exactly when an edit undoes its acceptance, and until the class has written, both teachers are warned exactly when no reply can come in time. That last model has 0 days to spare.
+- Compared with slow, plain models: the deadlines are the latest that would work, with 0 days to spare and with more, the suggestions place as many pupils as any arrangement could, every proposal, approval, closure, letter and step of a meeting that's allowed is accepted, each such step or calling off sends one email to the other side, a class is emailed exactly when an edit undoes its acceptance, until the class has written, both teachers are warned exactly when no reply can come in time, and once both sides have, they're warned exactly when one has no letter in time. Those last two models have 0 days to spare.
 - Tested: the warnings that follow from days to spare, including on a day before its deadline when a reply would be sent on too late, and that a mailed letter gets none for having too few.
 - Tested: that each email is sent, to which of the circus's teachers, that it names no pupil or meeting place, that edits to a class ask for approval at most five times a day, and that its teacher makes at most five offers a day.
 - Tested: that each person's emails come in order, whatever the relay does and across a crash or an upgrade, that one person's hold back nobody else's, and when one is given up.

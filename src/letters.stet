@@ -14,12 +14,16 @@ pub data ListedLetter {
   town: Text?,  // none for a letter to the school
   is_received: Bool,
   may_miss: Bool,  // The tour has changed under it.
+  is_late: Bool,   // It can't be read before the circus reaches the class's town.
 }
 
 // Gives the oldest first.
 pub fn listed(db: State, party: Party) -> List<ListedLetter> {
+  arrival = db.stop_of(party.class).arrives
   db.letters.all().under((party.class_id, party.pupil_id)).map(row => {
     Letter { sender, mailed, due, stop, is_received } = row.value()
+    waits_for_visit =
+      stop is some(sent_to) and db.route.find(sent_to.id) is some(now) and now.arrives >= arrival
     ListedLetter {
       id: row.key().2,
       sender,
@@ -30,6 +34,7 @@ pub fn listed(db: State, party: Party) -> List<ListedLetter> {
       may_miss: not is_received
         and stop is some(sent_to)
         and not db.route.still_collects(sent_to, due),
+      is_late: not is_received and (due >= arrival or waits_for_visit),
     }
   })
 }

@@ -126,7 +126,8 @@ test "an agreed pairing says what should be mailed next" with test_tabs {
   })
 }
 
-test "the reply is overdue from the day after its deadline, until it's mailed" with test_tabs {
+test "the reply is overdue from the day after its deadline, and is late once it's mailed"
+    with test_tabs {
   play(() => {
     season = busy_season()
     wait(24h * 20 + 14h + 59m)
@@ -139,7 +140,7 @@ test "the reply is overdue from the day after its deadline, until it's mailed" w
     tab.click("I've mailed it")
     expect tab.has_text(css("body"), "changed since") and not tab.is_visible("Mailed today")
     tab.click("I've mailed it")
-    expect tab.is_visible("Both sides have written.")
+    expect tab.is_visible("The class's letter is late, so they may meet before it comes.")
   })
 }
 

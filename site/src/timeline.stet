@@ -2,6 +2,7 @@
 import ../../share/days { Day }
 import ../../src/letters { ListedLetter }
 import ../../src/pairings { ListedPairing }
+import ../../src/state { Side }
 import ../../src/timing { Deadlines }
 import ../../src/tour { Visit }
 import ./dates { day_label, short_day }
@@ -112,7 +113,7 @@ pub view NextStep(pairing: ListedPairing, today: Day) {
 
   if pairing.approvals.town is :awaited or today >= pairing.class.offer.visit.arrives { return }
   if @has_letter and @has_reply {
-    <p class="next-step success">"Both sides have written."</p>
+    <BothHaveWritten pairing={pairing} today={today}/>
   } else if pairing.class.deadlines is some(by) {
     (what, deadline) = if @has_letter {
       (Text("The class's reply"), by.mail_reply)
@@ -142,6 +143,32 @@ pub view NextStep(pairing: ListedPairing, today: Day) {
   } else {
     <p class="next-step danger">
       "The dates have changed, and a reply can no longer arrive before they meet."
+    </p>
+  }
+}
+
+// Says what's wrong with the best of one side's letters, or none if any is in time.
+fn trouble_with(letters: [ListedLetter], sender: Side) -> Str? {
+  not_late = letters.filter(letter => letter.sender == sender and not letter.is_late)
+  if not_late.is_empty() { return "is late, so they may meet before it comes" }
+  if not_late.all(letter => letter.may_miss) { "may miss the circus" } else { none }
+}
+
+view BothHaveWritten(pairing: ListedPairing, today: Day) {
+  live pupils_trouble = trouble_with(pairing.letters, :circus)
+  live class_trouble = trouble_with(pairing.letters, :town)
+
+  if @pupils_trouble is none and @class_trouble is none {
+    <p class="next-step success">"Both sides have written."</p>
+  } else {
+    <p class="next-step danger">
+      if @pupils_trouble is some(trouble) { "{pairing.pupil.pupil.nickname}'s letter {trouble}. " }
+      if @class_trouble is some(trouble) {
+        "The class's letter {trouble}. "
+        if pairing.class.deadlines is some(by) and today <= by.mail_reply {
+          "Another should be mailed by {day_label(by.mail_reply)}."
+        }
+      }
     </p>
   }
 }
