@@ -191,22 +191,47 @@ test "deadlines, suggestions and warnings follow the days to spare" {
   })
 }
 
-test "both teachers are warned on a day when a reply would be sent on too late, before its deadline" {
+test "a letter is sent on for more days to spare, even if they're still too few" {
+  play(() => {
+    scene = on_weekly_tour()
+    change_stop(scene.rosa, scene.stops.bramley, stop => stop.leaves = date("03-11"))
+    wait(48h)
+    sent_on = "It's due on Sun, Mar 7, and was sent on to Bramley in case the post is late. It will wait there until the circus arrives on Tue, Mar 9."
+    for days in 0..=7 {
+      set_spare_days(scene.rosa, days)
+      expect (mail_town(scene), reason_shown(scene)) == match days {
+        0..=1 => ("Ashby", "It's due on Sun, Mar 7, when the circus will be in Ashby.")
+        2..=4 => ("Bramley", sent_on)
+        else => (
+          "Bramley",
+          "{sent_on} It has only 4 days to spare, so it may miss the circus if the post is late.",
+        )
+      }
+    }
+
+    set_spare_days(scene.rosa, 2)
+    change_stop(scene.rosa, scene.stops.bramley, stop => stop.address = "")
+    expect mail_town(scene) == "Ashby" and reason_shown(scene).contains("only 1 day to spare")
+  })
+}
+
+test "a reply's deadline comes before the days on which it's sent on to a short visit" {
   play(() => {
     scene = on_weekly_tour()
     change_stop(scene.rosa, scene.stops.dunmore, stop => stop.leaves = date("03-23"))
     set_spare_days(scene.rosa, 3)
+    expect glance(scene.ann, scene.screen(), ".deadlines dd")
+      == ["Sun, Mar 7", "Thu, Mar 11", "Mon, Mar 15", "Fri, Mar 19", "Tue, Mar 23"]
+
     mail_a_letter(scene.rosa, scene.owls, scene.pip)
     wait(24h * 14)
+    overdue = "should have been mailed by Mon, Mar 15. They may meet before the reply comes."
     for (town, ending) in [
-      ("Corfe", "."),
-      (
-        "Dunmore",
-        ", but one that's mailed today is sent on to Dunmore. They may meet before it comes.",
-      ),
-      ("Corfe", "."),
+      ("Corfe", "should be mailed by Mon, Mar 15."),
+      ("Dunmore", overdue),
+      ("Dunmore", overdue),
     ] {
-      words: Text = "The class's reply should be mailed by Wed, Mar 17{ending}"
+      words: Text = "The class's reply {ending}"
       expect mail_town(scene) == town
       expect glance(scene.ann, scene.screen(), ".next-step") == [copy words]
       expect glance(scene.rosa, "/", ".next-step") == [words]
