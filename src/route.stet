@@ -116,6 +116,14 @@ pub fn Route.stop_for_letter(self, due: Day, spare: SpareDays) -> Stop? {
   if next.takes_mail() and next.days_to_spare(due) >= spare { next } else { usual }
 }
 
+// Asking for more days to spare never leaves a letter with fewer.
+pub proof fn more_days_are_no_worse(route: Route, due: Day, fewer: SpareDays, more: SpareDays) {
+  require fewer <= more
+  claim if route.stop_for_letter(due, fewer) is some(before) {
+    route.stop_for_letter(due, more) is some(after) and before.leaves <= after.leaves
+  }
+}
+
 // Returns the stop for a letter that needs no days to spare.
 pub fn Route.usual_stop(self, due: Day) -> Stop? {
   claim if result is some(stop) {

@@ -50,6 +50,16 @@ pub fn deadlines(route: Route, post: Post, holidays: [Holiday], arrival: Day) ->
       and stop.arrives < arrival
   }
 
+  // Nor is a reply that's mailed any earlier ever sent where the pupil would have it too late.
+  claim if result is some(by) {
+    every due: Day {
+      if due <= by.mail_reply + post.mailing_days
+          and route.stop_for_letter(due, post.spare_days) is some(stop) {
+        stop.arrives < arrival
+      }
+    }
+  }
+
   // A class is never expected to read or mail anything during its holidays.
   claim if result is some(by) {
     every holiday in holidays {

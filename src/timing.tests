@@ -69,10 +69,7 @@ fn is_answered_in_time(
     if days_spent < post.writing_days { continue }
     due = today + post.mailing_days
     if route.stop_for_letter(due, post.spare_days) is some(stop) {
-      if due < arrival and stop.arrives < arrival { return true }
-
-      // The class only keeps a reply back on a day when it would be sent on, which it's warned of.
-      if stop == route.usual_stop(due) { return false }
+      return due < arrival and stop.arrives < arrival
     }
   }
 
