@@ -1,8 +1,7 @@
 # Notes
 
 ## Open questions
-- **May a letter skip a stop to get its days to spare?** The ticket sends it on to "the first later stop that takes mail and gives it enough". But SPEC.md, and the first rule under Letters, allow only the stop where the circus will be or the next one, and the ticket doesn't lift that. So that rule is kept. If the next stop is too short or takes no mail, or the letter is already going there, it goes where it would with 0, and has the warning.
-- **Should a reply's deadline come before any day on which it would be sent on to the class's own town?** If that stop is short, a reply can be sent on there one day, and go to the stop before on the next, when neither gives it enough. For now the deadline is still the last day that works, and on such an earlier day both teachers are warned that a reply mailed today would come too late.
+None.
 
 ## Rules that must always hold
 Who may see and do what:
@@ -30,7 +29,8 @@ Letters:
 - A letter is directed only to the stop where the circus will be when the mailing time has passed, or to the next stop after that.
 - With 0 days to spare, every address and deadline is what it would be without that setting.
 - Days to spare never take an address away: a letter that has one at 0 has one at any number.
-- A reply that's mailed on its deadline, to that day's address, reaches the pupil before the circus gets to the class's town.
+- Asking for more days to spare never leaves a letter with fewer.
+- A reply that's mailed on or before its deadline, to that day's address, reaches the pupil before the circus gets to the class's town.
 - A letter is recorded by the side that sends it. Only the other side says that it has arrived, and nothing else about it ever changes. Only its sender can undo it, and not once it has arrived.
 - A town teacher is given a stop's address only for a pairing that both teachers have approved.
 - The circus is never in two towns at once, though it may leave one and reach the next on the same day.
@@ -48,10 +48,10 @@ Meetings:
 - There's one mailing time for the whole tour, in calendar days. It starts at 4, and a class starts with 3 school days to reply. School days are Monday to Friday, outside the holidays.
 - "Today" is the day in the circus's time zone, for everyone. That's UTC until the circus sets it.
 - Anyone can join, and offer classes with no approval of their account. Only their email address is confirmed, so the circus teacher is shown that and the school's address, to check before she proposes a pupil.
-- The deadlines plan for the pupil to write first, and the class to reply. The pupil has to have the reply before the day that the circus arrives, so a class at the first stop can't be paired until an earlier stop takes mail. Winter quarters can be entered as a stop.
+- The deadlines plan for the pupil to write first, and the class to reply, and each is the last day that works. The pupil has to have the reply before the day that the circus arrives, so a class at the first stop can't be paired until an earlier stop takes mail. Winter quarters can be entered as a stop.
 - A letter goes on to the next stop if it's due while the circus is on the road, on the day that it packs up, or at a stop that takes no mail. If neither stop can take it, the teacher is told which day to wait for.
 - The circus sets the days to spare, from 0 to 7, and every teacher sees them with the tour. They start at 0, also for a tour that was saved before. A letter's are counted from the day that it's due to the day that the circus leaves its stop.
-- A letter to the circus that would have too few days to spare is sent on to the next stop, if that takes mail and gives it enough, and the words under its envelope say why. Otherwise it keeps its stop, and they warn how few it has. The tour's mark, the deadlines, the suggestions and the warnings all go by that stop.
+- A letter to the circus that would have too few days to spare is sent on to the next stop, if that takes mail and gives it more, even if they're still too few. It never skips a stop. The words under its envelope say if it was sent on, and warn how few it has if that's too few. The tour's mark, the deadlines, the suggestions and the warnings all go by that stop.
 - Changing the days to spare undoes no pairing or meeting, and emails nobody. A letter that's already mailed keeps its stop, and isn't said to be in danger just for having too few. A proposal that isn't accepted yet follows the new deadline, so it can't be accepted while that has passed.
 - If the whole visit is in the school's holidays, both teachers are warned, and the pairing is still allowed.
 - Proposing a pupil is the circus teacher's approval.

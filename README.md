@@ -11,13 +11,13 @@ Open http://127.0.0.1:8081 and sign in with those, as the circus teacher. Anyone
 
 Where a letter goes:
 - A letter to the circus is addressed to the stop where the circus is on the day that it's due, or to the very next one. It's never addressed to a stop that the circus has left, or whose address is blank, and it only has no address if neither stop takes mail. Which of the two it goes to with 0 days to spare is only tested.
-- Days to spare never take an address away. They only send a letter on from a stop where it has too few to one where it has enough, and it's only left with too few if neither stop gives it enough. The teacher is told when it's sent on, or how few days it has.
+- Days to spare never take an address away, and asking for more never leaves a letter with fewer. They only send a letter on from a stop where it has too few to one where it has more, and if it's left with too few, the other stop takes no mail or gives it no more. The teacher is told when it's sent on, and how few days it has if that's too few.
 - Saving the days to spare undoes no pairing or meeting, and changes no mailed letter.
 - A letter is recorded by the side that sends it, with the stop for the day that it's marked as mailed, and only while the pairing is agreed. Only the other side ticks it off, and nothing else about it changes. Only its sender undoes it, and not once it has arrived, though closing the pairing removes all its letters.
 
 Deadlines:
 - The deadlines leave the full days in the mail each way, and all of the class's school days to reply, outside its holidays.
-- A reply that's mailed on its deadline, to that day's address, reaches the pupil before the circus arrives, if the post is on time. It may have too few days to spare, and one that's mailed earlier can be late (see NOTES.md).
+- A reply that's mailed on or before its deadline, to that day's address, reaches the pupil before the circus arrives, if the post is on time. There's an address on the deadline itself, though it may have too few days to spare.
 - A pairing is only proposed or first accepted if the pupil's age fits, and the first letter's deadline hasn't passed. Accepting again needs only the age, and approving a changed envelope needs neither.
 - A class is only suggested if it has a place left and time to write, and only with pupils of its ages whom it doesn't have yet.
 
@@ -52,7 +52,7 @@ Where the proofs stop:
 - Checked at every change: each stop ends by the day that the next begins, from which it's proved that no two overlap. Only the circus sets someone else's name. A meeting is from 7:00 to 21:00, ends after it starts, and has a place.
 - Checked when a new release starts: the rows that it finds are within their places, point at nothing that's gone, and have meetings that fit their stops and each other, as above.
 - Compared with slow, plain models: the deadlines are the latest that would work, with 0 days to spare and with more, the suggestions place as many pupils as any arrangement could, every proposal, approval, closure, letter and step of a meeting that's allowed is accepted, each such step or calling off sends one email to the other side, a class is emailed exactly when an edit undoes its acceptance, until the class has written, both teachers are warned exactly when no reply can come in time, and once both sides have, they're warned exactly when one has no letter in time. Those last two models have 0 days to spare.
-- Tested: the warnings that follow from days to spare, including on a day before its deadline when a reply would be sent on too late, and that a mailed letter gets none for having too few.
+- Tested: the warnings that follow from days to spare, and that a mailed letter gets none for having too few.
 - Tested: that each email is sent, to which of the circus's teachers, that it names no pupil or meeting place, that edits to a class ask for approval at most five times a day, and that its teacher makes at most five offers a day.
 - Tested: that each person's emails come in order, whatever the relay does and across a crash or an upgrade, that one person's hold back nobody else's, and when one is given up.
 - Tested: which times are shown as taken, the warning that there's no school, which bookings the stop's form names, and that a place has left the rows and the files once its meeting is called off.
@@ -84,7 +84,9 @@ A closure is listed for 30 days after the day of closing. Within an hour after t
 ## Upgrading
 Emails that an earlier release left waiting are put in order as this one starts. The release before refuses data that has a waiting email, so back up first.
 
-A tour that's already saved has 0 days to spare, so its addresses and deadlines stay as they were. Once the circus has saved some, the release before refuses the data, so back up first. A Tour tab that was left open needs a reload before it can save the name and times.
+If the circus has set days to spare, a letter may now be sent on to a short stop, and a class at such a stop may have earlier deadlines. Nobody is emailed about that.
+
+A tour that was saved before that setting has 0 days to spare, so its addresses and deadlines stay as they were. Once the circus has saved some, the release before refuses the data, so back up first. A Tour tab that was left open needs a reload before it can save the name and times.
 
 Adding meetings changes no saved pairing. The release before them refuses data that has a meeting, so back up first.
 

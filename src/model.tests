@@ -248,7 +248,8 @@ fn Model.mail_stop(self) -> (Text, Int) {
 
   usual = if @today < day("03-10") { 0 } else if @today < day("03-24") { 1 } else { 2 }
   ahead = stops[usual..].map(((town, leaves)) => (copy town, leaves - (@today + 4)))
-  ahead.first_where(((_, days)) => days >= @spare_days) else ahead[0]
+  is_sent_on = ahead[0].1 < @spare_days and ahead.get(1) is some((_, days)) and days > ahead[0].1
+  ahead[if is_sent_on { 1 } else { 0 }]
 }
 
 fn Model.envelope(self, who: Teacher, pair: Pair) -> Envelope {

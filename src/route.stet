@@ -96,24 +96,27 @@ pub fn Route.stop_for_letter(self, due: Day, spare: SpareDays) -> Stop? {
   claim if spare == 0 { result == @usual_stop(due) }
   claim (result is none) == (@usual_stop(due) is none)
 
-  // It's only sent on from a stop where it has too few days, to a later one where it has enough.
+  // It's only sent on from a stop where it has too few days, to a later one where it has more.
   claim if result is some(stop) and @usual_stop(due) is some(first) {
-    stop == first or (first.arrives < stop.arrives and first.leaves < due + spare <= stop.leaves)
+    stop == first
+      or (first.arrives < stop.arrives
+        and first.leaves < due + spare
+        and first.leaves < stop.leaves)
   }
 
-  // It's only left with too few if the rule allows no stop that would give it enough.
+  // It's only left with too few if the rule allows no stop that would give it more.
   claim if result is some(stop) and stop.leaves < due + spare {
     every other in @stops {
-      not (other.takes_mail() and @allows(other, due) and due + spare <= other.leaves)
+      not (other.takes_mail() and @allows(other, due) and stop.leaves < other.leaves)
     }
   }
 
   usual = try @usual_stop(due)
   if usual.days_to_spare(due) >= spare { return usual }
 
-  // A stop further on might give it enough too, but the spec's rule allows only the next.
+  // A stop further on might give it more still, but the spec's rule allows only the next.
   next = @next_after(due) else return usual
-  if next.takes_mail() and next.days_to_spare(due) >= spare { next } else { usual }
+  if next.takes_mail() and next.leaves > usual.leaves { next } else { usual }
 }
 
 // Asking for more days to spare never leaves a letter with fewer.
@@ -121,6 +124,21 @@ pub proof fn more_days_are_no_worse(route: Route, due: Day, fewer: SpareDays, mo
   require fewer <= more
   claim if route.stop_for_letter(due, fewer) is some(before) {
     route.stop_for_letter(due, more) is some(after) and before.leaves <= after.leaves
+  }
+}
+
+// A letter never waits for a stop that the circus reaches after it has a later letter.
+pub proof fn earlier_is_no_worse(route: Route, earlier: Day, later: Day, spare: SpareDays) {
+  claim if earlier <= later
+      and route.stop_for_letter(earlier, spare) is some(first)
+      and route.stop_for_letter(later, spare) is some(second) {
+    first.arrives <= max(later, second.arrives)
+  }
+
+  prove every j in 0..route.stops.size {
+    every i in 0..j { route.stops[i].leaves <= route.stops[j].arrives }
+  } by {
+    stops_never_overlap(route, i, j)
   }
 }
 

@@ -38,12 +38,16 @@ test "a letter never skips over a stop that takes no mail" {
   expect route.collected_on(17, 0) == 22 and route.collected_on(23, 0) == 23
 }
 
-test "a letter with too few days to spare is sent on, if the next stop gives it enough" {
+test "a letter with too few days to spare is sent on, if the next stop gives it more" {
   route = Route { stops: [stop_at("Ash", 10, 14), stop_at("Bray", 17, 17)] }
   expect town_for(route, 12, spare: each(0, 1, 2)) == "Ash"
-  expect town_for(route, 12, spare: each(3, 4, 5)) == "Bray"
-  expect town_for(route, 12, spare: each(6, 7)) == "Ash"
+  expect town_for(route, 12, spare: each(3..=7)) == "Bray"
   expect route.collected_on(12, 2) == 12 and route.collected_on(12, 3) == 17
+}
+
+test "a letter isn't sent on to a stop that the circus leaves on the same day" {
+  route = Route { stops: [stop_at("Ash", 10, 14), stop_at("Bray", 14, 14)] }
+  expect town_for(route, 12, spare: each(0..=7)) == "Ash"
 }
 
 test "a letter never skips over a stop for its days to spare" {
@@ -52,8 +56,7 @@ test "a letter never skips over a stop for its days to spare" {
   expect town_for(past_no_mail, each(13, 14), spare: 5) == "Ash"
 
   past_short_stay = Route { stops: [ash, stop_at("Bray", 17, 17), cove] }
-  expect town_for(past_short_stay, 13, spare: 5) == "Ash"
-  expect town_for(past_short_stay, each(14, 15, 16), spare: 5) == "Bray"
+  expect town_for(past_short_stay, each(13, 14, 15, 16), spare: 5) == "Bray"
   expect town_for(past_short_stay, 17, spare: 5) == "Cove"
 }
 

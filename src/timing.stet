@@ -2,7 +2,7 @@
 // backward from the arrival, so the answer is a set of deadlines that doesn't depend on today.
 import ../share/days { Day, is_weekend }
 import ./post { Post }
-import ./route { Route }
+import ./route { Route, earlier_is_no_worse }
 
 // It includes both of its days. The id lets a form tell its rows apart.
 pub data Holiday { id: Int, first: Day, last: Day } where first <= last
@@ -78,6 +78,15 @@ pub fn deadlines(route: Route, post: Post, holidays: [Holiday], arrival: Day) ->
     if pupil_reads >= arrival { continue }
     class_reads = try start_of_writing(holidays, post.writing_days, earliest, mail_reply)
     mail_letter = class_reads - post.mailing_days
+    prove every due: Day {
+      if due <= mail_reply + post.mailing_days
+          and route.stop_for_letter(due, post.spare_days) is some(stop) {
+        stop.arrives < arrival
+      }
+    } by {
+      earlier_is_no_worse(route, due, mail_reply + post.mailing_days, post.spare_days)
+    }
+
     return Deadlines { mail_letter, class_reads, mail_reply, pupil_reads }
   }
 

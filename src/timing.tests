@@ -44,13 +44,13 @@ test "no reply can be in time for the first stop, or from a school that's never 
   expect deadlines(sample_route(), Post {}, [closed], day("04-01")) is none
 }
 
-test "days to spare bring them forward, unless the class's stop can't give a reply enough either" {
+test "days to spare bring them forward, even if the class's stop can't give a reply enough" {
   expect deadlines(sample_route(), Post { spare_days: 2 }, [], day("04-01"))
     == on_days("03-14", "03-18", "03-22", "03-26")
 
   short_visit = sample_route().with_stop(stop_at("Dunmore", day("04-01"), day("04-01")))
   expect deadlines(short_visit, Post { spare_days: 7 }, [], day("04-01"))
-    == on_days("03-15", "03-19", "03-23", "03-27")
+    == on_days("03-11", "03-15", "03-17", "03-21")
 }
 
 // A plain model, which follows one letter forward a day at a time.

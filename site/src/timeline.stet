@@ -130,13 +130,6 @@ pub view NextStep(pairing: ListedPairing, today: Day) {
       <p class="next-step danger">
         "{what} should be mailed by {day_label(deadline)}, but {pairing.pupil.pupil.nickname}'s letter {verb} due until {day_label(due)}. They may meet before the reply comes."
       </p>
-    } else if @has_letter
-        and pairing.directions?.to_circus is some(:send(to))
-        and to.collected >= pairing.class.offer.visit.arrives {
-      // A short visit can give today's reply its days to spare, and not a later one.
-      <p class="next-step warning">
-        "{what} should be mailed by {day_label(deadline)}, but one that's mailed today is sent on to {to.town}. They may meet before it comes."
-      </p>
     } else {
       <p class="next-step">"{what} should be mailed by {day_label(deadline)}."</p>
     }

@@ -138,7 +138,7 @@ view PostCard(post: PostForm, may_edit: Bool) {
     <p class="muted">
       "A letter goes to the stop where the circus will be when it's due. If the circus is packing up or on the road that day, it goes to the next stop and waits there."
       if post.spare_days > 0 {
-        " One with too few days to spare before the circus leaves is sent on too, if the next stop takes mail and gives it enough."
+        " One with too few days to spare before the circus leaves is sent on too, if the next stop takes mail and gives it more."
       }
     </p>
     if may_edit {
