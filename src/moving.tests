@@ -1,12 +1,13 @@
 // The email that tells a class's teacher when the visit moves.
 import calls { Seen }
-import server/scenarios { checkpoint, wait }
-import ./cast { date }
+import server/scenarios { Checkpoint, checkpoint, wait }
+import ./account { signed_in }
+import ./cast { date, stop_form }
 import ./classes { class_form, offer_class }
 import ./main { play }
-import ./meetings { mail_from }
+import ./meetings { in_dunmore, mail_from }
 import ./pairings { Approvals }
-import ./pupils { add_pupil }
+import ./pupils { add_pupil, change_pupil }
 import ./spare_days { on_weekly_tour }
 import ./tour { change_stop }
 
@@ -47,5 +48,70 @@ test "a teacher is told once for each paired class when the visit moves, and not
       change_stop(scene.rosa, scene.stops.dunmore, stop => stop.address = "The Mill")
       change_stop(scene.rosa, scene.stops.ashby, stop => stop.leaves = date("03-07"))
     }) == []
+  })
+}
+
+// ## Any edits, on any day
+
+type DayOfApril = Int where 12 <= it <= 17
+
+// A date that's none is left as it is.
+data Redating { arrives: DayOfApril?, leaves: DayOfApril?, is_renamed: Bool }
+type Redatings = List<Redating> where 1 <= it.size <= 5
+
+fn in_words(first: DayOfApril, last: DayOfApril) -> Text {
+  weekdays = ["Monday", "Tuesday", "Wednesday", "Thursday", "Friday", "Saturday"]
+  [first, last].map(it => "{weekdays[it - 12]}, April {it}, 2027").join(" to ")
+}
+
+// The class and the dates of each email that says that the visit has moved.
+fn moves_told(since: Checkpoint, prefix: Str) -> List<Text> {
+  since.outgoing_calls(prefix)
+    .filter(mail => mail.header("subject") == "The circus's visit has moved")
+    .map(mail => [0, 3, 4].map(i => mail.body.lines()[i]).join(". "))
+}
+
+// The Owls have two pen pals, the Wrens only a proposal, and Bo's Foxes nobody. His Larks have one
+// who has to be accepted again, and his Gulls are paired in another town.
+test "each paired class hears of every change to its dates, unless old and new are both over" (
+  today: DayOfApril,
+  edits: Redatings,
+) {
+  set_time_limit(2m)
+  play(() => {
+    scene = in_dunmore()
+    scene.propose(offer_class(scene.ann, scene.stop_id, class_form("Wrens")), scene.pip)
+    _ = offer_class(scene.bo, scene.stop_id, class_form("Foxes"))
+    fowey = scene.rosa.send(Server.tour.add_stop(stop_form("Fowey", "05-01", "05-09")))
+    scene.agree(scene.bo, offer_class(scene.bo, fowey, class_form("Gulls")), scene.mo)
+    change_pupil(scene.rosa, scene.dot, pupil => pupil.nickname = "Dotty")
+    wait(10s)
+    wait(24h * (30 + today), jumps: 1)
+    rosa = signed_in("admin")
+
+    var was: (DayOfApril, DayOfApril) = (12, 17)
+    for change in edits {
+      now = (change.arrives else was.0, change.leaves else was.1)
+      since = checkpoint()
+      is_saved = now.0 <= now.1
+      change_stop(rosa, scene.stop_id, stop => {
+        (stop.arrives, stop.leaves) = (date("04-{now.0}"), date("04-{now.1}"))
+        if change.is_renamed { stop.town = "{stop.town}!" }
+      }) catch _ {
+        expect not is_saved
+      }
+
+      wait(10s)
+      is_news = is_saved and now != was and not (was.1 < today and now.1 < today)
+      dates = "The old dates: {in_words(was.0, was.1)}. The new dates: {in_words(now.0, now.1)}"
+      expect moves_told(since, "MAIL").size == if is_news { 3 } else { 0 }
+      if is_news {
+        expect moves_told(since, "MAIL ann@example.com")
+          == ["About Owls. {dates}", "About Wrens. {dates}"]
+        expect moves_told(since, "MAIL bo@example.com") == ["About Larks. {dates}"]
+      }
+
+      if is_saved { was = now }
+    }
   })
 }
