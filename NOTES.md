@@ -72,6 +72,7 @@ Meetings:
 - The other teacher is emailed when a pairing is proposed, approved or closed, a line of the envelope changes, or the circus removes a class. Emails never name a pupil. The circus's emails about a pairing go to whoever proposed the pairing, or to every circus teacher if that person has been disabled or made a town teacher.
 - Each person gets their emails about classes in the order of the steps. One that's passed on from a teacher who has left the circus counts from when it's passed on. One that's given up holds back no others, and one person's never hold back another's.
 - The forms for a pupil and a stop say that a new nickname or town has to be accepted again, if any class has accepted the one that's there.
+- When either of a stop's dates changes, each class there that has a pairing or a proposal gets one email, to its teacher, with the old dates and the new. None is sent if both the old and the new last day have passed. Any email about a meeting or a new town goes too.
 - An edit to a pupil or a stop sends one email for each class whose acceptance it undoes, and none for one that had already lapsed. There's no daily limit on those edits.
 - Edits to a class can undo the circus's approval five times a day, since each is emailed. A sixth is refused until the next day.
 - The two teachers of a pairing see each other's names and email addresses.

@@ -53,6 +53,7 @@ Where the proofs stop:
 - Checked when a new release starts: the rows that it finds are within their places, point at nothing that's gone, and have meetings that fit their stops and each other, as above.
 - Compared with slow, plain models: the deadlines are the latest that would work, with 0 days to spare and with more, the suggestions place as many pupils as any arrangement could, every proposal, approval, closure, letter and step of a meeting that's allowed is accepted, each such step or calling off sends one email to the other side, a class is emailed exactly when an edit undoes its acceptance, until the class has written, both teachers are warned exactly when no reply can come in time, and once both sides have, they're warned exactly when one has no letter in time. Those last two models have 0 days to spare.
 - Tested: the warnings that follow from days to spare, and that a mailed letter gets none for having too few.
+- Tested: which classes are told that the visit has moved, and of which dates.
 - Tested: that each email is sent, to which of the circus's teachers, that it names no pupil or meeting place, that edits to a class ask for approval at most five times a day, and that its teacher makes at most five offers a day.
 - Tested: that each person's emails come in order, whatever the relay does and across a crash or an upgrade, that one person's hold back nobody else's, and when one is given up.
 - Tested: which times are shown as taken, the warning that there's no school, which bookings the stop's form names, and that a place has left the rows and the files once its meeting is called off.

@@ -159,7 +159,8 @@ test "a new age, new dates, a new mailing address or another stop's new town lap
     })
 
     change_stop(scene.rosa, scene.stops.ashby, stop => stop.town = "Ashby Magna")
-    expect pen_pals(scene.ann) == ["Pip"] and mailed(since) == []
+    expect pen_pals(scene.ann) == ["Pip"] and mailed(since) == ["ann: About Owls"]
+    expect since.outgoing_calls("MAIL")[0].header("subject") == "The circus's visit has moved"
   })
 }
 

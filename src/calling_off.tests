@@ -19,6 +19,9 @@ const called_off = "A meeting was called off"
 const the_booking = "The booking: Tuesday, April 13, 2027, 10:00 to 11:00"
 const the_offer = "The offer: Thursday, April 15, 2027, 10:00 to 11:00"
 
+const ann_moved = "ann: The circus's visit has moved"
+const bo_moved = "bo: The circus's visit has moved"
+
 fn move_dunmore(scene: Dunmore, arrives: Str, leaves: Str) {
   change_stop(scene.rosa, scene.stop_id, stop => {
     stop.arrives = date(arrives)
@@ -37,9 +40,9 @@ test "new dates call off just the bookings that they leave out, and the old date
   play(() => {
     scene = with_owls_booked()
     scene.book(scene.bo, scene.larks, "04-14")
-    expect mail_from(() => move_dunmore(scene, "04-13", "04-14")) == []
+    expect mail_from(() => move_dunmore(scene, "04-13", "04-14")) == [ann_moved, bo_moved]
     expect mail_from(() => move_dunmore(scene, "04-14", "04-17"))
-      == ["ann: {called_off}. {the_booking}"]
+      == [ann_moved, "ann: {called_off}. {the_booking}", bo_moved]
     expect scene.pupils(scene.owls) == ["Mo", "Pip"] and scene.pupils(scene.larks) == ["Dot"]
     move_dunmore(scene, "04-12", "04-17")
     expect scene.booked_day(scene.owls) is none and scene.booked_day(scene.larks) == day("04-14")
@@ -55,22 +58,24 @@ test "a booking and an offer are each called off by their own day, and share one
       ("04-12", "04-14", Text(the_offer)),
       ("04-14", "04-14", "{the_booking}. {the_offer}"),
     )
-    expect mail_from(() => move_dunmore(scene, arrives, leaves)) == ["ann: {called_off}. {lost}"]
+    expect mail_from(() => move_dunmore(scene, arrives, leaves))
+      == [ann_moved, "ann: {called_off}. {lost}", bo_moved]
     meeting = scene.meeting(scene.owls)
     expect (meeting.booked is none) == lost.contains(the_booking)
     expect (meeting.offer is none) == lost.contains(the_offer)
   })
 }
 
-test "nobody is told of a day that has passed" {
+test "nobody is told of a meeting whose day has passed" {
   play(() => {
     var scene = with_owls_booked()
     scene.rosa.send(offering(scene.owls, "04-15"))
     (days, lost) = each((43, "{the_booking}. {the_offer}"), (45, Text(the_offer)), (46, ""))
     wait(24h * days, jumps: 1)  // That's until April 13, 15 or 16.
     scene.rosa = signed_in("admin")
-    expect mail_from(() => move_dunmore(scene, "04-17", "04-17"))
-      == if lost.is_empty() { List<Text>() } else { ["ann: {called_off}. {lost}"] }
+    var told: List<Text> = [ann_moved, bo_moved]
+    if not lost.is_empty() { told.insert(1, "ann: {called_off}. {lost}") }
+    expect mail_from(() => move_dunmore(scene, "04-17", "04-17")) == told
     expect not is_hall_saved()
   })
 }

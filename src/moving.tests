@@ -35,8 +35,8 @@ test "a teacher is told once for each paired class when the visit moves, and not
       "About Owls",
       "",
       "The circus has changed its dates in your town. Please look at your deadlines, since they follow its dates.",
-      "The old dates: Tuesday, March 23, 2027 to Monday, March 29, 2027",
-      "The new dates: Tuesday, March 16, 2027 to Monday, March 22, 2027",
+      "The old dates: March 23, 2027 to March 29, 2027",
+      "The new dates: March 16, 2027 to March 22, 2027",
       "",
       "https://app.example",
     ]
@@ -58,11 +58,6 @@ type DayOfApril = Int where 12 <= it <= 17
 // A date that's none is left as it is.
 data Redating { arrives: DayOfApril?, leaves: DayOfApril?, is_renamed: Bool }
 type Redatings = List<Redating> where 1 <= it.size <= 5
-
-fn in_words(first: DayOfApril, last: DayOfApril) -> Text {
-  weekdays = ["Monday", "Tuesday", "Wednesday", "Thursday", "Friday", "Saturday"]
-  [first, last].map(it => "{weekdays[it - 12]}, April {it}, 2027").join(" to ")
-}
 
 // The class and the dates of each email that says that the visit has moved.
 fn moves_told(since: Checkpoint, prefix: Str) -> List<Text> {
@@ -103,7 +98,7 @@ test "each paired class hears of every change to its dates, unless old and new a
 
       wait(10s)
       is_news = is_saved and now != was and not (was.1 < today and now.1 < today)
-      dates = "The old dates: {in_words(was.0, was.1)}. The new dates: {in_words(now.0, now.1)}"
+      dates = "The old dates: April {was.0}, 2027 to April {was.1}, 2027. The new dates: April {now.0}, 2027 to April {now.1}, 2027"
       expect moves_told(since, "MAIL").size == if is_news { 3 } else { 0 }
       if is_news {
         expect moves_told(since, "MAIL ann@example.com")

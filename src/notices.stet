@@ -9,7 +9,7 @@ import server/backend { Tx }
 import server/jobs
 import server/mail
 import server/members { Member }
-import ../share/days { date_of }
+import ../share/days { Day, date_of }
 import ../share/slots { Slot }
 import ./access
 import ./mail_settings { Mailer }
@@ -29,9 +29,13 @@ pub table News   | subject: Str                             | sentence: Str {
   offer_dropped  | "An offer to meet was dropped"           | "The other teacher has dropped the offer to meet."
   cancelled      | "A meeting was cancelled"                | "The other teacher has cancelled the booking."
   called_off     | "A meeting was called off"               | "This is called off, because the stop's dates have changed or the class has no pen pal left."
+  visit_moved    | "The circus's visit has moved"           | "The circus has changed its dates in your town. Please look at your deadlines, since they follow its dates."
 }
 
 pub News is Json
+
+pub data Stay { arrives: Day, leaves: Day }
+pub Stay is Json
 
 // `teacher_id` is the class's teacher. The first release's notices don't say who that is, and are
 // dropped.
@@ -42,6 +46,8 @@ pub data Notice {
   teacher_id: Text? = none,
   booking: Slot? = none,
   offer: Slot? = none,
+  old_stay: Stay? = none,
+  new_stay: Stay? = none,
 }
 
 pub Notice is Json { is_saved = true }
@@ -49,6 +55,20 @@ pub Notice is Json { is_saved = true }
 // It takes no text, so a pupil's name can't be passed to it.
 pub fn tell(edit db: State, edit tx: Tx, user_id: Str, news: News, class: Class) {
   notice = Notice { user_id, news, class_name: class.name, teacher_id: class.teacher_id }
+  outbox.add(edit db, edit tx, notice, tx.now)
+}
+
+pub fn tell_of_move(edit db: State, edit tx: Tx, class: Class, old_stay: Stay, new_stay: Stay) {
+  (teacher_id, class_name) = (class.teacher_id, class.name)
+  notice = Notice {
+    user_id: teacher_id,
+    news: :visit_moved,
+    class_name,
+    teacher_id,
+    old_stay,
+    new_stay,
+  }
+
   outbox.add(edit db, edit tx, notice, tx.now)
 }
 
@@ -111,7 +131,10 @@ fn send(mailer: Mailer, site_url: Href, key: Str, member: Member, notice: Notice
     and (member.id == teacher_id or member.role >= Role.circus_teacher.rank())
 
   Notice { news, class_name, .. } = notice
-  times = line_for("The booking", notice.booking) + line_for("The offer", notice.offer)
+  times = line_for("The booking", notice.booking)
+    + line_for("The offer", notice.offer)
+    + dates_line("The old dates", notice.old_stay)
+    + dates_line("The new dates", notice.new_stay)
   address = smtp.Address.parse_international(member.name)
     else return give_up(error.other("an account's name isn't an email address"))
   message = smtp.Mail {
@@ -134,3 +157,10 @@ fn line_for(label: Str, slot: Slot?) -> Text {
   when = slot else return ""
   "{label}: {zone.format("%A, %B %-d, %Y", date_of(when.day).start_of_day())}, {when.times()}\n"
 }
+
+fn dates_line(label: Str, stay: Stay?) -> Text {
+  Stay { arrives, leaves } = stay else return ""
+  "{label}: {in_full(arrives)} to {in_full(leaves)}\n"
+}
+
+fn in_full(day: Day) -> Text { zone.format("%B %-d, %Y", date_of(day).start_of_day()) }

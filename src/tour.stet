@@ -6,7 +6,7 @@ import ../share/days { Day, TypedDate, date_of }
 import ../share/slots { Slot }
 import ./access
 import ./calling_off
-import ./notices
+import ./notices { Stay }
 import ./post { CircusName, DayCount, Post, SpareDays }
 import ./roles { Role }
 import ./route { Stop, StopAddress, Town }
@@ -125,8 +125,21 @@ export mutation update_stop(
   )
 
   if details.town != saved.town { ask_to_accept_again(edit db, edit tx, staff, id) }
+  announce_new_dates(edit db, edit tx, saved, details)
   save_stop(edit db, edit tx, id, details)
   details
+}
+
+// Tells the teacher of each class there that has a pairing or a proposal, once.
+fn announce_new_dates(edit db: State, edit tx: Tx, saved: Stop, details: StopForm) {
+  was = Stay { arrives: saved.arrives, leaves: saved.leaves }
+  now = Stay { arrives: details.arrives.day_number(), leaves: details.leaves.day_number() }
+  if now == was or max(was.leaves, now.leaves) < db.post.today(tx.now) { return }
+  for (class_id, class) in db.classes.all_with_key(it => it.stop, saved.id).to_list() {
+    if db.pairings.count_under(class_id) > 0 {
+      notices.tell_of_move(edit db, edit tx, class, was, now)
+    }
+  }
 }
 
 // Tells the teacher of each class that has an acceptance standing for the stop's town, once.
