@@ -1,14 +1,15 @@
 import calls { Edit, Seen }
 import tasks
-import test_tabs { css }
+import test_tabs { BrowserTab, css }
 import server/scenarios { TestClient, count_files_containing, stored_rows, wait }
 import ./account { signed_in }
 import ./cast { date, day, stop_form }
 import ./main { play }
-import ./meetings { Dunmore, in_dunmore, mail_from, offering, with_owls_booked }
-import ./pairings { pair_of }
+import ./meetings { Dunmore, confirm_offer, in_dunmore, mail_from, offering, with_owls_booked }
+import ./pairings { Setting, pair_of }
 import ./people { id_of }
 import ./pupils { add_pupil, change_pupil }
+import ./spare_days { on_weekly_tour }
 import ./tour { change_stop }
 import ./classes
 import ./schedule
@@ -193,5 +194,71 @@ test "new dates don't call off a booking that was made after the form was read" 
     expect scene.booked_day(scene.owls) == day("04-13") and tab.count(css(".calling-off li")) == 1
     tab.click("Save")
     expect scene.booked_day(scene.owls) is none
+  })
+}
+
+// ## The questions that come first
+
+// Presses the button and returns what its question says, with the tab that it's open in.
+fn ask(teacher: TestClient, screen: Str, button: Str) -> (BrowserTab, Text) {
+  tab = teacher.open_tab(screen)
+  tab.click(button)
+  words = tab.texts(css("dialog p")).join(" ")
+  (tab, words)
+}
+
+fn question(teacher: TestClient, screen: Str, button: Str) -> Text {
+  (tab, words) = ask(teacher, screen, button)
+  tab.close()
+  words
+}
+
+const ending = "Its addresses and its list of letters will be gone, for both of you."
+const removing_pupil = "Any pairings that they have will be closed."
+const removing_class = "Any pairings that it has will be closed."
+const disabling = "Any classes of theirs will be taken off the list, and their pairings closed."
+const owls_lose = " This calls off the meeting for Owls (Wed, Mar 24, 10:00 to 11:00)."
+
+fn expect_questions(scene: Setting, about_pip: Str, about_owls: Str) {
+  for teacher in [copy scene.rosa, copy scene.ann] {
+    expect question(teacher, scene.screen(), "End Pip & Owls") == ending + about_pip
+    expect question(teacher, "/classes", "Remove Owls") == removing_class + about_owls
+  }
+
+  expect question(scene.rosa, "/pupils", "Remove Pip") == removing_pupil + about_pip
+  expect question(scene.rosa, "/people", "Disable ann@example.com") == disabling + about_owls
+}
+
+// The Owls are booked for March 24, and Mo is proposed but not accepted. Returns Mo's id too.
+fn booked_with_mo_proposed() -> (Setting, Text) {
+  scene = on_weekly_tour()
+  mo = add_pupil(scene.rosa, "Mo", 9)
+  scene.rosa.send(scene.proposal(mo))
+  scene.ann.send(offering(scene.owls, "03-24"))
+  confirm_offer(scene.rosa, scene.owls)
+  (scene, mo)
+}
+
+test "a question names the booking that it would call off, and no other" with test_tabs {
+  play(() => {
+    (scene, mo) = booked_with_mo_proposed()
+    expect_questions(scene, owls_lose, owls_lose)
+    expect question(scene.ann, "/", "Decline Mo & Owls") == ""
+    expect question(scene.rosa, "/pupils", "Remove Mo") == removing_pupil
+
+    scene.ann.send(Server.pairings.approve(pair_of(scene.rosa, scene.owls, mo)))
+    expect_questions(scene, "", owls_lose)
+    change_pupil(scene.rosa, mo, pupil => pupil.nickname = "Moe")
+    expect_questions(scene, "", owls_lose)
+  })
+}
+
+test "a booking is named on its own day, and not after" with test_tabs {
+  play(() => {
+    (scene, _) = booked_with_mo_proposed()
+    wait(24h * 23, jumps: 1)
+    expect_questions(scene, owls_lose, owls_lose)
+    wait(24h, jumps: 1)
+    expect_questions(scene, "", "")
   })
 }
