@@ -11,7 +11,7 @@ import ./people { id_of }
 import ./pupils { add_pupil, change_pupil }
 import ./spare_days { on_weekly_tour }
 import ./tour { change_stop }
-import ./classes
+import ./classes { class_form, offer_class }
 import ./schedule
 
 with scenarios
@@ -260,5 +260,121 @@ test "a booking is named on its own day, and not after" with test_tabs {
     expect_questions(scene, owls_lose, owls_lose)
     wait(24h, jumps: 1)
     expect_questions(scene, "", "")
+  })
+}
+
+// Ann teaches the Owls and the Wrens, and Bo the Larks.
+table Group | title: Str | teacher: Str | on: Str | label: Str {
+  owls      | "Owls"     | "ann"        | "04-15" | "Thu, Apr 15"
+  larks     | "Larks"    | "bo"         | "04-13" | "Tue, Apr 13"
+  wrens     | "Wrens"    | "ann"        | "04-14" | "Wed, Apr 14"
+}
+
+table Pupil | nickname: Str {
+  pip       | "Pip"
+  mo        | "Mo"
+}
+
+// Pip is accepted by every class, and this is where Mo stands with one.
+type Standing = unpaired | proposed | accepted
+
+type Removing = end(Group, Pupil) | pupil(Pupil) | class(Group) | teacher(Group)
+type Removings = List<Removing> where 1 <= it.size <= 3
+
+data Paired { scene: Dunmore, class_ids: List<Text> }
+
+fn with_every_class_booked(mo_with: [Standing]) -> Paired {
+  scene = in_dunmore()
+  end_pairing(scene, scene.rosa, scene.mo)
+  scene.rosa.send(
+    Server.pupils.remove(Seen.of(pair_of(scene.rosa, scene.larks, scene.dot).value.pupil))
+  )
+  class_ids =
+    [scene.owls, scene.larks, offer_class(scene.ann, scene.stop_id, class_form("Wrens"))].list()
+  for class in Group.all {
+    (id, teacher) = (class_ids[Int(class)], if class is :larks { scene.bo } else { scene.ann })
+    if class is not :owls { scene.agree(teacher, id, scene.pip) }
+    if mo_with[Int(class)] is not :unpaired { scene.propose(id, scene.mo) }
+    if mo_with[Int(class)] is :accepted { scene.approve(teacher, id, scene.mo) }
+    scene.book(teacher, id, class.on)
+  }
+
+  Paired { scene, class_ids }
+}
+
+// The screen and the button that ask the question.
+fn Paired.way_to(self, removing: Removing) -> (Text, Text) {
+  match removing {
+    :end(class, pupil) => (
+      "/pen-pals/{@class_ids[Int(class)]}/{if pupil is :pip { @scene.pip } else { @scene.mo }}",
+      "aside > button",
+    )
+    :pupil(pupil) => ("/pupils", "[aria-label='Remove {pupil.nickname}']")
+    :class(class) => ("/classes", "[aria-label='Remove {class.title}']")
+    :teacher(class) => ("/people", "[aria-label='Disable {class.teacher}@example.com']")
+  }
+}
+
+// The classes that have a booking from today on.
+fn on_the_schedule(rosa: TestClient) -> List<Group> {
+  titles = rosa.send(Server.schedule.get()).booked.map(it => Text(it.class.details.name))
+  Group.all.filter(class => titles.has(class.title))
+}
+
+test "a question names exactly the bookings that then leave the schedule" (
+  mo_with: (Standing, Standing, Standing),
+  is_lapsed: Bool,
+  is_april_14: Bool,
+  removings: Removings,
+) with test_tabs {
+  set_time_limit(2m)
+  play(() => {
+    paired = with_every_class_booked([mo_with.0, mo_with.1, mo_with.2])
+    if is_lapsed {
+      change_stop(paired.scene.rosa, paired.scene.stop_id, stop => stop.town = "Dun")
+    }
+
+    if is_april_14 { wait(24h * 44, jumps: 1) }
+    rosa = signed_in("admin")
+    for removing in removings {
+      (screen, button) = paired.way_to(removing)
+      (tab, before) = (rosa.open_tab(screen), on_the_schedule(rosa))
+      if tab.count(css(button)) == 1 {
+        tab.click(css(button))
+        words = tab.texts(css("dialog p")).join(" ")
+        tab.click(css("dialog button.danger"))
+        expect tab.count(css(button)) == 0
+        lost = before.filter(class => not on_the_schedule(rosa).has(class))
+        expect Group.all.filter(it => words.contains("{it.title} ({it.label}, 10:00 to 11:00)"))
+          == lost
+        expect words.contains("calls off") == not lost.is_empty()
+      }
+
+      tab.close()
+    }
+  })
+}
+
+test "nothing calls off a booking that was made after its question was read" with test_tabs {
+  play(() => {
+    scene = on_weekly_tour()
+    scene.ann.send(offering(scene.owls, "03-24"))
+    (screen, button) = each(
+      (scene.screen(), "End Pip & Owls"),
+      (Text("/pupils"), "Remove Pip"),
+      (Text("/classes"), "Remove Owls"),
+      (Text("/people"), "Disable ann@example.com"),
+    )
+    (tab, words) = ask(scene.rosa, screen, button)
+    expect not words.contains("calls off")
+    confirm_offer(scene.rosa, scene.owls)
+    wait(each(0s, 5s))
+    tab.click(css("dialog button.danger"))
+    expect is_hall_saved() and tab.has_text(css("body"), "changed")
+
+    if tab.count(css("dialog[open]")) == 0 { tab.click(button) }
+    expect tab.texts(css("dialog p")).any(it => it.ends_with(owls_lose.trim()))
+    tab.click(css("dialog button.danger"))
+    expect not is_hall_saved()
   })
 }
