@@ -84,5 +84,6 @@ Meetings:
 - The taken times that a teacher sees are from today on, and leave out that class's own booking. On a day that two stops share, they include the other town's.
 - A booking or an offer stays on its pairings' screens after its day. An offer that waits for an answer is on the other side's first screen until its day has passed, with the reason if it can't be confirmed.
 - The stop's form says which bookings its new dates would call off, including past ones. Its save is stopped once if the stop's bookings have changed since they were shown.
+- The questions before ending a pairing, removing a pupil or a class, and disabling a teacher name each booking from today on that would be called off, by class, day and times. If the step would call off one that wasn't named, because it was made or moved meanwhile, it's refused until the teacher has looked again.
 - An offer, a confirmation, a dropped offer and a cancellation each email the other side. A change that calls anything off sends one more for that class, about the booking and the offer together, leaving out any whose day has passed. The circus's go to every circus teacher but the class's own.
 - The circus's schedule has the bookings from today on, including those on hold, in order of day and time. Below it are the classes with an agreed pen pal and no booking whose stop isn't over, soonest first.

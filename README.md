@@ -37,7 +37,7 @@ Meetings:
 - A meeting lists just the pupils whose pairings are agreed now.
 
 Who sees what:
-- A town teacher who looks up the tour, classes, pairings, contacts, closures or meetings learns nothing from the list of pupils about one who isn't proposed to them or paired with them, even by a count or a refusal. A closing note or a meeting's place is shown as it was typed, so it can still name a child.
+- A town teacher who looks up the tour, classes, pairings, contacts, closures, meetings or the bookings that a removal would call off learns nothing from the list of pupils about one who isn't proposed to them or paired with them, even by a count or a refusal. A closing note or a meeting's place is shown as it was typed, so it can still name a child.
 - A town teacher is only shown their own classes, pairings and meetings, apart from the times that are taken. The tour shows them no addresses or bookings.
 - A town teacher is only given a contact at the circus for their own pairing, and it's someone who is a circus teacher or admin now, and isn't disabled.
 - An email about a class never goes to a disabled account. It goes only to someone who is at the circus as it's sent, or to the person whom it records as the class's teacher. That it records the right person is only tested.
@@ -56,7 +56,7 @@ Where the proofs stop:
 - Tested: which classes are told that the visit has moved, and of which dates.
 - Tested: that each email is sent, to which of the circus's teachers, that it names no pupil or meeting place, that edits to a class ask for approval at most five times a day, and that its teacher makes at most five offers a day.
 - Tested: that each person's emails come in order, whatever the relay does and across a crash or an upgrade, that one person's hold back nobody else's, and when one is given up.
-- Tested: which times are shown as taken, the warning that there's no school, which bookings the stop's form names, and that a place has left the rows and the files once its meeting is called off.
+- Tested: which times are shown as taken, the warning that there's no school, which bookings the stop's form names, that the question before a removal names exactly the bookings that it calls off, and that a place has left the rows and the files once its meeting is called off.
 - Tested: that a note has left the rows and the files a day after its listing ends, in four time zones and across a crash, and an upgrade from data that four earlier releases wrote.
 - Tested: that a teacher only approves or confirms what they were shown, and that no two nicknames read alike but for their capitals and spacing. The proofs take whatever was saved as approved.
 - Tested: that no route, including those that write, gives a town teacher a hint of an unproposed pupil's nickname or age, an address before they've agreed, or another teacher's class, pairing, meeting or email address, beyond the times that are taken. These tests can't try every argument, and print the routes that they skimp on.
@@ -67,7 +67,7 @@ Where the proofs stop:
 
 ## Finding your way
 - src/route.stet, src/timing.stet and src/matching.stet work out stops, deadlines and suggestions, from plain values.
-- src/meetings.stet offers and books meetings, src/calling_off.stet removes those that a change has undone, and src/schedule.stet lists them.
+- src/meetings.stet offers and books meetings, src/calling_off.stet says which a removal would undo and removes those that a change has, and src/schedule.stet lists them.
 - src/notices.stet words the emails about classes, and src/outbox.stet sends them in order.
 - src/state.stet has the saved data and its rules, and src/access.stet says who may see what. src/valid.stet and src/privacy.stet are only for proofs. Most other files in src/ export what one screen calls.
 - site/src/ is the page. It uses Stet's look, data table, dialogs, toasts, combobox, avatars and icons. We left out its tabs, since each list is short enough to show whole. The timeline is drawn by hand, since Stet has no part for charts.
@@ -83,7 +83,7 @@ A closure is listed for 30 days after the day of closing. Within an hour after t
 - in the browser of a teacher who typed it and never sent it, and in any copy that a teacher made.
 
 ## Upgrading
-Emails that an earlier release left waiting are put in order as this one starts. The release before refuses data that has a waiting email, so back up first.
+Emails that an earlier release left waiting are put in order as this one starts. The release before refuses data that has a waiting email, so back up first. A tab that was left open needs a reload before it can remove anything that takes a booking with it.
 
 If the circus has set days to spare, a letter may now be sent on to a short stop, and a class at such a stop may have earlier deadlines. Nobody is emailed about that.
 

@@ -3,6 +3,7 @@ import server/access_test { Customer }
 import server/scenarios { TestClient, anonymous }
 import server/two_worlds
 import ./account { joined, signed_in }
+import ./calling_off { named_for }
 import ./cast { add_tour, stop_form }
 import ./classes { class_form, offer_class }
 import ./letters { mail_a_letter, mailing }
@@ -209,6 +210,29 @@ fn book_a_meeting(teacher: TestClient, circus: TestClient, class_id: Str) {
   circus.send(proposal)
 }
 
+// The test can't make up the bookings that a removal has to name, so these are sent for a spare
+// class.
+fn try_removals(teacher: TestClient, circus: TestClient, stop_id: Str, name: Str) {
+  class_id = offer_class(teacher, stop_id, class_form("Spare class of {name}"))
+  pair = pair_of(circus, class_id, add_pupil(circus, "Spare pal of {name}", 9))
+  (pupil, both) = (pair.value.pupil, Seen.of(Approvals { circus: true, town: :given }))
+  for is_last in [false, true] {
+    circus.send(Server.pairings.propose(pair))
+    teacher.send(Server.pairings.approve(pair))
+    book_a_meeting(teacher, circus, class_id)
+    named = named_for(teacher, :class(class_id))
+    teacher.send(
+      if is_last {
+        Server.classes.remove(Seen.of(pair.value.offer), named: named)
+      } else {
+        Server.pairings.close(class_id, pupil.id, both, "", named: named)
+      }
+    )
+  }
+
+  circus.send(Server.pupils.remove(Seen.of(pupil)))
+}
+
 // This is called for each of two users, on one server. If the test can't make an export work, it
 // prints a line to add here, and a release waits for that.
 fn set_up_users(name: Str) -> Customer {
@@ -232,7 +256,9 @@ fn set_up_users(name: Str) -> Customer {
   user.send(Server.letters.set_received(class_id, pupil_id, sent[0].id, true))
   user.send(Server.letters.take_back(class_id, pupil_id, sent[1].id))
   mail_a_letter(user, class_id, pupil_id)
+  try_a_meeting(user, admin, class_id, "04-07")
   book_a_meeting(user, admin, class_id)
+  try_removals(user, admin, stop_id, name)
   change_stop(
     admin,
     admin.send(Server.tour.get()).stops[0].visit.id,

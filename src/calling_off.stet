@@ -1,7 +1,10 @@
 // A booking or an offer is called off when a change leaves it with no day or no pen pal. Its row is
 // removed, so undoing the change doesn't bring it back.
-import server/backend { Tx }
+import calls
+import server/backend { Now, Tx, User }
+import ../share/days { Day }
 import ../share/slots { Slot }
+import ./access
 import ./notices
 import ./route { Stop }
 import ./state { Class, State }
@@ -95,4 +98,63 @@ spec fn keeps_days_in(db: State, before: State, id: Text, stop: Stop?) -> Bool {
 
 spec fn is_during(slot: Slot?, stop: Stop?) -> Bool {
   slot is some(when) and stop is some(it) and it.arrives <= when.day <= it.leaves
+}
+
+// ## Asking first
+
+pub data ListedBooking { key class_id: Text, class_name: Text, slot: Slot }
+
+// What a teacher is about to end, remove or disable, by its ids.
+pub type Removal =
+  | pairing(class_id: Text, pupil_id: Text)
+  | pupil(Text)
+  | class(Text)
+  | teacher(Text)
+
+pub data AtStake { today: Day, bookings: List<ListedBooking> }
+
+// The bookings from today on that the removal would call off, with the earliest first.
+export query at_stake(user: User, now: Now, db: State, removal: Removal) -> AtStake {
+  claim if succeeds {
+    every booking in result.bookings { access.may_see_class(db, user, booking.class_id) }
+  }
+
+  today = db.post.today(now)
+  AtStake { today, bookings: lost_by(db, user, removal, today) }
+}
+
+// Call this before the removal. `named` is the bookings that its question named, and one may have
+// been made or moved since.
+pub fn check_named(db: State, user: User, now: Moment, removal: Removal, named: [ListedBooking]) {
+  if not lost_by(db, user, removal, db.post.today(now)).all(booking => named.has(booking)) {
+    fail calls.invalid("The bookings that this would call off have changed. Please look again.")
+  }
+}
+
+fn lost_by(db: State, user: User, removal: Removal, today: Day) -> List<ListedBooking> {
+  var lost = List<ListedBooking>()
+  for class_id, class in access.classes(db, user) {
+    slot = db.bookings.get(class_id)?.plan.slot else continue
+    is_lost = match removal {
+      :pairing(id, pupil_id) => id == class_id and has_no_other(db.pairings, class_id, pupil_id)
+      :pupil(id) => has_no_other(db.pairings, class_id, id)
+      :class(id) => id == class_id
+      :teacher(id) => id == class.teacher_id
+    }
+
+    if is_lost and today <= slot.day {
+      lost.push(ListedBooking { class_id, class_name: class.name, slot })
+    }
+  }
+
+  lost.sort_by(booking => (booking.slot.day, booking.slot.starts))
+  lost
+}
+
+// Whether the class has accepted nobody but this pupil. A lapsed acceptance still counts.
+fn has_no_other(pairings: access.PairingTable, class_id: Str, pupil_id: Str) -> Bool {
+  pairings.all()
+    .under(class_id)
+    .to_list()
+    .all((((_, id), pairing)) => id == pupil_id or not pairing.is_accepted)
 }

@@ -30,9 +30,15 @@ fn move_dunmore(scene: Dunmore, arrives: Str, leaves: Str) {
   })
 }
 
+// What the question before the removal would name.
+pub fn named_for(teacher: TestClient, removal: Removal) -> List<ListedBooking> {
+  teacher.send(Server.calling_off.at_stake(removal)).bookings
+}
+
 fn end_pairing(scene: Dunmore, teacher: TestClient, pupil_id: Str) {
   approvals = teacher.send(Server.pairings.get(scene.owls, pupil_id)).pairing.approvals
-  teacher.send(Server.pairings.close(scene.owls, pupil_id, Seen.of(approvals), ""))
+  named = named_for(teacher, :pairing(scene.owls, pupil_id))
+  teacher.send(Server.pairings.close(scene.owls, pupil_id, Seen.of(approvals), "", named: named))
 }
 
 fn is_hall_saved() -> Bool { stored_rows().any(row => row.value.contains("School hall")) }
@@ -105,7 +111,8 @@ test "a lapsed pairing keeps the meeting, until its pupil is removed" {
     change_pupil(scene.rosa, scene.pip, pupil => pupil.nickname = "Pippa")
     end_pairing(scene, scene.rosa, scene.mo)
     expect scene.pupils(scene.owls) == [] and scene.booked_day(scene.owls) == day("04-13")
-    removal = Server.pupils.remove(Seen.of(pair_of(scene.rosa, scene.owls, scene.pip).value.pupil))
+    pip = Seen.of(pair_of(scene.rosa, scene.owls, scene.pip).value.pupil)
+    removal = Server.pupils.remove(pip, named: named_for(scene.rosa, :pupil(scene.pip)))
     expect mail_from(() => scene.rosa.send(removal)).sorted()
       == ["ann: {called_off}. {the_booking}", "ann: A pairing has been closed"]
   })
@@ -115,11 +122,16 @@ test "removing a class calls its meeting off with one email, though none to a di
   play(() => {
     scene = with_owls_booked()
     scene.ann.send(offering(scene.owls, "04-15"))
-    removal = Server.classes.remove(Seen.of(scene.meeting(scene.owls).class))
+    named = named_for(scene.ann, :class(scene.owls))
+    removal = Server.classes.remove(Seen.of(scene.meeting(scene.owls).class), named: named)
     (teacher, call, told) = each(
       (copy scene.ann, copy removal, "admin"),
       (copy scene.rosa, copy removal, "ann"),
-      (copy scene.rosa, Server.people.set_disabled(id_of(scene.rosa, "ann"), true), ""),
+      (
+        copy scene.rosa,
+        Server.people.set_disabled(id_of(scene.rosa, "ann"), true, named: named),
+        "",
+      ),
     )
     expect mail_from(() => teacher.send(call)).filter(mail => mail.contains(called_off))
       == if told.is_empty() {
@@ -141,14 +153,17 @@ test "a confirmation that races with new dates, or with the last pairing's end, 
     simulate(only: [], () => {
       _ = tasks.all(
         () => scene.ann.post_call(confirmation),
+        // If the confirmation came after she looked, she's stopped and looks again.
         () => if is_moved {
-          // If the confirmation came after she looked, she's stopped and looks again.
           move_dunmore(scene, "04-14", "04-17") catch e {
             expect e.code == "changed_elsewhere"
             move_dunmore(scene, "04-14", "04-17")
           }
         } else {
-          end_pairing(scene, scene.rosa, scene.pip)
+          end_pairing(scene, scene.rosa, scene.pip) catch e {
+            expect e.message.contains("would call off have changed")
+            end_pairing(scene, scene.rosa, scene.pip)
+          }
         },
       )
       expect not is_hall_saved()
@@ -240,6 +255,7 @@ fn booked_with_mo_proposed() -> (Setting, Text) {
 }
 
 test "a question names the booking that it would call off, and no other" with test_tabs {
+  set_time_limit(2m)
   play(() => {
     (scene, mo) = booked_with_mo_proposed()
     expect_questions(scene, owls_lose, owls_lose)
@@ -254,6 +270,7 @@ test "a question names the booking that it would call off, and no other" with te
 }
 
 test "a booking is named on its own day, and not after" with test_tabs {
+  set_time_limit(2m)
   play(() => {
     (scene, _) = booked_with_mo_proposed()
     wait(24h * 23, jumps: 1)
@@ -356,6 +373,7 @@ test "a question names exactly the bookings that then leave the schedule" (
 }
 
 test "nothing calls off a booking that was made after its question was read" with test_tabs {
+  set_time_limit(2m)
   play(() => {
     scene = on_weekly_tour()
     scene.ann.send(offering(scene.owls, "03-24"))
@@ -376,5 +394,19 @@ test "nothing calls off a booking that was made after its question was read" wit
     expect tab.texts(css("dialog p")).any(it => it.ends_with(owls_lose.trim()))
     tab.click(css("dialog button.danger"))
     expect not is_hall_saved()
+  })
+}
+
+test "a town teacher's question names no other teacher's booking" {
+  play(() => {
+    scene = with_owls_booked()
+    end_pairing(scene, scene.ann, scene.mo)
+    removal = each(
+      Removal.pairing(scene.owls, scene.pip),
+      :pupil(scene.pip),
+      :class(scene.owls),
+      :teacher(id_of(scene.rosa, "ann")),
+    )
+    expect named_for(scene.ann, removal).size == 1 and named_for(scene.bo, removal).is_empty()
   })
 }

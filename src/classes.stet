@@ -4,6 +4,7 @@ import server/backend { Now, Tx, User }
 import ../share/days { Day, TypedDate, date_of }
 import ./access
 import ./account
+import ./calling_off { ListedBooking }
 import ./closing
 import ./notices
 import ./state {
@@ -165,10 +166,17 @@ fn ask_for_approval(edit db: State, edit tx: Tx, id: Str, class: Class) -> Tally
   Tally { on: today, count: earlier + 1 }
 }
 
-export mutation remove(user: User, edit db: State, edit tx: Tx, seen: Seen<Offer>) {
+export mutation remove(
+  user: User,
+  edit db: State,
+  edit tx: Tx,
+  seen: Seen<Offer>,
+  named: List<ListedBooking> = [],
+) {
   id = seen.value.id
   class = access.class(db, user, id)
   seen.check_unchanged(Offer(db, id, class))
+  calling_off.check_named(db, user, tx.now, :class(id), named)
   closing.remove_class(edit db, edit tx, id)
   if class.side_of(user.id) is :circus {
     notices.tell(edit db, edit tx, class.teacher_id, :class_removed, class)

@@ -4,6 +4,7 @@ import calls { ExportCall, Seen }
 import server/scenarios { Checkpoint, TestClient, checkpoint, kill, start, wait }
 import ../share/slots { Slot }
 import ./account { joined }
+import ./calling_off { named_for }
 import ./cast { date, day }
 import ./classes { change_class, class_form, offer_class }
 import ./envelopes { Envelope }
@@ -294,7 +295,10 @@ fn Cast.call(self, action: Action, pair: Pair, envelope: Envelope) -> ExportCall
   match action {
     :propose => Server.pairings.propose(pair_of(@teachers[0], class_id, pupil_id))
     :approve => Server.pairings.approve(pair_of(@teachers[0], class_id, pupil_id))
-    :close => Server.pairings.close(class_id, pupil_id, Seen.of(approvals), "")
+    :close => {
+      named = named_for(@teachers[0], :pairing(class_id, pupil_id))
+      Server.pairings.close(class_id, pupil_id, Seen.of(approvals), "", named: named)
+    }
     :mail => Server.letters.mark_mailed(class_id, pupil_id, Seen.of(envelope))
     :tick => Server.letters.set_received(class_id, pupil_id, letter_id, true)
     :undo => Server.letters.take_back(class_id, pupil_id, letter_id)

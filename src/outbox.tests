@@ -2,8 +2,10 @@
 import calls { Seen }
 import tasks
 import server/scenarios {
-  Behavior, Checkpoint, PeerResponse, checkpoint, kill, set_peer, set_peer_behavior, start, wait,
+  Behavior, Checkpoint, PeerResponse, TestClient, checkpoint, kill, set_peer, set_peer_behavior,
+  start, wait,
 }
+import ./calling_off { named_for }
 import ./classes { rewrite }
 import ./main { play }
 import ./meetings { Dunmore, cancel_booking, confirm_offer, in_dunmore, offering }
@@ -199,9 +201,14 @@ fn take_step(scene: Dunmore, step: Int) {
     9 => rosa.send(offering(owls, "04-15"))
     10 => confirm_offer(ann, owls)
     11 => scene.propose(scene.larks, scene.mo)
-    12 => rosa.send(Server.classes.remove(Seen.of(scene.meeting(scene.larks).class)))
-    else => ann.send(Server.classes.remove(Seen.of(scene.meeting(owls).class)))
+    12 => remove_class(scene, rosa, scene.larks)
+    else => remove_class(scene, ann, owls)
   }
+}
+
+fn remove_class(scene: Dunmore, teacher: TestClient, id: Str) {
+  named = named_for(teacher, :class(id))
+  teacher.send(Server.classes.remove(Seen.of(scene.meeting(id).class), named: named))
 }
 
 fn make_trouble(trouble: Trouble) {

@@ -4,6 +4,7 @@ import server/backend { Now, Staff, Tx, User }
 import server/private_rows
 import ../share/days { Day }
 import ./access { Party }
+import ./calling_off { ListedBooking }
 import ./classes { ListedClass, Offer }
 import ./closing
 import ./envelopes { Directions }
@@ -216,8 +217,10 @@ export mutation close(
   pupil_id: Text,
   seen: Seen<Approvals>,
   note: Note,
+  named: List<ListedBooking> = [],
 ) {
   party = access.party(db, user, class_id, pupil_id)
   seen.check_unchanged(approvals_of(db, party, pupil_of(db, user, party)))
+  calling_off.check_named(db, user, tx.now, :pairing(class_id, pupil_id), named)
   closing.close_pairing(edit db, edit tx, class_id, pupil_id, note)
 }

@@ -4,11 +4,12 @@
 //
 // Nothing here sets a password or an address, since whoever can do that can sign in as anyone, and
 // read what's private to them. People choose their own passwords, by a link that's mailed to them.
-import server/backend { After, Staff, Tx }
+import server/backend { After, Staff, Tx, User }
 import server/members
 import server/password_reset
 import ./account { UserName }
 import ./account_mail
+import ./calling_off { ListedBooking }
 import ./closing
 import ./roles { Role }
 import ./state { database, State }
@@ -86,9 +87,11 @@ export mutation set_disabled(
   edit tx: Tx,
   id: Text,
   is_disabled: Bool,
+  named: List<ListedBooking> = [],
 ) {
   if is_disabled {
     members.disable(edit tx, id, members.as_staff(staff), database)
+    calling_off.check_named(db, User.of_staff(staff), tx.now, :teacher(id), named)
     closing.remove_classes_of(edit db, edit tx, id)
   } else {
     members.enable(edit tx, id, members.as_staff(staff), database)

@@ -6,6 +6,7 @@ import server/members { Member }
 import server/private_rows { Private }
 import ./access
 import ./account
+import ./calling_off { Removal }
 import ./classes
 import ./closing
 import ./contacts
@@ -111,6 +112,18 @@ pub fn by_waiting_offers(edit db: State, user: User, now: Now, secret: Secret) -
   }
 
   kept
+}
+
+pub fn by_bookings_at_stake(
+  edit db: State,
+  user: User,
+  now: Now,
+  removal: Removal,
+  secret: Secret,
+) -> Kept {
+  claim result
+
+  is_kept(edit db, user, secret, saved => calling_off.at_stake(user, now, saved, removal))
 }
 
 // Whether the query ends the same way before and after the secret changes, unless the user may know

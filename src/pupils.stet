@@ -2,9 +2,10 @@
 import calls { Edit, Seen }
 import fields
 import unicode
-import server/backend { Staff, Tx }
+import server/backend { Staff, Tx, User }
 import server/private_rows { Private }
 import ./access
+import ./calling_off { ListedBooking }
 import ./closing
 import ./notices
 import ./state { Age, Nickname, Pupil, State }
@@ -55,9 +56,16 @@ fn ask_to_accept_again(edit db: State, edit tx: Tx, id: Str, nickname: Nickname)
   }
 }
 
-export mutation remove(staff: Staff, edit db: State, edit tx: Tx, seen: Seen<ListedPupil>) {
+export mutation remove(
+  staff: Staff,
+  edit db: State,
+  edit tx: Tx,
+  seen: Seen<ListedPupil>,
+  named: List<ListedBooking> = [],
+) {
   id = seen.value.id
   seen.check_unchanged(ListedPupil { id, pupil: Profile(access.pupil(db, staff, id)) })
+  calling_off.check_named(db, User.of_staff(staff), tx.now, :pupil(id), named)
   closing.remove_pupil(edit db, edit tx, id)
 }
 

@@ -3,6 +3,7 @@ import server/backend
 import server/http
 import ./account
 import ./account_mail
+import ./calling_off
 import ./classes
 import ./closing
 import ./contacts
@@ -39,6 +40,7 @@ pub fn add(edit router: backend.Router) {
   suggestions.add_routes(edit router)
   letters.add_routes(edit router)
   meetings.add_routes(edit router)
+  calling_off.add_routes(edit router)
   schedule.add_routes(edit router)
   backend.add_sign_out(edit router, database)
   router.background(() => account_mail.send_codes(database))

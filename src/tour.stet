@@ -3,9 +3,8 @@ import calls { Edit, Seen }
 import tzdata
 import server/backend { Now, Staff, Tx, User }
 import ../share/days { Day, TypedDate, date_of }
-import ../share/slots { Slot }
 import ./access
-import ./calling_off
+import ./calling_off { ListedBooking }
 import ./notices { Stay }
 import ./post { CircusName, DayCount, Post, SpareDays }
 import ./roles { Role }
@@ -43,8 +42,6 @@ fn PostForm.new(saved: Post) -> PostForm {
   PostForm { circus_name, mailing_days, spare_days, writing_days, zone }
 }
 
-pub data StopBooking { key class_id: Text, class_name: Text, slot: Slot }
-
 // Only the circus is sent `details` and `bookings`, or told which stop `gets_todays_mail`, or
 // whether its town `is_accepted` by any class.
 pub data ListedStop {
@@ -52,7 +49,7 @@ pub data ListedStop {
   details: StopForm?,
   gets_todays_mail: Bool,
   is_accepted: Bool,
-  bookings: List<StopBooking>,
+  bookings: List<ListedBooking>,
 }
 
 pub data Tour { today: Day, post: PostForm, stops: List<ListedStop> }
@@ -88,11 +85,11 @@ fn is_town_accepted(db: State, stop: Stop) -> Bool {
 }
 
 // Gives the earliest first.
-fn bookings_at(db: State, stop_id: Str) -> List<StopBooking> {
+fn bookings_at(db: State, stop_id: Str) -> List<ListedBooking> {
   booked = db.classes.all_with_key(it => it.stop, stop_id).keys().filter_map(class_id => {
     slot = try db.bookings.get(class_id)?.plan.slot
     class = db.classes.get(class_id) else panic("its key was just found")
-    StopBooking { class_id, class_name: class.name, slot }
+    ListedBooking { class_id, class_name: class.name, slot }
   })
 
   booked.sorted_by(booking => (booking.slot.day, booking.slot.starts))
@@ -114,7 +111,7 @@ export mutation update_stop(
   edit db: State,
   edit tx: Tx,
   id: Text,
-  seen: Seen<List<StopBooking>>,
+  seen: Seen<List<ListedBooking>>,
   change: Edit<StopForm>,
 ) -> StopForm {
   saved = saved_stop(db, id)

@@ -1,12 +1,12 @@
 // The classes on offer. The circus sees them all, and a town teacher sees their own.
 import calls
 import icons { Icon }
-import widgets/dialog
 import ../../share/days { Day }
 import ../../src/account
 import ../../src/classes { ListedClass, Offer }
 import ./class_parts { ClassFacts, TimeLeft, ages_label }
 import ./layout { Shell }
+import ./removing { confirm_removal }
 
 view ClassesScreen() at "/classes" in Shell {
   live found = await Server.classes.list()
@@ -90,8 +90,8 @@ view RemoveClassButton(offer: Offer) {
     on.click={
       question = "Take {offer.details.name} off the list?"
       detail = "Any pairings that it has will be closed."
-      if await dialog.confirm(question, detail, accept: "Remove", is_destructive: true) {
-        await Server.classes.remove(@decision.seen)
+      if await confirm_removal(:class(offer.id), question, detail) is some(named) {
+        await Server.classes.remove(@decision.seen, named: named)
       }
     }
   >

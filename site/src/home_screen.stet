@@ -2,6 +2,7 @@
 import icons { Icon }
 import ../../share/days { Day }
 import ../../src/account
+import ../../src/calling_off { AtStake }
 import ../../src/closing { ListedClosure }
 import ../../src/meetings { ListedMeeting }
 import ../../src/pairings { ListedPairing }
@@ -25,7 +26,7 @@ view HomeScreen() at "/" in Shell {
   live closures = await Server.closing.recent()
   live is_circus = await Server.account.is_circus()
   live plan = await Server.tour.get()
-  var closing_id: Text? = none
+  var closing: (Text, AtStake)? = none  // a pairing's id, and what would go with it
 
   <title>"Pen pals"</title>
   <h1>"Pen pals"</h1>
@@ -52,7 +53,7 @@ view HomeScreen() at "/" in Shell {
               <PairingCard
                 pairing={pairing}
                 today={@found.today}
-                on.close={@closing_id = pairing.id}
+                on.close={@closing = (pairing.id, value)}
               />
             }
           </div>
@@ -65,8 +66,15 @@ view HomeScreen() at "/" in Shell {
       if not @closures.is_empty() { <Closures closures={@closures}/> }
     </aside>
   </div>
-  if @found.listed.first_where(pairing => pairing.id == @closing_id) is some(pairing) {
-    <CloseDialog pairing={pairing} on.cancel={@closing_id = none} on.closed={@closing_id = none}/>
+  if @closing is some((id, at_stake))
+      and @found.listed.first_where(it => it.id == id) is some(pairing) {
+    <CloseDialog
+      key={id}
+      pairing={pairing}
+      at_stake={at_stake}
+      on.cancel={@closing = none}
+      on.closed={@closing = none}
+    />
   }
 }
 
@@ -95,7 +103,7 @@ fn initial_of(nickname: Str) -> Text {
   ""
 }
 
-view PairingCard(pairing: ListedPairing, today: Day, on.close) {
+view PairingCard(pairing: ListedPairing, today: Day, on.close: AtStake) {
   live visit = pairing.class.offer.visit
   live stage = stage_of(pairing, today)
   live screen: Href = "/pen-pals/{pairing.class.offer.id}/{pairing.pupil.id}"
@@ -128,7 +136,7 @@ view PairingCard(pairing: ListedPairing, today: Day, on.close) {
           "Address a letter"
         </a>
       } else {
-        <CloseButton pairing={pairing} on.start={on.close()}/>
+        <CloseButton pairing={pairing} on.start={on.close(value)}/>
       }
     </div>
   </article>

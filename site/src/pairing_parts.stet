@@ -3,8 +3,10 @@ import calls
 import widgets/dialog
 import widgets/toasts
 import ../../share/days { Day }
+import ../../src/calling_off { AtStake }
 import ../../src/pairings { ListedPairing, Pair }
 import ./dates { day_label, from_today }
+import ./removing { warning_of }
 
 // The first screen has a section for each of these, in this order.
 pub table Stage    | heading: Str {
@@ -115,8 +117,15 @@ fn closing_verb(pairing: ListedPairing) -> Str {
   }
 }
 
-pub view CloseButton(pairing: ListedPairing, on.start) {
-  <button aria-label="{closing_verb(pairing)} {title_of(pairing)}" on.click={on.start()}>
+fn look_up_bookings(pairing: ListedPairing) -> AtStake {
+  await Server.calling_off.at_stake(:pairing(pairing.class.offer.id, pairing.pupil.id))
+}
+
+pub view CloseButton(pairing: ListedPairing, on.start: AtStake) {
+  <button
+    aria-label="{closing_verb(pairing)} {title_of(pairing)}"
+    on.click={await on.start(await look_up_bookings(pairing))}
+  >
     if pairing.approvals.town is not :awaited {
       "End this pairing"
     } else {
@@ -126,14 +135,27 @@ pub view CloseButton(pairing: ListedPairing, on.start) {
 }
 
 // A screen draws this itself, so that it stays open if the pairing moves to another section.
-pub view CloseDialog(pairing: ListedPairing, on.cancel, on.closed) {
+pub view CloseDialog(pairing: ListedPairing, at_stake: AtStake, on.cancel, on.closed) {
   live decision = calls.deciding_on(pairing.approvals)
+
+  // This only changes with a refusal, so that no booking slips into it unread.
+  var shown = at_stake
 
   <dialog.Dialog aria-label="Close a pairing" on.close={on.cancel()}>
     <form
       key={pairing.id}
       on.submit={
-        await Server.pairings.close(pairing.class.offer.id, pairing.pupil.id, @decision.seen, form)
+        await Server.pairings.close(
+          pairing.class.offer.id,
+          pairing.pupil.id,
+          @decision.seen,
+          form,
+          named: @shown.bookings,
+        ) catch refusal {
+          if refusal.kind is :invalid { @shown = await look_up_bookings(pairing) }
+          fail refusal
+        }
+
         await on.closed()
       }
     >
@@ -141,6 +163,7 @@ pub view CloseDialog(pairing: ListedPairing, on.cancel, on.closed) {
       if pairing.approvals.town is not :awaited {
         <p>"Its addresses and its list of letters will be gone, for both of you."</p>
       }
+      if warning_of(@shown) is some(warning) { <p class="alert warning">{warning}</p> }
       <div>
         <label>
           "A note for {reader_of_note(pairing)} (optional)"

@@ -1,6 +1,7 @@
 // One pairing: where to send today's letter, and who is on the other end.
 import icons { Icon }
 import router
+import ../../src/calling_off { AtStake }
 import ../../src/contacts
 import ../../src/meetings
 import ../../src/pairings
@@ -25,7 +26,7 @@ view PairingScreen(class_id: Text, pupil_id: Text) at "/pen-pals/{class_id}/{pup
   live today = @found.today
   live visit = @pairing.class.offer.visit
   live stage = stage_of(@pairing, @today)
-  var is_closing = false
+  var closing: AtStake? = none
 
   <title>{title_of(@pairing)}</title>
   <header>
@@ -97,10 +98,16 @@ view PairingScreen(class_id: Text, pupil_id: Text) at "/pen-pals/{class_id}/{pup
           <li><Icon name={icons.user}/>"{contact.name}, {contact.email}"</li>
         </ul>
       }
-      <CloseButton pairing={@pairing} on.start={@is_closing = true}/>
+      <CloseButton pairing={@pairing} on.start={@closing = value}/>
     </aside>
   </div>
-  if @is_closing {
-    <CloseDialog pairing={@pairing} on.cancel={@is_closing = false} on.closed={router.push("/")}/>
+  if @closing is some(at_stake) {
+    <CloseDialog
+      key={@pairing.id}
+      pairing={@pairing}
+      at_stake={at_stake}
+      on.cancel={@closing = none}
+      on.closed={router.push("/")}
+    />
   }
 }

@@ -1,9 +1,9 @@
 // The circus's list of accounts. For anyone else the query is refused, and they get the error page.
-import widgets/dialog
 import ../../src/account
 import ../../src/people { Person }
 import ../../src/roles { Role }
 import ./layout { Field, Shell }
+import ./removing { confirm_removal }
 
 table title_of(role: Role) -> Str {
   :town_teacher   => "town teacher"
@@ -45,9 +45,13 @@ view PeopleScreen() at "/people" in Shell {
   </form>
 }
 
-fn confirm_disabling(person: Person) -> Bool {
+fn ask_and_disable(person: Person) {
   detail = "Any classes of theirs will be taken off the list, and their pairings closed."
-  await dialog.confirm("Disable {person.name}?", detail, accept: "Disable", is_destructive: true)
+  question = "Disable {person.name}?"
+  if await confirm_removal(:teacher(person.id), question, detail, accept: "Disable")
+      is some(named) {
+    await Server.people.set_disabled(person.id, true, named: named)
+  }
 }
 
 view PersonRow(person: Person, is_admin: Bool) {
@@ -72,8 +76,10 @@ view PersonRow(person: Person, is_admin: Bool) {
       <button
         aria-label="{verb} {person.email}"
         on.click={
-          if person.is_disabled or await confirm_disabling(person) {
-            await Server.people.set_disabled(person.id, not person.is_disabled)
+          if person.is_disabled {
+            await Server.people.set_disabled(person.id, false)
+          } else {
+            await ask_and_disable(person)
           }
         }
       >

@@ -7,6 +7,7 @@ import widgets/dialog
 import ../../src/pairings { ListedPairing }
 import ../../src/pupils { ListedPupil }
 import ./layout { DialogButtons, Field, Shell }
+import ./removing { confirm_removal }
 
 view PupilsScreen() at "/pupils" in Shell {
   live listed = await Server.pupils.list()
@@ -98,13 +99,8 @@ view PupilButtons(row: ListedPupil, on.edit) {
     aria-label="Remove {@nickname}"
     on.click={
       detail = "Any pairings that they have will be closed."
-      if await dialog.confirm(
-        "Remove {@nickname}?",
-        detail,
-        accept: "Remove",
-        is_destructive: true,
-      ) {
-        await Server.pupils.remove(@decision.seen)
+      if await confirm_removal(:pupil(row.id), "Remove {@nickname}?", detail) is some(named) {
+        await Server.pupils.remove(@decision.seen, named: named)
       }
     }
   >

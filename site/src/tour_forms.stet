@@ -5,7 +5,8 @@ import text_search
 import widgets/combobox { Option }
 import widgets/dialog
 import ../../share/days { Day, date_of }
-import ../../src/tour { PostForm, StopBooking, StopForm }
+import ../../src/calling_off { ListedBooking }
+import ../../src/tour { PostForm, StopForm }
 import ./dates { slot_label }
 import ./layout { DialogButtons, Field }
 
@@ -32,7 +33,7 @@ pub view StopEditor(
   id: Text,
   details: StopForm,
   is_accepted: Bool,
-  bookings: List<StopBooking>,
+  bookings: List<ListedBooking>,
   today: Day,
   on.close,
 ) {
