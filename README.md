@@ -73,7 +73,7 @@ Where the proofs stop:
 - site/src/ is the page. It uses Stet's look, data table, dialogs, toasts, combobox, avatars and icons. We left out its tabs, since each list is short enough to show whole. The timeline is drawn by hand, since Stet has no part for charts.
 
 ## When the mail relay is down
-Emails about classes wait, also across a restart, and each person's are sent in order. **One that the relay still won't take three days after its step is given up, and is never sent.** So is one that the relay refuses for good. Each of those is logged as an error, and the person's later emails still go.
+Emails about classes wait, also across a restart, and each person's are sent in order, for up to eight people at a time. **One that the relay still won't take three days after its step is given up, and is never sent.** So is one that the relay refuses for good. Each of those is logged as an error, and the person's later emails still go.
 
 ## Erased notes
 A closure is listed for 30 days after the day of closing. Within an hour after that, a running server erases its note, and within a day the note has left the files in DATA. A server that was stopped catches up once it starts. The note may still linger:
