@@ -72,13 +72,19 @@ pub fn close_pairing(edit db: State, edit tx: Tx, class_id: Str, pupil_id: Str, 
   calling_off.after_closing(edit db, edit tx, class_id, class)
 }
 
-// Removing rows can't break a rule about how they begin, which is what the rules' proofs need.
+// Removing rows can't break a rule about how they begin, which is what the rules' proofs need. They
+// also need to know that letters only go, and closures only change, where a pairing has closed.
 spec fn has_only_lost_rows(db: State, before: State) -> Bool {
   (every key: PairKey {
     db.pairings.row(key) is none or identical(db.pairings.row(key), before.pairings.row(key))
   })
     and (every key: LetterKey {
-      db.letters.row(key) is none or identical(db.letters.row(key), before.letters.row(key))
+      identical(db.letters.row(key), before.letters.row(key))
+        or (db.letters.row(key) is none and db.pairings.row((key.0, key.1)) is none)
+    })
+    and (every key: PairKey {
+      identical(db.closures.row(key), before.closures.row(key))
+        or (before.pairings.row(key) is not none and db.pairings.row(key) is none)
     })
     and (every id: Text {
       db.offers.row(id) is none or identical(db.offers.row(id), before.offers.row(id))
