@@ -280,6 +280,52 @@ test "a booking is named on its own day, and not after" with test_tabs {
   })
 }
 
+// Pip is agreed with Ann's Wrens too. On March 24 they meet in the morning, and the Owls after
+// them.
+fn with_two_bookings() -> Setting {
+  scene = on_weekly_tour()
+  wrens = offer_class(scene.ann, scene.stops.dunmore, class_form("Wrens"))
+  scene.rosa.send(Server.pairings.propose(pair_of(scene.rosa, wrens, scene.pip)))
+  scene.ann.send(Server.pairings.approve(pair_of(scene.rosa, wrens, scene.pip)))
+  scene.ann.send(offering(scene.owls, "03-24", "14:00", "15:00"))
+  confirm_offer(scene.rosa, scene.owls)
+  scene.ann.send(offering(wrens, "03-24", "09:00", "10:00"))
+  confirm_offer(scene.rosa, wrens)
+  scene
+}
+
+test "disabling a teacher names her bookings in order, and enabling her brings no class back"
+    with test_tabs {
+  play(() => {
+    (tab, words) = ask(with_two_bookings().rosa, "/people", "Disable ann@example.com")
+    expect words
+      == "{disabling} This calls off the meetings for Wrens (Wed, Mar 24, 9:00 to 10:00) and Owls (Wed, Mar 24, 14:00 to 15:00)."
+    tab.click(css("dialog button.danger"))
+    tab.click("Enable ann@example.com")
+    expect signed_in("ann").send(Server.classes.list()).listed.is_empty()
+  })
+}
+
+test "the stop's form names its bookings in order, and a save's emails go one kind at a time"
+    with test_tabs {
+  play(() => {
+    tab = with_two_bookings().rosa.open_tab("/tour")
+    tab.click("Edit Dunmore")
+    tab.type("Arrives", "2027-03-25")
+    expect tab.texts(css(".calling-off li"))
+      == ["Wrens, Wed, Mar 24, 9:00 to 10:00", "Owls, Wed, Mar 24, 14:00 to 15:00"]
+    tab.type("Town", "Dunmore East")
+    expect mail_from(() => tab.click("Save")) == [
+      "ann: A pen pal needs accepting again",
+      "ann: A pen pal needs accepting again",
+      ann_moved,
+      ann_moved,
+      "ann: {called_off}. The booking: Wednesday, March 24, 2027, 14:00 to 15:00",
+      "ann: {called_off}. The booking: Wednesday, March 24, 2027, 9:00 to 10:00",
+    ]
+  })
+}
+
 // Ann teaches the Owls and the Wrens, and Bo the Larks.
 table Group | title: Str | teacher: Str | on: Str | label: Str {
   owls      | "Owls"     | "ann"        | "04-15" | "Thu, Apr 15"

@@ -4,6 +4,7 @@ import server/scenarios { TestClient }
 import ./account { joined, signed_in }
 import ./cast { add_tour, date }
 import ./main { play }
+import ./spare_days { on_weekly_tour }
 
 with scenarios
 
@@ -108,6 +109,18 @@ test "a holiday that begins in the wrong year shows that year" with test_tabs {
     _ = offer_class(ann, add_tour(signed_in("admin")).dunmore, mistyped)
     expect ann.open_tab("/classes").texts(css(".icon-list li"))[3]
       == "Holidays: Mar 15, 2026 – Mar 22, 2027"
+  })
+}
+
+test "a class can have 20 holidays, which stay if a 21st is refused" {
+  play(() => {
+    scene = on_weekly_tour()
+    days_off =
+      List.filled_by(21, i => HolidayForm { ..holiday("05-{10 + i}", "05-{10 + i}"), id: i })
+    change_class(scene.ann, scene.owls, class => class.holidays = days_off[..20])
+    expect change_class(scene.ann, scene.owls, class => class.holidays = copy days_off) fails e
+      and e.message == "List up to 20 holidays: those before the visit matter."
+    expect scene.ann.send(Server.classes.get(scene.owls)).details.holidays == days_off[..20]
   })
 }
 

@@ -1,12 +1,13 @@
 // Answering and closing pairings, through the page.
-import calls { Edit }
+import calls { Edit, Seen }
 import test_tabs { BrowserTab, css }
 import server/scenarios { becomes_true, wait }
 import ./account { signed_in }
 import ./classes { EnvelopeLine, change_class, rewrite }
 import ./main { play }
-import ./pairings { agreed, proposed, set_up }
-import ./pupils { Profile }
+import ./pairings { Approvals, agreed, pair_of, proposed, set_up }
+import ./pupils { Profile, add_pupil }
+import ./spare_days { on_weekly_tour }
 
 with scenarios, test_tabs
 
@@ -131,5 +132,30 @@ test "a closed pairing is listed for 30 days" {
     (days, listed) = each((30, 1), (31, 0))
     wait(24h * days)
     expect signed_in("ann").open_tab("/").count(css(".closures li")) == listed
+  })
+}
+
+test "closures are listed newest first, each with who closed it and why" {
+  play(() => {
+    scene = on_weekly_tour()
+    (mo, dot) = (add_pupil(scene.rosa, "Mo", 9), add_pupil(scene.rosa, "Dot", 9))
+    scene.rosa.send(scene.proposal(mo))
+    scene.rosa.send(scene.proposal(dot))
+    unanswered = Seen.of(Approvals { circus: true, town: :awaited })
+    scene.ann.send(Server.pairings.close(scene.owls, mo, unanswered, ""))
+    wait(24h)
+    pair = pair_of(scene.rosa, scene.owls, dot).value
+    scene.rosa.send(Server.pupils.remove(Seen.of(pair.pupil)))
+    wait(24h)
+    scene.ann.send(Server.classes.remove(Seen.of(pair.offer)))
+
+    rosa = scene.rosa.open_tab("/")
+    expect rosa.texts(css(".closures li")).map(text => Text(text.cut_text("Closed").0.trim()))
+      == ["Pip & Owls", "A pupil & Owls", "Mo & Owls"]
+    expect rosa.texts(css(".closures small")) == [
+      "Closed by the town teacher on Mar 3: “The class was taken off the list.”",
+      "Closed by the circus teacher on Mar 2: “The pupil is no longer taking part.”",
+      "Closed by the town teacher on Mar 1",
+    ]
   })
 }

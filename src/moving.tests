@@ -51,6 +51,19 @@ test "a teacher is told once for each paired class when the visit moves, and not
   })
 }
 
+test "once the visit is over, new dates are only news if the old or the new last day is to come" {
+  play(() => {
+    scene = on_weekly_tour()
+    wait(10s)
+    wait(24h * 29, jumps: 1)  // That's until March 30.
+    rosa = signed_in("admin")
+    for (leaves, is_news) in [("03-28", false), ("03-30", true), ("03-29", true)] {
+      sent = mail_from(() => change_stop(rosa, scene.stops.dunmore, it => it.leaves = date(leaves)))
+      expect sent == if is_news { ["ann: The circus's visit has moved"] } else { [] }
+    }
+  })
+}
+
 // ## Any edits, on any day
 
 type DayOfApril = Int where 12 <= it <= 17

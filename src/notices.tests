@@ -1,9 +1,15 @@
 import calls { Seen }
 import server/scenarios { Checkpoint, checkpoint, kill, last_as_reply, set_peer, start, wait }
+import ./calling_off { named_for }
+import ./cast { date }
 import ./classes { EnvelopeLine, change_class, class_form, offer_class, rewrite }
 import ./main { play }
+import ./meetings { cancel_booking, confirm_offer, offering }
 import ./pairings { Setting, agreed, pair_of, set_up }
 import ./people { id_of, invited }
+import ./pupils { add_pupil, change_pupil }
+import ./spare_days { on_weekly_tour }
+import ./tour { change_stop }
 
 with scenarios
 
@@ -222,5 +228,104 @@ test "a town teacher who is disabled hears nothing of the pairings that this clo
     scene.rosa.send(Server.people.set_disabled(id_of(scene.rosa, "ann"), true))
     wait(10s)
     expect told(since).is_empty()
+  })
+}
+
+// ## Word for word
+
+table Wording | subject: Str                             | sentence: Str {
+  proposed    | "A pen pal is waiting for your answer"   | "The circus teacher has proposed a pen pal. Please accept or decline soon, while there's time to write."
+  approved    | "A pairing has been approved"            | "The other teacher has approved a pairing."
+  readdressed | "A school's address needs your approval" | "The class's name, or its school's name or address, has changed. Letters wait until you approve it."
+  renamed     | "A pen pal needs accepting again"        | "A pen pal's nickname, or the town where you'll meet, has changed. Letters wait until you accept again."
+  closed      | "A pairing has been closed"              | "The other teacher has closed a pairing, so please send it no more letters."
+  removed     | "Your class was taken off the list"      | "The circus teacher has taken this class off the list of pen pals."
+  offered     | "A meeting is waiting for your answer"   | "The other teacher has offered a meeting. Please confirm it, or offer another."
+  booked      | "A meeting is booked"                    | "The other teacher has confirmed the offer, so the meeting is booked."
+  dropped     | "An offer to meet was dropped"           | "The other teacher has dropped the offer to meet."
+  cancelled   | "A meeting was cancelled"                | "The other teacher has cancelled the booking."
+  called_off  | "A meeting was called off"               | "This is called off, because the stop's dates have changed or the class has no pen pal left."
+  moved       | "The circus's visit has moved"           | "The circus has changed its dates in your town. Please look at your deadlines, since they follow its dates."
+}
+
+fn the_booking(on: Str) -> Text { "The booking: {on}, 2027, 10:00 to 11:00\n" }
+fn the_offer(on: Str) -> Text { "The offer: {on}, 2027, 10:00 to 11:00\n" }
+
+fn last_days(was: Int, now: Int) -> Text {
+  "The old dates: March 23, 2027 to March {was}, 2027\nThe new dates: March 23, 2027 to March {now}, 2027\n"
+}
+
+// Each expected email has its wording, and the lines that follow its sentence.
+fn expect_emails(since: Checkpoint, name: Str, expected: [(Wording, Text)]) {
+  sent = since.outgoing_calls("MAIL {name}@example.com")
+  expect sent.map(mail => Text(mail.header("subject"))) == expected.map(it => Text(it.0.subject))
+  expect sent.map(mail => copy mail.body)
+    == expected.map(((it, lines)) => "About Owls\n\n{it.sentence}\n{lines}\nhttps://app.example\n")
+}
+
+// What the next test's steps send. upgrade.tests expects the same of an earlier release's.
+pub fn expect_every_kind_of_email(since: Checkpoint) {
+  expect_emails(since, "admin", [
+    (:approved, ""),
+    (:offered, the_offer("Wednesday, March 24")),
+    (:booked, the_booking("Monday, March 29")),
+    (:offered, the_offer("Thursday, March 25")),
+    (:offered, the_offer("Friday, March 26")),
+    (:readdressed, ""),
+  ])
+  expect_emails(since, "ann", [
+    (:proposed, ""),
+    (:renamed, ""),
+    (:offered, the_offer("Tuesday, March 23")),
+    (:dropped, the_offer("Tuesday, March 23")),
+    (:booked, the_booking("Wednesday, March 24")),
+    (:cancelled, the_booking("Wednesday, March 24")),
+    (:offered, the_offer("Monday, March 29")),
+    (:offered, the_offer("Sunday, March 28")),
+    (:moved, last_days(29, 28)),
+    (:called_off, the_booking("Monday, March 29")),
+    (:moved, last_days(28, 27)),
+    (:called_off, the_offer("Sunday, March 28")),
+    (:booked, the_booking("Thursday, March 25")),
+    (:closed, ""),
+    (:closed, ""),
+    (:called_off, the_booking("Thursday, March 25") + the_offer("Friday, March 26")),
+    (:removed, ""),
+  ])
+}
+
+test "every kind of email has its own words, and just its own dates and times" {
+  play(() => {
+    scene = on_weekly_tour()
+    (rosa, ann, owls) = (scene.rosa, scene.ann, scene.owls)
+    wait(10s)
+    since = checkpoint()
+    mo = add_pupil(rosa, "Mo", 9)
+    rosa.send(scene.proposal(mo))
+    ann.send(Server.pairings.approve(pair_of(rosa, owls, mo)))
+    change_pupil(rosa, mo, pupil => pupil.nickname = "Moe")
+
+    rosa.send(offering(owls, "03-23"))
+    open = rosa.send(Server.meetings.get(owls)).meeting.offer else panic("there's an offer")
+    rosa.send(Server.meetings.drop_offer(owls, Seen.of(open)))
+    ann.send(offering(owls, "03-24"))
+    confirm_offer(rosa, owls)
+    cancel_booking(rosa, owls)
+
+    rosa.send(offering(owls, "03-29"))
+    confirm_offer(ann, owls)
+    rosa.send(offering(owls, "03-28"))
+    for leaves in ["03-28", "03-27"] {
+      change_stop(rosa, scene.stops.dunmore, stop => stop.leaves = date(leaves))
+    }
+
+    ann.send(offering(owls, "03-25"))
+    confirm_offer(rosa, owls)
+    ann.send(offering(owls, "03-26"))
+    rewrite(ann, owls, :address)
+    named = named_for(rosa, :class(owls))
+    rosa.send(Server.classes.remove(Seen.of(pair_of(rosa, owls, mo).value.offer), named: named))
+    wait(10s)
+    expect_every_kind_of_email(since)
   })
 }

@@ -1,6 +1,6 @@
 import test_tabs { css, open_tab }
 import server/scenarios { TestClient, anonymous, checkpoint }
-import ./account { mailed_code, signed_in }
+import ./account { joined, mailed_code, signed_in }
 import ./main { play }
 import ./pairings { agreed }
 import ./people
@@ -39,6 +39,23 @@ test "an admin invites a circus teacher, demotes them, and disables them"
     office.click("Disable ann@example.com")
     office.click(css("dialog button", text: "Disable"))
     expect ann.send(Server.people.list()) fails e and e.kind is :signed_out
+  })
+}
+
+test "deleting an invitation ends its link, and frees its address for a town teacher"
+    with scenarios, test_tabs {
+  play(() => {
+    (admin, since) = (signed_in("admin"), checkpoint())
+    admin.send(Server.people.invite("Cy", "cy@example.com", :circus_teacher))
+    (code, office) = (mailed_code("cy", since), admin.open_tab("/people"))
+    office.click("Delete cy@example.com")
+    expect office.count(css("main li")) == 1 and not office.screen().contains("cy@example.com")
+
+    tab = open_tab("/reset#{code}", browser: "Cy's")
+    tab.type("Password", "a-password")
+    tab.click("Set password")
+    expect tab.is_visible("This link has been used or has expired.")
+    expect not joined("cy").send(Server.account.is_circus())
   })
 }
 

@@ -3,6 +3,7 @@ import server/scenarios { TestClient, wait }
 import ./account { joined, signed_in }
 import ./cast { add_tour, day, stop_form }
 import ./main { play }
+import ./spare_days { on_weekly_tour }
 
 with scenarios
 
@@ -71,6 +72,19 @@ test "impossible dates are explained" with test_tabs {
     expect tab.is_visible("Check the year.")
     add_by_form(tab, "Cross", "2027-05-10", "2072-05-12")
     expect tab.is_visible("That's a stay of over a year. Check the dates.")
+  })
+}
+
+test "a stop can last until the same day of the next year, and no longer" with test_tabs {
+  play(() => {
+    tab = on_weekly_tour().rosa.open_tab("/tour")
+    tab.click("Edit Dunmore")
+    tab.type("Leaves", "2028-03-24")
+    tab.click("Save")
+    expect tab.is_visible("That's a stay of over a year. Check the dates.")
+    tab.type("Leaves", "2028-03-23")
+    tab.click("Save")
+    expect tab.texts(css(".road .dates"))[3] == "Mar 23, 2027 – Mar 23, 2028 · in 22 days"
   })
 }
 

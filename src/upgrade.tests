@@ -10,6 +10,7 @@ import ../share/days { date_of }
 import ./account { signed_in }
 import ./main { play_on_disk }
 import ./meetings { offering }
+import ./notices { expect_every_kind_of_email }
 import ./outbox { inbox }
 import ./pairings { Approvals }
 import ./schedule
@@ -177,5 +178,56 @@ test "emails that an earlier release left waiting go in order, and ahead of newe
 
     expect inbox(since, "admin").size == 1
     expect stored_rows("kit_jobs").is_empty() and stored_rows("outbox").is_empty()
+  })
+}
+
+// ## The last release whose pairings and notices had loose fields
+
+const pairings_0: [u8] = embed "../test/old_pairings/state.0"
+const pairings_1: [u8] = embed "../test/old_pairings/state.1"
+
+// On the weekly tour, Pip's letter was mailed and the Owls were booked. Mo was proposed, and Dot
+// accepted and then renamed. With the relay down, the visit was cut short and a meeting offered.
+test "each pairing keeps what its teachers had approved, and the waiting emails go" {
+  files: [(Str, [u8])] = [("data/state.0", pairings_0), ("data/state.1", pairings_1)]
+  play_on_disk(autostart: false, files: files, () => {
+    wait(1h)
+    since = checkpoint()
+    start([])
+    ann = signed_in("ann").open_tab("/")
+    expect ann.texts(css("[data-stage=agreed] h3")) == ["Pip & Owls"]
+    expect ann.texts(css("[data-stage=yours_to_answer] h3")) == ["Mo & Owls", "Dotty & Owls"]
+    expect ann.texts(css(".holdup")) == [
+      "Please answer by Thu, Mar 11 (in 10 days), the last day for mailing the first letter.",
+      "You accepted “Dot” for “Dunmore”, and it's now “Dotty” for “Dunmore”. Letters wait until you accept again.",
+    ]
+
+    ann.click("Pip & Owls")
+    expect ann.texts(css(".letter small")) == ["Mailed Mon, Mar 1 to the school, due Fri, Mar 5"]
+    expect ann.texts(css(".booked strong")) == ["Wed, Mar 24, 10:00 to 11:00"]
+    wait(10s)
+    expect inbox(since, "ann") == [
+      "The circus's visit has moved",
+      "A meeting is waiting for your answer. The offer: Thursday, March 25, 2027, 10:00 to 11:00",
+    ]
+    expect since.outgoing_calls("MAIL")[0].body.lines()[3..5] == [
+      "The old dates: March 23, 2027 to March 29, 2027",
+      "The new dates: March 23, 2027 to March 28, 2027",
+    ]
+  })
+}
+
+const outbox_0: [u8] = embed "../test/old_outbox/state.0"
+const outbox_1: [u8] = embed "../test/old_outbox/state.1"
+
+// It took the steps of notices.tests's last test, with the relay down.
+test "every kind of email that was left waiting is sent as it would have been" {
+  files: [(Str, [u8])] = [("data/state.0", outbox_0), ("data/state.1", outbox_1)]
+  play_on_disk(autostart: false, files: files, () => {
+    wait(1h)
+    since = checkpoint()
+    start([])
+    wait(10s)
+    expect_every_kind_of_email(since)
   })
 }
