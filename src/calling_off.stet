@@ -20,7 +20,8 @@ pub fn after_closing(edit db: State, edit tx: Tx, class_id: Str, class: Class) {
     }
   }
 
-  if db.pairings.keys_in(:under(class_id)).any(key => db.pairings.get(key)?.is_accepted == true) {
+  if db.pairings.keys_in(:under(class_id))
+      .any(key => db.pairings.get(key)?.was_accepted() == true) {
     return
   }
 
@@ -156,5 +157,5 @@ fn has_no_other(pairings: access.PairingTable, class_id: Str, pupil_id: Str) -> 
   pairings.all()
     .under(class_id)
     .to_list()
-    .all((((_, id), pairing)) => id == pupil_id or not pairing.is_accepted)
+    .all((((_, id), pairing)) => id == pupil_id or not pairing.was_accepted())
 }

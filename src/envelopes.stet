@@ -31,9 +31,10 @@ pub fn directions(db: State, party: Party, nickname: Nickname, today: Day) -> Di
 
   // A pupil's envelope has no line but those that the circus teacher approved.
   claim if result is some(found) {
-    party.pairing.approved_name == found.to_school.name
-      and party.pairing.approved_school.name == found.to_school.care_of
-      and party.pairing.approved_school.address == found.to_school.address
+    party.pairing.approval is :given(approved)
+      and approved.class_name == found.to_school.name
+      and approved.school.name == found.to_school.care_of
+      and approved.school.address == found.to_school.address
   }
 
   // The class's letter goes to the stop for the day that the mailing time has passed.

@@ -18,9 +18,9 @@ import ./state { Class, Note, Obstacle, Pairing, Side, State, Terms }
 pub data Pair { pupil: ListedPupil, offer: Offer }
 
 // A pairing whose acceptance has lapsed is still under way, and may have letters.
-pub type Acceptance = awaited | given | lapsed
+pub type TownAnswer = awaited | given | lapsed
 
-pub data Approvals { circus: Bool, town: Acceptance }
+pub data Approvals { circus: Bool, town: TownAnswer }
 
 pub data ListedPairing {
   key id: Text,
@@ -40,11 +40,11 @@ pub fn ListedPairing.new(db: State, user: User, party: Party, today: Day) -> Lis
   // Letters are never stopped unless one of the teachers is shown that their approval is missing.
   claim (result.directions is not none)
     == (result.approvals.circus and result.approvals.town is :given)
-  claim (result.approvals.town is not :awaited) == party.pairing.is_accepted
+  claim (result.approvals.town is not :awaited) == (party.pairing.acceptance is not :awaited)
 
   (class, pairing, pupil) = (party.class, party.pairing, pupil_of(db, user, party))
-  school = pairing.approved_school
-  obstacle = if pairing.is_accepted { none } else { db.obstacle(class, pupil.pupil.age, today) }
+  school = pairing.approval.school()
+  obstacle = if pairing.was_accepted() { none } else { db.obstacle(class, pupil.pupil.age, today) }
   ListedPairing {
     id: "{party.class_id}/{party.pupil_id}",
     pupil,
@@ -52,9 +52,9 @@ pub fn ListedPairing.new(db: State, user: User, party: Party, today: Day) -> Lis
     side: party.side,
     approvals: approvals_of(db, party, pupil),
     obstacle: obstacle.map(found => Text(explain(found))),
-    approved_name: pairing.approved_name.map(name => Text(name)),
+    approved_name: pairing.approval.class_name().map(name => Text(name)),
     earlier_school: if school == class.school { none } else { "{school.name}, {school.address}" },
-    accepted: pairing.accepted,
+    accepted: pairing.acceptance.terms(),
     directions: envelopes.directions(db, party, pupil.pupil.nickname, today),
     letters: letters.listed(db, party),
   }
@@ -65,7 +65,7 @@ fn approvals_of(db: State, party: Party, pupil: ListedPupil) -> Approvals {
     circus: party.pairing.has_circus_approval(party.class),
     town: if party.pairing.has_acceptance(db.terms_for(party.class, pupil.pupil.nickname)) {
       :given
-    } else if party.pairing.is_accepted {
+    } else if party.pairing.was_accepted() {
       :lapsed
     } else {
       :awaited
@@ -93,15 +93,18 @@ spec fn is_fit_to_show(db: State, user: User, now: Moment, listed: ListedPairing
   pupil = stored.read(private_rows.read_as(state.circus)) else return false
   stop = db.route.find(class.stop_id) else return false
   terms = Terms { nickname: pupil.nickname, town: stop.town }
-  (name, school) = (pairing.approved_name, pairing.approved_school)
   due = db.post.today(now) + db.post.mailing_days
   access.may_see_class(db, user, class_id)
     and (listed.directions is not none) == pairing.is_agreed(class, terms)
     and (if listed.directions?.to_school is some(to) {
-      name == to.name and to.care_of == school.name and to.address == school.address
+      pairing.approval is :given(approved)
+        and to.name == approved.class_name
+        and to.care_of == approved.school.name
+        and to.address == approved.school.address
     })
     and if listed.directions?.to_circus is some(:send(to)) {
-      pairing.accepted?.nickname == to.envelope.name
+      pairing.acceptance is :given(accepted)
+        and accepted.nickname == to.envelope.name
         and db.route.stop_for_letter(due, db.post.spare_days)?.address == to.envelope.address
     }
 }
@@ -157,8 +160,8 @@ export mutation propose(staff: Staff, edit db: State, edit tx: Tx, seen: Seen<Pa
   check_fit(db, class, pupil.age, db.post.today(tx.now))
   pairing = Pairing {
     proposer_id: tx.user_id,
-    approved_school: class.school,
-    approved_name: class.name,
+    approval: :given(class.addressee()),
+    acceptance: :awaited,
   }
 
   db.pairings.insert((class_id, pupil_id), pairing)
@@ -176,21 +179,19 @@ export mutation approve(user: User, edit db: State, edit tx: Tx, seen: Seen<Pair
   var pairing = party.pairing
   if party.side is :circus {
     if pairing.has_circus_approval(party.class) { return }
-    pairing.approved_name = party.class.name
-    pairing.approved_school = party.class.school
+    pairing.approval = :given(party.class.addressee())
   } else {
     terms = db.terms_for(party.class, pupil.pupil.nickname)
     if pairing.has_acceptance(terms) { return }
 
     // Only the first is held to the deadline, so that a corrected spelling can't end a friendship.
-    if not pairing.is_accepted {
+    if not pairing.was_accepted() {
       check_fit(db, party.class, pupil.pupil.age, db.post.today(tx.now))
     } else if not party.class.takes_age(pupil.pupil.age) {
       fail calls.invalid(explain(:age))
     }
 
-    pairing.is_accepted = true
-    pairing.accepted = terms
+    pairing.acceptance = :given(terms)
   }
 
   db.pairings.put((party.class_id, party.pupil_id), pairing)

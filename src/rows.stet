@@ -86,33 +86,58 @@ pub type PairKey = (Text, Text)
 // What a town teacher accepts: whom the class writes to, and where they'll meet.
 pub data Terms { nickname: Nickname, town: Town }
 
-// The circus's approval is of a particular envelope, and the town teacher's acceptance is of
-// particular terms. Each lapses while what it was given for is different.
-pub data Pairing {
-  proposer_id: Text,
-  approved_school: School,
-  approved_name: ClassName? = none,  // the class's, which the first release didn't record
-  is_accepted: Bool = false,         // by the town teacher, even if that has lapsed since
-  accepted: Terms? = none,           // Earlier releases didn't record what was accepted.
+// The circus's approval is of a particular envelope, and lapses while the class's is different.
+pub type Approval =
+  | given(Addressee)
+  | unnamed(School)  // The first release didn't record the class's name, so this has lapsed.
+
+pub fn Approval.class_name(self) -> ClassName? {
+  if self is :given(addressee) { addressee.class_name } else { none }
 }
 
-pub Pairing is Bytes { removed = ["proposer_email"] }
+pub fn Approval.school(self) -> read School {
+  match self {
+    :given(addressee) => addressee.school
+    :unnamed(school) => school
+  }
+}
+
+// The town teacher's acceptance is of particular terms, and lapses while they're different.
+pub type Acceptance =
+  | awaited
+  | given(Terms)
+  | unrecorded  // Earlier releases didn't record the terms, so this has lapsed.
+
+pub fn Acceptance.terms(self) -> read Terms? {
+  if self is :given(terms) { terms } else { none }
+}
+
+pub data Pairing { proposer_id: Text, approval: Approval, acceptance: Acceptance }
+
+pub Pairing is Bytes {
+  version = 2
+  fn upgrade(take old: PairingV1) -> Pairing { old.upgraded() }
+}
 
 pub fn Pairing.has_circus_approval(self, class: Class) -> Bool {
-  @approved_name == class.name and @approved_school == class.school
+  @approval is :given(to) and to.class_name == class.name and to.school == class.school
 }
 
-pub fn Pairing.has_acceptance(self, terms: Terms) -> Bool { @is_accepted and @accepted == terms }
+pub fn Pairing.has_acceptance(self, terms: Terms) -> Bool { @acceptance.terms() == terms }
+
+// Whether the town teacher has accepted it, even if that has lapsed since.
+pub fn Pairing.was_accepted(self) -> Bool { @acceptance is not :awaited }
 
 pub fn Pairing.is_agreed(self, class: Class, terms: Terms) -> Bool {
   // The rules and the mutations both call this, so only this claim would notice a mistake in it.
   claim result
-    == (@is_accepted
-      and @accepted?.nickname == terms.nickname
-      and @accepted?.town == terms.town
-      and @approved_name == class.name
-      and class.school.name == @approved_school.name
-      and class.school.address == @approved_school.address)
+    == (@acceptance is :given(accepted)
+      and accepted.nickname == terms.nickname
+      and accepted.town == terms.town
+      and @approval is :given(approved)
+      and approved.class_name == class.name
+      and approved.school.name == class.school.name
+      and approved.school.address == class.school.address)
 
   @has_acceptance(terms) and @has_circus_approval(class)
 }

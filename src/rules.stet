@@ -21,6 +21,11 @@ fn present_terms(db: State, class: Class, pupil_id: Str, reader: Reader) -> Term
   Terms { nickname: pupil.nickname, town: stop.town }
 }
 
+// Nor does this call `Pairing.was_accepted`. A lapsed acceptance counts.
+fn is_accepted(row: Pairing?) -> Bool {
+  row is some(pairing) and pairing.acceptance is not :awaited
+}
+
 // ## Classes
 
 fn only_own_classes(before: State, after: State, user_id: Str, is_circus: Bool) -> Bool {
@@ -60,35 +65,33 @@ fn circus_approves(before: State, after: State, user_id: Str, is_circus: Bool) -
   after.pairings.all_changes(before.pairings, ((class_id, _), was, now) => {
     pairing = now else return true
     class = after.classes.get(class_id) else return false
-    (name, school) = (pairing.approved_name, pairing.approved_school)
-    (was?.approved_school == school and was?.approved_name == name)
+    was?.approval == pairing.approval
       or (is_circus
         and class.teacher_id != user_id
-        and name == class.name
-        and school == class.school)
+        and pairing.approval is :given(approved)
+        and approved.class_name == class.name
+        and approved.school == class.school)
   })
 }
 
 fn town_accepts(before: State, after: State, user_id: Str, reader: Reader) -> Bool {
   after.pairings.all_changes(before.pairings, ((class_id, pupil_id), was, now) => {
     pairing = now else return true
-    is_first = pairing.is_accepted and was?.is_accepted != true
-    if not is_first and pairing.accepted == was?.accepted { return true }
+    if pairing.acceptance == (was?.acceptance else :awaited) { return true }
     class = after.classes.get(class_id) else return false
     terms = present_terms(after, class, pupil_id, reader) else return false
-    class.teacher_id == user_id and pairing.accepted == terms
+    class.teacher_id == user_id and pairing.acceptance == :given(terms)
   })
 }
 
 fn matches_are_good(before: State, after: State, today: Day, reader: Reader) -> Bool {
   after.pairings.all_changes(before.pairings, ((class_id, pupil_id), was, now) => {
     pairing = now else return true
-    is_first = was?.is_accepted != pairing.is_accepted  // It's proposed, or first accepted.
-    if not is_first and pairing.accepted == was?.accepted { return true }
+    if pairing.acceptance == was?.acceptance { return true }
     class = after.classes.get(class_id) else return false
     pupil = pupil_in(after, pupil_id, reader) else return false
-    if is_first { return before.obstacle(class, pupil.age, today) is none }
-    class.youngest <= pupil.age <= class.oldest
+    if is_accepted(was) and is_accepted(now) { return class.youngest <= pupil.age <= class.oldest }
+    before.obstacle(class, pupil.age, today) is none  // It's proposed, or first accepted.
   })
 }
 
@@ -332,7 +335,7 @@ fn has_someone_to_meet(db: State, class_id: Str) -> Bool {
   }
 
   not (db.offers.has(class_id) or db.bookings.has(class_id))
-    or db.pairings.keys_in(:under(class_id)).any(key => db.pairings.get(key)?.is_accepted == true)
+    or db.pairings.keys_in(:under(class_id)).any(key => is_accepted(db.pairings.get(key)))
 }
 
 // ## All the rows

@@ -12,6 +12,7 @@ import server/saved_state
 import server/store
 import ../share/days { Day }
 import ../share/slots { Slot }
+import ./earlier_releases { PairingV1 }
 import ./outbox { Waiting }
 import ./post { Post }
 import ./roles { Role }

@@ -92,16 +92,8 @@ test "a class's stop is on the tour" {
 
 const pip_for_bray = Terms { nickname: "Pip", town: "Bray" }
 
-fn pairing(is_accepted: Bool = false) -> Pairing {
-  school = class_of("ann").school
-  accepted = if is_accepted { pip_for_bray } else { none }
-  Pairing {
-    proposer_id: "rosa",
-    approved_school: school,
-    approved_name: "Owls",
-    is_accepted,
-    accepted,
-  }
+fn pairing(acceptance: Acceptance = :awaited) -> Pairing {
+  Pairing { proposer_id: "rosa", approval: :given(class_of("ann").addressee()), acceptance }
 }
 
 fn with_proposal() -> State {
@@ -123,14 +115,13 @@ fn close(edit current: State, by: Side, teacher_id: Str = "ann") {
   })
 }
 
-fn accept(edit current: State) { current.pairings.put(("owls", "pip"), pairing(true)) }
+fn accept(edit current: State) {
+  current.pairings.put(("owls", "pip"), pairing(:given(pip_for_bray)))
+}
 
 fn approve_again(edit current: State) {
   class = current.classes.get("owls") else panic("the sample has the Owls")
-  _ = current.pairings.update(("owls", "pip"), row => {
-    row.approved_name = class.name
-    row.approved_school = class.school
-  })
+  _ = current.pairings.update(("owls", "pip"), row => { row.approval = :given(class.addressee()) })
 }
 
 // Changes each line of the Owls' envelope in turn.
@@ -165,14 +156,15 @@ test "only a circus teacher approves for the circus" {
 }
 
 test "a pairing with no record of the class's name isn't agreed" {
-  (owls, unnamed) = (class_of("ann"), Pairing { ..pairing(true), approved_name: none })
+  owls = class_of("ann")
+  unnamed = Pairing { ..pairing(:given(pip_for_bray)), approval: :unnamed(owls.school) }
   expect not unnamed.is_agreed(
     Class { ..owls, renamed_from: each(none, some("Owls")) },
     pip_for_bray,
   )
 
   // No new pairing is like that.
-  proposal = Pairing { ..pairing(), approved_name: none }
+  proposal = Pairing { ..pairing(), approval: :unnamed(owls.school) }
   expect not is_allowed("rosa", current => current.pairings.put(("owls", "pip"), proposal))
 }
 
@@ -184,13 +176,13 @@ test "only a class's teacher accepts for it" {
 
 // Ann has accepted another nickname or another town, or there's no record of which.
 fn with_lapse() -> State {
-  accepted = each(
-    some(Terms { ..pip_for_bray, nickname: "Juno" }),
-    some(Terms { ..pip_for_bray, town: "Zennor" }),
-    none,
+  lapsed = each(
+    Acceptance.given(Terms { ..pip_for_bray, nickname: "Juno" }),
+    :given(Terms { ..pip_for_bray, town: "Zennor" }),
+    :unrecorded,
   )
   var sample = sample_state()
-  sample.pairings.insert(("owls", "pip"), Pairing { ..pairing(true), accepted })
+  sample.pairings.insert(("owls", "pip"), pairing(lapsed))
   sample
 }
 
@@ -484,7 +476,7 @@ fn may_arrange_from(before: State, today: Day) -> Bool {
 fn with_other_booking(starts: Int) -> State {
   var sample = with_agreement()
   sample.classes.insert("larks", class_of("bo"))
-  sample.pairings.insert(("larks", "pip"), pairing(true))
+  sample.pairings.insert(("larks", "pip"), pairing(:given(pip_for_bray)))
   sample.bookings.insert("larks", Booking { plan: plan_on(45, starts) })
   sample
 }

@@ -131,7 +131,7 @@ fn vacancy_in(
 fn has_pen_pal_ahead(db: State, pupil: ListedPupil, today: Day) -> Bool {
   db.pairings.all_with_key(it => it.pupil, pupil.id).to_list().any((((class_id, _), pairing)) => {
     class = db.classes.get(class_id) else panic("a pairing's class exists")
-    if pairing.is_accepted { return today <= db.stop_of(class).leaves }
+    if pairing.was_accepted() { return today <= db.stop_of(class).leaves }
     db.obstacle(class, pupil.pupil.age, today) is none
   })
 }

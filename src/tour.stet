@@ -80,7 +80,10 @@ export query get(user: User, now: Now, db: State) -> Tour {
 
 fn is_town_accepted(db: State, stop: Stop) -> Bool {
   db.classes.all_with_key(it => it.stop, stop.id).keys().any(class_id => {
-    db.pairings.all().under(class_id).values().any(pairing => pairing.accepted?.town == stop.town)
+    db.pairings.all()
+      .under(class_id)
+      .values()
+      .any(pairing => pairing.acceptance.terms()?.town == stop.town)
   })
 }
 

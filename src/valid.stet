@@ -75,7 +75,7 @@ spec fn State.has_someone_at_meetings(self) -> Bool {
 }
 
 pub spec fn State.has_accepted_pairing(self, class_id: Text) -> Bool {
-  any pupil_id: Text { @pairings.row((class_id, pupil_id))?.is_accepted == true }
+  any pupil_id: Text { is_accepted(@pairings.row((class_id, pupil_id))) }
 }
 
 spec fn State.is_within_places(self) -> Bool {
