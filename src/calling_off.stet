@@ -9,7 +9,7 @@ import ./notices
 import ./route { Stop }
 import ./state { Class, State }
 
-// For when one of the class's pairings has closed. A lapsed acceptance still counts.
+// For when one of the class's pairings has closed.
 pub fn after_closing(edit db: State, edit tx: Tx, class_id: Str, class: Class) {
   claim keeps_all_but_meetings(db, old db)
   claim every id: Text {
@@ -20,12 +20,14 @@ pub fn after_closing(edit db: State, edit tx: Tx, class_id: Str, class: Class) {
     }
   }
 
-  if db.pairings.keys_in(:under(class_id))
-      .any(key => db.pairings.get(key)?.was_accepted() == true) {
-    return
-  }
-
+  if has_accepted_anyone(db.pairings, class_id) { return }
   call_off(edit db, edit tx, class_id, class, unless_during: none)
+}
+
+// A lapsed acceptance still counts.
+fn has_accepted_anyone(pairings: access.PairingTable, class_id: Str, besides: Str? = none) -> Bool {
+  pairings.keys_in(:under(class_id))
+    .any(key => key.1 != besides and pairings.get(key)?.was_accepted() == true)
 }
 
 // For when the stop has been saved, perhaps with new dates.
@@ -137,8 +139,9 @@ fn lost_by(db: State, user: User, removal: Removal, today: Day) -> List<ListedBo
   for class_id, class in access.classes(db, user) {
     slot = db.bookings.get(class_id)?.plan.slot else continue
     is_lost = match removal {
-      :pairing(id, pupil_id) => id == class_id and has_no_other(db.pairings, class_id, pupil_id)
-      :pupil(id) => has_no_other(db.pairings, class_id, id)
+      :pairing(id, pupil_id) =>
+        id == class_id and not has_accepted_anyone(db.pairings, id, besides: pupil_id)
+      :pupil(id) => not has_accepted_anyone(db.pairings, class_id, besides: id)
       :class(id) => id == class_id
       :teacher(id) => id == class.teacher_id
     }
@@ -150,12 +153,4 @@ fn lost_by(db: State, user: User, removal: Removal, today: Day) -> List<ListedBo
 
   lost.sort_by(booking => (booking.slot.day, booking.slot.starts))
   lost
-}
-
-// Whether the class has accepted nobody but this pupil. A lapsed acceptance still counts.
-fn has_no_other(pairings: access.PairingTable, class_id: Str, pupil_id: Str) -> Bool {
-  pairings.all()
-    .under(class_id)
-    .to_list()
-    .all((((_, id), pairing)) => id == pupil_id or not pairing.was_accepted())
 }

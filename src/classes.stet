@@ -6,18 +6,14 @@ import ./access
 import ./account
 import ./calling_off { ListedBooking }
 import ./closing
+import ./lapses
 import ./notices
-import ./state {
-  Note, Age, Class, ClassName, Places, School, SchoolAddress, SchoolName, State, Tally,
-}
+import ./state { Note, Age, Class, ClassName, Places, School, SchoolAddress, SchoolName, State }
 import ./timing { Deadlines, Holiday }
 import ./tour { Visit }
 
 // Anyone can join, so this keeps one account from burying the real offers.
 const max_classes_each = 20
-
-// Each of these is emailed, so this keeps one class from flooding the circus.
-const max_daily_lapses = 5
 
 pub data HolidayForm { key id: Int, first: TypedDate, last: TypedDate }
 
@@ -138,32 +134,11 @@ export mutation update(
   changed.lapses = saved.lapses
   changed.offers_made = saved.offers_made
   if changed.addressee() != saved.addressee() {
-    changed.lapses = ask_for_approval(edit db, edit tx, id, saved)
+    changed.lapses = lapses.ask_to_approve_again(edit db, edit tx, id, saved)
   }
 
   db.classes.put(id, changed)
   details
-}
-
-// Tells each circus teacher who had approved the class's envelope, once. Returns the class's new
-// count of lapses.
-fn ask_for_approval(edit db: State, edit tx: Tx, id: Str, class: Class) -> Tally {
-  lapsing = db.pairings.all().under(id).values().filter(it => it.has_circus_approval(class))
-  if lapsing.is_empty() { return class.lapses }
-
-  today = db.post.today(tx.now)
-  earlier = class.lapses.count_on(today)
-  if earlier >= max_daily_lapses {
-    fail calls.invalid(
-      "The circus has been asked to approve a new name or address {max_daily_lapses} times today. Please make this change tomorrow."
-    )
-  }
-
-  for proposer_id in Set.of(lapsing.map(pairing => pairing.proposer_id)) {
-    notices.tell(edit db, edit tx, proposer_id, :school_changed, class)
-  }
-
-  Tally { on: today, count: earlier + 1 }
 }
 
 export mutation remove(

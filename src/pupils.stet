@@ -7,7 +7,7 @@ import server/private_rows { Private }
 import ./access
 import ./calling_off { ListedBooking }
 import ./closing
-import ./notices
+import ./lapses
 import ./state { Age, Nickname, Pupil, State }
 
 // What a teacher is shown of a pupil.
@@ -39,21 +39,12 @@ export mutation update(
   saved = access.pupil(db, staff, id)
   profile = change.over(Profile(saved))
   if profile.nickname != saved.nickname {
-    ask_to_accept_again(edit db, edit tx, id, saved.nickname)
+    keys = db.pairings.all_with_key(it => it.pupil, id).keys()
+    lapses.ask_to_accept_again(edit db, edit tx, staff, keys)
   }
 
   save(edit db, staff, id, profile)
   profile
-}
-
-// Tells the teacher of each class whose acceptance stands until the pupil has another nickname.
-fn ask_to_accept_again(edit db: State, edit tx: Tx, id: Str, nickname: Nickname) {
-  for ((class_id, _), pairing) in db.pairings.all_with_key(it => it.pupil, id).to_list() {
-    class = db.classes.get(class_id) else panic("a pairing's class exists")
-    if pairing.has_acceptance(db.terms_for(class, nickname)) {
-      notices.tell(edit db, edit tx, class.teacher_id, :terms_changed, class)
-    }
-  }
 }
 
 export mutation remove(

@@ -5,11 +5,12 @@ import server/backend { Now, Staff, Tx, User }
 import ../share/days { Day, TypedDate, date_of }
 import ./access
 import ./calling_off { ListedBooking }
+import ./lapses
 import ./notices { Stay }
 import ./post { CircusName, DayCount, Post, SpareDays }
 import ./roles { Role }
 import ./route { Stop, StopAddress, Town }
-import ./state { State }
+import ./state { PairKey, State }
 
 // What every teacher may know about a stop.
 pub data Visit { key id: Text, town: Town, arrives: Day, leaves: Day }
@@ -124,10 +125,18 @@ export mutation update_stop(
     message: "This stop's bookings have changed. Please check whether any would be called off.",
   )
 
-  if details.town != saved.town { ask_to_accept_again(edit db, edit tx, staff, id) }
+  if details.town != saved.town {
+    lapses.ask_to_accept_again(edit db, edit tx, staff, pairings_at(db, id))
+  }
+
   announce_new_dates(edit db, edit tx, saved, details)
   save_stop(edit db, edit tx, id, details)
   details
+}
+
+fn pairings_at(db: State, stop_id: Str) -> List<PairKey> {
+  class_ids = db.classes.all_with_key(it => it.stop, stop_id).keys()
+  class_ids.flat_map(class_id => db.pairings.keys_in(:under(class_id)))
 }
 
 // Tells the teacher of each class there that has a pairing or a proposal, once.
@@ -138,19 +147,6 @@ fn announce_new_dates(edit db: State, edit tx: Tx, saved: Stop, details: StopFor
   for (class_id, class) in db.classes.all_with_key(it => it.stop, saved.id).to_list() {
     if db.pairings.count_under(class_id) > 0 {
       notices.tell_of_move(edit db, edit tx, class, was, now)
-    }
-  }
-}
-
-// Tells the teacher of each class that has an acceptance standing for the stop's town, once.
-fn ask_to_accept_again(edit db: State, edit tx: Tx, staff: Staff, stop_id: Str) {
-  for (class_id, class) in db.classes.all_with_key(it => it.stop, stop_id).to_list() {
-    has_accepted = db.pairings.all().under(class_id).to_list().any((((_, pupil_id), pairing)) => {
-      pairing.has_acceptance(db.terms_for(class, access.pupil(db, staff, pupil_id).nickname))
-    })
-
-    if has_accepted {
-      notices.tell(edit db, edit tx, class.teacher_id, :terms_changed, class)
     }
   }
 }
