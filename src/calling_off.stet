@@ -78,7 +78,7 @@ fn call_off(edit db: State, edit tx: Tx, class_id: Str, class: Class, unless_dur
   }
 
   if booking is not none or offer is not none {
-    notices.tell_of_meeting(edit db, edit tx, :called_off, class, booking: booking, offer: offer)
+    notices.tell_of_meeting(edit db, edit tx, :called_off(booking, offer), class)
   }
 }
 

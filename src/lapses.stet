@@ -24,7 +24,7 @@ pub fn ask_to_approve_again(edit db: State, edit tx: Tx, id: Str, class: Class) 
   }
 
   for proposer_id in Set.of(lapsing.map(pairing => pairing.proposer_id)) {
-    notices.tell(edit db, edit tx, proposer_id, :school_changed, class)
+    notices.tell(edit db, edit tx, proposer_id, :envelope_changed, class)
   }
 
   Tally { on: today, count: earlier + 1 }

@@ -229,7 +229,7 @@ export mutation offer(user: User, edit db: State, edit tx: Tx, class_id: Text, d
   }
 
   db.offers.put(class_id, MeetingOffer { plan, by })
-  notices.tell_of_meeting(edit db, edit tx, :offered, class, offer: plan.slot)
+  notices.tell_of_meeting(edit db, edit tx, :offered(plan.slot), class)
 }
 
 fn plan_from(details: PlanForm) -> Plan {
@@ -267,7 +267,7 @@ export mutation confirm(
   check_slot(db, user, class_id, class, plan.slot, db.post.today(tx.now))
   db.offers.remove(class_id)
   db.bookings.put(class_id, Booking { plan })
-  notices.tell_of_meeting(edit db, edit tx, :booked, class, booking: plan.slot)
+  notices.tell_of_meeting(edit db, edit tx, :booked(plan.slot), class)
 }
 
 export mutation drop_offer(
@@ -280,7 +280,7 @@ export mutation drop_offer(
   class = access.class(db, user, class_id)
   open = offer_as_seen(db, class_id, seen)
   db.offers.remove(class_id)
-  notices.tell_of_meeting(edit db, edit tx, :offer_dropped, class, offer: open.plan.slot)
+  notices.tell_of_meeting(edit db, edit tx, :offer_dropped(open.plan.slot), class)
 }
 
 fn offer_as_seen(db: State, class_id: Str, seen: Seen<ListedOffer>) -> MeetingOffer {
@@ -294,5 +294,5 @@ export mutation cancel(user: User, edit db: State, edit tx: Tx, class_id: Text, 
   booking = db.bookings.get(class_id) else fail calls.not_found("That meeting is no longer booked.")
   seen.check_unchanged(booking.plan)
   db.bookings.remove(class_id)
-  notices.tell_of_meeting(edit db, edit tx, :cancelled, class, booking: booking.plan.slot)
+  notices.tell_of_meeting(edit db, edit tx, :cancelled(booking.plan.slot), class)
 }

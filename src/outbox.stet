@@ -4,7 +4,8 @@ import server/backend { Tx }
 import server/jobs
 import server/rules
 import ./mail_settings { Mailer }
-import ./notices { Notice, Outcome }
+import ./news { Notice }
+import ./notices { Outcome }
 import ./state { database, State }
 
 const longest_wait = 72h

@@ -6,7 +6,8 @@ import ../share/days { Day, TypedDate, date_of }
 import ./access
 import ./calling_off { ListedBooking }
 import ./lapses
-import ./notices { Stay }
+import ./news { Stay }
+import ./notices
 import ./post { CircusName, DayCount, Post, SpareDays }
 import ./roles { Role }
 import ./route { Stop, StopAddress, Town }
@@ -146,7 +147,7 @@ fn announce_new_dates(edit db: State, edit tx: Tx, saved: Stop, details: StopFor
   if now == was or max(was.leaves, now.leaves) < db.post.today(tx.now) { return }
   for (class_id, class) in db.classes.all_with_key(it => it.stop, saved.id).to_list() {
     if db.pairings.count_under(class_id) > 0 {
-      notices.tell_of_move(edit db, edit tx, class, was, now)
+      notices.tell(edit db, edit tx, class.teacher_id, :visit_moved(was, now), class)
     }
   }
 }
