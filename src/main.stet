@@ -15,11 +15,11 @@ import server/private_rows
 import server/saved_state
 import ./access
 import ./account_mail
-import ./notices
 import ./outbox
 import ./people
 import ./privacy  // so that its claim is proved
 import ./routes
+import ./sending
 import ./state { database }
 
 // Only these can look inside a pupil's row. The rules show nothing of what they read.
@@ -31,7 +31,7 @@ claim never uses private_rows.read_as except [
 
 // The app's only other emails are the codes and links that let someone in.
 claim never uses mail.Transport except [
-  notices.send,
+  sending.send,
   account_mail.send_codes,
   account_mail.send_links,
 ]

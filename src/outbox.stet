@@ -3,19 +3,13 @@
 import server/backend { Tx }
 import server/jobs
 import server/rules
-import ./mail_settings { Mailer }
 import ./news { Notice }
-import ./notices { Outcome }
-import ./state { database, State }
-
-const longest_wait = 72h
-
-pub data Waiting { notice: Notice, since: Moment }
+import ./state { database, State, Waiting }
 
 // A job holds the id of the person whose line it is.
-data Lines {}
+pub data Lines {}
 
-Lines is jobs.Queue { name = "outbox" }
+pub Lines is jobs.Queue { name = "outbox" }
 
 // The notice is saved with the change that it's about, and sent afterward.
 pub fn add(edit db: State, edit tx: Tx, notice: Notice, since: Moment) {
@@ -24,41 +18,18 @@ pub fn add(edit db: State, edit tx: Tx, notice: Notice, since: Moment) {
   db.outbox.insert((user_id, tx.new_id()), Waiting { notice, since })
 }
 
-fn first_for(db: State, user_id: Str) -> (Text, Waiting)? {
+// The notice that's next for this person, with its id.
+pub fn first_for(db: State, user_id: Str) -> (Text, Waiting)? {
   ((_, id), waiting) = try db.outbox.all().under(user_id).limit(1).to_list().first()
   (id, waiting)
 }
 
-// Sends notices until the server stops. `account_mail.send_links` logs what's wrong with the
-// settings.
-pub fn send_all() {
-  (mailer, site_url) = (mail_settings.mailer(), mail_settings.site_url()) catch _ { return }
-
-  // It's notices that are given up, since a line would be stuck without its job.
-  options = jobs.Options { give_up: :not_ever }
-  Lines {}.run(
-    database,
-    :one_peer,
-    job => try_first(mailer, site_url, job.value),
-    move_up,
-    options: options,
-  )
-}
-
-// If this fails, it's called again later.
-fn try_first(mailer: Mailer, site_url: Href, user_id: Str) -> Outcome {
-  (id, waiting) = first_for(database.state(), user_id) else panic("an empty line has no job")
-  notices.try_to_send(mailer, site_url, id, waiting.notice) catch failure {
-    if Clock.now() - waiting.since < longest_wait { fail failure }
-    notices.give_up(failure)
-  }
-}
-
-fn move_up(edit db: State, edit tx: Tx, user_id: Text, outcome: Outcome) {
+// Call this as the line's job ends. The next notice gets a new job.
+pub fn remove_first(edit db: State, edit tx: Tx, user_id: Str) -> Notice {
   (id, waiting) = first_for(db, user_id) else panic("an empty line has no job")
   db.outbox.remove((user_id, id))
   if first_for(db, user_id) is not none { Lines {}.add(edit tx, user_id, user_id) }
-  if outcome is :may_not_hear { notices.pass_on(edit db, edit tx, waiting.notice) }
+  waiting.notice
 }
 
 // ## Earlier releases

@@ -9,12 +9,12 @@ import ./closing
 import ./contacts
 import ./letters
 import ./meetings
-import ./outbox
 import ./pairings
 import ./people
 import ./pupils
 import ./reset
 import ./schedule
+import ./sending
 import ./state { database }
 import ./suggestions
 import ./tour
@@ -45,7 +45,7 @@ pub fn add(edit router: backend.Router) {
   backend.add_sign_out(edit router, database)
   router.background(() => account_mail.send_codes(database))
   router.background(() => account_mail.send_links(database))
-  router.background(() => outbox.send_all())
+  router.background(() => sending.send_all())
   router.background(() => closing.keep_erasing_notes())
 }
 

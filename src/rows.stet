@@ -180,3 +180,6 @@ pub data BookingIndexes { day: store.Index<Day> }
 pub BookingIndexes is store.Indexes<Text, Booking> {
   fn add_keys(edit self, _class_id: Text, booking: Booking) { @day.add(booking.plan.slot.day) }
 }
+
+// A notice in the outbox. It's given up if it has waited too long.
+pub data Waiting { notice: Notice, since: Moment }

@@ -13,7 +13,7 @@ import server/store
 import ../share/days { Day }
 import ../share/slots { Slot }
 import ./earlier_releases { PairingV1 }
-import ./outbox { Waiting }
+import ./news { Notice }
 import ./post { Post }
 import ./roles { Role }
 import ./route { Route, Stop, Town }
