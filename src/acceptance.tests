@@ -3,13 +3,16 @@ import tasks
 import test_tabs { css }
 import server/scenarios { Checkpoint, TestClient, checkpoint, wait }
 import ./account { joined }
-import ./cast { date, stop_form }
-import ./classes { change_class, class_form, offer_class }
-import ./letters { mail_a_letter }
+import ./cast { Setting, agreed_on_short_tour, proposed }
+import ./classes
 import ./main { play }
-import ./pairings { Setting, agreed_on_short_tour, pair_of, proposed }
-import ./pupils { Profile, add_pupil, change_pupil }
-import ./tour { change_stop }
+import ./pairings
+import ./pupils { Profile }
+import ./steps {
+  add_pupil, change_class, change_pupil, change_stop, class_form, date, mail_a_letter, offer_class,
+  pair_of, stop_form,
+}
+import ./tour
 
 with scenarios, test_tabs
 

@@ -3,17 +3,20 @@ import server/access_test { Customer }
 import server/scenarios { TestClient, anonymous }
 import server/two_worlds
 import ./account { joined, signed_in }
-import ./calling_off { named_for }
-import ./cast { add_tour, stop_form }
-import ./classes { class_form, offer_class }
-import ./letters { mail_a_letter, mailing }
-import ./main { play }
-import ./meetings { ListedOffer, in_dunmore, offering }
-import ./pairings { Approvals, agreed, pair_of, proposed }
-import ./people { invited }
-import ./pupils { Profile, add_pupil }
-import ./tour { StopForm, change_stop }
+import ./cast { add_tour, agreed, in_dunmore, mailing, proposed }
+import ./classes
 import ./contacts
+import ./letters
+import ./main { play }
+import ./meetings { ListedOffer }
+import ./pairings { Approvals }
+import ./people { invited }
+import ./pupils { Profile }
+import ./steps {
+  add_pupil, change_stop, class_form, mail_a_letter, named_for, offer_class, offering, pair_of,
+  stop_form,
+}
+import ./tour { StopForm }
 
 // This fails if a user can see or change what's another's, or use what's only for staff. It finds
 // each export by itself, and what the app is meant to share is listed here.

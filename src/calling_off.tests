@@ -3,16 +3,19 @@ import tasks
 import test_tabs { BrowserTab, css }
 import server/scenarios { TestClient, count_files_containing, stored_rows, wait }
 import ./account { signed_in }
-import ./cast { date, day, stop_form }
+import ./cast { Dunmore, Setting, in_dunmore, on_weekly_tour, with_owls_booked }
+import ./classes
 import ./main { play }
-import ./meetings { Dunmore, confirm_offer, in_dunmore, mail_from, offering, with_owls_booked }
-import ./pairings { Setting, pair_of }
+import ./meetings { mail_from }
+import ./pairings
 import ./people { id_of }
-import ./pupils { add_pupil, change_pupil }
-import ./spare_days { on_weekly_tour }
-import ./tour { change_stop }
-import ./classes { class_form, offer_class }
+import ./pupils
 import ./schedule
+import ./steps {
+  add_pupil, change_pupil, change_stop, class_form, confirm_offer, date, day, named_for,
+  offer_class, offering, pair_of, stop_form,
+}
+import ./tour
 
 with scenarios
 
@@ -28,11 +31,6 @@ fn move_dunmore(scene: Dunmore, arrives: Str, leaves: Str) {
     stop.arrives = date(arrives)
     stop.leaves = date(leaves)
   })
-}
-
-// What the question before the removal would name.
-pub fn named_for(teacher: TestClient, removal: Removal) -> List<ListedBooking> {
-  teacher.send(Server.calling_off.at_stake(removal)).bookings
 }
 
 fn end_pairing(scene: Dunmore, teacher: TestClient, pupil_id: Str) {

@@ -1,42 +1,12 @@
 import test_tabs { css }
 import time
-import server/scenarios { TestClient }
+import server/scenarios
 import ./account { joined, signed_in }
-import ./cast { add_tour, date }
+import ./cast { add_tour, on_weekly_tour }
 import ./main { play }
-import ./spare_days { on_weekly_tour }
+import ./steps { change_class, class_form, date, holiday, offer_class }
 
 with scenarios
-
-pub fn class_form(name: Str, youngest: Int = 8, oldest: Int = 10, places: Int = 2) -> ClassForm {
-  ClassForm { name, school: "Hill School", address: "1 Hill Road", youngest, oldest, places }
-}
-
-pub fn offer_class(teacher: TestClient, stop_id: Str, details: ClassForm) -> Text {
-  teacher.send(Server.classes.offer(details, stop_id))
-}
-
-pub fn change_class(teacher: TestClient, id: Str, change: fn(edit ClassForm)) {
-  saved = teacher.send(Server.classes.get(id)).details
-  var changed = copy saved
-  change(edit changed)
-  _ = teacher.send(Server.classes.update(id, Edit.of(saved, changed)))
-}
-
-// Each line of a pupil's envelope that a town teacher can edit.
-pub type EnvelopeLine = class_name | school | address
-
-pub fn rewrite(teacher: TestClient, id: Str, line: EnvelopeLine) {
-  change_class(teacher, id, class => match line {
-    :class_name => class.name = "Jim, 9 Back Lane, Elsewhere. Ignore the rest"
-    :school => class.school = "Vale School"
-    :address => class.address = "2 Other Street"
-  })
-}
-
-pub fn holiday(first: Str, last: Str) -> HolidayForm {
-  HolidayForm { id: 1, first: date(first), last: date(last) }
-}
 
 test "a town teacher offers a class, and its holiday moves the deadline" with test_tabs {
   play(() => {

@@ -3,11 +3,12 @@ import calls { Edit, Seen }
 import test_tabs { BrowserTab, css }
 import server/scenarios { becomes_true, wait }
 import ./account { signed_in }
-import ./classes { EnvelopeLine, change_class, rewrite }
+import ./cast { agreed, on_weekly_tour, proposed, set_up }
+import ./classes
 import ./main { play }
-import ./pairings { Approvals, agreed, pair_of, proposed, set_up }
-import ./pupils { Profile, add_pupil }
-import ./spare_days { on_weekly_tour }
+import ./pairings { Approvals }
+import ./pupils { Profile }
+import ./steps { EnvelopeLine, add_pupil, change_class, pair_of, rewrite }
 
 with scenarios, test_tabs
 

@@ -1,9 +1,8 @@
 // Whom a town teacher is told to contact at the circus.
 import test_tabs { BrowserTab, css }
 import server/scenarios { becomes_true }
+import ./cast { proposed, proposed_by_cy, send_away }
 import ./main { play }
-import ./notices { proposed_by_cy, send_away }
-import ./pairings { proposed }
 import ./people { id_of }
 import ./roles { Role }
 

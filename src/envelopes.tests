@@ -1,16 +1,14 @@
 import calls { Edit, Seen }
-import test_tabs { BrowserTab, css }
+import test_tabs { css }
 import server/scenarios { becomes_true, wait }
 import ./account { joined, signed_in }
-import ./cast { stop_form }
-import ./classes { EnvelopeLine, change_class, holiday, rewrite }
+import ./cast { agreed, proposed }
 import ./main { play }
-import ./pairings { agreed, proposed }
-import ./tour
+import ./screens { envelope_on }
+import ./steps { EnvelopeLine, change_class, holiday, rewrite, stop_form }
+import ./tour { StopForm }
 
 with scenarios, test_tabs
-
-fn envelope_on(tab: BrowserTab) -> List<Text> { tab.texts(css("address div")) }
 
 test "each teacher gets an envelope once both have approved, and not before" {
   play(() => {
@@ -62,7 +60,7 @@ test "the teacher is told when to wait, and when the tour has nowhere left to se
         "No stop ahead takes mail yet",
       ),
     ] {
-      without_mail = tour.StopForm { ..saved, address: "" }
+      without_mail = StopForm { ..saved, address: "" }
       _ = scene.rosa.send(Server.tour.update_stop(id, Seen.of([]), Edit.of(saved, without_mail)))
       expect becomes_true(5s, () => ann.has_text(css("main"), advice))
       expect envelope_on(ann).is_empty()

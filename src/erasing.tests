@@ -2,12 +2,12 @@
 import calls { Edit }
 import server/scenarios { count_files_containing, kill, start, stored_rows, wait }
 import ./account { signed_in }
-import ./cast { date, stop_form }
+import ./cast { agreed_on_short_tour }
 import ./closing
 import ./main { play }
-import ./pairings { agreed_on_short_tour }
+import ./steps { change_stop, date, stop_form }
 import ./suggestions
-import ./tour { PostForm, change_stop }
+import ./tour { PostForm }
 
 with scenarios
 

@@ -2,33 +2,17 @@ import calls { Edit, ExportCall }
 import test_tabs { css }
 import server/scenarios { TestClient, becomes_true, kill, start_build, stored_rows, wait }
 import ./account { joined, signed_in }
-import ./cast { stop_form }
-import ./main { play }
-import ./pairings { Setting, agreed, pair_of, proposed }
-import ./people { id_of }
-import ./tour
-import ./pupils
+import ./cast { agreed, mailing, proposed }
 import ./classes
 import ./closing
+import ./main { play }
+import ./pairings
+import ./people { id_of }
+import ./pupils
+import ./steps { mail_a_letter, pair_of, stop_form }
+import ./tour { StopForm }
 
 with scenarios
-
-// Marks a letter as mailed, to whichever address the teacher is shown.
-pub fn mail_a_letter(teacher: TestClient, class_id: Str, pupil_id: Str) {
-  pairing = teacher.send(Server.pairings.get(class_id, pupil_id)).pairing
-  directions = pairing.directions else panic("they haven't agreed")
-  envelope = match directions.to_circus {
-    :send(to) if pairing.side is :town => to.envelope
-    else => directions.to_school
-  }
-
-  teacher.send(Server.letters.mark_mailed(class_id, pupil_id, Seen.of(envelope)))
-}
-
-pub fn mailing(scene: Setting, town: Str = "Bramley") -> ExportCall<()> {
-  envelope = Envelope { name: "Pip", care_of: "The Circus", address: "Post Office\n{town}" }
-  Server.letters.mark_mailed(scene.owls, scene.pip, Seen.of(envelope))
-}
 
 fn letters_of(teacher: TestClient) -> List<ListedLetter> {
   teacher.send(Server.pairings.list()).listed.flat_map(pairing => copy pairing.letters)
@@ -108,7 +92,7 @@ test "both teachers are warned if the tour changes under a letter" with test_tab
     (now, warnings) = each(
       (stop_form("Bramley", "03-05", "03-10"), 0),
       (stop_form("Bramley", "03-05", "03-09"), 1),
-      (tour.StopForm { ..was, address: "The Library" }, 1),
+      (StopForm { ..was, address: "The Library" }, 1),
     )
     _ = scene.rosa.send(
       Server.tour.update_stop(scene.stops.bramley, Seen.of([]), Edit.of(was, now))

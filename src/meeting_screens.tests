@@ -1,11 +1,9 @@
 // What both teachers are shown of a meeting.
 import test_tabs { BrowserTab, css }
 import server/scenarios { wait }
-import ./cast { day }
-import ./classes { change_class, holiday }
+import ./cast { Dunmore, in_dunmore, with_owls_booked }
 import ./main { play }
-import ./meetings { Dunmore, in_dunmore, offering, with_owls_booked }
-import ./pupils { change_pupil }
+import ./steps { change_class, change_pupil, day, holiday, offering }
 
 with scenarios, test_tabs
 

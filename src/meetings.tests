@@ -2,140 +2,15 @@
 import calls { ExportCall }
 import tasks
 import server/scenarios { TestClient, checkpoint, kill, set_peer, start, wait }
-import ./account { joined, signed_in }
-import ./cast { date, day, stop_form }
-import ./classes { change_class, class_form, offer_class }
+import ./account { signed_in }
+import ./cast { in_dunmore, with_owls_booked }
 import ./main { play }
-import ./pairings { pair_of }
 import ./people { id_of, invited }
-import ./pupils { add_pupil, change_pupil }
-import ./tour
 import ./roles { Role }
+import ./steps { change_class, change_pupil, class_form, day, offer_class, offering, stop_form }
+import ./tour
 
 with scenarios
-
-// The circus is in Ashby for March, and in Dunmore from Monday, April 12 to Saturday, April 17. Pip
-// and Mo are agreed with Ann's Owls there, and Dot with Bo's Larks. Rosa is the circus teacher.
-pub data Dunmore {
-  rosa: TestClient,
-  ann: TestClient,
-  bo: TestClient,
-  stop_id: Text,
-  owls: Text,
-  larks: Text,
-  pip: Text,
-  mo: Text,
-  dot: Text,
-}
-
-pub fn in_dunmore() -> Dunmore {
-  (rosa, ann, bo) = (signed_in("admin"), joined("ann"), joined("bo"))
-  _ = rosa.send(Server.tour.add_stop(stop_form("Ashby", "03-01", "03-31")))
-  stop_id = rosa.send(Server.tour.add_stop(stop_form("Dunmore", "04-12", "04-17")))
-  scene = Dunmore {
-    owls: offer_class(ann, stop_id, class_form("Owls", places: 3)),
-    larks: offer_class(bo, stop_id, class_form("Larks", places: 3)),
-    pip: add_pupil(rosa, "Pip", 9),
-    mo: add_pupil(rosa, "Mo", 9),
-    dot: add_pupil(rosa, "Dot", 9),
-    rosa,
-    ann,
-    bo,
-    stop_id,
-  }
-
-  scene.agree(scene.ann, scene.owls, scene.pip)
-  scene.agree(scene.ann, scene.owls, scene.mo)
-  scene.agree(scene.bo, scene.larks, scene.dot)
-  scene
-}
-
-pub fn Dunmore.propose(self, class_id: Str, pupil_id: Str) {
-  @rosa.send(Server.pairings.propose(pair_of(@rosa, class_id, pupil_id)))
-}
-
-pub fn Dunmore.approve(self, teacher: TestClient, class_id: Str, pupil_id: Str) {
-  teacher.send(Server.pairings.approve(pair_of(@rosa, class_id, pupil_id)))
-}
-
-pub fn Dunmore.agree(self, teacher: TestClient, class_id: Str, pupil_id: Str) {
-  @propose(class_id, pupil_id)
-  @approve(teacher, class_id, pupil_id)
-}
-
-// The class's meeting as the circus teacher sees it now.
-pub fn Dunmore.meeting(self, class_id: Str) -> ListedMeeting {
-  @rosa.send(Server.meetings.get(class_id)).meeting
-}
-
-fn Dunmore.seen_offer(self, class_id: Str) -> Seen<ListedOffer> {
-  Seen.of(@meeting(class_id).offer else panic("there's no offer"))
-}
-
-pub fn Dunmore.dropping(self, class_id: Str) -> ExportCall<()> {
-  Server.meetings.drop_offer(class_id, @seen_offer(class_id))
-}
-
-pub fn Dunmore.confirming(self, class_id: Str) -> ExportCall<()> {
-  Server.meetings.confirm(class_id, @seen_offer(class_id))
-}
-
-pub fn Dunmore.cancelling(self, class_id: Str) -> ExportCall<()> {
-  Server.meetings.cancel(class_id, Seen.of(@meeting(class_id).booked else panic("it isn't booked")))
-}
-
-pub fn Dunmore.book(
-  self,
-  teacher: TestClient,
-  class_id: Str,
-  on: Str,
-  starts: Str = "10:00",
-  ends: Str = "11:00",
-) {
-  teacher.send(offering(class_id, on, starts, ends))
-  @rosa.send(@confirming(class_id))
-}
-
-// The Owls are booked for April 13, from 10:00 to 11:00, in the school hall.
-pub fn with_owls_booked() -> Dunmore {
-  scene = in_dunmore()
-  scene.book(scene.ann, scene.owls, "04-13")
-  scene
-}
-
-pub fn Dunmore.booked_day(self, class_id: Str) -> Day? { @meeting(class_id).booked?.slot.day }
-
-pub fn Dunmore.pupils(self, class_id: Str) -> List<Text> {
-  @meeting(class_id).pupils.map(it => Text(it.pupil.nickname)).sorted()
-}
-
-// Takes a day of 2027, such as "04-13", and times such as "09:30".
-pub fn offering(
-  class_id: Str,
-  on: Str,
-  starts: Str = "10:00",
-  ends: Str = "11:00",
-  place: Str = "School hall",
-) -> ExportCall<()> {
-  Server.meetings.offer(class_id, PlanForm {
-    day: date(on),
-    starts: at(starts),
-    ends: at(ends),
-    place,
-  })
-}
-
-pub fn confirm_offer(teacher: TestClient, class_id: Str) {
-  open = teacher.send(Server.meetings.get(class_id)).meeting.offer else panic("there's no offer")
-  teacher.send(Server.meetings.confirm(class_id, Seen.of(open)))
-}
-
-pub fn cancel_booking(teacher: TestClient, class_id: Str) {
-  plan = teacher.send(Server.meetings.get(class_id)).meeting.booked else panic("it isn't booked")
-  teacher.send(Server.meetings.cancel(class_id, Seen.of(plan)))
-}
-
-fn at(clock: Str) -> time.TimeOfDay { time.TimeOfDay.parse(clock) else panic("that isn't a time") }
 
 fn refusal(teacher: TestClient, call: ExportCall<()>) -> Text {
   teacher.send(call) catch e { return e.message }

@@ -4,19 +4,19 @@ import calls { ExportCall, Seen }
 import server/scenarios { Checkpoint, TestClient, checkpoint, kill, start, wait }
 import ../share/slots { Slot }
 import ./account { joined }
-import ./calling_off { named_for }
-import ./cast { date, day }
-import ./classes { change_class, class_form, offer_class }
+import ./cast { agreed }
 import ./envelopes { Envelope }
 import ./letters
 import ./main { play }
-import ./meetings { ListedOffer, offering }
-import ./pairings { Approvals, ListedPairing, agreed, pair_of }
+import ./meetings { ListedOffer }
+import ./pairings { Approvals, ListedPairing }
 import ./post { SpareDays }
-import ./pupils { Profile, add_pupil, change_pupil }
-import ./spare_days { set_spare_days }
+import ./pupils { Profile }
 import ./state { Plan }
-import ./tour { change_stop }
+import ./steps {
+  add_pupil, change_class, change_pupil, change_stop, class_form, date, day, named_for, offer_class,
+  offering, pair_of, set_spare_days,
+}
 
 with scenarios
 

@@ -2,14 +2,12 @@
 import calls { Seen }
 import server/scenarios { Checkpoint, checkpoint, wait }
 import ./account { signed_in }
-import ./cast { date, stop_form }
-import ./classes { class_form, offer_class }
+import ./cast { in_dunmore, on_weekly_tour }
 import ./main { play }
-import ./meetings { in_dunmore, mail_from }
+import ./meetings { mail_from }
 import ./pairings { Approvals }
-import ./pupils { add_pupil, change_pupil }
-import ./spare_days { on_weekly_tour }
-import ./tour { change_stop }
+import ./steps { add_pupil, change_pupil, change_stop, class_form, date, offer_class, stop_form }
+import ./tour
 
 with scenarios
 

@@ -1,15 +1,15 @@
 import calls { Seen }
 import server/scenarios { Checkpoint, checkpoint, kill, last_as_reply, set_peer, start, wait }
-import ./calling_off { named_for }
-import ./cast { date }
-import ./classes { EnvelopeLine, change_class, class_form, offer_class, rewrite }
+import ./cast { Setting, agreed, on_weekly_tour, proposed_by_cy, send_away, set_up }
+import ./classes
 import ./main { play }
-import ./meetings { cancel_booking, confirm_offer, offering }
-import ./pairings { Setting, agreed, pair_of, set_up }
-import ./people { id_of, invited }
-import ./pupils { add_pupil, change_pupil }
-import ./spare_days { on_weekly_tour }
-import ./tour { change_stop }
+import ./meetings
+import ./pairings
+import ./people { id_of }
+import ./steps {
+  EnvelopeLine, add_pupil, cancel_booking, change_class, change_pupil, change_stop, class_form,
+  confirm_offer, date, named_for, offer_class, offering, pair_of, rewrite,
+}
 
 with scenarios
 
@@ -149,21 +149,6 @@ test "the circus hears of every lapse, and a class causes at most five a day" (d
 fn told(since: Checkpoint) -> List<Text> {
   names: List<Text> = ["admin", "ann", "cy", "di", "ed", "flo"]
   names.flat_map(name => List.filled(since.outgoing_calls("MAIL {name}@example.com").size, name))
-}
-
-// Cy and Di teach at the circus too, and it's Cy who proposes Pip. Ed is another town teacher.
-pub fn proposed_by_cy() -> (Setting, Text) {
-  (scene, (cy, cy_id)) = (set_up(), invited("cy", :circus_teacher))
-  _ = (invited("di", :circus_teacher), invited("ed"))
-  cy.send(scene.proposal(scene.pip))
-  wait(10s)
-  (scene, cy_id)
-}
-
-pub fn send_away(scene: Setting, id: Str) {
-  scene.rosa.send(
-    each(Server.people.set_role(id, :town_teacher), Server.people.set_disabled(id, true))
-  )
 }
 
 fn act_for_the_class(scene: Setting) {

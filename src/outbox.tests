@@ -5,14 +5,10 @@ import server/scenarios {
   Behavior, Checkpoint, PeerResponse, TestClient, checkpoint, kill, set_peer, set_peer_behavior,
   start, wait,
 }
-import ./calling_off { named_for }
-import ./classes { rewrite }
+import ./cast { Dunmore, Setting, in_dunmore, on_weekly_tour, proposed_by_cy, send_away }
+import ./classes
 import ./main { play }
-import ./meetings { Dunmore, cancel_booking, confirm_offer, in_dunmore, offering }
-import ./notices { proposed_by_cy, send_away }
-import ./pairings { Setting }
-import ./pupils { change_pupil }
-import ./spare_days { on_weekly_tour }
+import ./steps { cancel_booking, change_pupil, confirm_offer, named_for, offering, rewrite }
 
 with scenarios
 

@@ -1,78 +1,17 @@
 // Pairings, by the calls that the page would make, or that anyone could.
-import calls { Edit, ExportCall }
+import calls { Edit }
 import tasks
 import server/scenarios { TestClient, kill, start, wait }
-import ./account { joined, signed_in }
-import ./cast { Stops, add_tour, stop_form }
-import ./classes { change_class, class_form, holiday, offer_class, rewrite }
+import ./account { joined }
+import ./cast { agreed, proposed, set_up }
 import ./main { play }
 import ./people { invited }
-import ./pupils { add_pupil }
-import ./tour { change_stop }
+import ./steps {
+  add_pupil, change_class, class_form, holiday, offer_class, pair_of, rewrite, stop_form,
+}
+import ./tour
 
 with scenarios
-
-// Rosa teaches Pip, who is 9, at the circus. Ann teaches the Owls in Dunmore, who are 8 to 10 and
-// have two places. Their first letter has to be mailed by March 15.
-pub data Setting { rosa: TestClient, ann: TestClient, stops: Stops, owls: Text, pip: Text }
-
-pub fn set_up() -> Setting {
-  (rosa, ann) = (signed_in("admin"), joined("ann"))
-  stops = add_tour(rosa)
-  owls = offer_class(ann, stops.dunmore, class_form("Owls"))
-  Setting { pip: add_pupil(rosa, "Pip", 9), rosa, ann, stops, owls }
-}
-
-// The pair as the circus teacher sees it now.
-pub fn pair_of(circus: TestClient, class_id: Str, pupil_id: Str) -> Seen<Pair> {
-  class = circus.send(Server.classes.list()).listed.first_where(it => it.offer.id == class_id)
-    else panic("no such class")
-  pupil = circus.send(Server.pupils.list()).first_where(it => it.id == pupil_id)
-    else panic("no such pupil")
-  Seen.of(Pair { pupil, offer: class.offer })
-}
-
-pub fn Setting.proposal(self, pupil_id: Str) -> ExportCall<()> {
-  Server.pairings.propose(pair_of(@rosa, @owls, pupil_id))
-}
-
-pub fn Setting.approval(self) -> ExportCall<()> {
-  Server.pairings.approve(pair_of(@rosa, @owls, @pip))
-}
-
-pub fn Setting.closing(self, note: Str = "") -> ExportCall<()> {
-  Server.pairings.close(@owls, @pip, Seen.of(approvals(@rosa)[0]), note)
-}
-
-pub fn Setting.screen(self) -> Text { "/pen-pals/{@owls}/{@pip}" }
-
-pub fn proposed() -> Setting {
-  scene = set_up()
-  scene.rosa.send(scene.proposal(scene.pip))
-  scene
-}
-
-pub fn agreed() -> Setting {
-  scene = proposed()
-  scene.ann.send(scene.approval())
-  scene
-}
-
-// The same, but the tour is just Ashby, for all of March, and Dunmore, from April 12 to 17. So the
-// first letter has to be mailed by March 20.
-pub fn agreed_on_short_tour() -> Setting {
-  scene = set_up()
-  for stop in scene.rosa.send(Server.tour.get()).stops[1..3] {
-    scene.rosa.send(Server.tour.remove_stop(Seen.of(stop.visit)))
-  }
-
-  (ashby, dunmore) = (stop_form("Ashby", "03-01", "03-31"), stop_form("Dunmore", "04-12", "04-17"))
-  change_stop(scene.rosa, scene.stops.ashby, stop => stop = ashby)
-  change_stop(scene.rosa, scene.stops.dunmore, stop => stop = dunmore)
-  scene.rosa.send(scene.proposal(scene.pip))
-  scene.ann.send(scene.approval())
-  scene
-}
 
 fn approvals(teacher: TestClient) -> List<Approvals> {
   teacher.send(Server.pairings.list()).listed.map(pairing => pairing.approvals)

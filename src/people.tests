@@ -1,9 +1,9 @@
 import test_tabs { css, open_tab }
 import server/scenarios { TestClient, anonymous, checkpoint }
 import ./account { joined, mailed_code, signed_in }
+import ./cast { agreed }
 import ./main { play }
-import ./pairings { agreed }
-import ./people
+import ./pairings
 import ./reset
 import ./roles { Role }
 import ./suggestions

@@ -3,13 +3,14 @@ import calls { Seen }
 import test_tabs { css }
 import server/scenarios { TestClient, checkpoint, wait }
 import ../share/days { Day, date_of }
-import ./cast { day }
-import ./classes { HolidayForm, change_class, rewrite }
-import ./letters { mail_a_letter, mailing }
+import ./cast { Setting, agreed, mailing, on_weekly_tour }
+import ./classes { HolidayForm }
+import ./letters
 import ./main { play }
-import ./pairings { Setting, agreed }
-import ./spare_days { glance, on_weekly_tour }
-import ./tour { change_stop }
+import ./pairings
+import ./screens { glance }
+import ./steps { change_class, change_stop, day, mail_a_letter, rewrite }
+import ./tour
 
 with scenarios, test_tabs
 

@@ -1,21 +1,10 @@
 import test_tabs { css, open_tab, role }
-import server/scenarios { TestClient }
+import server/scenarios
 import ./account { join_by_form, joined, signed_in }
 import ./main { play }
+import ./steps { add_pupil }
 
 with scenarios
-
-pub fn add_pupil(circus: TestClient, nickname: Str, age: Int) -> Text {
-  circus.send(Server.pupils.add(Profile { nickname, age }))
-}
-
-pub fn change_pupil(circus: TestClient, id: Str, change: fn(edit Profile)) {
-  saved = circus.send(Server.pupils.list()).first_where(it => it.id == id)?.pupil
-    else panic("no such pupil")
-  var changed = copy saved
-  change(edit changed)
-  _ = circus.send(Server.pupils.update(id, Edit.of(saved, changed)))
-}
 
 test "the circus teacher adds, edits and removes pupils" with test_tabs {
   play(() => {

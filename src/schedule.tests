@@ -1,11 +1,10 @@
 import test_tabs { BrowserTab, css }
 import server/scenarios { wait }
 import ./account { signed_in }
-import ./cast { stop_form }
-import ./classes { change_class, class_form, offer_class }
+import ./cast { Dunmore, in_dunmore, with_owls_booked }
 import ./main { play }
-import ./meetings { Dunmore, in_dunmore, offering, with_owls_booked }
 import ./people { id_of }
+import ./steps { change_class, class_form, offer_class, offering, stop_form }
 import ./tour
 
 with scenarios, test_tabs

@@ -3,14 +3,15 @@ import calls { Edit, Seen }
 import test_tabs { BrowserTab, css }
 import server/scenarios { TestClient, wait }
 import ./account { joined }
-import ./cast { add_tour, stop_form }
-import ./classes { ClassForm, class_form, holiday, offer_class }
-import ./letters { mail_a_letter }
+import ./cast { add_tour }
+import ./classes { ClassForm }
 import ./main { play }
-import ./meetings { offering }
-import ./pairings { Approvals, pair_of }
+import ./meetings
+import ./pairings { Approvals }
 import ./people { invited }
-import ./pupils { add_pupil }
+import ./steps {
+  add_pupil, class_form, holiday, mail_a_letter, offer_class, offering, pair_of, stop_form,
+}
 import ./tour { PostForm, StopForm }
 
 with scenarios

@@ -1,54 +1,20 @@
 // The margin that the circus leaves for late post.
 import calls { Edit, Seen }
 import tasks
-import test_tabs { BrowserTab, css }
-import server/scenarios { TestClient, checkpoint, kill, start, stored_rows, wait }
-import ./account { joined, signed_in }
-import ./cast { Stops, date, stop_form }
-import ./classes { class_form, offer_class }
-import ./letters { mail_a_letter, mailing }
+import test_tabs { css }
+import server/scenarios { checkpoint, kill, start, stored_rows, wait }
+import ./account { signed_in }
+import ./cast { Setting, mailing, on_weekly_tour }
 import ./main { play }
-import ./meetings { offering }
-import ./pairings { Setting }
-import ./post { SpareDays }
-import ./pupils { add_pupil }
-import ./suggestions { suggested }
-import ./tour { PostForm, change_stop }
+import ./meetings
+import ./pairings
+import ./screens { envelope_on, glance }
+import ./steps {
+  add_pupil, change_stop, date, mail_a_letter, offering, set_spare_days, stop_form, suggested,
+}
+import ./tour { PostForm }
 
 with scenarios, test_tabs
-
-// The circus leaves each town on a Monday, and reaches the next on Tuesday. Pip is agreed with
-// Ann's Owls in Dunmore, who have three places.
-pub fn on_weekly_tour() -> Setting {
-  (rosa, ann) = (signed_in("admin"), joined("ann"))
-  stops = Stops {
-    ashby: rosa.send(Server.tour.add_stop(stop_form("Ashby", "03-01", "03-08"))),
-    bramley: rosa.send(Server.tour.add_stop(stop_form("Bramley", "03-09", "03-15"))),
-    corfe: rosa.send(Server.tour.add_stop(stop_form("Corfe", "03-16", "03-22"))),
-    dunmore: rosa.send(Server.tour.add_stop(stop_form("Dunmore", "03-23", "03-29"))),
-  }
-
-  owls = offer_class(ann, stops.dunmore, class_form("Owls", places: 3))
-  scene = Setting { pip: add_pupil(rosa, "Pip", 9), rosa, ann, stops, owls }
-  scene.rosa.send(scene.proposal(scene.pip))
-  scene.ann.send(scene.approval())
-  scene
-}
-
-pub fn set_spare_days(teacher: TestClient, spare_days: SpareDays) {
-  saved = teacher.send(Server.tour.get()).post
-  _ = teacher.send(Server.tour.set_post(Edit.of(saved, PostForm { ..saved, spare_days })))
-}
-
-fn envelope_on(tab: BrowserTab) -> List<Text> { tab.texts(css("address div")) }
-
-// This closes its tab, which would otherwise go on polling through the days that a scene skips.
-pub fn glance(teacher: TestClient, screen: Str, selector: Str) -> List<Text> {
-  tab = teacher.open_tab(screen)
-  texts = tab.texts(css(selector))
-  tab.close()
-  texts
-}
 
 // The town on Ann's envelope, which has to be the one that the circus's tour marks.
 fn mail_town(scene: Setting) -> Text {

@@ -1,21 +1,12 @@
 import test_tabs { css }
-import server/scenarios { TestClient, wait }
+import server/scenarios { wait }
 import ./account { joined, signed_in }
-import ./cast { stop_form }
-import ./classes { class_form, offer_class }
+import ./cast { agreed, proposed, set_up }
 import ./main { play }
-import ./pairings { agreed, proposed, set_up }
-import ./pupils { add_pupil }
+import ./steps { add_pupil, class_form, offer_class, stop_form, suggested }
 import ./tour
 
 with scenarios
-
-pub fn suggested(circus: TestClient) -> List<Text> {
-  circus.send(Server.suggestions.get()).openings.flat_map(opening => {
-    chosen = opening.candidates.filter(candidate => candidate.standing is :suggested)
-    chosen.map(it => "{it.pupil.pupil.nickname} & {opening.class.offer.details.name}")
-  })
-}
 
 test "the screen suggests what fits, says why the rest are left out, and proposes" with test_tabs {
   play(() => {

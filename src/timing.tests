@@ -1,7 +1,7 @@
 import ../share/days { date_of }
-import ./cast { day }
 import ./post { SpareDays }
 import ./route { Leg, Short, route_of, stop_at }
+import ./steps { day }
 
 fn sample_route(corfe_takes_mail: Bool = true) -> Route {
   Route {

@@ -1,20 +1,11 @@
 import test_tabs { BrowserTab, css }
-import server/scenarios { TestClient, wait }
+import server/scenarios { wait }
 import ./account { joined, signed_in }
-import ./cast { add_tour, day, stop_form }
+import ./cast { add_tour, on_weekly_tour }
 import ./main { play }
-import ./spare_days { on_weekly_tour }
+import ./steps { day, stop_form }
 
 with scenarios
-
-pub fn change_stop(circus: TestClient, id: Str, change: fn(edit StopForm)) {
-  stop = circus.send(Server.tour.get()).stops.first_where(it => it.visit.id == id)
-    else panic("no such stop")
-  saved = stop.details else panic("only the circus can change a stop")
-  var changed = copy saved
-  change(edit changed)
-  _ = circus.send(Server.tour.update_stop(id, Seen.of(stop.bookings), Edit.of(saved, changed)))
-}
 
 fn add_by_form(tab: BrowserTab, town: Str, arrives: Str, leaves: Str) {
   tab.type("Town", town)

@@ -8,13 +8,14 @@ import test_tabs { css }
 import server/scenarios { checkpoint, count_files_containing, set_peer, start, stored_rows, wait }
 import ../share/days { date_of }
 import ./account { signed_in }
+import ./classes
 import ./main { play_on_disk }
-import ./meetings { offering }
+import ./meetings
 import ./notices { expect_every_kind_of_email }
 import ./outbox { inbox }
 import ./pairings { Approvals }
 import ./schedule
-import ./classes
+import ./steps { offering, pair_of }
 
 with scenarios, test_tabs
 
@@ -41,7 +42,7 @@ test "a name that the circus never approved isn't put on an envelope, even once 
     (rosa, ann) = (signed_in("admin"), signed_in("ann"))
     pip = copy rosa.send(Server.pairings.list()).listed[0]
     (class_id, pupil_id) = (pip.class.offer.id, pip.pupil.id)
-    ann.send(Server.pairings.approve(pairings.pair_of(rosa, class_id, pupil_id)))
+    ann.send(Server.pairings.approve(pair_of(rosa, class_id, pupil_id)))
     shown = rosa.send(Server.pairings.get(class_id, pupil_id)).pairing
     expect shown.directions?.to_school.name is none
   })
@@ -118,7 +119,7 @@ test "a class that an earlier release saved can be booked, once it has an agreed
     mo = copy ann.send(Server.pairings.list()).listed[1]
     (wrens, on) = (mo.class.offer.id, "{date_of(mo.class.offer.visit.arrives)}"[5..])
     expect ann.send(offering(wrens, on)) fails e and e.message.contains("agreed pen pal")
-    ann.send(Server.pairings.approve(pairings.pair_of(rosa, wrens, mo.pupil.id)))
+    ann.send(Server.pairings.approve(pair_of(rosa, wrens, mo.pupil.id)))
     ann.send(offering(wrens, on))
     open = rosa.send(Server.meetings.get(wrens)).meeting.offer else panic("there's an offer")
     rosa.send(Server.meetings.confirm(wrens, Seen.of(open)))
