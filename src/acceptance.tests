@@ -9,8 +9,8 @@ import ./main { play }
 import ./pairings
 import ./pupils { Profile }
 import ./steps {
-  add_pupil, change_class, change_pupil, change_stop, class_form, date, mail_a_letter, offer_class,
-  pair_of, stop_form,
+  add_pupil, agree, approve_pair, approving, change_class, change_pupil, change_stop, class_form,
+  closing_pair, date, mail_a_letter, offer_class, propose_pair, stop_form,
 }
 import ./tour
 
@@ -106,8 +106,7 @@ test "each edit mails each class whose acceptance it undoes, with no daily limit
   play(() => {
     scene = agreed_on_short_tour()
     wrens = offer_class(scene.ann, scene.stops.dunmore, class_form("Wrens"))
-    scene.rosa.send(Server.pairings.propose(pair_of(scene.rosa, wrens, scene.pip)))
-    scene.ann.send(Server.pairings.approve(pair_of(scene.rosa, wrens, scene.pip)))
+    agree(scene.rosa, scene.ann, wrens, scene.pip)
     for _ in 0..6 {
       since = after_all_mail()
       for nickname in ["Juno", "Pip"] { retype_pip(scene, nickname) }
@@ -134,10 +133,9 @@ test "after a new town, each accepted pairing there is accepted again by itself"
   play(() => {
     (scene, bo) = (agreed_on_short_tour(), joined("bo"))
     (mo, dot) = (add_pupil(scene.rosa, "Mo", 8), add_pupil(scene.rosa, "Dot", 9))
-    scene.rosa.send(scene.proposal(mo))
-    scene.ann.send(Server.pairings.approve(pair_of(scene.rosa, scene.owls, mo)))
+    agree(scene.rosa, scene.ann, scene.owls, mo)
     larks = offer_class(bo, scene.stops.dunmore, class_form("Larks"))
-    scene.rosa.send(Server.pairings.propose(pair_of(scene.rosa, larks, dot)))
+    propose_pair(scene.rosa, larks, dot)
     since = after_all_mail()
     retype_dunmore(scene, "Zennor")
     expect pen_pals(scene.rosa) == [] and mailed(since) == ["ann: About Owls"]
@@ -171,7 +169,7 @@ test "after the deadline a teacher can accept again, with a warning, but not for
   play(() => {
     scene = agreed_on_short_tour()
     mo = add_pupil(scene.rosa, "Mo", 8)
-    scene.rosa.send(scene.proposal(mo))
+    propose_pair(scene.rosa, scene.owls, mo)
     wait(24h * 24)
     retype_pip(scene, "Pippa")
 
@@ -180,7 +178,7 @@ test "after the deadline a teacher can accept again, with a warning, but not for
     expect ann.is_visible(warning) and scene.rosa.open_tab("/").is_visible(warning)
     ann.click("Accept Pippa & Owls")
     expect pen_pals(scene.ann) == ["Pippa"] and ann.is_visible(warning)
-    expect scene.ann.send(Server.pairings.approve(pair_of(scene.rosa, scene.owls, mo))) fails e
+    expect scene.ann.send(approving(scene.rosa, scene.owls, mo)) fails e
       and e.message.contains("There isn't time")
   })
 }
@@ -203,7 +201,7 @@ test "if both approvals lapse, each is given by itself, and accepting needs the 
     expect pen_pals(scene.ann) == []
 
     change_class(scene.ann, scene.owls, class => class.oldest = 15)
-    scene.ann.send(scene.approval())
+    approve_pair(scene.ann, scene.owls, scene.pip)
     expect pen_pals(scene.ann) == ["Juno"] and pen_pals(scene.rosa) == ["Juno"]
   })
 }
@@ -230,8 +228,8 @@ test "a lapsed pairing keeps its place and its pupil, until the town teacher end
 test "a withdrawal is stopped if the proposal has since been accepted, and that has lapsed" {
   play(() => {
     scene = proposed()
-    withdrawal = scene.closing()
-    scene.ann.send(scene.approval())
+    withdrawal = closing_pair(scene.rosa, scene.owls, scene.pip)
+    approve_pair(scene.ann, scene.owls, scene.pip)
     retype_pip(scene, "Juno")
     expect scene.rosa.send(withdrawal) fails e and e.code == "changed_elsewhere"
   })
@@ -241,7 +239,7 @@ test "an acceptance that races with an edit is never taken for one of what was t
   play(() => {
     scene = agreed_on_short_tour()
     retype_pip(scene, "Juno")
-    (approval, is_of_pupil) = (scene.approval(), each(true, false))
+    (approval, is_of_pupil) = (approving(scene.rosa, scene.owls, scene.pip), each(true, false))
     simulate(only: [], () => {
       _ = tasks.all(
         () => scene.ann.post_call(approval),
@@ -266,7 +264,7 @@ test "the forms warn before saving, if a class has accepted the nickname or the 
     _ = add_pupil(scene.rosa, "Dot", 9)
     expect not is_warned(scene, "/pupils", "Pip") and not is_warned(scene, "/tour", "Dunmore")
 
-    scene.ann.send(scene.approval())
+    approve_pair(scene.ann, scene.owls, scene.pip)
     expect is_warned(scene, "/pupils", "Pip") and is_warned(scene, "/tour", "Dunmore")
     expect not is_warned(scene, "/pupils", "Dot") and not is_warned(scene, "/tour", "Corfe")
 

@@ -4,19 +4,19 @@ import server/scenarios { TestClient, anonymous }
 import server/two_worlds
 import ./account { joined, signed_in }
 import ./cast { add_tour, agreed, in_dunmore, mailing, proposed }
-import ./classes
 import ./contacts
 import ./letters
 import ./main { play }
-import ./meetings { ListedOffer }
-import ./pairings { Approvals }
+import ./meetings
+import ./pairings
 import ./people { invited }
 import ./pupils { Profile }
 import ./steps {
-  add_pupil, change_stop, class_form, mail_a_letter, named_for, offer_class, offering, pair_of,
-  stop_form,
+  add_pupil, agree, book, cancel_booking, change_stop, changing_stop, class_form, close_pair,
+  closing_pair, confirm_offer, dropping, mail_a_letter, offer_class, offering, pair_of, pairing_of,
+  propose_pair, removing_class, removing_pupil, stop_form,
 }
-import ./tour { StopForm }
+import ./tour
 
 // This fails if a user can see or change what's another's, or use what's only for staff. It finds
 // each export by itself, and what the app is meant to share is listed here.
@@ -43,11 +43,10 @@ fn try_to_edit_pupils(outsider: TestClient, id: Str, guess: Profile) {
 // Nor can it make up a meeting. This leaves the class with no offer and no booking.
 fn try_a_meeting(outsider: TestClient, circus: TestClient, class_id: Str, on: Str) {
   circus.send(offering(class_id, on))
-  open = outsider.send(Server.meetings.get(class_id)).meeting.offer else panic("there's an offer")
-  outsider.send(Server.meetings.confirm(class_id, Seen.of(open)))
-  outsider.send(Server.meetings.cancel(class_id, Seen.of(open.plan)))
+  confirm_offer(outsider, class_id)
+  cancel_booking(outsider, class_id)
   outsider.send(offering(class_id, on))
-  outsider.send(Server.meetings.drop_offer(class_id, Seen.of(ListedOffer { ..open, by: :town })))
+  outsider.send(dropping(outsider, class_id))
 }
 
 test "a town teacher can't tell anything about a pupil who isn't proposed to them" with scenarios {
@@ -56,12 +55,11 @@ test "a town teacher can't tell anything about a pupil who isn't proposed to the
     (scene, bo) = (agreed(), joined("bo"))
     foxes = offer_class(bo, scene.stops.dunmore, class_form("Foxes"))
     (id, dot) = (add_pupil(scene.rosa, "Dot", 9), Profile { nickname: "Dot", age: 9 })
-    scene.rosa.send(Server.pairings.propose(pair_of(scene.rosa, foxes, id)))
+    propose_pair(scene.rosa, foxes, id)
 
     // Ann has declined Dot, so she still has a closure for that pair.
-    scene.rosa.send(scene.proposal(id))
-    unanswered = Seen.of(Approvals { circus: true, town: :awaited })
-    scene.ann.send(Server.pairings.close(scene.owls, id, unanswered, ""))
+    propose_pair(scene.rosa, scene.owls, id)
+    close_pair(scene.ann, scene.owls, id)
     _ = worlds.secretly_either(
       owner: scene.rosa,
       outsiders: [scene.ann, anonymous()],
@@ -88,13 +86,9 @@ test "a town teacher can't tell a stop's address before they've accepted" with s
   two_worlds.run(
     play,
     worlds => {
-      (scene, was) = (proposed(), stop_form("Bramley", "03-05", "03-14"))
+      scene = proposed()
       moved = ["The Library", "The Mill"].map(address => {
-        Server.tour.update_stop(
-          scene.stops.bramley,
-          Seen.of([]),
-          Edit.of(was, StopForm { ..was, address }),
-        )
+        changing_stop(scene.rosa, scene.stops.bramley, stop => stop.address = address)
       })
 
       _ = worlds.secretly_either(
@@ -104,7 +98,7 @@ test "a town teacher can't tell a stop's address before they've accepted" with s
         () => scene.rosa.post_call(moved[1]),
       )
       try_to_edit_pupils(scene.ann, scene.pip, Profile { nickname: "Pip", age: 9 })
-      expect scene.ann.send(Server.pairings.get(scene.owls, scene.pip)).pairing.directions is none
+      expect pairing_of(scene.ann, scene.owls, scene.pip).directions is none
       expect scene.ann.send(mailing(scene)) fails e and e.message.contains("Both teachers")
       expect scene.ann.send(offering(scene.owls, "04-06")) fails e and e.message.contains("agreed")
     },
@@ -139,17 +133,17 @@ test "a town teacher can't tell whose booking a taken time is, or where, or what
   two_worlds.run(play, worlds => {
     scene = in_dunmore()
     wrens = offer_class(scene.ann, scene.stop_id, class_form("Wrens"))
-    scene.agree(scene.ann, wrens, scene.pip)
+    agree(scene.rosa, scene.ann, wrens, scene.pip)
     _ = worlds.secretly_either(
       owner: scene.ann,
       outsiders: [scene.bo, anonymous()],
       () => {
-        scene.book(scene.ann, scene.owls, "04-13")
+        book(scene.rosa, scene.ann, scene.owls, "04-13")
         scene.ann.post_call(offering(scene.owls, "04-14"))
       },
       () => {
         scene.ann.send(offering(wrens, "04-13", place: "The gym"))
-        scene.rosa.send(scene.confirming(wrens))
+        confirm_offer(scene.rosa, wrens)
         scene.ann.post_call(offering(wrens, "04-15"))
       },
     )
@@ -157,9 +151,8 @@ test "a town teacher can't tell whose booking a taken time is, or where, or what
     expect scene.bo.send(offering(scene.larks, "04-13")) fails e
       and e.message.contains("30 minutes")
     try_a_meeting(scene.bo, scene.rosa, scene.larks, "04-14")
-    scene.propose(scene.larks, scene.mo)
-    unanswered = Seen.of(Approvals { circus: true, town: :awaited })
-    scene.bo.send(Server.pairings.close(scene.larks, scene.mo, unanswered, ""))
+    propose_pair(scene.rosa, scene.larks, scene.mo)
+    close_pair(scene.bo, scene.larks, scene.mo)
   })
 }
 
@@ -208,8 +201,7 @@ fn book_a_meeting(teacher: TestClient, circus: TestClient, class_id: Str) {
   proposal = offering(class_id, "04-06", "{hour}:00", "{hour + 1}:00")
   teacher.send(proposal)
   circus.send(proposal)
-  open = teacher.send(Server.meetings.get(class_id)).meeting.offer else panic("there's an offer")
-  teacher.send(Server.meetings.confirm(class_id, Seen.of(open)))
+  confirm_offer(teacher, class_id)
   circus.send(proposal)
 }
 
@@ -217,23 +209,20 @@ fn book_a_meeting(teacher: TestClient, circus: TestClient, class_id: Str) {
 // class.
 fn try_removals(teacher: TestClient, circus: TestClient, stop_id: Str, name: Str) {
   class_id = offer_class(teacher, stop_id, class_form("Spare class of {name}"))
-  pair = pair_of(circus, class_id, add_pupil(circus, "Spare pal of {name}", 9))
-  (pupil, both) = (pair.value.pupil, Seen.of(Approvals { circus: true, town: :given }))
+  pupil_id = add_pupil(circus, "Spare pal of {name}", 9)
   for is_last in [false, true] {
-    circus.send(Server.pairings.propose(pair))
-    teacher.send(Server.pairings.approve(pair))
+    agree(circus, teacher, class_id, pupil_id)
     book_a_meeting(teacher, circus, class_id)
-    named = named_for(teacher, :class(class_id))
     teacher.send(
       if is_last {
-        Server.classes.remove(Seen.of(pair.value.offer), named: named)
+        removing_class(teacher, class_id)
       } else {
-        Server.pairings.close(class_id, pupil.id, both, "", named: named)
+        closing_pair(teacher, class_id, pupil_id)
       }
     )
   }
 
-  circus.send(Server.pupils.remove(Seen.of(pupil)))
+  circus.send(removing_pupil(circus, pupil_id))
 }
 
 // This is called for each of two users, on one server. If the test can't make an export work, it
@@ -249,13 +238,11 @@ fn set_up_users(name: Str) -> Customer {
     (invited("clerk-{initial}", :circus_teacher), invited("left-{initial}", :circus_teacher))
   stop_id = copy admin.send(Server.tour.get()).stops[3].visit.id
   class_id = offer_class(user, stop_id, class_form("Class of {name}"))
-  pair = pair_of(admin, class_id, add_pupil(admin, "Pal of {name}", 9))
-  admin.send(Server.pairings.propose(pair))
-  user.send(Server.pairings.approve(pair))
-  pupil_id = pair.value.pupil.id
+  pupil_id = add_pupil(admin, "Pal of {name}", 9)
+  agree(admin, user, class_id, pupil_id)
   mail_a_letter(user, class_id, pupil_id)
   mail_a_letter(admin, class_id, pupil_id)
-  sent = user.send(Server.pairings.get(class_id, pupil_id)).pairing.letters
+  sent = pairing_of(user, class_id, pupil_id).letters
   user.send(Server.letters.set_received(class_id, pupil_id, sent[0].id, true))
   user.send(Server.letters.take_back(class_id, pupil_id, sent[1].id))
   mail_a_letter(user, class_id, pupil_id)

@@ -1,4 +1,3 @@
-import calls { Edit, Seen }
 import tasks
 import test_tabs { BrowserTab, css }
 import server/scenarios { TestClient, count_files_containing, stored_rows, wait }
@@ -7,15 +6,13 @@ import ./cast { Dunmore, Setting, in_dunmore, on_weekly_tour, with_owls_booked }
 import ./classes
 import ./main { play }
 import ./meetings { mail_from }
-import ./pairings
 import ./people { id_of }
-import ./pupils
 import ./schedule
 import ./steps {
-  add_pupil, change_pupil, change_stop, class_form, confirm_offer, date, day, named_for,
-  offer_class, offering, pair_of, stop_form,
+  add_pupil, agree, approve_pair, book, change_pupil, change_stop, changing_stop, class_form,
+  close_pair, confirm_offer, confirming, date, day, meeting_of, named_for, offer_class, offering,
+  propose_pair, removing_class, removing_pupil,
 }
-import ./tour
 
 with scenarios
 
@@ -33,18 +30,12 @@ fn move_dunmore(scene: Dunmore, arrives: Str, leaves: Str) {
   })
 }
 
-fn end_pairing(scene: Dunmore, teacher: TestClient, pupil_id: Str) {
-  approvals = teacher.send(Server.pairings.get(scene.owls, pupil_id)).pairing.approvals
-  named = named_for(teacher, :pairing(scene.owls, pupil_id))
-  teacher.send(Server.pairings.close(scene.owls, pupil_id, Seen.of(approvals), "", named: named))
-}
-
 fn is_hall_saved() -> Bool { stored_rows().any(row => row.value.contains("School hall")) }
 
 test "new dates call off just the bookings that they leave out, and the old dates don't undo that" {
   play(() => {
     scene = with_owls_booked()
-    scene.book(scene.bo, scene.larks, "04-14")
+    book(scene.rosa, scene.bo, scene.larks, "04-14")
     expect mail_from(() => move_dunmore(scene, "04-13", "04-14")) == [ann_moved, bo_moved]
     expect mail_from(() => move_dunmore(scene, "04-14", "04-17"))
       == [ann_moved, "ann: {called_off}. {the_booking}", bo_moved]
@@ -65,7 +56,7 @@ test "a booking and an offer are each called off by their own day, and share one
     )
     expect mail_from(() => move_dunmore(scene, arrives, leaves))
       == [ann_moved, "ann: {called_off}. {lost}", bo_moved]
-    meeting = scene.meeting(scene.owls)
+    meeting = meeting_of(scene.rosa, scene.owls)
     expect (meeting.booked is none) == lost.contains(the_booking)
     expect (meeting.offer is none) == lost.contains(the_offer)
   })
@@ -88,13 +79,13 @@ test "nobody is told of a meeting whose day has passed" {
 test "ending the last accepted pairing calls the meeting off, and nothing of it stays saved" {
   play(() => {
     scene = with_owls_booked()
-    scene.propose(scene.owls, add_pupil(scene.rosa, "Zed", 9))
+    propose_pair(scene.rosa, scene.owls, add_pupil(scene.rosa, "Zed", 9))
     closed: Text = "admin: A pairing has been closed"
-    expect mail_from(() => end_pairing(scene, scene.ann, scene.pip)) == [closed]
+    expect mail_from(() => close_pair(scene.ann, scene.owls, scene.pip)) == [closed]
     expect scene.pupils(scene.owls) == ["Mo"] and scene.booked_day(scene.owls) == day("04-13")
     expect is_hall_saved()
 
-    expect mail_from(() => end_pairing(scene, scene.ann, scene.mo)).sorted()
+    expect mail_from(() => close_pair(scene.ann, scene.owls, scene.mo)).sorted()
       == ["admin: {called_off}. {the_booking}", closed]
     expect not is_hall_saved()
     scene.bo.send(offering(scene.larks, "04-13", place: "The gym"))
@@ -107,10 +98,9 @@ test "a lapsed pairing keeps the meeting, until its pupil is removed" {
   play(() => {
     scene = with_owls_booked()
     change_pupil(scene.rosa, scene.pip, pupil => pupil.nickname = "Pippa")
-    end_pairing(scene, scene.rosa, scene.mo)
+    close_pair(scene.rosa, scene.owls, scene.mo)
     expect scene.pupils(scene.owls) == [] and scene.booked_day(scene.owls) == day("04-13")
-    pip = Seen.of(pair_of(scene.rosa, scene.owls, scene.pip).value.pupil)
-    removal = Server.pupils.remove(pip, named: named_for(scene.rosa, :pupil(scene.pip)))
+    removal = removing_pupil(scene.rosa, scene.pip)
     expect mail_from(() => scene.rosa.send(removal)).sorted()
       == ["ann: {called_off}. {the_booking}", "ann: A pairing has been closed"]
   })
@@ -121,7 +111,7 @@ test "removing a class calls its meeting off with one email, though none to a di
     scene = with_owls_booked()
     scene.ann.send(offering(scene.owls, "04-15"))
     named = named_for(scene.ann, :class(scene.owls))
-    removal = Server.classes.remove(Seen.of(scene.meeting(scene.owls).class), named: named)
+    removal = removing_class(scene.ann, scene.owls)
     (teacher, call, told) = each(
       (copy scene.ann, copy removal, "admin"),
       (copy scene.rosa, copy removal, "ann"),
@@ -145,9 +135,9 @@ test "removing a class calls its meeting off with one email, though none to a di
 test "a confirmation that races with new dates, or with the last pairing's end, leaves no booking" {
   play(() => {
     scene = in_dunmore()
-    end_pairing(scene, scene.ann, scene.mo)
+    close_pair(scene.ann, scene.owls, scene.mo)
     scene.rosa.send(offering(scene.owls, "04-13"))
-    (confirmation, is_moved) = (scene.confirming(scene.owls), each(true, false))
+    (confirmation, is_moved) = (confirming(scene.rosa, scene.owls), each(true, false))
     simulate(only: [], () => {
       _ = tasks.all(
         () => scene.ann.post_call(confirmation),
@@ -158,9 +148,9 @@ test "a confirmation that races with new dates, or with the last pairing's end, 
             move_dunmore(scene, "04-14", "04-17")
           }
         } else {
-          end_pairing(scene, scene.rosa, scene.pip) catch e {
+          close_pair(scene.rosa, scene.owls, scene.pip) catch e {
             expect e.message.contains("would call off have changed")
-            end_pairing(scene, scene.rosa, scene.pip)
+            close_pair(scene.rosa, scene.owls, scene.pip)
           }
         },
       )
@@ -172,7 +162,7 @@ test "a confirmation that races with new dates, or with the last pairing's end, 
 test "the stop's form names the bookings that its new dates would call off" with test_tabs {
   play(() => {
     scene = with_owls_booked()
-    scene.book(scene.bo, scene.larks, "04-14")
+    book(scene.rosa, scene.bo, scene.larks, "04-14")
     tab = scene.rosa.open_tab("/tour")
     tab.click("Edit Dunmore")
     expect tab.count(css(".calling-off")) == 0
@@ -196,11 +186,9 @@ test "new dates don't call off a booking that was made after the form was read" 
     tab = scene.rosa.open_tab("/tour")
     tab.click("Edit Dunmore")
     tab.type("Arrives", "2027-04-14")
-    scene.book(scene.ann, scene.owls, "04-13")
-    (was, now) = (stop_form("Dunmore", "04-12", "04-17"), stop_form("Dunmore", "04-14", "04-17"))
-    expect scene.rosa.send(
-      Server.tour.update_stop(scene.stop_id, Seen.of([]), Edit.of(was, now))
-    ) fails e and e.code == "changed_elsewhere"
+    stale_save = changing_stop(scene.rosa, scene.stop_id, stop => stop.arrives = date("04-14"))
+    book(scene.rosa, scene.ann, scene.owls, "04-13")
+    expect scene.rosa.send(stale_save) fails e and e.code == "changed_elsewhere"
 
     wait(5s)
     tab.click("Save")
@@ -227,18 +215,18 @@ fn question(teacher: TestClient, screen: Str, button: Str) -> Text {
 }
 
 const ending = "Its addresses and its list of letters will be gone, for both of you."
-const removing_pupil = "Any pairings that they have will be closed."
-const removing_class = "Any pairings that it has will be closed."
+const pupil_goes = "Any pairings that they have will be closed."
+const class_goes = "Any pairings that it has will be closed."
 const disabling = "Any classes of theirs will be taken off the list, and their pairings closed."
 const owls_lose = " This calls off the meeting for Owls (Wed, Mar 24, 10:00 to 11:00)."
 
 fn expect_questions(scene: Setting, about_pip: Str, about_owls: Str) {
   for teacher in [copy scene.rosa, copy scene.ann] {
     expect question(teacher, scene.screen(), "End Pip & Owls") == ending + about_pip
-    expect question(teacher, "/classes", "Remove Owls") == removing_class + about_owls
+    expect question(teacher, "/classes", "Remove Owls") == class_goes + about_owls
   }
 
-  expect question(scene.rosa, "/pupils", "Remove Pip") == removing_pupil + about_pip
+  expect question(scene.rosa, "/pupils", "Remove Pip") == pupil_goes + about_pip
   expect question(scene.rosa, "/people", "Disable ann@example.com") == disabling + about_owls
 }
 
@@ -246,9 +234,8 @@ fn expect_questions(scene: Setting, about_pip: Str, about_owls: Str) {
 fn booked_with_mo_proposed() -> (Setting, Text) {
   scene = on_weekly_tour()
   mo = add_pupil(scene.rosa, "Mo", 9)
-  scene.rosa.send(scene.proposal(mo))
-  scene.ann.send(offering(scene.owls, "03-24"))
-  confirm_offer(scene.rosa, scene.owls)
+  propose_pair(scene.rosa, scene.owls, mo)
+  book(scene.rosa, scene.ann, scene.owls, "03-24")
   (scene, mo)
 }
 
@@ -258,9 +245,9 @@ test "a question names the booking that it would call off, and no other" with te
     (scene, mo) = booked_with_mo_proposed()
     expect_questions(scene, owls_lose, owls_lose)
     expect question(scene.ann, "/", "Decline Mo & Owls") == ""
-    expect question(scene.rosa, "/pupils", "Remove Mo") == removing_pupil
+    expect question(scene.rosa, "/pupils", "Remove Mo") == pupil_goes
 
-    scene.ann.send(Server.pairings.approve(pair_of(scene.rosa, scene.owls, mo)))
+    approve_pair(scene.ann, scene.owls, mo)
     expect_questions(scene, "", owls_lose)
     change_pupil(scene.rosa, mo, pupil => pupil.nickname = "Moe")
     expect_questions(scene, "", owls_lose)
@@ -283,12 +270,9 @@ test "a booking is named on its own day, and not after" with test_tabs {
 fn with_two_bookings() -> Setting {
   scene = on_weekly_tour()
   wrens = offer_class(scene.ann, scene.stops.dunmore, class_form("Wrens"))
-  scene.rosa.send(Server.pairings.propose(pair_of(scene.rosa, wrens, scene.pip)))
-  scene.ann.send(Server.pairings.approve(pair_of(scene.rosa, wrens, scene.pip)))
-  scene.ann.send(offering(scene.owls, "03-24", "14:00", "15:00"))
-  confirm_offer(scene.rosa, scene.owls)
-  scene.ann.send(offering(wrens, "03-24", "09:00", "10:00"))
-  confirm_offer(scene.rosa, wrens)
+  agree(scene.rosa, scene.ann, wrens, scene.pip)
+  book(scene.rosa, scene.ann, scene.owls, "03-24", "14:00", "15:00")
+  book(scene.rosa, scene.ann, wrens, "03-24", "09:00", "10:00")
   scene
 }
 
@@ -346,18 +330,16 @@ data Paired { scene: Dunmore, class_ids: List<Text> }
 
 fn with_every_class_booked(mo_with: [Standing]) -> Paired {
   scene = in_dunmore()
-  end_pairing(scene, scene.rosa, scene.mo)
-  scene.rosa.send(
-    Server.pupils.remove(Seen.of(pair_of(scene.rosa, scene.larks, scene.dot).value.pupil))
-  )
+  close_pair(scene.rosa, scene.owls, scene.mo)
+  scene.rosa.send(removing_pupil(scene.rosa, scene.dot))
   class_ids =
     [scene.owls, scene.larks, offer_class(scene.ann, scene.stop_id, class_form("Wrens"))].list()
   for class in Group.all {
     (id, teacher) = (class_ids[Int(class)], if class is :larks { scene.bo } else { scene.ann })
-    if class is not :owls { scene.agree(teacher, id, scene.pip) }
-    if mo_with[Int(class)] is not :unpaired { scene.propose(id, scene.mo) }
-    if mo_with[Int(class)] is :accepted { scene.approve(teacher, id, scene.mo) }
-    scene.book(teacher, id, class.on)
+    if class is not :owls { agree(scene.rosa, teacher, id, scene.pip) }
+    if mo_with[Int(class)] is not :unpaired { propose_pair(scene.rosa, id, scene.mo) }
+    if mo_with[Int(class)] is :accepted { approve_pair(teacher, id, scene.mo) }
+    book(scene.rosa, teacher, id, class.on)
   }
 
   Paired { scene, class_ids }
@@ -444,7 +426,7 @@ test "nothing calls off a booking that was made after its question was read" wit
 test "a town teacher's question names no other teacher's booking" {
   play(() => {
     scene = with_owls_booked()
-    end_pairing(scene, scene.ann, scene.mo)
+    close_pair(scene.ann, scene.owls, scene.mo)
     removal = each(
       Removal.pairing(scene.owls, scene.pip),
       :pupil(scene.pip),

@@ -5,10 +5,11 @@ import ../share/days { Day }
 import ./account { joined, signed_in }
 import ./envelopes { Envelope }
 import ./letters
-import ./meetings { ListedMeeting, ListedOffer }
-import ./pairings
 import ./people { invited }
-import ./steps { add_pupil, change_stop, class_form, offer_class, offering, pair_of, stop_form }
+import ./steps {
+  add_pupil, agree, approve_pair, book, change_stop, class_form, meeting_of, offer_class,
+  propose_pair, stop_form,
+}
 import ./tour
 
 pub data Stops { ashby: Text, bramley: Text, corfe: Text, dunmore: Text }
@@ -36,23 +37,6 @@ pub fn set_up() -> Setting {
   Setting { pip: add_pupil(rosa, "Pip", 9), rosa, ann, stops, owls }
 }
 
-pub fn Setting.proposal(self, pupil_id: Str) -> ExportCall<()> {
-  Server.pairings.propose(pair_of(@rosa, @owls, pupil_id))
-}
-
-pub fn Setting.approval(self) -> ExportCall<()> {
-  Server.pairings.approve(pair_of(@rosa, @owls, @pip))
-}
-
-pub fn Setting.closing(self, note: Str = "") -> ExportCall<()> {
-  Server.pairings.close(
-    @owls,
-    @pip,
-    Seen.of(@rosa.send(Server.pairings.list()).listed[0].approvals),
-    note,
-  )
-}
-
 pub fn Setting.screen(self) -> Text { "/pen-pals/{@owls}/{@pip}" }
 
 pub fn mailing(scene: Setting, town: Str = "Bramley") -> ExportCall<()> {
@@ -62,13 +46,13 @@ pub fn mailing(scene: Setting, town: Str = "Bramley") -> ExportCall<()> {
 
 pub fn proposed() -> Setting {
   scene = set_up()
-  scene.rosa.send(scene.proposal(scene.pip))
+  propose_pair(scene.rosa, scene.owls, scene.pip)
   scene
 }
 
 pub fn agreed() -> Setting {
   scene = proposed()
-  scene.ann.send(scene.approval())
+  approve_pair(scene.ann, scene.owls, scene.pip)
   scene
 }
 
@@ -83,8 +67,7 @@ pub fn agreed_on_short_tour() -> Setting {
   (ashby, dunmore) = (stop_form("Ashby", "03-01", "03-31"), stop_form("Dunmore", "04-12", "04-17"))
   change_stop(scene.rosa, scene.stops.ashby, stop => stop = ashby)
   change_stop(scene.rosa, scene.stops.dunmore, stop => stop = dunmore)
-  scene.rosa.send(scene.proposal(scene.pip))
-  scene.ann.send(scene.approval())
+  agree(scene.rosa, scene.ann, scene.owls, scene.pip)
   scene
 }
 
@@ -101,8 +84,7 @@ pub fn on_weekly_tour() -> Setting {
 
   owls = offer_class(ann, stops.dunmore, class_form("Owls", places: 3))
   scene = Setting { pip: add_pupil(rosa, "Pip", 9), rosa, ann, stops, owls }
-  scene.rosa.send(scene.proposal(scene.pip))
-  scene.ann.send(scene.approval())
+  agree(scene.rosa, scene.ann, scene.owls, scene.pip)
   scene
 }
 
@@ -110,7 +92,7 @@ pub fn on_weekly_tour() -> Setting {
 pub fn proposed_by_cy() -> (Setting, Text) {
   (scene, (cy, cy_id)) = (set_up(), invited("cy", :circus_teacher))
   _ = (invited("di", :circus_teacher), invited("ed"))
-  cy.send(scene.proposal(scene.pip))
+  propose_pair(cy, scene.owls, scene.pip)
   wait(10s)
   (scene, cy_id)
 }
@@ -153,67 +135,23 @@ pub fn in_dunmore() -> Dunmore {
     stop_id,
   }
 
-  scene.agree(scene.ann, scene.owls, scene.pip)
-  scene.agree(scene.ann, scene.owls, scene.mo)
-  scene.agree(scene.bo, scene.larks, scene.dot)
+  agree(scene.rosa, scene.ann, scene.owls, scene.pip)
+  agree(scene.rosa, scene.ann, scene.owls, scene.mo)
+  agree(scene.rosa, scene.bo, scene.larks, scene.dot)
   scene
-}
-
-pub fn Dunmore.propose(self, class_id: Str, pupil_id: Str) {
-  @rosa.send(Server.pairings.propose(pair_of(@rosa, class_id, pupil_id)))
-}
-
-pub fn Dunmore.approve(self, teacher: TestClient, class_id: Str, pupil_id: Str) {
-  teacher.send(Server.pairings.approve(pair_of(@rosa, class_id, pupil_id)))
-}
-
-pub fn Dunmore.agree(self, teacher: TestClient, class_id: Str, pupil_id: Str) {
-  @propose(class_id, pupil_id)
-  @approve(teacher, class_id, pupil_id)
-}
-
-// The class's meeting as the circus teacher sees it now.
-pub fn Dunmore.meeting(self, class_id: Str) -> ListedMeeting {
-  @rosa.send(Server.meetings.get(class_id)).meeting
-}
-
-fn Dunmore.seen_offer(self, class_id: Str) -> Seen<ListedOffer> {
-  Seen.of(@meeting(class_id).offer else panic("there's no offer"))
-}
-
-pub fn Dunmore.dropping(self, class_id: Str) -> ExportCall<()> {
-  Server.meetings.drop_offer(class_id, @seen_offer(class_id))
-}
-
-pub fn Dunmore.confirming(self, class_id: Str) -> ExportCall<()> {
-  Server.meetings.confirm(class_id, @seen_offer(class_id))
-}
-
-pub fn Dunmore.cancelling(self, class_id: Str) -> ExportCall<()> {
-  Server.meetings.cancel(class_id, Seen.of(@meeting(class_id).booked else panic("it isn't booked")))
-}
-
-pub fn Dunmore.book(
-  self,
-  teacher: TestClient,
-  class_id: Str,
-  on: Str,
-  starts: Str = "10:00",
-  ends: Str = "11:00",
-) {
-  teacher.send(offering(class_id, on, starts, ends))
-  @rosa.send(@confirming(class_id))
 }
 
 // The Owls are booked for April 13, from 10:00 to 11:00, in the school hall.
 pub fn with_owls_booked() -> Dunmore {
   scene = in_dunmore()
-  scene.book(scene.ann, scene.owls, "04-13")
+  book(scene.rosa, scene.ann, scene.owls, "04-13")
   scene
 }
 
-pub fn Dunmore.booked_day(self, class_id: Str) -> Day? { @meeting(class_id).booked?.slot.day }
+pub fn Dunmore.booked_day(self, class_id: Str) -> Day? {
+  meeting_of(@rosa, class_id).booked?.slot.day
+}
 
 pub fn Dunmore.pupils(self, class_id: Str) -> List<Text> {
-  @meeting(class_id).pupils.map(it => Text(it.pupil.nickname)).sorted()
+  meeting_of(@rosa, class_id).pupils.map(it => Text(it.pupil.nickname)).sorted()
 }

@@ -1,14 +1,13 @@
 // Answering and closing pairings, through the page.
-import calls { Edit, Seen }
 import test_tabs { BrowserTab, css }
 import server/scenarios { becomes_true, wait }
 import ./account { signed_in }
 import ./cast { agreed, on_weekly_tour, proposed, set_up }
-import ./classes
 import ./main { play }
-import ./pairings { Approvals }
-import ./pupils { Profile }
-import ./steps { EnvelopeLine, add_pupil, change_class, pair_of, rewrite }
+import ./steps {
+  EnvelopeLine, add_pupil, approve_pair, change_class, change_pupil, close_pair, propose_pair,
+  removing_class, removing_pupil, rewrite,
+}
 
 with scenarios, test_tabs
 
@@ -62,7 +61,7 @@ test "a withdrawal stops to ask again if the proposal has just been accepted" {
     rosa.click("Withdraw Pip & Owls")
     rosa.set_network(:late_request(2s))
     rosa.click("Withdraw it")
-    scene.ann.send(scene.approval())
+    approve_pair(scene.ann, scene.owls, scene.pip)
     expect becomes_true(10s, () => rosa.has_text(css("body"), "changed since"))
     expect rosa.is_visible("End Pip & Owls?")
       and titles(scene.ann.open_tab("/"), "agreed").size == 1
@@ -108,9 +107,8 @@ test "the circus teacher is shown a class's old and new names, and changing back
 
 test "a birthday doesn't undo an agreed pairing, but the town teacher is told" {
   play(() => {
-    (scene, pip) = (agreed(), Profile { nickname: "Pip", age: 9 })
-    age = each(10, 11)
-    _ = scene.rosa.send(Server.pupils.update(scene.pip, Edit.of(pip, Profile { ..pip, age })))
+    (scene, age) = (agreed(), each(10, 11))
+    change_pupil(scene.rosa, scene.pip, pupil => pupil.age = age)
     ann = scene.ann.open_tab("/")
     expect titles(ann, "agreed") == ["Pip & Owls"]
     expect ann.is_visible("Pip is {age}, which is now outside the class's ages.") == (age == 11)
@@ -129,7 +127,7 @@ test "a pairing stays agreed through the visit, and is then listed apart" {
 test "a closed pairing is listed for 30 days" {
   play(() => {
     scene = proposed()
-    scene.ann.send(scene.closing())
+    close_pair(scene.ann, scene.owls, scene.pip)
     (days, listed) = each((30, 1), (31, 0))
     wait(24h * days)
     expect signed_in("ann").open_tab("/").count(css(".closures li")) == listed
@@ -140,15 +138,13 @@ test "closures are listed newest first, each with who closed it and why" {
   play(() => {
     scene = on_weekly_tour()
     (mo, dot) = (add_pupil(scene.rosa, "Mo", 9), add_pupil(scene.rosa, "Dot", 9))
-    scene.rosa.send(scene.proposal(mo))
-    scene.rosa.send(scene.proposal(dot))
-    unanswered = Seen.of(Approvals { circus: true, town: :awaited })
-    scene.ann.send(Server.pairings.close(scene.owls, mo, unanswered, ""))
+    propose_pair(scene.rosa, scene.owls, mo)
+    propose_pair(scene.rosa, scene.owls, dot)
+    close_pair(scene.ann, scene.owls, mo)
     wait(24h)
-    pair = pair_of(scene.rosa, scene.owls, dot).value
-    scene.rosa.send(Server.pupils.remove(Seen.of(pair.pupil)))
+    scene.rosa.send(removing_pupil(scene.rosa, dot))
     wait(24h)
-    scene.ann.send(Server.classes.remove(Seen.of(pair.offer)))
+    scene.ann.send(removing_class(scene.ann, scene.owls))
 
     rosa = scene.rosa.open_tab("/")
     expect rosa.texts(css(".closures li")).map(text => Text(text.cut_text("Closed").0.trim()))

@@ -1,12 +1,10 @@
-import calls { Edit, Seen }
 import test_tabs { css }
 import server/scenarios { becomes_true, wait }
 import ./account { joined, signed_in }
 import ./cast { agreed, proposed }
 import ./main { play }
 import ./screens { envelope_on }
-import ./steps { EnvelopeLine, change_class, holiday, rewrite, stop_form }
-import ./tour { StopForm }
+import ./steps { EnvelopeLine, change_class, change_stop, holiday, rewrite }
 
 with scenarios, test_tabs
 
@@ -48,20 +46,11 @@ test "the teacher is told when to wait, and when the tour has nowhere left to se
     scene = agreed()
     wait(24h * 11)
     ann = scene.ann.open_tab(scene.screen())
-    for (id, saved, advice) in [
-      (
-        copy scene.stops.corfe,
-        stop_form("Corfe", "03-17", "03-28"),
-        "From Sat, Mar 13, it can go to Dunmore.",
-      ),
-      (
-        copy scene.stops.dunmore,
-        stop_form("Dunmore", "04-01", "04-11"),
-        "No stop ahead takes mail yet",
-      ),
+    for (id, advice) in [
+      (copy scene.stops.corfe, "From Sat, Mar 13, it can go to Dunmore."),
+      (copy scene.stops.dunmore, "No stop ahead takes mail yet"),
     ] {
-      without_mail = StopForm { ..saved, address: "" }
-      _ = scene.rosa.send(Server.tour.update_stop(id, Seen.of([]), Edit.of(saved, without_mail)))
+      change_stop(scene.rosa, id, stop => stop.address = "")
       expect becomes_true(5s, () => ann.has_text(css("main"), advice))
       expect envelope_on(ann).is_empty()
     }

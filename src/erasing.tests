@@ -1,13 +1,11 @@
 // A closing note can name a child, so it's only kept while its closure is listed.
-import calls { Edit }
 import server/scenarios { count_files_containing, kill, start, stored_rows, wait }
 import ./account { signed_in }
 import ./cast { agreed_on_short_tour }
 import ./closing
 import ./main { play }
-import ./steps { change_stop, date, stop_form }
+import ./steps { change_post, change_stop, close_pair, closing_pair, date, stop_form }
 import ./suggestions
-import ./tour { PostForm }
 
 with scenarios
 
@@ -22,7 +20,7 @@ fn is_in_a_row() -> Bool { stored_rows().any(row => row.value.contains(note)) }
 test "a note is erased though nobody signs in, and its pair still isn't suggested" {
   play(() => {
     scene = agreed_on_short_tour()
-    scene.rosa.send(scene.closing(note))
+    close_pair(scene.rosa, scene.owls, scene.pip, note)
     wait(24h * 30 + 14h + 58m)  // That's until just before the end of March 31.
     expect notes_shown("ann") == [note] and is_in_a_row()
     wait(24h + 2m)
@@ -56,10 +54,10 @@ test "a note lasts while it's listed, and a day later it's all that has gone, fr
   set_time_limit(2m)
   play(() => {
     scene = agreed_on_short_tour()
-    post = scene.rosa.send(Server.tour.get()).post
-    _ = scene.rosa.send(Server.tour.set_post(Edit.of(post, PostForm { ..post, zone: zone.id })))
+    change_post(scene.rosa, post => post.zone = zone.id)
     wait(1h * closed_after, jumps: 1)
-    each(copy scene.rosa, copy scene.ann).send(scene.closing(note))
+    each(copy scene.rosa, copy scene.ann)
+      .send(closing_pair(scene.rosa, scene.owls, scene.pip, note))
     saved = closure_rows()
 
     // The scene began at 09:00 UTC. This goes on to two minutes before the listing ends.

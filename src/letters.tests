@@ -1,15 +1,16 @@
-import calls { Edit, ExportCall }
+import calls { ExportCall }
 import test_tabs { css }
 import server/scenarios { TestClient, becomes_true, kill, start_build, stored_rows, wait }
 import ./account { joined, signed_in }
 import ./cast { agreed, mailing, proposed }
-import ./classes
 import ./closing
 import ./main { play }
 import ./pairings
 import ./people { id_of }
-import ./pupils
-import ./steps { mail_a_letter, pair_of, stop_form }
+import ./steps {
+  approve_pair, change_stop, close_pair, mail_a_letter, propose_pair, removing_class,
+  removing_pupil, stop_form,
+}
 import ./tour { StopForm }
 
 with scenarios
@@ -47,7 +48,7 @@ test "a letter is refused before both approve, to yesterday's stop, and twice in
   play(() => {
     scene = proposed()
     expect scene.ann.send(mailing(scene)) fails e and e.message.contains("Both teachers")
-    scene.ann.send(scene.approval())
+    approve_pair(scene.ann, scene.owls, scene.pip)
     wait(24h * 9)
     expect scene.ann.send(mailing(scene, "Bramley")) fails e
       and e.message.contains("address has changed")
@@ -88,15 +89,12 @@ test "both teachers are warned if the tour changes under a letter" with test_tab
     scene = agreed()
     wait(24h * 5)
     scene.ann.send(mailing(scene))  // It's due on March 10.
-    was = stop_form("Bramley", "03-05", "03-14")
     (now, warnings) = each(
       (stop_form("Bramley", "03-05", "03-10"), 0),
       (stop_form("Bramley", "03-05", "03-09"), 1),
-      (StopForm { ..was, address: "The Library" }, 1),
+      (StopForm { ..stop_form("Bramley", "03-05", "03-14"), address: "The Library" }, 1),
     )
-    _ = scene.rosa.send(
-      Server.tour.update_stop(scene.stops.bramley, Seen.of([]), Edit.of(was, now))
-    )
+    change_stop(scene.rosa, scene.stops.bramley, stop => stop = copy now)
     expect scene.rosa.open_tab("/").count(css(".may-miss")) == warnings
     expect scene.ann.open_tab(scene.screen()).count(css(".may-miss")) == warnings
   })
@@ -121,10 +119,9 @@ test "no letter is left behind by a pupil, a class or a teacher who goes" {
     mail_a_letter(scene.rosa, scene.owls, scene.pip)
     expect stored_rows("letters").size == 2
 
-    pair = pair_of(scene.rosa, scene.owls, scene.pip).value
     (removing, nickname) = each<(ExportCall<()>, Text?)>(
-      (Server.pupils.remove(Seen.of(pair.pupil)), none),
-      (Server.classes.remove(Seen.of(pair.offer)), some("Pip")),
+      (removing_pupil(scene.rosa, scene.pip), none),
+      (removing_class(scene.rosa, scene.owls), some("Pip")),
       (Server.people.set_disabled(id_of(scene.rosa, "ann"), true), some("Pip")),
     )
     scene.rosa.send(removing)
@@ -147,8 +144,8 @@ test "a pairing's letters go when it's closed" {
   play(() => {
     scene = agreed()
     scene.ann.send(mailing(scene))
-    scene.ann.send(scene.closing())
-    scene.rosa.send(scene.proposal(scene.pip))
+    close_pair(scene.ann, scene.owls, scene.pip)
+    propose_pair(scene.rosa, scene.owls, scene.pip)
     expect letters_of(scene.ann).is_empty()
   })
 }

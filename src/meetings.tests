@@ -7,7 +7,11 @@ import ./cast { in_dunmore, with_owls_booked }
 import ./main { play }
 import ./people { id_of, invited }
 import ./roles { Role }
-import ./steps { change_class, change_pupil, class_form, day, offer_class, offering, stop_form }
+import ./steps {
+  agree, approve_pair, book, cancel_booking, cancelling, change_class, change_pupil, class_form,
+  confirm_offer, confirming, day, dropping, meeting_of, offer_class, offering, propose_pair,
+  stop_form,
+}
 import ./tour
 
 with scenarios
@@ -34,10 +38,10 @@ test "an offer is within the stop's dates, from 7:00 to 21:00, and ends after it
       }
     }
 
-    expect scene.meeting(scene.owls).offer is none
+    expect meeting_of(scene.rosa, scene.owls).offer is none
     on = each("04-12", "04-17")
     scene.ann.send(offering(scene.owls, on, "07:00", "21:00"))
-    expect scene.meeting(scene.owls).offer?.plan.slot
+    expect meeting_of(scene.rosa, scene.owls).offer?.plan.slot
       == Slot { day: day(on), starts: 420, ends: 1260 }
   })
 }
@@ -51,7 +55,7 @@ test "a class that has only a proposal can't be offered a meeting" {
   play(() => {
     scene = in_dunmore()
     wrens = offer_class(scene.ann, scene.stop_id, class_form("Wrens"))
-    scene.propose(wrens, scene.pip)
+    propose_pair(scene.rosa, wrens, scene.pip)
     expect refusal(each(copy scene.ann, copy scene.rosa), offering(wrens, "04-13"))
       .contains("agreed pen pal")
   })
@@ -61,17 +65,17 @@ test "a new offer from either side replaces the open one, and either side can dr
   play(() => {
     scene = in_dunmore()
     scene.ann.send(offering(scene.owls, "04-13"))
-    stale_drop = scene.dropping(scene.owls)
+    stale_drop = dropping(scene.rosa, scene.owls)
     scene.rosa.send(offering(scene.owls, "04-14"))
-    expect scene.meeting(scene.owls).offer.map(it => (it.by, it.plan.slot.day))
+    expect meeting_of(scene.rosa, scene.owls).offer.map(it => (it.by, it.plan.slot.day))
       == (Side.circus, day("04-14"))
     expect scene.ann.send(stale_drop) fails e and e.code == "changed_elsewhere"
-    for call in [scene.dropping(scene.owls), offering(scene.owls, "04-15")] {
+    for call in [dropping(scene.rosa, scene.owls), offering(scene.owls, "04-15")] {
       expect scene.bo.send(call) fails e and e.kind is :not_found
     }
 
-    each(copy scene.ann, copy scene.rosa).send(scene.dropping(scene.owls))
-    expect scene.meeting(scene.owls).offer is none
+    each(copy scene.ann, copy scene.rosa).send(dropping(scene.rosa, scene.owls))
+    expect meeting_of(scene.rosa, scene.owls).offer is none
   })
 }
 
@@ -79,12 +83,12 @@ test "a town teacher makes five offers a day for each class, and nothing resets 
   play(() => {
     scene = in_dunmore()
     wrens = offer_class(scene.ann, scene.stop_id, class_form("Wrens"))
-    scene.agree(scene.ann, wrens, scene.pip)
+    agree(scene.rosa, scene.ann, wrens, scene.pip)
     for _ in 0..2 {
       expect scene.ann.send(offering(scene.owls, "04-11")) fails _  // This one doesn't count.
       for _ in 0..5 { scene.ann.send(offering(scene.owls, "04-13")) }
       for _ in 0..6 { scene.rosa.send(offering(scene.owls, "04-14")) }
-      scene.ann.send(scene.dropping(scene.owls))
+      scene.ann.send(dropping(scene.rosa, scene.owls))
       change_class(scene.ann, scene.owls, class => class.about += "We like ponies. ")
       expect refusal(scene.ann, offering(scene.owls, "04-13")).contains("tomorrow")
       scene.ann.send(offering(wrens, "04-13"))
@@ -101,10 +105,9 @@ test "a meeting can be offered and confirmed for today, and not for yesterday" {
     wait(24h * 44, jumps: 1)  // That's until April 14.
     ann = signed_in("ann")
     scene.rosa = signed_in("admin")
-    expect refusal(scene.rosa, scene.confirming(scene.owls)).contains("already passed")
+    expect refusal(scene.rosa, confirming(scene.rosa, scene.owls)).contains("already passed")
     expect refusal(ann, offering(scene.owls, "04-13")).contains("already passed")
-    ann.send(offering(scene.owls, "04-14", "07:00", "08:00"))
-    scene.rosa.send(scene.confirming(scene.owls))
+    book(scene.rosa, ann, scene.owls, "04-14", "07:00", "08:00")
     expect scene.booked_day(scene.owls) == day("04-14")
   })
 }
@@ -115,20 +118,21 @@ test "only the other side confirms an offer, even if its maker has joined the ci
   play(() => {
     (scene, (cy, _)) = (in_dunmore(), invited("cy", :circus_teacher))
     scene.rosa.send(offering(scene.larks, "04-14"))
-    expect cy.send(scene.confirming(scene.larks)) fails e and e.kind is :forbidden
+    expect cy.send(confirming(scene.rosa, scene.larks)) fails e and e.kind is :forbidden
 
     scene.ann.send(offering(scene.owls, "04-13"))
     expect scene.bo.send(Server.meetings.get(scene.owls)) fails e and e.kind is :not_found
-    expect scene.bo.send(scene.confirming(scene.owls)) fails e and e.kind is :not_found
+    expect scene.bo.send(confirming(scene.rosa, scene.owls)) fails e and e.kind is :not_found
     for role in [Role.town_teacher, :circus_teacher] {
       scene.rosa.send(Server.people.set_role(id_of(scene.rosa, "ann"), role))
-      expect scene.ann.send(scene.confirming(scene.owls)) fails e and e.kind is :forbidden
+      expect scene.ann.send(confirming(scene.rosa, scene.owls)) fails e and e.kind is :forbidden
     }
 
-    scene.rosa.send(scene.confirming(scene.owls))
+    confirm_offer(scene.rosa, scene.owls)
     kill()
     start([])
-    expect scene.booked_day(scene.owls) == day("04-13") and scene.meeting(scene.owls).offer is none
+    expect scene.booked_day(scene.owls) == day("04-13")
+      and meeting_of(scene.rosa, scene.owls).offer is none
   })
 }
 
@@ -136,7 +140,7 @@ test "a confirmation is stopped if the day, a time or the place isn't what was s
   play(() => {
     scene = in_dunmore()
     scene.ann.send(offering(scene.owls, "04-13"))
-    stale = scene.confirming(scene.owls)
+    stale = confirming(scene.rosa, scene.owls)
     scene.ann.send(
       each(
         offering(scene.owls, "04-14"),
@@ -152,20 +156,21 @@ test "a confirmation is stopped if the day, a time or the place isn't what was s
 test "a booking stands until a newer offer is confirmed, or either side cancels it" {
   play(() => {
     scene = with_owls_booked()
-    stale_cancel = scene.cancelling(scene.owls)
+    stale_cancel = cancelling(scene.rosa, scene.owls)
     scene.rosa.send(offering(scene.owls, "04-13", "10:30", "11:30"))
-    scene.ann.send(scene.dropping(scene.owls))
+    scene.ann.send(dropping(scene.rosa, scene.owls))
     scene.rosa.send(offering(scene.owls, "04-14"))
     expect scene.booked_day(scene.owls) == day("04-13")
-    scene.ann.send(scene.confirming(scene.owls))
+    confirm_offer(scene.ann, scene.owls)
     expect scene.booked_day(scene.owls) == day("04-14")
     scene.bo.send(offering(scene.larks, "04-13"))
 
     expect scene.rosa.send(stale_cancel) fails e and e.code == "changed_elsewhere"
-    expect scene.bo.send(scene.cancelling(scene.owls)) fails e and e.kind is :not_found
+    expect scene.bo.send(cancelling(scene.rosa, scene.owls)) fails e and e.kind is :not_found
     scene.rosa.send(offering(scene.owls, "04-15"))
-    each(copy scene.ann, copy scene.rosa).send(scene.cancelling(scene.owls))
-    expect scene.booked_day(scene.owls) is none and scene.meeting(scene.owls).offer is not none
+    each(copy scene.ann, copy scene.rosa).send(cancelling(scene.rosa, scene.owls))
+    expect scene.booked_day(scene.owls) is none
+      and meeting_of(scene.rosa, scene.owls).offer is not none
   })
 }
 
@@ -179,7 +184,7 @@ test "an offer is refused within 30 minutes of another class's booking" {
     }
 
     (starts, ends) = each(("11:30", "12:00"), ("09:00", "09:30"))
-    scene.book(scene.bo, scene.larks, "04-13", starts, ends)
+    book(scene.rosa, scene.bo, scene.larks, "04-13", starts, ends)
   })
 }
 
@@ -189,13 +194,13 @@ test "if two offers for one time are confirmed at once, one is booked and the ot
     scene.ann.send(offering(scene.owls, "04-13"))
     scene.bo.send(offering(scene.larks, "04-13"))
     ids = [copy scene.owls, copy scene.larks]
-    confirmations = ids.map(id => scene.confirming(id))
+    confirmations = ids.map(id => confirming(scene.rosa, id))
     simulate(only: [], () => {
       replies = tasks.map_index(2, i => scene.rosa.post_call(confirmations[i]))
       expect replies.count(reply => reply.status() == 200) == 1
       expect replies.count(reply => reply.contains("30 minutes")) == 1
       for i, id in ids {
-        (meeting, won) = (scene.meeting(id), replies[i].status() == 200)
+        (meeting, won) = (meeting_of(scene.rosa, id), replies[i].status() == 200)
         expect (meeting.booked is not none) == won and (meeting.offer is none) == won
       }
     })
@@ -214,10 +219,10 @@ test "a teacher who can make an offer sees the times that are taken during her s
       ("04-18", "08:00", "09:00"), ("04-17", "15:00", "16:00"), ("04-17", "08:00", "09:00"),
     ] {
       class_id = offer_class(scene.ann, eden, class_form("Wrens"))
-      scene.propose(class_id, scene.pip)
+      propose_pair(scene.rosa, class_id, scene.pip)
       expect taken(scene.ann, class_id) is none
-      scene.approve(scene.ann, class_id, scene.pip)
-      scene.book(scene.ann, class_id, on, starts, ends)
+      approve_pair(scene.ann, class_id, scene.pip)
+      book(scene.rosa, scene.ann, class_id, on, starts, ends)
     }
 
     in_eden =
@@ -243,15 +248,15 @@ test "a meeting is for those who are agreed now, and keeps its time while there 
 
     change_class(scene.ann, scene.owls, class => class.name = "Wrens")
     expect scene.pupils(scene.owls) == [] and taken(scene.ann, scene.owls) is none
-    for call in [offering(scene.owls, "04-14"), scene.confirming(scene.owls)] {
+    for call in [offering(scene.owls, "04-14"), confirming(scene.rosa, scene.owls)] {
       expect refusal(scene.ann, call).contains("agreed pen pal")
     }
 
     expect refusal(scene.bo, offering(scene.larks, "04-13")).contains("30 minutes")
-    for id in [copy scene.pip, copy scene.mo] { scene.approve(scene.rosa, scene.owls, id) }
+    for id in [copy scene.pip, copy scene.mo] { approve_pair(scene.rosa, scene.owls, id) }
     expect scene.pupils(scene.owls) == ["Mo"]
-    scene.approve(scene.ann, scene.owls, scene.pip)
-    scene.agree(scene.ann, scene.owls, scene.dot)
+    approve_pair(scene.ann, scene.owls, scene.pip)
+    agree(scene.rosa, scene.ann, scene.owls, scene.dot)
     expect scene.pupils(scene.owls) == ["Dot", "Mo", "Pippa"]
     expect scene.booked_day(scene.owls) == day("04-13")
   })
@@ -289,12 +294,12 @@ test "each step of a meeting is mailed to the other side, with its day and times
     proposal = offering(scene.owls, "04-13", place: "Hall, ask for Pip")
     expect mail_from(() => one.send(proposal))
       == ["{to_other}: A meeting is waiting for your answer. The offer: {when}"]
-    expect mail_from(() => other.send(scene.confirming(scene.owls)))
+    expect mail_from(() => other.send(confirming(scene.rosa, scene.owls)))
       == ["{to_one}: A meeting is booked. The booking: {when}"]
-    expect mail_from(() => one.send(scene.cancelling(scene.owls)))
+    expect mail_from(() => one.send(cancelling(scene.rosa, scene.owls)))
       == ["{to_other}: A meeting was cancelled. The booking: {when}"]
     each(copy one, copy other).send(proposal)
-    expect mail_from(() => one.send(scene.dropping(scene.owls)))
+    expect mail_from(() => one.send(dropping(scene.rosa, scene.owls)))
       == ["{to_other}: An offer to meet was dropped. The offer: {when}"]
     expect mail_from(() => _ = refusal(one, offering(scene.owls, "04-11"))) == []
   })
@@ -309,11 +314,11 @@ test "the circus's emails go once to each of its teachers but the class's own" {
     scene.rosa.send(Server.people.set_role(id_of(scene.rosa, "ann"), :circus_teacher))
     expect readers(mail_from(() => scene.ann.send(offering(scene.owls, "04-13"))))
       == ["admin", "cy", "di"]
-    expect readers(mail_from(() => cy.send(scene.confirming(scene.owls)))) == ["ann"]
+    expect readers(mail_from(() => confirm_offer(cy, scene.owls))) == ["ann"]
 
     // Cy leaves while her email is waiting, and it isn't passed on to those who have their own.
     set_peer("smtp", :down)
-    scene.ann.send(scene.cancelling(scene.owls))
+    cancel_booking(scene.ann, scene.owls)
     sent = mail_from(() => {
       scene.rosa.send(Server.people.set_role(cy_id, :town_teacher))
       set_peer("smtp", :ok)

@@ -15,7 +15,7 @@ import ./pupils { Profile }
 import ./state { Plan }
 import ./steps {
   add_pupil, change_class, change_pupil, change_stop, class_form, date, day, named_for, offer_class,
-  offering, pair_of, set_spare_days,
+  offering, pair_of, proposing, set_spare_days,
 }
 
 with scenarios
@@ -293,7 +293,7 @@ fn Cast.call(self, action: Action, pair: Pair, envelope: Envelope) -> ExportCall
   approvals = saved?.approvals else Approvals { circus: true, town: :given }
   letter_id = saved?.letters.first()?.id else ""
   match action {
-    :propose => Server.pairings.propose(pair_of(@teachers[0], class_id, pupil_id))
+    :propose => proposing(@teachers[0], class_id, pupil_id)
     :approve => Server.pairings.approve(pair_of(@teachers[0], class_id, pupil_id))
     :close => {
       named = named_for(@teachers[0], :pairing(class_id, pupil_id))

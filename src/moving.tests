@@ -6,7 +6,10 @@ import ./cast { in_dunmore, on_weekly_tour }
 import ./main { play }
 import ./meetings { mail_from }
 import ./pairings { Approvals }
-import ./steps { add_pupil, change_pupil, change_stop, class_form, date, offer_class, stop_form }
+import ./steps {
+  add_pupil, agree, change_pupil, change_stop, class_form, date, offer_class, pairing_of,
+  propose_pair, stop_form,
+}
 import ./tour
 
 with scenarios
@@ -14,7 +17,7 @@ with scenarios
 test "a teacher is told once for each paired class when the visit moves, and not of other edits" {
   play(() => {
     scene = on_weekly_tour()
-    scene.rosa.send(scene.proposal(add_pupil(scene.rosa, "Mo", 9)))
+    propose_pair(scene.rosa, scene.owls, add_pupil(scene.rosa, "Mo", 9))
     _ = offer_class(scene.ann, scene.stops.dunmore, class_form("Larks"))
     wait(10s)
     since = checkpoint()
@@ -39,7 +42,7 @@ test "a teacher is told once for each paired class when the visit moves, and not
       "https://app.example",
     ]
 
-    expect scene.ann.send(Server.pairings.get(scene.owls, scene.pip)).pairing.approvals
+    expect pairing_of(scene.ann, scene.owls, scene.pip).approvals
       == Approvals { circus: true, town: :given }
     expect mail_from(() => {
       change_stop(scene.rosa, scene.stops.dunmore, _ => {})
@@ -86,10 +89,10 @@ test "each paired class hears of every change to its dates, unless old and new a
   set_time_limit(2m)
   play(() => {
     scene = in_dunmore()
-    scene.propose(offer_class(scene.ann, scene.stop_id, class_form("Wrens")), scene.pip)
+    propose_pair(scene.rosa, offer_class(scene.ann, scene.stop_id, class_form("Wrens")), scene.pip)
     _ = offer_class(scene.bo, scene.stop_id, class_form("Foxes"))
     fowey = scene.rosa.send(Server.tour.add_stop(stop_form("Fowey", "05-01", "05-09")))
-    scene.agree(scene.bo, offer_class(scene.bo, fowey, class_form("Gulls")), scene.mo)
+    agree(scene.rosa, scene.bo, offer_class(scene.bo, fowey, class_form("Gulls")), scene.mo)
     change_pupil(scene.rosa, scene.dot, pupil => pupil.nickname = "Dotty")
     wait(10s)
     wait(24h * (30 + today), jumps: 1)

@@ -1,14 +1,12 @@
-import calls { Seen }
 import server/scenarios { Checkpoint, checkpoint, kill, last_as_reply, set_peer, start, wait }
 import ./cast { Setting, agreed, on_weekly_tour, proposed_by_cy, send_away, set_up }
-import ./classes
 import ./main { play }
-import ./meetings
 import ./pairings
 import ./people { id_of }
 import ./steps {
-  EnvelopeLine, add_pupil, cancel_booking, change_class, change_pupil, change_stop, class_form,
-  confirm_offer, date, named_for, offer_class, offering, pair_of, rewrite,
+  EnvelopeLine, add_pupil, approve_pair, book, cancel_booking, change_class, change_pupil,
+  change_stop, class_form, close_pair, confirm_offer, date, dropping, offer_class, offering,
+  pairing_of, propose_pair, removing_class, rewrite,
 }
 
 with scenarios
@@ -27,21 +25,23 @@ fn mail_to(name: Str, step: fn()) -> Text {
 test "each step of a pairing is mailed to the other teacher, without the pupil's name" {
   play(() => {
     scene = set_up()
-    expect mail_to("ann", () => scene.rosa.send(scene.proposal(scene.pip))).contains("proposed")
-    expect mail_to("admin", () => scene.ann.send(scene.approval())).contains("approved")
+    expect mail_to("ann", () => propose_pair(scene.rosa, scene.owls, scene.pip))
+      .contains("proposed")
+    expect mail_to("admin", () => approve_pair(scene.ann, scene.owls, scene.pip))
+      .contains("approved")
     expect mail_to("admin", () => {
       rewrite(scene.ann, scene.owls, each(:school, :address))
       change_class(scene.ann, scene.owls, class => class.about = "We've moved.")
     }).contains("has changed")
 
     expect mail_to("ann", () => {
-      scene.rosa.send(scene.approval())
-      scene.rosa.send(scene.approval())
+      approve_pair(scene.rosa, scene.owls, scene.pip)
+      approve_pair(scene.rosa, scene.owls, scene.pip)
     }).contains("approved")
 
-    expect mail_to("admin", () => scene.ann.send(scene.closing())).contains("closed")
+    expect mail_to("admin", () => close_pair(scene.ann, scene.owls, scene.pip)).contains("closed")
 
-    removing = Server.classes.remove(Seen.of(scene.ann.send(Server.classes.get(scene.owls))))
+    removing = removing_class(scene.rosa, scene.owls)
     expect mail_to("ann", () => scene.rosa.send(removing)).contains("off the list")
   })
 }
@@ -86,10 +86,10 @@ test "a school that moves can readdress all 20 of a teacher's classes, and corre
     others =
       List.filled_by(19, _ => offer_class(scene.ann, scene.stops.dunmore, class_form("Owls")))
     for id in others + [scene.owls] {
-      scene.rosa.send(Server.pairings.propose(pair_of(scene.rosa, id, scene.pip)))
+      propose_pair(scene.rosa, id, scene.pip)
       for address in ["2 Otter Street", "2 Other Street"] {
         change_class(scene.ann, id, class => class.address = address)
-        scene.rosa.send(Server.pairings.approve(pair_of(scene.rosa, id, scene.pip)))
+        approve_pair(scene.rosa, id, scene.pip)
       }
     }
 
@@ -105,7 +105,7 @@ fn make_move(scene: Setting, move: Move) {
     :rewrite(line) => rewrite(scene.ann, scene.owls, line)
     :restore => change_class(scene.ann, scene.owls, class => class = class_form("Owls"))
     :describe => change_class(scene.ann, scene.owls, class => class.about = "We like ponies.")
-    :accept => scene.ann.send(scene.approval())
+    :accept => approve_pair(scene.ann, scene.owls, scene.pip)
     :crash => {
       wait(10s)  // An email that's on its way may be sent twice.
       kill()
@@ -115,7 +115,7 @@ fn make_move(scene: Setting, move: Move) {
 }
 
 fn is_approved(scene: Setting) -> Bool {
-  scene.ann.send(Server.pairings.get(scene.owls, scene.pip)).pairing.approvals.circus
+  pairing_of(scene.ann, scene.owls, scene.pip).approvals.circus
 }
 
 test "the circus hears of every lapse, and a class causes at most five a day" (drawn: Moves) {
@@ -153,8 +153,8 @@ fn told(since: Checkpoint) -> List<Text> {
 
 fn act_for_the_class(scene: Setting) {
   match each("accept", "decline", "move") {
-    "accept" => scene.ann.send(scene.approval())
-    "decline" => scene.ann.send(scene.closing())
+    "accept" => approve_pair(scene.ann, scene.owls, scene.pip)
+    "decline" => close_pair(scene.ann, scene.owls, scene.pip)
     else => rewrite(scene.ann, scene.owls, :address)
   }
 }
@@ -182,7 +182,7 @@ test "news that was waiting to be sent doesn't follow a teacher out of the circu
   play(() => {
     (scene, cy_id) = proposed_by_cy()
     set_peer("smtp", :down)
-    scene.ann.send(scene.approval())
+    approve_pair(scene.ann, scene.owls, scene.pip)
     wait(10s)
     send_away(scene, cy_id)
     since = checkpoint()
@@ -201,7 +201,7 @@ test "news that's passed on isn't sent to a disabled or invited teacher, or to t
     scene.rosa.send(Server.people.set_role(cy_id, :town_teacher))
     scene.rosa.send(Server.people.set_disabled(id_of(scene.rosa, "di"), true))
     scene.rosa.send(Server.people.set_role(id_of(scene.rosa, "ann"), :circus_teacher))
-    scene.ann.send(scene.approval())
+    approve_pair(scene.ann, scene.owls, scene.pip)
     wait(10s)
     expect told(since) == ["admin"]
   })
@@ -286,15 +286,13 @@ test "every kind of email has its own words, and just its own dates and times" {
     wait(10s)
     since = checkpoint()
     mo = add_pupil(rosa, "Mo", 9)
-    rosa.send(scene.proposal(mo))
-    ann.send(Server.pairings.approve(pair_of(rosa, owls, mo)))
+    propose_pair(rosa, scene.owls, mo)
+    approve_pair(ann, owls, mo)
     change_pupil(rosa, mo, pupil => pupil.nickname = "Moe")
 
     rosa.send(offering(owls, "03-23"))
-    open = rosa.send(Server.meetings.get(owls)).meeting.offer else panic("there's an offer")
-    rosa.send(Server.meetings.drop_offer(owls, Seen.of(open)))
-    ann.send(offering(owls, "03-24"))
-    confirm_offer(rosa, owls)
+    rosa.send(dropping(rosa, owls))
+    book(rosa, ann, owls, "03-24")
     cancel_booking(rosa, owls)
 
     rosa.send(offering(owls, "03-29"))
@@ -304,12 +302,10 @@ test "every kind of email has its own words, and just its own dates and times" {
       change_stop(rosa, scene.stops.dunmore, stop => stop.leaves = date(leaves))
     }
 
-    ann.send(offering(owls, "03-25"))
-    confirm_offer(rosa, owls)
+    book(rosa, ann, owls, "03-25")
     ann.send(offering(owls, "03-26"))
     rewrite(ann, owls, :address)
-    named = named_for(rosa, :class(owls))
-    rosa.send(Server.classes.remove(Seen.of(pair_of(rosa, owls, mo).value.offer), named: named))
+    rosa.send(removing_class(rosa, owls))
     wait(10s)
     expect_every_kind_of_email(since)
   })

@@ -1,14 +1,14 @@
 // The order in which emails arrive when the mail relay has kept them waiting.
-import calls { Seen }
 import tasks
 import server/scenarios {
-  Behavior, Checkpoint, PeerResponse, TestClient, checkpoint, kill, set_peer, set_peer_behavior,
-  start, wait,
+  Behavior, Checkpoint, PeerResponse, checkpoint, kill, set_peer, set_peer_behavior, start, wait,
 }
 import ./cast { Dunmore, Setting, in_dunmore, on_weekly_tour, proposed_by_cy, send_away }
-import ./classes
 import ./main { play }
-import ./steps { cancel_booking, change_pupil, confirm_offer, named_for, offering, rewrite }
+import ./steps {
+  approve_pair, book, cancel_booking, change_pupil, confirm_offer, offering, propose_pair,
+  removing_class, rewrite,
+}
 
 with scenarios
 
@@ -57,8 +57,7 @@ test "the last email about a meeting that was moved has its new time" {
     set_peer("smtp", each(PeerResponse.status(421), :down))
     confirm_offer(scene.rosa, scene.owls)
     wait(1m)
-    scene.ann.send(offering(scene.owls, "03-24", "14:00", "15:00"))
-    confirm_offer(scene.rosa, scene.owls)
+    book(scene.rosa, scene.ann, scene.owls, "03-24", "14:00", "15:00")
     wait(1m)
     set_peer("smtp", :ok)
     wait(15m)
@@ -104,8 +103,7 @@ test "each email is given up three days after its own step, wherever it is in li
     confirm_offer(scene.rosa, scene.owls)
     cancel_booking(scene.rosa, scene.owls)
     wait(24h, jumps: 4)
-    scene.ann.send(offering(scene.owls, "03-24", "14:00", "15:00"))
-    confirm_offer(scene.rosa, scene.owls)
+    book(scene.rosa, scene.ann, scene.owls, "03-24", "14:00", "15:00")
 
     (hours, arriving) = each<(Int, List<Text>)>(
       (70, [booked_at_ten, cancelled, booked_at_two]),
@@ -126,7 +124,7 @@ test "an email that's passed on goes behind those that were waiting by then" {
     (scene, cy_id) = proposed_by_cy()
     since = checkpoint()
     set_peer("smtp", :status(421))
-    scene.ann.send(scene.approval())
+    approve_pair(scene.ann, scene.owls, scene.pip)
     scene.ann.send(offering(scene.owls, "04-06"))
     wait(10s)
     send_away(scene, cy_id)
@@ -192,19 +190,14 @@ fn take_step(scene: Dunmore, step: Int) {
     4 => rewrite(ann, owls, :address)
     5 => cancel_booking(rosa, owls)
     6 => confirm_offer(scene.bo, scene.larks)
-    7 => scene.approve(ann, owls, scene.pip)
-    8 => scene.approve(rosa, owls, scene.pip)
+    7 => approve_pair(ann, owls, scene.pip)
+    8 => approve_pair(rosa, owls, scene.pip)
     9 => rosa.send(offering(owls, "04-15"))
     10 => confirm_offer(ann, owls)
-    11 => scene.propose(scene.larks, scene.mo)
-    12 => remove_class(scene, rosa, scene.larks)
-    else => remove_class(scene, ann, owls)
+    11 => propose_pair(scene.rosa, scene.larks, scene.mo)
+    12 => rosa.send(removing_class(rosa, scene.larks))
+    else => ann.send(removing_class(ann, owls))
   }
-}
-
-fn remove_class(scene: Dunmore, teacher: TestClient, id: Str) {
-  named = named_for(teacher, :class(id))
-  teacher.send(Server.classes.remove(Seen.of(scene.meeting(id).class), named: named))
 }
 
 fn make_trouble(trouble: Trouble) {

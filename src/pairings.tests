@@ -1,5 +1,4 @@
 // Pairings, by the calls that the page would make, or that anyone could.
-import calls { Edit }
 import tasks
 import server/scenarios { TestClient, kill, start, wait }
 import ./account { joined }
@@ -7,9 +6,10 @@ import ./cast { agreed, proposed, set_up }
 import ./main { play }
 import ./people { invited }
 import ./steps {
-  add_pupil, change_class, class_form, holiday, offer_class, pair_of, rewrite, stop_form,
+  add_pupil, approve_pair, approving, change_class, change_pupil, change_stop, class_form,
+  close_pair, closing_pair, date, holiday, offer_class, propose_pair, proposing, removing_class,
+  removing_pupil, rewrite,
 }
-import ./tour
 
 with scenarios
 
@@ -20,11 +20,13 @@ fn approvals(teacher: TestClient) -> List<Approvals> {
 test "each teacher can only approve for their own side" {
   play(() => {
     scene = proposed()
-    scene.rosa.send(scene.approval())
-    expect joined("bo").send(scene.approval()) fails e and e.kind is :not_found
-    expect scene.ann.send(scene.proposal(scene.pip)) fails e and e.kind is :forbidden
+    approve_pair(scene.rosa, scene.owls, scene.pip)
+    expect joined("bo").send(approving(scene.rosa, scene.owls, scene.pip)) fails e
+      and e.kind is :not_found
+    expect scene.ann.send(proposing(scene.rosa, scene.owls, scene.pip)) fails e
+      and e.kind is :forbidden
     expect approvals(scene.ann) == [Approvals { circus: true, town: :awaited }]
-    scene.ann.send(scene.approval())
+    approve_pair(scene.ann, scene.owls, scene.pip)
     expect approvals(scene.rosa) == [Approvals { circus: true, town: :given }]
   })
 }
@@ -34,18 +36,19 @@ test "a town teacher who joins the circus can't approve for both sides" {
     (scene, (bo, bo_id)) = (set_up(), invited("bo"))
     foxes = offer_class(bo, scene.stops.dunmore, class_form("Foxes"))
     scene.rosa.send(Server.people.set_role(bo_id, :circus_teacher))
-    expect bo.send(Server.pairings.propose(pair_of(bo, foxes, scene.pip))) fails e
-      and e.message.contains("your own class")
+    expect bo.send(proposing(bo, foxes, scene.pip)) fails e and e.message.contains("your own class")
   })
 }
 
 test "a pupil is proposed once, and only within the class's ages" {
   play(() => {
     scene = proposed()
-    expect scene.rosa.send(scene.proposal(scene.pip)) fails e and e.message.contains("already")
-    expect scene.rosa.send(scene.proposal(add_pupil(scene.rosa, "Bean", each(7, 11)))) fails e
-      and e.message.contains("age isn't in the class's range")
-    scene.rosa.send(scene.proposal(add_pupil(scene.rosa, "Dot", each(8, 10))))
+    expect scene.rosa.send(proposing(scene.rosa, scene.owls, scene.pip)) fails e
+      and e.message.contains("already")
+    expect scene.rosa.send(
+      proposing(scene.rosa, scene.owls, add_pupil(scene.rosa, "Bean", each(7, 11)))
+    ) fails e and e.message.contains("age isn't in the class's range")
+    propose_pair(scene.rosa, scene.owls, add_pupil(scene.rosa, "Dot", each(8, 10)))
   })
 }
 
@@ -53,11 +56,11 @@ test "a pairing can begin on the day of its deadline, and not on the day after" 
   play(() => {
     scene = set_up()
     wait(24h * 14)
-    scene.rosa.send(scene.proposal(scene.pip))
+    propose_pair(scene.rosa, scene.owls, scene.pip)
     wait(24h)
     for (teacher, call) in [
-      (copy scene.ann, scene.approval()),
-      (copy scene.rosa, scene.proposal(add_pupil(scene.rosa, "Dot", 9))),
+      (copy scene.ann, approving(scene.rosa, scene.owls, scene.pip)),
+      (copy scene.rosa, proposing(scene.rosa, scene.owls, add_pupil(scene.rosa, "Dot", 9))),
     ] {
       expect teacher.send(call) fails e and e.message.contains("There isn't time")
     }
@@ -67,13 +70,12 @@ test "a pairing can begin on the day of its deadline, and not on the day after" 
 test "an approval is refused if the class, the pupil or the visit changed after it was shown" {
   play(() => {
     scene = proposed()
-    (stale_approval, stale_proposal) =
-      (scene.approval(), scene.proposal(add_pupil(scene.rosa, "Dot", 9)))
-    (was, now) = (stop_form("Dunmore", "04-01", "04-11"), stop_form("Dunmore", "04-02", "04-11"))
+    (stale_approval, stale_proposal) = (
+      approving(scene.rosa, scene.owls, scene.pip),
+      proposing(scene.rosa, scene.owls, add_pupil(scene.rosa, "Dot", 9)),
+    )
     if each(true, false) {
-      _ = scene.rosa.send(
-        Server.tour.update_stop(scene.stops.dunmore, Seen.of([]), Edit.of(was, now))
-      )
+      change_stop(scene.rosa, scene.stops.dunmore, stop => stop.arrives = date("04-02"))
     } else {
       change_class(scene.ann, scene.owls, class => class.address = "2 Other Street")
     }
@@ -81,8 +83,8 @@ test "an approval is refused if the class, the pupil or the visit changed after 
     expect scene.ann.send(stale_approval) fails e and e.code == "changed_elsewhere"
     expect scene.rosa.send(stale_proposal) fails e and e.code == "changed_elsewhere"
 
-    (before_birthday, pip) = (scene.approval(), Profile { nickname: "Pip", age: 9 })
-    _ = scene.rosa.send(Server.pupils.update(scene.pip, Edit.of(pip, Profile { ..pip, age: 10 })))
+    before_birthday = approving(scene.rosa, scene.owls, scene.pip)
+    change_pupil(scene.rosa, scene.pip, pupil => pupil.age = 10)
     expect scene.ann.send(before_birthday) fails e and e.code == "changed_elsewhere"
   })
 }
@@ -92,7 +94,7 @@ test "the circus can't approve a line of the envelope that it hasn't been shown"
   play(() => {
     scene = agreed()
     change_class(scene.ann, scene.owls, class => class.address = "3 Hill Road")
-    stale_approval = scene.approval()
+    stale_approval = approving(scene.rosa, scene.owls, scene.pip)
     rewrite(scene.ann, scene.owls, each(:class_name, :school, :address))
     expect scene.rosa.send(stale_approval) fails e and e.code == "changed_elsewhere"
     expect approvals(scene.rosa) == [Approvals { circus: false, town: :given }]
@@ -103,7 +105,8 @@ test "a holiday that's added after the proposal can leave no time to accept it" 
   play(() => {
     scene = proposed()
     change_class(scene.ann, scene.owls, class => class.holidays = [holiday("03-01", "03-22")])
-    expect scene.ann.send(scene.approval()) fails e and e.message.contains("There isn't time")
+    expect scene.ann.send(approving(scene.rosa, scene.owls, scene.pip)) fails e
+      and e.message.contains("There isn't time")
   })
 }
 
@@ -113,9 +116,9 @@ test "a new line on the envelope needs the circus's approval again, and other ed
     change_class(scene.ann, scene.owls, class => class.about = "We like ponies.")
     expect approvals(scene.rosa)[0].circus
     rewrite(scene.ann, scene.owls, each(:class_name, :school, :address))
-    scene.ann.send(scene.approval())
+    approve_pair(scene.ann, scene.owls, scene.pip)
     expect approvals(scene.rosa) == [Approvals { circus: false, town: :given }]
-    scene.rosa.send(scene.approval())
+    approve_pair(scene.rosa, scene.owls, scene.pip)
     expect approvals(scene.rosa) == [Approvals { circus: true, town: :given }]
   })
 }
@@ -123,8 +126,9 @@ test "a new line on the envelope needs the circus's approval again, and other ed
 test "five proposals race for two places, which can't then be taken away" {
   play(() => {
     scene = set_up()
-    proposals =
-      ["A", "B", "C", "D", "E"].map(name => scene.proposal(add_pupil(scene.rosa, name, 9)))
+    proposals = ["A", "B", "C", "D", "E"].map(
+      name => proposing(scene.rosa, scene.owls, add_pupil(scene.rosa, name, 9))
+    )
     simulate(only: [], () => {
       replies = tasks.map_index(proposals.size, i => scene.rosa.post_call(proposals[i]))
       expect replies.count(reply => reply.status() == 200) == 2
@@ -139,7 +143,10 @@ test "five proposals race for two places, which can't then be taken away" {
 test "if one teacher accepts as the other withdraws, just one of them succeeds" {
   play(() => {
     scene = proposed()
-    racing = [(copy scene.ann, scene.approval()), (copy scene.rosa, scene.closing())]
+    racing = [
+      (copy scene.ann, approving(scene.rosa, scene.owls, scene.pip)),
+      (copy scene.rosa, closing_pair(scene.rosa, scene.owls, scene.pip)),
+    ]
     simulate(only: [], () => {
       went_through = tasks.map_index(2, i => racing[i].0.post_call(racing[i].1).status() == 200)
       expect went_through[0] != went_through[1]
@@ -151,18 +158,19 @@ test "if one teacher accepts as the other withdraws, just one of them succeeds" 
 test "however a pairing is closed, the town teacher is told and no longer sees the pupil" {
   play(() => {
     scene = agreed()
-    pair = pair_of(scene.rosa, scene.owls, scene.pip).value
-    expect joined("bo").send(scene.closing()) fails e and e.kind is :not_found
+    stale_approval = approving(scene.rosa, scene.owls, scene.pip)
+    expect joined("bo").send(closing_pair(scene.rosa, scene.owls, scene.pip)) fails e
+      and e.kind is :not_found
     (teacher, call, side) = each(
-      (copy scene.ann, scene.closing(), Side.town),
-      (copy scene.rosa, scene.closing(), Side.circus),
-      (copy scene.rosa, Server.pupils.remove(Seen.of(pair.pupil)), Side.circus),
-      (copy scene.ann, Server.classes.remove(Seen.of(pair.offer)), Side.town),
+      (copy scene.ann, closing_pair(scene.rosa, scene.owls, scene.pip), Side.town),
+      (copy scene.rosa, closing_pair(scene.rosa, scene.owls, scene.pip), Side.circus),
+      (copy scene.rosa, removing_pupil(scene.rosa, scene.pip), Side.circus),
+      (copy scene.ann, removing_class(scene.rosa, scene.owls), Side.town),
     )
     teacher.send(call)
     expect approvals(scene.ann).is_empty() and approvals(scene.rosa).is_empty()
     expect scene.ann.send(Server.closing.recent()).map(it => (it.by, it.nickname)) == [(side, none)]
-    expect scene.ann.send(Server.pairings.approve(Seen.of(pair))) fails e and e.kind is :not_found
+    expect scene.ann.send(stale_approval) fails e and e.kind is :not_found
   })
 }
 
@@ -170,7 +178,7 @@ test "pairings are listed in the order that they'll meet" {
   play(() => {
     scene = proposed()
     foxes = offer_class(scene.ann, scene.stops.corfe, class_form("Foxes"))
-    scene.rosa.send(Server.pairings.propose(pair_of(scene.rosa, foxes, scene.pip)))
+    propose_pair(scene.rosa, foxes, scene.pip)
     listed = scene.ann.send(Server.pairings.list()).listed
     expect listed.map(pairing => pairing.class.offer.visit.town) == ["Corfe", "Dunmore"]
   })
@@ -179,8 +187,8 @@ test "pairings are listed in the order that they'll meet" {
 test "a pair that's proposed again needs the town teacher's approval again" {
   play(() => {
     scene = agreed()
-    scene.ann.send(scene.closing())
-    scene.rosa.send(scene.proposal(scene.pip))
+    close_pair(scene.ann, scene.owls, scene.pip)
+    propose_pair(scene.rosa, scene.owls, scene.pip)
     expect approvals(scene.ann) == [Approvals { circus: true, town: :awaited }]
     expect scene.ann.send(Server.closing.recent()).is_empty()
   })
@@ -190,7 +198,7 @@ test "a proposal that's sent again after a crash is saved once" {
   play(() => {
     scene = set_up()
     (same_call, proposal) =
-      (scene.rosa.with_header("idempotency-key", "k"), scene.proposal(scene.pip))
+      (scene.rosa.with_header("idempotency-key", "k"), proposing(scene.rosa, scene.owls, scene.pip))
     _ = simulate(() => same_call.post_call(proposal))
     kill()
     start([])

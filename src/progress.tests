@@ -9,7 +9,7 @@ import ./letters
 import ./main { play }
 import ./pairings
 import ./screens { glance }
-import ./steps { change_class, change_stop, day, mail_a_letter, rewrite }
+import ./steps { change_class, change_stop, day, mail_a_letter, pairing_of, rewrite }
 import ./tour
 
 with scenarios, test_tabs
@@ -86,7 +86,7 @@ test "both teachers are warned exactly when no reply can come before the visit" 
     if mailed is some(date) {
       wait(24h * (date - 1), jumps: 1)
       mail_a_letter(scene.rosa, scene.owls, scene.pip)
-      id = copy scene.ann.send(Server.pairings.get(scene.owls, scene.pip)).pairing.letters[0].id
+      id = copy pairing_of(scene.ann, scene.owls, scene.pip).letters[0].id
       scene.ann.send(Server.letters.set_received(scene.owls, scene.pip, id, story.has_arrived))
     }
 
@@ -121,7 +121,7 @@ fn next_step(scene: Setting) -> List<Text> {
 }
 
 fn tick_off(scene: Setting, teacher: TestClient, mailed: Day) {
-  pairing = teacher.send(Server.pairings.get(scene.owls, scene.pip)).pairing
+  pairing = pairing_of(teacher, scene.owls, scene.pip)
   letter = pairing.letters.first_where(it => it.sender != pairing.side and it.mailed == mailed)
     else panic("no letter was mailed then")
   teacher.send(Server.letters.set_received(scene.owls, scene.pip, letter.id, true))

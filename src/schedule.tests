@@ -4,7 +4,10 @@ import ./account { signed_in }
 import ./cast { Dunmore, in_dunmore, with_owls_booked }
 import ./main { play }
 import ./people { id_of }
-import ./steps { change_class, class_form, offer_class, offering, stop_form }
+import ./steps {
+  agree, book, change_class, class_form, confirm_offer, meeting_of, offer_class, offering,
+  propose_pair, stop_form,
+}
 import ./tour
 
 with scenarios, test_tabs
@@ -12,7 +15,7 @@ with scenarios, test_tabs
 // Another of Ann's classes, which is agreed with Pip.
 fn add_class(scene: Dunmore, stop_id: Str, name: Str) -> Text {
   id = offer_class(scene.ann, stop_id, class_form(name))
-  scene.agree(scene.ann, id, scene.pip)
+  agree(scene.rosa, scene.ann, id, scene.pip)
   id
 }
 
@@ -31,7 +34,7 @@ test "an offer is on the first screen of the side that has to answer it, until i
     ann = scene.ann.open_tab("/")
     expect waiting_in(ann) == ["Wrens in Dunmore"]
     ann.click("Confirm the offer for Wrens")
-    expect waiting_in(ann) == [] and scene.meeting(wrens).booked is not none
+    expect waiting_in(ann) == [] and meeting_of(scene.rosa, wrens).booked is not none
 
     scene.rosa.send(Server.people.set_role(id_of(scene.rosa, "ann"), :circus_teacher))
     ann.reload()
@@ -47,7 +50,7 @@ test "an offer whose time has been taken says so, and leads to where another can
   play(() => {
     scene = in_dunmore()
     scene.rosa.send(offering(scene.larks, "04-13"))
-    scene.book(scene.ann, scene.owls, "04-13")
+    book(scene.rosa, scene.ann, scene.owls, "04-13")
     bo = scene.bo.open_tab("/")
     expect bo.is_visible("Another meeting is booked then, or less than 30 minutes away.")
     expect not bo.is_visible("Confirm the offer for Larks")
@@ -63,7 +66,7 @@ test "the schedule has the Owls once they're booked, and then only the Larks are
     tab = scene.rosa.open_tab("/schedule")
     expect tab.is_visible("No meetings are booked yet.")
     expect tab.texts(css(".to-arrange strong")) == ["Owls", "Larks"]
-    scene.rosa.send(scene.confirming(scene.owls))
+    confirm_offer(scene.rosa, scene.owls)
     tab.reload()
     expect tab.texts(css(".schedule tbody td")) == [
       "Tue, Apr 13, 10:00 to 11:00",
@@ -86,15 +89,19 @@ fn names(listed: [ListedMeeting]) -> List<Text> { listed.map(it => Text(it.class
 test "the schedule is in order from today on, and a class is to arrange until its stop is over" {
   play(() => {
     scene = with_owls_booked()
-    scene.book(scene.bo, scene.larks, "04-13", "08:00", "09:00")
-    scene.book(scene.ann, add_class(scene, scene.stop_id, "Wrens"), "04-12", "15:00", "16:00")
+    book(scene.rosa, scene.bo, scene.larks, "04-13", "08:00", "09:00")
+    book(scene.rosa, scene.ann, add_class(scene, scene.stop_id, "Wrens"), "04-12", "15:00", "16:00")
     _ = add_class(scene, scene.stop_id, "Gulls")
     _ = add_class(
       scene,
       scene.rosa.send(Server.tour.add_stop(stop_form("Corfe", "04-05", "04-12"))),
       "Rooks",
     )
-    scene.propose(offer_class(scene.bo, scene.stop_id, class_form("Only proposed")), scene.pip)
+    propose_pair(
+      scene.rosa,
+      offer_class(scene.bo, scene.stop_id, class_form("Only proposed")),
+      scene.pip,
+    )
 
     wait(24h * 42, jumps: 1)  // That's until April 12.
     rosa = signed_in("admin")
@@ -113,7 +120,7 @@ pub fn long_schedule() -> Dunmore {
   for i in 0..30 {
     teacher = if i % 2 == 0 { copy scene.ann } else { copy scene.bo }
     id = offer_class(teacher, scene.stop_id, class_form("Class {i}"))
-    scene.agree(teacher, id, scene.pip)
+    agree(scene.rosa, teacher, id, scene.pip)
     hour = 10 + 2 * (i % 5)
     teacher.send(
       offering(
@@ -124,7 +131,7 @@ pub fn long_schedule() -> Dunmore {
         if i == 1 { "W".repeat(100) } else { "School hall" },
       )
     )
-    scene.rosa.send(scene.confirming(id))
+    confirm_offer(scene.rosa, id)
   }
 
   scene

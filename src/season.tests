@@ -1,18 +1,16 @@
 // A season that's well under way, with every kind of pairing in it.
-import calls { Edit, Seen }
 import test_tabs { BrowserTab, css }
 import server/scenarios { TestClient, wait }
 import ./account { joined }
 import ./cast { add_tour }
 import ./classes { ClassForm }
 import ./main { play }
-import ./meetings
-import ./pairings { Approvals }
 import ./people { invited }
 import ./steps {
-  add_pupil, class_form, holiday, mail_a_letter, offer_class, offering, pair_of, stop_form,
+  add_pupil, approve_pair, book, change_post, class_form, close_pair, holiday, mail_a_letter,
+  offer_class, offering, propose_pair, stop_form,
 }
-import ./tour { PostForm, StopForm }
+import ./tour { StopForm }
 
 with scenarios
 
@@ -22,12 +20,7 @@ pub data Season { rosa: TestClient, hannah: TestClient, pip_and_owls: Text }
 // It ends on March 3.
 pub fn busy_season() -> Season {
   ((rosa, _), hannah, omar) = (invited("Rosa", :circus_teacher), joined("Hannah"), joined("Omar"))
-  post = rosa.send(Server.tour.get()).post
-  _ = rosa.send(Server.tour.set_post(Edit.of(post, PostForm {
-    ..post,
-    circus_name: "Circus Marlowe",
-  })))
-
+  change_post(rosa, post => post.circus_name = "Circus Marlowe")
   stops = add_tour(rosa)
   _ = rosa.send(Server.tour.add_stop(StopForm {
     ..stop_form("Edenbridge", "04-13", "04-15"),
@@ -55,18 +48,15 @@ pub fn busy_season() -> Season {
     ("Pip", 9), ("Sprat", 8), ("Juno", 11), ("Mo", 10), ("Dot", 6), ("Bean", 12), ("Ziggy", 14),
   ].map(((nickname, age)) => add_pupil(rosa, nickname, age))
   for (class, pupil) in [(copy owls, 0), (copy owls, 1), (copy owls, 3), (copy gulls, 2)] {
-    rosa.send(Server.pairings.propose(pair_of(rosa, class, ids[pupil])))
+    propose_pair(rosa, class, ids[pupil])
   }
 
-  hannah.send(Server.pairings.approve(pair_of(rosa, owls, ids[0])))
-  omar.send(Server.pairings.approve(pair_of(rosa, gulls, ids[2])))
-  unanswered = Seen.of(Approvals { circus: true, town: :awaited })
-  hannah.send(Server.pairings.close(owls, ids[3], unanswered, "Two is plenty for us this term."))
+  approve_pair(hannah, owls, ids[0])
+  approve_pair(omar, gulls, ids[2])
+  close_pair(hannah, owls, ids[3], "Two is plenty for us this term.")
   mail_a_letter(rosa, owls, ids[0])
   mail_a_letter(omar, gulls, ids[2])
-  hannah.send(offering(owls, "04-06"))
-  open = rosa.send(Server.meetings.get(owls)).meeting.offer else panic("Hannah has made an offer")
-  rosa.send(Server.meetings.confirm(owls, Seen.of(open)))
+  book(rosa, hannah, owls, "04-06")
   rosa.send(offering(owls, "04-10", "14:00", "15:30", "The big top"))
   omar.send(offering(gulls, "04-20"))
   wait(48h)

@@ -1,18 +1,16 @@
 // The margin that the circus leaves for late post.
-import calls { Edit, Seen }
 import tasks
 import test_tabs { css }
 import server/scenarios { checkpoint, kill, start, stored_rows, wait }
 import ./account { signed_in }
 import ./cast { Setting, mailing, on_weekly_tour }
 import ./main { play }
-import ./meetings
-import ./pairings
 import ./screens { envelope_on, glance }
 import ./steps {
-  add_pupil, change_stop, date, mail_a_letter, offering, set_spare_days, stop_form, suggested,
+  add_pupil, book, change_stop, changing_post, date, mail_a_letter, offering, pairing_of, proposing,
+  set_spare_days, stop_form, suggested,
 }
-import ./tour { PostForm }
+import ./tour
 
 with scenarios, test_tabs
 
@@ -59,9 +57,7 @@ test "the circus sets from 0 to 7 days to spare, which a town teacher sees and c
 test "the server refuses a number of days that the form wouldn't send" {
   play(() => {
     rosa = signed_in("admin")
-    saved = rosa.send(Server.tour.get()).post
-    var call =
-      rosa.new_call(Server.tour.set_post(Edit.of(saved, PostForm { ..saved, spare_days: 7 })))
+    var call = rosa.new_call(changing_post(rosa, post => post.spare_days = 7))
     (sent, status, kept) = each(("-1", 400, 0), ("8", 400, 0), ("1.5", 400, 0), ("6", 200, 6))
     call.body = call.body.replace(`"spare_days":7`, `"spare_days":` + sent)
     expect call.send().status() == status
@@ -152,7 +148,8 @@ test "deadlines, suggestions and warnings follow the days to spare" {
       == ["Mon, Mar 8", "Fri, Mar 12", "Tue, Mar 16", "Sat, Mar 20", "Tue, Mar 23"]
     expect ann.has_text(css(".next-step.danger"), "should have been mailed by Mon, Mar 8.")
     expect suggested(scene.rosa).is_empty()
-    expect scene.rosa.send(scene.proposal(mo)) fails e and e.message.contains("isn't time")
+    expect scene.rosa.send(proposing(scene.rosa, scene.owls, mo)) fails e
+      and e.message.contains("isn't time")
     expect scene.ann.open_tab("/").texts(css("[data-stage=agreed] h3")) == ["Pip & Owls"]
   })
 }
@@ -209,9 +206,7 @@ test "a reply's deadline comes before the days on which it's sent on to a short 
 test "changing the days to spare undoes no pairing or meeting, and emails nobody" {
   play(() => {
     scene = on_weekly_tour()
-    scene.ann.send(offering(scene.owls, "03-24"))
-    open = scene.rosa.send(Server.meetings.get(scene.owls)).meeting.offer else panic("it's offered")
-    scene.rosa.send(Server.meetings.confirm(scene.owls, Seen.of(open)))
+    book(scene.rosa, scene.ann, scene.owls, "03-24")
     scene.rosa.send(offering(scene.owls, "03-29"))
     wait(24h * 8)
 
@@ -254,19 +249,15 @@ test "if Ann mails as the days to spare change, her letter is listed at her stop
   play(() => {
     scene = on_weekly_tour()
     wait(48h)
-    saved = scene.rosa.send(Server.tour.get()).post
     racing = [
       scene.ann.new_call(mailing(scene, "Ashby")),
-      scene.rosa.new_call(Server.tour.set_post(Edit.of(saved, PostForm {
-        ..saved,
-        spare_days: 2,
-      }))),
+      scene.rosa.new_call(changing_post(scene.rosa, post => post.spare_days = 2)),
     ]
 
     simulate(only: [], () => {
       went_through = tasks.map_index(2, i => racing[i].send().status() == 200)
       expect went_through[1]
-      listed = scene.ann.send(Server.pairings.get(scene.owls, scene.pip)).pairing.letters
+      listed = pairing_of(scene.ann, scene.owls, scene.pip).letters
       expect listed.filter_map(letter => copy letter.town)
         == if went_through[0] { ["Ashby"] } else { [] }
     })

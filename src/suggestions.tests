@@ -3,7 +3,9 @@ import server/scenarios { wait }
 import ./account { joined, signed_in }
 import ./cast { agreed, proposed, set_up }
 import ./main { play }
-import ./steps { add_pupil, class_form, offer_class, stop_form, suggested }
+import ./steps {
+  add_pupil, class_form, close_pair, offer_class, propose_pair, stop_form, suggested,
+}
 import ./tour
 
 with scenarios
@@ -36,7 +38,7 @@ test "the screen suggests what fits, says why the rest are left out, and propose
     expect tab.texts(css(".opening h2")) == ["Owls"]
     expect bo.open_tab("/").texts(css(".pairing-card h3")) == ["Bean & Foxes"]
 
-    scene.rosa.send(scene.proposal(add_pupil(scene.rosa, "Mo", 10)))
+    propose_pair(scene.rosa, scene.owls, add_pupil(scene.rosa, "Mo", 10))
     tab.reload()
     expect tab.is_visible("Ages 8–10 · 1 place left")
   })
@@ -57,7 +59,7 @@ test "a pair that was declined isn't suggested again, but another class is" {
     scene = proposed()
     _ = offer_class(scene.ann, scene.stops.dunmore, class_form("Wrens"))
     expect suggested(scene.rosa).is_empty()
-    scene.ann.send(scene.closing())
+    close_pair(scene.ann, scene.owls, scene.pip)
     expect suggested(scene.rosa) == ["Pip & Wrens"]
   })
 }

@@ -3,7 +3,7 @@ import server/scenarios { wait }
 import ./account { joined, signed_in }
 import ./cast { add_tour, on_weekly_tour }
 import ./main { play }
-import ./steps { day, stop_form }
+import ./steps { change_post, day, stop_form }
 
 with scenarios
 
@@ -94,13 +94,8 @@ test "a town teacher sees the towns but no addresses, and can't change them" wit
 test "the day changes at midnight in the circus's time zone" {
   play(() => {
     rosa = signed_in("admin")
-    saved = rosa.send(Server.tour.get()).post
-    expect rosa.send(Server.tour.set_post(Edit.of(saved, PostForm {
-      ..saved,
-      zone: "Mars",
-    }))) fails _
-
-    _ = rosa.send(Server.tour.set_post(Edit.of(saved, PostForm { ..saved, zone: "Asia/Tokyo" })))
+    expect change_post(rosa, post => post.zone = "Mars") fails _
+    change_post(rosa, post => post.zone = "Asia/Tokyo")
     wait(5h + 58m)
     expect rosa.send(Server.tour.get()).today == day("03-01")
     wait(2m)

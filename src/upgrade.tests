@@ -3,19 +3,17 @@
 //   It closed Dot's proposal with a note. Then the Owls were renamed "Jim, 9 Back Lane".
 // - On March 2, the last release that didn't record acceptances agreed Mo with Ann's Wrens.
 // The mail relay was down from Pip's acceptance on, so three notices are waiting.
-import calls { Seen }
 import test_tabs { css }
 import server/scenarios { checkpoint, count_files_containing, set_peer, start, stored_rows, wait }
 import ../share/days { date_of }
 import ./account { signed_in }
 import ./classes
 import ./main { play_on_disk }
-import ./meetings
 import ./notices { expect_every_kind_of_email }
 import ./outbox { inbox }
 import ./pairings { Approvals }
 import ./schedule
-import ./steps { offering, pair_of }
+import ./steps { approve_pair, book, offering, pairing_of }
 
 with scenarios, test_tabs
 
@@ -42,8 +40,8 @@ test "a name that the circus never approved isn't put on an envelope, even once 
     (rosa, ann) = (signed_in("admin"), signed_in("ann"))
     pip = copy rosa.send(Server.pairings.list()).listed[0]
     (class_id, pupil_id) = (pip.class.offer.id, pip.pupil.id)
-    ann.send(Server.pairings.approve(pair_of(rosa, class_id, pupil_id)))
-    shown = rosa.send(Server.pairings.get(class_id, pupil_id)).pairing
+    approve_pair(ann, class_id, pupil_id)
+    shown = pairing_of(rosa, class_id, pupil_id)
     expect shown.directions?.to_school.name is none
   })
 }
@@ -119,10 +117,8 @@ test "a class that an earlier release saved can be booked, once it has an agreed
     mo = copy ann.send(Server.pairings.list()).listed[1]
     (wrens, on) = (mo.class.offer.id, "{date_of(mo.class.offer.visit.arrives)}"[5..])
     expect ann.send(offering(wrens, on)) fails e and e.message.contains("agreed pen pal")
-    ann.send(Server.pairings.approve(pair_of(rosa, wrens, mo.pupil.id)))
-    ann.send(offering(wrens, on))
-    open = rosa.send(Server.meetings.get(wrens)).meeting.offer else panic("there's an offer")
-    rosa.send(Server.meetings.confirm(wrens, Seen.of(open)))
+    approve_pair(ann, wrens, mo.pupil.id)
+    book(rosa, ann, wrens, on)
     expect rosa.send(Server.schedule.get()).booked.map(it => copy it.pupils) == [[mo.pupil]]
   })
 }
