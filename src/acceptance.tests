@@ -1,10 +1,11 @@
 // A town teacher's acceptance is of one nickname and one town.
 import tasks
 import test_tabs { css }
-import server/scenarios { Checkpoint, TestClient, checkpoint, wait }
+import server/scenarios { TestClient, wait }
 import ./account { joined }
 import ./cast { Setting, agreed_on_short_tour, proposed }
 import ./classes
+import ./mail { mail_from }
 import ./main { play }
 import ./pairings
 import ./pupils { Profile }
@@ -20,28 +21,6 @@ with scenarios, test_tabs
 fn pen_pals(teacher: TestClient) -> List<Text> {
   listed = teacher.send(Server.pairings.list()).listed
   listed.filter(it => it.directions is not none).map(it => Text(it.pupil.pupil.nickname))
-}
-
-// Waits for the emails that are on their way, so that they aren't counted.
-fn after_all_mail() -> Checkpoint {
-  wait(10s)
-  checkpoint()
-}
-
-// Whoever has had an email, once for each, and the class that it's about. None names a pupil.
-fn mailed(since: Checkpoint) -> List<Text> {
-  wait(10s)
-  for mail in since.outgoing_calls("MAIL") {
-    words = "{mail.header("subject")}\n{mail.body}"
-    expect not ["Pip", "Juno", "Zed", "Mo"].any(nickname => words.contains(nickname))
-  }
-
-  names: List<Text> = ["admin", "ann", "bo"]
-  names.flat_map(name => {
-    since.outgoing_calls("MAIL {name}@example.com")
-      .map(mail => "{name}: {mail.body.lines()[0]}")
-      .sorted()
-  })
 }
 
 fn retype_pip(scene: Setting, nickname: Str, age: Int = 9) {
@@ -69,9 +48,7 @@ test "after a new nickname, both see the old one, and the letters wait until it'
   play(() => {
     scene = agreed_on_short_tour()
     mail_a_letter(scene.ann, scene.owls, scene.pip)
-    since = after_all_mail()
-    retype_pip(scene, "Juno", 10)
-    expect mailed(since) == ["ann: About Owls"]
+    expect mail_from(() => retype_pip(scene, "Juno", 10)).classes() == ["ann: About Owls"]
 
     (rosa, ann) = (scene.rosa.open_tab(scene.screen()), scene.ann.open_tab(scene.screen()))
     for tab in [copy rosa, copy ann] {
@@ -96,9 +73,12 @@ test "after a new nickname, both see the old one, and the letters wait until it'
 
 test "a nickname that's changed back needs no accepting, and only its first change is mailed" {
   play(() => {
-    (scene, since) = (agreed_on_short_tour(), after_all_mail())
-    for nickname in ["Juno", "Zed", "Pip"] { retype_pip(scene, nickname) }
-    expect pen_pals(scene.ann) == ["Pip"] and mailed(since) == ["ann: About Owls"]
+    scene = agreed_on_short_tour()
+    mail = mail_from(() => {
+      for nickname in ["Juno", "Zed", "Pip"] { retype_pip(scene, nickname) }
+    })
+
+    expect pen_pals(scene.ann) == ["Pip"] and mail.classes() == ["ann: About Owls"]
   })
 }
 
@@ -108,10 +88,12 @@ test "each edit mails each class whose acceptance it undoes, with no daily limit
     wrens = offer_class(scene.ann, scene.stops.dunmore, class_form("Wrens"))
     agree(scene.rosa, scene.ann, wrens, scene.pip)
     for _ in 0..6 {
-      since = after_all_mail()
-      for nickname in ["Juno", "Pip"] { retype_pip(scene, nickname) }
-      for town in ["Zennor", "Dunmore"] { retype_dunmore(scene, town) }
-      expect mailed(since)
+      mail = mail_from(() => {
+        for nickname in ["Juno", "Pip"] { retype_pip(scene, nickname) }
+        for town in ["Zennor", "Dunmore"] { retype_dunmore(scene, town) }
+      })
+
+      expect mail.classes().sorted()
         == ["ann: About Owls", "ann: About Owls", "ann: About Wrens", "ann: About Wrens"]
     }
   })
@@ -119,13 +101,16 @@ test "each edit mails each class whose acceptance it undoes, with no daily limit
 
 test "an edit that's refused is mailed to nobody" {
   play(() => {
-    (scene, since) = (agreed_on_short_tour(), after_all_mail())
-    _ = add_pupil(scene.rosa, "Juno", 9)
-    expect retype_pip(scene, "Juno") fails e and e.message.contains("already has")
-    overlapping = stop_form("Zennor", "03-20", "04-17")
-    expect change_stop(scene.rosa, scene.stops.dunmore, stop => stop = overlapping) fails e
-      and e.message.contains("overlap")
-    expect pen_pals(scene.ann) == ["Pip"] and mailed(since) == []
+    scene = agreed_on_short_tour()
+    mail = mail_from(() => {
+      _ = add_pupil(scene.rosa, "Juno", 9)
+      expect retype_pip(scene, "Juno") fails e and e.message.contains("already has")
+      overlapping = stop_form("Zennor", "03-20", "04-17")
+      expect change_stop(scene.rosa, scene.stops.dunmore, stop => stop = overlapping) fails e
+        and e.message.contains("overlap")
+    })
+
+    expect pen_pals(scene.ann) == ["Pip"] and mail.classes() == []
   })
 }
 
@@ -136,9 +121,8 @@ test "after a new town, each accepted pairing there is accepted again by itself"
     agree(scene.rosa, scene.ann, scene.owls, mo)
     larks = offer_class(bo, scene.stops.dunmore, class_form("Larks"))
     propose_pair(scene.rosa, larks, dot)
-    since = after_all_mail()
-    retype_dunmore(scene, "Zennor")
-    expect pen_pals(scene.rosa) == [] and mailed(since) == ["ann: About Owls"]
+    mail = mail_from(() => retype_dunmore(scene, "Zennor"))
+    expect pen_pals(scene.rosa) == [] and mail.classes() == ["ann: About Owls"]
 
     bo.open_tab("/").click("Accept Dot & Larks")
     expect pen_pals(bo) == ["Dot"]
@@ -152,16 +136,19 @@ test "after a new town, each accepted pairing there is accepted again by itself"
 
 test "a new age, new dates, a new mailing address or another stop's new town lapses nothing" {
   play(() => {
-    (scene, since) = (agreed_on_short_tour(), after_all_mail())
-    retype_pip(scene, "Pip", 10)
-    change_stop(scene.rosa, scene.stops.dunmore, stop => {
-      stop.address = "The Mill"
-      stop.leaves = date("04-18")
+    scene = agreed_on_short_tour()
+    mail = mail_from(() => {
+      retype_pip(scene, "Pip", 10)
+      change_stop(scene.rosa, scene.stops.dunmore, stop => {
+        stop.address = "The Mill"
+        stop.leaves = date("04-18")
+      })
+
+      change_stop(scene.rosa, scene.stops.ashby, stop => stop.town = "Ashby Magna")
     })
 
-    change_stop(scene.rosa, scene.stops.ashby, stop => stop.town = "Ashby Magna")
-    expect pen_pals(scene.ann) == ["Pip"] and mailed(since) == ["ann: About Owls"]
-    expect since.outgoing_calls("MAIL")[0].header("subject") == "The circus's visit has moved"
+    expect pen_pals(scene.ann) == ["Pip"] and mail.classes() == ["ann: About Owls"]
+    expect mail.summaries() == ["The circus's visit has moved"]
   })
 }
 

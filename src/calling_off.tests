@@ -4,8 +4,8 @@ import server/scenarios { TestClient, count_files_containing, stored_rows, wait 
 import ./account { signed_in }
 import ./cast { Dunmore, Setting, in_dunmore, on_weekly_tour, with_owls_booked }
 import ./classes
+import ./mail { mail_from }
 import ./main { play }
-import ./meetings { mail_from }
 import ./people { id_of }
 import ./schedule
 import ./steps {
@@ -36,8 +36,9 @@ test "new dates call off just the bookings that they leave out, and the old date
   play(() => {
     scene = with_owls_booked()
     book(scene.rosa, scene.bo, scene.larks, "04-14")
-    expect mail_from(() => move_dunmore(scene, "04-13", "04-14")) == [ann_moved, bo_moved]
-    expect mail_from(() => move_dunmore(scene, "04-14", "04-17"))
+    expect mail_from(() => move_dunmore(scene, "04-13", "04-14")).by_reader()
+      == [ann_moved, bo_moved]
+    expect mail_from(() => move_dunmore(scene, "04-14", "04-17")).by_reader()
       == [ann_moved, "ann: {called_off}. {the_booking}", bo_moved]
     expect scene.pupils(scene.owls) == ["Mo", "Pip"] and scene.pupils(scene.larks) == ["Dot"]
     move_dunmore(scene, "04-12", "04-17")
@@ -54,7 +55,7 @@ test "a booking and an offer are each called off by their own day, and share one
       ("04-12", "04-14", Text(the_offer)),
       ("04-14", "04-14", "{the_booking}. {the_offer}"),
     )
-    expect mail_from(() => move_dunmore(scene, arrives, leaves))
+    expect mail_from(() => move_dunmore(scene, arrives, leaves)).by_reader()
       == [ann_moved, "ann: {called_off}. {lost}", bo_moved]
     meeting = meeting_of(scene.rosa, scene.owls)
     expect (meeting.booked is none) == lost.contains(the_booking)
@@ -71,7 +72,7 @@ test "nobody is told of a meeting whose day has passed" {
     scene.rosa = signed_in("admin")
     var told: List<Text> = [ann_moved, bo_moved]
     if not lost.is_empty() { told.insert(1, "ann: {called_off}. {lost}") }
-    expect mail_from(() => move_dunmore(scene, "04-17", "04-17")) == told
+    expect mail_from(() => move_dunmore(scene, "04-17", "04-17")).by_reader() == told
     expect not is_hall_saved()
   })
 }
@@ -81,11 +82,11 @@ test "ending the last accepted pairing calls the meeting off, and nothing of it 
     scene = with_owls_booked()
     propose_pair(scene.rosa, scene.owls, add_pupil(scene.rosa, "Zed", 9))
     closed: Text = "admin: A pairing has been closed"
-    expect mail_from(() => close_pair(scene.ann, scene.owls, scene.pip)) == [closed]
+    expect mail_from(() => close_pair(scene.ann, scene.owls, scene.pip)).by_reader() == [closed]
     expect scene.pupils(scene.owls) == ["Mo"] and scene.booked_day(scene.owls) == day("04-13")
     expect is_hall_saved()
 
-    expect mail_from(() => close_pair(scene.ann, scene.owls, scene.mo)).sorted()
+    expect mail_from(() => close_pair(scene.ann, scene.owls, scene.mo)).by_reader().sorted()
       == ["admin: {called_off}. {the_booking}", closed]
     expect not is_hall_saved()
     scene.bo.send(offering(scene.larks, "04-13", place: "The gym"))
@@ -101,7 +102,7 @@ test "a lapsed pairing keeps the meeting, until its pupil is removed" {
     close_pair(scene.rosa, scene.owls, scene.mo)
     expect scene.pupils(scene.owls) == [] and scene.booked_day(scene.owls) == day("04-13")
     removal = removing_pupil(scene.rosa, scene.pip)
-    expect mail_from(() => scene.rosa.send(removal)).sorted()
+    expect mail_from(() => scene.rosa.send(removal)).by_reader().sorted()
       == ["ann: {called_off}. {the_booking}", "ann: A pairing has been closed"]
   })
 }
@@ -121,7 +122,7 @@ test "removing a class calls its meeting off with one email, though none to a di
         "",
       ),
     )
-    expect mail_from(() => teacher.send(call)).filter(mail => mail.contains(called_off))
+    expect mail_from(() => teacher.send(call)).by_reader().filter(mail => mail.contains(called_off))
       == if told.is_empty() {
         List<Text>()
       } else {
@@ -297,7 +298,7 @@ test "the stop's form names its bookings in order, and a save's emails go one ki
     expect tab.texts(css(".calling-off li"))
       == ["Wrens, Wed, Mar 24, 9:00 to 10:00", "Owls, Wed, Mar 24, 14:00 to 15:00"]
     tab.type("Town", "Dunmore East")
-    expect mail_from(() => tab.click("Save")) == [
+    expect mail_from(() => tab.click("Save")).by_reader() == [
       "ann: A pen pal needs accepting again",
       "ann: A pen pal needs accepting again",
       ann_moved,

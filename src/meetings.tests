@@ -1,9 +1,10 @@
 // Meetings, by the calls that the page would make, or that anyone could.
 import calls { ExportCall }
 import tasks
-import server/scenarios { TestClient, checkpoint, kill, set_peer, start, wait }
+import server/scenarios { TestClient, kill, set_peer, start, wait }
 import ./account { signed_in }
 import ./cast { in_dunmore, with_owls_booked }
+import ./mail { mail_from }
 import ./main { play }
 import ./people { id_of, invited }
 import ./roles { Role }
@@ -264,25 +265,6 @@ test "a meeting is for those who are agreed now, and keeps its time while there 
 
 // ## Emails
 
-// Each email that the step causes: whom it's for, its subject, and any days and times that it
-// gives. None has a place or a pupil.
-pub fn mail_from(step: fn()) -> List<Text> {
-  wait(10s)
-  since = checkpoint()
-  step()
-  wait(10s)
-  names: List<Text> = ["admin", "ann", "bo", "cy", "di"]
-  mails = names.flat_map(name => since.outgoing_calls("MAIL {name}@example.com").map(mail => {
-    subject = mail.header("subject")
-    expect not ["Hall", "hall", "Pip", "Dot"].any(word => "{subject} {mail.body}".contains(word))
-    times = mail.body.lines().filter(line => line.contains(", 2027, ")).map(line => ". {line}")
-    "{name}: {subject}{times.join("")}"
-  }))
-
-  expect mails.size == since.outgoing_calls("MAIL").size
-  mails
-}
-
 test "each step of a meeting is mailed to the other side, with its day and times" {
   play(() => {
     scene = in_dunmore()
@@ -292,29 +274,27 @@ test "each step of a meeting is mailed to the other side, with its day and times
     )
     when = "Tuesday, April 13, 2027, 10:00 to 11:00"
     proposal = offering(scene.owls, "04-13", place: "Hall, ask for Pip")
-    expect mail_from(() => one.send(proposal))
+    expect mail_from(() => one.send(proposal)).by_reader()
       == ["{to_other}: A meeting is waiting for your answer. The offer: {when}"]
-    expect mail_from(() => other.send(confirming(scene.rosa, scene.owls)))
+    expect mail_from(() => other.send(confirming(scene.rosa, scene.owls))).by_reader()
       == ["{to_one}: A meeting is booked. The booking: {when}"]
-    expect mail_from(() => one.send(cancelling(scene.rosa, scene.owls)))
+    expect mail_from(() => one.send(cancelling(scene.rosa, scene.owls))).by_reader()
       == ["{to_other}: A meeting was cancelled. The booking: {when}"]
     each(copy one, copy other).send(proposal)
-    expect mail_from(() => one.send(dropping(scene.rosa, scene.owls)))
+    expect mail_from(() => one.send(dropping(scene.rosa, scene.owls))).by_reader()
       == ["{to_other}: An offer to meet was dropped. The offer: {when}"]
-    expect mail_from(() => _ = refusal(one, offering(scene.owls, "04-11"))) == []
+    expect mail_from(() => _ = refusal(one, offering(scene.owls, "04-11"))).by_reader() == []
   })
 }
-
-fn readers(mails: [Text]) -> List<Text> { mails.map(mail => Text(mail.cut(':').0)) }
 
 test "the circus's emails go once to each of its teachers but the class's own" {
   play(() => {
     (scene, (cy, cy_id)) = (in_dunmore(), invited("cy", :circus_teacher))
     _ = invited("di", :circus_teacher)
     scene.rosa.send(Server.people.set_role(id_of(scene.rosa, "ann"), :circus_teacher))
-    expect readers(mail_from(() => scene.ann.send(offering(scene.owls, "04-13"))))
+    expect mail_from(() => scene.ann.send(offering(scene.owls, "04-13"))).readers()
       == ["admin", "cy", "di"]
-    expect readers(mail_from(() => confirm_offer(cy, scene.owls))) == ["ann"]
+    expect mail_from(() => confirm_offer(cy, scene.owls)).readers() == ["ann"]
 
     // Cy leaves while her email is waiting, and it isn't passed on to those who have their own.
     set_peer("smtp", :down)
@@ -325,6 +305,6 @@ test "the circus's emails go once to each of its teachers but the class's own" {
       wait(15m)
     })
 
-    expect readers(sent) == ["admin", "di"]
+    expect sent.readers() == ["admin", "di"]
   })
 }

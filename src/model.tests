@@ -7,6 +7,7 @@ import ./account { joined }
 import ./cast { agreed }
 import ./envelopes { Envelope }
 import ./letters
+import ./mail { mail_since }
 import ./main { play }
 import ./meetings { ListedOffer }
 import ./pairings { Approvals, ListedPairing }
@@ -344,8 +345,8 @@ fn expect_same_meeting(cast: Cast, model: Model, class: Class) {
 fn expect_meeting_mail(since: Checkpoint, told: [Teacher]) {
   wait(10s)
   for who in Teacher.all {
-    mails = since.outgoing_calls("MAIL {if who is :rosa { "admin" } else { who.name }}@example.com")
-    expect mails.count(mail => mail.contains(", 2027, ")) == told.count(it => it == who)
+    mail = mail_since(since).to(if who is :rosa { "admin" } else { who.name })
+    expect mail.emails.count(it => it.body.contains(", 2027, ")) == told.count(it => it == who)
   }
 }
 
@@ -389,11 +390,8 @@ fn retype(cast: Cast, edit model: Model, what: Retyping) {
   }
 
   wait(10s)
-  asking = since.outgoing_calls("MAIL").filter(mail => mail.contains("accept again"))
-  expect asking.size == lapsing.size
-  for class in lapsing {
-    expect since.outgoing_calls("MAIL {class.teacher.name}@example.com").any(it => asking.has(it))
-  }
+  asked = mail_since(since).emails.filter(it => it.body.contains("accept again"))
+  expect asked.map(it => copy it.to) == lapsing.map(class => Text(class.teacher.name))
 }
 
 fn follow(steps: [Step]) {

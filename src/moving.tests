@@ -1,10 +1,10 @@
 // The email that tells a class's teacher when the visit moves.
 import calls { Seen }
-import server/scenarios { Checkpoint, checkpoint, wait }
+import server/scenarios { checkpoint, wait }
 import ./account { signed_in }
 import ./cast { in_dunmore, on_weekly_tour }
+import ./mail { after_all_mail, mail_from, mail_since }
 import ./main { play }
-import ./meetings { mail_from }
 import ./pairings { Approvals }
 import ./steps {
   add_pupil, agree, change_pupil, change_stop, class_form, date, offer_class, pairing_of,
@@ -19,8 +19,7 @@ test "a teacher is told once for each paired class when the visit moves, and not
     scene = on_weekly_tour()
     propose_pair(scene.rosa, scene.owls, add_pupil(scene.rosa, "Mo", 9))
     _ = offer_class(scene.ann, scene.stops.dunmore, class_form("Larks"))
-    wait(10s)
-    since = checkpoint()
+    since = after_all_mail()
     corfe = copy scene.rosa.send(Server.tour.get()).stops[2].visit
     scene.rosa.send(Server.tour.remove_stop(Seen.of(corfe)))
     change_stop(scene.rosa, scene.stops.dunmore, stop => {
@@ -29,10 +28,9 @@ test "a teacher is told once for each paired class when the visit moves, and not
     })
 
     wait(10s)
-    expect since.outgoing_calls("MAIL").size == 1
-    mail = copy since.outgoing_calls("MAIL ann@example.com")[0]
-    expect mail.header("subject") == "The circus's visit has moved"
-    expect mail.body.lines() == [
+    mail = mail_since(since)
+    expect mail.by_reader() == ["ann: The circus's visit has moved"]
+    expect mail.emails[0].body.lines() == [
       "About Owls",
       "",
       "The circus has changed its dates in your town. Please look at your deadlines, since they follow its dates.",
@@ -48,7 +46,7 @@ test "a teacher is told once for each paired class when the visit moves, and not
       change_stop(scene.rosa, scene.stops.dunmore, _ => {})
       change_stop(scene.rosa, scene.stops.dunmore, stop => stop.address = "The Mill")
       change_stop(scene.rosa, scene.stops.ashby, stop => stop.leaves = date("03-07"))
-    }) == []
+    }).by_reader() == []
   })
 }
 
@@ -60,6 +58,7 @@ test "once the visit is over, new dates are only news if the old or the new last
     rosa = signed_in("admin")
     for (leaves, is_news) in [("03-28", false), ("03-30", true), ("03-29", true)] {
       sent = mail_from(() => change_stop(rosa, scene.stops.dunmore, it => it.leaves = date(leaves)))
+        .by_reader()
       expect sent == if is_news { ["ann: The circus's visit has moved"] } else { [] }
     }
   })
@@ -72,13 +71,6 @@ type DayOfApril = Int where 12 <= it <= 17
 // A date that's none is left as it is.
 data Redating { arrives: DayOfApril?, leaves: DayOfApril?, is_renamed: Bool }
 type Redatings = List<Redating> where 1 <= it.size <= 5
-
-// The class and the dates of each email that says that the visit has moved.
-fn moves_told(since: Checkpoint, prefix: Str) -> List<Text> {
-  since.outgoing_calls(prefix)
-    .filter(mail => mail.header("subject") == "The circus's visit has moved")
-    .map(mail => [0, 3, 4].map(i => mail.body.lines()[i]).join(". "))
-}
 
 // The Owls have two pen pals, the Wrens only a proposal, and Bo's Foxes nobody. His Larks have one
 // who has to be accepted again, and his Gulls are paired in another town.
@@ -113,12 +105,11 @@ test "each paired class hears of every change to its dates, unless old and new a
       wait(10s)
       is_news = is_saved and now != was and not (was.1 < today and now.1 < today)
       dates = "The old dates: April {was.0}, 2027 to April {was.1}, 2027. The new dates: April {now.0}, 2027 to April {now.1}, 2027"
-      expect moves_told(since, "MAIL").size == if is_news { 3 } else { 0 }
-      if is_news {
-        expect moves_told(since, "MAIL ann@example.com")
-          == ["About Owls. {dates}", "About Wrens. {dates}"]
-        expect moves_told(since, "MAIL bo@example.com") == ["About Larks. {dates}"]
-      }
+      moves = mail_since(since).emails
+        .filter(it => it.subject == "The circus's visit has moved")
+        .map(it => "{it.to}: {[0, 3, 4].map(i => it.body.lines()[i]).join(". ")}")
+      told = ["ann: About Owls", "ann: About Wrens", "bo: About Larks"]
+      expect moves == if is_news { told.map(it => "{it}. {dates}") } else { [] }
 
       if is_saved { was = now }
     }

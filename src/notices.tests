@@ -1,57 +1,50 @@
-import server/scenarios { Checkpoint, checkpoint, kill, last_as_reply, set_peer, start, wait }
+import server/scenarios { Checkpoint, checkpoint, kill, set_peer, start, wait }
 import ./cast { Setting, agreed, on_weekly_tour, proposed_by_cy, send_away, set_up }
+import ./mail { after_all_mail, mail_from, mail_since }
 import ./main { play }
 import ./pairings
 import ./people { id_of }
 import ./steps {
-  EnvelopeLine, add_pupil, approve_pair, book, cancel_booking, change_class, change_pupil,
+  EnvelopeLine, add_pupil, agree, approve_pair, book, cancel_booking, change_class, change_pupil,
   change_stop, class_form, close_pair, confirm_offer, date, dropping, offer_class, offering,
   pairing_of, propose_pair, removing_class, rewrite,
 }
 
 with scenarios
 
-// Returns the one email that the step causes, which has to go to `name`.
-fn mail_to(name: Str, step: fn()) -> Text {
-  since = checkpoint()
-  step()
-  wait(10s)
-  expect since.outgoing_calls("MAIL").size == 1
-  body = Text(last_as_reply(since.outgoing_calls("MAIL {name}@example.com")).body)
-  expect body.starts_with("About Owls") and not body.contains("Pip")
-  body
+// The step causes one email, which goes to `name`, is about the Owls and has these words.
+fn expect_told(name: Str, words: Str, step: fn()) {
+  mail = mail_from(step)
+  expect mail.classes() == ["{name}: About Owls"] and mail.emails[0].body.contains(words)
 }
 
 test "each step of a pairing is mailed to the other teacher, without the pupil's name" {
   play(() => {
     scene = set_up()
-    expect mail_to("ann", () => propose_pair(scene.rosa, scene.owls, scene.pip))
-      .contains("proposed")
-    expect mail_to("admin", () => approve_pair(scene.ann, scene.owls, scene.pip))
-      .contains("approved")
-    expect mail_to("admin", () => {
+    expect_told("ann", "proposed", () => propose_pair(scene.rosa, scene.owls, scene.pip))
+    expect_told("admin", "approved", () => approve_pair(scene.ann, scene.owls, scene.pip))
+    expect_told("admin", "has changed", () => {
       rewrite(scene.ann, scene.owls, each(:school, :address))
       change_class(scene.ann, scene.owls, class => class.about = "We've moved.")
-    }).contains("has changed")
+    })
 
-    expect mail_to("ann", () => {
+    expect_told("ann", "approved", () => {
       approve_pair(scene.rosa, scene.owls, scene.pip)
       approve_pair(scene.rosa, scene.owls, scene.pip)
-    }).contains("approved")
+    })
 
-    expect mail_to("admin", () => close_pair(scene.ann, scene.owls, scene.pip)).contains("closed")
-
-    removing = removing_class(scene.rosa, scene.owls)
-    expect mail_to("ann", () => scene.rosa.send(removing)).contains("off the list")
+    expect_told("admin", "closed", () => close_pair(scene.ann, scene.owls, scene.pip))
+    removal = removing_class(scene.rosa, scene.owls)
+    expect_told("ann", "off the list", () => scene.rosa.send(removal))
   })
 }
 
 test "a class's new name is mailed to the circus, under the name that it knows" {
   play(() => {
     scene = agreed()
-    wait(10s)
-    body = mail_to("admin", () => rewrite(scene.ann, scene.owls, :class_name))
-    expect body.contains("has changed") and not body.contains("Jim")
+    mail = mail_from(() => rewrite(scene.ann, scene.owls, :class_name))
+    expect mail.classes() == ["admin: About Owls"]
+    expect mail.emails[0].body.contains("has changed") and not mail.emails[0].body.contains("Jim")
   })
 }
 
@@ -71,11 +64,10 @@ fn rename_and_back(scene: Setting, times: Int) -> Text? {
 test "a town teacher can't flood the circus by renaming a class back and forth" {
   play(() => {
     scene = agreed()
-    wait(10s)
-    since = checkpoint()
+    since = after_all_mail()
     refusal = rename_and_back(scene, 50)
     wait(10m)
-    expect since.outgoing_calls("MAIL").size == 5
+    expect mail_since(since).emails.size == 5
     expect refusal is some(message) and message.contains("tomorrow")
   })
 }
@@ -138,18 +130,12 @@ test "the circus hears of every lapse, and a class causes at most five a day" (d
       }
 
       wait(1m)
-      expect lapses <= 5 and since.outgoing_calls("MAIL").size == lapses
+      expect lapses <= 5 and mail_since(since).emails.size == lapses
     }
   })
 }
 
 // ## Who is told
-
-// Whoever has had an email, once for each.
-fn told(since: Checkpoint) -> List<Text> {
-  names: List<Text> = ["admin", "ann", "cy", "di", "ed", "flo"]
-  names.flat_map(name => List.filled(since.outgoing_calls("MAIL {name}@example.com").size, name))
-}
 
 fn act_for_the_class(scene: Setting) {
   match each("accept", "decline", "move") {
@@ -164,7 +150,7 @@ test "of the circus's teachers, only the one who proposed a pairing hears of it"
     ((scene, _), since) = (proposed_by_cy(), checkpoint())
     act_for_the_class(scene)
     wait(10s)
-    expect told(since) == ["cy"]
+    expect mail_since(since).readers() == ["cy"]
   })
 }
 
@@ -174,7 +160,7 @@ test "once its proposer has left the circus, a pairing's news goes to the others
     send_away(scene, cy_id)
     act_for_the_class(scene)
     wait(10s)
-    expect told(since) == ["admin", "di"]
+    expect mail_since(since).readers() == ["admin", "di"]
   })
 }
 
@@ -188,7 +174,7 @@ test "news that was waiting to be sent doesn't follow a teacher out of the circu
     since = checkpoint()
     set_peer("smtp", :ok)
     wait(15m)
-    expect told(since) == ["admin", "di"]
+    expect mail_since(since).readers() == ["admin", "di"]
   })
 }
 
@@ -196,14 +182,13 @@ test "news that's passed on isn't sent to a disabled or invited teacher, or to t
   play(() => {
     (scene, cy_id) = proposed_by_cy()
     scene.rosa.send(Server.people.invite("Flo", "flo@example.com", :circus_teacher))
-    wait(10s)
-    since = checkpoint()
+    since = after_all_mail()
     scene.rosa.send(Server.people.set_role(cy_id, :town_teacher))
     scene.rosa.send(Server.people.set_disabled(id_of(scene.rosa, "di"), true))
     scene.rosa.send(Server.people.set_role(id_of(scene.rosa, "ann"), :circus_teacher))
     approve_pair(scene.ann, scene.owls, scene.pip)
     wait(10s)
-    expect told(since) == ["admin"]
+    expect mail_since(since).readers() == ["admin"]
   })
 }
 
@@ -212,7 +197,7 @@ test "a town teacher who is disabled hears nothing of the pairings that this clo
     ((scene, _), since) = (proposed_by_cy(), checkpoint())
     scene.rosa.send(Server.people.set_disabled(id_of(scene.rosa, "ann"), true))
     wait(10s)
-    expect told(since).is_empty()
+    expect mail_since(since).readers().is_empty()
   })
 }
 
@@ -242,9 +227,9 @@ fn last_days(was: Int, now: Int) -> Text {
 
 // Each expected email has its wording, and the lines that follow its sentence.
 fn expect_emails(since: Checkpoint, name: Str, expected: [(Wording, Text)]) {
-  sent = since.outgoing_calls("MAIL {name}@example.com")
-  expect sent.map(mail => Text(mail.header("subject"))) == expected.map(it => Text(it.0.subject))
-  expect sent.map(mail => copy mail.body)
+  sent = mail_since(since).to(name).emails
+  expect sent.map(email => copy email.subject) == expected.map(it => Text(it.0.subject))
+  expect sent.map(email => copy email.body)
     == expected.map(((it, lines)) => "About Owls\n\n{it.sentence}\n{lines}\nhttps://app.example\n")
 }
 
@@ -283,11 +268,9 @@ test "every kind of email has its own words, and just its own dates and times" {
   play(() => {
     scene = on_weekly_tour()
     (rosa, ann, owls) = (scene.rosa, scene.ann, scene.owls)
-    wait(10s)
-    since = checkpoint()
+    since = after_all_mail()
     mo = add_pupil(rosa, "Mo", 9)
-    propose_pair(rosa, scene.owls, mo)
-    approve_pair(ann, owls, mo)
+    agree(rosa, ann, owls, mo)
     change_pupil(rosa, mo, pupil => pupil.nickname = "Moe")
 
     rosa.send(offering(owls, "03-23"))

@@ -4,6 +4,7 @@ import server/scenarios {
   Behavior, Checkpoint, PeerResponse, checkpoint, kill, set_peer, set_peer_behavior, start, wait,
 }
 import ./cast { Dunmore, Setting, in_dunmore, on_weekly_tour, proposed_by_cy, send_away }
+import ./mail { after_all_mail, mail_since }
 import ./main { play }
 import ./steps {
   approve_pair, book, cancel_booking, change_pupil, confirm_offer, offering, propose_pair,
@@ -16,20 +17,11 @@ const booked_at_ten = "A meeting is booked. The booking: Wednesday, March 24, 20
 const booked_at_two = "A meeting is booked. The booking: Wednesday, March 24, 2027, 14:00 to 15:00"
 const cancelled = "A meeting was cancelled. The booking: Wednesday, March 24, 2027, 10:00 to 11:00"
 
-// Each email's subject, with any day and times, in the order that they came.
-pub fn inbox(since: Checkpoint, name: Str) -> List<Text> {
-  since.outgoing_calls("MAIL {name}@example.com").map(mail => {
-    times = mail.body.lines().filter(line => line.contains(", 2027, ")).map(line => ". {line}")
-    "{mail.header("subject")}{times.join("")}"
-  })
-}
-
 // Ann has offered March 24 from 10:00 to 11:00, and no email is waiting.
 fn with_an_offer() -> (Setting, Checkpoint) {
   scene = on_weekly_tour()
   scene.ann.send(offering(scene.owls, "03-24"))
-  wait(10s)
-  (scene, checkpoint())
+  (scene, after_all_mail())
 }
 
 test "a cancellation comes after its booking, once each, even across a restart" {
@@ -47,7 +39,7 @@ test "a cancellation comes after its booking, once each, even across a restart" 
 
     set_peer("smtp", :ok)
     wait(15m)
-    expect inbox(since, "ann") == [booked_at_ten, cancelled]
+    expect mail_since(since).to("ann").summaries() == [booked_at_ten, cancelled]
   })
 }
 
@@ -61,7 +53,7 @@ test "the last email about a meeting that was moved has its new time" {
     wait(1m)
     set_peer("smtp", :ok)
     wait(15m)
-    expect inbox(since, "ann") == [booked_at_ten, booked_at_two]
+    expect mail_since(since).to("ann").summaries() == [booked_at_ten, booked_at_two]
   })
 }
 
@@ -74,9 +66,9 @@ test "an email that the relay refuses for good doesn't hold back the next" {
     set_peer("smtp", :ok)
     cancel_booking(scene.rosa, scene.owls)
     wait(10s)
-    expect inbox(since, "ann") == [cancelled]
+    expect mail_since(since).to("ann").summaries() == [cancelled]
     wait(1h)
-    expect inbox(since, "ann") == [cancelled]
+    expect mail_since(since).to("ann").summaries() == [cancelled]
   })
 }
 
@@ -92,7 +84,7 @@ test "while the relay puts off only Ann's address, the circus's emails still go"
     wait(1m)
     cancel_booking(scene.ann, scene.owls)
     wait(10s)
-    expect inbox(since, "admin") == [cancelled] and inbox(since, "ann").is_empty()
+    expect mail_since(since).by_reader() == ["admin: {cancelled}"]
   })
 }
 
@@ -115,7 +107,7 @@ test "each email is given up three days after its own step, wherever it is in li
     recovery = checkpoint()
     set_peer("smtp", :ok)
     wait(30m)
-    expect inbox(recovery, "ann") == arriving
+    expect mail_since(recovery).to("ann").summaries() == arriving
   })
 }
 
@@ -133,7 +125,7 @@ test "an email that's passed on goes behind those that were waiting by then" {
     confirm_offer(scene.ann, scene.owls)
     set_peer("smtp", :ok)
     wait(15m)
-    expect inbox(since, "di").map(mail => Text(mail.cut('.').0)) == [
+    expect mail_since(since).to("di").summaries().map(mail => Text(mail.cut('.').0)) == [
       "A meeting is waiting for your answer",
       "A pairing has been approved",
       "A meeting is booked",
@@ -144,8 +136,7 @@ test "an email that's passed on goes behind those that were waiting by then" {
 test "two teachers who act at once each have their emails reach the circus in order" {
   play(() => {
     scene = in_dunmore()
-    wait(10s)
-    since = checkpoint()
+    since = after_all_mail()
     acting = [
       (copy scene.ann, copy scene.owls, "04-13"),
       (copy scene.bo, copy scene.larks, "04-14"),
@@ -158,7 +149,10 @@ test "two teachers who act at once each have their emails reach the circus in or
 
       wait(10s)
       for day in ["April 13, 2027, ", "April 14, 2027, "] {
-        expect inbox(since, "admin").filter_map(mail => mail.cut_text(day).1.map(it => Text(it)))
+        expect mail_since(since)
+            .to("admin")
+            .summaries()
+            .filter_map(mail => mail.cut_text(day).1.map(it => Text(it)))
           == ["8:00 to 11:00", "9:00 to 11:00", "10:00 to 11:00"]
       }
     })
@@ -167,12 +161,7 @@ test "two teachers who act at once each have their emails reach the circus in or
 
 // ## Any steps, and any trouble with the relay
 
-table Reader | address: Str {
-  rosa       | "admin@example.com"
-  ann        | "ann@example.com"
-  bo         | "bo@example.com"
-}
-
+type Reader = admin | ann | bo
 type Trouble = calm | busy | down | hangs_up | puts_off(Reader) | crash
 type Pause = none_at_all | seconds | minutes
 type Troubles = List<(Trouble, Pause)> where 1 <= it.size <= 6
@@ -209,7 +198,7 @@ fn make_trouble(trouble: Trouble) {
     :hangs_up => set_peer("smtp", :drop, optional: true)
     :puts_off(reader) => set_peer_behavior(
       "smtp",
-      Behavior { response: :status(450), path: reader.address },
+      Behavior { response: :status(450), path: "{reader.name}@example.com" },
       optional: true,
     )
     :crash => {
@@ -222,9 +211,9 @@ fn make_trouble(trouble: Trouble) {
 // An email whose answer was lost is sent again, and a mailbox hides a copy that follows it.
 fn bodies(since: Checkpoint, reader: Reader) -> List<Text> {
   var kept = List<Text>(), last_id = ""
-  for mail in since.outgoing_calls("MAIL {reader.address}") {
-    if mail.header("message-id") != last_id { kept.push(mail.body) }
-    last_id = mail.header("message-id")
+  for email in mail_since(since).to(reader.name).emails {
+    if email.message_id != last_id { kept.push(email.body) }
+    last_id = email.message_id
   }
 
   kept
@@ -235,8 +224,7 @@ fn inboxes_after(troubles: [(Trouble, Pause)]) -> List<List<Text>> {
   var inboxes = List<List<Text>>()
   play(() => {
     scene = in_dunmore()
-    wait(10s)
-    since = checkpoint()
+    since = after_all_mail()
     for step in 0..story_length {
       (trouble, pause) = troubles[step % troubles.size]
       make_trouble(trouble)

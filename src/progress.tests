@@ -6,6 +6,7 @@ import ../share/days { Day, date_of }
 import ./cast { Setting, agreed, mailing, on_weekly_tour }
 import ./classes { HolidayForm }
 import ./letters
+import ./mail { mail_since }
 import ./main { play }
 import ./pairings
 import ./screens { glance }
@@ -177,7 +178,7 @@ test "a reply whose stop is cut short may miss the circus, until it comes or ano
       tick_off(scene, scene.rosa, march(9))
     }
 
-    expect next_step(scene) == good_news and since.outgoing_calls("MAIL").is_empty()
+    expect next_step(scene) == good_news and mail_since(since).emails.is_empty()
   })
 }
 

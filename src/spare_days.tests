@@ -4,6 +4,7 @@ import test_tabs { css }
 import server/scenarios { checkpoint, kill, start, stored_rows, wait }
 import ./account { signed_in }
 import ./cast { Setting, mailing, on_weekly_tour }
+import ./mail { mail_since }
 import ./main { play }
 import ./screens { envelope_on, glance }
 import ./steps {
@@ -215,7 +216,7 @@ test "changing the days to spare undoes no pairing or meeting, and emails nobody
     set_spare_days(scene.rosa, each(2, 7))
     wait(1h)
     expect rows.size == 3 and tables.flat_map(name => stored_rows(name)) == rows
-    expect since.outgoing_calls("MAIL").is_empty()
+    expect mail_since(since).emails.is_empty()
   })
 }
 

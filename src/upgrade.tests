@@ -8,9 +8,9 @@ import server/scenarios { checkpoint, count_files_containing, set_peer, start, s
 import ../share/days { date_of }
 import ./account { signed_in }
 import ./classes
+import ./mail { mail_since }
 import ./main { play_on_disk }
 import ./notices { expect_every_kind_of_email }
-import ./outbox { inbox }
 import ./pairings { Approvals }
 import ./schedule
 import ./steps { approve_pair, book, offering, pairing_of }
@@ -95,8 +95,7 @@ test "an upgrade mails nobody, and drops just the notice that doesn't say whose 
     expect stored_rows("outbox").size == 2
     set_peer("smtp", :ok)
     wait(2h)
-    expect since.outgoing_calls("MAIL").map(mail => Text(mail.body.lines()[0]))
-      == ["About Wrens", "About Wrens"]
+    expect mail_since(since).classes() == ["admin: About Wrens", "ann: About Wrens"]
   })
 }
 
@@ -164,16 +163,19 @@ test "emails that an earlier release left waiting go in order, and ahead of newe
 
     // A scene's own keys are the ones that the saved scene used.
     rosa.with_header("idempotency-key", "after-the-upgrade").send(offering(owls, "03-25"))
+
+    // Every start takes over the old jobs, so restart to see that none is taken twice, and that the
+    // line keeps its order.
     start([])
     set_peer("smtp", :ok)
     wait(15m)
-    expect inbox(since, "ann") == [
+    expect mail_since(since).to("ann").summaries() == [
       "A meeting is booked. The booking: Wednesday, March 24, 2027, 14:00 to 15:00",
       "A meeting was cancelled. The booking: Wednesday, March 24, 2027, 14:00 to 15:00",
       "A meeting is waiting for your answer. The offer: Thursday, March 25, 2027, 10:00 to 11:00",
     ]
 
-    expect inbox(since, "admin").size == 1
+    expect mail_since(since).to("admin").summaries().size == 1
     expect stored_rows("kit_jobs").is_empty() and stored_rows("outbox").is_empty()
   })
 }
@@ -203,11 +205,11 @@ test "each pairing keeps what its teachers had approved, and the waiting emails 
     expect ann.texts(css(".letter small")) == ["Mailed Mon, Mar 1 to the school, due Fri, Mar 5"]
     expect ann.texts(css(".booked strong")) == ["Wed, Mar 24, 10:00 to 11:00"]
     wait(10s)
-    expect inbox(since, "ann") == [
+    expect mail_since(since).to("ann").summaries() == [
       "The circus's visit has moved",
       "A meeting is waiting for your answer. The offer: Thursday, March 25, 2027, 10:00 to 11:00",
     ]
-    expect since.outgoing_calls("MAIL")[0].body.lines()[3..5] == [
+    expect mail_since(since).emails[0].body.lines()[3..5] == [
       "The old dates: March 23, 2027 to March 29, 2027",
       "The new dates: March 23, 2027 to March 28, 2027",
     ]
