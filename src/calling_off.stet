@@ -9,6 +9,15 @@ import ./notices
 import ./route { Stop }
 import ./state { Class, State }
 
+type Cause = no_pen_pal | new_dates(Stop)
+
+fn Cause.rules_out(self, slot: Slot) -> Bool {
+  match self {
+    :no_pen_pal => true
+    :new_dates(stop) => not stop.includes(slot.day)
+  }
+}
+
 // For when one of the class's pairings has closed.
 pub fn after_closing(edit db: State, edit tx: Tx, class_id: Str, class: Class) {
   claim keeps_all_but_meetings(db, old db)
@@ -21,7 +30,7 @@ pub fn after_closing(edit db: State, edit tx: Tx, class_id: Str, class: Class) {
   }
 
   if has_accepted_anyone(db.pairings, class_id) { return }
-  call_off(edit db, edit tx, class_id, class, unless_during: none)
+  call_off(edit db, edit tx, class_id, class, :no_pen_pal)
 }
 
 // A lapsed acceptance still counts.
@@ -35,7 +44,7 @@ pub fn after_saving(edit db: State, edit tx: Tx, stop: Stop) {
   claim keeps_all_but_meetings(db, old db)
   claim every id: Text {
     if db.classes.row(id)?.stop_id == stop.id {
-      keeps_days_in(db, old db, id, stop)
+      keeps_what_outlasts(db, old db, id, :new_dates(stop))
     } else {
       is_untouched(db, old db, id)
     }
@@ -46,33 +55,31 @@ pub fn after_saving(edit db: State, edit tx: Tx, stop: Stop) {
     invariant keeps_all_but_meetings(db, old db)
     invariant every id: Text {
       if ids[..done].has(id) {
-        keeps_days_in(db, old db, id, stop)
+        keeps_what_outlasts(db, old db, id, :new_dates(stop))
       } else {
         is_untouched(db, old db, id)
       }
     }
 
     class = db.classes.get(class_id) else panic("its key was just found")
-    call_off(edit db, edit tx, class_id, class, unless_during: stop)
+    call_off(edit db, edit tx, class_id, class, :new_dates(stop))
   }
 }
 
 // The booking and the offer share one email, which leaves out a day that has passed.
-fn call_off(edit db: State, edit tx: Tx, class_id: Str, class: Class, unless_during: Stop?) {
+fn call_off(edit db: State, edit tx: Tx, class_id: Str, class: Class, cause: Cause) {
   claim keeps_all_but_meetings(db, old db)
-  claim keeps_days_in(db, old db, class_id, unless_during)
+  claim keeps_what_outlasts(db, old db, class_id, cause)
   claim every id: Text { id == class_id or is_untouched(db, old db, id) }
 
   today = db.post.today(tx.now)
   var booking: Slot? = none, offer: Slot? = none
-  if db.bookings.get(class_id)?.plan.slot is some(slot)
-      and unless_during?.includes(slot.day) != true {
+  if db.bookings.get(class_id)?.plan.slot is some(slot) and cause.rules_out(slot) {
     db.bookings.remove(class_id)
     if today <= slot.day { booking = slot }
   }
 
-  if db.offers.get(class_id)?.plan.slot is some(slot)
-      and unless_during?.includes(slot.day) != true {
+  if db.offers.get(class_id)?.plan.slot is some(slot) and cause.rules_out(slot) {
     db.offers.remove(class_id)
     if today <= slot.day { offer = slot }
   }
@@ -92,15 +99,16 @@ spec fn is_untouched(db: State, before: State, id: Text) -> Bool {
     and identical(db.offers.row(id), before.offers.row(id))
 }
 
-// The class's booking and its offer are each as they were if they're during the stop, or else gone.
-spec fn keeps_days_in(db: State, before: State, id: Text, stop: Stop?) -> Bool {
+// The class's booking and its offer are each as they were if they outlast the cause, or else gone.
+spec fn keeps_what_outlasts(db: State, before: State, id: Text, cause: Cause) -> Bool {
   (booking, offer) = (before.bookings.row(id), before.offers.row(id))
-  identical(db.bookings.row(id), if is_during(booking?.plan.slot, stop) { booking } else { none })
-    and identical(db.offers.row(id), if is_during(offer?.plan.slot, stop) { offer } else { none })
+  identical(db.bookings.row(id), if outlasts(booking?.plan.slot, cause) { booking } else { none })
+    and identical(db.offers.row(id), if outlasts(offer?.plan.slot, cause) { offer } else { none })
 }
 
-spec fn is_during(slot: Slot?, stop: Stop?) -> Bool {
-  slot is some(when) and stop is some(it) and it.arrives <= when.day <= it.leaves
+// This doesn't call `Cause.rules_out`, or a mistake there would change the claims too.
+spec fn outlasts(slot: Slot?, cause: Cause) -> Bool {
+  slot is some(when) and cause is :new_dates(stop) and stop.arrives <= when.day <= stop.leaves
 }
 
 // ## Asking first

@@ -43,15 +43,15 @@ fn ClassForm.new(class: Class) -> ClassForm {
   }
 }
 
-// A class as a teacher saw it when they decided something.
-pub data Offer { key id: Text, visit: Visit, details: ClassForm }
+// A class as a teacher is shown it, which a decision about it is checked against.
+pub data ShownClass { key id: Text, visit: Visit, details: ClassForm }
 
-pub fn Offer.new(db: State, id: Str, class: Class) -> Offer {
-  Offer { id, visit: Visit(db.stop_of(class)), details: ClassForm(class) }
+pub fn ShownClass.new(db: State, id: Str, class: Class) -> ShownClass {
+  ShownClass { id, visit: Visit(db.stop_of(class)), details: ClassForm(class) }
 }
 
 pub data ListedClass {
-  offer: Offer,
+  offer: ShownClass,  // This isn't a meeting's offer. It keeps the name that open tabs use.
   teacher: Text,
   email: Text,
   places_taken: Int,
@@ -65,7 +65,7 @@ pub fn ListedClass.new(db: State, user_id: Str, id: Str, class: Class) -> Listed
 
   stop = db.stop_of(class)
   ListedClass {
-    offer: Offer(db, id, class),
+    offer: ShownClass(db, id, class),
     teacher: account.name_of(db, class.teacher_id),
     email: class.email,
     places_taken: db.pairings.count_under(id),
@@ -88,10 +88,10 @@ export query list(user: User, now: Now, db: State) -> Classes {
   Classes { today: db.post.today(now), listed }
 }
 
-export query get(user: User, db: State, id: Text) -> Offer {
+export query get(user: User, db: State, id: Text) -> ShownClass {
   claim if succeeds { db.classes.row(result.id)?.teacher_id == user.id }
 
-  Offer(db, id, access.own_class(db, user, id))
+  ShownClass(db, id, access.own_class(db, user, id))
 }
 
 export mutation offer(
@@ -145,12 +145,12 @@ export mutation remove(
   user: User,
   edit db: State,
   edit tx: Tx,
-  seen: Seen<Offer>,
+  seen: Seen<ShownClass>,
   named: List<ListedBooking> = [],
 ) {
   id = seen.value.id
   class = access.class(db, user, id)
-  seen.check_unchanged(Offer(db, id, class))
+  seen.check_unchanged(ShownClass(db, id, class))
   calling_off.check_named(db, user, tx.now, :class(id), named)
   closing.remove_class(edit db, edit tx, id)
   if class.side_of(user.id) is :circus {

@@ -57,7 +57,7 @@ spec fn as_kept(row: Closure?, today: Day) -> Closure? {
 }
 
 pub fn close_pairing(edit db: State, edit tx: Tx, class_id: Str, pupil_id: Str, note: Note) {
-  claim has_only_lost_rows(db, old db)
+  claim differs_only_by_closing(db, old db)
   claim if (old db).is_valid() { db.is_valid() }
 
   class = db.classes.get(class_id) else panic("a pairing's class exists")
@@ -72,9 +72,9 @@ pub fn close_pairing(edit db: State, edit tx: Tx, class_id: Str, pupil_id: Str, 
   calling_off.after_closing(edit db, edit tx, class_id, class)
 }
 
-// Removing rows can't break a rule about how they begin, which is what the rules' proofs need. They
-// also need to know that letters only go, and closures only change, where a pairing has closed.
-spec fn has_only_lost_rows(db: State, before: State) -> Bool {
+// Pairings, offers and bookings have only been removed, which can't break a rule about how they
+// begin. A letter has only gone, and a closure only been written, where a pairing has closed.
+spec fn differs_only_by_closing(db: State, before: State) -> Bool {
   (every key: PairKey {
     db.pairings.row(key) is none or identical(db.pairings.row(key), before.pairings.row(key))
   })
@@ -96,7 +96,7 @@ spec fn has_only_lost_rows(db: State, before: State) -> Bool {
 
 pub fn remove_classes_of(edit db: State, edit tx: Tx, teacher_id: Str) {
   for class_id in db.classes.all_with_key(it => it.teacher, teacher_id).keys() {
-    invariant has_only_lost_rows(db, old db)
+    invariant differs_only_by_closing(db, old db)
     invariant if (old db).is_valid() { db.is_valid() }
 
     remove_class(edit db, edit tx, class_id)
@@ -104,12 +104,12 @@ pub fn remove_classes_of(edit db: State, edit tx: Tx, teacher_id: Str) {
 }
 
 pub fn remove_class(edit db: State, edit tx: Tx, class_id: Str) {
-  claim has_only_lost_rows(db, old db)
+  claim differs_only_by_closing(db, old db)
   claim if (old db).is_valid() { db.is_valid() }
 
   keys = db.pairings.keys_in(:under(class_id))
   for done, (_, pupil_id) in keys {
-    invariant has_only_lost_rows(db, old db)
+    invariant differs_only_by_closing(db, old db)
     invariant if (old db).is_valid() { db.is_valid() }
     invariant db.pairings.count_in(:under(class_id)) == keys.size - done
 
@@ -124,7 +124,7 @@ pub fn remove_pupil(edit db: State, edit tx: Tx, pupil_id: Str) {
 
   keys = db.pairings.all_with_key(it => it.pupil, pupil_id).keys()
   for done, (class_id, _) in keys {
-    invariant has_only_lost_rows(db, old db)
+    invariant differs_only_by_closing(db, old db)
     invariant if (old db).is_valid() { db.is_valid() }
     invariant every i in 0..done { db.pairings.row(keys[i]) is none }
 

@@ -8,7 +8,7 @@ import server/store
 import ../share/days { Day, TypedDate }
 import ../share/slots { Minute, Slot }
 import ./access
-import ./classes { Offer }
+import ./classes { ShownClass }
 import ./notices
 import ./pupils { ListedPupil, Profile }
 import ./route { Stop }
@@ -25,7 +25,7 @@ fn ListedOffer.new(open: MeetingOffer) -> ListedOffer {
 }
 
 pub data ListedMeeting {
-  class: Offer,
+  class: ShownClass,
   side: Side,                 // the reader's
   pupils: List<ListedPupil>,  // those whose pairings are agreed now
   booked: Plan?,              // It's on hold while there are no pupils.
@@ -53,7 +53,7 @@ pub fn ListedMeeting.new(
   }
 
   ListedMeeting {
-    class: Offer(db, class_id, class),
+    class: ShownClass(db, class_id, class),
     side: class.side_of(user.id),
     pupils,
     booked: db.bookings.get(class_id)?.plan,

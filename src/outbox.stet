@@ -4,7 +4,7 @@ import server/backend { Tx }
 import server/jobs
 import server/rules
 import ./news { Notice }
-import ./state { database, State, Waiting }
+import ./state { database, State, QueuedNotice }
 
 // A job holds the id of the person whose line it is.
 pub data Lines {}
@@ -15,21 +15,21 @@ pub Lines is jobs.Queue { name = "outbox" }
 pub fn add(edit db: State, edit tx: Tx, notice: Notice, since: Moment) {
   user_id = notice.user_id
   if first_for(db, user_id) is none { Lines {}.add(edit tx, user_id, user_id) }
-  db.outbox.insert((user_id, tx.new_id()), Waiting { notice, since })
+  db.outbox.insert((user_id, tx.new_id()), QueuedNotice { notice, since })
 }
 
 // The notice that's next for this person, with its id.
-pub fn first_for(db: State, user_id: Str) -> (Text, Waiting)? {
-  ((_, id), waiting) = try db.outbox.all().under(user_id).limit(1).to_list().first()
-  (id, waiting)
+pub fn first_for(db: State, user_id: Str) -> (Text, QueuedNotice)? {
+  ((_, id), queued) = try db.outbox.all().under(user_id).limit(1).to_list().first()
+  (id, queued)
 }
 
 // Call this as the line's job ends. The next notice gets a new job.
 pub fn remove_first(edit db: State, edit tx: Tx, user_id: Str) -> Notice {
-  (id, waiting) = first_for(db, user_id) else panic("an empty line has no job")
+  (id, queued) = first_for(db, user_id) else panic("an empty line has no job")
   db.outbox.remove((user_id, id))
   if first_for(db, user_id) is not none { Lines {}.add(edit tx, user_id, user_id) }
-  waiting.notice
+  queued.notice
 }
 
 // ## Earlier releases

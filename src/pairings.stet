@@ -5,7 +5,7 @@ import server/private_rows
 import ../share/days { Day }
 import ./access { Party }
 import ./calling_off { ListedBooking }
-import ./classes { ListedClass, Offer }
+import ./classes { ListedClass, ShownClass }
 import ./closing
 import ./envelopes { Directions }
 import ./letters { ListedLetter }
@@ -15,7 +15,8 @@ import ./route { Route }
 import ./state { Class, Note, Obstacle, Pairing, Side, State, Terms }
 
 // What a teacher is looking at when they approve. If any of it has changed, they're asked again.
-pub data Pair { pupil: ListedPupil, offer: Offer }
+// `offer` is the class, under the name that open tabs use.
+pub data Pair { pupil: ListedPupil, offer: ShownClass }
 
 // A pairing whose acceptance has lapsed is still under way, and may have letters.
 pub type TownAnswer = awaited | given | lapsed
@@ -146,7 +147,7 @@ export mutation propose(staff: Staff, edit db: State, edit tx: Tx, seen: Seen<Pa
   pupil = access.pupil(db, staff, pupil_id)
   seen.check_unchanged(Pair {
     pupil: ListedPupil { id: pupil_id, pupil: Profile(pupil) },
-    offer: Offer(db, class_id, class),
+    offer: ShownClass(db, class_id, class),
   })
 
   if db.pairings.has((class_id, pupil_id)) {
@@ -174,7 +175,7 @@ export mutation propose(staff: Staff, edit db: State, edit tx: Tx, seen: Seen<Pa
 export mutation approve(user: User, edit db: State, edit tx: Tx, seen: Seen<Pair>) {
   party = access.party(db, user, seen.value.offer.id, seen.value.pupil.id)
   pupil = pupil_of(db, user, party)
-  seen.check_unchanged(Pair { pupil, offer: Offer(db, party.class_id, party.class) })
+  seen.check_unchanged(Pair { pupil, offer: ShownClass(db, party.class_id, party.class) })
 
   var pairing = party.pairing
   if party.side is :circus {

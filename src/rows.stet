@@ -182,4 +182,4 @@ pub BookingIndexes is store.Indexes<Text, Booking> {
 }
 
 // A notice in the outbox. It's given up if it has waited too long.
-pub data Waiting { notice: Notice, since: Moment }
+pub data QueuedNotice { notice: Notice, since: Moment }

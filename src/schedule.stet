@@ -6,10 +6,10 @@ import ./access
 import ./meetings { ListedMeeting, is_true_to }
 import ./state { Class, MeetingOffer, State }
 
-pub data Waiting { today: Day, listed: List<ListedMeeting> }
+pub data OffersToAnswer { today: Day, listed: List<ListedMeeting> }
 
 // Gives the soonest first. An offer whose day has passed no longer waits for anything.
-export query waiting(user: User, now: Now, db: State) -> Waiting {
+export query waiting(user: User, now: Now, db: State) -> OffersToAnswer {
   claim if succeeds {
     every meeting in result.listed {
       access.may_see_class(db, user, meeting.class.id) and is_true_to(db, meeting)
@@ -18,7 +18,10 @@ export query waiting(user: User, now: Now, db: State) -> Waiting {
 
   today = db.post.today(now)
   classes = with_offers_to_answer(access.classes(db, user), db.offers, user, today)
-  Waiting { today, listed: classes.map(((id, class)) => ListedMeeting(db, user, id, class, today)) }
+  OffersToAnswer {
+    today,
+    listed: classes.map(((id, class)) => ListedMeeting(db, user, id, class, today)),
+  }
 }
 
 // This isn't given the pupils, so privacy.stet's proof needn't look inside its loops.

@@ -36,9 +36,9 @@ pub fn send_all() {
 
 // If this fails, it's called again later.
 fn try_first(mailer: Mailer, site_url: Href, user_id: Str) -> Outcome {
-  (id, waiting) = outbox.first_for(database.state(), user_id) else panic("an empty line has no job")
-  try_to_send(mailer, site_url, id, waiting.notice) catch failure {
-    if Clock.now() - waiting.since < longest_wait { fail failure }
+  (id, queued) = outbox.first_for(database.state(), user_id) else panic("an empty line has no job")
+  try_to_send(mailer, site_url, id, queued.notice) catch failure {
+    if Clock.now() - queued.since < longest_wait { fail failure }
     give_up(failure)
   }
 }

@@ -32,7 +32,7 @@ pub type State {
   pub bookings: store.Table<Text, Booking, store.InMemory, BookingIndexes> = store.Table(),
 
   // By the id of whom it's for, and then in the order that they were added.
-  pub outbox: store.Table<(Text, Text), Waiting> = store.Table(),
+  pub outbox: store.Table<(Text, Text), QueuedNotice> = store.Table(),
 
   pub route: Route = Route {},
   pub post: Post = Post {},

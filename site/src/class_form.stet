@@ -8,8 +8,8 @@ import ./dates { span_label }
 import ./layout { DialogButtons, Field, Shell }
 
 view NewClassScreen() at "/classes/new" in Shell {
-  live plan = await Server.tour.get()
-  live ahead = @plan.stops.map(stop => stop.visit).filter(visit => visit.arrives > @plan.today)
+  live tour = await Server.tour.get()
+  live ahead = @tour.stops.map(stop => stop.visit).filter(visit => visit.arrives > @tour.today)
   var draft = Draft<ClassForm>.blank()
 
   <title>"Offer a class"</title>
@@ -33,7 +33,7 @@ view NewClassScreen() at "/classes/new" in Shell {
             <option value="">"Choose a stop on the tour"</option>
             for visit in @ahead {
               <option value={visit.id}>
-                "{visit.town}, {span_label(visit.arrives, visit.leaves, @plan.today)}"
+                "{visit.town}, {span_label(visit.arrives, visit.leaves, @tour.today)}"
               </option>
             }
           </select>
@@ -46,11 +46,11 @@ view NewClassScreen() at "/classes/new" in Shell {
 }
 
 view EditClassScreen(id: Text) at "/classes/{id}/edit" in Shell {
-  live offer = await Server.classes.get(id)
-  var draft = Draft.of(@offer.details)
+  live class = await Server.classes.get(id)
+  var draft = Draft.of(@class.details)
 
   <title>"Edit a class"</title>
-  <h1>"{@offer.details.name} in {@offer.visit.town}"</h1>
+  <h1>"{@class.details.name} in {@class.visit.town}"</h1>
   <form
     class="card long-form"
     edits={edit @draft}

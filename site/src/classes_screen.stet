@@ -3,7 +3,7 @@ import calls
 import icons { Icon }
 import ../../share/days { Day }
 import ../../src/account
-import ../../src/classes { ListedClass, Offer }
+import ../../src/classes { ListedClass, ShownClass }
 import ./class_parts { ClassFacts, TimeLeft, ages_label }
 import ./layout { Shell }
 import ./removing { confirm_removal }
@@ -74,23 +74,23 @@ view ClassCard(listed: ListedClass, today: Day) {
           <Icon name={icons.pencil}/>
         </a>
       }
-      <RemoveClassButton offer={listed.offer}/>
+      <RemoveClassButton class={listed.offer}/>
     </div>
     <ClassFacts listed={listed} today={today}/>
     <TimeLeft listed={listed} today={today}/>
   </article>
 }
 
-view RemoveClassButton(offer: Offer) {
-  live decision = calls.deciding_on(offer)
+view RemoveClassButton(class: ShownClass) {
+  live decision = calls.deciding_on(class)
 
   <button
     class="ghost icon"
-    aria-label="Remove {offer.details.name}"
+    aria-label="Remove {class.details.name}"
     on.click={
-      question = "Take {offer.details.name} off the list?"
+      question = "Take {class.details.name} off the list?"
       detail = "Any pairings that it has will be closed."
-      if await confirm_removal(:class(offer.id), question, detail) is some(named) {
+      if await confirm_removal(:class(class.id), question, detail) is some(named) {
         await Server.classes.remove(@decision.seen, named: named)
       }
     }

@@ -19,10 +19,10 @@ pub view FirstSteps(is_circus: Bool) {
 }
 
 view CircusSteps(has_classes: Bool) {
-  live plan = Server.tour.get()
+  live tour = Server.tour.get()
   live listed = Server.pupils.list()
 
-  <Step is_done={(@plan?.stops.size else 0) > 0}>
+  <Step is_done={(@tour?.stops.size else 0) > 0}>
     <a href="/tour">"Enter the tour"</a>
     <small>"Its towns and dates, where mail can reach you, and how long a letter takes."</small>
   </Step>

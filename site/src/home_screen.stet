@@ -25,7 +25,7 @@ view HomeScreen() at "/" in Shell {
   live offers = await Server.schedule.waiting()
   live closures = await Server.closing.recent()
   live is_circus = await Server.account.is_circus()
-  live plan = await Server.tour.get()
+  live tour = await Server.tour.get()
   var closing: (Text, AtStake)? = none  // a pairing's id, and what would go with it
 
   <title>"Pen pals"</title>
@@ -61,7 +61,7 @@ view HomeScreen() at "/" in Shell {
       }
     </div>
     <aside class="stack stages">
-      <TodayCard plan={@plan}/>
+      <TodayCard tour={@tour}/>
       <IncomingLetters pairings={@found.listed}/>
       if not @closures.is_empty() { <Closures closures={@closures}/> }
     </aside>

@@ -3,7 +3,7 @@ import avatar { Avatar }
 import calls
 import widgets/toasts
 import ../../share/days { Day }
-import ../../src/classes { Offer }
+import ../../src/classes { ShownClass }
 import ../../src/pairings { Pair }
 import ../../src/suggestions { Candidate, LeftOut, Opening, Reason, Standing }
 import ./class_parts { ClassFacts, TimeLeft, ages_label }
@@ -39,7 +39,7 @@ view MatchesScreen() at "/matches" in Shell {
 }
 
 view OpeningCard(opening: Opening, today: Day) {
-  live offer = opening.class.offer
+  live class = opening.class.offer
   live suggested = opening.candidates.filter(candidate => candidate.standing is :suggested)
   live others = opening.candidates.filter(candidate => candidate.standing is not :suggested)
 
@@ -47,9 +47,9 @@ view OpeningCard(opening: Opening, today: Day) {
     <div class="stack">
       <div class="card-title">
         <hgroup>
-          <h2>{@offer.details.name}</h2>
+          <h2>{@class.details.name}</h2>
           <p>
-            "{ages_label(@offer.details)} · {opening.places_left.with_noun("place", "places")} left"
+            "{ages_label(@class.details)} · {opening.places_left.with_noun("place", "places")} left"
           </p>
         </hgroup>
       </div>
@@ -61,24 +61,24 @@ view OpeningCard(opening: Opening, today: Day) {
       if @suggested.is_empty() {
         <p class="muted">"Nobody, though you can still choose a pupil yourself."</p>
       } else {
-        <Candidates candidates={@suggested} offer={@offer}/>
+        <Candidates candidates={@suggested} class={@class}/>
       }
       if not @others.is_empty() {
         <details>
           <summary>
             "{@others.size.with_noun("other pupil", "other pupils")} of the right age"
           </summary>
-          <Candidates candidates={@others} offer={@offer}/>
+          <Candidates candidates={@others} class={@class}/>
         </details>
       }
     </div>
   </article>
 }
 
-view Candidates(candidates: List<Candidate>, offer: Offer) {
+view Candidates(candidates: List<Candidate>, class: ShownClass) {
   <ul class="list candidates">
     for candidate in candidates key candidate.pupil.id {
-      <CandidateRow candidate={candidate} offer={offer}/>
+      <CandidateRow candidate={candidate} class={class}/>
     }
   </ul>
 }
@@ -90,9 +90,9 @@ table remark_on(standing: Standing) -> Str {
   :closed_before => " · this pairing was closed before"
 }
 
-view CandidateRow(candidate: Candidate, offer: Offer) {
+view CandidateRow(candidate: Candidate, class: ShownClass) {
   live pupil = candidate.pupil.pupil
-  live decision = calls.deciding_on(Pair { pupil: candidate.pupil, offer })
+  live decision = calls.deciding_on(Pair { pupil: candidate.pupil, offer: class })
 
   <li data-standing={candidate.standing.name}>
     <Avatar name={@pupil.nickname}/>
@@ -102,9 +102,9 @@ view CandidateRow(candidate: Candidate, offer: Offer) {
     </div>
     <button
       class.primary={candidate.standing is :suggested}
-      aria-label="Propose {@pupil.nickname} to {offer.details.name}"
+      aria-label="Propose {@pupil.nickname} to {class.details.name}"
       on.click={
-        done = "You've proposed {@pupil.nickname} to {offer.details.name}."
+        done = "You've proposed {@pupil.nickname} to {class.details.name}."
         await Server.pairings.propose(@decision.seen)
         toasts.show(done, kind: :success)
       }

@@ -21,7 +21,7 @@ view PairingScreen(class_id: Text, pupil_id: Text) at "/pen-pals/{class_id}/{pup
   live found = await Server.pairings.get(class_id, pupil_id)
   live contact = await Server.contacts.at_circus(class_id, pupil_id)
   live meeting = await Server.meetings.get(class_id)
-  live plan = await Server.tour.get()
+  live tour = await Server.tour.get()
   live pairing = @found.pairing
   live today = @found.today
   live visit = @pairing.class.offer.visit
@@ -73,7 +73,7 @@ view PairingScreen(class_id: Text, pupil_id: Text) at "/pen-pals/{class_id}/{pup
           <Timeline
             pairing={@pairing}
             by={by}
-            stops={@plan.stops.map(stop => stop.visit)}
+            stops={@tour.stops.map(stop => stop.visit)}
             today={@today}
           />
         </div>

@@ -63,9 +63,9 @@ view PenPals(pairings: List<ListedPairing>) {
   <div class="row pen-pals">
     if pairings.is_empty() { <span class="muted">"None yet"</span> }
     for pairing in pairings {
-      offer = pairing.class.offer
-      <a href="/pen-pals/{offer.id}/{pairing.pupil.id}">
-        "{offer.details.name}, {offer.visit.town}"
+      class = pairing.class.offer
+      <a href="/pen-pals/{class.id}/{pairing.pupil.id}">
+        "{class.details.name}, {class.visit.town}"
         if pairing.directions is none { " (not agreed)" }
       </a>
     }

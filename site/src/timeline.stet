@@ -18,8 +18,8 @@ fn Scale.new(by: Deadlines, visit: Visit, today: Day) -> Scale {
 fn Scale.percent(self, days: Int) -> F64 { F64(days) * 100.0 / F64(@last - @first + 1) }
 
 pub view Timeline(pairing: ListedPairing, by: Deadlines, stops: List<Visit>, today: Day) {
-  live offer = pairing.class.offer
-  live scale = Scale(by, @offer.visit, today)
+  live class = pairing.class.offer
+  live scale = Scale(by, @class.visit, today)
 
   <div class="timeline" role="img" aria-label="The deadlines below, drawn on a calendar">
     <span>"Circus"</span>
@@ -30,7 +30,7 @@ pub view Timeline(pairing: ListedPairing, by: Deadlines, stops: List<Visit>, tod
           first={stop.arrives}
           last={stop.leaves}
           label={stop.town}
-          class.meeting={stop.id == @offer.visit.id}
+          class.meeting={stop.id == @class.visit.id}
         />
       }
     </div>
@@ -48,7 +48,7 @@ pub view Timeline(pairing: ListedPairing, by: Deadlines, stops: List<Visit>, tod
     </div>
     <span>"Holidays"</span>
     <div class="lane holidays">
-      for i, holiday in @offer.details.holidays key i {
+      for i, holiday in @class.details.holidays key i {
         <Bar
           scale={@scale}
           first={holiday.first.day_number()}

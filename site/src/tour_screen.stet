@@ -10,15 +10,15 @@ import ./layout { Shell }
 import ./tour_forms { NewStopDialog, PostEditor, StopEditor }
 
 view TourScreen() at "/tour" in Shell {
-  live plan = await Server.tour.get()
+  live tour = await Server.tour.get()
   live is_circus = await Server.account.is_circus()
-  live ahead = @plan.stops.filter(stop => stop.visit.leaves >= @plan.today)
-  live behind = @plan.stops.filter(stop => stop.visit.leaves < @plan.today)
+  live ahead = @tour.stops.filter(stop => stop.visit.leaves >= @tour.today)
+  live behind = @tour.stops.filter(stop => stop.visit.leaves < @tour.today)
   var is_adding = false
 
   <title>"Tour"</title>
   <header>
-    <hgroup><h1>"The tour"</h1><p>"Where {@plan.post.circus_name} will be, and when."</p></hgroup>
+    <hgroup><h1>"The tour"</h1><p>"Where {@tour.post.circus_name} will be, and when."</p></hgroup>
     if @is_circus {
       <button class="primary" on.click={@is_adding = true}>
         <Icon name={icons.plus}/>"Add a stop"
@@ -36,15 +36,15 @@ view TourScreen() at "/tour" in Shell {
           }
         </p>
       }
-      <Road stops={@ahead} today={@plan.today}/>
+      <Road stops={@ahead} today={@tour.today}/>
       if not @behind.is_empty() {
         <details>
           <summary>{@behind.size.with_noun("earlier stop", "earlier stops")}</summary>
-          <Road stops={@behind} today={@plan.today}/>
+          <Road stops={@behind} today={@tour.today}/>
         </details>
       }
     </div>
-    <PostCard post={@plan.post} may_edit={@is_circus}/>
+    <PostCard post={@tour.post} may_edit={@is_circus}/>
   </div>
   if @is_adding { <NewStopDialog on.close={@is_adding = false}/> }
 }

@@ -1,4 +1,4 @@
-// The server's routes.
+// What the server answers, and the work that it does in the background.
 import server/backend
 import server/http
 import ./account
