@@ -59,20 +59,20 @@ pub fn directions(db: State, party: Party, nickname: Nickname, today: Day) -> Di
   }
 
   if not party.pairing.is_agreed(party.class, db.terms_for(party.class, nickname)) { return none }
-  (class, due) = (party.class, today + db.post.mailing_days)
+  (class, delivery) = (party.class, db.delivery_for(today))
   to_school = Envelope {
     name: class.name,
     care_of: class.school.name,
     address: class.school.address,
   }
 
-  to_circus = if db.route.stop_for_letter(due, db.post.spare_days) is some(stop) {
-    ToCircus.send(to_stop(db, stop, nickname, due))
+  to_circus = if delivery.stop is some(stop) {
+    ToCircus.send(to_stop(db, stop, nickname, delivery.due))
   } else {
-    wait_after(db, due)
+    wait_after(db, delivery.due)
   }
 
-  Directions { to_circus, to_school, due }
+  Directions { to_circus, to_school, due: delivery.due }
 }
 
 fn to_stop(db: State, stop: Stop, nickname: Str, due: Day) -> ToStop {

@@ -60,9 +60,9 @@ export mutation mark_mailed(
     fail calls.invalid("You've already marked a letter as mailed today.")
   }
 
-  due = today + db.post.mailing_days
-  stop = if party.side is :town { db.route.stop_for_letter(due, db.post.spare_days) } else { none }
-  db.letters.insert(key, Letter { sender: party.side, mailed: today, due, stop })
+  delivery = db.delivery_for(today)
+  stop = if party.side is :town { delivery.stop } else { none }
+  db.letters.insert(key, Letter { sender: party.side, mailed: today, due: delivery.due, stop })
 }
 
 fn todays_envelope(db: State, user: User, party: Party, today: Day) -> Envelope {

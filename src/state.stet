@@ -53,6 +53,14 @@ pub fn State.deadlines_for(self, class: Class) -> Deadlines? {
   timing.deadlines(@route, @post, class.holidays, @stop_of(class).arrives)
 }
 
+// The day that a letter is due, and the stop that it's sent to if it's for the circus.
+pub data Delivery { due: Day, stop: Stop? }
+
+pub fn State.delivery_for(self, mailed: Day) -> Delivery {
+  due = mailed + @post.mailing_days
+  Delivery { due, stop: @route.stop_for_letter(due, @post.spare_days) }
+}
+
 pub type Obstacle = age | time
 
 // Returns why a pupil of this age can't start writing to the class today, or none if they can.

@@ -68,7 +68,7 @@ export query get(user: User, now: Now, db: State) -> Tour {
 
   today = db.post.today(now)
   is_circus = access.is_circus(user)
-  mail_stop = db.route.stop_for_letter(today + db.post.mailing_days, db.post.spare_days)
+  mail_stop = db.delivery_for(today).stop
   stops = db.route.stops.map(stop => ListedStop {
     visit: Visit(stop),
     details: if is_circus { StopForm(stop) } else { none },
