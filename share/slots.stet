@@ -17,6 +17,9 @@ pub fn Slot.is_too_near(self, other: Slot) -> Bool {
     and other.starts < @ends + minutes_between
 }
 
+// Slots are listed in order of this.
+pub fn Slot.start(self) -> (Day, Minute) { (@day, @starts) }
+
 // As in "9:00 to 10:30".
 pub fn Slot.times(self) -> Text { "{on_the_clock(@starts)} to {on_the_clock(@ends)}" }
 

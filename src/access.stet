@@ -4,9 +4,8 @@ import calls
 import server/backend { Staff, User }
 import server/members { Member }
 import server/private_rows { Private }
-import server/store
 import ./roles { Role }
-import ./state { Class, Closure, PairKey, Pairing, Pupil, Side, State }
+import ./state { Class, Closure, PairKey, Pairing, PairingTable, Pupil, Side, State }
 
 pub fn is_circus(user: User) -> Bool { user.role >= Role.circus_teacher.rank() }
 
@@ -154,8 +153,6 @@ pub fn parties(db: State, user: User) -> List<Party> {
 
   parties_in(classes(db, user), db.pairings, user)
 }
-
-pub type PairingTable = store.Table<PairKey, Pairing, store.InMemory, state.PairingIndexes>
 
 // This isn't given the pupils, so privacy.stet's proof needn't look inside its loops.
 fn parties_in(visible: Map<Text, Class>, pairings: PairingTable, user: User) -> List<Party> {

@@ -5,9 +5,10 @@ import server/backend { Now, Tx, User }
 import ../share/days { Day }
 import ../share/slots { Slot }
 import ./access
+import ./bookings { ListedBooking }
 import ./notices
 import ./route { Stop }
-import ./state { Class, State }
+import ./state { Class, PairingTable, State }
 
 type Cause = no_pen_pal | new_dates(Stop)
 
@@ -34,7 +35,7 @@ pub fn after_closing(edit db: State, edit tx: Tx, class_id: Str, class: Class) {
 }
 
 // A lapsed acceptance still counts.
-fn has_accepted_anyone(pairings: access.PairingTable, class_id: Str, besides: Str? = none) -> Bool {
+fn has_accepted_anyone(pairings: PairingTable, class_id: Str, besides: Str? = none) -> Bool {
   pairings.keys_in(:under(class_id))
     .any(key => key.1 != besides and pairings.get(key)?.was_accepted() == true)
 }
@@ -113,8 +114,6 @@ spec fn outlasts(slot: Slot?, cause: Cause) -> Bool {
 
 // ## Asking first
 
-pub data ListedBooking { key class_id: Text, class_name: Text, slot: Slot }
-
 // What a teacher is about to end, remove or disable, by its ids.
 pub type Removal =
   | pairing(class_id: Text, pupil_id: Text)
@@ -143,7 +142,7 @@ pub fn check_named(db: State, user: User, now: Moment, removal: Removal, named: 
 }
 
 fn lost_by(db: State, user: User, removal: Removal, today: Day) -> List<ListedBooking> {
-  var lost = List<ListedBooking>()
+  var class_ids = List<Text>()
   for class_id, class in access.classes(db, user) {
     slot = db.bookings.get(class_id)?.plan.slot else continue
     is_lost = match removal {
@@ -154,11 +153,8 @@ fn lost_by(db: State, user: User, removal: Removal, today: Day) -> List<ListedBo
       :teacher(id) => id == class.teacher_id
     }
 
-    if is_lost and today <= slot.day {
-      lost.push(ListedBooking { class_id, class_name: class.name, slot })
-    }
+    if is_lost and today <= slot.day { class_ids.push(class_id) }
   }
 
-  lost.sort_by(booking => (booking.slot.day, booking.slot.starts))
-  lost
+  bookings.of_classes(db.classes, db.bookings, class_ids)
 }

@@ -4,7 +4,8 @@ import server/backend { Now, Tx, User }
 import ../share/days { Day, TypedDate, date_of }
 import ./access
 import ./account
-import ./calling_off { ListedBooking }
+import ./bookings { ListedBooking }
+import ./calling_off
 import ./closing
 import ./lapses
 import ./notices

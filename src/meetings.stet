@@ -4,7 +4,6 @@ import fields
 import time
 import server/backend { Now, Tx, User }
 import server/private_rows
-import server/store
 import ../share/days { Day, TypedDate }
 import ../share/slots { Minute, Slot }
 import ./access
@@ -12,7 +11,9 @@ import ./classes { ShownClass }
 import ./notices
 import ./pupils { ListedPupil, Profile }
 import ./route { Stop }
-import ./state { Booking, Class, MeetingOffer, Place, Plan, Side, State, Tally, Terms }
+import ./state {
+  Booking, BookingTable, Class, MeetingOffer, PairingTable, Place, Plan, Side, State, Tally, Terms,
+}
 
 // Each of these is emailed, so this keeps one class from flooding the circus.
 const max_daily_offers = 5
@@ -69,7 +70,7 @@ fn agreed_pupils(db: State, user: User, class_id: Str, class: Class) -> List<Lis
   those_found(ids.map(id => pupil_if_agreed(db, user, class_id, class, id)))
 }
 
-fn paired_ids(pairings: access.PairingTable, class_id: Str) -> List<Text> {
+fn paired_ids(pairings: PairingTable, class_id: Str) -> List<Text> {
   claim every id: Text {
     if pairings.row((class_id, id)) is not none { result.has(id) }
   }
@@ -141,8 +142,6 @@ export query get(user: User, now: Now, db: State, class_id: Text) -> OneMeeting 
   OneMeeting { today, taken: taken_slots(db.bookings, meeting, today), meeting }
 }
 
-type BookingTable = store.Table<Text, Booking, store.InMemory, state.BookingIndexes>
-
 // The other classes' bookings for the rest of the stop, in order. This is all that a town teacher
 // learns of them.
 fn taken_slots(bookings: BookingTable, meeting: ListedMeeting, today: Day) -> List<Slot>? {
@@ -155,7 +154,7 @@ fn taken_slots(bookings: BookingTable, meeting: ListedMeeting, today: Day) -> Li
     .to_list()
     .filter(((other_id, _)) => other_id != meeting.class.id)
     .map(((_, booking)) => booking.plan.slot)
-    .sorted_by(slot => (slot.day, slot.starts))
+    .sorted_by(slot => slot.start())
 }
 
 // ## Offering

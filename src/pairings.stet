@@ -4,7 +4,8 @@ import server/backend { Now, Staff, Tx, User }
 import server/private_rows
 import ../share/days { Day }
 import ./access { Party }
-import ./calling_off { ListedBooking }
+import ./bookings { ListedBooking }
+import ./calling_off
 import ./classes { ListedClass, ShownClass }
 import ./closing
 import ./envelopes { Directions }

@@ -9,7 +9,8 @@ import server/members
 import server/password_reset
 import ./account { UserName }
 import ./account_mail
-import ./calling_off { ListedBooking }
+import ./bookings { ListedBooking }
+import ./calling_off
 import ./closing
 import ./roles { Role }
 import ./state { database, State }

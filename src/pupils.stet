@@ -5,7 +5,8 @@ import unicode
 import server/backend { Staff, Tx, User }
 import server/private_rows { Private }
 import ./access
-import ./calling_off { ListedBooking }
+import ./bookings { ListedBooking }
+import ./calling_off
 import ./closing
 import ./lapses
 import ./state { Age, Nickname, Pupil, State }

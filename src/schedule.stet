@@ -43,11 +43,7 @@ fn with_offers_to_answer(
     }
   }
 
-  found.sort_by(((id, _)) => {
-    slot = offers.get(id)?.plan.slot else panic("it has an offer")
-    (slot.day, slot.starts)
-  })
-
+  found.sort_by(((id, _)) => offers.get(id)?.plan.slot.start() else panic("it has an offer"))
   found
 }
 
@@ -77,11 +73,7 @@ fn booked_from(listed: [ListedMeeting], today: Day) -> List<ListedMeeting> {
   }
 
   var booked = listed.filter(meeting => meeting.booked is some(plan) and today <= plan.slot.day)
-  booked.sort_by(meeting => {
-    slot = meeting.booked?.slot else panic("it's booked")
-    (slot.day, slot.starts)
-  })
-
+  booked.sort_by(meeting => meeting.booked?.slot.start() else panic("it's booked"))
   booked
 }
 

@@ -19,17 +19,21 @@ import ./roles { Role }
 import ./route { Route, Stop, Town }
 import ./timing { Deadlines, Holiday }
 
+pub type ClassTable = store.Table<Text, Class, store.InMemory, ClassIndexes>
+pub type PairingTable = store.Table<PairKey, Pairing, store.InMemory, PairingIndexes>
+pub type BookingTable = store.Table<Text, Booking, store.InMemory, BookingIndexes>
+
 pub type State {
   pub names: store.Table<Text, UserName> = store.Table(),  // by user id
   pub pupils: store.Table<Text, Private<Pupil>> = store.Table(),
-  pub classes: store.Table<Text, Class, store.InMemory, ClassIndexes> = store.Table(),
-  pub pairings: store.Table<PairKey, Pairing, store.InMemory, PairingIndexes> = store.Table(),
+  pub classes: ClassTable = store.Table(),
+  pub pairings: PairingTable = store.Table(),
   pub closures: store.Table<PairKey, Closure> = store.Table(),
   pub letters: store.Table<LetterKey, Letter> = store.Table(),
 
   // A class's meeting is under its id, so it has one of each at most.
   pub offers: store.Table<Text, MeetingOffer> = store.Table(),
-  pub bookings: store.Table<Text, Booking, store.InMemory, BookingIndexes> = store.Table(),
+  pub bookings: BookingTable = store.Table(),
 
   // By the id of whom it's for, and then in the order that they were added.
   pub outbox: store.Table<(Text, Text), QueuedNotice> = store.Table(),

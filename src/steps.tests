@@ -7,7 +7,8 @@ import calls { Edit, ExportCall, Seen }
 import time
 import server/scenarios { TestClient }
 import ../share/days { Day }
-import ./calling_off { ListedBooking, Removal }
+import ./bookings { ListedBooking }
+import ./calling_off { Removal }
 import ./classes { ClassForm, HolidayForm, ListedClass }
 import ./letters
 import ./meetings { ListedMeeting, ListedOffer, PlanForm }

@@ -4,7 +4,8 @@ import tzdata
 import server/backend { Now, Staff, Tx, User }
 import ../share/days { Day, TypedDate, date_of }
 import ./access
-import ./calling_off { ListedBooking }
+import ./bookings { ListedBooking }
+import ./calling_off
 import ./lapses
 import ./news { Stay }
 import ./notices
@@ -80,8 +81,12 @@ export query get(user: User, now: Now, db: State) -> Tour {
   Tour { today, post: PostForm(db.post), stops }
 }
 
+fn classes_at(db: State, stop_id: Str) -> List<Text> {
+  db.classes.all_with_key(it => it.stop, stop_id).keys()
+}
+
 fn is_town_accepted(db: State, stop: Stop) -> Bool {
-  db.classes.all_with_key(it => it.stop, stop.id).keys().any(class_id => {
+  classes_at(db, stop.id).any(class_id => {
     db.pairings.all()
       .under(class_id)
       .values()
@@ -89,15 +94,8 @@ fn is_town_accepted(db: State, stop: Stop) -> Bool {
   })
 }
 
-// Gives the earliest first.
 fn bookings_at(db: State, stop_id: Str) -> List<ListedBooking> {
-  booked = db.classes.all_with_key(it => it.stop, stop_id).keys().filter_map(class_id => {
-    slot = try db.bookings.get(class_id)?.plan.slot
-    class = db.classes.get(class_id) else panic("its key was just found")
-    ListedBooking { class_id, class_name: class.name, slot }
-  })
-
-  booked.sorted_by(booking => (booking.slot.day, booking.slot.starts))
+  bookings.of_classes(db.classes, db.bookings, classes_at(db, stop_id))
 }
 
 export mutation add_stop(_: Staff, edit db: State, edit tx: Tx, details: StopForm) -> Text {
@@ -136,8 +134,7 @@ export mutation update_stop(
 }
 
 fn pairings_at(db: State, stop_id: Str) -> List<PairKey> {
-  class_ids = db.classes.all_with_key(it => it.stop, stop_id).keys()
-  class_ids.flat_map(class_id => db.pairings.keys_in(:under(class_id)))
+  classes_at(db, stop_id).flat_map(class_id => db.pairings.keys_in(:under(class_id)))
 }
 
 // Tells the teacher of each class there that has a pairing or a proposal, once.

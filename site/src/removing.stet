@@ -1,7 +1,8 @@
 // The questions before something is removed, which name the bookings that would go with it.
 import locale
 import widgets/dialog
-import ../../src/calling_off { AtStake, ListedBooking, Removal }
+import ../../src/bookings { ListedBooking }
+import ../../src/calling_off { AtStake, Removal }
 import ./dates { slot_label }
 
 pub fn warning_of(at_stake: AtStake) -> Text? {

@@ -5,7 +5,7 @@ import text_search
 import widgets/combobox { Option }
 import widgets/dialog
 import ../../share/days { Day, date_of }
-import ../../src/calling_off { ListedBooking }
+import ../../src/bookings { ListedBooking }
 import ../../src/tour { PostForm, StopForm }
 import ./dates { slot_label }
 import ./layout { DialogButtons, Field }
