@@ -2,6 +2,7 @@
 import calls { Seen }
 import server/backend { Tx, User }
 import ../share/days { Day }
+import ../share/timeliness { Journey }
 import ./access { Party }
 import ./envelopes { Envelope }
 import ./state { Letter, LetterKey, Side, State }
@@ -22,8 +23,13 @@ pub fn listed(db: State, party: Party) -> List<ListedLetter> {
   arrival = db.stop_of(party.class).arrives
   db.letters.all().under((party.class_id, party.pupil_id)).map(row => {
     Letter { sender, mailed, due, stop, is_received } = row.value()
-    waits_for_visit =
-      stop is some(sent_to) and db.route.find(sent_to.id) is some(now) and now.arrives >= arrival
+    journey = Journey {
+      due,
+      is_received,
+      stop_arrives: if stop is some(sent_to) { db.route.find(sent_to.id)?.arrives } else { none },
+      is_stranded: stop is some(sent_to) and not db.route.still_collects(sent_to, due),
+    }
+
     ListedLetter {
       id: row.key().2,
       sender,
@@ -31,10 +37,8 @@ pub fn listed(db: State, party: Party) -> List<ListedLetter> {
       due,
       town: stop.map(sent_to => Text(sent_to.town)),
       is_received,
-      may_miss: not is_received
-        and stop is some(sent_to)
-        and not db.route.still_collects(sent_to, due),
-      is_late: not is_received and (due >= arrival or waits_for_visit),
+      may_miss: journey.may_miss(),
+      is_late: journey.is_late(arrival),
     }
   })
 }

@@ -14,10 +14,10 @@ import ./first_steps { FirstSteps }
 import ./layout { Shell }
 import ./letter_list { IncomingLetters }
 import ./meeting_parts { MeetingFacts }
+import ./next_step { NextStep }
 import ./pairing_parts {
   AgeWarning, ApproveButton, CloseButton, CloseDialog, Holdup, Stage, stage_of, title_of,
 }
-import ./timeline { NextStep }
 import ./today_card { TodayCard }
 
 view HomeScreen() at "/" in Shell {

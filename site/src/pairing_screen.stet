@@ -12,10 +12,11 @@ import ./envelope_card { TodaysEnvelope }
 import ./layout { Shell }
 import ./letter_list { LetterRow }
 import ./meeting_card { MeetingCard }
+import ./next_step { NextStep }
 import ./pairing_parts {
   AgeWarning, ApproveButton, CloseButton, CloseDialog, Holdup, stage_of, title_of,
 }
-import ./timeline { NextStep, Timeline }
+import ./timeline { Timeline }
 
 view PairingScreen(class_id: Text, pupil_id: Text) at "/pen-pals/{class_id}/{pupil_id}" in Shell {
   live found = await Server.pairings.get(class_id, pupil_id)

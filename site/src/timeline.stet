@@ -1,8 +1,6 @@
 // The deadlines for the first letter and its reply, drawn against the tour and the holidays.
 import ../../share/days { Day }
-import ../../src/letters { ListedLetter }
 import ../../src/pairings { ListedPairing }
-import ../../src/state { Side }
 import ../../src/timing { Deadlines }
 import ../../src/tour { Visit }
 import ./dates { day_label, short_day }
@@ -96,72 +94,4 @@ view DeadlineList(pairing: ListedPairing, by: Deadlines) {
     <div><dt>"{@nickname} has it by"</dt><dd>{day_label(by.pupil_reads)}</dd></div>
     <div><dt>"The circus arrives"</dt><dd>{day_label(@visit.arrives)}</dd></div>
   </dl>
-}
-
-// The day that the class is due its first letter, if one has been mailed and none has arrived.
-fn first_letter_due(letters: [ListedLetter]) -> Day? {
-  sent = letters.filter(letter => letter.sender is :circus)
-  if sent.any(letter => letter.is_received) { none } else { sent.map(letter => letter.due).min() }
-}
-
-// Says what's next in the first exchange of an accepted pairing, going by the letters that are
-// listed. The deadlines don't wait while a new address, nickname or town does.
-pub view NextStep(pairing: ListedPairing, today: Day) {
-  live has_letter = pairing.letters.any(letter => letter.sender is :circus)
-  live awaited = first_letter_due(pairing.letters)
-  live has_reply = pairing.letters.any(letter => letter.sender is :town)
-
-  if pairing.approvals.town is :awaited or today >= pairing.class.offer.visit.arrives { return }
-  if @has_letter and @has_reply {
-    <BothHaveWritten pairing={pairing} today={today}/>
-  } else if pairing.class.deadlines is some(by) {
-    (what, deadline) = if @has_letter {
-      (Text("The class's reply"), by.mail_reply)
-    } else {
-      ("{pairing.pupil.pupil.nickname}'s first letter", by.mail_letter)
-    }
-
-    if today > deadline {
-      <p class="next-step danger">
-        "{what} should have been mailed by {day_label(deadline)}. They may meet before the reply comes."
-      </p>
-    } else if @awaited is some(due) and due > by.class_reads {
-      verb = if today <= due { "isn't" } else { "wasn't" }
-      <p class="next-step danger">
-        "{what} should be mailed by {day_label(deadline)}, but {pairing.pupil.pupil.nickname}'s letter {verb} due until {day_label(due)}. They may meet before the reply comes."
-      </p>
-    } else {
-      <p class="next-step">"{what} should be mailed by {day_label(deadline)}."</p>
-    }
-  } else {
-    <p class="next-step danger">
-      "The dates have changed, and a reply can no longer arrive before they meet."
-    </p>
-  }
-}
-
-// Says what's wrong with the best of one side's letters, or none if any is in time.
-fn trouble_with(letters: [ListedLetter], sender: Side) -> Str? {
-  not_late = letters.filter(letter => letter.sender == sender and not letter.is_late)
-  if not_late.is_empty() { return "is late, so they may meet before it comes" }
-  if not_late.all(letter => letter.may_miss) { "may miss the circus" } else { none }
-}
-
-view BothHaveWritten(pairing: ListedPairing, today: Day) {
-  live pupils_trouble = trouble_with(pairing.letters, :circus)
-  live class_trouble = trouble_with(pairing.letters, :town)
-
-  if @pupils_trouble is none and @class_trouble is none {
-    <p class="next-step success">"Both sides have written."</p>
-  } else {
-    <p class="next-step danger">
-      if @pupils_trouble is some(trouble) { "{pairing.pupil.pupil.nickname}'s letter {trouble}. " }
-      if @class_trouble is some(trouble) {
-        "The class's letter {trouble}. "
-        if pairing.class.deadlines is some(by) and today <= by.mail_reply {
-          "Another should be mailed by {day_label(by.mail_reply)}."
-        }
-      }
-    </p>
-  }
 }
