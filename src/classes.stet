@@ -131,7 +131,6 @@ export mutation update(
   }
 
   var changed = class_from(details, saved.teacher_id, saved.email, saved.stop_id)
-  changed.renamed_from = saved.renamed_from
   changed.lapses = saved.lapses
   changed.offers_made = saved.offers_made
   if changed.addressee() != saved.addressee() {

@@ -50,11 +50,11 @@ pub data Class {
   places: Places,
   holidays: List<Holiday>,
   about: Note,
-  // Earlier releases saved its first name. Nothing goes by it now.
-  renamed_from: ClassName? = none,
   lapses: Tally = Tally {},       // the edits that have undone the circus's approval
   offers_made: Tally = Tally {},  // the meetings that its teacher has offered
 } where youngest <= oldest and holidays.size <= max_holidays
+
+pub Class is Bytes { removed = ["renamed_from"] }
 
 // Every line of a pupil's envelope.
 pub data Addressee { class_name: ClassName, school: School }

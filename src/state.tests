@@ -158,10 +158,7 @@ test "only a circus teacher approves for the circus" {
 test "a pairing with no record of the class's name isn't agreed" {
   owls = class_of("ann")
   unnamed = Pairing { ..pairing(:given(pip_for_bray)), approval: :unnamed(owls.school) }
-  expect not unnamed.is_agreed(
-    Class { ..owls, renamed_from: each(none, some("Owls")) },
-    pip_for_bray,
-  )
+  expect not unnamed.is_agreed(owls, pip_for_bray)
 
   // No new pairing is like that.
   proposal = Pairing { ..pairing(), approval: :unnamed(owls.school) }
