@@ -30,7 +30,7 @@ Letters:
 
 Meetings:
 - A meeting is booked only when the class's teacher and a different person at the circus have agreed on the same day, times and place. One offers, and the other confirms exactly what they were shown.
-- A meeting is only offered or confirmed while the class has an agreed pairing, for today or later, within the stop's dates, and at least 30 minutes from any other class's booking. An offer holds no time. A meeting is from 7:00 to 21:00 in the circus's time, and ends after it starts.
+- Every booking is within its stop's dates, and at least 30 minutes from any other class's. A meeting is only offered or confirmed if it would be too, for today or later, and while the class has an agreed pairing. An offer holds no time. A meeting is from 7:00 to 21:00 in the circus's time, and ends after it starts.
 - A meeting is for all the pupils whose pairings are agreed now, and lists no others.
 - A class has one open offer and one booking at most. A new offer from either side replaces the open one, and a booking stands until a newer offer is confirmed. Either side can drop the offer or cancel the booking.
 - A booking or an offer is **called off** when the stop's new dates leave out its day, or when the class has no accepted pairing left, not even a lapsed one. Nothing of it stays saved.
