@@ -57,6 +57,7 @@ spec fn as_kept(row: Closure?, today: Day) -> Closure? {
 }
 
 pub fn close_pairing(edit db: State, edit tx: Tx, class_id: Str, pupil_id: Str, note: Note) {
+  claim db.pairings.row((class_id, pupil_id)) is none
   claim differs_only_by_closing(db, old db)
   claim if (old db).is_valid() { db.is_valid() }
 
